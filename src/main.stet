@@ -8,11 +8,13 @@ import server/config
 import server/http
 import server/saved_state
 import ./access
+import ./routes/belts
 import ./routes/dishes
 import ./state { database }
 
 fn add_routes(edit router: http.Router<Text>) {
   dishes.add_routes(edit router)
+  belts.add_routes(edit router)
   router.health("/healthz", () => true)
 }
 

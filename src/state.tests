@@ -1,4 +1,5 @@
 // Each test breaks one of `State.rules` on purpose, so that it's noticed if the rule is weakened.
+import ./samples { at, running, shortened }
 
 const tuna = Dish { limit_seconds: 600, notice_seconds: 60, on_menu: true }
 
@@ -19,4 +20,16 @@ test "dishes have a quota" {
   for number in 0..max_dishes { full.dishes.put("{number}", tuna) }
   expect is_allowed(full, state => state.dishes.put("0", Dish { ..tuna, on_menu: false }))
   expect not is_allowed(full, state => state.dishes.put("tuna", tuna))
+}
+
+test "a belt always has an open station" {
+  expect is_allowed(State {}, state => state.belts.put("main", shortened(1_000, 9_000)))
+  expect not is_allowed(State {}, state => state.belts.put("main", shortened(1_000, 9_001)))
+}
+
+test "belts have a quota" {
+  var full = State {}
+  for number in 0..max_belts { full.belts.put("{number}", running()) }
+  expect is_allowed(full, state => state.belts.put("0", Belt { ..running(), changed_at: at(1s) }))
+  expect not is_allowed(full, state => state.belts.put("main", running()))
 }

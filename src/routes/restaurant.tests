@@ -1,6 +1,8 @@
 // What the scenes share. They run the real server on a simulated network, disk and clock.
+import json
 import server/scenarios { TestClient, as_user }
 import ../main
+import ../samples
 
 const tokens: List<Str> = [
   "MANAGER_TOKENS=manager:manager-token-for-tests",
@@ -17,3 +19,14 @@ fn client(name: Str) -> TestClient {
 pub fn manager() -> TestClient { client("manager") }
 pub fn staff() -> TestClient { client("staff") }
 pub fn reader() -> TestClient { client("reader") }
+
+// Runs the scene with tuna, which keeps for 250 s, and with the sample belt running as "main".
+pub fn when_open(scene: fn()) {
+  with_server(() => {
+    expect manager().put("/dishes/tuna", `{"limit_seconds":250,"notice_seconds":60}`).status()
+      == 200
+    expect manager().put("/belts/main", json.encode(samples.layout)).status() == 200
+    expect staff().post("/belts/main/start", "").status() == 200
+    scene()
+  })
+}

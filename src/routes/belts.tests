@@ -1,0 +1,52 @@
+import server/scenarios { kill, wait }
+import ../samples { layout }
+import ./restaurant { manager, staff, when_open, with_server }
+
+with scenarios
+
+test "only a manager lays out a belt, and it begins stopped" {
+  with_server(() => {
+    expect staff().put("/belts/main", json.encode(layout)).status() == 403
+    expect staff().post("/belts/main/start", "").status() == 404
+    expect manager().put("/belts/main", json.encode(layout)).json_at("running") == "false"
+    expect staff().get("/belts").json_at("belts.0.layout") == json.encode(layout)
+  })
+}
+
+test "stopping and shortening are apart, and survive a crash" {
+  when_open(() => {
+    section = `{"from_mm":3000,"to_mm":7000}`
+    expect staff().post("/belts/main/shorten", section).json_at("running") == "true"
+    expect staff().post("/belts/main/stop", "").json_at("closed") == section
+    kill()
+    scenarios.start([])
+    expect staff().get("/belts").json_at("belts.0.closed") == section
+    restored = staff().post("/belts/main/restore", "")
+    expect restored.json_at("closed") == "null" and restored.json_at("running") == "false"
+  })
+}
+
+test "repeating a belt's state changes nothing" {
+  when_open(() => {
+    since = staff().get("/belts").text_at("belts.0.since")
+    wait(5s)
+    expect staff().post("/belts/main/start", "").text_at("since") == since
+  })
+}
+
+test "a belt can't be left without an open station" {
+  when_open(() => {
+    refused = staff().post("/belts/main/shorten", `{"from_mm":3000,"to_mm":9500}`)
+    expect refused.status() == 400 and refused.text_at("error") == "no_open_station"
+
+    expect staff().post("/belts/main/shorten", `{"from_mm":5000,"to_mm":9500}`).status() == 200
+    only_sink = json.encode(Layout { ..layout, stations: [layout.stations[1]] })
+    expect manager().put("/belts/main", only_sink).text_at("error") == "no_open_station"
+  })
+}
+
+test "two stations can't share a name" {
+  with_server(() => {
+    expect manager().put("/belts/main", json.encode(layout).replace("door", "sink")).status() == 400
+  })
+}
