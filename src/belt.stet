@@ -6,11 +6,7 @@ import ./name { Name }
 pub type Millimeters = Int where 0 <= it <= 1_000_000
 pub type Speed = Int where 1 <= it <= 2_000  // in mm/s, which is the same as micrometers per ms
 
-pub fn micrometers(length: Millimeters) -> Position {
-  claim result == length * 1_000
-
-  length * 1_000
-}
+pub fn micrometers(length: Millimeters) -> Position { length * 1_000 }
 
 // A removal station or a reader. Positions count from the kitchen, in the way that the belt runs.
 pub data Fixture is Json { name: Name, position_mm: Millimeters }

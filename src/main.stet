@@ -7,14 +7,17 @@ import system
 import server/config
 import server/http
 import server/saved_state
+import server/saved_state_disk
 import ./access
 import ./routes/belts
 import ./routes/dishes
+import ./routes/servings
 import ./state { database }
 
 fn add_routes(edit router: http.Router<Text>) {
   dishes.add_routes(edit router)
   belts.add_routes(edit router)
+  servings.add_routes(edit router)
   router.health("/healthz", () => true)
 }
 
@@ -27,7 +30,7 @@ pub fn main() {
 
   // Check the settings first, since opening the data may upgrade it, and that can't be undone.
   http_config.validate(host)
-  with saved_state.Store = database.open() {
+  with saved_state.Store = saved_state_disk.open(database) {
     cores.each(config.core_count(port), _ => {
       http.serve(
         host,

@@ -4,23 +4,66 @@ import server/store
 import ./access
 import ./belt { Belt }
 import ./dish { Dish }
+import ./plate { Ending, Plate, Serving }
 
 pub type State {
   pub dishes: store.Table<Text, Dish> = store.Table(),
   pub belts: store.Table<Text, Belt> = store.Table(),
+  pub plates: store.Table<Text, Plate, store.InMemory, PlateIndexes> = store.Table(),  // by tag
+  pub endings: store.Table<Text, Ending, store.OnDisk> = store.Table(),  // by serving id
 }
 
 pub State is store.Tables
 
 pub const database = saved_state.Database<State>.new()
 
+pub data PlateIndexes { serving: store.Index<Text> }
+
+PlateIndexes is store.Indexes<Text, Plate> {
+  fn add_keys(edit self, _tag: Text, plate: Plate) {
+    if plate.serving is some(serving) { @serving.add_unique(serving.id) }
+  }
+}
+
 const max_dishes = 2_000
 const max_belts = 100
+const max_servings = 10_000
 
 pub State is saved_state.Stored {
   fn rules(before: State, after: State, edit tx: Tx) {
     // A new table won't compile until it's listed here.
-    State { dishes, belts } = after
+    State { dishes, belts, plates, endings } = after
+
+    is_final = endings.all_old_rows(before.endings, _ => false)
+    kept_final = tx.keeps_rule("an ending is never changed or removed", is_final)
+    proved require kept_final
+
+    none_lost = plates.all_changes(before.plates, (_, old_plate, new_plate) => {
+      serving = serving_on(old_plate) else return true
+      serving_on(new_plate) == serving or endings.get(serving.id)?.serving == serving
+    })
+
+    kept_none_lost = tx.keeps_rule("a serving stays as it was made until it ends", none_lost)
+    proved require kept_none_lost
+
+    ends_what_was_out = endings.all_changes(before.endings, (id, _, row) => {
+      ending = row else return true
+      id == ending.serving.id
+        and serving_on(before.plates.get(ending.tag)) == ending.serving
+        and serving_on(plates.get(ending.tag))?.id != id
+    })
+
+    kept_ends = tx.keeps_rule("an ending takes its serving off its plate", ends_what_was_out)
+    proved require kept_ends
+
+    begins_new = plates.all_changes(before.plates, (_, old_plate, new_plate) => {
+      serving = serving_on(new_plate) else return true
+      serving_on(old_plate) == serving
+        or (serving.made_at == tx.now and not endings.has(serving.id))
+    })
+
+    kept_begins_new = tx.keeps_rule("a serving begins now, and not after it has ended", begins_new)
+    proved require kept_begins_new
 
     by_manager = dishes.all_changes(before.dishes, (_, _, _) => tx.role >= access.manager_role)
     tx.guard_rule("only a manager changes a dish", by_manager)
@@ -32,7 +75,11 @@ pub State is saved_state.Stored {
 
     tx.guard_rule("a belt's layout is sound, and has an open station", is_sound)
 
+    has_room = plates.size() <= max_servings
+    tx.guard_rule("the quota of servings", has_room, message: "Too many servings are out.")
     tx.guard_rule("the quota of belts", belts.size() <= max_belts, message: "Too many belts.")
     tx.guard_rule("the quota of dishes", dishes.size() <= max_dishes, message: "Too many dishes.")
   }
 }
+
+fn serving_on(row: Plate?) -> Serving? { (try row).serving }

@@ -1,4 +1,5 @@
 // Each test breaks one of `State.rules` on purpose, so that it's noticed if the rule is weakened.
+import ./plate { Track }
 import ./samples { at, running, shortened }
 
 const tuna = Dish { limit_seconds: 600, notice_seconds: 60, on_menu: true }
@@ -32,4 +33,49 @@ test "belts have a quota" {
   for number in 0..max_belts { full.belts.put("{number}", running()) }
   expect is_allowed(full, state => state.belts.put("0", Belt { ..running(), changed_at: at(1s) }))
   expect not is_allowed(full, state => state.belts.put("main", running()))
+}
+
+const serving: Serving = Serving { id: "1", dish: "tuna", made_at: Moment.epoch() }
+const ending: Ending = Ending { serving, tag: "a", outcome: :pulled, ended_at: Moment.epoch() }
+
+fn plate_with(contents: Serving?) -> Plate {
+  Plate { serving: contents, track: Track { belt: "main", position: 0, as_of: at(0s) } }
+}
+
+fn with_serving_out() -> State {
+  var state = State {}
+  state.plates.put("a", plate_with(serving))
+  state
+}
+
+test "a serving leaves its plate exactly when it ends" {
+  (removes, ends) = (each(false, true), each(false, true))
+  expect (removes == ends) == is_allowed(with_serving_out(), state => {
+    if removes { state.plates.remove("a") }
+    if ends { state.endings.put("1", ending) }
+  })
+}
+
+test "a serving can't be made younger" {
+  var before = State {}
+  before.plates.put("a", plate_with(Serving { ..serving, made_at: at(-1m) }))
+  expect not is_allowed(before, state => state.plates.put("a", plate_with(serving)))
+}
+
+test "a serving begins now" {
+  expect is_allowed(State {}, state => state.plates.put("a", plate_with(serving)))
+  later = Serving { ..serving, made_at: at(1m) }
+  expect not is_allowed(State {}, state => state.plates.put("a", plate_with(later)))
+}
+
+test "a serving that has ended stays so" {
+  var before = State {}
+  before.endings.put("1", ending)
+  expect not is_allowed(before, state => state.endings.remove("1"))
+  expect not is_allowed(before, state => state.endings.put("1", Ending {
+    ..ending,
+    outcome: :taken,
+  }))
+
+  expect not is_allowed(before, state => state.plates.put("b", plate_with(serving)))
 }

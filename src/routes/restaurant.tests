@@ -30,3 +30,9 @@ pub fn when_open(scene: fn()) {
     scene()
   })
 }
+
+// Puts a plate on the main belt at the kitchen, and returns its serving's id.
+pub fn serve(tag: Str, dish: Str = "tuna") -> Text {
+  body = json.object().put("tag", tag).put("dish", dish).put("belt", "main").finish()
+  staff().post("/servings", body).text_at("id")
+}

@@ -1,0 +1,20 @@
+// A tagged plate, the serving that's on it, and where it's thought to be.
+import ./belt { Belt }
+import ./course { Position }
+
+// One portion of a dish, from its registration to its ending.
+pub data Serving { id: Text, dish: Text, made_at: Moment }
+
+// `replaced` means that the tag was registered again before anyone said what became of the serving.
+pub type Outcome = pulled | taken | replaced
+
+pub data Ending { serving: Serving, tag: Text, outcome: Outcome, ended_at: Moment }
+
+// The plate was at `position` at `as_of`, which is never before its belt's last change.
+pub data Track { belt: Text, position: Position, as_of: Moment }
+
+pub fn Track.position_at(self, belt: Belt, now: Moment) -> Position {
+  belt.course().advance(@position, belt.travel(@as_of, now))
+}
+
+pub data Plate { serving: Serving?, track: Track }
