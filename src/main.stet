@@ -11,6 +11,7 @@ import server/saved_state_disk
 import ./access
 import ./routes/belts
 import ./routes/dishes
+import ./routes/lists
 import ./routes/servings
 import ./state { database }
 
@@ -18,6 +19,7 @@ fn add_routes(edit router: http.Router<Text>) {
   dishes.add_routes(edit router)
   belts.add_routes(edit router)
   servings.add_routes(edit router)
+  lists.add_routes(edit router)
   router.health("/healthz", () => true)
 }
 

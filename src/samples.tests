@@ -1,6 +1,12 @@
 // A belt that the tests share. A lap takes 100 s, so a plate from the kitchen passes the gate at
 // 10 s, the door at 40 s, the window at 60 s and the sink at 90 s.
 import ./belt { Belt, Fixture, Layout, Millimeters, Motion, Section }
+import ./dish { Dish }
+import ./lifecycle
+import ./plate { Serving }
+import ./state { State }
+import ./survey { Estimate }
+import ./tracking
 
 pub const layout: Layout = Layout {
   length_mm: 10_000,
@@ -24,4 +30,29 @@ pub fn stopped() -> Belt { moving(Motion { is_running: false, closed: none }) }
 
 pub fn shortened(from_mm: Millimeters, to_mm: Millimeters) -> Belt {
   moving(Motion { is_running: true, closed: Section { from_mm, to_mm } })
+}
+
+// Has tuna, which keeps for 250 s, and the belt running as "main".
+pub fn open_restaurant() -> State {
+  var state = State {}
+  state.dishes.put("tuna", Dish { limit_seconds: 250, notice_seconds: 60, on_menu: true })
+  state.belts.put("main", running())
+  state
+}
+
+// Puts a plate on the main belt at the kitchen. Its serving's id is like "a at 5s".
+pub fn serve(edit state: State, tag: Str, time: Duration, dish: Str = "tuna") {
+  serving = Serving { id: "{tag} at {time}", dish, made_at: at(time) }
+  lifecycle.begin(edit state, tag, serving, "main", 0)
+}
+
+pub fn switch_to(edit state: State, belt: Belt, time: Duration) {
+  tracking.change_belt(edit state, "main", Belt { ..belt, changed_at: at(time) })
+}
+
+pub fn main_belt(state: State) -> Belt { state.belts.get("main") else panic("there's a main belt") }
+
+pub fn estimate(state: State, tag: Str, time: Duration) -> Estimate {
+  all = survey.estimates(state, "main", main_belt(state), at(time))
+  all.first_where(found => found.tag == tag) else panic("the plate isn't on the belt")
 }

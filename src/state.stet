@@ -17,10 +17,11 @@ pub State is store.Tables
 
 pub const database = saved_state.Database<State>.new()
 
-pub data PlateIndexes { serving: store.Index<Text> }
+pub data PlateIndexes { belt: store.Index<Text>, serving: store.Index<Text> }
 
 PlateIndexes is store.Indexes<Text, Plate> {
   fn add_keys(edit self, _tag: Text, plate: Plate) {
+    @belt.add(plate.track.belt)
     if plate.serving is some(serving) { @serving.add_unique(serving.id) }
   }
 }
@@ -67,6 +68,9 @@ pub State is saved_state.Stored {
 
     by_manager = dishes.all_changes(before.dishes, (_, _, _) => tx.role >= access.manager_role)
     tx.guard_rule("only a manager changes a dish", by_manager)
+
+    dishes_stay = dishes.all_changes(before.dishes, (_, _, dish) => dish is not none)
+    tx.guard_rule("a dish is never removed, since servings age by its limit", dishes_stay)
 
     is_sound = belts.all_changes(before.belts, (_, _, row) => {
       belt = row else return true

@@ -16,6 +16,12 @@ test "only a manager changes a dish" {
   expect not is_allowed(State {}, state => state.dishes.put("tuna", tuna), access.staff_role)
 }
 
+test "a dish is never removed" {
+  var before = State {}
+  before.dishes.put("tuna", tuna)
+  expect not is_allowed(before, state => state.dishes.remove("tuna"))
+}
+
 test "dishes have a quota" {
   var full = State {}
   for number in 0..max_dishes { full.dishes.put("{number}", tuna) }

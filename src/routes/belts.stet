@@ -7,6 +7,7 @@ import ../access { Manager }
 import ../belt { Belt, Flaw, Layout, Motion, Section }
 import ../name { Name }
 import ../state { State, database }
+import ../tracking
 
 pub fn add_routes(edit router: http.Router<Text>) {
   router.read("GET /belts", list)
@@ -45,19 +46,19 @@ fn lay_out(manager: Manager, request: Request, belt: Name, layout: Layout) -> Re
   })
 }
 
-fn start(caller: Staff<Text>, request: Request, belt: Str) -> Response {
+fn start(caller: Staff<Text>, request: Request, belt: Name) -> Response {
   change_motion(caller, request, belt, motion => Motion { ..motion, is_running: true })
 }
 
-fn stop(caller: Staff<Text>, request: Request, belt: Str) -> Response {
+fn stop(caller: Staff<Text>, request: Request, belt: Name) -> Response {
   change_motion(caller, request, belt, motion => Motion { ..motion, is_running: false })
 }
 
-fn shorten(caller: Staff<Text>, request: Request, belt: Str, section: Section) -> Response {
+fn shorten(caller: Staff<Text>, request: Request, belt: Name, section: Section) -> Response {
   change_motion(caller, request, belt, motion => Motion { ..motion, closed: section })
 }
 
-fn restore(caller: Staff<Text>, request: Request, belt: Str) -> Response {
+fn restore(caller: Staff<Text>, request: Request, belt: Name) -> Response {
   change_motion(caller, request, belt, motion => Motion { ..motion, closed: none })
 }
 
@@ -83,7 +84,7 @@ fn save(edit state: State, name: Str, belt: Belt) -> Response {
     return http.json_of(200, view(name, was))
   }
 
-  state.belts.put(name, belt)
+  tracking.change_belt(edit state, name, belt)
   http.json_of(200, view(name, belt))
 }
 
