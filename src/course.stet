@@ -33,6 +33,9 @@ pub fn Course.advance(self, start: Position, distance: Distance) -> Position {
 pub fn Course.distance(self, start: Position, end: Position) -> Distance {
   require @is_open(start), @is_open(end)
   claim result < @lap() and @advance(start, result) == end
+  claim every other: Distance {
+    if @advance(start, other) == end { result <= other }
+  }
 
   ahead = @offset_of(end) - @offset_of(start)
   if ahead >= 0 { ahead } else { ahead + @lap() }

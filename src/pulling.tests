@@ -1,0 +1,50 @@
+import ./belt { Millimeters, micrometers }
+import ./samples { at, running, shortened, stopped }
+
+fn verdict(belt: Belt, position_mm: Millimeters, time_left: Duration) -> Verdict {
+  decide(belt, micrometers(position_mm), at(time_left), at(0s))
+}
+
+fn door(away_mm: Millimeters) -> Stop {
+  Stop { position: 4_000_000, distance: micrometers(away_mm) }
+}
+
+fn sink(away_mm: Millimeters) -> Stop {
+  Stop { position: 9_000_000, distance: micrometers(away_mm) }
+}
+
+test "a plate is listed at the last station that it reaches in time" {
+  expect verdict(running(), 0, 250s) == :leave_on(door(24_000))
+  expect verdict(running(), 0, 139s) == :pull_at(sink(9_000))
+  expect verdict(running(), 0, 89s) == :pull_at(door(4_000))
+}
+
+test "arriving exactly at the limit is in time" {
+  expect verdict(running(), 0, 90s) == :pull_at(sink(9_000))
+  expect verdict(running(), 0, 90s - 1ms) == :pull_at(door(4_000))
+  expect verdict(running(), 4_000, 0s) == :pull_at(door(0))
+}
+
+test "a plate isn't listed while it still has to pass its station once" {
+  expect verdict(running(), 4_000, 110s) == :leave_on(door(10_000))
+  expect verdict(running(), 4_001, 110s) == :pull_at(door(9_999))
+}
+
+test "a plate that can't make it, or whose age is unknown, is late at the next station" {
+  expect verdict(running(), 4_100, each(48s, 0s, -1h)) == :pull_late(sink(4_900))
+  expect decide(running(), 0, none, at(0s)) == :pull_late(door(4_000))
+}
+
+test "on a stopped belt, a plate falls back to nearer stations, and then is pulled by hand" {
+  expect verdict(stopped(), 0, 90s) == :pull_at(sink(9_000))
+  expect verdict(stopped(), 0, 40s) == :pull_at(door(4_000))
+  expect verdict(stopped(), 0, 39s) == :pull_by_hand
+}
+
+test "a shortened belt has a shorter lap, and no use of its closed stations" {
+  belt = shortened(3_000, 7_000)
+  expect verdict(belt, 0, 110s) == :leave_on(sink(11_000))
+  expect verdict(belt, 0, 109s) == :pull_at(sink(5_000))
+  expect verdict(belt, 0, 49s) == :pull_late(sink(5_000))
+  expect verdict(belt, 4_000, 1h) == :pull_by_hand
+}
