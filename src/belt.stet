@@ -76,3 +76,8 @@ pub fn Belt.travel(self, from: Moment, to: Moment) -> Distance {
   if not @motion.is_running or to < from { return 0 }
   @layout.speed_mm_per_second * (to.ms() - from.ms())
 }
+
+// How long the belt has to run to move by `distance`.
+pub fn Belt.time_to_move(self, distance: Distance) -> Duration {
+  Duration.from_ms(distance.ceil_div(@layout.speed_mm_per_second))
+}

@@ -5,11 +5,15 @@ import server/http { Request, Staff }
 import server/verbs { Verbs }
 import ../name { Name }
 import ../state { database }
-import ../survey { Estimate }
+import ../survey { Estimate, Pull }
 
 pub fn add_routes(edit router: http.Router<Text>) {
   router.read("GET /belts/:belt/plates", list_plates)
+  router.read("GET /belts/:belt/pulls", list_pulls)
 }
+
+// Stored times are in whole milliseconds.
+fn current_time() -> Moment { Clock.now().round_down(1ms) }
 
 data PlateView { tag: Text, position_mm: Int, serving: ServingView? }
 PlateView is Json { writes_null = true }
@@ -32,9 +36,47 @@ fn plate_view(estimate: Estimate, now: Moment) -> PlateView {
 data Plates is Json { at: Moment, plates: List<PlateView> }
 
 fn list_plates(_: Staff<Text>, request: Request, belt: Name) -> Plates {
-  now = Clock.now()
+  now = current_time()
   database.read(request, state => {
     estimates = survey.estimates(state, belt, error.found(state.belts.get(belt)), now)
     Plates { at: now, plates: estimates.map(estimate => plate_view(estimate, now)) }
   })
+}
+
+data PullsWanted is http.Query { station: Text? }
+
+data Pulls is Json { at: Moment, stations: List<StationView>, by_hand: List<PlateView> }
+data StationView is Json { station: Text, pulls: List<PullView> }
+
+data PullView { plate: PlateView, arrives_at: Moment?, late: Bool }
+PullView is Json { writes_null = true }
+
+// A screen at one station is shown `by_hand` too, since no station will ever be sent those plates.
+fn list_pulls(_: Staff<Text>, request: Request, belt: Name, wanted: PullsWanted) -> Pulls {
+  now = current_time()
+  database.read(request, state => {
+    found = error.found(state.belts.get(belt))
+    stations = found.layout.stations.filter(
+      station => wanted.station is none or wanted.station == station.name
+    )
+    if stations.is_empty() { fail error.not_found("The belt has no such station.") }
+
+    plates = survey.estimates(state, belt, found, now)
+    Pulls {
+      at: now,
+      stations: stations.map(station => StationView {
+        station: station.name,
+        pulls: survey.pulls_at(station, plates, found, now).map(pull => pull_view(pull, now)),
+      }),
+      by_hand: survey.pulls_by_hand(plates).map(estimate => plate_view(estimate, now)),
+    }
+  })
+}
+
+fn pull_view(pull: Pull, now: Moment) -> PullView {
+  PullView {
+    plate: plate_view(pull.estimate, now),
+    arrives_at: pull.arrives_at,
+    late: pull.is_late,
+  }
 }

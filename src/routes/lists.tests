@@ -1,6 +1,6 @@
 import time
 import server/scenarios { Reply, power_loss, start, wait }
-import ./restaurant { serve, staff, when_open }
+import ./restaurant { manager, serve, staff, when_open }
 
 with scenarios
 
@@ -22,5 +22,66 @@ test "a plate keeps aging while the belt is stopped, and while the server is dow
     expect listed.int_at("plates.0.position_mm") == (stopped_at - made_at).ms() / 10
     expect listed.int_at("plates.0.serving.age_seconds") == 160
     expect moment_at(listed, "plates.0.serving.expires_at") == made_at + 250s
+  })
+}
+
+fn pulls() -> Reply { staff().get("/belts/main/pulls") }
+
+fn counts() -> [Int; 3] {
+  listed = pulls()
+  [
+    listed.int_at("stations.0.pulls.size"),
+    listed.int_at("stations.1.pulls.size"),
+    listed.int_at("by_hand.size"),
+  ]
+}
+
+test "a plate is listed on its last lap, and late at the next station if it's missed" {
+  when_open(() => {
+    id = serve("a")
+    made_at = moment_at(staff().get("/servings/{id}"), "made_at")
+    wait(139s)
+    expect counts() == [0, 0, 0]
+
+    wait(2s)
+    expect counts() == [1, 0, 0]
+    expect pulls().text_at("stations.0.pulls.0.plate.serving.id") == id
+    expect moment_at(pulls(), "stations.0.pulls.0.arrives_at") == made_at + 240s
+    expect pulls().json_at("stations.0.pulls.0.late") == "false"
+
+    wait(100s)
+    expect counts() == [0, 1, 0] and pulls().json_at("stations.1.pulls.0.late") == "true"
+
+    _ = staff().post("/servings/{id}/pulled", "")
+    expect counts() == [0, 0, 0]
+  })
+}
+
+test "a long stop moves a plate to an earlier station, and then to be pulled by hand" {
+  when_open(() => {
+    _ = serve("a")
+    _ = staff().post("/belts/main/stop", "")
+    wait(150s)
+    expect counts() == [0, 1, 0] and pulls().json_at("stations.1.pulls.0.arrives_at") == "null"
+    wait(20s)
+    expect counts() == [1, 0, 0]
+    wait(50s)
+    expect counts() == [0, 0, 1]
+  })
+}
+
+test "a new limit applies to the plates that are out, which are listed as they'll arrive" {
+  when_open(() => {
+    _ = serve("b")
+    wait(5s)
+    _ = serve("a")
+    _ = manager().put("/dishes/tuna", `{"limit_seconds":100}`)
+
+    at_sink = staff().get("/belts/main/pulls?station=sink")
+    expect at_sink.int_at("stations.size") == 1
+    expect at_sink.text_at("stations.0.pulls.0.plate.tag") == "b"
+    expect at_sink.text_at("stations.0.pulls.1.plate.tag") == "a"
+    expect staff().get("/belts/main/pulls?station=roof").status() == 404
+    expect staff().get("/belts/side/pulls").status() == 404
   })
 }
