@@ -18,10 +18,8 @@ pub fn begin(edit state: State, tag: Str, serving: Serving, belt: Str, position:
 
   take_off(edit state, tag, :replaced, serving.made_at)
   if state.endings.has(serving.id) { panic("a serving's id is never used again") }
-  state.plates.insert(tag, Plate {
-    serving,
-    track: Track { belt, position, as_of: serving.made_at },
-  })
+  track = Track { belt, position, as_of: serving.made_at, seen_at: serving.made_at }
+  state.plates.insert(tag, Plate { serving, track })
 }
 
 // This goes by the serving's id, so that a late request can't end the next serving on its tag.
@@ -32,6 +30,14 @@ pub fn end(edit state: State, id: Str, outcome: Outcome, now: Moment) {
 
   (tag, _) = error.found(state.plates.find(it => it.serving, id))
   take_off(edit state, tag, outcome, now)
+}
+
+pub fn remove_stray(edit state: State, tag: Str) {
+  if error.found(state.plates.get(tag)).serving is not none {
+    fail error.conflict("That tag has a serving.", code: "not_a_stray")
+  }
+
+  state.plates.remove(tag)
 }
 
 // Stops tracking the tag's plate, and ends its serving if it has one.

@@ -12,6 +12,7 @@ import ./access
 import ./routes/belts
 import ./routes/dishes
 import ./routes/lists
+import ./routes/readers
 import ./routes/servings
 import ./state { database }
 
@@ -19,6 +20,7 @@ fn add_routes(edit router: http.Router<Text>) {
   dishes.add_routes(edit router)
   belts.add_routes(edit router)
   servings.add_routes(edit router)
+  readers.add_routes(edit router)
   lists.add_routes(edit router)
   router.health("/healthz", () => true)
 }

@@ -11,10 +11,12 @@ pub type Outcome = pulled | taken | replaced
 pub data Ending { serving: Serving, tag: Text, outcome: Outcome, ended_at: Moment }
 
 // The plate was at `position` at `as_of`, which is never before its belt's last change.
-pub data Track { belt: Text, position: Position, as_of: Moment }
+// `seen_at` is when it was last read or registered.
+pub data Track { belt: Text, position: Position, as_of: Moment, seen_at: Moment }
 
 pub fn Track.position_at(self, belt: Belt, now: Moment) -> Position {
   belt.course().advance(@position, belt.travel(@as_of, now))
 }
 
+// A plate with no serving is a stray: a reader saw it, and nobody knows what it carries.
 pub data Plate { serving: Serving?, track: Track }

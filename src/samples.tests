@@ -56,3 +56,15 @@ pub fn estimate(state: State, tag: Str, time: Duration) -> Estimate {
   all = survey.estimates(state, "main", main_belt(state), at(time))
   all.first_where(found => found.tag == tag) else panic("the plate isn't on the belt")
 }
+
+// A report from the main belt, which arrives after `delay`.
+pub fn report(
+  edit state: State,
+  reader: Str,
+  tags: List<Text>,
+  time: Duration,
+  delay: Duration = 0s,
+) {
+  sent = tracking.Report { belt: "main", reader, tags, at: at(time) }
+  expect tracking.record(edit state, sent, at(time + delay)).is_empty()
+}

@@ -9,20 +9,33 @@ import ./plate { Ending, Plate, Serving }
 pub type State {
   pub dishes: store.Table<Text, Dish> = store.Table(),
   pub belts: store.Table<Text, Belt> = store.Table(),
-  pub plates: store.Table<Text, Plate, store.InMemory, PlateIndexes> = store.Table(),  // by tag
-  pub endings: store.Table<Text, Ending, store.OnDisk> = store.Table(),  // by serving id
+  pub plates: store.Table<Text, Plate, store.InMemory, PlateIndexes> = store.Table(),   // by tag
+  pub endings: store.Table<Text, Ending, store.OnDisk, EndingIndexes> = store.Table(),  // by id
 }
 
 pub State is store.Tables
 
 pub const database = saved_state.Database<State>.new()
 
-pub data PlateIndexes { belt: store.Index<Text>, serving: store.Index<Text> }
+pub data PlateIndexes {
+  belt: store.Index<Text>,
+  serving: store.Index<Text>,
+  is_stray: store.Index<Bool>,
+}
 
 PlateIndexes is store.Indexes<Text, Plate> {
   fn add_keys(edit self, _tag: Text, plate: Plate) {
     @belt.add(plate.track.belt)
+    @is_stray.add(plate.serving is none)
     if plate.serving is some(serving) { @serving.add_unique(serving.id) }
+  }
+}
+
+pub data EndingIndexes { tag_and_time: store.Index<(Text, Moment)> }
+
+EndingIndexes is store.Indexes<Text, Ending> {
+  fn add_keys(edit self, _id: Text, ending: Ending) {
+    @tag_and_time.add((ending.tag, ending.ended_at))
   }
 }
 
@@ -79,7 +92,7 @@ pub State is saved_state.Stored {
 
     tx.guard_rule("a belt's layout is sound, and has an open station", is_sound)
 
-    has_room = plates.size() <= max_servings
+    has_room = plates.count_by(it => it.is_stray, false) <= max_servings
     tx.guard_rule("the quota of servings", has_room, message: "Too many servings are out.")
     tx.guard_rule("the quota of belts", belts.size() <= max_belts, message: "Too many belts.")
     tx.guard_rule("the quota of dishes", dishes.size() <= max_dishes, message: "Too many dishes.")

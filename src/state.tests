@@ -45,7 +45,10 @@ const serving: Serving = Serving { id: "1", dish: "tuna", made_at: Moment.epoch(
 const ending: Ending = Ending { serving, tag: "a", outcome: :pulled, ended_at: Moment.epoch() }
 
 fn plate_with(contents: Serving?) -> Plate {
-  Plate { serving: contents, track: Track { belt: "main", position: 0, as_of: at(0s) } }
+  Plate {
+    serving: contents,
+    track: Track { belt: "main", position: 0, as_of: at(0s), seen_at: at(0s) },
+  }
 }
 
 fn with_serving_out() -> State {

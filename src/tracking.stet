@@ -1,7 +1,7 @@
 // Keeps each plate's estimated position up to date.
 import error
 import ./belt { Belt }
-import ./plate { Track }
+import ./plate { Plate, Track }
 import ./state { State }
 
 // Gives a belt a new layout or motion. Each plate is first brought to where the old one had taken
@@ -22,4 +22,57 @@ pub fn change_belt(edit state: State, name: Str, belt: Belt) {
   }
 
   state.belts.put(name, belt)
+}
+
+// The tags that passed a reader at one time. It may come late, twice or out of order.
+pub data Report { belt: Text, reader: Text, tags: List<Text>, at: Moment }
+
+// Strays have their own quota, so that a faulty reader can't keep chefs from registering plates.
+const max_strays = 1_000
+
+// Returns the tags that aren't tracked because there are too many strays. The rest still count.
+pub fn record(edit state: State, report: Report, now: Moment) -> List<Text> {
+  belt = error.found(state.belts.get(report.belt))
+  reader = error.found(belt.layout.readers.first_where(fixture => fixture.name == report.reader))
+  has_belt_changed = is_outdated(report, belt.changed_at, now)
+  at_reader = Track {
+    belt: report.belt,
+    position: reader.position(),
+    as_of: if has_belt_changed { belt.changed_at } else { report.at },
+    seen_at: report.at,
+  }
+
+  var untracked = List<Text>()
+  for tag in report.tags {
+    if state.plates.get(tag) is some(plate) {
+      if is_outdated(report, plate.track.seen_at, now) { continue }
+
+      // A read from before the belt last changed shows that the plate was there, but the belt's
+      // earlier motion isn't kept, so the estimate that followed it is the better one.
+      track = if has_belt_changed and plate.track.belt == report.belt {
+        Track { ..at_reader, position: plate.track.position, as_of: plate.track.as_of }
+      } else {
+        at_reader
+      }
+
+      state.plates.put(tag, Plate { ..plate, track })
+    } else if not has_ended_since(state, tag, report.at, now) {
+      if state.plates.count_by(it => it.is_stray, true) < max_strays {
+        state.plates.insert(tag, Plate { serving: none, track: at_reader })
+      } else {
+        untracked.push(tag)
+      }
+    }
+  }
+
+  untracked
+}
+
+// Whether something happened after the report's time. An event that's later than `now` was saved
+// before the clock was set back, and mustn't make new reports look old.
+fn is_outdated(report: Report, event: Moment, now: Moment) -> Bool { report.at < event <= now }
+
+fn has_ended_since(state: State, tag: Str, since: Moment, now: Moment) -> Bool {
+  later = state.endings.all_by(it => it.tag_and_time).after((tag, since)).through((tag, now))
+  not later.limit(1).keys().is_empty()
 }

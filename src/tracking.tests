@@ -1,7 +1,7 @@
 import ./belt { Layout }
 import ./lifecycle
 import ./samples {
-  at, estimate, layout, open_restaurant, running, serve, shortened, stopped, switch_to,
+  at, estimate, layout, open_restaurant, report, running, serve, shortened, stopped, switch_to,
 }
 
 fn millimeters(state: State, tag: Str, time: Duration) -> Int {
@@ -50,4 +50,68 @@ test "a new length needs an empty belt" {
   lifecycle.end(edit state, "a at 0s", :taken, at(2s))
   switch_to(edit state, longer, 3s)
   expect state.belts.get("main")?.layout == longer.layout
+}
+
+test "a read corrects the estimate, unless there's been a later one" {
+  var state = open_restaurant()
+  serve(edit state, "a", 0s)
+  report(edit state, "window", ["a"], 65s, delay: 3s)
+  expect millimeters(state, "a", 70s) == 6_500
+
+  report(edit state, "gate", ["a"], 12s, delay: 58s)
+  expect millimeters(state, "a", 70s) == 6_500
+}
+
+test "a late read of a tag's last serving doesn't move its next" {
+  var state = open_restaurant()
+  serve(edit state, "a", 0s)
+  serve(edit state, "a", 90s)
+  report(edit state, "window", ["a"], 60s, delay: 35s)
+  expect millimeters(state, "a", 95s) == 500
+}
+
+test "a read from before a stop doesn't put the plate back at the reader" {
+  var state = open_restaurant()
+  serve(edit state, "a", 0s)
+  switch_to(edit state, stopped(), 30s)
+  report(edit state, "gate", ["a"], 10s, delay: 25s)
+  expect millimeters(state, "a", 40s) == 3_000
+}
+
+test "reads still count once the clock has been set back" {
+  var state = open_restaurant()
+  serve(edit state, "a", 0s)
+  report(edit state, "window", ["a"], -1h)
+  expect millimeters(state, "a", -1h + 5s) == 6_500
+}
+
+test "a plate that's carried to another belt keeps its serving" {
+  var state = open_restaurant()
+  state.belts.put("side", running())
+  serve(edit state, "a", 0s)
+  _ = record(edit state, Report { belt: "side", reader: "gate", tags: ["a"], at: at(5s) }, at(5s))
+  expect state.plates.get("a") is some(plate)
+    and plate.track.belt == "side"
+    and plate.serving?.made_at == at(0s)
+}
+
+test "a plate that's read after its serving ended is a stray, but not one that was read before" {
+  var state = open_restaurant()
+  serve(edit state, "a", 0s)
+  lifecycle.end(edit state, "a at 0s", :pulled, at(40s))
+  report(edit state, "gate", ["a"], 10s, delay: 35s)
+  expect not state.plates.has("a")
+
+  report(edit state, "window", ["a"], 60s)
+  expect estimate(state, "a", 60s).verdict is :pull_late(_)
+  expect state.endings.get("a at 0s")?.outcome == :pulled
+}
+
+test "too many strays don't crowd out a serving's read" {
+  var state = open_restaurant()
+  serve(edit state, "a", 0s)
+  report(edit state, "gate", List.filled_by(max_strays, number => "{number}"), 1s)
+  crowded = Report { belt: "main", reader: "window", tags: ["extra", "a"], at: at(2s) }
+  expect record(edit state, crowded, at(2s)) == ["extra"]
+  expect millimeters(state, "a", 2s) == 6_000
 }

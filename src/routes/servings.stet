@@ -14,6 +14,7 @@ pub fn add_routes(edit router: http.Router<Text>) {
   router.read("GET /servings/:id", show)
   router.write("POST /servings/:id/pulled", mark_pulled)
   router.write("POST /servings/:id/taken", mark_taken)
+  router.write("DELETE /strays/:tag", remove_stray)
 }
 
 data ServingView { id: Text, tag: Text, dish: Text, made_at: Moment, ended: EndingView? }
@@ -59,5 +60,12 @@ fn end(caller: Staff<Text>, request: Request, id: Str, outcome: Outcome) -> Resp
   database.write(request, caller, (state, tx) => {
     lifecycle.end(edit state, id, outcome, tx.now)
     http.json_of(200, view(state, id))
+  })
+}
+
+fn remove_stray(caller: Staff<Text>, request: Request, tag: Name) -> Response {
+  database.write(request, caller, (state, _) => {
+    lifecycle.remove_stray(edit state, tag)
+    http.empty(204)
   })
 }

@@ -1,0 +1,43 @@
+import server/scenarios { Reply, anonymous }
+import ./restaurant { reader, serve, staff, when_open }
+
+with scenarios
+
+const window = "/belts/main/readers/window/reports"
+
+fn late_at_sink() -> Reply { staff().get("/belts/main/pulls?station=sink") }
+
+test "an unknown tag is listed at the next station until it's pulled" {
+  when_open(() => {
+    expect reader().post(window, `{"tags":["x"]}`).json_at("untracked") == "[]"
+    expect late_at_sink().text_at("stations.0.pulls.0.plate.tag") == "x"
+    expect late_at_sink().json_at("stations.0.pulls.0.plate.serving") == "null"
+
+    expect staff().delete("/strays/x").status() == 204
+    expect late_at_sink().int_at("stations.0.pulls.size") == 0
+  })
+}
+
+test "a stray that's registered is a serving, which can't be removed as a stray" {
+  when_open(() => {
+    _ = reader().post(window, `{"tags":["x"]}`)
+    id = serve("x")
+    expect staff().delete("/strays/x").text_at("error") == "not_a_stray"
+    expect staff().get("/belts/main/plates").text_at("plates.0.serving.id") == id
+  })
+}
+
+test "a report needs a token, a known reader and a time that has come" {
+  when_open(() => {
+    body = `{"tags":["x"]}`
+    expect anonymous().post(window, body).status() == 401
+    expect reader().post("/belts/main/readers/roof/reports", body).status() == 404
+    expect reader().post("/belts/side/readers/window/reports", body).status() == 404
+    expect reader().post(window, `{"tags":["x"],"at":"2027-03-01T09:00:10Z"}`).text_at("error")
+      == "clock_ahead"
+    expect staff().get("/belts/main/plates").int_at("plates.size") == 0
+
+    expect reader().post(window, `{"tags":["x"],"at":"2027-03-01T18:00:03+09:00"}`).status() == 200
+    expect staff().get("/belts/main/plates").int_at("plates.0.position_mm") / 100 == 60
+  })
+}
