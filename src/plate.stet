@@ -10,9 +10,25 @@ pub type Outcome = pulled | taken | replaced
 
 pub data Ending { serving: Serving, tag: Text, outcome: Outcome, ended_at: Moment }
 
+pub type Presence = seen | missed_once | presumed_taken(Moment)
+
+pub fn Presence.after_miss(self, now: Moment) -> Presence {
+  match self {
+    :seen => :missed_once
+    :missed_once => :presumed_taken(now)
+    :presumed_taken(_) => self
+  }
+}
+
 // The plate was at `position` at `as_of`, which is never before its belt's last change.
 // `seen_at` is when it was last read or registered.
-pub data Track { belt: Text, position: Position, as_of: Moment, seen_at: Moment }
+pub data Track {
+  belt: Text,
+  position: Position,
+  as_of: Moment,
+  seen_at: Moment,
+  presence: Presence = :seen,
+}
 
 pub fn Track.position_at(self, belt: Belt, now: Moment) -> Position {
   belt.course().advance(@position, belt.travel(@as_of, now))

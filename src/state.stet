@@ -5,11 +5,13 @@ import ./access
 import ./belt { Belt }
 import ./dish { Dish }
 import ./plate { Ending, Plate, Serving }
+import ./watch { Watch }
 
 pub type State {
   pub dishes: store.Table<Text, Dish> = store.Table(),
   pub belts: store.Table<Text, Belt> = store.Table(),
-  pub plates: store.Table<Text, Plate, store.InMemory, PlateIndexes> = store.Table(),   // by tag
+  pub plates: store.Table<Text, Plate, store.InMemory, PlateIndexes> = store.Table(),  // by tag
+  pub watches: store.Table<(Text, Text), Watch> = store.Table(),  // by belt and reader
   pub endings: store.Table<Text, Ending, store.OnDisk, EndingIndexes> = store.Table(),  // by id
 }
 
@@ -46,7 +48,7 @@ const max_servings = 10_000
 pub State is saved_state.Stored {
   fn rules(before: State, after: State, edit tx: Tx) {
     // A new table won't compile until it's listed here.
-    State { dishes, belts, plates, endings } = after
+    State { dishes, belts, plates, watches: _, endings } = after
 
     is_final = endings.all_old_rows(before.endings, _ => false)
     kept_final = tx.keeps_rule("an ending is never changed or removed", is_final)

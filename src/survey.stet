@@ -13,9 +13,11 @@ pub data Estimate {
   verdict: Verdict,
 }
 
-// The belt's plates, in the order of their tags.
+// The belt's plates, apart from those presumed taken, in the order of their tags.
 pub fn estimates(state: State, name: Str, belt: Belt, now: Moment) -> List<Estimate> {
-  state.plates.all_with_key(it => it.belt, name).to_list().map(((tag, plate)) => {
+  state.plates.all_with_key(it => it.belt, name).to_list().filter_map(((tag, plate)) => {
+    if plate.track.presence is :presumed_taken(_) { return none }
+
     position = plate.track.position_at(belt, now)
     expires_at = expiry(state, plate)
     Estimate {

@@ -1,8 +1,10 @@
 // Keeps each plate's estimated position up to date.
 import error
 import ./belt { Belt }
+import ./course { Position }
 import ./plate { Plate, Track }
 import ./state { State }
+import ./watch
 
 // Gives a belt a new layout or motion. Each plate is first brought to where the old one had taken
 // it, so that an estimate never has to look back past the belt's last change.
@@ -12,6 +14,9 @@ pub fn change_belt(edit state: State, name: Str, belt: Belt) {
     if belt.layout.length_mm != was.layout.length_mm and not tags.is_empty() {
       fail error.conflict("Clear the belt before changing its length.", code: "belt_in_use")
     }
+
+    // A reader that has been moved can't vouch for its new position yet.
+    if belt.layout.readers != was.layout.readers { _ = state.watches.remove_range(:under(name)) }
 
     for tag in tags {
       _ = state.plates.update(tag, plate => {
@@ -34,10 +39,22 @@ const max_strays = 1_000
 pub fn record(edit state: State, report: Report, now: Moment) -> List<Text> {
   belt = error.found(state.belts.get(report.belt))
   reader = error.found(belt.layout.readers.first_where(fixture => fixture.name == report.reader))
+  untracked = place_tags(edit state, report, belt, reader.position(), now)
+  count_misses(edit state, report, belt, reader.position(), now)
+  untracked
+}
+
+fn place_tags(
+  edit state: State,
+  report: Report,
+  belt: Belt,
+  reader: Position,
+  now: Moment,
+) -> List<Text> {
   has_belt_changed = is_outdated(report, belt.changed_at, now)
   at_reader = Track {
     belt: report.belt,
-    position: reader.position(),
+    position: reader,
     as_of: if has_belt_changed { belt.changed_at } else { report.at },
     seen_at: report.at,
   }
@@ -66,6 +83,25 @@ pub fn record(edit state: State, report: Report, now: Moment) -> List<Text> {
   }
 
   untracked
+}
+
+fn count_misses(edit state: State, report: Report, belt: Belt, reader: Position, now: Moment) {
+  key = (report.belt, report.reader)
+  (heard, vouched) = watch.hear(state.watches.get(key), report.at, now)
+  state.watches.put(key, heard)
+  period = vouched else return
+
+  for (tag, plate) in state.plates.all_with_key(it => it.belt, report.belt).to_list() {
+    if plate.track.presence is :presumed_taken(_) { continue }
+    if not watch.was_due(plate.track, belt, reader, period) { continue }
+
+    presence = plate.track.presence.after_miss(now)
+    if plate.serving is none and presence is :presumed_taken(_) {
+      state.plates.remove(tag)
+    } else {
+      state.plates.put(tag, Plate { ..plate, track: Track { ..plate.track, presence } })
+    }
+  }
 }
 
 // Whether something happened after the report's time. An event that's later than `now` was saved

@@ -10,6 +10,7 @@ import ../survey { Estimate, Pull }
 pub fn add_routes(edit router: http.Router<Text>) {
   router.read("GET /belts/:belt/plates", list_plates)
   router.read("GET /belts/:belt/pulls", list_pulls)
+  router.read("GET /belts/:belt/presumed-taken", list_presumed_taken)
 }
 
 // Stored times are in whole milliseconds.
@@ -79,4 +80,35 @@ fn pull_view(pull: Pull, now: Moment) -> PullView {
     arrives_at: pull.arrives_at,
     late: pull.is_late,
   }
+}
+
+data PresumedTaken is Json { plates: List<MissingView> }
+
+data MissingView is Json {
+  tag: Text,
+  serving_id: Text,
+  dish: Text,
+  last_seen_at: Moment,
+  since: Moment,
+}
+
+fn list_presumed_taken(_: Staff<Text>, request: Request, belt: Name) -> PresumedTaken {
+  database.read(request, state => {
+    if not state.belts.has(belt) { fail error.not_found() }
+
+    var plates = List<MissingView>()
+    for (tag, plate) in state.plates.all_with_key(it => it.belt, belt).to_list() {
+      :presumed_taken(since) = plate.track.presence else continue
+      serving = plate.serving else panic("a stray that goes missing is forgotten")
+      plates.push(MissingView {
+        tag,
+        serving_id: serving.id,
+        dish: serving.dish,
+        last_seen_at: plate.track.seen_at,
+        since,
+      })
+    }
+
+    PresumedTaken { plates }
+  })
 }

@@ -1,8 +1,9 @@
-import server/scenarios { Reply, anonymous }
+import server/scenarios { Reply, anonymous, wait }
 import ./restaurant { reader, serve, staff, when_open }
 
 with scenarios
 
+const gate = "/belts/main/readers/gate/reports"
 const window = "/belts/main/readers/window/reports"
 
 fn late_at_sink() -> Reply { staff().get("/belts/main/pulls?station=sink") }
@@ -39,5 +40,29 @@ test "a report needs a token, a known reader and a time that has come" {
 
     expect reader().post(window, `{"tags":["x"],"at":"2027-03-01T18:00:03+09:00"}`).status() == 200
     expect staff().get("/belts/main/plates").int_at("plates.0.position_mm") / 100 == 60
+  })
+}
+
+// Serves tag "a", which both readers then miss. Returns the serving's id, 90 s later.
+fn serve_and_lose() -> Text {
+  id = serve("a")
+  for turn in 0..4 {
+    if turn > 0 { wait(30s) }
+    for path in [gate, window] { _ = reader().post(path, `{"tags":[]}`) }
+  }
+
+  id
+}
+
+test "a plate that's presumed taken leaves the pull lists until it's read again" {
+  when_open(() => {
+    id = serve_and_lose()
+    expect staff().get("/belts/main/presumed-taken").text_at("plates.0.serving_id") == id
+    wait(200s)
+    expect not staff().get("/belts/main/pulls").contains(id)
+
+    _ = reader().post(window, `{"tags":["a"]}`)
+    expect staff().get("/belts/main/presumed-taken").int_at("plates.size") == 0
+    expect late_at_sink().text_at("stations.0.pulls.0.plate.serving.id") == id
   })
 }

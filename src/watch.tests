@@ -1,0 +1,94 @@
+import ./plate { Presence }
+import ./samples { at, open_restaurant, report, running, serve, shortened, stopped, switch_to }
+import ./state { State }
+
+fn presence(state: State) -> Presence? { state.plates.get("a")?.track.presence }
+
+fn with_plate() -> State {
+  var state = open_restaurant()
+  serve(edit state, "a", 0s)
+  state
+}
+
+// Each of these readers reports nothing once a second.
+fn see_nothing(edit state: State, readers: [Str], from_second: Int, to_second: Int) {
+  for second in from_second..=to_second {
+    for reader in readers { report(edit state, reader, [], second * 1s) }
+  }
+}
+
+test "a plate is presumed taken at its second miss, and is back once it's read" {
+  var state = with_plate()
+  for (from, to, expected) in [
+    (0, 19, Presence.seen),
+    (20, 20, :missed_once),
+    (21, 69, :missed_once),
+    (70, 109, :presumed_taken(at(70s))),
+  ] {
+    see_nothing(edit state, ["gate", "window"], from, to)
+    expect presence(state) == expected
+  }
+
+  report(edit state, "gate", ["a"], 110s)
+  expect presence(state) == :seen and state.plates.get("a")?.serving?.id == "a at 0s"
+}
+
+test "one reader has to miss a plate on two laps" {
+  var state = with_plate()
+  see_nothing(edit state, ["gate"], 0, 119)
+  expect presence(state) == :missed_once
+  see_nothing(edit state, ["gate"], 120, 120)
+  expect presence(state) == :presumed_taken(at(120s))
+}
+
+test "a reader doesn't miss a plate that it has just read" {
+  var state = with_plate()
+  second = each(5, 10, 19)
+  see_nothing(edit state, ["gate"], 0, second - 1)
+  report(edit state, "gate", ["a"], second * 1s)
+  see_nothing(edit state, ["gate"], second, 100)
+  expect presence(state) == :seen
+}
+
+test "a reader misses nothing while it's down" {
+  var state = with_plate()
+  see_nothing(edit state, ["gate", "window"], 0, 0)
+  see_nothing(edit state, ["gate", "window"], 61, 110)
+  expect presence(state) == :seen
+}
+
+test "reports that are sent again don't count a miss twice" {
+  var state = with_plate()
+  see_nothing(edit state, ["gate"], 0, 30)
+  for second in 0..=30 {
+    report(edit state, "gate", [], second * 1s, delay: (31 - second) * 1s)
+  }
+
+  see_nothing(edit state, ["gate"], 31, 40)
+  expect presence(state) == :missed_once
+}
+
+test "a plate that's stopped or stranded isn't missed" {
+  var state = with_plate()
+  switch_to(edit state, if each(true, false) { stopped() } else { shortened(200, 800) }, 5s)
+  see_nothing(edit state, ["gate", "window"], 5, 400)
+  switch_to(edit state, running(), 400s)
+  see_nothing(edit state, ["gate", "window"], 401, 414)
+  expect presence(state) == :seen
+}
+
+test "a reader in the closed section misses nothing" {
+  var state = with_plate()
+  switch_to(edit state, shortened(3_000, 7_000), 0s)
+  see_nothing(edit state, ["window"], 0, 400)
+  expect presence(state) == :seen
+}
+
+test "a stray that's missed twice is forgotten" {
+  var state = open_restaurant()
+  report(edit state, "gate", ["a"], 10s)
+  see_nothing(edit state, ["gate", "window"], 10, 119)
+  expect presence(state) == :missed_once
+  see_nothing(edit state, ["gate"], 120, 120)
+  expect not state.plates.has("a")
+}
