@@ -1,5 +1,6 @@
 // How servings begin and end.
 import error
+import server/saved_state { Tx }
 import ./course { Position }
 import ./plate { Ending, Outcome, Plate, Serving, Track }
 import ./state { State }
@@ -16,7 +17,8 @@ pub fn begin(edit state: State, tag: Str, serving: Serving, belt: Str, position:
     fail error.conflict("That position isn't on the open part of the belt.", code: "not_open")
   }
 
-  take_off(edit state, tag, :replaced, serving.made_at)
+  was_missing = state.plates.get(tag)?.track.presence is some(:presumed_taken(_))
+  take_off(edit state, tag, if was_missing { :presumed_taken } else { :replaced }, serving.made_at)
   if state.endings.has(serving.id) { panic("a serving's id is never used again") }
   track = Track { belt, position, as_of: serving.made_at, seen_at: serving.made_at }
   state.plates.insert(tag, Plate { serving, track })
@@ -30,6 +32,11 @@ pub fn end(edit state: State, id: Str, outcome: Outcome, now: Moment) {
 
   (tag, _) = error.found(state.plates.find(it => it.serving, id))
   take_off(edit state, tag, outcome, now)
+}
+
+// The step for a plate that has been presumed taken for too long to come back.
+pub fn give_up(edit state: State, edit tx: Tx, tag: Str) {
+  take_off(edit state, tag, :presumed_taken, tx.now)
 }
 
 pub fn remove_stray(edit state: State, tag: Str) {

@@ -6,9 +6,11 @@ import settings
 import system
 import server/config
 import server/http
+import server/jobs
 import server/saved_state
 import server/saved_state_disk
 import ./access
+import ./lifecycle
 import ./routes/belts
 import ./routes/dishes
 import ./routes/lists
@@ -23,6 +25,9 @@ fn add_routes(edit router: http.Router<Text>) {
   readers.add_routes(edit router)
   lists.add_routes(edit router)
   router.health("/healthz", () => true)
+  router.background(
+    () => jobs.when_due(database, state => state.plates.times(it => it.given_up), lifecycle.give_up)
+  )
 }
 
 pub fn main() {

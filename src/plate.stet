@@ -6,7 +6,7 @@ import ./course { Position }
 pub data Serving { id: Text, dish: Text, made_at: Moment }
 
 // `replaced` means that the tag was registered again before anyone said what became of the serving.
-pub type Outcome = pulled | taken | replaced
+pub type Outcome = pulled | taken | presumed_taken | replaced
 
 pub data Ending { serving: Serving, tag: Text, outcome: Outcome, ended_at: Moment }
 
@@ -36,3 +36,10 @@ pub fn Track.position_at(self, belt: Belt, now: Moment) -> Position {
 
 // A plate with no serving is a stray: a reader saw it, and nobody knows what it carries.
 pub data Plate { serving: Serving?, track: Track }
+
+// How long a plate that's presumed taken has to turn up again, before its serving ends.
+const time_to_reappear = 1h
+
+pub fn Plate.given_up_at(self) -> Moment? {
+  if @track.presence is :presumed_taken(since) { since + time_to_reappear } else { none }
+}

@@ -23,11 +23,13 @@ pub data PlateIndexes {
   belt: store.Index<Text>,
   serving: store.Index<Text>,
   is_stray: store.Index<Bool>,
+  pub given_up: store.Due,
 }
 
 PlateIndexes is store.Indexes<Text, Plate> {
   fn add_keys(edit self, _tag: Text, plate: Plate) {
     @belt.add(plate.track.belt)
+    @given_up.add(plate.given_up_at())
     @is_stray.add(plate.serving is none)
     if plate.serving is some(serving) { @serving.add_unique(serving.id) }
   }

@@ -1,5 +1,5 @@
-import server/scenarios { Reply, anonymous, wait }
-import ./restaurant { reader, serve, staff, when_open }
+import server/scenarios { Reply, anonymous, kill, move_clock, start, wait }
+import ./restaurant { is_out, outcome_of, reader, serve, staff, when_open }
 
 with scenarios
 
@@ -64,5 +64,46 @@ test "a plate that's presumed taken leaves the pull lists until it's read again"
     _ = reader().post(window, `{"tags":["a"]}`)
     expect staff().get("/belts/main/presumed-taken").int_at("plates.size") == 0
     expect late_at_sink().text_at("stations.0.pulls.0.plate.serving.id") == id
+  })
+}
+
+test "a serving ends an hour after it's presumed taken, even across a crash" {
+  when_open(() => {
+    id = serve_and_lose()
+    move_clock(59m)
+    wait(5s)
+    expect is_out(id)
+
+    kill()
+    move_clock(1m)
+    start([])
+    wait(5s)
+    expect outcome_of(id) == "presumed_taken"
+    expect staff().get("/belts/main/presumed-taken").int_at("plates.size") == 0
+
+    _ = reader().post(window, `{"tags":["a"]}`)
+    expect late_at_sink().json_at("stations.0.pulls.0.plate.serving") == "null"
+    expect outcome_of(id) == "presumed_taken"
+  })
+}
+
+test "a serving that's read again isn't given up" {
+  when_open(() => {
+    id = serve_and_lose()
+    _ = reader().post(window, `{"tags":["a"]}`)
+    move_clock(2h)
+    wait(5s)
+    expect is_out(id)
+  })
+}
+
+test "reusing a missing plate's tag ends its serving as presumed taken, and not the next one" {
+  when_open(() => {
+    first = serve_and_lose()
+    second = serve("a")
+    expect outcome_of(first) == "presumed_taken"
+    move_clock(2h)
+    wait(5s)
+    expect is_out(second)
   })
 }

@@ -36,3 +36,6 @@ pub fn serve(tag: Str, dish: Str = "tuna") -> Text {
   body = json.object().put("tag", tag).put("dish", dish).put("belt", "main").finish()
   staff().post("/servings", body).text_at("id")
 }
+
+pub fn is_out(id: Str) -> Bool { staff().get("/servings/{id}").json_at("ended") == "null" }
+pub fn outcome_of(id: Str) -> Text { staff().get("/servings/{id}").text_at("ended.outcome") }

@@ -1,11 +1,8 @@
 import tasks
 import server/scenarios { Reply, wait }
-import ./restaurant { reader, serve, staff, when_open }
+import ./restaurant { is_out, outcome_of, reader, serve, staff, when_open }
 
 with scenarios
-
-fn outcome_of(id: Str) -> Text { staff().get("/servings/{id}").text_at("ended.outcome") }
-fn is_out(id: Str) -> Bool { staff().get("/servings/{id}").json_at("ended") == "null" }
 
 test "a serving ends once" {
   when_open(() => {
