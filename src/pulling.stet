@@ -50,6 +50,21 @@ pub fn decide(belt: Belt, start: Position, expires_at: Moment?, now: Moment) -> 
   if belt.motion.is_running { :pull_late(next) } else { :pull_by_hand }
 }
 
+// When the plate is due to come off, or none if it won't come off in time.
+pub fn Verdict.pull_time(self, belt: Belt, now: Moment) -> Moment? {
+  match self {
+    :leave_on(stop) | :pull_at(stop) => now + belt.time_to_move(stop.distance)
+    :pull_late(_) | :pull_by_hand => none
+  }
+}
+
+// So a dish that's made ahead of its last pull is also made ahead of its last expiry.
+pub proof fn is_pulled_by_its_expiry(belt: Belt, start: Position, expiry: Moment, now: Moment) {
+  claim if decide(belt, start, expiry, now).pull_time(belt, now) is some(time) {
+    time.ms() <= expiry.ms()
+  }
+}
+
 fn next_stop(course: Course, stations: [Position], start: Position) -> Stop? {
   require course.is_open(start)
   claim if result is some(stop) {

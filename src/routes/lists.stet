@@ -3,7 +3,9 @@ import error
 import json { Json }
 import server/http { Request, Staff }
 import server/verbs { Verbs }
+import ../belt { Belt }
 import ../name { Name }
+import ../restock { Need }
 import ../state { database }
 import ../survey { Estimate, Pull }
 
@@ -11,6 +13,7 @@ pub fn add_routes(edit router: http.Router<Text>) {
   router.read("GET /belts/:belt/plates", list_plates)
   router.read("GET /belts/:belt/pulls", list_pulls)
   router.read("GET /belts/:belt/presumed-taken", list_presumed_taken)
+  router.read("GET /to-make", list_to_make)
 }
 
 // Stored times are in whole milliseconds.
@@ -110,5 +113,20 @@ fn list_presumed_taken(_: Staff<Text>, request: Request, belt: Name) -> Presumed
     }
 
     PresumedTaken { plates }
+  })
+}
+
+data ToMakeWanted is http.Query { belt: Name? }
+data ToMake is Json { at: Moment, dishes: List<Need> }
+
+fn list_to_make(_: Staff<Text>, request: Request, wanted: ToMakeWanted) -> ToMake {
+  now = current_time()
+  database.read(request, state => {
+    belts: List<(Text, Belt)> = match wanted.belt {
+      some(name) => [(name, error.found(state.belts.get(name)))]
+      none => state.belts.all().to_list()
+    }
+
+    ToMake { at: now, dishes: restock.needs(state, belts, now) }
   })
 }

@@ -1,5 +1,6 @@
 import time
 import server/scenarios { Reply, power_loss, start, wait }
+import ../samples { layout }
 import ./restaurant { manager, serve, staff, when_open }
 
 with scenarios
@@ -83,5 +84,19 @@ test "a new limit applies to the plates that are out, which are listed as they'l
     expect at_sink.text_at("stations.0.pulls.1.plate.tag") == "a"
     expect staff().get("/belts/main/pulls?station=roof").status() == 404
     expect staff().get("/belts/side/pulls").status() == 404
+  })
+}
+
+test "chefs are told what to make, for the restaurant or for one belt" {
+  when_open(() => {
+    _ = manager().put("/belts/side", json.encode(layout))
+    _ = serve("a")
+    expect staff().get("/to-make").json_at("dishes") == "[]"
+    expect staff().get("/to-make?belt=side").json_at("dishes")
+      == `[{"dish":"tuna","plates_left":0,"runs_out_at":null}]`
+    expect staff().get("/to-make?belt=roof").status() == 404
+
+    wait(180s)
+    expect staff().get("/to-make").int_at("dishes.0.plates_left") == 1
   })
 }
