@@ -35,7 +35,7 @@ pub fn main() {
   host = settings.host("HOST") else "127.0.0.1"
   port = settings.port("PORT") else 8080
   tokens = access.tokens_from_env()
-  http_config = http.Config { max_body: 65_536, staff_role: access.staff_role }
+  http_config = http.Config { max_body: 262_144, staff_role: access.staff_role }
 
   // Check the settings first, since opening the data may upgrade it, and that can't be undone.
   http_config.validate(host)

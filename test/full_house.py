@@ -1,0 +1,114 @@
+#!/usr/bin/env python3
+"""Fills the built server to every quota, calls each route at that size, and kills and restarts it."""
+import http.client
+import json
+import os
+import subprocess
+import threading
+import time
+from concurrent.futures import ThreadPoolExecutor
+from contextlib import contextmanager
+
+TOKEN = "manager-token-for-the-script"
+SETTINGS = {
+    "MANAGER_TOKENS": f"manager:{TOKEN}",
+    "STAFF_TOKENS": "staff:staff-token-for-the-script",
+    "READER_TOKENS": "reader:reader-token-for-the-script",
+}
+DISHES, BELTS, SERVINGS, STRAYS = 2_000, 100, 10_000, 1_000
+local = threading.local()
+
+
+def call(method, path, body=None, status=200):
+    if not hasattr(local, "connection"):
+        local.connection = http.client.HTTPConnection("127.0.0.1", int(os.environ["PORT"]), timeout=60)
+    headers = {"authorization": f"Bearer {TOKEN}", "content-type": "application/json"}
+    local.connection.request(method, path, body and json.dumps(body), headers)
+    response = local.connection.getresponse()
+    text = response.read()
+    assert response.status == status, (method, path, response.status, text[:200])
+    return None if path == "/healthz" else json.loads(text)
+
+
+def timed(method, path, body=None, status=200):
+    began = time.monotonic()
+    reply = call(method, path, body, status)
+    print(f"{time.monotonic() - began:6.3f} s  {method} {path}")
+    return reply
+
+
+def for_each(count, action):
+    with ThreadPoolExecutor(16) as pool:
+        return list(pool.map(action, range(count)))
+
+
+@contextmanager
+def server():
+    with open("server.log", "a") as log:
+        process = subprocess.Popen([os.environ["PROGRAM"]], env=os.environ | SETTINGS, stdout=log, stderr=log)
+    try:
+        for _ in range(600):
+            vars(local).clear()
+            try:
+                call("GET", "/healthz")
+                break
+            except ConnectionError:
+                assert process.poll() is None, open("server.log").read()
+                time.sleep(0.1)
+        yield
+    finally:
+        process.kill()
+        process.wait()
+
+
+def tag(number):
+    return str(number).rjust(64, "皿")
+
+
+def register(number, status=201):
+    body = {"tag": tag(number), "dish": f"d{number % DISHES}", "belt": "b0", "position_mm": number * 100}
+    return call("POST", "/servings", body, status)
+
+
+def listed(pulls):
+    at_stations = [pull["plate"] for station in pulls["stations"] for pull in station["pulls"]]
+    return sorted(plate["tag"] for plate in at_stations + pulls["by_hand"])
+
+
+# A lap takes 500 s, so no plate with a limit of 400 s has another one in it.
+fixtures = [{"name": f"f{index}", "position_mm": index * 15_000} for index in range(64)]
+layout = {"length_mm": 1_000_000, "speed_mm_per_second": 2_000, "stations": fixtures, "readers": fixtures}
+every_tag = sorted(tag(number) for number in range(SERVINGS + STRAYS))
+
+with server():
+    for_each(DISHES, lambda number: call("PUT", f"/dishes/d{number}", {"limit_seconds": 400, "notice_seconds": 400}))
+    for_each(BELTS, lambda number: call("PUT", f"/belts/b{number}", layout))
+    servings = for_each(SERVINGS, register)
+    call("PUT", "/dishes/extra", {"limit_seconds": 400}, 409)
+    call("PUT", "/belts/extra", layout, 409)
+    refusal = call("POST", "/servings", {"tag": "extra", "dish": "d0", "belt": "b0"}, 409)
+    assert refusal["message"] == "Too many servings are out.", refusal
+    register(0)  # A tag can still be reused.
+
+    timed("POST", "/belts/b0/start")
+    for first in range(SERVINGS, SERVINGS + STRAYS, 500):
+        report = {"tags": [tag(number) for number in range(first, first + 500)]}
+        assert timed("POST", "/belts/b0/readers/f1/reports", report) == {"untracked": []}
+    assert timed("POST", "/belts/b0/readers/f1/reports", {"tags": ["extra"]}) == {"untracked": ["extra"]}
+
+    assert listed(timed("GET", "/belts/b0/pulls")) == every_tag
+    assert len(timed("GET", "/belts/b0/plates")["plates"]) == len(every_tag)
+    assert len(timed("GET", "/to-make")["dishes"]) == DISHES
+    assert len(timed("GET", "/dishes")["dishes"]) == DISHES
+    assert len(timed("GET", "/belts")["belts"]) == BELTS
+    assert timed("GET", "/belts/b0/presumed-taken") == {"plates": []}
+    timed("POST", "/belts/b0/shorten", {"from_mm": 300_000, "to_mm": 400_000})
+    timed("POST", "/belts/b0/stop")
+    before = timed("GET", "/belts/b0/plates")["plates"]
+
+with server():
+    after = call("GET", "/belts/b0/plates")["plates"]
+    assert [plate["position_mm"] for plate in after] == [plate["position_mm"] for plate in before]
+    assert listed(call("GET", "/belts/b0/pulls")) == every_tag
+    assert call("GET", f"/servings/{servings[0]['id']}")["ended"]["outcome"] == "replaced"
+    timed("POST", f"/servings/{servings[1]['id']}/pulled")
