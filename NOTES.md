@@ -10,12 +10,30 @@ The spec is a short brief. Each of these is decided as stated, until the owner s
 5. **When is a plate presumed taken?** When working readers have missed it twice since it was last seen. That doesn't end its serving, since a read may yet bring it back. An hour without one does.
 6. **When does a dish need making?** When its last plate is due to be pulled within the dish's notice time, or there's none. A plate is pulled before it expires, so waiting for the expiry would leave a gap.
 7. **Who may do what?** The spec names managers, chefs, staff and readers, but no sign-in. Each kind has bearer tokens, and chefs count as staff.
+8. **Who says that a belt has stopped?** Staff or a belt's controller, as it happens. The service doesn't work that out from the readers, so a stop that nobody reports makes the belt's plates look taken until they're read again.
 
 ## Rules that must always hold
 1. A plate is listed for pulling at the last station that it's expected to reach in time.
 2. A plate that's thought to be on a belt is never left off the lists when another lap would take it past its limit.
-3. Food keeps aging while the belt is stopped. Nothing makes a serving younger.
+3. Food keeps aging while the belt is stopped, and no request makes a serving younger.
 4. A reused tag starts a new serving, and each serving ends exactly once.
-5. A plate isn't presumed taken because the belt stopped or a reader went quiet, and one that's read again is back on the lists.
+5. A plate isn't presumed taken because of a reported stop or a reader that has gone quiet, and one that's read again is back on the lists.
 6. Chefs are told to make a dish before its last plate expires.
 7. Only a manager changes a freshness limit.
+
+## Other rules
+- A serving's age counts from its registration, by the server's clock, so that and the readers' clocks have to be kept right. Registering a tag again always starts a new serving at age 0, so a chef mustn't rescan old food.
+- Arriving exactly at the limit is in time.
+- A plate that passes its last station unpulled is listed at the next one, marked late.
+- A tag that's read and has no serving is a stray, even if its serving has just ended. Its age is unknown, so it's listed like an expired plate. It's forgotten once it's missed twice.
+- A reader misses a plate when its reports go on for 10 s past the time that the plate was due, without naming it.
+- A plate that's presumed taken is on no pull list, and doesn't count toward its dish. Nor does a late or stranded plate count.
+- A serving whose tag is reused ends as `presumed_taken` if it was so, and otherwise as `replaced`.
+- A read on another belt moves the plate there, with its serving.
+- A read is ignored if it's older than the tag's last read, registration or ending. One that's older than the belt's last change shows that the plate is there, but doesn't move it.
+- A report that's dated up to 5 s ahead counts as made now, and a later one is refused.
+- A belt has at most one closed section, which can't span position 0, and needs one open station. Its length can't change while it has plates, even ones presumed taken.
+- Dishes and belts aren't deleted. A dish that's off the menu is never asked for, but can still be served. Ended servings are kept for good.
+- Names and tags are compared exactly. They have 1 to 64 characters, with no slash, backslash or ASCII control character, and no dot at the start.
+- A limit or a notice is at most a day. A belt is at most 1 km long, runs at 1 to 2,000 mm/s, and has at most 64 stations and 64 readers.
+- The quotas are 2,000 dishes, 100 belts, 10,000 servings out, 1,000 strays, and 500 tags in a report. Strays past the quota are named in the reply's `untracked`, and the rest of that report counts.
