@@ -31,7 +31,8 @@ fn plate_view(estimate: Estimate, now: Moment) -> PlateView {
     serving: estimate.plate.serving.map(serving => ServingView {
       id: serving.id,
       dish: serving.dish,
-      age_seconds: (now - serving.made_at).seconds(),
+      // A list may include a plate that was registered just after the list's time was taken.
+      age_seconds: max(now - serving.made_at, 0s).seconds(),
       expires_at: estimate.expires_at else panic("every serving expires"),
     }),
   }

@@ -1,5 +1,5 @@
 import time
-import server/scenarios { Reply, power_loss, start, wait }
+import server/scenarios { Reply, move_clock, power_loss, start, wait }
 import ../samples { layout }
 import ./restaurant { manager, serve, staff, when_open }
 
@@ -98,5 +98,13 @@ test "chefs are told what to make, for the restaurant or for one belt" {
 
     wait(180s)
     expect staff().get("/to-make").int_at("dishes.0.plates_left") == 1
+  })
+}
+
+test "a plate that's newer than the list doesn't have a negative age" {
+  when_open(() => {
+    _ = serve("a")
+    move_clock(-2s)
+    expect staff().get("/belts/main/plates").int_at("plates.0.serving.age_seconds") == 0
   })
 }
