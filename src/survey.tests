@@ -1,192 +1,279 @@
-// Compares the service with a model of the dining room, in which the sample belt is 100 cells and a
-// plate moves one cell a second. The model finds its answers by walking forward cell by cell.
-import ./belt { Motion, Section }
+// Takes the same steps in the service and in model.tests, and compares the two every second.
+import error
+import ./belt { Layout, Motion, Section }
 import ./dish { Dish }
+import ./lifecycle
+import ./model { Line, Piece, Plan, Recipe, Ring, Room, Shortage, Spot }
+import ./plate { Serving }
 import ./restock
-import ./samples { at, main_belt, open_restaurant, report, running, serve, switch_to }
+import ./tracking { Report }
 
-const station_cells = [40, 90]
-const reader_cells: List<(Text, Int)> = [("gate", 10), ("window", 60)]
+const cell_mm = 100
 
-// A plate that a diner took goes on moving here, since the service can't know yet.
-data Piece { tag: Text, cell: Int, made: Int, is_taken: Bool = false, readers_passed: Int = 0 }
-
-data Room {
-  second: Int = 0,
-  limit: Int = 250,
-  is_running: Bool = true,
-  closed: (Int, Int)? = none,
-  pieces: List<Piece> = [],
-}
-
-fn Room.is_closed(self, cell: Int) -> Bool { @closed is some((from, to)) and from <= cell < to }
-
-fn Room.next_cell(self, cell: Int) -> Int {
-  var next = (cell + 1) % 100
-  while @is_closed(next) { next = (next + 1) % 100 }
-  next
-}
-
-// Each station that the piece gets to in the next `seconds`, with how long that takes.
-fn Room.visits(self, piece: Piece, seconds: Int) -> List<(Int, Int)> {
-  var cell = piece.cell, found = List<(Int, Int)>()
-  if @is_closed(cell) { return found }
-  for wait in 0..=seconds {
-    if station_cells.has(cell) { found.push((cell, wait)) }
-    cell = @next_cell(cell)
-  }
-
-  found
-}
-
-fn Room.visits_in_time(self, piece: Piece) -> List<(Int, Int)> {
-  @visits(piece, piece.made + @limit - @second)
-}
-
-fn Room.listing(self, piece: Piece) -> Text? {
-  in_time = @visits_in_time(piece)
-  if in_time.last() is some((cell, _)) {
-    if in_time.count(((other, _)) => other == cell) > 1 { return none }
-    return "{piece.tag} at {cell}"
-  }
-
-  if @is_closed(piece.cell) or not @is_running { return "{piece.tag} by hand" }
-  "{piece.tag} late at {@visits(piece, 100)[0].0}"
-}
-
-fn listings(state: State, second: Int) -> List<Text> {
-  (belt, now) = (main_belt(state), at(second * 1s))
-  plates = estimates(state, "main", belt, now)
-  var found = pulls_by_hand(plates).map(estimate => "{estimate.tag} by hand")
-  for station in belt.layout.stations {
-    for pull in pulls_at(station, plates, belt, now) {
-      found.push(
-        "{pull.estimate.tag} {if pull.is_late { "late at" } else { "at" }} {station.position_mm / 100}"
-      )
-    }
-  }
-
-  found.sorted()
-}
-
-fn Room.tick(edit self, edit state: State) {
-  @second += 1
-  var passing = List<(Int, Text)>()
-  for index in 0..@pieces.size {
-    if not @is_running or @is_closed(@pieces[index].cell) { continue }
-    cell = @next_cell(@pieces[index].cell)
-    edit piece = @pieces[index]
-    piece.cell = cell
-    if not piece.is_taken {
-      passing.push((cell, piece.tag))
-    } else if reader_cells.any(((_, reader)) => reader == cell) {
-      piece.readers_passed += 1
-    }
-  }
-
-  for (reader, cell) in reader_cells {
-    report(
-      edit state,
-      reader,
-      passing.filter(pass => pass.0 == cell).map(pass => copy pass.1),
-      @second * 1s,
-    )
-  }
-}
-
-fn Room.check(self, state: State) {
-  var tracked = List<Piece>()
-  for piece in @pieces {
-    if state.plates.get(piece.tag)?.track.presence is some(:presumed_taken(_)) {
-      expect piece.is_taken and piece.readers_passed >= 2
-    } else {
-      tracked.push(piece)
-    }
-  }
-
-  expect listings(state, @second) == tracked.filter_map(piece => @listing(piece)).sorted()
-
-  will_last = tracked.any(piece => @visits_in_time(piece).any(((_, wait)) => wait > 60))
-  expect restock.needs(state, state.belts.all().to_list(), at(@second * 1s)).is_empty() == will_last
-}
-
-type Tag = a | b | c
+type Tag = a | b | c | d
+type BeltName = main | side
+type DishName = tuna | eel
 type Seconds = Int where 1 <= it <= 300
+type Cell = Int where 0 <= it < 100
+
+table Pace | ms_per_cell: Int {
+  slow     | 1_000
+  brisk    | 500
+  fast     | 250
+}
 
 table Shortcut  | from: Int | to: Int {
   past_the_door | 30        | 70
   to_the_window | 20        | 60
   at_the_end    | 85        | 100
   to_the_door   | 5         | 40
+  at_the_start  | 0         | 15
+}
+
+type Floor = usual | more_stations | moved_readers | small
+
+fn Floor.plan(self) -> Plan {
+  match self {
+    :usual => plan_of(100, [("door", 40), ("sink", 90)], [("gate", 10), ("window", 60)])
+    :more_stations =>
+      plan_of(100, [("sink", 99), ("door", 60), ("hatch", 0)], [("gate", 10), ("window", 60)])
+    :moved_readers => plan_of(100, [("door", 25)], [("gate", 0), ("window", 4)])
+    :small => plan_of(40, [("door", 10), ("sink", 35)], [("gate", 20)])
+  }
+}
+
+fn plan_of(cells: Int, stations: List<(Text, Int)>, readers: List<(Text, Int)>) -> Plan {
+  Plan {
+    cells,
+    stations: stations.map(((name, cell)) => Spot { name, cell }),
+    readers: readers.map(((name, cell)) => Spot { name, cell }),
+  }
+}
+
+fn fixture_of(spot: Spot) -> Fixture {
+  Fixture { name: spot.name, position_mm: spot.cell * cell_mm }
+}
+
+fn belt_of(ring: Ring, changed_at: Moment) -> Belt {
+  layout = Layout {
+    length_mm: ring.plan.cells * cell_mm,
+    speed_mm_per_second: cell_mm * 1_000 / ring.ms_per_cell,
+    stations: ring.plan.stations.map(fixture_of),
+    readers: ring.plan.readers.map(fixture_of),
+  }
+
+  closed = ring.closed.map(((from, to)) => Section { from_mm: from * cell_mm, to_mm: to * cell_mm })
+  Belt { layout, motion: Motion { is_running: ring.is_running, closed }, changed_at }
+}
+
+fn line_of(estimate: Estimate, station: Text?, arrives_at: Moment?, is_late: Bool) -> Line {
+  expect estimate.position % (cell_mm * 1_000) == 0
+  cell = estimate.position / (cell_mm * 1_000)
+  Line { station, tag: estimate.tag, cell, arrives: arrives_at.map(at => Int(at.ms())), is_late }
+}
+
+type Trial { room: Room = Room { belts: Map(), dishes: Map() }, state: State = State {} }
+
+fn Trial.new() -> Trial {
+  var trial = Trial {}
+  trial.set_dish("tuna", Recipe { limit: 250_000, notice: 60_000 })
+  trial.set_dish("eel", Recipe { limit: 90_000, notice: 20_000 })
+  trial.set_belt("main", Ring { plan: Floor.usual.plan(), ms_per_cell: 1_000 })
+  trial.set_belt("side", Ring { plan: Floor.small.plan(), ms_per_cell: 500 })
+  trial
+}
+
+fn Trial.now(self) -> Moment { Moment.from_ms(@room.now) }
+
+fn Trial.set_dish(edit self, name: Str, recipe: Recipe) {
+  Recipe { limit, notice, on_menu } = recipe
+  @room.dishes[name] = recipe
+  @state.dishes.put(name, Dish {
+    limit_seconds: limit / 1_000,
+    notice_seconds: notice / 1_000,
+    on_menu,
+  })
+}
+
+fn Trial.set_belt(edit self, name: Str, take ring: Ring) {
+  belt = belt_of(ring, @now())
+  expect (belt.layout.flaw(belt.motion.closed) is none) == ring.is_sound()
+  if not ring.is_sound() or @room.belts.get(name) == ring { return }
+
+  if @room.pieces.any(piece => piece.belt == name)
+      and @room.belts[name].plan.cells != ring.plan.cells {
+    expect tracking.change_belt(edit @state, name, belt) fails error.Error { status: 409, .. }
+  } else {
+    tracking.change_belt(edit @state, name, belt)
+    @room.belts[name] = ring
+  }
+}
+
+fn Trial.serve(edit self, tag: Str, dish: Str, belt: Str, cell: Cell) {
+  @wait(1)  // A serving's id has its time in it.
+  serving = Serving { id: "{tag} at {@room.now}", dish, made_at: @now() }
+  position = cell * cell_mm * 1_000
+  if @room.belts[belt].is_open(cell) {
+    lifecycle.begin(edit @state, tag, serving, belt, position)
+    @room.pieces.retain(piece => piece.tag != tag)
+    @room.pieces.push(Piece { tag, dish, made: @room.now, belt, cell })
+  } else {
+    expect lifecycle.begin(edit @state, tag, serving, belt, position) fails error.Error {
+      status: 409,
+      ..,
+    }
+  }
+}
+
+fn Trial.pull(edit self, tag: Str) {
+  piece = @room.pieces.first_where(piece => piece.tag == tag) else return
+  lifecycle.end(edit @state, "{tag} at {piece.made}", :pulled, @now())
+  @room.pieces.retain(other => other.tag != tag)
+}
+
+fn Trial.tick(edit self) {
+  for message in @room.tick() {
+    at = Moment.from_ms(message.at)
+    report = Report { belt: message.belt, reader: message.reader, tags: message.tags, at }
+    expect tracking.record(edit @state, report, @now()).is_empty()
+  }
+}
+
+fn Trial.wait(edit self, seconds: Int) {
+  end = @room.now + seconds * 1_000
+  while @room.now < end {
+    @tick()
+    if @room.now % 1_000 == 0 { @check() }
+  }
+}
+
+fn Trial.pull_lists(self, name: Str) -> List<Line> {
+  belt = @state.belts.get(name) else panic("a belt is never removed")
+  plates = estimates(@state, name, belt, @now())
+  var lines = List<Line>()
+  for station in belt.layout.stations {
+    for pull in pulls_at(station, plates, belt, @now()) {
+      lines.push(line_of(pull.estimate, Text(station.name), pull.arrives_at, pull.is_late))
+    }
+  }
+
+  lines + pulls_by_hand(plates).map(estimate => line_of(estimate, none, none, false))
+}
+
+fn Trial.to_make(self, names: [Text]) -> List<Shortage> {
+  belts = @state.belts.all().to_list().filter(((name, _)) => names.has(name))
+  restock.needs(@state, belts, @now()).map(need => Shortage {
+    dish: need.dish,
+    plates_left: need.plates_left,
+    runs_out: need.runs_out_at.map(at => Int(at.ms())),
+  })
+}
+
+fn Trial.check(self) {
+  var tracked = Room { ..@room, pieces: [] }
+  for piece in @room.pieces {
+    if @state.plates.get(piece.tag)?.track.presence is some(:presumed_taken(_)) {
+      expect piece.is_taken and piece.readers_passed >= 2
+    } else {
+      tracked.pieces.push(piece)
+    }
+  }
+
+  names = @room.belts.keys()
+  expect @to_make(names) == tracked.to_make(names)
+  for name in names {
+    expect @pull_lists(name) == tracked.pull_lists(name)
+    expect @to_make([name]) == tracked.to_make([name])
+  }
 }
 
 type Step =
   | wait(Seconds)
-  | serve(Tag)
+  | serve(Tag, DishName, BeltName, Cell)
   | eat(Tag)
-  | set_running(Bool)
-  | close(Shortcut?)
-  | set_limit(Seconds)
+  | pull(Tag)
+  | set_running(BeltName, Bool)
+  | close(BeltName, Shortcut?)
+  | set_pace(BeltName, Pace)
+  | lay_out(BeltName, Floor)
+  | set_limit(DishName, Seconds)
+  | set_notice(DishName, Seconds?)  // none takes the dish off the menu
+
+fn Trial.apply(edit self, step: Step) {
+  match step {
+    :wait(seconds) => @wait(seconds)
+    :serve(tag, dish, belt, cell) => @serve(tag.name, dish.name, belt.name, cell)
+    :eat(tag) => for edit piece in @room.pieces {
+      if piece.tag == tag.name { piece.is_taken = true }
+    }
+    :pull(tag) => @pull(tag.name)
+    :set_running(belt, is_running) =>
+      @set_belt(belt.name, Ring { ..@room.belts[belt.name], is_running })
+    :close(belt, shortcut) => {
+      closed = shortcut.map(it => (it.from, it.to))
+      @set_belt(belt.name, Ring { ..@room.belts[belt.name], closed })
+    }
+    :set_pace(belt, pace) =>
+      @set_belt(belt.name, Ring { ..@room.belts[belt.name], ms_per_cell: pace.ms_per_cell })
+    :lay_out(belt, floor) =>
+      @set_belt(belt.name, Ring { ..@room.belts[belt.name], plan: floor.plan() })
+    :set_limit(dish, seconds) =>
+      @set_dish(dish.name, Recipe { ..@room.dishes[dish.name], limit: seconds * 1_000 })
+    :set_notice(dish, seconds) => @set_dish(dish.name, Recipe {
+      ..@room.dishes[dish.name],
+      notice: (seconds else 0) * 1_000,
+      on_menu: seconds is not none,
+    })
+  }
+
+  @check()
+}
 
 type Steps = List<Step> where it.size <= 12
 
-fn Room.apply(edit self, edit state: State, step: Step) {
-  match step {
-    :wait(seconds) => for _ in 0..seconds {
-      @tick(edit state)
-      @check(state)
-    }
-    :serve(tag) => {
-      @tick(edit state)  // A sample serving's id has its time in it.
-      @pieces.retain(piece => piece.tag != tag.name)
-      @pieces.push(Piece { tag: tag.name, cell: 0, made: @second })
-      serve(edit state, tag.name, @second * 1s)
-    }
-    :eat(tag) => for edit piece in @pieces {
-      if piece.tag == tag.name { piece.is_taken = true }
-    }
-    :set_running(is_running) => @is_running = is_running
-    :close(shortcut) => @closed = shortcut.map(it => (it.from, it.to))
-    :set_limit(limit) => {
-      @limit = limit
-      state.dishes.put("tuna", Dish { limit_seconds: limit, notice_seconds: 60, on_menu: true })
-    }
-  }
-
-  closed = @closed.map(((from, to)) => Section { from_mm: from * 100, to_mm: to * 100 })
-  motion = Motion { is_running: @is_running, closed }
-  if motion != main_belt(state).motion {
-    switch_to(edit state, Belt { ..running(), motion }, @second * 1s)
-  }
-}
-
 test "the lists agree with the model at every second" (steps: Steps) {
   set_time_limit(120s)
-  var state = open_restaurant(), room = Room {}
-  for step in [Step.serve(:a)] + steps {
-    room.apply(edit state, step)
-    room.check(state)
+  var trial = Trial()
+  for step in [Step.serve(:a, :tuna, :main, 0)] + steps { trial.apply(step) }
+}
+
+type Pause = Int where 0 <= it <= 30
+
+// A generated list tends to be short, and to leave the belts empty.
+test "the lists agree with the model through a busy shift" (steps: [(Step, Pause); 40]) {
+  set_time_limit(120s)
+  var trial = Trial()
+  for tag in Tag.all {
+    trial.apply(:serve(tag, DishName.all[Int(tag) % 2], BeltName.all[Int(tag) / 2], 0))
+  }
+
+  for (step, pause) in steps {
+    trial.apply(step)
+    trial.wait(pause)
   }
 }
 
 // This doesn't use the model's rule. It asks what happens to diners if staff follow the lists.
 test "staff who follow the lists pull a plate in time, and within a lap of its limit" {
-  var state = open_restaurant(), room = Room {}
-  room.apply(edit state, :set_limit(each(50, 90, 139, 140, 141, 300)))
-  room.apply(
-    edit state,
-    :close(each(none, some(Shortcut.past_the_door), some(Shortcut.to_the_door))),
-  )
-  room.apply(edit state, :serve(:a))
+  var trial = Trial()
+  limit = each(50, 90, 139, 140, 141, 300)
+  pace = each(Pace.all)
+  trial.apply(:set_limit(:tuna, limit))
+  trial.apply(:set_pace(:main, pace))
+  trial.apply(:close(:main, each(none, some(Shortcut.past_the_door), some(Shortcut.to_the_door))))
+  trial.apply(:serve(:a, :tuna, :main, 0))
   loop {
-    piece = room.pieces[0]
-    age = room.second - piece.made
-    expect age <= room.limit
-    if listings(state, room.second) == ["a at {piece.cell}"] {
-      expect age > room.limit - 100
+    piece = trial.room.pieces[0]
+    time_left = piece.made + limit * 1_000 - trial.room.now
+    expect time_left >= 0
+    if Floor.usual.plan().stations.first_where(spot => spot.cell == piece.cell) is some(station)
+        and trial.pull_lists("main") is [line]
+        and line.station == station.name
+        and not line.is_late {
+      expect time_left < 100 * pace.ms_per_cell
       return
     }
 
-    room.tick(edit state)
+    while trial.room.pieces[0].cell == piece.cell { trial.tick() }
   }
 }
