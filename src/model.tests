@@ -1,13 +1,19 @@
-// A slow model of the dining room, written from NOTES.md, which survey.tests compares with the
-// service. It shares no code with it. A belt is a ring of cells, and the model finds each answer by
-// walking a plate forward cell by cell. Times are in milliseconds.
+// A slow model of what the service should believe, written from NOTES.md, which survey.tests
+// compares with it. The two share no code. A belt is a ring of cells, and the model finds each
+// answer by walking a plate forward cell by cell. Times are in milliseconds.
 
 // A station or a reader.
 pub data Spot { name: Text, cell: Int }
 
 pub data Plan { cells: Int, stations: List<Spot>, readers: List<Spot> }
 
-pub data Ring { plan: Plan, ms_per_cell: Int, is_running: Bool = true, closed: (Int, Int)? = none }
+pub data Ring {
+  plan: Plan,
+  ms_per_cell: Int,
+  is_running: Bool = true,
+  closed: (Int, Int)? = none,
+  changed: Int = 0,
+}
 
 pub fn Ring.is_open(self, cell: Int) -> Bool {
   cell < @plan.cells and not (@closed is some((from, to)) and from <= cell < to)
@@ -18,14 +24,14 @@ pub fn Ring.is_sound(self) -> Bool {
     and not (@closed is some((_, to)) and to > @plan.cells)
 }
 
-fn Ring.next_cell(self, cell: Int) -> Int {
+pub fn Ring.next_cell(self, cell: Int) -> Int {
   var next = (cell + 1) % @plan.cells
   while not @is_open(next) { next = (next + 1) % @plan.cells }
   next
 }
 
 // Whether a plate that's in this cell moves on at this time.
-fn Ring.moves(self, cell: Int, time: Int) -> Bool {
+pub fn Ring.moves(self, cell: Int, time: Int) -> Bool {
   @is_running and @is_open(cell) and time % @ms_per_cell == 0
 }
 
@@ -48,59 +54,118 @@ fn Ring.visits(self, start: Int, duration: Int) -> List<Visit> {
 
 pub data Recipe { limit: Int, notice: Int, on_menu: Bool = true }
 
-// A plate that a diner took goes on moving here, since the service can't know yet.
+// A plate as the service should see it. A stray has no dish.
 pub data Piece {
   tag: Text,
-  dish: Text,
+  dish: Text?,
   made: Int,
+  seen: Int,
   belt: Text,
   cell: Int,
-  is_taken: Bool = false,
-  readers_passed: Int = 0,
+  passes: List<(Text, Int)> = [],  // the readers that it should have passed, and when
+  misses: Int = 0,
+}
+
+pub fn Piece.is_presumed_taken(self) -> Bool { @misses >= 2 }
+
+fn Piece.move_on(edit self, ring: Ring, time: Int) {
+  if not ring.moves(@cell, time) { return }
+  @cell = ring.next_cell(@cell)
+  for reader in ring.plan.readers {
+    if reader.cell == @cell { @passes.push((reader.name, time)) }
+  }
 }
 
 pub data Room {
   now: Int = 0,
-  belts: Map<Text, Ring>,
-  dishes: Map<Text, Recipe>,
-  pieces: List<Piece> = [],
+  belts: Map<Text, Ring> = Map(),
+  dishes: Map<Text, Recipe> = Map(),
+  pieces: Map<Text, Piece> = Map(),             // by tag
+  ended: Map<Text, Int> = Map(),                // when each tag's last serving ended
+  runs: Map<(Text, Text), (Int, Int)> = Map(),  // each reader's first and last unbroken reports
+}
+
+// Every belt takes a whole number of these to move by a cell.
+const beat = 250
+
+pub fn Room.tick(edit self) {
+  @now += beat
+  for tag in @pieces.keys() {
+    edit piece = @pieces[tag]
+    piece.move_on(@belts[piece.belt], @now)
+  }
+}
+
+pub fn Room.change_belt(edit self, name: Str, ring: Ring) {
+  if @belts.get(name)?.plan.readers != ring.plan.readers { @runs.retain((key, _) => key.0 != name) }
+
+  @belts[name] = Ring { ..ring, changed: @now }
+  for tag in @pieces.keys() {
+    if @pieces[tag].belt == name { @pieces[tag].passes.clear() }
+  }
+}
+
+pub fn Room.end(edit self, tag: Str) {
+  if @pieces.swap_remove(tag)?.dish is not none { @ended[tag] = @now }
 }
 
 // A reader's report.
 pub data Message { belt: Text, reader: Text, tags: List<Text>, at: Int }
 
-// Every belt's speed is a whole number of these for each cell.
-const beat = 250
+// Returns false if the belt no longer has that reader.
+pub fn Room.receive(edit self, message: Message) -> Bool {
+  reader = @belts[message.belt].plan.readers.first_where(spot => spot.name == message.reader)?.cell
+    else return false
+  for tag in message.tags { @read(tag, message.belt, reader, message.at) }
+  @count_misses(message)
+  true
+}
 
-// Lets one beat pass, and returns what the readers report. Each does so at least once a second.
-pub fn Room.tick(edit self) -> List<Message> {
-  @now += beat
-  var sent = List<Message>()
-  for name, ring in @belts {
-    var arrivals = List<(Int, Text)>()
-    for edit piece in @pieces {
-      if piece.belt != name or not ring.moves(piece.cell, @now) { continue }
-      piece.cell = ring.next_cell(piece.cell)
-      if not piece.is_taken {
-        arrivals.push((piece.cell, piece.tag))
-      } else if ring.plan.readers.any(reader => reader.cell == piece.cell) {
-        piece.readers_passed += 1
-      }
-    }
+fn Room.read(edit self, tag: Str, belt: Str, reader: Int, at: Int) {
+  if at < (@pieces.get(tag)?.seen else @ended.get(tag) else 0) { return }
 
-    for reader in ring.plan.readers {
-      tags = arrivals.filter(arrival => arrival.0 == reader.cell).map(arrival => copy arrival.1)
-      if not tags.is_empty() or @now % 1_000 == 0 {
-        sent.push(Message { belt: name, reader: reader.name, tags, at: @now })
-      }
-    }
+  ring = @belts[belt]
+  is_known_here = @pieces.get(tag)?.belt == belt
+  stray = Piece { tag, dish: none, made: at, seen: at, belt, cell: reader }
+  edit piece = @pieces.get_or_insert(tag, stray)
+  if at > piece.seen { piece.misses = 0 }
+  piece.seen = at
+  if at < ring.changed and is_known_here { return }
+
+  (piece.belt, piece.cell, piece.passes) = (belt, reader, [])
+  for time in max(at, ring.changed) + beat..=@now by beat { piece.move_on(ring, time) }
+}
+
+fn Room.count_misses(edit self, message: Message) {
+  key = (message.belt, message.reader)
+  (first, last) = @runs.get(key) else (message.at, message.at)
+  if message.at - last > 60_000 {
+    @runs[key] = (message.at, message.at)
+    return
   }
 
-  sent
+  @runs[key] = (first, max(last, message.at))
+  for tag in @pieces.keys() {
+    edit piece = @pieces[tag]
+    is_missed = piece.belt == message.belt
+      and piece.passes.any(
+        ((reader, time)) => reader == message.reader
+          and time > first
+          and last < time + 10_000 <= message.at
+      )
+    if is_missed and not piece.is_presumed_taken() { piece.misses += 1 }
+  }
+
+  @pieces.retain((_, piece) => piece.dish is not none or not piece.is_presumed_taken())
+}
+
+fn Room.on_belts(self, belts: [Text]) -> List<Piece> {
+  @pieces.values().filter(piece => belts.has(piece.belt) and not piece.is_presumed_taken())
 }
 
 fn Room.visits_in_time(self, piece: Piece) -> List<Visit> {
-  @belts[piece.belt].visits(piece.cell, piece.made + @dishes[piece.dish].limit - @now)
+  dish = piece.dish else return []
+  @belts[piece.belt].visits(piece.cell, piece.made + @dishes[dish].limit - @now)
 }
 
 // A line of a pull list. `station` is none for a plate to pull by hand, and `arrives` is none then
@@ -124,8 +189,7 @@ fn Room.line(self, piece: Piece) -> (Int, Line)? {
 
 // Each of the belt's station lists in turn, and then the plates to pull by hand.
 pub fn Room.pull_lists(self, belt: Str) -> List<Line> {
-  lines = @pieces
-    .filter(piece => piece.belt == belt)
+  lines = @on_belts([Text(belt)])
     .filter_map(piece => @line(piece))
     .sorted_by(((order, line)) => (order, copy line.tag))
     .map(((_, line)) => copy line)
@@ -138,8 +202,8 @@ pub data Shortage { dish: Text, plates_left: Int, runs_out: Int? }
 pub fn Room.to_make(self, belts: [Text]) -> List<Shortage> {
   var found = List<Shortage>()
   for dish, recipe in @dishes {
-    pulls = @pieces
-      .filter(piece => piece.dish == dish and belts.has(piece.belt))
+    pulls = @on_belts(belts)
+      .filter(piece => piece.dish == dish)
       .filter_map(piece => @visits_in_time(piece).last().map(visit => @now + visit.wait))
     if recipe.on_menu and pulls.all(pull => pull <= @now + recipe.notice) {
       found.push(Shortage { dish, plates_left: pulls.size, runs_out: pulls.max() })

@@ -2,6 +2,7 @@
 import error
 import ./belt { Layout, Motion, Section }
 import ./dish { Dish }
+import ./hall { Hall, Link, RealPlate }
 import ./lifecycle
 import ./model { Line, Piece, Plan, Recipe, Ring, Room, Shortage, Spot }
 import ./plate { Serving }
@@ -12,6 +13,7 @@ const cell_mm = 100
 
 type Tag = a | b | c | d
 type BeltName = main | side
+type ReaderName = gate | window
 type DishName = tuna | eel
 type Seconds = Int where 1 <= it <= 300
 type Cell = Int where 0 <= it < 100
@@ -72,7 +74,12 @@ fn line_of(estimate: Estimate, station: Text?, arrives_at: Moment?, is_late: Boo
   Line { station, tag: estimate.tag, cell, arrives: arrives_at.map(at => Int(at.ms())), is_late }
 }
 
-type Trial { room: Room = Room { belts: Map(), dishes: Map() }, state: State = State {} }
+type Trial {
+  hall: Hall = Hall(),
+  room: Room = Room {},
+  state: State = State {},
+  strayed: Set<Text> = Set(),  // the tags that have been away from their estimates
+}
 
 fn Trial.new() -> Trial {
   var trial = Trial {}
@@ -100,12 +107,12 @@ fn Trial.set_belt(edit self, name: Str, take ring: Ring) {
   expect (belt.layout.flaw(belt.motion.closed) is none) == ring.is_sound()
   if not ring.is_sound() or @room.belts.get(name) == ring { return }
 
-  if @room.pieces.any(piece => piece.belt == name)
+  if @room.pieces.any((_, piece) => piece.belt == name)
       and @room.belts[name].plan.cells != ring.plan.cells {
     expect tracking.change_belt(edit @state, name, belt) fails error.Error { status: 409, .. }
   } else {
     tracking.change_belt(edit @state, name, belt)
-    @room.belts[name] = ring
+    @room.change_belt(name, ring)
   }
 }
 
@@ -115,8 +122,11 @@ fn Trial.serve(edit self, tag: Str, dish: Str, belt: Str, cell: Cell) {
   position = cell * cell_mm * 1_000
   if @room.belts[belt].is_open(cell) {
     lifecycle.begin(edit @state, tag, serving, belt, position)
-    @room.pieces.retain(piece => piece.tag != tag)
-    @room.pieces.push(Piece { tag, dish, made: @room.now, belt, cell })
+    @room.end(tag)
+    @room.pieces[tag] = Piece { tag, dish, made: @room.now, seen: @room.now, belt, cell }
+    @hall.plates[tag] = RealPlate { belt, cell }
+    _ = @strayed.swap_remove(tag)
+    _ = @hall.slighted.swap_remove(tag)
   } else {
     expect lifecycle.begin(edit @state, tag, serving, belt, position) fails error.Error {
       status: 409,
@@ -126,16 +136,38 @@ fn Trial.serve(edit self, tag: Str, dish: Str, belt: Str, cell: Cell) {
 }
 
 fn Trial.pull(edit self, tag: Str) {
-  piece = @room.pieces.first_where(piece => piece.tag == tag) else return
-  lifecycle.end(edit @state, "{tag} at {piece.made}", :pulled, @now())
-  @room.pieces.retain(other => other.tag != tag)
+  piece = @room.pieces.get(tag) else return
+  if piece.dish is none {
+    lifecycle.remove_stray(edit @state, tag)
+  } else {
+    lifecycle.end(edit @state, "{tag} at {piece.made}", :pulled, @now())
+  }
+
+  @room.end(tag)
+  _ = @hall.plates.swap_remove(tag)
 }
 
 fn Trial.tick(edit self) {
-  for message in @room.tick() {
+  @note_strayed()
+  @room.tick()
+  for message in @hall.tick(@room.belts, @room.now) {
     at = Moment.from_ms(message.at)
     report = Report { belt: message.belt, reader: message.reader, tags: message.tags, at }
-    expect tracking.record(edit @state, report, @now()).is_empty()
+    if @room.receive(message) {
+      expect tracking.record(edit @state, report, @now()).is_empty()
+    } else {
+      expect tracking.record(edit @state, report, @now()) fails error.Error { status: 404, .. }
+    }
+
+    @note_strayed()
+  }
+}
+
+fn Trial.note_strayed(edit self) {
+  for tag, piece in @room.pieces {
+    if @hall.plates.get(tag) != RealPlate { belt: piece.belt, cell: piece.cell } {
+      @strayed.add(tag)
+    }
   }
 }
 
@@ -170,20 +202,54 @@ fn Trial.to_make(self, names: [Text]) -> List<Shortage> {
 }
 
 fn Trial.check(self) {
-  var tracked = Room { ..@room, pieces: [] }
-  for piece in @room.pieces {
-    if @state.plates.get(piece.tag)?.track.presence is some(:presumed_taken(_)) {
-      expect piece.is_taken and piece.readers_passed >= 2
-    } else {
-      tracked.pieces.push(piece)
+  expect @state.plates.size() == @room.pieces.size
+  for tag, piece in @room.pieces {
+    plate = @state.plates.get(tag) else panic("the service has lost a plate")
+    expect plate.serving?.id == piece.dish.map(_ => "{tag} at {piece.made}")
+    expect piece.misses == match plate.track.presence {
+      :seen => 0
+      :missed_once => 1
+      :presumed_taken(_) => 2
+    }
+
+    // This doesn't use the model's rule. A plate that's where it should be is never missed,
+    // whatever the belt does, and however long its readers are down or behind.
+    if not @strayed.has(tag) and not @hall.slighted.has(tag) {
+      expect plate.track.presence == :seen
     }
   }
 
   names = @room.belts.keys()
-  expect @to_make(names) == tracked.to_make(names)
+  expect @to_make(names) == @room.to_make(names)
   for name in names {
-    expect @pull_lists(name) == tracked.pull_lists(name)
-    expect @to_make([name]) == tracked.to_make([name])
+    expect @pull_lists(name) == @room.pull_lists(name)
+    expect @to_make([name]) == @room.to_make([name])
+  }
+}
+
+table Gap    | ms: Int {
+  a_second   | 1_000
+  the_grace  | 10_000
+  past_grace | 11_000
+  a_minute   | 60_000
+  longer     | 61_000
+  two_laps   | 200_000
+}
+
+type Trouble = mended | sparse(Gap) | behind(Gap) | reads_late(Gap) | repeats(Gap) | down(Gap)
+
+fn Trouble.applied_to(self, link: Link, now: Int) -> Link {
+  match self {
+    :mended => Link { outage: link.outage }
+    :sparse(gap) => Link { ..link, heartbeat: gap.ms }
+    :behind(gap) => Link { ..link, delay: gap.ms }
+    :reads_late(gap) => Link { ..link, read_delay: gap.ms }
+    :repeats(gap) => Link { ..link, repeat_after: gap.ms }
+    :down(gap) => if now < link.outage.1 {
+      link
+    } else {
+      Link { ..link, outage: (now, now + gap.ms) }
+    }
   }
 }
 
@@ -192,6 +258,8 @@ type Step =
   | serve(Tag, DishName, BeltName, Cell)
   | eat(Tag)
   | pull(Tag)
+  | put_down(Tag, BeltName, Cell)  // a diner moves a plate or puts one back, and tells nobody
+  | trouble(BeltName, ReaderName, Trouble)
   | set_running(BeltName, Bool)
   | close(BeltName, Shortcut?)
   | set_pace(BeltName, Pace)
@@ -203,8 +271,11 @@ fn Trial.apply(edit self, step: Step) {
   match step {
     :wait(seconds) => @wait(seconds)
     :serve(tag, dish, belt, cell) => @serve(tag.name, dish.name, belt.name, cell)
-    :eat(tag) => for edit piece in @room.pieces {
-      if piece.tag == tag.name { piece.is_taken = true }
+    :eat(tag) => _ = @hall.plates.swap_remove(tag.name)
+    :put_down(tag, belt, cell) => @hall.plates[tag.name] = RealPlate { belt: belt.name, cell }
+    :trouble(belt, reader, trouble) => {
+      edit link = @hall.links.get_or_insert((belt.name, reader.name), Link {})
+      link = trouble.applied_to(link, @room.now)
     }
     :pull(tag) => @pull(tag.name)
     :set_running(belt, is_running) =>
@@ -253,6 +324,17 @@ test "the lists agree with the model through a busy shift" (steps: [(Step, Pause
   }
 }
 
+test "the lists agree with the model when a plate goes while its readers are in trouble" {
+  var trial = Trial()
+  gap = each(Gap.all)
+  trouble = each(Trouble.sparse(gap), :behind(gap), :reads_late(gap), :repeats(gap), :down(gap))
+  for reader in ReaderName.all { trial.apply(:trouble(:main, reader, trouble)) }
+  trial.apply(:serve(:a, :tuna, :main, 0))
+  trial.wait(each(15, 65))
+  trial.apply(each(Step.eat(:a), :put_down(:a, :main, 30), :put_down(:a, :side, 30)))
+  trial.wait(400)
+}
+
 // This doesn't use the model's rule. It asks what happens to diners if staff follow the lists.
 test "staff who follow the lists pull a plate in time, and within a lap of its limit" {
   var trial = Trial()
@@ -263,7 +345,7 @@ test "staff who follow the lists pull a plate in time, and within a lap of its l
   trial.apply(:close(:main, each(none, some(Shortcut.past_the_door), some(Shortcut.to_the_door))))
   trial.apply(:serve(:a, :tuna, :main, 0))
   loop {
-    piece = trial.room.pieces[0]
+    piece = trial.room.pieces["a"]
     time_left = piece.made + limit * 1_000 - trial.room.now
     expect time_left >= 0
     if Floor.usual.plan().stations.first_where(spot => spot.cell == piece.cell) is some(station)
@@ -274,6 +356,6 @@ test "staff who follow the lists pull a plate in time, and within a lap of its l
       return
     }
 
-    while trial.room.pieces[0].cell == piece.cell { trial.tick() }
+    while trial.room.pieces["a"].cell == piece.cell { trial.tick() }
   }
 }

@@ -66,12 +66,14 @@ fn place_tags(
 
       // A read from before the belt last changed shows that the plate was there, but the belt's
       // earlier motion isn't kept, so the estimate that followed it is the better one.
-      track = if has_belt_changed and plate.track.belt == report.belt {
+      var track = if has_belt_changed and plate.track.belt == report.belt {
         Track { ..at_reader, position: plate.track.position, as_of: plate.track.as_of }
       } else {
         at_reader
       }
 
+      // A read that's sent again says nothing about the misses since.
+      if report.at == plate.track.seen_at { track.presence = plate.track.presence }
       state.plates.put(tag, Plate { ..plate, track })
     } else if not has_ended_since(state, tag, report.at, now) {
       if state.plates.count_by(it => it.is_stray, true) < max_strays {

@@ -68,6 +68,14 @@ test "reports that are sent again don't count a miss twice" {
   expect presence(state) == :missed_once
 }
 
+test "a read that's sent again doesn't bring back a plate that has gone since" {
+  var state = with_plate()
+  report(edit state, "gate", ["a"], 10s)
+  see_nothing(edit state, ["gate", "window"], 10, 120)
+  report(edit state, "gate", ["a"], 10s, delay: 115s)
+  expect presence(state) == :presumed_taken(at(120s))
+}
+
 test "a plate that's stopped or stranded isn't missed" {
   var state = with_plate()
   switch_to(edit state, if each(true, false) { stopped() } else { shortened(200, 800) }, 5s)
