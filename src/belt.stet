@@ -56,6 +56,13 @@ pub data Motion { is_running: Bool, closed: Section? }
 pub data Belt { layout: Layout, motion: Motion, changed_at: Moment }
 
 pub fn Belt.course(self) -> Course {
+  claim result.length == @layout.length_mm * 1_000
+  claim if @motion.closed is some(closed) {
+    result.closed_from == closed.from_mm * 1_000 and result.closed_to == closed.to_mm * 1_000
+  } else {
+    result.closed_from == result.closed_to
+  }
+
   section = @motion.closed else Section { from_mm: 0, to_mm: 0 }
   Course {
     length: micrometers(@layout.length_mm),
@@ -79,5 +86,8 @@ pub fn Belt.travel(self, from: Moment, to: Moment) -> Distance {
 
 // How long the belt has to run to move by `distance`.
 pub fn Belt.time_to_move(self, distance: Distance) -> Duration {
+  spec speed = @layout.speed_mm_per_second
+  claim result == Duration.from_ms((distance + speed - 1) / speed)
+
   Duration.from_ms(distance.ceil_div(@layout.speed_mm_per_second))
 }

@@ -31,6 +31,13 @@ pub data Track {
 }
 
 pub fn Track.position_at(self, belt: Belt, now: Moment) -> Position {
+  claim if belt.motion.is_running and @as_of < now {
+    result == belt.course()
+      .advance(@position, belt.layout.speed_mm_per_second * (now.ms() - @as_of.ms()))
+  } else {
+    result == @position
+  }
+
   belt.course().advance(@position, belt.travel(@as_of, now))
 }
 

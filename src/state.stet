@@ -4,7 +4,7 @@ import server/store
 import ./access
 import ./belt { Belt }
 import ./dish { Dish }
-import ./plate { Ending, Plate, Serving }
+import ./plate { Ending, Plate, Serving, Track }
 import ./watch { Watch }
 
 pub type State {
@@ -96,6 +96,20 @@ pub State is saved_state.Stored {
 
     tx.guard_rule("a belt's layout is sound, and has an open station", is_sound)
 
+    belts_stay = belts.all_changes(before.belts, (_, _, belt) => belt is not none)
+    kept_belts = tx.keeps_rule("a belt is never removed, since plates are listed by it", belts_stay)
+    proved require kept_belts
+
+    is_on_a_belt =
+      plates.all_new_values(before.plates, it => it.track.belt, name => belts.has(name))
+    kept_on_a_belt = tx.keeps_rule("a plate is on a belt that exists", is_on_a_belt)
+    proved require kept_on_a_belt
+
+    // This reads every plate, so it's proved and never run.
+    if not tx.skips_proof {
+      proved require keeps_plates_in_place(before, after, tx.now)
+    }
+
     has_room = plates.count_by(it => it.is_stray, false) <= max_servings
     tx.guard_rule("the quota of servings", has_room, message: "Too many servings are out.")
     tx.guard_rule("the quota of belts", belts.size() <= max_belts, message: "Too many belts.")
@@ -104,3 +118,18 @@ pub State is saved_state.Stored {
 }
 
 fn serving_on(row: Plate?) -> Serving? { (try row).serving }
+
+// If a belt stops, starts, or gets a new speed, section or layout, each of its plates goes on from
+// where it was at that moment.
+spec fn keeps_plates_in_place(before: State, after: State, now: Moment) -> Bool {
+  every tag: Text {
+    if before.plates.row(tag)?.track is some(track)
+        and before.belts.row(track.belt) is some(was)
+        and after.belts.row(track.belt) != was {
+      after.belts.row(track.belt)?.changed_at == now
+        and if track.position_at(was, now) returns position {
+          after.plates.row(tag)?.track == Track { ..track, position, as_of: now }
+        }
+    }
+  }
+}

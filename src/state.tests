@@ -34,6 +34,16 @@ test "a belt always has an open station" {
   expect not is_allowed(State {}, state => state.belts.put("main", shortened(1_000, 9_001)))
 }
 
+fn with_belt() -> State {
+  var state = State {}
+  state.belts.put("main", running())
+  state
+}
+
+test "a belt is never removed" {
+  expect not is_allowed(with_belt(), state => state.belts.remove("main"))
+}
+
 test "belts have a quota" {
   var full = State {}
   for number in 0..max_belts { full.belts.put("{number}", running()) }
@@ -51,8 +61,13 @@ fn plate_with(contents: Serving?) -> Plate {
   }
 }
 
+test "a plate is on a belt that exists" {
+  expect is_allowed(with_belt(), state => state.plates.put("a", plate_with(none)))
+  expect not is_allowed(State {}, state => state.plates.put("a", plate_with(none)))
+}
+
 fn with_serving_out() -> State {
-  var state = State {}
+  var state = with_belt()
   state.plates.put("a", plate_with(serving))
   state
 }
@@ -66,19 +81,19 @@ test "a serving leaves its plate exactly when it ends" {
 }
 
 test "a serving can't be made younger" {
-  var before = State {}
+  var before = with_belt()
   before.plates.put("a", plate_with(Serving { ..serving, made_at: at(-1m) }))
   expect not is_allowed(before, state => state.plates.put("a", plate_with(serving)))
 }
 
 test "a serving begins now" {
-  expect is_allowed(State {}, state => state.plates.put("a", plate_with(serving)))
+  expect is_allowed(with_belt(), state => state.plates.put("a", plate_with(serving)))
   later = Serving { ..serving, made_at: at(1m) }
-  expect not is_allowed(State {}, state => state.plates.put("a", plate_with(later)))
+  expect not is_allowed(with_belt(), state => state.plates.put("a", plate_with(later)))
 }
 
 test "a serving that has ended stays so" {
-  var before = State {}
+  var before = with_belt()
   before.endings.put("1", ending)
   expect not is_allowed(before, state => state.endings.remove("1"))
   expect not is_allowed(before, state => state.endings.put("1", Ending {

@@ -9,8 +9,27 @@ import ./watch
 // Gives a belt a new layout or motion. Each plate is first brought to where the old one had taken
 // it, so that an estimate never has to look back past the belt's last change.
 pub fn change_belt(edit state: State, name: Str, belt: Belt) {
+  spec old_belt = (old state).belts.row(name)
+
+  // Only a new length is refused, and only while the belt has plates.
+  claim fails
+    == (old_belt is some(was)
+      and was.layout.length_mm != belt.layout.length_mm
+      and any tag: Text { (old state).plates.row(tag)?.track.belt == name })
+  claim if succeeds { state.belts.row(name) == belt }
+
+  // Each of the belt's plates goes on from where it was at that moment, and nothing else about any
+  // plate changes.
+  claim if succeeds and old_belt is some(was) {
+    every tag: Text {
+      state.plates.row(tag) == carried((old state).plates.row(tag), name, was, belt.changed_at)
+    }
+  }
+
   if state.belts.get(name) is some(was) {
     tags = state.plates.all_with_key(it => it.belt, name).keys()
+    prove every tag in tags { (old state).plates.row(tag)?.track.belt == name }
+    prove if tags.size > 0 { (old state).plates.row(tags[0])?.track.belt == name }
     if belt.layout.length_mm != was.layout.length_mm and not tags.is_empty() {
       fail error.conflict("Clear the belt before changing its length.", code: "belt_in_use")
     }
@@ -18,7 +37,24 @@ pub fn change_belt(edit state: State, name: Str, belt: Belt) {
     // A reader that has been moved can't vouch for its new position yet.
     if belt.layout.readers != was.layout.readers { _ = state.watches.remove_range(:under(name)) }
 
-    for tag in tags {
+    prove every tag: Text {
+      tags.has(tag) == ((old state).plates.row(tag)?.track.belt == name)
+    }
+
+    prove every i in 0..tags.size {
+      every j in 0..i { tags[i] != tags[j] }
+    }
+
+    for done, tag in tags {
+      invariant every other: Text {
+        if not tags[..done].has(other) { state.plates.row(other) == (old state).plates.row(other) }
+      }
+
+      invariant every other in tags[..done] {
+        state.plates.row(other)
+          == carried((old state).plates.row(other), name, was, belt.changed_at)
+      }
+
       _ = state.plates.update(tag, plate => {
         plate.track.position = plate.track.position_at(was, belt.changed_at)
         plate.track.as_of = belt.changed_at
@@ -27,6 +63,13 @@ pub fn change_belt(edit state: State, name: Str, belt: Belt) {
   }
 
   state.belts.put(name, belt)
+}
+
+spec fn carried(row: Plate?, name: Str, was: Belt, until: Moment) -> Plate? {
+  plate = try row
+  if plate.track.belt != name { return plate }
+  position = plate.track.position_at(was, until)
+  Plate { ..plate, track: Track { ..plate.track, position, as_of: until } }
 }
 
 // The tags that passed a reader at one time. It may come late, twice or out of order.
