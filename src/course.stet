@@ -63,6 +63,12 @@ pub proof fn moves_step_by_step(course: Course, start: Position, distance: Dista
   claim course.advance(start, distance + 1) == next_open(course, course.advance(start, distance))
 }
 
+// So an estimate comes out the same however often it's brought up to date.
+pub proof fn Course.moves_add_up(self, start: Position, first: Distance, second: Distance) {
+  require first + second <= Int.max_value()
+  claim @advance(@advance(start, first), second) == @advance(start, first + second)
+}
+
 spec fn next_open(course: Course, position: Int) -> Int {
   ahead = if position + 1 == course.closed_from { course.closed_to } else { position + 1 }
   if ahead < course.length { ahead } else if course.closed_from == 0 { course.closed_to } else { 0 }

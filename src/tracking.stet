@@ -4,7 +4,7 @@ import ./belt { Belt }
 import ./course { Position }
 import ./plate { Plate, Track }
 import ./state { State }
-import ./watch
+import ./watch { Period }
 
 // Gives a belt a new layout or motion. Each plate is first brought to where the old one had taken
 // it, so that an estimate never has to look back past the belt's last change.
@@ -80,11 +80,69 @@ const max_strays = 1_000
 
 // Returns the tags that aren't tracked because there are too many strays. The rest still count.
 pub fn record(edit state: State, report: Report, now: Moment) -> List<Text> {
+  spec key = (report.belt, report.reader)
+  spec old_watch = (old state).watches.row(key)
+
+  claim succeeds == (reader_of(old state, report) is not none)
+  claim if succeeds {
+    state.watches.row(key) == watch.watch_after(old_watch, report.at, now)
+  }
+
+  // A plate that the report doesn't name stays where it is, and is missed exactly if it was due at
+  // the reader in the time that the report vouches for.
+  claim if succeeds and reader_of(old state, report) is some((belt, reader)) {
+    every tag: Text {
+      if not report.tags.has(tag) {
+        state.plates.row(tag) == if_missed(
+          (old state).plates.row(tag),
+          report.belt,
+          belt,
+          reader,
+          watch.vouched_for(old_watch, report.at, now),
+          now,
+        )
+      }
+    }
+  }
+
   belt = error.found(state.belts.get(report.belt))
   reader = error.found(belt.layout.readers.first_where(fixture => fixture.name == report.reader))
   untracked = place_tags(edit state, report, belt, reader.position(), now)
   count_misses(edit state, report, belt, reader.position(), now)
   untracked
+}
+
+// The report's belt, and where its reader is.
+spec fn reader_of(state: State, report: Report) -> (Belt, Position)? {
+  belt = try state.belts.row(report.belt)
+  reader = try belt.layout.readers.first_where(fixture => fixture.name == report.reader)
+  (belt, reader.position_mm * 1_000)
+}
+
+// A second miss has a serving presumed taken, and a stray forgotten.
+spec fn if_missed(
+  row: Plate?,
+  name: Str,
+  belt: Belt,
+  reader: Position,
+  vouched: Period?,
+  now: Moment,
+) -> Plate? {
+  plate = try row
+  period = vouched else return plate
+  if plate.track.belt != name or not watch.passes(plate.track, belt, reader, period) {
+    return plate
+  }
+
+  match plate.track.presence {
+    :seen => Plate { ..plate, track: Track { ..plate.track, presence: :missed_once } }
+    :missed_once if plate.serving is none => none
+    :missed_once => Plate {
+      ..plate,
+      track: Track { ..plate.track, presence: :presumed_taken(now) },
+    }
+    :presumed_taken(_) => plate
+  }
 }
 
 fn place_tags(
@@ -94,6 +152,10 @@ fn place_tags(
   reader: Position,
   now: Moment,
 ) -> List<Text> {
+  claim every tag: Text {
+    if not report.tags.has(tag) { state.plates.row(tag) == (old state).plates.row(tag) }
+  }
+
   has_belt_changed = is_outdated(report, belt.changed_at, now)
   at_reader = Track {
     belt: report.belt,
@@ -131,12 +193,42 @@ fn place_tags(
 }
 
 fn count_misses(edit state: State, report: Report, belt: Belt, reader: Position, now: Moment) {
+  spec old_watch = (old state).watches.row((report.belt, report.reader))
+  spec period_heard = watch.vouched_for(old_watch, report.at, now)
+  claim state.watches.row((report.belt, report.reader))
+    == watch.watch_after(old_watch, report.at, now)
+  claim every tag: Text {
+    state.plates.row(tag)
+      == if_missed((old state).plates.row(tag), report.belt, belt, reader, period_heard, now)
+  }
+
   key = (report.belt, report.reader)
   (heard, vouched) = watch.hear(state.watches.get(key), report.at, now)
   state.watches.put(key, heard)
   period = vouched else return
 
-  for (tag, plate) in state.plates.all_with_key(it => it.belt, report.belt).to_list() {
+  rows = state.plates.all_with_key(it => it.belt, report.belt).to_list()
+  spec tags = rows.map(row => row.0)
+  prove every tag: Text {
+    tags.has(tag) == ((old state).plates.row(tag)?.track.belt == report.belt)
+  }
+
+  prove every i in 0..tags.size {
+    every j in 0..i { tags[i] != tags[j] }
+  }
+
+  prove every (tag, plate) in rows { (old state).plates.row(tag) == plate }
+  for done, (tag, plate) in rows {
+    invariant every other: Text {
+      if not tags[..done].has(other) { state.plates.row(other) == (old state).plates.row(other) }
+    }
+
+    invariant every other in tags[..done] {
+      state.plates.row(other)
+        == if_missed((old state).plates.row(other), report.belt, belt, reader, period, now)
+    }
+
+    prove tags[done] == tag and not tags[..done].has(tag)
     if plate.track.presence is :presumed_taken(_) { continue }
     if not watch.was_due(plate.track, belt, reader, period) { continue }
 

@@ -1,7 +1,7 @@
 // Decides when a reader has missed a plate. Silence alone shows nothing, since the reader may be
 // down, so a miss only counts while the reader keeps reporting.
 import ./belt { Belt }
-import ./course { Position }
+import ./course { Distance, Position }
 import ./plate { Track }
 
 // A reader that's quiet for longer than this is taken to have been down.
@@ -26,6 +26,9 @@ pub fn hear(watch: Watch?, at: Moment, now: Moment) -> (Watch, Period?) {
       and period.until <= at - 10s
   }
 
+  claim result.0 == watch_after(watch, at, now)
+  claim result.1 == vouched_for(watch, at, now)
+
   fresh = Watch { since: at, heard_at: at }
   was = watch else return (fresh, none)
   is_clock_set_back = was.heard_at > now
@@ -43,11 +46,71 @@ pub fn was_due(track: Track, belt: Belt, reader: Position, period: Period) -> Bo
     belt.course().is_open(track.position) and belt.course().is_open(reader)
   }
 
+  claim result == passes(track, belt, reader, period)
+
   course = belt.course()
   from = max(track.as_of, period.after)
   start = track.position_at(belt, from)
   if not course.is_open(start) or not course.is_open(reader) { return false }
 
   distance = if start == reader { course.lap() } else { course.distance(start, reader) }
+  spec gone = belt.travel(track.as_of, from)
+  proof course.moves_add_up(track.position, gone, distance)
+  prove if distance <= belt.travel(from, period.until) {
+    is_pass(track, belt, reader, period, gone + distance)
+  }
+
+  prove every far: Distance {
+    if is_pass(track, belt, reader, period, far) { distance <= far - gone }
+  } by {
+    course.moves_add_up(track.position, gone, far - gone)
+  }
+
   distance <= belt.travel(from, period.until)
+}
+
+// So a plate that has gone can't stay on the lists for good: it's due at each open reader every
+// lap.
+pub proof fn is_due_every_lap(track: Track, belt: Belt, reader: Position, period: Period) {
+  require belt.course().is_open(track.position), belt.course().is_open(reader)
+  require track.as_of <= period.after,
+    belt.travel(period.after, period.until) >= belt.course().lap()
+  claim was_due(track, belt, reader, period)
+}
+
+// The reader's reports have no gap of over a minute up to this one, and the clock wasn't set back.
+spec fn goes_on(was: Watch, at: Moment, now: Moment) -> Bool {
+  was.heard_at <= now and at - was.heard_at <= 60s
+}
+
+pub spec fn watch_after(watch: Watch?, at: Moment, now: Moment) -> Watch {
+  if watch is some(was) and goes_on(was, at, now) {
+    Watch { since: was.since, heard_at: max(was.heard_at, at) }
+  } else {
+    Watch { since: at, heard_at: at }
+  }
+}
+
+// The part of the reader's run that this report is the first to leave 10 s behind.
+pub spec fn vouched_for(watch: Watch?, at: Moment, now: Moment) -> Period? {
+  was = try watch
+  if not goes_on(was, at, now) or at <= was.heard_at { return none }
+  Period { after: max(was.since, was.heard_at - 10s), until: at - 10s }
+}
+
+// Whether some move of the belt that ends during the period brings the plate to the reader.
+pub spec fn passes(track: Track, belt: Belt, reader: Position, period: Period) -> Bool {
+  any distance: Distance { is_pass(track, belt, reader, period, distance) }
+}
+
+spec fn is_pass(
+  track: Track,
+  belt: Belt,
+  reader: Position,
+  period: Period,
+  distance: Distance,
+) -> Bool {
+  belt.travel(track.as_of, period.after) < distance <= belt.travel(track.as_of, period.until)
+    and belt.course().is_open(track.position)
+    and belt.course().advance(track.position, distance) == reader
 }
