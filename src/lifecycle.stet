@@ -7,6 +7,38 @@ import ./state { State }
 
 // Puts a new serving on the belt. If its tag still has an earlier one, that ends.
 pub fn begin(edit state: State, tag: Str, serving: Serving, belt: Str, position: Position) {
+  // Only an unknown dish or belt, or a position that isn't open, is refused. A tag in use isn't.
+  claim succeeds
+    == ((old state).dishes.row(serving.dish) is not none
+      and (old state).belts.row(belt) is some(found)
+      and found.course().is_open(position))
+
+  // The tag carries the new serving, which inherits nothing from its last one.
+  claim if succeeds {
+    state.plates.row(tag) == Plate {
+      serving,
+      track: Track {
+        belt,
+        position,
+        as_of: serving.made_at,
+        seen_at: serving.made_at,
+        presence: :seen,
+      },
+    }
+  }
+
+  claim if succeeds and (old state).plates.row(tag) is some(was) and was.serving is some(earlier) {
+    earlier.id != serving.id
+      and state.endings.row(earlier.id) == Ending {
+        serving: earlier,
+        tag,
+        outcome: if was.track.presence is :presumed_taken(_) { :presumed_taken } else { :replaced },
+        ended_at: serving.made_at,
+      }
+  }
+
+  claim state.plates.differs_only_at((old state).plates, tag)
+
   if not state.dishes.has(serving.dish) {
     fail error.bad_request("The manager hasn't set a limit for that dish.", code: "unknown_dish")
   }
@@ -26,6 +58,22 @@ pub fn begin(edit state: State, tag: Str, serving: Serving, belt: Str, position:
 
 // This goes by the serving's id, so that a late request can't end the next serving on its tag.
 pub fn end(edit state: State, id: Str, outcome: Outcome, now: Moment) {
+  // It ends that serving as it's told, and leaves every other plate alone.
+  claim if succeeds {
+    state.endings.row(id) is some(ending)
+      and ending.outcome == outcome
+      and ending.ended_at == now
+      and (old state).plates.row(ending.tag)?.serving?.id == id
+      and state.plates.row(ending.tag) is none
+      and state.plates.differs_only_at((old state).plates, ending.tag)
+  }
+
+  // It's refused only if the serving has ended or never began.
+  claim if fails {
+    (old state).endings.row(id) is not none
+      or every tag: Text { (old state).plates.row(tag)?.serving?.id != id }
+  }
+
   if state.endings.has(id) {
     fail error.conflict("That serving has already ended.", code: "already_ended")
   }

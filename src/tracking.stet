@@ -2,7 +2,7 @@
 import error
 import ./belt { Belt }
 import ./course { Position }
-import ./plate { Plate, Track }
+import ./plate { Plate, Presence, Track }
 import ./state { State }
 import ./watch { Period }
 
@@ -88,6 +88,20 @@ pub fn record(edit state: State, report: Report, now: Moment) -> List<Text> {
     state.watches.row(key) == watch.watch_after(old_watch, report.at, now)
   }
 
+  // A new read puts a plate back on the lists, with its serving, and at the reader unless the belt
+  // has changed since.
+  claim if succeeds and reader_of(old state, report) is some((belt, reader)) {
+    every tag in report.tags {
+      if (old state).plates.row(tag) is some(was) and was.track.seen_at < report.at {
+        state.plates.row(tag) is some(plate)
+          and plate.serving == was.serving
+          and plate.track.belt == report.belt
+          and plate.track.presence is not :presumed_taken(_)
+          and if belt.changed_at <= report.at { plate.track == seen_at_reader(report, reader) }
+      }
+    }
+  }
+
   // A plate that the report doesn't name stays where it is, and is missed exactly if it was due at
   // the reader in the time that the report vouches for.
   claim if succeeds and reader_of(old state, report) is some((belt, reader)) {
@@ -117,6 +131,42 @@ spec fn reader_of(state: State, report: Report) -> (Belt, Position)? {
   belt = try state.belts.row(report.belt)
   reader = try belt.layout.readers.first_where(fixture => fixture.name == report.reader)
   (belt, reader.position_mm * 1_000)
+}
+
+spec fn seen_at_reader(report: Report, reader: Position) -> Track {
+  Track {
+    belt: report.belt,
+    position: reader,
+    as_of: report.at,
+    seen_at: report.at,
+    presence: :seen,
+  }
+}
+
+// What a read does to a plate that's already known, however late it comes.
+spec fn once_read(
+  plate: Plate,
+  report: Report,
+  belt: Belt,
+  reader: Position,
+  now: Moment,
+) -> Plate {
+  was = plate.track
+  if report.at < was.seen_at <= now { return plate }
+
+  (position, as_of) = if not (report.at < belt.changed_at <= now) {
+    (reader, report.at)
+  } else if was.belt == report.belt {
+    (was.position, was.as_of)
+  } else {
+    (reader, belt.changed_at)
+  }
+
+  presence: Presence = if report.at == was.seen_at { was.presence } else { :seen }
+  Plate {
+    ..plate,
+    track: Track { belt: report.belt, position, as_of, seen_at: report.at, presence },
+  }
 }
 
 // A second miss has a serving presumed taken, and a stray forgotten.
@@ -156,6 +206,12 @@ fn place_tags(
     if not report.tags.has(tag) { state.plates.row(tag) == (old state).plates.row(tag) }
   }
 
+  claim every tag in report.tags {
+    if (old state).plates.row(tag) is some(plate) {
+      state.plates.row(tag) == once_read(plate, report, belt, reader, now)
+    }
+  }
+
   has_belt_changed = is_outdated(report, belt.changed_at, now)
   at_reader = Track {
     belt: report.belt,
@@ -165,7 +221,19 @@ fn place_tags(
   }
 
   var untracked = List<Text>()
-  for tag in report.tags {
+  for done, tag in report.tags {
+    invariant every other: Text {
+      if not report.tags[..done].has(other) {
+        state.plates.row(other) == (old state).plates.row(other)
+      }
+    }
+
+    invariant every other in report.tags[..done] {
+      if (old state).plates.row(other) is some(plate) {
+        state.plates.row(other) == once_read(plate, report, belt, reader, now)
+      }
+    }
+
     if state.plates.get(tag) is some(plate) {
       if is_outdated(report, plate.track.seen_at, now) { continue }
 
