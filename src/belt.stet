@@ -31,6 +31,12 @@ pub type Flaw = off_the_belt | stations_coincide | bad_section | no_open_station
 
 // Why a belt can't have this layout with this section closed.
 pub fn Layout.flaw(self, closed: Section?) -> Flaw? {
+  claim if result is none {
+    every j in 0..@stations.size {
+      every i in 0..j { @stations[i].position_mm != @stations[j].position_mm }
+    }
+  }
+
   if (@stations + @readers).any(fixture => fixture.position_mm >= @length_mm) {
     return :off_the_belt
   }

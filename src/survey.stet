@@ -15,19 +15,63 @@ pub data Estimate {
 
 // The belt's plates, apart from those presumed taken, in the order of their tags.
 pub fn estimates(state: State, name: Str, belt: Belt, now: Moment) -> List<Estimate> {
-  state.plates.all_with_key(it => it.belt, name).to_list().filter_map(((tag, plate)) => {
-    if plate.track.presence is :presumed_taken(_) { return none }
+  claim every tag: Text {
+    result.count(estimate => estimate.tag == tag) == Int(is_circling(state.plates.row(tag), name))
+  }
+
+  claim every estimate in result { is_right(estimate, state, name, belt, now) }
+
+  rows = state.plates.all_with_key(it => it.belt, name).to_list()
+  spec tags = rows.map(row => row.0)
+  prove every tag: Text { tags.has(tag) == (state.plates.row(tag)?.track.belt == name) }
+  prove every i in 0..tags.size {
+    every j in 0..i { tags[i] != tags[j] }
+  }
+
+  prove every (tag, plate) in rows { state.plates.row(tag) == plate }
+  prove every tag: Text { rows.count(row => row.0 == tag) == Int(tags.has(tag)) }
+  prove every tag: Text {
+    rows.count(row => row.0 == tag and is_circling(row.1, name))
+      == Int(is_circling(state.plates.row(tag), name))
+  }
+
+  var found = List<Estimate>()
+  for done, (tag, plate) in rows {
+    invariant every estimate in found { is_right(estimate, state, name, belt, now) }
+    invariant every other: Text {
+      found.count(estimate => estimate.tag == other)
+        == rows[..done].count(row => row.0 == other and is_circling(row.1, name))
+    }
+
+    if plate.track.presence is :presumed_taken(_) { continue }
 
     position = plate.track.position_at(belt, now)
     expires_at = expiry(state, plate)
-    Estimate {
-      tag,
-      plate,
-      position,
-      expires_at,
-      verdict: pulling.decide(belt, position, expires_at, now),
-    }
-  })
+    verdict = pulling.decide(belt, position, expires_at, now)
+    found.push(Estimate { tag, plate, position, expires_at, verdict })
+  }
+
+  found
+}
+
+pub spec fn is_right(estimate: Estimate, state: State, name: Str, belt: Belt, now: Moment) -> Bool {
+  state.plates.row(estimate.tag) == estimate.plate
+    and is_circling(estimate.plate, name)
+    and estimate.position == estimate.plate.track.position_at(belt, now)
+    and estimate.expires_at == expiry(state, estimate.plate)
+    and estimate.verdict == pulling.decide(belt, estimate.position, estimate.expires_at, now)
+}
+
+// The verdict on a stored plate, or none if it isn't thought to be on this belt.
+pub spec fn verdict_on(row: Plate?, state: State, name: Str, belt: Belt, now: Moment) -> Verdict? {
+  plate = try row
+  if not is_circling(plate, name) { return none }
+  pulling.decide(belt, plate.track.position_at(belt, now), expiry(state, plate), now)
+}
+
+// Whether the plate is thought to be on the belt with this name.
+pub spec fn is_circling(row: Plate?, name: Str) -> Bool {
+  row is some(plate) and plate.track.belt == name and plate.track.presence is not :presumed_taken(_)
 }
 
 // It's given no belt, since food ages the same whatever the belt does.
@@ -49,6 +93,15 @@ pub data Pull { estimate: Estimate, arrives_at: Moment?, is_late: Bool }
 
 // What to pull at one station, in the order that the plates arrive.
 pub fn pulls_at(station: Fixture, plates: [Estimate], belt: Belt, now: Moment) -> List<Pull> {
+  claim every tag: Text {
+    result.count(pull => pull.estimate.tag == tag)
+      == plates.count(estimate => estimate.tag == tag and is_due_at(estimate.verdict, station))
+  }
+
+  claim every pull in result {
+    plates.has(pull.estimate) and pull.is_late == (pull.estimate.verdict is :pull_late(_))
+  }
+
   var due = List<(Distance, Pull)>()
   for estimate in plates {
     (stop, is_late) = match estimate.verdict {
@@ -71,8 +124,14 @@ pub fn pulls_at(station: Fixture, plates: [Estimate], belt: Belt, now: Moment) -
   due.map(((_, pull)) => copy pull)
 }
 
+pub spec fn is_due_at(verdict: Verdict, station: Fixture) -> Bool {
+  verdict is :pull_at(stop) | :pull_late(stop) and stop.position == station.position_mm * 1_000
+}
+
 // What to pull where it stands, in the order of a walk along the belt.
 pub fn pulls_by_hand(plates: [Estimate]) -> List<Estimate> {
+  claim is_permutation(result, plates.filter(estimate => estimate.verdict is :pull_by_hand))
+
   plates
     .filter(estimate => estimate.verdict is :pull_by_hand)
     .sorted_by(estimate => estimate.position)

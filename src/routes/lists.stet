@@ -3,10 +3,10 @@ import error
 import json { Json }
 import server/http { Request, Staff }
 import server/verbs { Verbs }
-import ../belt { Belt }
+import ../belt { Belt, Fixture }
 import ../name { Name }
 import ../restock { Need }
-import ../state { database }
+import ../state { State, database }
 import ../survey { Estimate, Pull }
 
 pub fn add_routes(edit router: http.Router<Text>) {
@@ -56,26 +56,88 @@ data StationView is Json { station: Text, pulls: List<PullView> }
 data PullView { plate: PlateView, arrives_at: Moment?, late: Bool }
 PullView is Json { writes_null = true }
 
-// A screen at one station is shown `by_hand` too, since no station will ever be sent those plates.
 fn list_pulls(_: Staff<Text>, request: Request, belt: Name, wanted: PullsWanted) -> Pulls {
   now = current_time()
-  database.read(request, state => {
-    found = error.found(state.belts.get(belt))
-    stations = found.layout.stations.filter(
-      station => wanted.station is none or wanted.station == station.name
-    )
-    if stations.is_empty() { fail error.not_found("The belt has no such station.") }
+  database.read(request, state => pull_lists(state, belt, wanted, now))
+}
 
-    plates = survey.estimates(state, belt, found, now)
-    Pulls {
-      at: now,
-      stations: stations.map(station => StationView {
-        station: station.name,
-        pulls: survey.pulls_at(station, plates, found, now).map(pull => pull_view(pull, now)),
-      }),
-      by_hand: survey.pulls_by_hand(plates).map(estimate => plate_view(estimate, now)),
+// A screen at one station is shown `by_hand` too, since no station will ever be sent those plates.
+fn pull_lists(state: State, name: Str, wanted: PullsWanted, now: Moment) -> Pulls {
+  claim succeeds == (state.belts.row(name) is some(belt) and wanted.among(belt).size > 0)
+
+  // Each station's list has the plates that are due there, once each, and no others.
+  claim if succeeds and state.belts.row(name) is some(belt) {
+    result.stations.size == wanted.among(belt).size and every i, station in wanted.among(belt) {
+      result.stations[i].station == station.name and every tag: Text {
+        result.stations[i].times_listed(tag) == Int(
+          survey.verdict_on(state.plates.row(tag), state, name, belt, now) is some(verdict)
+            and survey.is_due_at(verdict, station)
+        )
+      }
     }
-  })
+  }
+
+  claim if succeeds and state.belts.row(name) is some(belt) {
+    every tag: Text {
+      result.by_hand.count(plate => plate.tag == tag)
+        == Int(survey.verdict_on(state.plates.row(tag), state, name, belt, now) == :pull_by_hand)
+    }
+  }
+
+  belt = error.found(state.belts.get(name))
+  stations = wanted.among(belt)
+  if stations.is_empty() { fail error.not_found("The belt has no such station.") }
+
+  plates = survey.estimates(state, name, belt, now)
+  prove every station in stations {
+    every tag: Text {
+      plates.count(estimate => estimate.tag == tag and survey.is_due_at(estimate.verdict, station))
+        == Int(
+          survey.verdict_on(state.plates.row(tag), state, name, belt, now) is some(verdict)
+            and survey.is_due_at(verdict, station)
+        )
+    }
+  }
+
+  prove every tag: Text {
+    plates.count(estimate => estimate.tag == tag and estimate.verdict is :pull_by_hand)
+      == Int(survey.verdict_on(state.plates.row(tag), state, name, belt, now) == :pull_by_hand)
+  }
+
+  Pulls {
+    at: now,
+    stations: stations.map(station => station_view(station, plates, belt, now)),
+    by_hand: by_hand_view(plates, now),
+  }
+}
+
+fn PullsWanted.among(self, belt: Belt) -> List<Fixture> {
+  belt.layout.stations.filter(station => @station is none or @station == station.name)
+}
+
+spec fn StationView.times_listed(self, tag: Str) -> Int {
+  @pulls.count(pull => pull.plate.tag == tag)
+}
+
+fn station_view(station: Fixture, plates: [Estimate], belt: Belt, now: Moment) -> StationView {
+  claim result.station == station.name
+  claim every tag: Text {
+    result.times_listed(tag) == plates.count(
+      estimate => estimate.tag == tag and survey.is_due_at(estimate.verdict, station)
+    )
+  }
+
+  pulls = survey.pulls_at(station, plates, belt, now).map(pull => pull_view(pull, now))
+  StationView { station: station.name, pulls }
+}
+
+fn by_hand_view(plates: [Estimate], now: Moment) -> List<PlateView> {
+  claim every tag: Text {
+    result.count(plate => plate.tag == tag)
+      == plates.count(estimate => estimate.tag == tag and estimate.verdict is :pull_by_hand)
+  }
+
+  survey.pulls_by_hand(plates).map(estimate => plate_view(estimate, now))
 }
 
 fn pull_view(pull: Pull, now: Moment) -> PullView {
