@@ -31,11 +31,7 @@ pub type Flaw = off_the_belt | stations_coincide | bad_section | no_open_station
 
 // Why a belt can't have this layout with this section closed.
 pub fn Layout.flaw(self, closed: Section?) -> Flaw? {
-  claim if result is none {
-    every j in 0..@stations.size {
-      every i in 0..j { @stations[i].position_mm != @stations[j].position_mm }
-    }
-  }
+  claim if result is none { are_apart(@stations) }
 
   if (@stations + @readers).any(fixture => fixture.position_mm >= @length_mm) {
     return :off_the_belt
@@ -50,6 +46,12 @@ pub fn Layout.flaw(self, closed: Section?) -> Flaw? {
   }
 
   if @stations.all(station => is_inside(station, closed)) { :no_open_station } else { none }
+}
+
+pub spec fn are_apart(stations: [Fixture]) -> Bool {
+  every j in 0..stations.size {
+    every i in 0..j { stations[i].position_mm != stations[j].position_mm }
+  }
 }
 
 fn is_inside(fixture: Fixture, closed: Section?) -> Bool {

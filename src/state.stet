@@ -94,7 +94,8 @@ pub State is saved_state.Stored {
       belt.layout.flaw(belt.motion.closed) is none
     })
 
-    tx.guard_rule("a belt's layout is sound, and has an open station", is_sound)
+    kept_sound = tx.keeps_rule("a belt's layout is sound, and has an open station", is_sound)
+    proved require kept_sound
 
     belts_stay = belts.all_changes(before.belts, (_, _, belt) => belt is not none)
     kept_belts = tx.keeps_rule("a belt is never removed, since plates are listed by it", belts_stay)

@@ -1,5 +1,5 @@
 // What's on a belt at one moment, as far as the service can tell.
-import ./belt { Belt, Fixture }
+import ./belt { Belt, Fixture, are_apart }
 import ./course { Distance, Position }
 import ./plate { Plate }
 import ./pulling { Verdict }
@@ -20,6 +20,7 @@ pub fn estimates(state: State, name: Str, belt: Belt, now: Moment) -> List<Estim
   }
 
   claim every estimate in result { is_right(estimate, state, name, belt, now) }
+  claim every estimate in result { is_safe(estimate, state, belt, now) }
 
   rows = state.plates.all_with_key(it => it.belt, name).to_list()
   spec tags = rows.map(row => row.0)
@@ -38,6 +39,7 @@ pub fn estimates(state: State, name: Str, belt: Belt, now: Moment) -> List<Estim
   var found = List<Estimate>()
   for done, (tag, plate) in rows {
     invariant every estimate in found { is_right(estimate, state, name, belt, now) }
+    invariant every estimate in found { is_safe(estimate, state, belt, now) }
     invariant every other: Text {
       found.count(estimate => estimate.tag == other)
         == rows[..done].count(row => row.0 == other and is_circling(row.1, name))
@@ -60,6 +62,27 @@ pub spec fn is_right(estimate: Estimate, state: State, name: Str, belt: Belt, no
     and estimate.position == estimate.plate.track.position_at(belt, now)
     and estimate.expires_at == expiry(state, estimate.plate)
     and estimate.verdict == pulling.decide(belt, estimate.position, estimate.expires_at, now)
+}
+
+// The plate is only left on if it will last the lap, and is only sent to a station that the belt
+// has.
+pub spec fn is_safe(estimate: Estimate, state: State, belt: Belt, now: Moment) -> Bool {
+  match estimate.verdict {
+    :leave_on(_) => lasts_a_lap(estimate.plate, state, belt, now)
+    :pull_at(_) | :pull_late(_) => any station in belt.layout.stations {
+      is_due_at(estimate.verdict, station)
+    }
+    :pull_by_hand => true
+  }
+}
+
+// Food of unknown age doesn't.
+pub spec fn lasts_a_lap(plate: Plate, state: State, belt: Belt, now: Moment) -> Bool {
+  serving = plate.serving else return false
+  dish = state.dishes.row(serving.dish) else return false
+  ms_left = (serving.made_at + Duration.from_seconds(dish.limit_seconds)).ms() - now.ms()
+  closed_mm = if belt.motion.closed is some(closed) { closed.to_mm - closed.from_mm } else { 0 }
+  belt.layout.speed_mm_per_second * ms_left >= (belt.layout.length_mm - closed_mm) * 1_000
 }
 
 // The verdict on a stored plate, or none if it isn't thought to be on this belt.
@@ -126,6 +149,12 @@ pub fn pulls_at(station: Fixture, plates: [Estimate], belt: Belt, now: Moment) -
 
 pub spec fn is_due_at(verdict: Verdict, station: Fixture) -> Bool {
   verdict is :pull_at(stop) | :pull_late(stop) and stop.position == station.position_mm * 1_000
+}
+
+pub proof fn is_due_at_most_once(verdict: Verdict, stations: [Fixture]) {
+  require are_apart(stations)
+  claim stations.count(station => is_due_at(verdict, station))
+    == Int(any station in stations { is_due_at(verdict, station) })
 }
 
 // What to pull where it stands, in the order of a walk along the belt.

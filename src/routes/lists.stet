@@ -3,7 +3,7 @@ import error
 import json { Json }
 import server/http { Request, Staff }
 import server/verbs { Verbs }
-import ../belt { Belt, Fixture }
+import ../belt { Belt, Fixture, are_apart }
 import ../name { Name }
 import ../restock { Need }
 import ../state { State, database }
@@ -84,6 +84,33 @@ fn pull_lists(state: State, name: Str, wanted: PullsWanted, now: Moment) -> Pull
     }
   }
 
+  // So a plate that's due is on exactly one list, and any other is on none.
+  claim if succeeds
+      and wanted.station is none
+      and state.belts.row(name) is some(belt)
+      and are_apart(belt.layout.stations) {
+    every tag: Text {
+      result.times_listed(tag) == Int(
+        survey.verdict_on(state.plates.row(tag), state, name, belt, now) is some(verdict)
+          and verdict is not :leave_on(_)
+      )
+    }
+  }
+
+  // This doesn't go by the verdict. No plate is left to go round again if it wouldn't last the lap.
+  claim if succeeds
+      and wanted.station is none
+      and state.belts.row(name) is some(belt)
+      and are_apart(belt.layout.stations) {
+    every tag: Text {
+      if state.plates.row(tag) is some(plate)
+          and survey.is_circling(plate, name)
+          and not survey.lasts_a_lap(plate, state, belt, now) {
+        result.times_listed(tag) == 1
+      }
+    }
+  }
+
   belt = error.found(state.belts.get(name))
   stations = wanted.among(belt)
   if stations.is_empty() { fail error.not_found("The belt has no such station.") }
@@ -104,11 +131,69 @@ fn pull_lists(state: State, name: Str, wanted: PullsWanted, now: Moment) -> Pull
       == Int(survey.verdict_on(state.plates.row(tag), state, name, belt, now) == :pull_by_hand)
   }
 
-  Pulls {
+  lists = Pulls {
     at: now,
     stations: stations.map(station => station_view(station, plates, belt, now)),
     by_hand: by_hand_view(plates, now),
   }
+
+  prove if wanted.station is none { stations == belt.layout.stations }
+  prove every tag: Text {
+    if wanted.station is none and are_apart(stations) {
+      lists.times_listed(tag)
+        == plates.count(estimate => estimate.tag == tag and estimate.verdict is not :leave_on(_))
+    }
+  } by {
+    is_listed_once(lists, stations, plates, tag)
+  }
+
+  lists
+}
+
+proof fn is_listed_once(lists: Pulls, stations: [Fixture], plates: [Estimate], tag: Str) {
+  require are_apart(stations), lists.stations.size == stations.size
+  require plates.count(estimate => estimate.tag == tag) <= 1
+  require every estimate in plates {
+    if estimate.verdict is :pull_at(_) | :pull_late(_) {
+      any station in stations { survey.is_due_at(estimate.verdict, station) }
+    }
+  }
+
+  require every i, station in stations {
+    lists.stations[i].times_listed(tag) == plates.count(
+      estimate => estimate.tag == tag and survey.is_due_at(estimate.verdict, station)
+    )
+  }
+
+  require lists.by_hand.count(plate => plate.tag == tag)
+    == plates.count(estimate => estimate.tag == tag and estimate.verdict is :pull_by_hand)
+  claim lists.times_listed(tag)
+    == plates.count(estimate => estimate.tag == tag and estimate.verdict is not :leave_on(_))
+
+  spec views = lists.stations
+  if plates.first_where(estimate => estimate.tag == tag) is some(found) {
+    prove plates.count(estimate => estimate.tag == tag) == 1
+    prove every estimate in plates {
+      if estimate.tag == tag { estimate.verdict == found.verdict }
+    }
+
+    survey.is_due_at_most_once(found.verdict, stations)
+    prove every i in 0..views.size {
+      views[i].times_listed(tag) == Int(survey.is_due_at(found.verdict, stations[i]))
+    }
+
+    prove views.sum(view => view.times_listed(tag))
+      == stations.count(station => survey.is_due_at(found.verdict, station))
+    prove lists.by_hand.count(plate => plate.tag == tag) == Int(found.verdict is :pull_by_hand)
+    prove lists.times_listed(tag) == Int(found.verdict is not :leave_on(_))
+  } else {
+    prove every i in 0..views.size { views[i].times_listed(tag) == 0 }
+    prove lists.times_listed(tag) == 0
+  }
+}
+
+spec fn Pulls.times_listed(self, tag: Str) -> Int {
+  @stations.sum(view => view.times_listed(tag)) + @by_hand.count(plate => plate.tag == tag)
 }
 
 fn PullsWanted.among(self, belt: Belt) -> List<Fixture> {
