@@ -52,6 +52,12 @@ pub fn decide(belt: Belt, start: Position, expires_at: Moment?, now: Moment) -> 
 
 // When the plate is due to come off, or none if it won't come off in time.
 pub fn Verdict.pull_time(self, belt: Belt, now: Moment) -> Moment? {
+  claim if self is :leave_on(stop) | :pull_at(stop) {
+    result == now + belt.time_to_move(stop.distance)
+  } else {
+    result is none
+  }
+
   match self {
     :leave_on(stop) | :pull_at(stop) => now + belt.time_to_move(stop.distance)
     :pull_late(_) | :pull_by_hand => none

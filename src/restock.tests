@@ -1,8 +1,6 @@
 import ./samples { at, open_restaurant, report, running, serve, shortened, stopped, switch_to }
 
-fn needs_at(state: State, time: Duration) -> List<Need> {
-  needs(state, state.belts.all().to_list(), at(time))
-}
+fn needs_at(state: State, time: Duration) -> List<Need> { needs(state, none, at(time)) }
 
 fn none_left(dish: Str) -> Need { Need { dish, plates_left: 0, runs_out_at: none } }
 

@@ -21,6 +21,7 @@ pub fn estimates(state: State, name: Str, belt: Belt, now: Moment) -> List<Estim
 
   claim every estimate in result { is_right(estimate, state, name, belt, now) }
   claim every estimate in result { is_safe(estimate, state, belt, now) }
+  claim every estimate in result { is_pulled_in_time(estimate, state, belt, now) }
 
   rows = state.plates.all_with_key(it => it.belt, name).to_list()
   spec tags = rows.map(row => row.0)
@@ -40,6 +41,7 @@ pub fn estimates(state: State, name: Str, belt: Belt, now: Moment) -> List<Estim
   for done, (tag, plate) in rows {
     invariant every estimate in found { is_right(estimate, state, name, belt, now) }
     invariant every estimate in found { is_safe(estimate, state, belt, now) }
+    invariant every estimate in found { is_pulled_in_time(estimate, state, belt, now) }
     invariant every other: Text {
       found.count(estimate => estimate.tag == other)
         == rows[..done].count(row => row.0 == other and is_circling(row.1, name))
@@ -76,13 +78,23 @@ pub spec fn is_safe(estimate: Estimate, state: State, belt: Belt, now: Moment) -
   }
 }
 
-// Food of unknown age doesn't.
+pub spec fn is_pulled_in_time(estimate: Estimate, state: State, belt: Belt, now: Moment) -> Bool {
+  if estimate.verdict is :leave_on(stop) | :pull_at(stop) {
+    stop.distance <= belt.layout.speed_mm_per_second * ms_left(estimate.plate, state, now)
+  }
+}
+
 pub spec fn lasts_a_lap(plate: Plate, state: State, belt: Belt, now: Moment) -> Bool {
-  serving = plate.serving else return false
-  dish = state.dishes.row(serving.dish) else return false
-  ms_left = (serving.made_at + Duration.from_seconds(dish.limit_seconds)).ms() - now.ms()
   closed_mm = if belt.motion.closed is some(closed) { closed.to_mm - closed.from_mm } else { 0 }
-  belt.layout.speed_mm_per_second * ms_left >= (belt.layout.length_mm - closed_mm) * 1_000
+  belt.layout.speed_mm_per_second * ms_left(plate, state, now)
+    >= (belt.layout.length_mm - closed_mm) * 1_000
+}
+
+// How long the plate has until its limit. Food of unknown age is always past it.
+pub spec fn ms_left(plate: Plate, state: State, now: Moment) -> Int {
+  serving = plate.serving else return -1
+  dish = state.dishes.row(serving.dish) else return -1
+  (serving.made_at + Duration.from_seconds(dish.limit_seconds)).ms() - now.ms()
 }
 
 // The verdict on a stored plate, or none if it isn't thought to be on this belt.

@@ -192,9 +192,8 @@ fn Trial.pull_lists(self, name: Str) -> List<Line> {
   lines + pulls_by_hand(plates).map(estimate => line_of(estimate, none, none, false))
 }
 
-fn Trial.to_make(self, names: [Text]) -> List<Shortage> {
-  belts = @state.belts.all().to_list().filter(((name, _)) => names.has(name))
-  restock.needs(@state, belts, @now()).map(need => Shortage {
+fn Trial.to_make(self, only: Text?) -> List<Shortage> {
+  restock.needs(@state, only, @now()).map(need => Shortage {
     dish: need.dish,
     plates_left: need.plates_left,
     runs_out: need.runs_out_at.map(at => Int(at.ms())),
@@ -220,10 +219,10 @@ fn Trial.check(self) {
   }
 
   names = @room.belts.keys()
-  expect @to_make(names) == @room.to_make(names)
+  expect @to_make(none) == @room.to_make(names)
   for name in names {
     expect @pull_lists(name) == @room.pull_lists(name)
-    expect @to_make([name]) == @room.to_make([name])
+    expect @to_make(name) == @room.to_make([name])
   }
 }
 

@@ -269,12 +269,8 @@ data ToMake is Json { at: Moment, dishes: List<Need> }
 
 fn list_to_make(_: Staff<Text>, request: Request, wanted: ToMakeWanted) -> ToMake {
   now = current_time()
-  database.read(request, state => {
-    belts: List<(Text, Belt)> = match wanted.belt {
-      some(name) => [(name, error.found(state.belts.get(name)))]
-      none => state.belts.all().to_list()
-    }
-
-    ToMake { at: now, dishes: restock.needs(state, belts, now) }
+  database.read(request, state => ToMake {
+    at: now,
+    dishes: restock.needs(state, wanted.belt, now),
   })
 }
