@@ -87,7 +87,8 @@ pub State is saved_state.Stored {
     tx.guard_rule("only a manager changes a dish", by_manager)
 
     dishes_stay = dishes.all_changes(before.dishes, (_, _, dish) => dish is not none)
-    tx.guard_rule("a dish is never removed, since servings age by its limit", dishes_stay)
+    kept_dishes = tx.keeps_rule("a dish is never removed, since servings age by it", dishes_stay)
+    proved require kept_dishes
 
     is_sound = belts.all_changes(before.belts, (_, _, row) => {
       belt = row else return true

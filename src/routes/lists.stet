@@ -38,6 +38,14 @@ fn plate_view(estimate: Estimate, now: Moment) -> PlateView {
   }
 }
 
+spec fn PlateView.is_of(self, estimate: Estimate) -> Bool {
+  @tag == estimate.tag and @serving?.id == estimate.plate.serving?.id
+}
+
+spec fn PlateView.has_id_in(self, state: State) -> Bool {
+  state.plates.row(@tag)?.serving?.id == @serving?.id
+}
+
 data Plates is Json { at: Moment, plates: List<PlateView> }
 
 fn list_plates(_: Staff<Text>, request: Request, belt: Name) -> Plates {
@@ -82,6 +90,12 @@ fn pull_lists(state: State, name: Str, wanted: PullsWanted, now: Moment) -> Pull
       result.by_hand.count(plate => plate.tag == tag)
         == Int(survey.verdict_on(state.plates.row(tag), state, name, belt, now) == :pull_by_hand)
     }
+  }
+
+  // Staff end a serving by the id that they're shown.
+  claim if succeeds {
+    result.by_hand.all(plate => plate.has_id_in(state))
+      and every view in result.stations { view.pulls.all(pull => pull.plate.has_id_in(state)) }
   }
 
   // So a plate that's due is on exactly one list, and any other is on none.
@@ -131,65 +145,102 @@ fn pull_lists(state: State, name: Str, wanted: PullsWanted, now: Moment) -> Pull
       == Int(survey.verdict_on(state.plates.row(tag), state, name, belt, now) == :pull_by_hand)
   }
 
+  prove every tag: Text {
+    plates.count(estimate => estimate.tag == tag and estimate.verdict is not :leave_on(_)) == Int(
+      survey.verdict_on(state.plates.row(tag), state, name, belt, now) is some(verdict)
+        and verdict is not :leave_on(_)
+    )
+  }
+
+  prove every tag: Text {
+    if state.plates.row(tag) is some(plate)
+        and survey.is_circling(plate, name)
+        and not survey.lasts_a_lap(plate, state, belt, now) {
+      plates.count(estimate => estimate.tag == tag and estimate.verdict is not :leave_on(_)) == 1
+    }
+  }
+
+  prove if wanted.station is none { stations == belt.layout.stations }
+  prove if wanted.station is none { can_all_be_listed(plates, stations) }
+  sort_into_lists(plates, stations, belt, now)
+}
+
+fn sort_into_lists(plates: [Estimate], stations: [Fixture], belt: Belt, now: Moment) -> Pulls {
+  claim result.stations.size == stations.size and every i, station in stations {
+    result.stations[i].station == station.name and every tag: Text {
+      result.stations[i].times_listed(tag) == plates.count(
+        estimate => estimate.tag == tag and survey.is_due_at(estimate.verdict, station)
+      )
+    }
+  }
+
+  claim every tag: Text {
+    result.by_hand.count(plate => plate.tag == tag)
+      == plates.count(estimate => estimate.tag == tag and estimate.verdict is :pull_by_hand)
+  }
+
+  claim every plate in result.by_hand {
+    any estimate in plates { plate.is_of(estimate) }
+  }
+
+  claim every view in result.stations {
+    every pull in view.pulls {
+      any estimate in plates { pull.plate.is_of(estimate) }
+    }
+  }
+
+  claim every tag: Text {
+    if are_apart(stations) and can_all_be_listed(plates, stations) {
+      result.times_listed(tag)
+        == plates.count(estimate => estimate.tag == tag and estimate.verdict is not :leave_on(_))
+    }
+  }
+
   lists = Pulls {
     at: now,
     stations: stations.map(station => station_view(station, plates, belt, now)),
     by_hand: by_hand_view(plates, now),
   }
 
-  prove if wanted.station is none { stations == belt.layout.stations }
+  spec views = lists.stations
   prove every tag: Text {
-    if wanted.station is none and are_apart(stations) {
+    if are_apart(stations) and can_all_be_listed(plates, stations) {
       lists.times_listed(tag)
         == plates.count(estimate => estimate.tag == tag and estimate.verdict is not :leave_on(_))
     }
   } by {
-    is_listed_once(lists, stations, plates, tag)
+    if plates.first_where(estimate => estimate.tag == tag) is some(found) {
+      prove plates.count(estimate => estimate.tag == tag) == 1
+      prove every estimate in plates {
+        if estimate.tag == tag { estimate.verdict == found.verdict }
+      }
+
+      survey.is_due_at_most_once(found.verdict, stations)
+      prove every i in 0..views.size {
+        views[i].times_listed(tag) == Int(survey.is_due_at(found.verdict, stations[i]))
+      }
+
+      prove views.sum(view => view.times_listed(tag))
+        == stations.count(station => survey.is_due_at(found.verdict, station))
+      prove lists.by_hand.count(plate => plate.tag == tag) == Int(found.verdict is :pull_by_hand)
+      prove lists.times_listed(tag) == Int(found.verdict is not :leave_on(_))
+    } else {
+      prove every i in 0..views.size { views[i].times_listed(tag) == 0 }
+      prove lists.times_listed(tag) == 0
+    }
   }
 
   lists
 }
 
-proof fn is_listed_once(lists: Pulls, stations: [Fixture], plates: [Estimate], tag: Str) {
-  require are_apart(stations), lists.stations.size == stations.size
-  require plates.count(estimate => estimate.tag == tag) <= 1
-  require every estimate in plates {
-    if estimate.verdict is :pull_at(_) | :pull_late(_) {
-      any station in stations { survey.is_due_at(estimate.verdict, station) }
+// No tag comes twice, and a plate that's due at a station is due at one of these.
+spec fn can_all_be_listed(plates: [Estimate], stations: [Fixture]) -> Bool {
+  every tag: Text { plates.count(estimate => estimate.tag == tag) <= 1 }
+    and every estimate in plates {
+      if estimate.verdict is :pull_at(_) | :pull_late(_) {
+        any station in stations { survey.is_due_at(estimate.verdict, station) }
+      }
     }
-  }
-
-  require every i, station in stations {
-    lists.stations[i].times_listed(tag) == plates.count(
-      estimate => estimate.tag == tag and survey.is_due_at(estimate.verdict, station)
-    )
-  }
-
-  require lists.by_hand.count(plate => plate.tag == tag)
-    == plates.count(estimate => estimate.tag == tag and estimate.verdict is :pull_by_hand)
-  claim lists.times_listed(tag)
-    == plates.count(estimate => estimate.tag == tag and estimate.verdict is not :leave_on(_))
-
-  spec views = lists.stations
-  if plates.first_where(estimate => estimate.tag == tag) is some(found) {
-    prove plates.count(estimate => estimate.tag == tag) == 1
-    prove every estimate in plates {
-      if estimate.tag == tag { estimate.verdict == found.verdict }
-    }
-
-    survey.is_due_at_most_once(found.verdict, stations)
-    prove every i in 0..views.size {
-      views[i].times_listed(tag) == Int(survey.is_due_at(found.verdict, stations[i]))
-    }
-
-    prove views.sum(view => view.times_listed(tag))
-      == stations.count(station => survey.is_due_at(found.verdict, station))
-    prove lists.by_hand.count(plate => plate.tag == tag) == Int(found.verdict is :pull_by_hand)
-    prove lists.times_listed(tag) == Int(found.verdict is not :leave_on(_))
-  } else {
-    prove every i in 0..views.size { views[i].times_listed(tag) == 0 }
-    prove lists.times_listed(tag) == 0
-  }
 }
 
 spec fn Pulls.times_listed(self, tag: Str) -> Int {
@@ -206,6 +257,10 @@ spec fn StationView.times_listed(self, tag: Str) -> Int {
 
 fn station_view(station: Fixture, plates: [Estimate], belt: Belt, now: Moment) -> StationView {
   claim result.station == station.name
+  claim every pull in result.pulls {
+    any estimate in plates { pull.plate.is_of(estimate) }
+  }
+
   claim every tag: Text {
     result.times_listed(tag) == plates.count(
       estimate => estimate.tag == tag and survey.is_due_at(estimate.verdict, station)
@@ -217,6 +272,10 @@ fn station_view(station: Fixture, plates: [Estimate], belt: Belt, now: Moment) -
 }
 
 fn by_hand_view(plates: [Estimate], now: Moment) -> List<PlateView> {
+  claim every plate in result {
+    any estimate in plates { plate.is_of(estimate) }
+  }
+
   claim every tag: Text {
     result.count(plate => plate.tag == tag)
       == plates.count(estimate => estimate.tag == tag and estimate.verdict is :pull_by_hand)
@@ -246,22 +305,41 @@ data MissingView is Json {
 fn list_presumed_taken(_: Staff<Text>, request: Request, belt: Name) -> PresumedTaken {
   database.read(request, state => {
     if not state.belts.has(belt) { fail error.not_found() }
+    PresumedTaken { plates: missing_from(state, belt) }
+  })
+}
 
-    var plates = List<MissingView>()
-    for (tag, plate) in state.plates.all_with_key(it => it.belt, belt).to_list() {
-      :presumed_taken(since) = plate.track.presence else continue
-      serving = plate.serving else panic("a stray that goes missing is forgotten")
-      plates.push(MissingView {
-        tag,
-        serving_id: serving.id,
-        dish: serving.dish,
-        last_seen_at: plate.track.seen_at,
-        since,
-      })
+fn missing_from(state: State, belt: Str) -> List<MissingView> {
+  // It has just those of the belt's plates that the other lists leave out.
+  claim every tag: Text {
+    result.any(view => view.tag == tag)
+      == (state.plates.row(tag)?.track.belt == belt
+        and not survey.is_circling(state.plates.row(tag), belt))
+  }
+
+  var plates = List<MissingView>()
+  rows = state.plates.all_with_key(it => it.belt, belt).to_list()
+  spec tags = rows.map(row => row.0)
+  prove every tag: Text { tags.has(tag) == (state.plates.row(tag)?.track.belt == belt) }
+  prove every (tag, plate) in rows { state.plates.row(tag) == plate }
+  for done, (tag, plate) in rows {
+    invariant every other: Text {
+      plates.any(view => view.tag == other)
+        == (tags[..done].has(other) and not survey.is_circling(state.plates.row(other), belt))
     }
 
-    PresumedTaken { plates }
-  })
+    :presumed_taken(since) = plate.track.presence else continue
+    serving = plate.serving else panic("a stray that goes missing is forgotten")
+    plates.push(MissingView {
+      tag,
+      serving_id: serving.id,
+      dish: serving.dish,
+      last_seen_at: plate.track.seen_at,
+      since,
+    })
+  }
+
+  plates
 }
 
 data ToMakeWanted is http.Query { belt: Name? }
