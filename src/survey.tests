@@ -334,6 +334,28 @@ test "the lists agree with the model when a plate goes while its readers are in 
   trial.wait(400)
 }
 
+test "the lists agree with the model when a belt changes while reports are on their way" {
+  var trial = Trial()
+  gap = each(Gap.past_grace, :a_minute)
+  trouble = each(Trouble.sparse(gap), :behind(gap), :reads_late(gap), :repeats(gap))
+  for reader in ReaderName.all { trial.apply(:trouble(:main, reader, trouble)) }
+  trial.apply(:serve(:a, :tuna, :main, 85))
+  trial.apply(:serve(:b, :eel, :side, 0))
+  trial.apply(:put_down(:b, :main, 5))
+  trial.apply(:put_down(:c, :main, 55))  // a stray
+  trial.apply(:eat(:a))
+  trial.wait(each(8, 20))
+  trial.apply(
+    each(
+      Step.set_running(:main, false),
+      :set_pace(:main, :fast),
+      :close(:main, Shortcut.to_the_door),
+      :lay_out(:main, :moved_readers),
+    )
+  )
+  trial.wait(150)
+}
+
 // This doesn't use the model's rule. It asks what happens to diners if staff follow the lists.
 test "staff who follow the lists pull a plate in time, and within a lap of its limit" {
   var trial = Trial()

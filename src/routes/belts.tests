@@ -1,6 +1,6 @@
 import server/scenarios { kill, wait }
 import ../samples { layout }
-import ./restaurant { manager, staff, when_open, with_server }
+import ./restaurant { manager, moment_at, serve, staff, when_open, with_server }
 
 with scenarios
 
@@ -23,6 +23,27 @@ test "stopping and shortening are apart, and survive a crash" {
     expect staff().get("/belts").json_at("belts.0.closed") == section
     restored = staff().post("/belts/main/restore", "")
     expect restored.json_at("closed") == "null" and restored.json_at("running") == "false"
+  })
+}
+
+test "a new speed counts from when it's set, on a belt that stays running and shortened" {
+  when_open(() => {
+    section = `{"from_mm":3000,"to_mm":7000}`
+    _ = staff().post("/belts/main/shorten", section)
+    _ = staff().post("/belts/main/stop", "")
+    expect staff().post("/belts/main/start", "").json_at("closed") == section
+
+    made_at = moment_at(staff().get("/servings/{serve("a")}"), "made_at")
+    wait(20s)
+    faster =
+      manager().put("/belts/main", json.encode(Layout { ..layout, speed_mm_per_second: 200 }))
+    expect faster.json_at("running") == "true" and faster.json_at("closed") == section
+
+    wait(10s)
+    listed = staff().get("/belts/main/plates")
+    changed_at = moment_at(faster, "since")
+    moved = (changed_at - made_at).ms() * 100 + (moment_at(listed, "at") - changed_at).ms() * 200
+    expect listed.int_at("plates.0.position_mm") == moved / 1_000 + 4_000
   })
 }
 

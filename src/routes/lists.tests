@@ -1,13 +1,8 @@
-import time
 import server/scenarios { Reply, move_clock, power_loss, start, wait }
 import ../samples { layout }
-import ./restaurant { manager, serve, staff, when_open }
+import ./restaurant { manager, moment_at, serve, staff, when_open }
 
 with scenarios
-
-fn moment_at(reply: Reply, path: Str) -> Moment {
-  time.parse(reply.text_at(path)) else panic("not a time")
-}
 
 test "a plate keeps aging while the belt is stopped, and while the server is down" {
   when_open(() => {
@@ -98,6 +93,24 @@ test "chefs are told what to make, for the restaurant or for one belt" {
 
     wait(180s)
     expect staff().get("/to-make").int_at("dishes.0.plates_left") == 1
+  })
+}
+
+test "a dish that's taken off the menu isn't asked for" {
+  when_open(() => {
+    expect staff().get("/to-make").int_at("dishes.size") == 1
+    _ = manager().put("/dishes/tuna", `{"limit_seconds":250,"on_menu":false}`)
+    expect staff().get("/to-make").json_at("dishes") == "[]"
+  })
+}
+
+test "a plate begins on the belt and at the position that the chef gave" {
+  when_open(() => {
+    _ = manager().put("/belts/side", json.encode(layout))
+    _ = staff().post("/servings", `{"tag":"a","dish":"tuna","belt":"side","position_mm":1234}`)
+    wait(300s)
+    expect counts() == [0, 0, 0]
+    expect staff().get("/belts/side/pulls").int_at("by_hand.0.position_mm") == 1_234
   })
 }
 

@@ -1,5 +1,6 @@
+import tasks
 import server/scenarios { Reply, anonymous, kill, move_clock, start, wait }
-import ./restaurant { is_out, outcome_of, reader, serve, staff, when_open }
+import ./restaurant { is_out, moment_at, outcome_of, reader, serve, staff, when_open }
 
 with scenarios
 
@@ -43,6 +44,41 @@ test "a report needs a token, a known reader and a time that has come" {
   })
 }
 
+fn millimeters() -> Int {
+  staff().get("/belts/main/plates").int_at("plates.0.position_mm")
+}
+
+test "a read counts from its own time, or from now if it's a little ahead" {
+  when_open(() => {
+    _ = serve("a")
+    wait(30s)
+    lead = each(-20s, 4s)
+    at = moment_at(staff().get("/belts/main/plates"), "at") + lead
+    _ = reader().post(window, json.object().put("tags", ["a"]).put("at", "{at}").finish())
+    wait(5s)
+    expect millimeters() / 100 == if lead < 0s { 85 } else { 65 }
+  })
+}
+
+test "when a read races a stop and a shortening, the plate ends up at the reader" {
+  when_open(() => {
+    _ = serve("a")
+    wait(5s)
+    statuses = simulate(only: [], () => tasks.map_index(3, turn => match turn {
+      0 => reader().post(window, `{"tags":["a"]}`).status()
+      1 => staff().post("/belts/main/stop", "").status()
+      else => staff().post("/belts/main/shorten", `{"from_mm":2000,"to_mm":5000}`).status()
+    }))
+
+    expect statuses == [200, 200, 200]
+    belts = staff().get("/belts")
+    expect belts.json_at("belts.0.running") == "false"
+      and belts.int_at("belts.0.closed.to_mm") == 5_000
+    wait(30s)
+    expect millimeters() / 100 == 60
+  })
+}
+
 // Serves tag "a", which both readers then miss. Returns the serving's id, 90 s later.
 fn serve_and_lose() -> Text {
   id = serve("a")
@@ -57,7 +93,12 @@ fn serve_and_lose() -> Text {
 test "a plate that's presumed taken leaves the pull lists until it's read again" {
   when_open(() => {
     id = serve_and_lose()
-    expect staff().get("/belts/main/presumed-taken").text_at("plates.0.serving_id") == id
+    missing = staff().get("/belts/main/presumed-taken")
+    expect missing.text_at("plates.0.serving_id") == id
+    made_at = moment_at(staff().get("/servings/{id}"), "made_at")
+    expect moment_at(missing, "plates.0.last_seen_at") == made_at
+    expect (moment_at(missing, "plates.0.since") - made_at).seconds() == 90
+
     wait(200s)
     expect not staff().get("/belts/main/pulls").contains(id)
 

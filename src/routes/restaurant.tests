@@ -1,6 +1,7 @@
 // What the scenes share. They run the real server on a simulated network, disk and clock.
 import json
-import server/scenarios { TestClient, as_user }
+import time
+import server/scenarios { Reply, TestClient, as_user }
 import ../main
 import ../samples
 
@@ -39,3 +40,7 @@ pub fn serve(tag: Str, dish: Str = "tuna") -> Text {
 
 pub fn is_out(id: Str) -> Bool { staff().get("/servings/{id}").json_at("ended") == "null" }
 pub fn outcome_of(id: Str) -> Text { staff().get("/servings/{id}").text_at("ended.outcome") }
+
+pub fn moment_at(reply: Reply, path: Str) -> Moment {
+  time.parse(reply.text_at(path)) else panic("not a time")
+}
