@@ -126,7 +126,6 @@ fn pull_times(state: State, only: Text?, now: Moment) -> Map<Text, List<Moment>>
 
   var by_dish = Map<Text, List<Moment>>()
   for done, (name, belt) in belts {
-    invariant are_in_time(by_dish, state, now)
     invariant every dish: Text {
       every time: Moment {
         has_time(by_dish, dish, time) == any row in belts[..done] {

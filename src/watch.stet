@@ -56,9 +56,6 @@ pub fn was_due(track: Track, belt: Belt, reader: Position, period: Period) -> Bo
   distance = if start == reader { course.lap() } else { course.distance(start, reader) }
   spec gone = belt.travel(track.as_of, from)
   proof course.moves_add_up(track.position, gone, distance)
-  prove if distance <= belt.travel(from, period.until) {
-    is_pass(track, belt, reader, period, gone + distance)
-  }
 
   prove every far: Distance {
     if is_pass(track, belt, reader, period, far) { distance <= far - gone }

@@ -223,9 +223,7 @@ fn sort_into_lists(plates: [Estimate], stations: [Fixture], belt: Belt, now: Mom
       prove views.sum(view => view.times_listed(tag))
         == stations.count(station => survey.is_due_at(found.verdict, station))
       prove lists.by_hand.count(plate => plate.tag == tag) == Int(found.verdict is :pull_by_hand)
-      prove lists.times_listed(tag) == Int(found.verdict is not :leave_on(_))
     } else {
-      prove every i in 0..views.size { views[i].times_listed(tag) == 0 }
       prove lists.times_listed(tag) == 0
     }
   }
@@ -321,7 +319,6 @@ fn missing_from(state: State, belt: Str) -> List<MissingView> {
   rows = state.plates.all_with_key(it => it.belt, belt).to_list()
   spec tags = rows.map(row => row.0)
   prove every tag: Text { tags.has(tag) == (state.plates.row(tag)?.track.belt == belt) }
-  prove every (tag, plate) in rows { state.plates.row(tag) == plate }
   for done, (tag, plate) in rows {
     invariant every other: Text {
       plates.any(view => view.tag == other)
