@@ -119,6 +119,18 @@ pub fn record(edit state: State, report: Report, now: Moment) -> List<Text> {
     }
   }
 
+  // This doesn't go by the rule for misses. No plate is lost or missed, whatever the report names,
+  // while the belt is stopped or the reader has only just come back.
+  claim if (old state).belts.row(report.belt)?.motion.is_running == false
+      or not (old_watch is some(run) and report.at - run.heard_at <= 60s) {
+    every tag: Text {
+      if (old state).plates.row(tag) is some(was) {
+        state.plates.row(tag) is some(plate)
+          and (plate.track.presence == was.track.presence or plate.track.presence == :seen)
+      }
+    }
+  }
+
   belt = error.found(state.belts.get(report.belt))
   reader = error.found(belt.layout.readers.first_where(fixture => fixture.name == report.reader))
   untracked = place_tags(edit state, report, belt, reader.position(), now)

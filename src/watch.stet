@@ -66,8 +66,7 @@ pub fn was_due(track: Track, belt: Belt, reader: Position, period: Period) -> Bo
   distance <= belt.travel(from, period.until)
 }
 
-// So a plate that has gone can't stay on the lists for good: it's due at each open reader every
-// lap.
+// So misses do happen: a plate is due at each open reader in every lap.
 pub proof fn is_due_every_lap(track: Track, belt: Belt, reader: Position, period: Period) {
   require belt.course().is_open(track.position), belt.course().is_open(reader)
   require track.as_of <= period.after,
