@@ -246,6 +246,10 @@ spec fn Pulls.times_listed(self, tag: Str) -> Int {
 }
 
 fn PullsWanted.among(self, belt: Belt) -> List<Fixture> {
+  claim every station in belt.layout.stations {
+    result.has(station) == (@station is none or @station == station.name)
+  }
+
   belt.layout.stations.filter(station => @station is none or @station == station.name)
 }
 
