@@ -51,18 +51,32 @@ A manager may do all that staff may, and staff all that readers may. Positions a
 A reader should report at least once a minute, with `"tags": []` if nothing has passed, or it's taken to be down. A chef's device should send an `idempotency-key` header, so that a retry doesn't start a second serving.
 
 ## What's proved
-- **Where a plate is pulled.** Given a belt, a plate's position and its expiry, the station chosen is the last that it reaches in time, and it's due there only on its last lap. A plate is never left on if another lap would take it past its limit, nor if it's stranded. One that isn't stranded and has two laps left in it is always left on.
-- **How a plate moves.** It goes round in order and skips the closed section, at the belt's speed, and not at all while the belt is stopped.
-- **Aging.** A serving expires at its registration plus its dish's limit, whatever the belt does. No route or job changes when a serving was made.
-- **Endings.** No route or job drops a serving without ending it, changes an ending, or brings an ended serving back.
-- **Misses.** A plate isn't due at a reader on a stopped belt or a closed section, and a report vouches for nothing after a silence of over a minute.
-- **Making.** Given its plates' pull times, a dish on the menu is asked for exactly when none outlasts its notice. A pull time is never after the plate's expiry, to the millisecond.
+The numbers are those of the rules in NOTES.md. A plate is *on a belt* here if the service has it there and doesn't presume it taken.
 
-The proofs take the store's code on trust, and cover the calls that don't panic.
+- **Where a plate is pulled (1).** The station chosen is the last that the plate reaches in time, and it's due there only on its last lap. One that isn't stranded and has two laps left in it is always left on.
+- **The pull lists (1, 2).** In the reply for a whole belt, each plate that's due is on exactly one list, its station's or `by_hand`, with its own serving's id. No other plate is on any. A plate on the belt that's stranded, wouldn't last another lap or has no serving is always due. With `?station=`, that station's list and `by_hand` have those same plates.
+- **How a plate moves.** It goes round in order and skips the closed section, at the belt's speed, and not at all while the belt is stopped.
+- **Changes to a belt.** Whichever route or job stops, starts or shortens a belt, or gives it a new speed or layout, each of its plates goes on from where it was at that moment, with no miss added or cleared.
+- **Aging (3).** A serving expires at its registration plus its dish's limit, whatever the belt does. No route or job changes when a serving was made.
+- **Servings (4).** A registration with a known dish and belt and an open position puts the new serving on its tag, and ends the tag's last one. No route or job drops a serving without ending it, changes an ending, or brings an ended serving back.
+- **Reads (5).** A read that's newer than a known plate's last read or registration leaves it on that belt with its serving, even if it was presumed taken. Unless the belt has changed since, it also puts the plate at the reader at that time, with no misses.
+- **Misses (5).** A report counts a miss of a plate that it doesn't name exactly when it's the first in an unbroken run to go 10 s past a time that the plate was due at its reader. The plate has to have been due since the run began, and since its last read and its belt's last change. At its second miss a stray is forgotten, and any other plate is presumed taken. The presumed-taken list has just those. No plate is missed by a report on a stopped belt, or by the first after a silence of over a minute.
+- **Making (6).** A dish is listed exactly when it's on the menu, and none of its plates on the counted belts is due to be pulled later than its notice from now. So it's listed once all of its plates expire within its notice, if not before.
+- **The stored data.** No route or job removes a dish or a belt, puts a plate on a belt that doesn't exist, or leaves a belt with two stations in one place.
+
+### Where the proofs stop
+- They take the store's code on trust, and cover the calls that don't panic. Times count to the millisecond.
+- They're about the service's estimates, which are only as good as what staff and readers report.
+- A sentence about every route or job covers any that's added later. The others are about the function that a route calls, and stop short of reading the request, taking the time and writing the JSON. The store may still refuse a change, as at a quota.
+
+## What's checked at run time
+The store checks at each change that only a manager changes a dish (7), and that the quotas of dishes, belts and servings hold.
 
 ## What's only tested
-- Turning a layout into a course, carrying positions through reads and belt changes, and gathering the lists. These are compared, second by second, with a model that walks plates round a belt.
-- That a reused tag starts a new serving, that a missing plate is presumed taken and its serving then ends, and that a read brings it back until then.
-- Late, repeated and racing requests, crashes, disk faults, roles, and the built server at every quota.
+- The order of the lists, the positions, arrival times and `late` marks in them, and `plates_left` and `runs_out_at`.
+- That a tag with no serving becomes a stray when it's read, and that moving a reader begins a new run of its reports.
+- That a layout is refused if it has no open station, or something off the belt.
+- That a serving ends an hour after it's presumed taken.
+- What each route passes on from its request, roles, retried and racing requests, crashes, disk faults, and the built server at every quota.
 
-The store also checks at each change that only a manager changes a dish, and that every belt has an open station.
+src/survey.tests also compares each plate's misses, the pull lists and the dishes to make, second by second, with a model that walks plates round. It has two belts, two dishes, four layouts and three speeds, with stops and shortenings. Diners take and move plates, and readers' reports are sparse, late, out of order, repeated or lost.
