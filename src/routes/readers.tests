@@ -148,3 +148,23 @@ test "reusing a missing plate's tag ends its serving as presumed taken, and not 
     expect is_out(second)
   })
 }
+
+test "a plate isn't presumed taken for going round beside a tag that can't be a name" {
+  when_open(() => {
+    _ = serve("a")
+    for (pause, path, tags) in [
+      (0s, gate, `[]`),
+      (0s, window, `[]`),
+      (10s, gate, `["a","04/A2"]`),
+      (20s, gate, `[]`),
+      (0s, window, `[]`),
+      (30s, window, `["a","04/A2"]`),
+      (15s, window, `[]`),
+    ] {
+      wait(pause)
+      _ = reader().post(path, "\{\"tags\":{tags}}")
+    }
+
+    expect staff().get("/belts/main/presumed-taken").json_at("plates") == "[]"
+  })
+}
