@@ -168,3 +168,29 @@ test "a plate isn't presumed taken for going round beside a tag that can't be a 
     expect staff().get("/belts/main/presumed-taken").json_at("plates") == "[]"
   })
 }
+
+fn tags_at_window() -> List<Text> {
+  listed = staff().get("/belts/main/plates")
+  List
+    .filled_by(listed.int_at("plates.size"), index => index)
+    .filter(index => listed.int_at("plates.{index}.position_mm") / 100 == 60)
+    .map(index => listed.text_at("plates.{index}.tag"))
+}
+
+type Noise = List<Text> where it.size <= 8
+
+test "whatever else a report names, each tag in it is either read or handed back" (
+  before: Noise,
+  after: Noise,
+) {
+  when_open(() => {
+    _ = serve("a")
+    tags = before + ["a"] + after
+    receipt = reader().post(window, json.object().put("tags", tags).finish())
+    expect receipt.status() == 200
+
+    untracked = json.decode<List<Text>>(receipt.json_at("untracked"))
+    expect untracked == tags.filter(tag => Name.of(tag) is none)
+    expect Set.of(tags_at_window()) == Set.of(tags.filter(tag => not untracked.has(tag)))
+  })
+}
