@@ -35,6 +35,6 @@ The spec is a short brief. Each of these is decided as stated, until the owner s
 - A report that's dated up to 5 s ahead counts as made now, and a later one is refused.
 - A belt has at most one closed section, which can't span position 0, and needs one open station. Its length can't change while it has plates, even ones presumed taken.
 - Dishes and belts aren't deleted. A dish that's off the menu is never asked for, but can still be served. Ended servings are kept for good.
-- Names and tags are compared exactly. They have 1 to 64 characters, with no slash, backslash or ASCII control character, and no dot at the start.
+- Names and tags are compared exactly. They have 1 to 64 characters, with no slash, backslash or ASCII control character, and no dot at the start. Any other tag in a report is named in the reply's `untracked`, and the rest of that report counts.
 - A limit or a notice is at most a day. A belt is at most 1 km long, runs at 1 to 2,000 mm/s, and has at most 64 stations and 64 readers.
 - The quotas are 2,000 dishes, 100 belts, 10,000 servings out, 1,000 strays, and 500 tags in a report. Strays past the quota are named in the reply's `untracked`, and the rest of that report counts.

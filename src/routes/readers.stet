@@ -14,7 +14,9 @@ pub fn add_routes(edit router: http.Router<Text>) {
 // A reader's clock may be this far ahead of the server's.
 const max_clock_lead = 5s
 
-type Tags = List<Name> where it.size <= 500
+// These aren't Names, since refusing a report for one garbled tag would count as a miss of the
+// rest.
+type Tags = List<Text> where it.size <= 500
 data ReportInput is Json { tags: Tags, at: Moment? }
 data Receipt is Json { untracked: List<Text> }
 
@@ -34,7 +36,8 @@ fn receive(
     )
 
     at = min(claimed.round_down(1ms), tx.now)
-    report = Report { belt, reader, tags: input.tags.map(tag => Text(tag)), at }
-    http.json_of(200, Receipt { untracked: tracking.record(edit state, report, tx.now) })
+    report = Report { belt, reader, tags: input.tags.filter(tag => Name.of(tag) is not none), at }
+    garbled = input.tags.filter(tag => Name.of(tag) is none)
+    http.json_of(200, Receipt { untracked: garbled + tracking.record(edit state, report, tx.now) })
   })
 }
