@@ -194,3 +194,20 @@ test "whatever else a report names, each tag in it is either read or handed back
     expect Set.of(tags_at_window()) == Set.of(tags.filter(tag => not untracked.has(tag)))
   })
 }
+
+test "a plate isn't presumed taken for passing its readers while the service restarts" {
+  when_open(() => {
+    _ = serve("a")
+    wait(5s)
+    for path in [gate, window] { _ = reader().post(path, `{"tags":[]}`) }
+    kill()
+    wait(57s)
+    start([])
+    for _ in 0..2 {
+      for path in [gate, window] { _ = reader().post(path, `{"tags":[]}`) }
+      wait(10s)
+    }
+
+    expect staff().get("/belts/main/presumed-taken").json_at("plates") == "[]"
+  })
+}
