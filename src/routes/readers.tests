@@ -1,6 +1,10 @@
 import tasks
-import server/scenarios { Reply, anonymous, kill, move_clock, start, wait }
-import ./restaurant { is_out, moment_at, outcome_of, reader, serve, staff, when_open }
+import server/scenarios {
+  Reply, anonymous, kill, move_clock, power_loss, send_sigterm, start, wait,
+}
+import ../belt { Fixture, Layout }
+import ../samples { layout }
+import ./restaurant { is_out, manager, moment_at, outcome_of, reader, serve, staff, when_open }
 
 with scenarios
 
@@ -209,5 +213,57 @@ test "a plate isn't presumed taken for passing its readers while the service res
     }
 
     expect staff().get("/belts/main/presumed-taken").json_at("plates") == "[]"
+  })
+}
+
+type Outage = crash | power_cut | upgrade
+
+// The readers, and the second of each lap at which a plate from the kitchen passes them.
+const passes: List<(Text, Int)> = [("first", 20), ("second", 30), ("third", 45)]
+
+fn report_all(made_at: Moment, second: Int, is_on_belt: Bool) {
+  for (name, due) in passes {
+    tags: List<Text> = if is_on_belt and second % 100 == due { ["a"] } else { [] }
+    body = json.object().put("tags", tags).put("at", "{made_at + second * 1s}").finish()
+    expect reader().post("/belts/main/readers/{name}/reports", body).status() == 200
+  }
+}
+
+test "however the service goes down, a plate is presumed taken only if it has been" {
+  set_time_limit(120s)
+  outage = each(Outage.all)
+  (down_at, up_at) = each((5, 15), (15, 35), (25, 50), (5, 55), (15, 90))
+  (is_retried, is_eaten) = (each(false, true), each(false, true))
+  when_open(() => {
+    readers = passes.map(((name, due)) => Fixture { name, position_mm: due * 100 })
+    _ = manager().put("/belts/main", json.encode(Layout { ..layout, readers }))
+    id = serve("a")
+    made_at = moment_at(staff().get("/servings/{id}"), "made_at")
+    for second in 0..down_at by 5 {
+      report_all(made_at, second, true)
+      wait(5s)
+    }
+
+    match outage {
+      :crash => kill()
+      :power_cut => power_loss()
+      :upgrade => send_sigterm()
+    }
+
+    wait((up_at - down_at) * 1s)
+    start([])
+
+    // A reader may try its first failed report again, and drop those that came after it.
+    if is_retried { report_all(made_at, down_at, true) }
+    for second in up_at..=140 by 5 {
+      report_all(made_at, second, not is_eaten)
+      if not is_eaten {
+        expect not staff().get("/belts/main/presumed-taken").contains(id)
+      }
+
+      wait(5s)
+    }
+
+    expect staff().get("/belts/main/presumed-taken").contains(id) == is_eaten
   })
 }
