@@ -17,7 +17,7 @@ The spec is a short brief. Each of these is decided as stated, until the owner s
 2. A plate that's thought to be on a belt is never left off the lists when another lap would take it past its limit.
 3. Food keeps aging while the belt is stopped, and no request makes a serving younger.
 4. A reused tag starts a new serving, and each serving ends exactly once.
-5. A plate isn't presumed taken because of a reported stop or a reader that has gone quiet, and one that's read again is back on the lists.
+5. A plate isn't presumed taken because of a reported stop, a restart of the service, or a reader that has gone quiet for over a minute, and one that's read again is back on the lists.
 6. Chefs are told to make a dish before its last plate expires.
 7. Only a manager changes a freshness limit.
 
@@ -26,7 +26,7 @@ The spec is a short brief. Each of these is decided as stated, until the owner s
 - Arriving exactly at the limit is in time.
 - A plate that passes its last station unpulled is listed at the next one, marked late.
 - A tag that's read and has no serving is a stray, even if its serving has just ended. Its age is unknown, so it's listed like an expired plate. It's forgotten once it's missed twice.
-- A reader misses a plate when its reports go on for 10 s past the time that the plate was due, without naming it. One report counts at most one miss of a plate, and a change to the belt forgives the misses that haven't been counted yet.
+- A reader misses a plate when its reports go on for 10 s past the time that the plate was due, without naming it. One report counts at most one miss of a plate, and a change to the belt or a restart of the service forgives the misses that haven't been counted yet.
 - A plate that's presumed taken is on no pull list, and doesn't count toward its dish. Nor does a late or stranded plate count.
 - A serving whose tag is reused ends as `presumed_taken` if it was so, and otherwise as `replaced`.
 - A read on another belt moves the plate there, with its serving.

@@ -66,5 +66,5 @@ pub fn report(
   delay: Duration = 0s,
 ) {
   sent = tracking.Report { belt: "main", reader, tags, at: at(time) }
-  expect tracking.record(edit state, sent, at(time + delay)).is_empty()
+  expect tracking.record(edit state, sent, at(0s), at(time + delay)).is_empty()
 }

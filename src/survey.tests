@@ -154,9 +154,12 @@ fn Trial.tick(edit self) {
     at = Moment.from_ms(message.at)
     report = Report { belt: message.belt, reader: message.reader, tags: message.tags, at }
     if @room.receive(message) {
-      expect tracking.record(edit @state, report, @now()).is_empty()
+      expect tracking.record(edit @state, report, Moment.epoch(), @now()).is_empty()
     } else {
-      expect tracking.record(edit @state, report, @now()) fails error.Error { status: 404, .. }
+      expect tracking.record(edit @state, report, Moment.epoch(), @now()) fails error.Error {
+        status: 404,
+        ..,
+      }
     }
 
     @note_strayed()

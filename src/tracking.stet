@@ -79,7 +79,8 @@ pub data Report { belt: Text, reader: Text, tags: List<Text>, at: Moment }
 const max_strays = 1_000
 
 // Returns the tags that aren't tracked because there are too many strays. The rest still count.
-pub fn record(edit state: State, report: Report, now: Moment) -> List<Text> {
+// The service has been running since `up_since`.
+pub fn record(edit state: State, report: Report, up_since: Moment, now: Moment) -> List<Text> {
   spec key = (report.belt, report.reader)
   spec old_watch = (old state).watches.row(key)
 
@@ -112,7 +113,7 @@ pub fn record(edit state: State, report: Report, now: Moment) -> List<Text> {
           report.belt,
           belt,
           reader,
-          watch.vouched_for(old_watch, report.at, now),
+          watch.vouched_for(old_watch, report.at, up_since, now),
           now,
         )
       }
@@ -120,9 +121,10 @@ pub fn record(edit state: State, report: Report, now: Moment) -> List<Text> {
   }
 
   // This doesn't go by the rule for misses. No plate is lost or missed, whatever the report names,
-  // while the belt is stopped or the reader has only just come back.
+  // while the belt is stopped, or the reader or the service has only just come back.
   claim if (old state).belts.row(report.belt)?.motion.is_running == false
-      or not (old_watch is some(run) and report.at - run.heard_at <= 60s) {
+      or not (old_watch is some(run) and report.at - run.heard_at <= 60s)
+      or report.at - 10s <= up_since <= now {
     every tag: Text {
       if (old state).plates.row(tag) is some(was) {
         state.plates.row(tag) is some(plate)
@@ -134,7 +136,7 @@ pub fn record(edit state: State, report: Report, now: Moment) -> List<Text> {
   belt = error.found(state.belts.get(report.belt))
   reader = error.found(belt.layout.readers.first_where(fixture => fixture.name == report.reader))
   untracked = place_tags(edit state, report, belt, reader.position(), now)
-  count_misses(edit state, report, belt, reader.position(), now)
+  count_misses(edit state, report, belt, reader.position(), up_since, now)
   untracked
 }
 
@@ -272,9 +274,16 @@ fn place_tags(
   untracked
 }
 
-fn count_misses(edit state: State, report: Report, belt: Belt, reader: Position, now: Moment) {
+fn count_misses(
+  edit state: State,
+  report: Report,
+  belt: Belt,
+  reader: Position,
+  up_since: Moment,
+  now: Moment,
+) {
   spec old_watch = (old state).watches.row((report.belt, report.reader))
-  spec period_heard = watch.vouched_for(old_watch, report.at, now)
+  spec period_heard = watch.vouched_for(old_watch, report.at, up_since, now)
   claim state.watches.row((report.belt, report.reader))
     == watch.watch_after(old_watch, report.at, now)
   claim every tag: Text {
@@ -283,7 +292,7 @@ fn count_misses(edit state: State, report: Report, belt: Belt, reader: Position,
   }
 
   key = (report.belt, report.reader)
-  (heard, vouched) = watch.hear(state.watches.get(key), report.at, now)
+  (heard, vouched) = watch.hear(state.watches.get(key), report.at, up_since, now)
   state.watches.put(key, heard)
   period = vouched else return
 

@@ -89,7 +89,12 @@ test "a plate that's carried to another belt keeps its serving" {
   var state = open_restaurant()
   state.belts.put("side", running())
   serve(edit state, "a", 0s)
-  _ = record(edit state, Report { belt: "side", reader: "gate", tags: ["a"], at: at(5s) }, at(5s))
+  _ = record(
+    edit state,
+    Report { belt: "side", reader: "gate", tags: ["a"], at: at(5s) },
+    at(0s),
+    at(5s),
+  )
   expect state.plates.get("a") is some(plate)
     and plate.track.belt == "side"
     and plate.serving?.made_at == at(0s)
@@ -112,6 +117,6 @@ test "too many strays don't crowd out a serving's read" {
   serve(edit state, "a", 0s)
   report(edit state, "gate", List.filled_by(max_strays, number => "{number}"), 1s)
   crowded = Report { belt: "main", reader: "window", tags: ["extra", "a"], at: at(2s) }
-  expect record(edit state, crowded, at(2s)) == ["extra"]
+  expect record(edit state, crowded, at(0s), at(2s)) == ["extra"]
   expect millimeters(state, "a", 2s) == 6_000
 }

@@ -17,17 +17,19 @@ pub data Watch { since: Moment, heard_at: Moment }
 pub data Period { after: Moment, until: Moment }
 
 // Adds a report that was made at `at`. Returns the new Watch, and the period that it newly vouches
-// for: a plate that was due at the reader then should have been reported by now.
-pub fn hear(watch: Watch?, at: Moment, now: Moment) -> (Watch, Period?) {
+// for: a plate that was due at the reader then should have been reported by now. That leaves
+// out the time before `up_since`, when the service started, since reports may have been lost then.
+pub fn hear(watch: Watch?, at: Moment, up_since: Moment, now: Moment) -> (Watch, Period?) {
   claim if result.1 is some(period) {
     watch is some(was)
       and at - was.heard_at <= 60s
       and was.since <= period.after
+      and (up_since <= period.after or now < up_since)
       and period.until <= at - 10s
   }
 
   claim result.0 == watch_after(watch, at, now)
-  claim result.1 == vouched_for(watch, at, now)
+  claim result.1 == vouched_for(watch, at, up_since, now)
 
   fresh = Watch { since: at, heard_at: at }
   was = watch else return (fresh, none)
@@ -35,7 +37,9 @@ pub fn hear(watch: Watch?, at: Moment, now: Moment) -> (Watch, Period?) {
   if is_clock_set_back or at - was.heard_at > max_silence { return (fresh, none) }
   if at <= was.heard_at { return (was, none) }
 
-  period = Period { after: max(was.since, was.heard_at - grace), until: at - grace }
+  // A start that's later than `now` was before the clock was set back.
+  since = if up_since <= now { max(was.since, up_since) } else { was.since }
+  period = Period { after: max(since, was.heard_at - grace), until: at - grace }
   (Watch { ..was, heard_at: at }, period)
 }
 
@@ -87,11 +91,13 @@ pub spec fn watch_after(watch: Watch?, at: Moment, now: Moment) -> Watch {
   }
 }
 
-// The part of the reader's run that this report is the first to leave 10 s behind.
-pub spec fn vouched_for(watch: Watch?, at: Moment, now: Moment) -> Period? {
+// The part of the reader's run, since the service started, that this report is the first to leave
+// 10 s behind.
+pub spec fn vouched_for(watch: Watch?, at: Moment, up_since: Moment, now: Moment) -> Period? {
   was = try watch
   if not goes_on(was, at, now) or at <= was.heard_at { return none }
-  Period { after: max(was.since, was.heard_at - 10s), until: at - 10s }
+  after = max(was.since, was.heard_at - 10s)
+  Period { after: if after < up_since <= now { up_since } else { after }, until: at - 10s }
 }
 
 // Whether some move of the belt that ends during the period brings the plate to the reader.

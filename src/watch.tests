@@ -100,3 +100,10 @@ test "a stray that's missed twice is forgotten" {
   see_nothing(edit state, ["gate"], 120, 120)
   expect not state.plates.has("a")
 }
+
+test "misses still count once the clock has been set back to before the service started" {
+  var state = open_restaurant()
+  serve(edit state, "a", -1h)
+  see_nothing(edit state, ["gate", "window"], -3_600, -3_530)
+  expect presence(state) == :presumed_taken(at(-1h + 70s))
+}

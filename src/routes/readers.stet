@@ -1,6 +1,7 @@
 // Readers report the tags that pass them.
 import error
 import json { Json }
+import settings
 import server/http { Request, Response, SignedIn }
 import server/verbs { Verbs }
 import ../name { Name }
@@ -10,6 +11,9 @@ import ../tracking { Report }
 pub fn add_routes(edit router: http.Router<Text>) {
   router.write("POST /belts/:belt/readers/:reader/reports", receive)
 }
+
+// When the service started.
+pub data Start { at: Moment }
 
 // A reader's clock may be this far ahead of the server's.
 const max_clock_lead = 5s
@@ -38,6 +42,7 @@ fn receive(
     at = min(claimed.round_down(1ms), tx.now)
     report = Report { belt, reader, tags: input.tags.filter(tag => Name.of(tag) is not none), at }
     garbled = input.tags.filter(tag => Name.of(tag) is none)
-    http.json_of(200, Receipt { untracked: garbled + tracking.record(edit state, report, tx.now) })
+    unplaced = tracking.record(edit state, report, settings.Given<Start>.get().at, tx.now)
+    http.json_of(200, Receipt { untracked: garbled + unplaced })
   })
 }
