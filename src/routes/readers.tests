@@ -267,3 +267,27 @@ test "however the service goes down, a plate is presumed taken only if it has be
     expect staff().get("/belts/main/presumed-taken").contains(id) == is_eaten
   })
 }
+
+fn report_dated(path: Str, tags: List<Text>, at: Moment) {
+  body = json.object().put("tags", tags).put("at", "{at}").finish()
+  expect reader().post(path, body).status() == 200
+}
+
+fn now() -> Moment { moment_at(staff().get("/belts/main/plates"), "at") }
+
+test "a repeat from a reader whose clock is ahead doesn't bring back a plate that has gone" {
+  when_open(() => {
+    id = serve("a")
+    wait(10s)
+    dated = now() + 1s
+    report_dated(gate, ["a"], dated)
+    for _ in 0..5 {
+      for path in [gate, window] { _ = reader().post(path, `{"tags":[]}`) }
+      wait(30s)
+    }
+
+    expect staff().get("/belts/main/presumed-taken").contains(id)
+    report_dated(gate, ["a"], dated)
+    expect staff().get("/belts/main/presumed-taken").contains(id)
+  })
+}
