@@ -10,6 +10,7 @@ with scenarios
 
 const gate = "/belts/main/readers/gate/reports"
 const window = "/belts/main/readers/window/reports"
+const hatch = "/belts/main/readers/hatch/reports"
 
 fn late_at_sink() -> Reply { staff().get("/belts/main/pulls?station=sink") }
 
@@ -289,5 +290,37 @@ test "a repeat from a reader whose clock is ahead doesn't bring back a plate tha
     expect staff().get("/belts/main/presumed-taken").contains(id)
     report_dated(gate, ["a"], dated)
     expect staff().get("/belts/main/presumed-taken").contains(id)
+  })
+}
+
+// The plate is read at 10 s and 12 s, and then eaten. So it's missed at 70 s and at 120 s.
+test "whatever the readers' clocks say, repeats neither hide a plate's going nor hasten it" {
+  set_time_limit(120s)
+  (gate_lead, hatch_lead) = (each(-2s, 0s, 1s, 5s), each(0s, 4s))
+  first_repeat = each(15, 70, 135)
+  when_open(() => {
+    readers = layout.readers + [Fixture { name: "hatch", position_mm: 1_200 }]
+    _ = manager().put("/belts/main", json.encode(Layout { ..layout, readers }))
+    id = serve("a")
+    var reads = List<(Text, Moment)>()
+    for (path, pause, lead) in [(gate, 10s, gate_lead), (hatch, 2s, hatch_lead)] {
+      wait(pause)
+      dated = now() + lead
+      report_dated(path, ["a"], dated)
+      reads.push((path, dated))
+    }
+
+    wait(3s)
+    for second in 15..=140 by 5 {
+      for path in [gate, window] { _ = reader().post(path, `{"tags":[]}`) }
+      if second >= first_repeat {
+        for (path, dated) in reads { report_dated(path, ["a"], dated) }
+      }
+
+      // The clocks leave the time of the second miss in doubt by up to 5 s.
+      is_missing = staff().get("/belts/main/presumed-taken").contains(id)
+      if second != 120 { expect is_missing == (second > 120) }
+      wait(5s)
+    }
   })
 }
