@@ -31,7 +31,7 @@ The spec is a short brief. Each of these is decided as stated, until the owner s
 - A serving whose tag is reused ends as `presumed_taken` if it was so, and otherwise as `replaced`.
 - A read on another belt moves the plate there, with its serving.
 - A read is ignored if it's older than the tag's last read, registration or ending. One that's older than the belt's last change shows that the plate is there, but doesn't move it.
-- Any other read clears a plate's misses, however late it comes, unless it has the same time as the tag's last read or registration, as a repeat does. A stray that was pulled or forgotten leaves no record, so a late or repeated read lists it again.
+- Any other read clears a plate's misses, however late it comes, unless it's dated no later than a read or registration that the plate has had, as a repeat is. A stray that was pulled or forgotten leaves no record, so a late or repeated read lists it again.
 - A report that's dated up to 5 s ahead counts as made now, and a later one is refused.
 - A belt has at most one closed section, which can't span position 0, and needs one open station. Its length can't change while it has plates, even ones presumed taken.
 - Dishes and belts aren't deleted. A dish that's off the menu is never asked for, but can still be served. Ended servings are kept for good.

@@ -128,8 +128,8 @@ fn Room.read(edit self, tag: Str, belt: Str, reader: Int, at: Int) {
   is_known_here = @pieces.get(tag)?.belt == belt
   stray = Piece { tag, dish: none, made: at, seen: at, belt, cell: reader }
   edit piece = @pieces.get_or_insert(tag, stray)
-  if at > piece.seen { piece.misses = 0 }
-  piece.seen = at
+  if at == piece.seen and piece.misses > 0 { return }
+  (piece.seen, piece.misses) = (at, 0)
   if at < ring.changed and is_known_here { return }
 
   (piece.belt, piece.cell, piece.passes) = (belt, reader, [])

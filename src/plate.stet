@@ -21,13 +21,15 @@ pub fn Presence.after_miss(self, now: Moment) -> Presence {
 }
 
 // The plate was at `position` at `as_of`, which is never before its belt's last change.
-// `seen_at` is when it was last read or registered.
+// `seen_at` is when it was last read or registered. `dated_ahead` is the latest date that a reader
+// has put on a read of it while its clock was ahead of the server's.
 pub data Track {
   belt: Text,
   position: Position,
   as_of: Moment,
   seen_at: Moment,
   presence: Presence = :seen,
+  dated_ahead: Moment? = none,
 }
 
 pub fn Track.position_at(self, belt: Belt, now: Moment) -> Position {

@@ -72,8 +72,15 @@ spec fn carried(row: Plate?, name: Str, was: Belt, until: Moment) -> Plate? {
   Plate { ..plate, track: Track { ..plate.track, position, as_of: until } }
 }
 
-// The tags that passed a reader at one time. It may come late, twice or out of order.
-pub data Report { belt: Text, reader: Text, tags: List<Text>, at: Moment }
+// The tags that passed a reader at one time. It may come late, twice or out of order. If the
+// reader's clock is ahead, `at` is when the report came, and `dated_ahead` is its own date.
+pub data Report {
+  belt: Text,
+  reader: Text,
+  tags: List<Text>,
+  at: Moment,
+  dated_ahead: Moment? = none,
+}
 
 // Strays have their own quota, so that a faulty reader can't keep chefs from registering plates.
 const max_strays = 1_000
@@ -93,13 +100,23 @@ pub fn record(edit state: State, report: Report, up_since: Moment, now: Moment) 
   // has changed since.
   claim if succeeds and reader_of(old state, report) is some((belt, reader)) {
     every tag in report.tags {
-      if (old state).plates.row(tag) is some(was) and was.track.seen_at < report.at {
+      if (old state).plates.row(tag) is some(was) and is_newer(report, was.track, now) {
         state.plates.row(tag) is some(plate)
           and plate.serving == was.serving
           and plate.track.belt == report.belt
           and plate.track.presence is not :presumed_taken(_)
-          and if belt.changed_at <= report.at { plate.track == seen_at_reader(report, reader) }
+          and if belt.changed_at <= report.at { is_at_reader(plate.track, report, reader) }
       }
+    }
+  }
+
+  // Any other read clears no miss, so a repeat doesn't bring back a plate that has gone.
+  claim every tag: Text {
+    if (old state).plates.row(tag)?.track is some(was)
+        and was.presence != :seen
+        and was.seen_at <= now
+        and not is_newer(report, was, now) {
+      state.plates.row(tag)?.track.presence != :seen
     }
   }
 
@@ -147,8 +164,14 @@ spec fn reader_of(state: State, report: Report) -> (Belt, Position)? {
   (belt, reader.position_mm * 1_000)
 }
 
-spec fn seen_at_reader(report: Report, reader: Position) -> Track {
-  Track {
+// Whether the report is later than the plate's last read or registration, by any clock.
+spec fn is_newer(report: Report, track: Track, now: Moment) -> Bool {
+  track.seen_at < report.at and not (track.dated_ahead is some(dated) and report.at <= dated <= now)
+}
+
+spec fn is_at_reader(track: Track, report: Report, reader: Position) -> Bool {
+  track == Track {
+    ..track,
     belt: report.belt,
     position: reader,
     as_of: report.at,
@@ -167,6 +190,10 @@ spec fn once_read(
 ) -> Plate {
   was = plate.track
   if report.at < was.seen_at <= now { return plate }
+  if was.presence != :seen and was.seen_at == report.at { return plate }
+  if was.presence != :seen and was.dated_ahead is some(dated) and report.at <= dated <= now {
+    return plate
+  }
 
   (position, as_of) = if not (report.at < belt.changed_at <= now) {
     (reader, report.at)
@@ -176,10 +203,22 @@ spec fn once_read(
     (reader, belt.changed_at)
   }
 
-  presence: Presence = if report.at == was.seen_at { was.presence } else { :seen }
+  dated_ahead = if report.dated_ahead is some(dated) {
+    some(max(dated, was.dated_ahead else dated))
+  } else {
+    was.dated_ahead
+  }
+
   Plate {
     ..plate,
-    track: Track { belt: report.belt, position, as_of, seen_at: report.at, presence },
+    track: Track {
+      belt: report.belt,
+      position,
+      as_of,
+      seen_at: report.at,
+      presence: :seen,
+      dated_ahead,
+    },
   }
 }
 
@@ -232,6 +271,7 @@ fn place_tags(
     position: reader,
     as_of: if has_belt_changed { belt.changed_at } else { report.at },
     seen_at: report.at,
+    dated_ahead: report.dated_ahead,
   }
 
   var untracked = List<Text>()
@@ -251,6 +291,9 @@ fn place_tags(
     if state.plates.get(tag) is some(plate) {
       if is_outdated(report, plate.track.seen_at, now) { continue }
 
+      // A read that's sent again says nothing about the misses since.
+      if plate.track.presence != :seen and may_be_repeat(report, plate.track, now) { continue }
+
       // A read from before the belt last changed shows that the plate was there, but the belt's
       // earlier motion isn't kept, so the estimate that followed it is the better one.
       var track = if has_belt_changed and plate.track.belt == report.belt {
@@ -259,8 +302,7 @@ fn place_tags(
         at_reader
       }
 
-      // A read that's sent again says nothing about the misses since.
-      if report.at == plate.track.seen_at { track.presence = plate.track.presence }
+      track.dated_ahead = later_of(plate.track.dated_ahead, report.dated_ahead)
       state.plates.put(tag, Plate { ..plate, track })
     } else if not has_ended_since(state, tag, report.at, now) {
       if state.plates.count_by(it => it.is_stray, true) < max_strays {
@@ -333,6 +375,15 @@ fn count_misses(
 // Whether something happened after the report's time. An event that's later than `now` was saved
 // before the clock was set back, and mustn't make new reports look old.
 fn is_outdated(report: Report, event: Moment, now: Moment) -> Bool { report.at < event <= now }
+
+// A read that was dated ahead counted as made when it came, so its repeat can look newer.
+fn may_be_repeat(report: Report, track: Track, now: Moment) -> Bool {
+  report.at == track.seen_at or (track.dated_ahead is some(dated) and report.at <= dated <= now)
+}
+
+fn later_of(first: Moment?, second: Moment?) -> Moment? {
+  if first is some(one) and second is some(other) { max(one, other) } else { first else second }
+}
 
 fn has_ended_since(state: State, tag: Str, since: Moment, now: Moment) -> Bool {
   later = state.endings.all_by(it => it.tag_and_time).after((tag, since)).through((tag, now))

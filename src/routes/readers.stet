@@ -39,8 +39,15 @@ fn receive(
       code: "clock_ahead",
     )
 
-    at = min(claimed.round_down(1ms), tx.now)
-    report = Report { belt, reader, tags: input.tags.filter(tag => Name.of(tag) is not none), at }
+    dated = claimed.round_down(1ms)
+    report = Report {
+      belt,
+      reader,
+      tags: input.tags.filter(tag => Name.of(tag) is not none),
+      at: min(dated, tx.now),
+      dated_ahead: if dated > tx.now { dated } else { none },
+    }
+
     garbled = input.tags.filter(tag => Name.of(tag) is none)
     unplaced = tracking.record(edit state, report, settings.Given<Start>.get().at, tx.now)
     http.json_of(200, Receipt { untracked: garbled + unplaced })
