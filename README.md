@@ -62,7 +62,7 @@ The numbers are those of the rules in NOTES.md. A plate is *on a belt* here if t
 - **Reads (5).** A read that's newer than a known plate's last read or registration leaves it on that belt with its serving, even if it was presumed taken. Unless the belt has changed since, it also puts the plate at the reader at that time, with no misses. No other read clears a miss, unless the server's clock has been set back.
 - **Misses (5).** A report counts a miss of a plate that it doesn't name exactly when it's the first in an unbroken run to go 10 s past a time that the plate was due at its reader. The plate has to have been due since the run began, and since its last read, its belt's last change and the service's start. At its second miss a stray is forgotten, and any other plate is presumed taken. The presumed-taken list has just those. No plate is missed by a report on a stopped belt, or by the first after a silence of over a minute.
 - **Making (6).** A dish is listed exactly when it's on the menu, and none of its plates on the counted belts is due to be pulled later than its notice from now. So it's listed once all of its plates expire within its notice, if not before.
-- **The stored data.** No route or job removes a dish or a belt, puts a plate on a belt that doesn't exist, or leaves a belt with two stations in one place.
+- **The stored data.** No route or job removes a dish or a belt, serves a dish or puts a plate on a belt that doesn't exist, or leaves a belt with two stations in one place.
 
 ### Where the proofs stop
 - They take the store's code on trust, and cover the calls that don't panic. Times count to the millisecond.

@@ -90,6 +90,14 @@ pub State is saved_state.Stored {
     kept_dishes = tx.keeps_rule("a dish is never removed, since servings age by it", dishes_stay)
     proved require kept_dishes
 
+    has_a_limit = plates.all_changes(before.plates, (_, old_plate, new_plate) => {
+      serving = serving_on(new_plate) else return true
+      serving_on(old_plate) == serving or dishes.has(serving.dish)
+    })
+
+    kept_has_a_limit = tx.keeps_rule("a serving is of a dish that exists", has_a_limit)
+    proved require kept_has_a_limit
+
     is_sound = belts.all_changes(before.belts, (_, _, row) => {
       belt = row else return true
       belt.layout.flaw(belt.motion.closed) is none

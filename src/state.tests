@@ -36,6 +36,7 @@ test "a belt always has an open station" {
 
 fn with_belt() -> State {
   var state = State {}
+  state.dishes.put("tuna", tuna)
   state.belts.put("main", running())
   state
 }
@@ -64,6 +65,11 @@ fn plate_with(contents: Serving?) -> Plate {
 test "a plate is on a belt that exists" {
   expect is_allowed(with_belt(), state => state.plates.put("a", plate_with(none)))
   expect not is_allowed(State {}, state => state.plates.put("a", plate_with(none)))
+}
+
+test "a serving is of a dish that exists" {
+  eel = Serving { ..serving, dish: "eel" }
+  expect not is_allowed(with_belt(), state => state.plates.put("a", plate_with(eel)))
 }
 
 fn with_serving_out() -> State {
