@@ -42,6 +42,7 @@ test "a plate is listed on its last lap, and late at the next station if it's mi
     wait(2s)
     expect counts() == [1, 0, 0]
     expect pulls().text_at("stations.0.pulls.0.plate.serving.id") == id
+    expect pulls().text_at("stations.0.pulls.0.plate.serving.dish") == "tuna"
     expect moment_at(pulls(), "stations.0.pulls.0.arrives_at") == made_at + 240s
     expect pulls().json_at("stations.0.pulls.0.late") == "false"
 

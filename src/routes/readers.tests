@@ -100,6 +100,7 @@ test "a plate that's presumed taken leaves the pull lists until it's read again"
     id = serve_and_lose()
     missing = staff().get("/belts/main/presumed-taken")
     expect missing.text_at("plates.0.serving_id") == id
+    expect missing.text_at("plates.0.dish") == "tuna"
     made_at = moment_at(staff().get("/servings/{id}"), "made_at")
     expect moment_at(missing, "plates.0.last_seen_at") == made_at
     expect (moment_at(missing, "plates.0.since") - made_at).seconds() == 90
