@@ -10,7 +10,16 @@ The spec is a short brief. Each of these is decided as stated, until the owner s
 5. **When is a plate presumed taken?** When working readers have missed it twice since it was last seen. That doesn't end its serving, since a read may yet bring it back. An hour without one does.
 6. **When does a dish need making?** When its last plate is due to be pulled within the dish's notice time, or there's none. A plate is pulled before it expires, so waiting for the expiry would leave a gap.
 7. **Who may do what?** The spec names managers, chefs, staff and readers, but no sign-in. Each kind has bearer tokens, and chefs count as staff.
-8. **Who says that a belt has stopped?** Staff or a belt's controller, as it happens. The service doesn't work that out from the readers, so a stop that nobody reports makes the belt's plates look taken until they're read again.
+8. **Who says that a belt has stopped?** Staff or a belt's controller, as it happens. The service doesn't work that out from the readers, so a stop that nobody reports makes the belt's plates look taken until they're read again. Meanwhile they expire on no list. The alternative is to warn when all of a belt's plates go missing.
+9. **Should a reader's silence of under a minute count against plates?** It does, since a lost report looks like a quiet belt. So a short network fault can take a plate off the lists until its next read. The alternative is to have readers number their reports.
+10. **What if the server's clock is set back?** Food that's out looks younger by that much, and is listed that much later, with no warning. The alternative is to pull every plate that was registered at a time that's still to come.
+11. **What if a reader's clock is far behind?** Its reports are accepted, but do nothing for registered plates, and nobody is told. The alternative is to refuse old reports, which would also refuse a reader's backlog.
+12. **Can a tag be registered again while its plate is still going round?** Yes, so scanning old food makes it fresh, and its last serving ends as `replaced`. The alternative is to refuse until that one has ended or is presumed taken.
+13. **Should a belt that keeps stopping still count misses?** Each change forgives those that aren't counted yet, so if it changes more often than every 10 s plus the gap between reports, an eaten plate goes on counting toward its dish. The alternative is to keep each belt's recent motion.
+14. **Should a read from just before a belt's change move the plate?** It doesn't, so a plate that a diner had moved is listed by its old place until its next read. Keeping recent motion would mend this too.
+15. **What does a read from a reader in the closed section mean?** That the plate is stranded, even if the reader is at the very start of the section. If such a reader can see the plates that take the shortcut, fresh ones are listed to be pulled by hand. The alternative is to ignore its reads.
+16. **Should a stray that's gone be remembered?** It isn't, so a late or repeated read lists it again, until it's pulled again or missed twice. The alternative is to save when each one went.
+17. **Is a reader's token tied to its reader?** No. Any of them can report for any reader on any belt, and so have plates presumed taken.
 
 ## Rules that must always hold
 1. A plate is listed for pulling at the last station that it's expected to reach in time.
@@ -31,8 +40,8 @@ The spec is a short brief. Each of these is decided as stated, until the owner s
 - A serving whose tag is reused ends as `presumed_taken` if it was so, and otherwise as `replaced`.
 - A read on another belt moves the plate there, with its serving.
 - A read is ignored if it's older than the tag's last read, registration or ending. One that's older than the belt's last change shows that the plate is there, but doesn't move it.
-- Any other read clears a plate's misses, however late it comes, unless it's dated no later than a read or registration that the plate has had, as a repeat is. A stray that was pulled or forgotten leaves no record, so a late or repeated read lists it again.
-- A report that's dated up to 5 s ahead counts as made now, and a later one is refused.
+- Any other read clears a plate's misses, however late it comes, unless it's dated no later than a read or registration that the plate has had, as a repeat is.
+- A report that's dated up to 5 s ahead counts as made now, and a later one is refused. If it's sent again it counts from its date, so it may look newer than a registration or an ending in between.
 - A belt has at most one closed section, which can't span position 0, and needs one open station. Its length can't change while it has plates, even ones presumed taken.
 - Dishes and belts aren't deleted. A dish that's off the menu is never asked for, but can still be served. Ended servings are kept for good.
 - Names and tags are compared exactly. They have 1 to 64 characters, with no slash, backslash or ASCII control character, and no dot at the start. Any other tag in a report is named in the reply's `untracked`, and the rest of that report counts.

@@ -48,7 +48,9 @@ A manager may do all that staff may, and staff all that readers may. Positions a
 | `GET /to-make` | staff | The dishes to make, most urgent first. `?belt=` counts one belt's plates alone |
 | `GET /healthz` | anyone | Says that the server is up |
 
-A reader should report at least once a minute, with `"tags": []` if nothing has passed, or it's taken to be down. A chef's device should send an `idempotency-key` header, so that a retry doesn't start a second serving.
+A reader should report every 30 s or sooner, with `"tags": []` if nothing has passed, since after a gap of over a minute it's taken to have been down. It should give each report an `at`, and send any that fail again, in order. A report with no `at` looks new each time that it's sent.
+
+A chef's device should send an `idempotency-key` header, so that a retry doesn't start a second serving. Each caller's name may use 100,000 keys in a day, which is too few for a busy reader.
 
 ## What's proved
 The numbers are those of the rules in NOTES.md. A plate is *on a belt* here if the service has it there and doesn't presume it taken.
@@ -59,8 +61,8 @@ The numbers are those of the rules in NOTES.md. A plate is *on a belt* here if t
 - **Changes to a belt.** Whichever route or job stops, starts or shortens a belt, or gives it a new speed or layout, each of its plates goes on from where it was at that moment, with no miss added or cleared.
 - **Aging (3).** A serving expires at its registration plus its dish's limit, whatever the belt does. No route or job changes when a serving was made.
 - **Servings (4).** A registration with a known dish and belt and an open position puts the new serving on its tag, and ends the tag's last one. No route or job drops a serving without ending it, changes an ending, or brings an ended serving back.
-- **Reads (5).** A read that's newer than a known plate's last read or registration leaves it on that belt with its serving, even if it was presumed taken. Unless the belt has changed since, it also puts the plate at the reader at that time, with no misses. No other read clears a miss, unless the server's clock has been set back.
-- **Misses (5).** A report counts a miss of a plate that it doesn't name exactly when it's the first in an unbroken run to go 10 s past a time that the plate was due at its reader. The plate has to have been due since the run began, and since its last read, its belt's last change and the service's start. At its second miss a stray is forgotten, and any other plate is presumed taken. The presumed-taken list has just those. No plate is missed by a report on a stopped belt, or by the first after a silence of over a minute.
+- **Reads (5).** A read that's dated after a known plate's registration and all of its other reads leaves it on that belt with its serving, even if it was presumed taken. Unless the belt has changed since, it also puts the plate at the reader at that time, with no misses. No other read clears a miss, unless the server's clock has been set back.
+- **Misses (5).** A report counts a miss of a plate that it doesn't name exactly when it's the first in an unbroken run to go 10 s past a time that the plate was due at its reader. The plate has to have been due since the run began, and since its last read, its belt's last change and the service's start. At its second miss a stray is forgotten, and any other plate is presumed taken. The presumed-taken list has just those. No plate is missed by a report on a stopped belt, by the first after a silence of over a minute, or in the service's first 10 s.
 - **Making (6).** A dish is listed exactly when it's on the menu, and none of its plates on the counted belts is due to be pulled later than its notice from now. So it's listed once all of its plates expire within its notice, if not before.
 - **The stored data.** No route or job removes a dish or a belt, serves a dish or puts a plate on a belt that doesn't exist, or leaves a belt with two stations in one place.
 
@@ -73,10 +75,11 @@ The numbers are those of the rules in NOTES.md. A plate is *on a belt* here if t
 The store checks at each change that only a manager changes a dish (7), and that the quotas of dishes, belts and servings hold.
 
 ## What's only tested
-- The order of the lists, the positions, arrival times and `late` marks in them, and `plates_left` and `runs_out_at`.
+- The order of the lists, the dishes, ages, positions, times and `late` marks in them, the ids on the presumed-taken list, and `plates_left` and `runs_out_at`.
 - That a tag with no serving becomes a stray when it's read, and that moving a reader begins a new run of its reports.
 - That a layout is refused if it has no open station, or something off the belt.
-- That a serving ends an hour after it's presumed taken.
+- That a serving ends an hour after it's presumed taken, and that none ends without a cause.
+- That a garbled tag doesn't spoil its report, and that a report's own date and the service's start reach the proved code.
 - What each route passes on from its request, roles, retried and racing requests, crashes, disk faults, and the built server at every quota.
 
 src/survey.tests also compares each plate's misses, the pull lists and the dishes to make, second by second, with a model that walks plates round. It has two belts, two dishes, four layouts and three speeds, with stops and shortenings. Diners take and move plates, and readers' reports are sparse, late, out of order, repeated or lost.
