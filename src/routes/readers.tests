@@ -4,11 +4,15 @@ import server/scenarios {
 }
 import ../belt { Fixture, Layout }
 import ../samples { layout }
-import ./restaurant { is_out, manager, moment_at, outcome_of, reader, serve, staff, when_open }
+import ./restaurant {
+  is_out, manager, moment_at, outcome_of, pull_lines, reader, serve, staff, when_bar_is_open,
+  when_open,
+}
 
 with scenarios
 
 const gate = "/belts/main/readers/gate/reports"
+const bar = "/belts/main/readers/bar/reports"
 const window = "/belts/main/readers/window/reports"
 const hatch = "/belts/main/readers/hatch/reports"
 
@@ -323,5 +327,47 @@ test "whatever the readers' clocks say, repeats neither hide a plate's going nor
       if second != 120 { expect is_missing == (second > 120) }
       wait(5s)
     }
+  })
+}
+
+fn report_nothing(number: Int?) {
+  var body = json.object().put("tags", List<Text>()).put("at", "{now()}")
+  if number is some(given) { body = body.put("number", given) }
+  text = body.finish()
+  for path in [gate, bar] { expect reader().post(path, text).status() == 200 }
+}
+
+fn is_presumed_taken(id: Str) -> Bool { staff().get("/belts/main/presumed-taken").contains(id) }
+
+test "a plate stays listed if its readers' numbers show that reports were lost" {
+  (first, second, is_missed) = each<(Int?, Int?, Bool)>(
+    (1, 3, false),
+    (1, 0, false),
+    (1, none, false),
+    (none, 1, false),
+    (1, 2, true),
+    (none, none, true),
+  )
+
+  when_bar_is_open(120, () => {
+    id = serve("a")
+    report_nothing(first)
+    wait(41s)
+    report_nothing(second)
+    expect is_presumed_taken(id) == is_missed
+    expect pull_lines() == if is_missed { [] } else { ["a at sink"] }
+  })
+}
+
+test "misses count again in the run that follows a lost report" {
+  when_bar_is_open(120, () => {
+    id = serve("a")
+    for (pause, number) in [(0s, 1), (41s, 3), (30s, 4), (30s, 5), (30s, 6)] {
+      wait(pause)
+      expect not is_presumed_taken(id)
+      report_nothing(number)
+    }
+
+    expect is_presumed_taken(id)
   })
 }

@@ -2,6 +2,7 @@
 import json
 import time
 import server/scenarios { Reply, TestClient, as_user }
+import ../belt { Fixture, Layout }
 import ../main
 import ../samples
 
@@ -32,6 +33,19 @@ pub fn when_open(scene: fn()) {
   })
 }
 
+// The same, but tuna's notice is 10 s, and the readers are the gate and the bar, which a plate from
+// the kitchen passes at 10 s and 20 s.
+pub fn when_bar_is_open(limit_seconds: Int, scene: fn()) {
+  when_open(() => {
+    tuna = json.object().put("limit_seconds", limit_seconds).put("notice_seconds", 10).finish()
+    readers = [samples.layout.readers[0], Fixture { name: "bar", position_mm: 2_000 }]
+    layout = json.encode(Layout { ..samples.layout, readers })
+    expect manager().put("/dishes/tuna", tuna).status() == 200
+    expect manager().put("/belts/main", layout).status() == 200
+    scene()
+  })
+}
+
 // Puts a plate on the main belt at the kitchen, and returns its serving's id.
 pub fn serve(tag: Str, dish: Str = "tuna") -> Text {
   body = json.object().put("tag", tag).put("dish", dish).put("belt", "main").finish()
@@ -43,4 +57,19 @@ pub fn outcome_of(id: Str) -> Text { staff().get("/servings/{id}").text_at("ende
 
 pub fn moment_at(reply: Reply, path: Str) -> Moment {
   time.parse(reply.text_at(path)) else panic("not a time")
+}
+
+// Each line of the main belt's pull lists, such as "a at sink", "a at door, late" or "a by hand".
+pub fn pull_lines() -> List<Text> {
+  lists = json.parse(staff().get("/belts/main/pulls").body)
+  var lines = List<Text>()
+  for list in lists.at("stations").items() {
+    for pull in list.at("pulls").items() {
+      mark = if pull.at("late").bool() { ", late" } else { "" }
+      lines.push("{pull.at("plate").at("tag").text()} at {list.at("station").text()}{mark}")
+    }
+  }
+
+  for plate in lists.at("by_hand").items() { lines.push("{plate.at("tag").text()} by hand") }
+  lines
 }
