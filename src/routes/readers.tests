@@ -371,3 +371,38 @@ test "misses count again in the run that follows a lost report" {
     expect is_presumed_taken(id)
   })
 }
+
+// What the network does to a report. One that's late or repeated comes after the reader's next.
+type Fate = delivered | lost | late | repeated
+type Lead = Int where -2 <= it <= 5
+
+// Each reader reports every 10 s. The plate is eaten at 140 s, just as the network is mended.
+test "whatever becomes of numbered reports, a plate is presumed taken only if it has been" (
+  fates: [[Fate; 2]; 14],
+  lead_seconds: Lead,
+) {
+  set_time_limit(120s)
+  when_bar_is_open(120, () => {
+    id = serve("a")
+    var held = List<(Text, Text)>()
+    for turn in 0..=23 {
+      overtaken = replace(edit held, [])
+      for index, path in [gate, bar] {
+        tags: List<Text> = if turn < 14 and turn % 10 == index + 1 { ["a"] } else { [] }
+        at = now() + lead_seconds * 1s
+        body = json.object().put("tags", tags).put("at", "{at}").put("number", turn).finish()
+        fate = if turn < 14 { fates[turn][index] } else { Fate.delivered }
+        if fate is :delivered | :repeated { expect reader().post(path, body).status() == 200 }
+        if fate is :late | :repeated { held.push((path, body)) }
+      }
+
+      if turn <= 21 { expect not is_presumed_taken(id) }
+      wait(6s)
+      for (path, body) in overtaken { expect reader().post(path, body).status() == 200 }
+      wait(4s)
+    }
+
+    report_nothing(24)
+    expect is_presumed_taken(id)
+  })
+}
