@@ -11,7 +11,6 @@ The spec is a short brief. Each of these is decided as stated, until the owner s
 6. **When does a dish need making?** When its last plate is due to be pulled within the dish's notice time, or there's none. A plate is pulled before it expires, so waiting for the expiry would leave a gap.
 7. **Who may do what?** The spec names managers, chefs, staff and readers, but no sign-in. Each kind has bearer tokens, and chefs count as staff.
 8. **Who says that a belt has stopped?** Staff or a belt's controller, as it happens. The service doesn't work that out from the readers, so a stop that nobody reports makes the belt's plates look taken until they're read again. Meanwhile they expire on no list. The alternative is to warn when all of a belt's plates go missing.
-9. **Should a reader's silence of under a minute count against plates?** It does, since a lost report looks like a quiet belt. So a short network fault can take a plate off the lists until its next read. The alternative is to have readers number their reports.
 10. **What if the server's clock is set back?** Food that's out looks younger by that much, and is listed that much later, with no warning. The alternative is to pull every plate that was registered at a time that's still to come.
 11. **What if a reader's clock is far behind?** Its reports are accepted, but do nothing for registered plates, and nobody is told. The alternative is to refuse old reports, which would also refuse a reader's backlog.
 12. **Can a tag be registered again while its plate is still going round?** Yes, so scanning old food makes it fresh, and its last serving ends as `replaced`. The alternative is to refuse until that one has ended or is presumed taken.
@@ -26,7 +25,7 @@ The spec is a short brief. Each of these is decided as stated, until the owner s
 2. A plate that's thought to be on a belt is never left off the lists when another lap would take it past its limit.
 3. Food keeps aging while the belt is stopped, and no request makes a serving younger.
 4. A reused tag starts a new serving, and each serving ends exactly once.
-5. A plate isn't presumed taken because of a reported stop, a restart of the service, or a reader that has gone quiet for over a minute, and one that's read again is back on the lists.
+5. A plate isn't presumed taken because of a reported stop, a restart of the service, or a reader that has gone quiet for over a minute, and one that's read again is back on the lists. A numbered report that's lost never counts as a miss of any plate.
 6. Chefs are told to make a dish before its last plate expires.
 7. Only a manager changes a freshness limit.
 
@@ -36,6 +35,8 @@ The spec is a short brief. Each of these is decided as stated, until the owner s
 - A plate that passes its last station unpulled is listed at the next one, marked late.
 - A tag that's read and has no serving is a stray, even if its serving has just ended. Its age is unknown, so it's listed like an expired plate. It's forgotten once it's missed twice.
 - A reader misses a plate when its reports go on for 10 s past the time that the plate was due, without naming it. One report counts at most one miss of a plate, and a change to the belt or a restart of the service forgives the misses that haven't been counted yet.
+- Misses count only within a reader's run. A run goes on through reports that are numbered one after another, even if they're dated alike, or that all have no number. Any other report begins a new run if it's dated after the reader's latest, and otherwise leaves the run alone. A gap of over a minute always begins a new one. A report's tags count, whatever its number.
+- A report that has the next number but is dated before its run began leaves the run alone, since it may be from before the reader started counting again.
 - A plate that's presumed taken is on no pull list, and doesn't count toward its dish. Nor does a late or stranded plate count.
 - A serving whose tag is reused ends as `presumed_taken` if it was so, and otherwise as `replaced`.
 - A read on another belt moves the plate there, with its serving.

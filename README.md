@@ -41,7 +41,7 @@ A manager may do all that staff may, and staff all that readers may. Positions a
 | `GET /servings/:id` | staff | Shows a serving, and how it ended: `pulled`, `taken`, `presumed_taken` or `replaced` |
 | `POST /servings/:id/pulled`, `/taken` | staff | Ends a serving. A second ending gets 409 |
 | `DELETE /strays/:tag` | staff | Says that a plate with no serving has been pulled |
-| `POST /belts/:belt/readers/:reader/reports` | reader | Reports the `tags` that passed at the time `at` (now) |
+| `POST /belts/:belt/readers/:reader/reports` | reader | Reports the `tags` that passed at the time `at` (now). It may have a `number`, a whole number from 0 |
 | `GET /belts/:belt/pulls` | staff | Each station's list in order of arrival, and the plates to pull `by_hand`. `?station=` picks one |
 | `GET /belts/:belt/plates` | staff | Each plate's age and estimated position |
 | `GET /belts/:belt/presumed-taken` | staff | The plates that have gone missing, and whose servings haven't ended yet |
@@ -49,6 +49,8 @@ A manager may do all that staff may, and staff all that readers may. Positions a
 | `GET /healthz` | anyone | Says that the server is up |
 
 A reader should report every 30 s or sooner, with `"tags": []` if nothing has passed, since after a gap of over a minute it's taken to have been down. It should give each report an `at`, and send any that fail again, in order. A report with no `at` looks new each time that it's sent.
+
+A reader should also number its reports, adding one for each new report and keeping the number when it sends one again. A lost report then leaves a gap, and counts as no miss. **Without numbers, reports that are lost for up to a minute look like a quiet belt,** so a short network fault can take a plate off the lists until its next read.
 
 A chef's device should send an `idempotency-key` header, so that a retry doesn't start a second serving. Each caller's name may use 100,000 keys in a day, which is too few for a busy reader.
 
@@ -62,7 +64,7 @@ The numbers are those of the rules in NOTES.md. A plate is *on a belt* here if t
 - **Aging (3).** A serving expires at its registration plus its dish's limit, whatever the belt does. No route or job changes when a serving was made.
 - **Servings (4).** A registration with a known dish and belt and an open position puts the new serving on its tag, and ends the tag's last one. No route or job drops a serving without ending it, changes an ending, or brings an ended serving back.
 - **Reads (5).** A read that's dated after a known plate's registration and all of its other reads leaves it on that belt with its serving, even if it was presumed taken. Unless the belt has changed since, it also puts the plate at the reader at that time, with no misses. No other read clears a miss, unless the server's clock has been set back.
-- **Misses (5).** A report counts a miss of a plate that it doesn't name exactly when it's the first in an unbroken run to go 10 s past a time that the plate was due at its reader. The plate has to have been due since the run began, and since its last read, its belt's last change and the service's start. At its second miss a stray is forgotten, and any other plate is presumed taken. The presumed-taken list has just those. No plate is missed by a report on a stopped belt, by the first after a silence of over a minute, or in the service's first 10 s.
+- **Misses (5).** A report counts a miss of a plate that it doesn't name exactly when it's the first in an unbroken run to go 10 s past a time that the plate was due at its reader. The plate has to have been due since the run began, and since its last read, its belt's last change and the service's start. At its second miss a stray is forgotten, and any other plate is presumed taken. The presumed-taken list has just those. No plate is missed by a report on a stopped belt, by the first after a silence of over a minute, by one whose number doesn't follow its run's last, or in the service's first 10 s.
 - **Making (6).** A dish is listed exactly when it's on the menu, and none of its plates on the counted belts is due to be pulled later than its notice from now. So it's listed once all of its plates expire within its notice, if not before.
 - **The stored data.** No route or job removes a dish or a belt, serves a dish or puts a plate on a belt that doesn't exist, or leaves a belt with two stations in one place.
 
@@ -82,4 +84,4 @@ The store checks at each change that only a manager changes a dish (7), and that
 - That a garbled tag doesn't spoil its report, and that a report's own date and the service's start reach the proved code.
 - What each route passes on from its request, roles, retried and racing requests, crashes, disk faults, and the built server at every quota.
 
-src/survey.tests also compares each plate's misses, the pull lists and the dishes to make, second by second, with a model that walks plates round. It has two belts, two dishes, four layouts and three speeds, with stops and shortenings. Diners take and move plates, and readers' reports are sparse, late, out of order, repeated or lost.
+src/survey.tests also compares each plate's misses, the pull lists and the dishes to make, second by second, with a model that walks plates round. It has two belts, two dishes, four layouts and three speeds, with stops and shortenings. Diners take and move plates, and readers' reports are numbered or not, and sparse, late, out of order, repeated or lost.

@@ -10,7 +10,8 @@ pub data Link {
   delay: Int = 0,
   read_delay: Int = 0,  // more delay for a report that has tags, so that later ones overtake it
   repeat_after: Int? = none,
-  outage: (Int, Int) = (0, 0),  // it reports nothing between these times
+  outage: (Int, Int) = (0, 0),  // its reports are lost between these times
+  next_number: Int? = none,
 }
 
 data Flight { message: Message, arrives: Int, is_repeat: Bool }
@@ -20,7 +21,8 @@ pub type Hall {
   pub links: Map<(Text, Text), Link> = Map(),  // by belt and reader
   flights: List<Flight> = [],
 
-  // The tags that a reader which seemed to be working has failed to report in turn.
+  // The tags that a reader which seemed to be working has failed to report in turn, in reports
+  // with no number.
   pub slighted: Set<Text> = Set(),
 }
 
@@ -46,13 +48,17 @@ pub fn Hall.tick(edit self, belts: Map<Text, Ring>, now: Int) -> List<Message> {
   @deliver(now)
 }
 
-fn Hall.send(edit self, message: Message) {
-  link = @links.get((message.belt, message.reader)) else Link {}
+fn Hall.send(edit self, take message: Message) {
+  key = (copy message.belt, copy message.reader)
+  link = @links.get(key) else Link {}
   if message.tags.is_empty() and message.at % link.heartbeat != 0 { return }
+
+  message.number = link.next_number
+  @links[key] = Link { ..link, next_number: link.next_number.map(it => it + 1) }
 
   (from, to) = link.outage
   if from < message.at < to {
-    if to - from <= 60_000 { @slighted.extend(message.tags) }
+    if message.number is none and to - from <= 60_000 { @slighted.extend(message.tags) }
     return
   }
 
@@ -67,7 +73,7 @@ fn Hall.deliver(edit self, now: Int) -> List<Message> {
   arrived = @flights.filter(flight => flight.arrives <= now).map(flight => copy flight.message)
   @flights.retain(flight => flight.arrives > now)
   for Flight { message, is_repeat, .. } in @flights {
-    if is_repeat or message.tags.is_empty() { continue }
+    if is_repeat or message.tags.is_empty() or message.number is not none { continue }
     is_overtaken = arrived.any(
       other => other.belt == message.belt
         and other.reader == message.reader

@@ -76,13 +76,16 @@ fn Piece.move_on(edit self, ring: Ring, time: Int) {
   }
 }
 
+// A reader's first and last unbroken reports, and the last one's number.
+pub data Run { first: Int, last: Int, number: Int? }
+
 pub data Room {
   now: Int = 0,
   belts: Map<Text, Ring> = Map(),
   dishes: Map<Text, Recipe> = Map(),
-  pieces: Map<Text, Piece> = Map(),             // by tag
-  ended: Map<Text, Int> = Map(),                // when each tag's last serving ended
-  runs: Map<(Text, Text), (Int, Int)> = Map(),  // each reader's first and last unbroken reports
+  pieces: Map<Text, Piece> = Map(),      // by tag
+  ended: Map<Text, Int> = Map(),         // when each tag's last serving ended
+  runs: Map<(Text, Text), Run> = Map(),  // by belt and reader
 }
 
 // Every belt takes a whole number of these to move by a cell.
@@ -110,7 +113,7 @@ pub fn Room.end(edit self, tag: Str) {
 }
 
 // A reader's report.
-pub data Message { belt: Text, reader: Text, tags: List<Text>, at: Int }
+pub data Message { belt: Text, reader: Text, tags: List<Text>, at: Int, number: Int? = none }
 
 // Returns false if the belt no longer has that reader.
 pub fn Room.receive(edit self, message: Message) -> Bool {
@@ -138,13 +141,15 @@ fn Room.read(edit self, tag: Str, belt: Str, reader: Int, at: Int) {
 
 fn Room.count_misses(edit self, message: Message) {
   key = (message.belt, message.reader)
-  (first, last) = @runs.get(key) else (message.at, message.at)
-  if message.at - last > 60_000 {
-    @runs[key] = (message.at, message.at)
+  new_run = Run { first: message.at, last: message.at, number: message.number }
+  Run { first, last, number } = @runs.get_or_insert(key, new_run)
+  is_next = message.number == number.map(it => it + 1) and message.at >= first
+  if not is_next or message.at - last > 60_000 {
+    if message.at > last { @runs[key] = new_run }
     return
   }
 
-  @runs[key] = (first, max(last, message.at))
+  @runs[key] = Run { first, last: max(last, message.at), number: message.number }
   for tag in @pieces.keys() {
     edit piece = @pieces[tag]
     is_missed = piece.belt == message.belt

@@ -7,6 +7,7 @@ import ./plate { Serving }
 import ./state { State }
 import ./survey { Estimate }
 import ./tracking
+import ./watch { Number }
 
 pub const layout: Layout = Layout {
   length_mm: 10_000,
@@ -64,7 +65,8 @@ pub fn report(
   tags: List<Text>,
   time: Duration,
   delay: Duration = 0s,
+  number: Number? = none,
 ) {
-  sent = tracking.Report { belt: "main", reader, tags, at: at(time) }
+  sent = tracking.Report { belt: "main", reader, tags, at: at(time), number }
   expect tracking.record(edit state, sent, at(0s), at(time + delay)).is_empty()
 }

@@ -8,6 +8,7 @@ import ./model { Line, Piece, Plan, Recipe, Ring, Room, Shortage, Spot }
 import ./plate { Serving }
 import ./restock
 import ./tracking { Report }
+import ./watch { Number }
 
 const cell_mm = 100
 
@@ -152,7 +153,14 @@ fn Trial.tick(edit self) {
   @room.tick()
   for message in @hall.tick(@room.belts, @room.now) {
     at = Moment.from_ms(message.at)
-    report = Report { belt: message.belt, reader: message.reader, tags: message.tags, at }
+    report = Report {
+      belt: message.belt,
+      reader: message.reader,
+      tags: message.tags,
+      at,
+      number: message.number.map(it => Number(it)),
+    }
+
     if @room.receive(message) {
       expect tracking.record(edit @state, report, Moment.epoch(), @now()).is_empty()
     } else {
@@ -238,11 +246,21 @@ table Gap    | ms: Int {
   two_laps   | 200_000
 }
 
-type Trouble = mended | sparse(Gap) | behind(Gap) | reads_late(Gap) | repeats(Gap) | down(Gap)
+type Trouble =
+  | mended
+  | sparse(Gap)
+  | behind(Gap)
+  | reads_late(Gap)
+  | repeats(Gap)
+  | down(Gap)
+  | counts_from_zero
+  | stops_counting
 
 fn Trouble.applied_to(self, link: Link, now: Int) -> Link {
   match self {
-    :mended => Link { outage: link.outage }
+    :mended => Link { outage: link.outage, next_number: link.next_number }
+    :counts_from_zero => Link { ..link, next_number: 0 }
+    :stops_counting => Link { ..link, next_number: none }
     :sparse(gap) => Link { ..link, heartbeat: gap.ms }
     :behind(gap) => Link { ..link, delay: gap.ms }
     :reads_late(gap) => Link { ..link, read_delay: gap.ms }
@@ -327,10 +345,15 @@ test "the lists agree with the model through a busy shift" (steps: [(Step, Pause
 }
 
 test "the lists agree with the model when a plate goes while its readers are in trouble" {
+  set_time_limit(120s)
   var trial = Trial()
   gap = each(Gap.all)
   trouble = each(Trouble.sparse(gap), :behind(gap), :reads_late(gap), :repeats(gap), :down(gap))
-  for reader in ReaderName.all { trial.apply(:trouble(:main, reader, trouble)) }
+  numbering = each(Trouble.stops_counting, :counts_from_zero)
+  for reader in ReaderName.all {
+    for change in [numbering, trouble] { trial.apply(:trouble(:main, reader, change)) }
+  }
+
   trial.apply(:serve(:a, :tuna, :main, 0))
   trial.wait(each(15, 65))
   trial.apply(each(Step.eat(:a), :put_down(:a, :main, 30), :put_down(:a, :side, 30)))

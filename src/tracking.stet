@@ -4,7 +4,7 @@ import ./belt { Belt }
 import ./course { Position }
 import ./plate { Plate, Presence, Track }
 import ./state { State }
-import ./watch { Period }
+import ./watch { Number, Period }
 
 // Gives a belt a new layout or motion. Each plate is first brought to where the old one had taken
 // it, so that an estimate never has to look back past the belt's last change.
@@ -80,7 +80,10 @@ pub data Report {
   tags: List<Text>,
   at: Moment,
   dated_ahead: Moment? = none,
+  number: Number? = none,
 }
+
+pub fn Report.date(self) -> Moment { @dated_ahead else @at }
 
 // Strays have their own quota, so that a faulty reader can't keep chefs from registering plates.
 const max_strays = 1_000
@@ -93,7 +96,7 @@ pub fn record(edit state: State, report: Report, up_since: Moment, now: Moment) 
 
   claim succeeds == (reader_of(old state, report) is not none)
   claim if succeeds {
-    state.watches.row(key) == watch.watch_after(old_watch, report.at, now)
+    state.watches.row(key) == watch.watch_after(old_watch, report, now)
   }
 
   // A new read puts a plate back on the lists, with its serving, and at the reader unless the belt
@@ -130,7 +133,7 @@ pub fn record(edit state: State, report: Report, up_since: Moment, now: Moment) 
           report.belt,
           belt,
           reader,
-          watch.vouched_for(old_watch, report.at, up_since, now),
+          watch.vouched_for(old_watch, report, up_since, now),
           now,
         )
       }
@@ -138,10 +141,12 @@ pub fn record(edit state: State, report: Report, up_since: Moment, now: Moment) 
   }
 
   // This doesn't go by the rule for misses. No plate is lost or missed, whatever the report names,
-  // while the belt is stopped, or the reader or the service has only just come back.
+  // while the belt is stopped, if the reader or the service has only just come back, or if the
+  // numbers leave room for a lost report.
   claim if (old state).belts.row(report.belt)?.motion.is_running == false
       or not (old_watch is some(run) and report.at - run.heard_at <= 60s)
-      or report.at - 10s <= up_since <= now {
+      or report.at - 10s <= up_since <= now
+      or may_follow_a_loss(old_watch?.number, report.number) {
     every tag: Text {
       if (old state).plates.row(tag) is some(was) {
         state.plates.row(tag) is some(plate)
@@ -155,6 +160,10 @@ pub fn record(edit state: State, report: Report, up_since: Moment, now: Moment) 
   untracked = place_tags(edit state, report, belt, reader.position(), now)
   count_misses(edit state, report, belt, reader.position(), up_since, now)
   untracked
+}
+
+spec fn may_follow_a_loss(last: Number?, next: Number?) -> Bool {
+  if last is some(one) and next is some(other) { other != one + 1 } else { last != next }
 }
 
 // The report's belt, and where its reader is.
@@ -325,16 +334,15 @@ fn count_misses(
   now: Moment,
 ) {
   spec old_watch = (old state).watches.row((report.belt, report.reader))
-  spec period_heard = watch.vouched_for(old_watch, report.at, up_since, now)
-  claim state.watches.row((report.belt, report.reader))
-    == watch.watch_after(old_watch, report.at, now)
+  spec period_heard = watch.vouched_for(old_watch, report, up_since, now)
+  claim state.watches.row((report.belt, report.reader)) == watch.watch_after(old_watch, report, now)
   claim every tag: Text {
     state.plates.row(tag)
       == if_missed((old state).plates.row(tag), report.belt, belt, reader, period_heard, now)
   }
 
   key = (report.belt, report.reader)
-  (heard, vouched) = watch.hear(state.watches.get(key), report.at, up_since, now)
+  (heard, vouched) = watch.hear(state.watches.get(key), report, up_since, now)
   state.watches.put(key, heard)
   period = vouched else return
 

@@ -3,6 +3,7 @@
 import ./belt { Belt }
 import ./course { Distance, Position }
 import ./plate { Track }
+import ./tracking { Report }
 
 // A reader that's quiet for longer than this is taken to have been down.
 const max_silence = 60s
@@ -10,37 +11,56 @@ const max_silence = 60s
 // How long after its expected time a plate may pass a reader without being missed.
 const grace = 10s
 
-// A reader's unbroken run of reports.
-pub data Watch { since: Moment, heard_at: Moment }
+// A reader's unbroken run of reports. `number` is the last one's, and `dated` is the latest of
+// their dates, which is after `heard_at` if the reader's clock is ahead. Old data has neither.
+pub data Watch { since: Moment, heard_at: Moment, number: Number? = none, dated: Moment? = none }
+
+// A reader that numbers its reports adds one for each, so that a lost one leaves a gap.
+pub type Number = Int where it >= 0
 
 // It includes its end, and not its start.
 pub data Period { after: Moment, until: Moment }
 
-// Adds a report that was made at `at`. Returns the new Watch, and the period that it newly vouches
-// for: a plate that was due at the reader then should have been reported by now. That leaves
-// out the time before `up_since`, when the service started, since reports may have been lost then.
-pub fn hear(watch: Watch?, at: Moment, up_since: Moment, now: Moment) -> (Watch, Period?) {
+// Adds a report. Returns the new Watch, and the period that it newly vouches for: a plate that was
+// due at the reader then should have been reported by now. That leaves out the time before
+// `up_since`, when the service started, since reports may have been lost then.
+pub fn hear(watch: Watch?, report: Report, up_since: Moment, now: Moment) -> (Watch, Period?) {
   claim if result.1 is some(period) {
     watch is some(was)
-      and at - was.heard_at <= 60s
+      and report.at - was.heard_at <= 60s
       and was.since <= period.after
       and (up_since <= period.after or now < up_since)
-      and period.until <= at - 10s
+      and period.until <= report.at - 10s
   }
 
-  claim result.0 == watch_after(watch, at, now)
-  claim result.1 == vouched_for(watch, at, up_since, now)
+  claim result.0 == watch_after(watch, report, now)
+  claim result.1 == vouched_for(watch, report, up_since, now)
 
-  fresh = Watch { since: at, heard_at: at }
+  Report { at, number, .. } = report
+  fresh = Watch { since: at, heard_at: at, number, dated: report.date() }
   was = watch else return (fresh, none)
   is_clock_set_back = was.heard_at > now
   if is_clock_set_back or at - was.heard_at > max_silence { return (fresh, none) }
-  if at <= was.heard_at { return (was, none) }
+
+  latest_date = was.dated else was.heard_at
+  if not was.is_followed_by(report) {
+    return (if report.date() > latest_date { fresh } else { was }, none)
+  }
+
+  dated = max(latest_date, report.date())
+  heard = Watch { ..was, heard_at: max(was.heard_at, at), number, dated }
+  if at <= was.heard_at { return (heard, none) }
 
   // A start that's later than `now` was before the clock was set back.
   since = if up_since <= now { max(was.since, up_since) } else { was.since }
   period = Period { after: max(since, was.heard_at - grace), until: at - grace }
-  (Watch { ..was, heard_at: at }, period)
+  (heard, period)
+}
+
+// A report from before the run began may be of an earlier numbering, and mustn't fill a gap.
+fn Watch.is_followed_by(self, report: Report) -> Bool {
+  number = report.number else return @number is none
+  @number is some(last) and number - 1 == last and @since <= report.at
 }
 
 // Whether the plate should have reached the reader during the period, and since it was last placed.
@@ -79,25 +99,45 @@ pub proof fn is_due_every_lap(track: Track, belt: Belt, reader: Position, period
 }
 
 // The reader's reports have no gap of over a minute up to this one, and the clock wasn't set back.
-spec fn goes_on(was: Watch, at: Moment, now: Moment) -> Bool {
-  was.heard_at <= now and at - was.heard_at <= 60s
+spec fn is_recent(was: Watch, report: Report, now: Moment) -> Bool {
+  was.heard_at <= now and report.at - was.heard_at <= 60s
 }
 
-pub spec fn watch_after(watch: Watch?, at: Moment, now: Moment) -> Watch {
-  if watch is some(was) and goes_on(was, at, now) {
-    Watch { since: was.since, heard_at: max(was.heard_at, at) }
-  } else {
-    Watch { since: at, heard_at: at }
+spec fn goes_on(was: Watch, report: Report, now: Moment) -> Bool {
+  is_recent(was, report, now) and match (was.number, report.number) {
+    (none, none) => true
+    (some(last), some(number)) => number == last + 1 and report.at >= was.since
+    else => false
   }
+}
+
+pub spec fn watch_after(watch: Watch?, report: Report, now: Moment) -> Watch {
+  Report { at, number, .. } = report
+  date = report.dated_ahead else at
+  if watch is some(was) {
+    latest = was.dated else was.heard_at
+    if goes_on(was, report, now) {
+      return Watch {
+        since: was.since,
+        heard_at: max(was.heard_at, at),
+        number,
+        dated: max(latest, date),
+      }
+    }
+
+    if is_recent(was, report, now) and date <= latest { return was }
+  }
+
+  Watch { since: at, heard_at: at, number, dated: date }
 }
 
 // The part of the reader's run, since the service started, that this report is the first to leave
 // 10 s behind.
-pub spec fn vouched_for(watch: Watch?, at: Moment, up_since: Moment, now: Moment) -> Period? {
+pub spec fn vouched_for(watch: Watch?, report: Report, up_since: Moment, now: Moment) -> Period? {
   was = try watch
-  if not goes_on(was, at, now) or at <= was.heard_at { return none }
+  if not goes_on(was, report, now) or report.at <= was.heard_at { return none }
   after = max(was.since, was.heard_at - 10s)
-  Period { after: if after < up_since <= now { up_since } else { after }, until: at - 10s }
+  Period { after: if after < up_since <= now { up_since } else { after }, until: report.at - 10s }
 }
 
 // Whether some move of the belt that ends during the period brings the plate to the reader.

@@ -107,3 +107,38 @@ test "misses still count once the clock has been set back to before the service 
   see_nothing(edit state, ["gate", "window"], -3_600, -3_530)
   expect presence(state) == :presumed_taken(at(-1h + 70s))
 }
+
+// Each of these is an empty report's number, its date and when it arrives. The plate is due at the
+// gate at 10 s.
+test "a run goes on through consecutive numbers, and other reports break it only if they're later" {
+  (reports, is_missed) = each<(List<(Number?, Int, Int)>, Bool)>(
+    ([(1, 0, 0), (2, 15, 15), (3, 15, 15), (4, 30, 30)], true),
+    ([(1, 0, 0), (2, 15, 15), (4, 15, 15), (5, 30, 30)], false),
+    ([(1, 0, 0), (2, 15, 15), (4, 15, 15), (3, 15, 16), (4, 15, 17), (5, 30, 30)], true),
+    ([(1, 0, 0), (2, 15, 15), (3, 14, 16), (4, 30, 30)], true),
+    ([(1, 0, 0), (2, 15, 15), (1, 0, 16), (none, 15, 17), (3, 30, 30)], true),
+    ([(none, 0, 0), (none, 15, 15), (7, 15, 16), (none, 30, 30)], true),
+    ([(1, 0, 0), (1, 15, 15), (2, 30, 30)], false),
+    ([(1, 0, 0), (2, 61, 61)], false),
+    // The reader starts again from 0. Its old 1 comes late, and its new 1 is lost.
+    ([(0, 5, 5), (1, 0, 6), (2, 30, 30)], false),
+  )
+
+  var state = with_plate()
+  for (number, dated, arrives) in reports {
+    report(edit state, "gate", [], dated * 1s, (arrives - dated) * 1s, number)
+  }
+
+  expect presence(state) == if is_missed { :missed_once } else { :seen }
+}
+
+test "a report's tags count, whatever its number" {
+  var state = with_plate()
+  for number in 1..=3 {
+    report(edit state, "gate", [], (number - 1) * 15s, number: number)
+  }
+
+  expect presence(state) == :missed_once
+  report(edit state, "gate", ["a"], each(25s, 35s), delay: 10s, number: each(0, 3, 4, 9))
+  expect presence(state) == :seen
+}

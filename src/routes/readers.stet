@@ -7,6 +7,7 @@ import server/verbs { Verbs }
 import ../name { Name }
 import ../state { database }
 import ../tracking { Report }
+import ../watch { Number }
 
 pub fn add_routes(edit router: http.Router<Text>) {
   router.write("POST /belts/:belt/readers/:reader/reports", receive)
@@ -21,7 +22,7 @@ const max_clock_lead = 5s
 // These aren't Names, since refusing a report for one garbled tag would count as a miss of the
 // rest.
 type Tags = List<Text> where it.size <= 500
-data ReportInput is Json { tags: Tags, at: Moment? }
+data ReportInput is Json { tags: Tags, at: Moment?, number: Number?? }
 data Receipt is Json { untracked: List<Text> }
 
 fn receive(
@@ -31,6 +32,8 @@ fn receive(
   reader: Name,
   input: ReportInput,
 ) -> Response {
+  // Only a reader that leaves the number out is taken not to number its reports.
+  number = input.number.map(given => error.check_field("number", given, "can't be null"))
   database.write(request, caller, (state, tx) => {
     claimed = input.at else tx.now
     error.check(
@@ -46,6 +49,7 @@ fn receive(
       tags: input.tags.filter(tag => Name.of(tag) is not none),
       at: min(dated, tx.now),
       dated_ahead: if dated > tx.now { dated } else { none },
+      number,
     }
 
     garbled = input.tags.filter(tag => Name.of(tag) is none)

@@ -372,6 +372,34 @@ test "misses count again in the run that follows a lost report" {
   })
 }
 
+test "a report's number is a whole number from 0" {
+  when_open(() => {
+    for number in ["-1", "1.5", `"7"`, "null", "true", "9223372036854775808"] {
+      expect reader().post(gate, `{"tags":["x"],"number":` + number + "}").status() == 400
+    }
+
+    expect pull_lines().is_empty()
+    for number in ["0", "9223372036854775807", "0"] {
+      expect reader().post(gate, `{"tags":["x"],"at":null,"number":` + number + "}").status() == 200
+    }
+  })
+}
+
+test "a repeat from a reader whose clock is ahead doesn't break its numbered run" {
+  when_bar_is_open(120, () => {
+    id = serve("a")
+    first =
+      json.object().put("tags", List<Text>()).put("at", "{now() + 4s}").put("number", 1).finish()
+    for pause in [15s, 26s] {
+      for path in [gate, bar] { expect reader().post(path, first).status() == 200 }
+      wait(pause)
+    }
+
+    report_nothing(2)
+    expect is_presumed_taken(id)
+  })
+}
+
 // What the network does to a report. One that's late or repeated comes after the reader's next.
 type Fate = delivered | lost | late | repeated
 type Lead = Int where -2 <= it <= 5
