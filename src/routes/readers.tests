@@ -434,3 +434,82 @@ test "whatever becomes of numbered reports, a plate is presumed taken only if it
     expect is_presumed_taken(id)
   })
 }
+
+test "a stray that's pulled stays off the lists until it's read anew, even across a restart" {
+  when_bar_is_open(120, () => {
+    first = now()
+    report_dated(gate, ["s"], first)
+    wait(5s)
+    expect staff().delete("/strays/s").status() == 204
+    kill()
+    start([])
+    wait(5s)
+    for dated in [first, first + 3s] { report_dated(gate, ["s"], dated) }
+    expect pull_lines().is_empty() and staff().delete("/strays/s").status() == 404
+
+    wait(2s)
+    report_dated(gate, ["s"], now())
+    expect pull_lines() == ["s at door, late"]
+  })
+}
+
+test "a stray that's forgotten isn't brought back by its last read" {
+  when_bar_is_open(120, () => {
+    first = now() + each(0s, 4s)
+    report_dated(gate, ["s"], first)
+    report_dated(bar, [], now())
+    for _ in 0..4 {
+      wait(30s)
+      expect pull_lines().size == 1
+      report_nothing(none)
+    }
+
+    wait(5s)
+    for dated in [first, first - 1s] { report_dated(gate, ["s"], dated) }
+    expect pull_lines().is_empty()
+
+    report_dated(gate, ["s"], first + 1ms)
+    expect pull_lines().size == 1
+  })
+}
+
+test "a repeat from a reader whose clock is ahead doesn't list a pulled serving as a stray" {
+  when_bar_is_open(120, () => {
+    id = serve("a")
+    wait(10s)
+    dated = now() + 4s
+    report_dated(gate, ["a"], dated)
+    wait(1s)
+    expect staff().post("/servings/{id}/pulled", "").status() == 200
+    wait(5s)
+    report_dated(gate, ["a"], dated)
+    expect pull_lines().is_empty()
+
+    wait(1s)
+    report_dated(gate, ["a"], now())
+    expect pull_lines() == ["a at door, late"]
+    expect staff().get("/belts/main/plates").json_at("plates.0.serving") == "null"
+  })
+}
+
+fn serve_midway() -> Text {
+  body = `{"tag":"a","dish":"tuna","belt":"main","position_mm":5000}`
+  staff().post("/servings", body).text_at("id")
+}
+
+test "a repeat from a reader whose clock is ahead doesn't move the tag's next serving" {
+  when_bar_is_open(120, () => {
+    _ = serve("a")
+    wait(10s)
+    dated = now() + 4s
+    report_dated(gate, ["a"], dated)
+    wait(1s)
+    id = serve_midway()
+    wait(5s)
+    report_dated(gate, ["a"], dated)
+
+    listed = staff().get("/belts/main/plates")
+    expect millimeters() / 10 == 550 and listed.text_at("plates.0.serving.id") == id
+    expect listed.int_at("plates.0.serving.age_seconds") == 5
+  })
+}
