@@ -513,3 +513,60 @@ test "a repeat from a reader whose clock is ahead doesn't move the tag's next se
     expect listed.int_at("plates.0.serving.age_seconds") == 5
   })
 }
+
+type Pause = Int where 0 <= it <= 6
+type Happening = gate_read(Lead) | bar_read(Lead) | pull | registration | pause(Pause) | restart
+
+// Where tag "a" is, and its serving's id, or none if it's on no list.
+fn whereabouts() -> (Int, Text?)? {
+  listed = json.parse(staff().get("/belts/main/plates").body)
+  plate = listed.at("plates").item(0)
+  (try plate.at("position_mm").as_int(), plate.at("serving").at("id").as_text().map(id => Text(id)))
+}
+
+// The belt is stopped, so only a read or a registration moves the plate.
+test "no repeat undoes what staff did after it was first sent, and a new read always counts" (
+  happenings: [Happening; 12],
+) {
+  set_time_limit(120s)
+  when_bar_is_open(120, () => {
+    _ = staff().post("/belts/main/stop", "")
+    wait(5s)
+    var sent = List<(Text, Moment)>(), overtaken = List<(Text, Moment)>()
+    for happening in happenings {
+      match happening {
+        :gate_read(lead) | :bar_read(lead) => {
+          (path, position) = if happening is :gate_read(_) { (gate, 1_000) } else { (bar, 2_000) }
+          dated = now() + lead * 1s
+          report_dated(path, ["a"], dated)
+          if lead >= 0 and not sent.has((Text(path), dated)) { expect whereabouts()?.0 == position }
+          sent.push((path, dated))
+        }
+        :pull => if whereabouts() is some((_, serving)) {
+          _ = match serving {
+            some(id) => staff().post("/servings/{id}/pulled", "")
+            none => staff().delete("/strays/a")
+          }
+
+          expect whereabouts() is none
+          overtaken = sent
+        }
+        :registration => {
+          _ = serve_midway()
+          overtaken = sent
+        }
+        :pause(seconds) => wait(seconds * 1s)
+        :restart => {
+          power_loss()
+          start([])
+        }
+      }
+
+      before = whereabouts()
+      for (path, dated) in overtaken {
+        report_dated(path, ["a"], dated)
+        expect whereabouts() == before
+      }
+    }
+  })
+}
