@@ -17,7 +17,6 @@ The spec is a short brief. Each of these is decided as stated, until the owner s
 13. **Should a belt that keeps stopping still count misses?** Each change forgives those that aren't counted yet, so if it changes more often than every 10 s plus the gap between reports, an eaten plate goes on counting toward its dish. The alternative is to keep each belt's recent motion.
 14. **Should a read from just before a belt's change move the plate?** It doesn't, so a plate that a diner had moved is listed by its old place until its next read. Keeping recent motion would mend this too.
 15. **What does a read from a reader in the closed section mean?** That the plate is stranded, even if the reader is at the very start of the section. If such a reader can see the plates that take the shortcut, fresh ones are listed to be pulled by hand. The alternative is to ignore its reads.
-16. **Should a stray that's gone be remembered?** It isn't, so a late or repeated read lists it again, until it's pulled again or missed twice. The alternative is to save when each one went.
 17. **Is a reader's token tied to its reader?** No. Any of them can report for any reader on any belt, and so have plates presumed taken.
 
 ## Rules that must always hold
@@ -28,6 +27,7 @@ The spec is a short brief. Each of these is decided as stated, until the owner s
 5. A plate isn't presumed taken because of a reported stop, a restart of the service, or a reader that has gone quiet for over a minute, and one that's read again is back on the lists. A numbered report that's lost never counts as a miss of any plate.
 6. Chefs are told to make a dish before its last plate expires.
 7. Only a manager changes a freshness limit.
+8. A repeated read, or one that's dated before the pull, never puts a pulled plate back on a list, within an hour of the pull.
 
 ## Other rules
 - A serving's age counts from its registration, by the server's clock, so that and the readers' clocks have to be kept right. Registering a tag again always starts a new serving at age 0, so a chef mustn't rescan old food.
@@ -40,9 +40,10 @@ The spec is a short brief. Each of these is decided as stated, until the owner s
 - A plate that's presumed taken is on no pull list, and doesn't count toward its dish. Nor does a late or stranded plate count.
 - A serving whose tag is reused ends as `presumed_taken` if it was so, and otherwise as `replaced`.
 - A read on another belt moves the plate there, with its serving.
-- A read is ignored if it's older than the tag's last read, registration or ending. One that's older than the belt's last change shows that the plate is there, but doesn't move it.
+- A read is ignored if it's older than the tag's last read, registration or ending, or than its pull as a stray. So is one that's dated no later than the last read of a stray that was forgotten. One that's older than the belt's last change shows that the plate is there, but doesn't move it.
 - Any other read clears a plate's misses, however late it comes, unless it's dated no later than a read or registration that the plate has had, as a repeat is.
-- A report that's dated up to 5 s ahead counts as made now, and a later one is refused. If it's sent again it counts from its date, so it may look newer than a registration or an ending in between.
+- A report that's dated up to 5 s ahead counts as made now, and a later one is refused.
+- A repeat of a dated read doesn't undo a pull, an ending or a registration that came after its first sending, even if the reader's clock is ahead. A repeat is a read with the same belt, reader, date and tag. A read that was handed back in `untracked` didn't count, so it's new when it's sent again.
 - A belt has at most one closed section, which can't span position 0, and needs one open station. Its length can't change while it has plates, even ones presumed taken.
 - Dishes and belts aren't deleted. A dish that's off the menu is never asked for, but can still be served. Ended servings are kept for good.
 - Names and tags are compared exactly. They have 1 to 64 characters, with no slash, backslash or ASCII control character, and no dot at the start. Any other tag in a report is named in the reply's `untracked`, and the rest of that report counts.

@@ -52,6 +52,8 @@ A reader should report every 30 s or sooner, with `"tags": []` if nothing has pa
 
 A reader should also number its reports, adding one for each new report and keeping the number when it sends one again. A lost report then leaves a gap, and counts as no miss. **Without numbers, reports that are lost for up to a minute look like a quiet belt,** so a short network fault can take a plate off the lists until its next read.
 
+A repeated or older read doesn't put a pulled plate back on the lists. **A stray is remembered for an hour after it's pulled or forgotten,** and after that such a read lists it again.
+
 A chef's device should send an `idempotency-key` header, so that a retry doesn't start a second serving. Each caller's name may use 100,000 keys in a day, which is too few for a busy reader.
 
 ## What's proved

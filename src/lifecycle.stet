@@ -2,7 +2,8 @@
 import error
 import server/saved_state { Tx }
 import ./course { Position }
-import ./plate { Ending, Outcome, Plate, Serving, Track }
+import ./plate { Ending, GoneStray, Outcome, Plate, Serving, Track }
+import ./repeats
 import ./state { State }
 
 // Puts a new serving on the belt. If its tag still has an earlier one, that ends.
@@ -87,18 +88,33 @@ pub fn give_up(edit state: State, edit tx: Tx, tag: Str) {
   take_off(edit state, tag, :presumed_taken, tx.now)
 }
 
-pub fn remove_stray(edit state: State, tag: Str) {
+pub fn remove_stray(edit state: State, tag: Str, now: Moment) {
+  claim if succeeds {
+    state.plates.row(tag) is none
+      and state.gone_strays.row(tag) == GoneStray { went_at: now, counts_from: now }
+  }
+
   if error.found(state.plates.get(tag)).serving is not none {
     fail error.conflict("That tag has a serving.", code: "not_a_stray")
   }
 
-  state.plates.remove(tag)
+  take_off_stray(edit state, tag, now, now)
 }
+
+pub fn take_off_stray(edit state: State, tag: Str, counts_from: Moment, now: Moment) {
+  state.plates.remove(tag)
+  repeats.overtake_reads(edit state, tag, now)
+  state.gone_strays.put(tag, GoneStray { went_at: now, counts_from })
+}
+
+// The step for a stray that went too long ago to be remembered.
+pub fn drop_gone_stray(edit state: State, edit _tx: Tx, tag: Str) { state.gone_strays.remove(tag) }
 
 // Stops tracking the tag's plate, and ends its serving if it has one.
 fn take_off(edit state: State, tag: Str, outcome: Outcome, now: Moment) {
   plate = state.plates.get(tag) else return
   state.plates.remove(tag)
+  repeats.overtake_reads(edit state, tag, now)
   if plate.serving is some(serving) {
     state.endings.insert(serving.id, Ending { serving, tag, outcome, ended_at: now })
   }

@@ -28,6 +28,13 @@ fn add_routes(edit router: http.Router<Text>) {
   router.background(
     () => jobs.when_due(database, state => state.plates.times(it => it.given_up), lifecycle.give_up)
   )
+  router.background(
+    () => jobs.when_due(
+      database,
+      state => state.gone_strays.times(it => it.dropped),
+      lifecycle.drop_gone_stray,
+    )
+  )
 }
 
 pub fn main() {

@@ -83,8 +83,10 @@ pub data Room {
   now: Int = 0,
   belts: Map<Text, Ring> = Map(),
   dishes: Map<Text, Recipe> = Map(),
-  pieces: Map<Text, Piece> = Map(),      // by tag
-  ended: Map<Text, Int> = Map(),         // when each tag's last serving ended
+  pieces: Map<Text, Piece> = Map(),  // by tag
+  ended: Map<Text, Int> = Map(),  // the time before which reads don't bring each tag back
+  heard: Set<(Text, Text, Int, Text)> = Set(),  // every read's belt, reader, time and tag
+  undone: Set<(Text, Text, Int, Text)> = Set(),  // those whose plates have been taken off since
   runs: Map<(Text, Text), Run> = Map(),  // by belt and reader
 }
 
@@ -109,7 +111,9 @@ pub fn Room.change_belt(edit self, name: Str, ring: Ring) {
 }
 
 pub fn Room.end(edit self, tag: Str) {
-  if @pieces.swap_remove(tag)?.dish is not none { @ended[tag] = @now }
+  if @pieces.swap_remove(tag) is none { return }
+  @ended[tag] = @now
+  @undone.add_all(@heard.filter(read => read.3 == tag))
 }
 
 // A reader's report.
@@ -119,7 +123,12 @@ pub data Message { belt: Text, reader: Text, tags: List<Text>, at: Int, number: 
 pub fn Room.receive(edit self, message: Message) -> Bool {
   reader = @belts[message.belt].plan.readers.first_where(spot => spot.name == message.reader)?.cell
     else return false
-  for tag in message.tags { @read(tag, message.belt, reader, message.at) }
+  for tag in message.tags {
+    key = (copy message.belt, copy message.reader, message.at, copy tag)
+    if not @undone.has(key) { @read(tag, message.belt, reader, message.at) }
+    _ = @heard.add(key)
+  }
+
   @count_misses(message)
   true
 }
@@ -161,7 +170,10 @@ fn Room.count_misses(edit self, message: Message) {
     if is_missed and not piece.is_presumed_taken() { piece.misses += 1 }
   }
 
-  @pieces.retain((_, piece) => piece.dish is not none or not piece.is_presumed_taken())
+  for stray in @pieces.values().filter(piece => piece.dish is none and piece.is_presumed_taken()) {
+    _ = @pieces.swap_remove(stray.tag)
+    @ended[stray.tag] = stray.seen + 1
+  }
 }
 
 fn Room.on_belts(self, belts: [Text]) -> List<Piece> {

@@ -52,3 +52,11 @@ const time_to_reappear = 1h
 pub fn Plate.given_up_at(self) -> Moment? {
   if @track.presence is :presumed_taken(since) { since + time_to_reappear } else { none }
 }
+
+// A stray that was pulled or forgotten at `went_at`. A read from before `counts_from` doesn't bring
+// it back.
+pub data GoneStray { went_at: Moment, counts_from: Moment }
+
+const time_to_remember = 1h
+
+pub fn GoneStray.dropped_at(self) -> Moment { @went_at + time_to_remember }

@@ -4,7 +4,8 @@ import server/store
 import ./access
 import ./belt { Belt }
 import ./dish { Dish }
-import ./plate { Ending, Plate, Serving, Track }
+import ./plate { Ending, GoneStray, Plate, Serving, Track }
+import ./repeats { Stamp }
 import ./watch { Watch }
 
 pub type State {
@@ -13,6 +14,10 @@ pub type State {
   pub plates: store.Table<Text, Plate, store.InMemory, PlateIndexes> = store.Table(),  // by tag
   pub watches: store.Table<(Text, Text), Watch> = store.Table(),  // by belt and reader
   pub endings: store.Table<Text, Ending, store.OnDisk, EndingIndexes> = store.Table(),  // by id
+  // by tag
+  pub gone_strays: store.Table<Text, GoneStray, store.OnDisk, GoneIndexes> = store.Table(),
+  pub last_reads: store.Table<Text, List<Stamp>> = store.Table(),               // by tag
+  pub overtaken: store.Table<Stamp, List<Text>, store.OnDisk> = store.Table(),  // tags, by report
 }
 
 pub State is store.Tables
@@ -43,6 +48,12 @@ EndingIndexes is store.Indexes<Text, Ending> {
   }
 }
 
+pub data GoneIndexes { pub dropped: store.Due }
+
+GoneIndexes is store.Indexes<Text, GoneStray> {
+  fn add_keys(edit self, _tag: Text, stray: GoneStray) { @dropped.add(stray.dropped_at()) }
+}
+
 const max_dishes = 2_000
 const max_belts = 100
 const max_servings = 10_000
@@ -50,7 +61,16 @@ const max_servings = 10_000
 pub State is saved_state.Stored {
   fn rules(before: State, after: State, edit tx: Tx) {
     // A new table won't compile until it's listed here.
-    State { dishes, belts, plates, watches: _, endings } = after
+    State {
+      dishes,
+      belts,
+      plates,
+      watches: _,
+      endings,
+      gone_strays: _,
+      last_reads: _,
+      overtaken: _,
+    } = after
 
     is_final = endings.all_old_rows(before.endings, _ => false)
     kept_final = tx.keeps_rule("an ending is never changed or removed", is_final)

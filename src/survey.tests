@@ -139,7 +139,7 @@ fn Trial.serve(edit self, tag: Str, dish: Str, belt: Str, cell: Cell) {
 fn Trial.pull(edit self, tag: Str) {
   piece = @room.pieces.get(tag) else return
   if piece.dish is none {
-    lifecycle.remove_stray(edit @state, tag)
+    lifecycle.remove_stray(edit @state, tag, @now())
   } else {
     lifecycle.end(edit @state, "{tag} at {piece.made}", :pulled, @now())
   }
@@ -405,4 +405,14 @@ test "staff who follow the lists pull a plate in time, and within a lap of its l
 
     while trial.room.pieces["a"].cell == piece.cell { trial.tick() }
   }
+}
+
+test "the lists agree with the model when a stray goes while its reads are on their way" {
+  var trial = Trial()
+  gap = each(Gap.past_grace, :two_laps)
+  trial.apply(:trouble(:main, :gate, each(Trouble.reads_late(gap), :repeats(gap))))
+  trial.apply(:put_down(:c, :main, 5))
+  trial.wait(each(5, 6, 60))
+  trial.apply(each(Step.pull(:c), :eat(:c)))
+  trial.wait(250)
 }

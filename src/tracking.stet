@@ -2,7 +2,9 @@
 import error
 import ./belt { Belt }
 import ./course { Position }
+import ./lifecycle
 import ./plate { Plate, Presence, Track }
+import ./repeats { Stamp }
 import ./state { State }
 import ./watch { Number, Period }
 
@@ -80,10 +82,15 @@ pub data Report {
   tags: List<Text>,
   at: Moment,
   dated_ahead: Moment? = none,
+  is_dated: Bool = true,  // If it isn't, `at` is when it came, and a repeat looks new.
   number: Number? = none,
 }
 
 pub fn Report.date(self) -> Moment { @dated_ahead else @at }
+
+fn Report.stamp(self) -> Stamp? {
+  if @is_dated { Stamp { dated: @date(), belt: @belt, reader: @reader } } else { none }
+}
 
 // Strays have their own quota, so that a faulty reader can't keep chefs from registering plates.
 const max_strays = 1_000
@@ -103,7 +110,9 @@ pub fn record(edit state: State, report: Report, up_since: Moment, now: Moment) 
   // has changed since.
   claim if succeeds and reader_of(old state, report) is some((belt, reader)) {
     every tag in report.tags {
-      if (old state).plates.row(tag) is some(was) and is_newer(report, was.track, now) {
+      if (old state).plates.row(tag) is some(was)
+          and is_newer(report, was.track, now)
+          and not is_overtaken(old state, report, tag) {
         state.plates.row(tag) is some(plate)
           and plate.serving == was.serving
           and plate.track.belt == report.belt
@@ -123,11 +132,18 @@ pub fn record(edit state: State, report: Report, up_since: Moment, now: Moment) 
     }
   }
 
-  // A plate that the report doesn't name stays where it is, and is missed exactly if it was due at
-  // the reader in the time that the report vouches for.
+  // A stray that has gone isn't brought back by a read from before then.
+  claim every tag: Text {
+    if (old state).plates.row(tag) is none and went_since(old state, tag, report, now) {
+      state.plates.row(tag) is none
+    }
+  }
+
+  // A plate that the report doesn't name, or whose read was overtaken, stays where it is. It's
+  // missed exactly if it was due at the reader in the time that the report vouches for.
   claim if succeeds and reader_of(old state, report) is some((belt, reader)) {
     every tag: Text {
-      if not report.tags.has(tag) {
+      if not report.tags.has(tag) or is_overtaken(old state, report, tag) {
         state.plates.row(tag) == if_missed(
           (old state).plates.row(tag),
           report.belt,
@@ -157,9 +173,21 @@ pub fn record(edit state: State, report: Report, up_since: Moment, now: Moment) 
 
   belt = error.found(state.belts.get(report.belt))
   reader = error.found(belt.layout.readers.first_where(fixture => fixture.name == report.reader))
-  untracked = place_tags(edit state, report, belt, reader.position(), now)
+  overtaken: List<Text> = report.stamp().map(stamp => repeats.overtaken_tags(state, stamp)) else []
+  tags = report.tags.filter(tag => not overtaken.has(tag))
+  untracked = place_tags(edit state, Report { ..report, tags }, belt, reader.position(), now)
+  if report.stamp() is some(stamp) { repeats.note_reads(edit state, stamp, tags, now) }
   count_misses(edit state, report, belt, reader.position(), up_since, now)
   untracked
+}
+
+// Whether this read has been sent before, and the tag's plate was then taken off.
+spec fn is_overtaken(state: State, report: Report, tag: Text) -> Bool {
+  report.stamp() is some(stamp) and state.overtaken.row(stamp) is some(tags) and tags.has(tag)
+}
+
+spec fn went_since(state: State, tag: Text, report: Report, now: Moment) -> Bool {
+  state.gone_strays.row(tag) is some(stray) and report.at < stray.counts_from <= now
 }
 
 spec fn may_follow_a_loss(last: Number?, next: Number?) -> Bool {
@@ -274,6 +302,12 @@ fn place_tags(
     }
   }
 
+  claim every tag: Text {
+    if (old state).plates.row(tag) is none and went_since(old state, tag, report, now) {
+      state.plates.row(tag) is none
+    }
+  }
+
   has_belt_changed = is_outdated(report, belt.changed_at, now)
   at_reader = Track {
     belt: report.belt,
@@ -297,6 +331,12 @@ fn place_tags(
       }
     }
 
+    invariant every other: Text {
+      if (old state).plates.row(other) is none and went_since(old state, other, report, now) {
+        state.plates.row(other) is none
+      }
+    }
+
     if state.plates.get(tag) is some(plate) {
       if is_outdated(report, plate.track.seen_at, now) { continue }
 
@@ -314,6 +354,10 @@ fn place_tags(
       track.dated_ahead = later_of(plate.track.dated_ahead, report.dated_ahead)
       state.plates.put(tag, Plate { ..plate, track })
     } else if not has_ended_since(state, tag, report.at, now) {
+      if state.gone_strays.get(tag) is some(stray) and is_outdated(report, stray.counts_from, now) {
+        continue
+      }
+
       if state.plates.count_by(it => it.is_stray, true) < max_strays {
         state.plates.insert(tag, Plate { serving: none, track: at_reader })
       } else {
@@ -373,7 +417,7 @@ fn count_misses(
 
     presence = plate.track.presence.after_miss(now)
     if plate.serving is none and presence is :presumed_taken(_) {
-      state.plates.remove(tag)
+      lifecycle.take_off_stray(edit state, tag, last_read(plate.track, now) + 1ms, now)
     } else {
       state.plates.put(tag, Plate { ..plate, track: Track { ..plate.track, presence } })
     }
@@ -387,6 +431,15 @@ fn is_outdated(report: Report, event: Moment, now: Moment) -> Bool { report.at <
 // A read that was dated ahead counted as made when it came, so its repeat can look newer.
 fn may_be_repeat(report: Report, track: Track, now: Moment) -> Bool {
   report.at == track.seen_at or (track.dated_ahead is some(dated) and report.at <= dated <= now)
+}
+
+// The date of the plate's latest read, by its reader's clock if that was ahead.
+fn last_read(track: Track, now: Moment) -> Moment {
+  if track.dated_ahead is some(dated) and track.seen_at < dated <= now {
+    dated
+  } else {
+    track.seen_at
+  }
 }
 
 fn later_of(first: Moment?, second: Moment?) -> Moment? {

@@ -120,3 +120,29 @@ test "too many strays don't crowd out a serving's read" {
   expect record(edit state, crowded, at(0s), at(2s)) == ["extra"]
   expect millimeters(state, "a", 2s) == 6_000
 }
+
+test "in the instant of a pull, a repeat is ignored, and a read with no date is new" {
+  var state = open_restaurant()
+  report(edit state, "gate", ["s"], 5s)
+  lifecycle.remove_stray(edit state, "s", at(5s))
+  report(edit state, "gate", ["s"], 5s)
+  expect not state.plates.has("s") and not state.last_reads.has("s")
+
+  undated = Report { belt: "main", reader: "gate", tags: ["s"], at: at(5s), is_dated: false }
+  expect record(edit state, undated, at(0s), at(5s)).is_empty() and state.plates.has("s")
+}
+
+test "a plate's last read, from before the clock was set back, doesn't undo its pull" {
+  var state = open_restaurant()
+  report(edit state, "gate", ["s"], 20m)
+  if each(false, true) { report(edit state, "window", ["s"], 10m) }
+  lifecycle.remove_stray(edit state, "s", at(11m))
+  report(edit state, "gate", ["s"], 20m, delay: 1m)
+  expect not state.plates.has("s")
+}
+
+test "a plate's reads aren't kept once their dates are past" {
+  var state = open_restaurant()
+  for second in [1, 2, 3, 2] { report(edit state, "gate", ["s"], second * 1s, delay: 5s) }
+  expect state.last_reads.get("s") == [Stamp { dated: at(3s), belt: "main", reader: "gate" }]
+}

@@ -49,6 +49,7 @@ fn receive(
       tags: input.tags.filter(tag => Name.of(tag) is not none),
       at: min(dated, tx.now),
       dated_ahead: if dated > tx.now { dated } else { none },
+      is_dated: input.at is not none,
       number,
     }
 

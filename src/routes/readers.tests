@@ -514,6 +514,39 @@ test "a repeat from a reader whose clock is ahead doesn't move the tag's next se
   })
 }
 
+test "a stray is remembered for an hour, and a serving's overtaken read for good" {
+  when_bar_is_open(120, () => {
+    id = serve("a")
+    (older, ahead) = (now(), now() + 4s)
+    report_dated(gate, ["s"], older)
+    report_dated(gate, ["a"], ahead)
+    wait(1s)
+    _ = staff().delete("/strays/s")
+    _ = staff().post("/servings/{id}/taken", "")
+    for (pause, is_listed) in [(59m + 50s, false), (5s, true)] {
+      move_clock(pause)
+      wait(5s)
+      report_dated(gate, ["s"], older)
+      report_dated(gate, ["a"], ahead)
+      tags = pull_lines().map(line => Text(line.cut(' ').0))
+      expect tags == if is_listed { ["s"] } else { [] }
+    }
+  })
+}
+
+test "a read that staff overtook hides no other, even with the same date" {
+  when_bar_is_open(120, () => {
+    dated = now() + 4s
+    report_dated(gate, ["s"], dated)
+    expect staff().delete("/strays/s").status() == 204
+    report_dated(gate, ["s", "t"], dated)
+    expect pull_lines() == ["t at door, late"]
+
+    report_dated(bar, ["s"], dated)
+    expect pull_lines() == ["s at door, late", "t at door, late"]
+  })
+}
+
 type Pause = Int where 0 <= it <= 6
 type Happening = gate_read(Lead) | bar_read(Lead) | pull | registration | pause(Pause) | restart
 

@@ -64,8 +64,8 @@ fn end(caller: Staff<Text>, request: Request, id: Str, outcome: Outcome) -> Resp
 }
 
 fn remove_stray(caller: Staff<Text>, request: Request, tag: Name) -> Response {
-  database.write(request, caller, (state, _) => {
-    lifecycle.remove_stray(edit state, tag)
+  database.write(request, caller, (state, tx) => {
+    lifecycle.remove_stray(edit state, tag, tx.now)
     http.empty(204)
   })
 }
