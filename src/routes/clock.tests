@@ -1,0 +1,54 @@
+// What happens when the server's clock is set back.
+import json
+import server/scenarios { Reply, kill, move_clock, start, wait }
+import ./restaurant { pull_lines, reader, serve, staff, when_bar_is_open }
+
+with scenarios
+
+fn plates() -> Reply { staff().get("/belts/main/plates") }
+
+// Serves tag "a", which the gate reads 20 minutes later. Returns the serving's id.
+fn serve_and_read() -> Text {
+  id = serve("a")
+  move_clock(20m)
+  expect reader().post("/belts/main/readers/gate/reports", `{"tags":["a"]}`).status() == 200
+  id
+}
+
+fn is_listed_with_no_age(id: Str) -> Bool {
+  serving = `{"id":"` + id + `","dish":"tuna","age_seconds":null,"expires_at":null}`
+  pull_lines() is [line]
+    and line.ends_with(", late")
+    and staff().get("/belts/main/pulls").body.contains(serving)
+    and plates().json_at("plates.0.serving") == serving
+}
+
+test "food that's out when the clock is set back has no age, and later food ages as usual" {
+  when_bar_is_open(1_800, () => {
+    id = serve_and_read()
+    move_clock(-10m)
+    expect is_listed_with_no_age(id)
+    expect staff().get("/to-make").json_at("dishes")
+      == `[{"dish":"tuna","plates_left":0,"runs_out_at":null}]`
+
+    wait(60s)
+    _ = serve("b")
+    wait(60s)
+    expect plates().int_at("plates.1.serving.age_seconds") == 60 and is_listed_with_no_age(id)
+
+    kill()
+    move_clock(9m)
+    start([])
+    expect is_listed_with_no_age(id)
+    expect staff().post("/servings/{id}/pulled", "").status() == 200
+    expect staff().post("/servings/{id}/pulled", "").status() == 409
+  })
+}
+
+test "a step back of up to a minute goes unnoticed" {
+  when_bar_is_open(1_800, () => {
+    _ = serve_and_read()
+    move_clock(-60s)
+    expect plates().int_at("plates.0.serving.age_seconds") == 1_140 and pull_lines().is_empty()
+  })
+}
