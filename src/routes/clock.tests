@@ -1,6 +1,7 @@
 // What happens when the server's clock is set back.
 import json
-import server/scenarios { Reply, kill, move_clock, start, wait }
+import tasks
+import server/scenarios { Reply, kill, move_clock, power_loss, set_disk_fault, start, wait }
 import ./restaurant { pull_lines, reader, serve, staff, when_bar_is_open }
 
 with scenarios
@@ -50,5 +51,53 @@ test "a step back of up to a minute goes unnoticed" {
     _ = serve_and_read()
     move_clock(-60s)
     expect plates().int_at("plates.0.serving.age_seconds") == 1_140 and pull_lines().is_empty()
+  })
+}
+
+// The one thing that happens while the clock is behind.
+type Occasion = pull_list | plate_list | to_make | registration | report | quiet | startup
+
+fn Occasion.happen(self) {
+  match self {
+    :pull_list => expect pull_lines().size >= 2
+    :plate_list => expect plates().json_at("plates.0.serving.age_seconds") == "null"
+    :to_make => expect staff().get("/to-make").int_at("dishes.0.plates_left") == 0
+    :registration => _ = serve("during")
+    :report => _ = reader().post("/belts/main/readers/bar/reports", `{"tags":["a"]}`)
+    :quiet => wait(2s)
+    :startup => start([])
+  }
+}
+
+fn tags_with_an_age() -> List<Text> {
+  listed = plates()
+  List
+    .filled_by(listed.int_at("plates.size"), index => index)
+    .filter(index => listed.json_at("plates.{index}.serving.age_seconds") != "null")
+    .map(index => listed.text_at("plates.{index}.tag"))
+}
+
+test "however a set-back is met, the food that was out is never fresh again, and only that" {
+  set_time_limit(120s)
+  (step, occasion) = (each(63s, 10m, 48h), each(Occasion.all))
+  loses_power = each(false, true)
+  when_bar_is_open(1_800, () => {
+    for round in 1..=2 {
+      _ = serve("b")
+      _ = serve_and_read()
+      if occasion is :startup { kill() }
+      move_clock(-step)
+      occasion.happen()
+      if loses_power { power_loss() }
+      move_clock(step)
+      if loses_power { start([]) }
+
+      _ = serve("later{round}")
+      fresh: List<Text> = if occasion is :registration { ["during"] } else { [] }
+      expect tags_with_an_age() == fresh + ["later{round}"]
+      for tag in ["a", "b"] {
+        expect pull_lines().any(line => line.starts_with("{tag} at") and line.ends_with("late"))
+      }
+    }
   })
 }
