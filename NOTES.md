@@ -11,7 +11,6 @@ The spec is a short brief. Each of these is decided as stated, until the owner s
 6. **When does a dish need making?** When its last plate is due to be pulled within the dish's notice time, or there's none. A plate is pulled before it expires, so waiting for the expiry would leave a gap.
 7. **Who may do what?** The spec names managers, chefs, staff and readers, but no sign-in. Each kind has bearer tokens, and chefs count as staff.
 8. **Who says that a belt has stopped?** Staff or a belt's controller, as it happens. The service doesn't work that out from the readers, so a stop that nobody reports makes the belt's plates look taken until they're read again. Meanwhile they expire on no list. The alternative is to warn when all of a belt's plates go missing.
-10. **What if the server's clock is set back?** Food that's out looks younger by that much, and is listed that much later, with no warning. The alternative is to pull every plate that was registered at a time that's still to come.
 11. **What if a reader's clock is far behind?** Its reports are accepted, but do nothing for registered plates, and nobody is told. The alternative is to refuse old reports, which would also refuse a reader's backlog.
 12. **Can a tag be registered again while its plate is still going round?** Yes, so scanning old food makes it fresh, and its last serving ends as `replaced`. The alternative is to refuse until that one has ended or is presumed taken.
 13. **Should a belt that keeps stopping still count misses?** Each change forgives those that aren't counted yet, so if it changes more often than every 10 s plus the gap between reports, an eaten plate goes on counting toward its dish. The alternative is to keep each belt's recent motion.
@@ -28,9 +27,13 @@ The spec is a short brief. Each of these is decided as stated, until the owner s
 6. Chefs are told to make a dish before its last plate expires.
 7. Only a manager changes a freshness limit.
 8. A repeated read, or one that's dated before the pull, never puts a pulled plate back on a list, within an hour of the pull.
+9. Food that was out when the clock was found set back is never treated as fresh again.
 
 ## Other rules
 - A serving's age counts from its registration, by the server's clock, so that and the readers' clocks have to be kept right. Registering a tag again always starts a new serving at age 0, so a chef mustn't rescan old food.
+- When the server's clock is more than a minute behind the last change that was stored, every serving that's then out has an unknown age until it ends. It's listed like an expired plate, doesn't count toward its dish, and keeps its id. Servings that are registered afterwards age as usual.
+- If a set-back can't be saved, the service doesn't start, and the lists that go by age get 503 until it can.
+- After a set-back, a plate's estimate stands still, and so it isn't missed, until it's read again or the clock catches up.
 - Arriving exactly at the limit is in time.
 - A plate that passes its last station unpulled is listed at the next one, marked late.
 - A tag that's read and has no serving is a stray, even if its serving has just ended. Its age is unknown, so it's listed like an expired plate. It's forgotten once it's missed twice.

@@ -54,6 +54,8 @@ A reader should also number its reports, adding one for each new report and keep
 
 A repeated or older read doesn't put a pulled plate back on the lists. **A stray is remembered for an hour after it's pulled or forgotten,** and after that such a read lists it again.
 
+If the server's clock is set back, the food that's out has an unknown age: it's listed to be pulled, with a null `age_seconds` and `expires_at`. The service looks at its start, at each change and list, and once a second. **It notices only when the clock is more than a minute behind the last change that it stored.** A smaller step goes unnoticed, and makes food look younger by that much.
+
 A chef's device should send an `idempotency-key` header, so that a retry doesn't start a second serving. Each caller's name may use 100,000 keys in a day, which is too few for a busy reader.
 
 ## What's proved

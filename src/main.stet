@@ -10,6 +10,7 @@ import server/jobs
 import server/saved_state
 import server/saved_state_disk
 import ./access
+import ./clock
 import ./lifecycle
 import ./routes/belts
 import ./routes/dishes
@@ -25,6 +26,7 @@ fn add_routes(edit router: http.Router<Text>) {
   readers.add_routes(edit router)
   lists.add_routes(edit router)
   router.health("/healthz", () => true)
+  router.background(clock.keep_watch)
   router.background(
     () => jobs.when_due(database, state => state.plates.times(it => it.given_up), lifecycle.give_up)
   )
@@ -46,7 +48,8 @@ pub fn main() {
 
   // Check the settings first, since opening the data may upgrade it, and that can't be undone.
   http_config.validate(host)
-  with saved_state.Store = saved_state_disk.open(database) {
+  with saved_state.Store = saved_state_disk.open(database), clock.Finding = clock.Found() {
+    clock.look_at_start()
     with settings.Given = settings.give(readers.Start { at: Clock.now().round_down(1ms) }) {
       cores.each(config.core_count(port), _ => {
         http.serve(

@@ -64,6 +64,7 @@ pub data Piece {
   cell: Int,
   passes: List<(Text, Int)> = [],  // the readers that it should have passed, and when
   misses: Int = 0,
+  has_age: Bool = true,
 }
 
 pub fn Piece.is_presumed_taken(self) -> Bool { @misses >= 2 }
@@ -114,6 +115,11 @@ pub fn Room.end(edit self, tag: Str) {
   if @pieces.swap_remove(tag) is none { return }
   @ended[tag] = @now
   @undone.add_all(@heard.filter(read => read.3 == tag))
+}
+
+// The clock is found to have been set back, and is put right at once.
+pub fn Room.lose_ages(edit self) {
+  for tag in @pieces.keys() { @pieces[tag].has_age = false }
 }
 
 // A reader's report.
@@ -182,6 +188,7 @@ fn Room.on_belts(self, belts: [Text]) -> List<Piece> {
 
 fn Room.visits_in_time(self, piece: Piece) -> List<Visit> {
   dish = piece.dish else return []
+  if not piece.has_age { return [] }
   @belts[piece.belt].visits(piece.cell, piece.made + @dishes[dish].limit - @now)
 }
 

@@ -2,8 +2,9 @@
 import ./belt { Belt }
 import ./course { Position }
 
-// One portion of a dish, from its registration to its ending.
-pub data Serving { id: Text, dish: Text, made_at: Moment }
+// One portion of a dish, from its registration to its ending. Its age is known only while the
+// clock is in the era that it was made in (src/timeline.stet).
+pub data Serving { id: Text, dish: Text, made_at: Moment, era: Int = 0 }
 
 // `replaced` means that the tag was registered again before anyone said what became of the serving.
 pub type Outcome = pulled | taken | presumed_taken | replaced

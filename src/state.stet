@@ -6,6 +6,7 @@ import ./belt { Belt }
 import ./dish { Dish }
 import ./plate { Ending, GoneStray, Plate, Serving, Track }
 import ./repeats { Stamp }
+import ./timeline { Timeline }
 import ./watch { Watch }
 
 pub type State {
@@ -18,6 +19,7 @@ pub type State {
   pub gone_strays: store.Table<Text, GoneStray, store.OnDisk, GoneIndexes> = store.Table(),
   pub last_reads: store.Table<Text, List<Stamp>> = store.Table(),               // by tag
   pub overtaken: store.Table<Stamp, List<Text>, store.OnDisk> = store.Table(),  // tags, by report
+  pub timeline: Timeline = Timeline {},
 }
 
 pub State is store.Tables
@@ -59,6 +61,11 @@ const max_belts = 100
 const max_servings = 10_000
 
 pub State is saved_state.Stored {
+  fn add_to_change(before: State, edit after: State, edit tx: Tx) {
+    era = max(after.timeline.era, before.timeline.era_at(tx.now))
+    after.timeline = Timeline { era, stored_at: tx.now }
+  }
+
   fn rules(before: State, after: State, edit tx: Tx) {
     // A new table won't compile until it's listed here.
     State {
@@ -70,6 +77,7 @@ pub State is saved_state.Stored {
       gone_strays: _,
       last_reads: _,
       overtaken: _,
+      timeline,
     } = after
 
     is_final = endings.all_old_rows(before.endings, _ => false)
@@ -103,6 +111,18 @@ pub State is saved_state.Stored {
     kept_begins_new = tx.keeps_rule("a serving begins now, and not after it has ended", begins_new)
     proved require kept_begins_new
 
+    keeps_time = timeline.stored_at == tx.now and timeline.era >= before.timeline.era_at(tx.now)
+    kept_time = tx.keeps_rule("a change notes its time, and any set-back of the clock", keeps_time)
+    proved require kept_time
+
+    has_an_age = plates.all_changes(before.plates, (_, old_plate, new_plate) => {
+      serving = serving_on(new_plate) else return true
+      serving_on(old_plate) == serving or serving.era == timeline.era
+    })
+
+    kept_has_an_age = tx.keeps_rule("a serving begins with a known age", has_an_age)
+    proved require kept_has_an_age
+
     by_manager = dishes.all_changes(before.dishes, (_, _, _) => tx.role >= access.manager_role)
     tx.guard_rule("only a manager changes a dish", by_manager)
 
@@ -135,9 +155,12 @@ pub State is saved_state.Stored {
     kept_on_a_belt = tx.keeps_rule("a plate is on a belt that exists", is_on_a_belt)
     proved require kept_on_a_belt
 
-    // This reads every plate, so it's proved and never run.
+    // These read every plate, so they're proved and never run.
     if not tx.skips_proof {
       proved require keeps_plates_in_place(before, after, tx.now)
+      proved require if has_no_later_era(before) {
+        has_no_later_era(after) and keeps_ages_unknown(before, after, tx.now)
+      }
     }
 
     has_room = plates.count_by(it => it.is_stray, false) <= max_servings
@@ -160,6 +183,26 @@ spec fn keeps_plates_in_place(before: State, after: State, now: Moment) -> Bool 
         and if track.position_at(was, now) returns position {
           after.plates.row(tag)?.track == Track { ..track, position, as_of: now }
         }
+    }
+  }
+}
+
+spec fn has_no_later_era(state: State) -> Bool {
+  every tag: Text {
+    if state.plates.row(tag)?.serving is some(serving) { serving.era <= state.timeline.era }
+  }
+}
+
+pub proof fn starts_with_no_later_era() { claim has_no_later_era(State {}) }
+
+// A serving has no age after a change if it had none before, or if the clock is over a minute
+// behind the last change.
+spec fn keeps_ages_unknown(before: State, after: State, now: Moment) -> Bool {
+  is_set_back = before.timeline.stored_at is some(last) and now < last - 60s
+  every tag: Text {
+    if before.plates.row(tag)?.serving is some(serving)
+        and (is_set_back or serving.era != before.timeline.era) {
+      serving.era != after.timeline.era
     }
   }
 }

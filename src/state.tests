@@ -109,3 +109,11 @@ test "a serving that has ended stays so" {
 
   expect not is_allowed(before, state => state.plates.put("b", plate_with(serving)))
 }
+
+test "a serving begins in the clock's era, which is a new one if it's over a minute behind" {
+  (step_back, right_era) = each((60s, 1), (60s + 1ms, 2))
+  before = State { ..with_belt(), timeline: Timeline { era: 1, stored_at: at(step_back) } }
+  era = each(0..=3)
+  expect is_allowed(before, state => state.plates.put("a", plate_with(Serving { ..serving, era })))
+    == (era == right_era)
+}

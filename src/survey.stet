@@ -9,7 +9,7 @@ pub data Estimate {
   tag: Text,
   plate: Plate,
   position: Position,
-  expires_at: Moment?,  // none if the plate has no serving
+  expires_at: Moment?,  // none if the plate has no serving, or its age is unknown
   verdict: Verdict,
 }
 
@@ -93,6 +93,7 @@ pub spec fn lasts_a_lap(plate: Plate, state: State, belt: Belt, now: Moment) -> 
 // How long the plate has until its limit. Food of unknown age is always past it.
 pub spec fn ms_left(plate: Plate, state: State, now: Moment) -> Int {
   serving = plate.serving else return -1
+  if serving.era != state.timeline.era { return -1 }
   dish = state.dishes.row(serving.dish) else return -1
   (serving.made_at + Duration.from_seconds(dish.limit_seconds)).ms() - now.ms()
 }
@@ -111,7 +112,7 @@ pub spec fn is_circling(row: Plate?, name: Str) -> Bool {
 
 // It's given no belt, since food ages the same whatever the belt does.
 fn expiry(state: State, plate: Plate) -> Moment? {
-  claim if plate.serving is some(serving) {
+  claim if plate.serving is some(serving) and serving.era == state.timeline.era {
     state.dishes.row(serving.dish) is some(dish)
       and result == serving.made_at + Duration.from_seconds(dish.limit_seconds)
   } else {
@@ -119,6 +120,7 @@ fn expiry(state: State, plate: Plate) -> Moment? {
   }
 
   serving = try plate.serving
+  if serving.era != state.timeline.era { return none }
   dish = state.dishes.get(serving.dish) else panic("a dish is never removed")
   serving.made_at + dish.limit_seconds * 1s
 }

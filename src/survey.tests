@@ -119,7 +119,7 @@ fn Trial.set_belt(edit self, name: Str, take ring: Ring) {
 
 fn Trial.serve(edit self, tag: Str, dish: Str, belt: Str, cell: Cell) {
   @wait(1)  // A serving's id has its time in it.
-  serving = Serving { id: "{tag} at {@room.now}", dish, made_at: @now() }
+  serving = Serving { id: "{tag} at {@room.now}", dish, made_at: @now(), era: @state.timeline.era }
   position = cell * cell_mm * 1_000
   if @room.belts[belt].is_open(cell) {
     lifecycle.begin(edit @state, tag, serving, belt, position)
@@ -286,6 +286,7 @@ type Step =
   | lay_out(BeltName, Floor)
   | set_limit(DishName, Seconds)
   | set_notice(DishName, Seconds?)  // none takes the dish off the menu
+  | set_clock_back
 
 fn Trial.apply(edit self, step: Step) {
   match step {
@@ -298,6 +299,10 @@ fn Trial.apply(edit self, step: Step) {
       link = trouble.applied_to(link, @room.now)
     }
     :pull(tag) => @pull(tag.name)
+    :set_clock_back => {
+      @state.timeline.era += 1
+      @room.lose_ages()
+    }
     :set_running(belt, is_running) =>
       @set_belt(belt.name, Ring { ..@room.belts[belt.name], is_running })
     :close(belt, shortcut) => {

@@ -101,3 +101,42 @@ test "however a set-back is met, the food that was out is never fresh again, and
     }
   })
 }
+
+test "small steps back that add up to over a minute are noticed once" {
+  when_bar_is_open(1_800, () => {
+    _ = serve_and_read()
+    move_clock(-40s)
+    _ = serve("b")
+    expect tags_with_an_age() == ["a", "b"]
+    move_clock(-40s)
+    _ = serve("c")
+    wait(5s)
+    expect tags_with_an_age() == ["c"] and plates().int_at("plates.2.serving.age_seconds") == 5
+  })
+}
+
+test "a set-back that can't be saved stops the lists until it is, even if the clock catches up" {
+  when_bar_is_open(1_800, () => {
+    id = serve_and_read()
+    set_disk_fault(:full)
+    for step in [-10m, 10m] {
+      move_clock(step)
+      expect plates().status() == 503
+    }
+
+    set_disk_fault(:ok)
+    expect is_listed_with_no_age(id)
+  })
+}
+
+test "when lists and a registration race to find a set-back, only the new serving has an age" {
+  when_bar_is_open(1_800, () => {
+    id = serve_and_read()
+    move_clock(-10m)
+    _ = simulate(only: [], () => tasks.map_index(3, turn => {
+      if turn == 0 { _ = serve("b") } else { expect is_listed_with_no_age(id) }
+    }))
+
+    expect tags_with_an_age() == ["b"]
+  })
+}

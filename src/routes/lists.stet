@@ -4,6 +4,7 @@ import json { Json }
 import server/http { Request, Staff }
 import server/verbs { Verbs }
 import ../belt { Belt, Fixture, are_apart }
+import ../clock
 import ../name { Name }
 import ../restock { Need }
 import ../state { State, database }
@@ -16,13 +17,11 @@ pub fn add_routes(edit router: http.Router<Text>) {
   router.read("GET /to-make", list_to_make)
 }
 
-// Stored times are in whole milliseconds.
-fn current_time() -> Moment { Clock.now().round_down(1ms) }
-
 data PlateView { tag: Text, position_mm: Int, serving: ServingView? }
 PlateView is Json { writes_null = true }
 
-data ServingView is Json { id: Text, dish: Text, age_seconds: Int, expires_at: Moment }
+data ServingView { id: Text, dish: Text, age_seconds: Int?, expires_at: Moment? }
+ServingView is Json { writes_null = true }
 
 fn plate_view(estimate: Estimate, now: Moment) -> PlateView {
   PlateView {
@@ -32,8 +31,8 @@ fn plate_view(estimate: Estimate, now: Moment) -> PlateView {
       id: serving.id,
       dish: serving.dish,
       // A list may include a plate that was registered just after the list's time was taken.
-      age_seconds: max(now - serving.made_at, 0s).seconds(),
-      expires_at: estimate.expires_at else panic("every serving expires"),
+      age_seconds: estimate.expires_at.map(_ => max(now - serving.made_at, 0s).seconds()),
+      expires_at: estimate.expires_at,
     }),
   }
 }
@@ -49,7 +48,7 @@ spec fn PlateView.has_id_in(self, state: State) -> Bool {
 data Plates is Json { at: Moment, plates: List<PlateView> }
 
 fn list_plates(_: Staff<Text>, request: Request, belt: Name) -> Plates {
-  now = current_time()
+  now = clock.checked_now()
   database.read(request, state => {
     estimates = survey.estimates(state, belt, error.found(state.belts.get(belt)), now)
     Plates { at: now, plates: estimates.map(estimate => plate_view(estimate, now)) }
@@ -65,7 +64,7 @@ data PullView { plate: PlateView, arrives_at: Moment?, late: Bool }
 PullView is Json { writes_null = true }
 
 fn list_pulls(_: Staff<Text>, request: Request, belt: Name, wanted: PullsWanted) -> Pulls {
-  now = current_time()
+  now = clock.checked_now()
   database.read(request, state => pull_lists(state, belt, wanted, now))
 }
 
@@ -347,7 +346,7 @@ data ToMakeWanted is http.Query { belt: Name? }
 data ToMake is Json { at: Moment, dishes: List<Need> }
 
 fn list_to_make(_: Staff<Text>, request: Request, wanted: ToMakeWanted) -> ToMake {
-  now = current_time()
+  now = clock.checked_now()
   database.read(request, state => ToMake {
     at: now,
     dishes: restock.needs(state, wanted.belt, now),

@@ -38,7 +38,8 @@ data Registration is Json { tag: Name, dish: Name, belt: Name, position_mm: Mill
 
 fn register(caller: Staff<Text>, request: Request, new: Registration) -> Response {
   database.write(request, caller, (state, tx) => {
-    serving = Serving { id: tx.new_id(), dish: new.dish, made_at: tx.now }
+    era = state.timeline.era_at(tx.now)
+    serving = Serving { id: tx.new_id(), dish: new.dish, made_at: tx.now, era }
     lifecycle.begin(edit state, new.tag, serving, new.belt, micrometers(new.position_mm))
     http.json_of(201, view(state, serving.id))
   })
