@@ -8,6 +8,8 @@ import threading
 import time
 from concurrent.futures import ThreadPoolExecutor
 from contextlib import contextmanager
+from datetime import datetime, timedelta, timezone
+from urllib.parse import quote
 
 TOKEN = "manager-token-for-the-script"
 SETTINGS = {
@@ -27,7 +29,7 @@ def call(method, path, body=None, status=200):
     response = local.connection.getresponse()
     text = response.read()
     assert response.status == status, (method, path, response.status, text[:200])
-    return None if path == "/healthz" else json.loads(text)
+    return None if path == "/healthz" or status == 204 else json.loads(text)
 
 
 def timed(method, path, body=None, status=200):
@@ -112,3 +114,14 @@ with server():
     assert listed(call("GET", "/belts/b0/pulls")) == every_tag
     assert call("GET", f"/servings/{servings[0]['id']}")["ended"]["outcome"] == "replaced"
     timed("POST", f"/servings/{servings[1]['id']}/pulled")
+
+    # A full report from a reader whose clock is ahead, whose strays are all pulled before it's repeated.
+    strays = [tag(number) for number in range(SERVINGS, SERVINGS + 500)]
+    ahead = datetime.now(timezone.utc) + timedelta(seconds=4)
+    report = {"tags": strays, "at": ahead.isoformat(), "number": 1}
+    timed("POST", "/belts/b0/readers/f1/reports", report)
+    for_each(len(strays), lambda index: call("DELETE", f"/strays/{quote(strays[index])}", status=204))
+
+with server():
+    timed("POST", "/belts/b0/readers/f1/reports", report)
+    assert listed(call("GET", "/belts/b0/pulls")) == sorted(set(every_tag) - set(strays) - {tag(1)})
