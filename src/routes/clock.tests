@@ -2,7 +2,7 @@
 import json
 import tasks
 import server/scenarios { Reply, kill, move_clock, power_loss, set_disk_fault, start, wait }
-import ./restaurant { pull_lines, reader, serve, staff, when_bar_is_open }
+import ./restaurant { moment_at, pull_lines, reader, serve, staff, when_bar_is_open }
 
 with scenarios
 
@@ -138,5 +138,36 @@ test "when lists and a registration race to find a set-back, only the new servin
     }))
 
     expect tags_with_an_age() == ["b"]
+  })
+}
+
+fn report_dated(tags: List<Text>, at: Moment) {
+  body = json.object().put("tags", tags).put("at", "{at}").finish()
+  expect reader().post("/belts/main/readers/gate/reports", body).status() == 200
+}
+
+// The plate is read at 5 minutes and once more, and pulled at 20. The clock goes back to 10.
+test "a set-back doesn't let old reads undo a pull, or keep new ones from counting" {
+  (is_stray, last_read) = (each(true, false), each(9m + 50s, 19m))
+  when_bar_is_open(1_800, () => {
+    began = moment_at(plates(), "at")
+    id: Text? = if is_stray { none } else { serve("a") }
+    move_clock(20m)
+    for time in [5m, last_read] { report_dated(["a"], began + time) }
+    _ = match id {
+      some(serving) => staff().post("/servings/{serving}/pulled", "")
+      none => staff().delete("/strays/a")
+    }
+
+    move_clock(-10m)
+    report_dated(["a"], began + 5m)
+    expect pull_lines().is_empty()
+
+    move_clock(max(last_read - 10m, 0s))
+    report_dated(["a"], began + last_read)
+    expect pull_lines().is_empty()
+
+    report_dated(["a"], moment_at(plates(), "at") - 1s)
+    expect pull_lines() == ["a at door, late"]
   })
 }
