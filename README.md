@@ -52,7 +52,7 @@ A reader should report every 30 s or sooner, with `"tags": []` if nothing has pa
 
 A reader should also number its reports, adding one for each new report and keeping the number when it sends one again. A lost report then leaves a gap, and counts as no miss. **Without numbers, reports that are lost for up to a minute look like a quiet belt,** so a short network fault can take a plate off the lists until its next read.
 
-A repeated or older read doesn't put a pulled plate back on the lists. **A stray is remembered for an hour after it's pulled or forgotten,** and after that such a read lists it again.
+A repeated or older read doesn't put a pulled plate back on the lists. **A stray is remembered for an hour after it's pulled or forgotten,** and after that such a read may list it again.
 
 If the server's clock is set back, the food that's out has an unknown age: it's listed to be pulled, with a null `age_seconds` and `expires_at`. The service looks at its start, at each change and list, and once a second. **It notices only when the clock is more than a minute behind the last change that it stored.** A smaller step goes unnoticed, and makes food look younger by that much.
 

@@ -103,7 +103,7 @@ pub fn remove_stray(edit state: State, tag: Str, now: Moment) {
 
 pub fn take_off_stray(edit state: State, tag: Str, counts_from: Moment, now: Moment) {
   state.plates.remove(tag)
-  repeats.overtake_reads(edit state, tag, now)
+  repeats.overtake_reads(edit state, tag)
   state.gone_strays.put(tag, GoneStray { went_at: now, counts_from })
 }
 
@@ -114,7 +114,7 @@ pub fn drop_gone_stray(edit state: State, edit _tx: Tx, tag: Str) { state.gone_s
 fn take_off(edit state: State, tag: Str, outcome: Outcome, now: Moment) {
   plate = state.plates.get(tag) else return
   state.plates.remove(tag)
-  repeats.overtake_reads(edit state, tag, now)
+  repeats.overtake_reads(edit state, tag)
   if plate.serving is some(serving) {
     state.endings.insert(serving.id, Ending { serving, tag, outcome, ended_at: now })
   }

@@ -6,8 +6,8 @@ import ./state { State }
 pub data Stamp { dated: Moment, belt: Text, reader: Text }
 pub Stamp is Ordered
 
-// Keeps each plate's reads whose dates aren't past. It keeps the latest too, since its date is
-// still to come if the server's clock is set back.
+// Keeps each plate's reads whose dates aren't past. It keeps the latest too, since dates can't tell
+// its repeat from a new read if the server's clock is set back.
 pub fn note_reads(edit state: State, stamp: Stamp, tags: [Text], now: Moment) {
   for tag in tags {
     if not state.plates.has(tag) { continue }
@@ -20,13 +20,11 @@ pub fn note_reads(edit state: State, stamp: Stamp, tags: [Text], now: Moment) {
 }
 
 // Call this when a tag's plate is taken off. Its reads so far then count for nothing if repeated.
-pub fn overtake_reads(edit state: State, tag: Str, now: Moment) {
+pub fn overtake_reads(edit state: State, tag: Str) {
   stamps = state.last_reads.get(tag) else return
   state.last_reads.remove(tag)
   for stamp in stamps {
-    if stamp.dated >= now {
-      state.overtaken.put(stamp, overtaken_tags(state, stamp) + [Text(tag)])
-    }
+    state.overtaken.put(stamp, overtaken_tags(state, stamp) + [Text(tag)])
   }
 }
 

@@ -353,11 +353,7 @@ fn place_tags(
 
       track.dated_ahead = later_of(plate.track.dated_ahead, report.dated_ahead)
       state.plates.put(tag, Plate { ..plate, track })
-    } else if not has_ended_since(state, tag, report.at, now) {
-      if state.gone_strays.get(tag) is some(stray) and is_outdated(report, stray.counts_from, now) {
-        continue
-      }
-
+    } else if not has_gone_since(state, tag, report, now) {
       if state.plates.count_by(it => it.is_stray, true) < max_strays {
         state.plates.insert(tag, Plate { serving: none, track: at_reader })
       } else {
@@ -446,7 +442,16 @@ fn later_of(first: Moment?, second: Moment?) -> Moment? {
   if first is some(one) and second is some(other) { max(one, other) } else { first else second }
 }
 
-fn has_ended_since(state: State, tag: Str, since: Moment, now: Moment) -> Bool {
-  later = state.endings.all_by(it => it.tag_and_time).after((tag, since)).through((tag, now))
-  not later.limit(1).keys().is_empty()
+// Whether the tag's serving ended, or its stray went, after the report's time. As in `is_outdated`,
+// a time that's later than `now` doesn't count, unless the report is too old to pass for a new one.
+fn has_gone_since(state: State, tag: Str, report: Report, now: Moment) -> Bool {
+  is_old = now - report.at > 60s
+  if state.gone_strays.get(tag)?.counts_from is some(from)
+      and report.at < from
+      and (from <= now or is_old) {
+    return true
+  }
+
+  later = state.endings.all_by(it => it.tag_and_time).under(tag).after((tag, report.at))
+  later.limit(1).values().any(ending => ending.ended_at <= now or is_old)
 }

@@ -526,7 +526,7 @@ test "a stray is remembered for an hour, and a serving's overtaken read for good
     for (pause, is_listed) in [(59m + 50s, false), (5s, true)] {
       move_clock(pause)
       wait(5s)
-      report_dated(gate, ["s"], older)
+      for dated in [older, older - 1s] { report_dated(gate, ["s"], dated) }
       report_dated(gate, ["a"], ahead)
       tags = pull_lines().map(line => Text(line.cut(' ').0))
       expect tags == if is_listed { ["s"] } else { [] }
