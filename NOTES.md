@@ -1,22 +1,10 @@
 # Notes
 
 ## Open questions about the spec
-The spec is a short brief. Each of these is decided as stated, until the owner says otherwise.
+Each of these is decided as stated, until the owner says otherwise.
 
-1. **Does a new limit apply to plates that are already out?** Yes, at once, whether it's shorter or longer.
-2. **What does shortening do to plates in the closed section?** They're taken to stand still, and are listed to be pulled by hand. The shortcut itself is taken to have no length.
-3. **Where is a plate expected to get to on a stopped belt?** As far as it would if the belt restarted now. Once even that reaches no station in time, it's listed to be pulled by hand.
-4. **What if a plate can't reach any station in time?** On a running belt it's listed at the next one, marked late.
-5. **When is a plate presumed taken?** When working readers have missed it twice since it was last seen. That doesn't end its serving, since a read may yet bring it back. An hour without one does.
-6. **When does a dish need making?** When its last plate is due to be pulled within the dish's notice time, or there's none. A plate is pulled before it expires, so waiting for the expiry would leave a gap.
-7. **Who may do what?** The spec names managers, chefs, staff and readers, but no sign-in. Each kind has bearer tokens, and chefs count as staff.
-8. **Who says that a belt has stopped?** Staff or a belt's controller, as it happens. The service doesn't work that out from the readers, so a stop that nobody reports makes the belt's plates look taken until they're read again. Meanwhile they expire on no list. The alternative is to warn when all of a belt's plates go missing.
-11. **What if a reader's clock is far behind?** Its reports are accepted, but do nothing for registered plates, and nobody is told. The alternative is to refuse old reports, which would also refuse a reader's backlog.
-12. **Can a tag be registered again while its plate is still going round?** Yes, so scanning old food makes it fresh, and its last serving ends as `replaced`. The alternative is to refuse until that one has ended or is presumed taken.
-13. **Should a belt that keeps stopping still count misses?** Each change forgives those that aren't counted yet, so if it changes more often than every 10 s plus the gap between reports, an eaten plate goes on counting toward its dish. The alternative is to keep each belt's recent motion.
-14. **Should a read from just before a belt's change move the plate?** It doesn't, so a plate that a diner had moved is listed by its old place until its next read. Keeping recent motion would mend this too.
-15. **What does a read from a reader in the closed section mean?** That the plate is stranded, even if the reader is at the very start of the section. If such a reader can see the plates that take the shortcut, fresh ones are listed to be pulled by hand. The alternative is to ignore its reads.
-17. **Is a reader's token tied to its reader?** No. Any of them can report for any reader on any belt, and so have plates presumed taken.
+1. **Should a new run allow for a plate that comes early?** It doesn't, as after a minute's silence. So if a plate passes its reader ahead of its estimate, in a report that's lost, and the next report comes before it's due, it's missed once. Rule 5 holds for the reports that were lost by the time that the plate was due. The alternative is to count no miss for a run's first 10 s.
+2. **After a set-back, is a read new if its date has come round again?** Dates can't tell, so it's taken as new, unless it's the plate's last read, or it's over a minute old and dated before the pull. So an earlier read that's sent again then can list a pulled plate, despite rule 8, or move the tag's next serving. The alternatives are to keep every read for an hour, or to leave real strays unlisted until the clock catches up.
 
 ## Rules that must always hold
 1. A plate is listed for pulling at the last station that it's expected to reach in time.
@@ -30,14 +18,22 @@ The spec is a short brief. Each of these is decided as stated, until the owner s
 9. Food that was out when the clock was found set back is never treated as fresh again.
 
 ## Other rules
+- A new limit applies at once to plates that are already out, whether it's shorter or longer.
+- Plates in a closed section are taken to stand still, and are listed to be pulled by hand. The shortcut itself has no length. A read from a reader in that section, even at its very start, means that the plate is stranded.
+- On a stopped belt, a plate is expected to get as far as it would if the belt restarted now. Once even that reaches no station in time, it's listed to be pulled by hand.
+- Staff or a belt's controller say when it stops. A stop that nobody reports makes the belt's plates look taken until they're read again, and meanwhile they expire on no list.
+- A plate is presumed taken when working readers have missed it twice since it was last seen. Its serving ends after an hour without a read.
+- A dish needs making when its last plate is due to be pulled within the dish's notice, or there's none.
+- Managers, staff and readers each have bearer tokens, and chefs count as staff. Any reader's token can report for any reader on any belt.
+- If a reader's clock is far behind, its reports are accepted, but do nothing for registered plates, and nobody is told.
 - A serving's age counts from its registration, by the server's clock, so that and the readers' clocks have to be kept right. Registering a tag again always starts a new serving at age 0, so a chef mustn't rescan old food.
-- When the server's clock is more than a minute behind the last change that was stored, every serving that's then out has an unknown age until it ends. It's listed like an expired plate, doesn't count toward its dish, and keeps its id. Servings that are registered afterwards age as usual.
+- When the server's clock is more than a minute behind the last change that was stored, every serving that's then out has an unknown age until it ends. It's listed like an expired plate, doesn't count toward its dish, and keeps its id. Servings that are registered afterwards age as usual. Any write that's accepted counts as a change.
 - If a set-back can't be saved, the service doesn't start, and the lists that go by age get 503 until it can.
 - After a set-back, a plate's estimate stands still, and so it isn't missed, until it's read again or the clock catches up.
 - Arriving exactly at the limit is in time.
-- A plate that passes its last station unpulled is listed at the next one, marked late.
+- On a running belt, a plate that can't reach any station in time is listed at the next one, marked late.
 - A tag that's read and has no serving is a stray, even if its serving has just ended. Its age is unknown, so it's listed like an expired plate. It's forgotten once it's missed twice.
-- A reader misses a plate when its reports go on for 10 s past the time that the plate was due, without naming it. One report counts at most one miss of a plate, and a change to the belt or a restart of the service forgives the misses that haven't been counted yet.
+- A reader misses a plate when its reports go on for 10 s past the time that the plate was due, without naming it. One report counts at most one miss of a plate, and a change to the belt or a restart of the service forgives the misses that haven't been counted yet. So on a belt that keeps changing, an eaten plate may go on counting toward its dish.
 - Misses count only within a reader's run. A run goes on through reports that are numbered one after another, even if they're dated alike, or that all have no number. Any other report begins a new run if it's dated after the reader's latest, and otherwise leaves the run alone. A gap of over a minute always begins a new one. A report's tags count, whatever its number.
 - A report that has the next number but is dated before its run began leaves the run alone, since it may be from before the reader started counting again.
 - A plate that's presumed taken is on no pull list, and doesn't count toward its dish. Nor does a late or stranded plate count.

@@ -1,6 +1,6 @@
 # Sushi Belt Freshness
 
-An HTTP service that ages every plate on a sushi conveyor, and tells staff which to pull before another lap would take it past its limit. It also lists the plates that diners seem to have taken, and the dishes that need making. NOTES.md has the decisions that the spec left open.
+An HTTP service that ages every plate on a sushi conveyor, and tells staff which to pull before another lap would take it past its limit. It also lists the plates that diners seem to have taken, and the dishes that need making. NOTES.md has the rules that the spec left open.
 
 ## Running it
 
@@ -62,12 +62,14 @@ A chef's device should send an `idempotency-key` header, so that a retry doesn't
 The numbers are those of the rules in NOTES.md. A plate is *on a belt* here if the service has it there and doesn't presume it taken.
 
 - **Where a plate is pulled (1).** The station chosen is the last that the plate reaches in time, and it's due there only on its last lap. One that isn't stranded and has two laps left in it is always left on.
-- **The pull lists (1, 2).** In the reply for a whole belt, each plate that's due is on exactly one list, its station's or `by_hand`, with its own serving's id. No other plate is on any. A plate on the belt that's stranded, wouldn't last another lap or has no serving is always due. With `?station=`, that station's list and `by_hand` have those same plates.
+- **The pull lists (1, 2).** In the reply for a whole belt, each plate that's due is on exactly one list, its station's or `by_hand`, with its own serving's id. No other plate is on any. A plate on the belt that's stranded, wouldn't last another lap, has no serving or is of unknown age is always due. With `?station=`, that station's list and `by_hand` have those same plates.
 - **How a plate moves.** It goes round in order and skips the closed section, at the belt's speed, and not at all while the belt is stopped.
 - **Changes to a belt.** Whichever route or job stops, starts or shortens a belt, or gives it a new speed or layout, each of its plates goes on from where it was at that moment, with no miss added or cleared.
-- **Aging (3).** A serving expires at its registration plus its dish's limit, whatever the belt does. No route or job changes when a serving was made.
+- **Aging (3).** A serving of known age expires at its registration plus its dish's limit, whatever the belt does. No route or job changes when a serving was made.
+- **A clock that's set back (9).** Any change that's stored over a minute behind the last one leaves every serving that was out with an unknown age. No route or job gives one an age again, and a new serving always begins with one. A plate of unknown age counts toward no dish.
 - **Servings (4).** A registration with a known dish and belt and an open position puts the new serving on its tag, and ends the tag's last one. No route or job drops a serving without ending it, changes an ending, or brings an ended serving back.
-- **Reads (5).** A read that's dated after a known plate's registration and all of its other reads leaves it on that belt with its serving, even if it was presumed taken. Unless the belt has changed since, it also puts the plate at the reader at that time, with no misses. No other read clears a miss, unless the server's clock has been set back.
+- **Reads (5).** A read that's dated after a known plate's registration and all of its other reads leaves it on that belt with its serving, even if it was presumed taken, unless it's a known repeat from before a pull, an ending or a registration. Unless the belt has changed since, it also puts the plate at the reader at that time, with no misses. No other read clears a miss, unless the server's clock has been set back.
+- **Pulled plates (8).** Pulling a stray records when it went. While that's kept, no read that's dated earlier lists it again, unless the server's clock has been set back. A read that's known as a repeat from before a pull, an ending or a registration counts as if the report hadn't named the tag. Finding those repeats is only tested.
 - **Misses (5).** A report counts a miss of a plate that it doesn't name exactly when it's the first in an unbroken run to go 10 s past a time that the plate was due at its reader. The plate has to have been due since the run began, and since its last read, its belt's last change and the service's start. At its second miss a stray is forgotten, and any other plate is presumed taken. The presumed-taken list has just those. No plate is missed by a report on a stopped belt, by the first after a silence of over a minute, by one whose number doesn't follow its run's last, or in the service's first 10 s.
 - **Making (6).** A dish is listed exactly when it's on the menu, and none of its plates on the counted belts is due to be pulled later than its notice from now. So it's listed once all of its plates expire within its notice, if not before.
 - **The stored data.** No route or job removes a dish or a belt, serves a dish or puts a plate on a belt that doesn't exist, or leaves a belt with two stations in one place.
@@ -85,7 +87,9 @@ The store checks at each change that only a manager changes a dish (7), and that
 - That a tag with no serving becomes a stray when it's read, and that moving a reader begins a new run of its reports.
 - That a layout is refused if it has no open station, or something off the belt.
 - That a serving ends an hour after it's presumed taken, and that none ends without a cause.
-- That a garbled tag doesn't spoil its report, and that a report's own date and the service's start reach the proved code.
+- That a garbled tag doesn't spoil its report, and that a report's own date, its number and the service's start reach the proved code.
+- That an older read doesn't bring back a serving that has ended or a stray that was forgotten, and that a stray is remembered for an hour.
+- That a set-back is found and saved between changes, and how old data's last change is dated.
 - What each route passes on from its request, roles, retried and racing requests, crashes, disk faults, and the built server at every quota.
 
-src/survey.tests also compares each plate's misses, the pull lists and the dishes to make, second by second, with a model that walks plates round. It has two belts, two dishes, four layouts and three speeds, with stops and shortenings. Diners take and move plates, and readers' reports are numbered or not, and sparse, late, out of order, repeated or lost.
+src/survey.tests also compares each plate's misses, the pull lists and the dishes to make, second by second, with a model that walks plates round. It has two belts, two dishes, four layouts and three speeds, with stops and shortenings. Diners take and move plates, ages are lost, and readers' reports are numbered or not, and sparse, late, out of order, repeated or lost.
