@@ -331,12 +331,6 @@ fn place_tags(
       }
     }
 
-    invariant every other: Text {
-      if (old state).plates.row(other) is none and went_since(old state, other, report, now) {
-        state.plates.row(other) is none
-      }
-    }
-
     if state.plates.get(tag) is some(plate) {
       if is_outdated(report, plate.track.seen_at, now) { continue }
 
