@@ -3,12 +3,11 @@
 ## Open questions about the spec
 Each of these is decided as stated, until the owner says otherwise.
 
-1. **Should a new run allow for a plate that comes early?** It doesn't, as after a minute's silence. So if a plate passes its reader ahead of its estimate, in a report that's lost, and the next report comes before it's due, it's missed once. Rule 5 holds for the reports that were lost by the time that the plate was due. The alternative is to count no miss for a run's first 10 s.
-2. **After a set-back, is a read new if its date has come round again?** Dates can't tell, so it's taken as new, unless it's the plate's last read, or it's over a minute old and dated before the pull. So an earlier read that's sent again then can list a pulled plate, despite rule 8, or move the tag's next serving. The alternatives are to keep every read for an hour, or to leave real strays unlisted until the clock catches up.
+1. **Does the slack after a run's beginning apply after a restart of the service too?** The ticket names only the run. It does for a reader that doesn't number its reports, since a plate may have come early while the service was down, and rule 5 says that a restart doesn't have it presumed taken. It doesn't for a numbered run that goes on unbroken, which has lost nothing. The cost is that a plate that's eaten just then is noticed one reader later.
 
 ## Rules that must always hold
-1. A plate is listed for pulling at the last station that it's expected to reach in time.
-2. A plate that's thought to be on a belt is never left off the lists when another lap would take it past its limit.
+1. A plate is listed for pulling at the last station that it's expected to reach in time, even if it comes its belt's whole slack late.
+2. A plate that's thought to be on a belt is never left off the lists when another lap would take it past its limit, and is never on two, whatever the slack.
 3. Food keeps aging while the belt is stopped, and no request makes a serving younger.
 4. A reused tag starts a new serving, and each serving ends exactly once.
 5. A plate isn't presumed taken because of a reported stop, a restart of the service, or a reader that has gone quiet for over a minute, and one that's read again is back on the lists. A numbered report that's lost never counts as a miss of any plate.
@@ -16,11 +15,19 @@ Each of these is decided as stated, until the owner says otherwise.
 7. Only a manager changes a freshness limit.
 8. A repeated read, or one that's dated before the pull, never puts a pulled plate back on a list, within an hour of the pull.
 9. Food that was out when the clock was found set back is never treated as fresh again.
+10. Unless something corrects or changes its estimate or limit, a plate that's steadily up to the slack behind is on its station's list when it really arrives, and wasn't a lap earlier.
+11. With no slack, no pull is overdue, and every answer goes by the estimate alone.
 
 ## Other rules
 - A new limit applies at once to plates that are already out, whether it's shorter or longer.
 - Plates in a closed section are taken to stand still, and are listed to be pulled by hand. The shortcut itself has no length. A read from a reader in that section, even at its very start, means that the plate is stranded.
-- On a stopped belt, a plate is expected to get as far as it would if the belt restarted now. Once even that reaches no station in time, it's listed to be pulled by hand.
+- A belt's slack is 0 to 600 whole seconds, and 0 if it's left out of a layout or old data. It counts as at most half a lap of the belt's open length.
+- A plate may be up to the slack behind its estimate, in the belt's running time. So an arrival at a station is *ahead* until the estimate is more than the slack past it.
+- A plate is never behind where it was last registered or put by a read, or where its estimate was when the belt's layout, speed, slack or closed section last changed. It may be exactly there. A stop, a start, a restart of the service, a request that changes nothing and a read that doesn't move the plate all leave its arrivals ahead.
+- An arrival is *safe* if the plate would be within its limit even if it came the whole slack after its estimate. Exactly at the limit is safe. A stopped belt is judged as if it restarted now.
+- A plate is pulled at its last safe arrival ahead, and is listed there once no earlier arrival at that station is still ahead. With no safe arrival ahead, it's listed at its first arrival ahead, or by hand if the belt is stopped.
+- A pull is `late` if the plate has no known age, is past its limit now, or will be when its estimate arrives.
+- A pull is `overdue` when the estimate is past the station. Overdue plates come first, furthest past first. Their `arrives_at` is the list's own time, or null while the belt is stopped.
 - Staff or a belt's controller say when it stops. A stop that nobody reports makes the belt's plates look taken until they're read again, and meanwhile they expire on no list.
 - A plate is presumed taken when working readers have missed it twice since it was last seen. Its serving ends after an hour without a read.
 - A dish needs making when its last plate is due to be pulled within the dish's notice, or there's none.
@@ -30,13 +37,13 @@ Each of these is decided as stated, until the owner says otherwise.
 - When the server's clock is more than a minute behind the last change that was stored, every serving that's then out has an unknown age until it ends. It's listed like an expired plate, doesn't count toward its dish, and keeps its id. Servings that are registered afterwards age as usual. Any write that's accepted counts as a change.
 - If a set-back can't be saved, the service doesn't start, and the lists that go by age get 503 until it can.
 - After a set-back, a plate's estimate stands still, and so it isn't missed, until it's read again or the clock catches up.
-- Arriving exactly at the limit is in time.
-- On a running belt, a plate that can't reach any station in time is listed at the next one, marked late.
+- After a set-back, a read whose date has come round again is taken as new, unless it's the plate's last read, or it's over a minute old and dated before the pull. So an earlier read that's sent again then can list a pulled plate, despite rule 8, or move the tag's next serving.
 - A tag that's read and has no serving is a stray, even if its serving has just ended. Its age is unknown, so it's listed like an expired plate. It's forgotten once it's missed twice.
-- A reader misses a plate when its reports go on for 10 s past the time that the plate was due, without naming it. One report counts at most one miss of a plate, and a change to the belt or a restart of the service forgives the misses that haven't been counted yet. So on a belt that keeps changing, an eaten plate may go on counting toward its dish.
+- A reader misses a plate when its reports go on past the time that the plate was due for the slack or 10 s, whichever is longer, without naming it. Half a lap is rounded up to a millisecond here. One report counts at most one miss of a plate, and a change to the belt or a restart of the service forgives the misses that haven't been counted yet. So on a belt that keeps changing, an eaten plate may go on counting toward its dish.
+- A reader doesn't miss a plate that was due no more than the slack after its run began, since the plate may have come early, in a lost report. One that came earlier still can be missed once, despite rule 5.
 - Misses count only within a reader's run. A run goes on through reports that are numbered one after another, even if they're dated alike, or that all have no number. Any other report begins a new run if it's dated after the reader's latest, and otherwise leaves the run alone. A gap of over a minute always begins a new one. A report's tags count, whatever its number.
 - A report that has the next number but is dated before its run began leaves the run alone, since it may be from before the reader started counting again.
-- A plate that's presumed taken is on no pull list, and doesn't count toward its dish. Nor does a late or stranded plate count.
+- A plate that's presumed taken is on no pull list, and doesn't count toward its dish. Any other counts only if it has a safe arrival ahead and isn't overdue, until its estimate reaches the station where it's pulled.
 - A serving whose tag is reused ends as `presumed_taken` if it was so, and otherwise as `replaced`.
 - A read on another belt moves the plate there, with its serving.
 - A read is ignored if it's older than the tag's last read, registration or ending, or than its pull as a stray. So is one that's dated no later than the last read of a stray that was forgotten. One that's older than the belt's last change shows that the plate is there, but doesn't move it.
