@@ -33,7 +33,7 @@ A manager may do all that staff may, and staff all that readers may. Positions a
 | Route | Who | What it does |
 |-|-|-|
 | `PUT /dishes/:dish` | manager | Sets `limit_seconds`, `notice_seconds` (300 if left out) and `on_menu` (true) |
-| `PUT /belts/:belt` | manager | Sets a belt's layout, as above. A new belt is stopped |
+| `PUT /belts/:belt` | manager | Sets a belt's layout, as above, with `slack_seconds` from 0 to 600 (0). A new belt is stopped |
 | `GET /dishes`, `GET /belts` | staff | Lists them |
 | `POST /belts/:belt/start`, `/stop` | staff | Says that the belt has started or stopped |
 | `POST /belts/:belt/shorten`, `/restore` | staff | Closes the section from `from_mm` up to `to_mm`, or opens it again |

@@ -5,6 +5,7 @@ import ./name { Name }
 
 pub type Millimeters = Int where 0 <= it <= 1_000_000
 pub type Speed = Int where 1 <= it <= 2_000  // in mm/s, which is the same as micrometers per ms
+pub type Slack = Int where 0 <= it <= 600
 
 pub fn micrometers(length: Millimeters) -> Position { length * 1_000 }
 
@@ -22,6 +23,7 @@ pub data Layout is Json {
   speed_mm_per_second: Speed,
   stations: Fixtures,
   readers: Fixtures,
+  slack_seconds: Slack = 0,
 }
 
 // It includes its start, and not its end.
@@ -77,6 +79,14 @@ pub fn Belt.course(self) -> Course {
     closed_from: micrometers(section.from_mm),
     closed_to: micrometers(section.to_mm),
   }
+}
+
+// How far a plate may be from its estimate, since no belt runs exactly at its speed.
+pub fn Belt.slack(self) -> Position {
+  spec setting = @layout.speed_mm_per_second * @layout.slack_seconds * 1_000
+  claim 2 * result == min(2 * setting, @course().lap())
+
+  min(@layout.speed_mm_per_second * @layout.slack_seconds * 1_000, @course().lap() / 2)
 }
 
 // How far the belt moves between two times, neither of which is before `changed_at`. If the clock

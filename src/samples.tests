@@ -1,6 +1,6 @@
 // A belt that the tests share. A lap takes 100 s, so a plate from the kitchen passes the gate at
 // 10 s, the door at 40 s, the window at 60 s and the sink at 90 s.
-import ./belt { Belt, Fixture, Layout, Millimeters, Motion, Section }
+import ./belt { Belt, Fixture, Layout, Millimeters, Motion, Section, Slack }
 import ./dish { Dish }
 import ./lifecycle
 import ./plate { Serving }
@@ -31,6 +31,10 @@ pub fn stopped() -> Belt { moving(Motion { is_running: false, closed: none }) }
 
 pub fn shortened(from_mm: Millimeters, to_mm: Millimeters) -> Belt {
   moving(Motion { is_running: true, closed: Section { from_mm, to_mm } })
+}
+
+pub fn with_slack(belt: Belt, slack_seconds: Slack = 20) -> Belt {
+  Belt { ..belt, layout: Layout { ..belt.layout, slack_seconds } }
 }
 
 // Has tuna, which keeps for 250 s, and the belt running as "main".

@@ -71,3 +71,30 @@ test "two stations can't share a name" {
     expect manager().put("/belts/main", json.encode(layout).replace("door", "sink")).status() == 400
   })
 }
+
+// The sample layout, with this JSON as its slack.
+fn layout_with(slack: Str) -> Text {
+  json.encode(layout).replace(`"slack_seconds":0`, `"slack_seconds":` + slack)
+}
+
+test "a belt's slack is a whole number from 0 to 600, and 0 if it's left out" {
+  when_open(() => {
+    for slack in ["0", "600", "20"] {
+      expect manager().put("/belts/main", layout_with(slack)).json_at("layout.slack_seconds")
+        == slack
+    }
+
+    before = staff().get("/belts").body
+    for slack in ["-1", "601", "1.5", `"20"`, "null", "true"] {
+      expect manager().put("/belts/main", layout_with(slack)).status() == 400
+    }
+
+    kill()
+    scenarios.start([])
+    expect staff().get("/belts").body == before
+
+    left_out = json.encode(layout).replace(`,"slack_seconds":0`, "")
+    expect not left_out.contains("slack")
+    expect manager().put("/belts/main", left_out).int_at("layout.slack_seconds") == 0
+  })
+}
