@@ -24,6 +24,7 @@ pub fn begin(edit state: State, tag: Str, serving: Serving, belt: Str, position:
         as_of: serving.made_at,
         seen_at: serving.made_at,
         presence: :seen,
+        max_lag: 0,
       },
     }
   }

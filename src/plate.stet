@@ -21,7 +21,8 @@ pub fn Presence.after_miss(self, now: Moment) -> Presence {
   }
 }
 
-// The plate was at `position` at `as_of`, which is never before its belt's last change.
+// The plate was at `position` at `as_of`, or up to `max_lag` behind it. That's never before its
+// belt's last change.
 // `seen_at` is when it was last read or registered. `dated_ahead` is the latest date that a reader
 // has put on a read of it while its clock was ahead of the server's.
 pub data Track {
@@ -31,6 +32,7 @@ pub data Track {
   seen_at: Moment,
   presence: Presence = :seen,
   dated_ahead: Moment? = none,
+  max_lag: Position = 0,
 }
 
 pub fn Track.position_at(self, belt: Belt, now: Moment) -> Position {
@@ -42,6 +44,14 @@ pub fn Track.position_at(self, belt: Belt, now: Moment) -> Position {
   }
 
   belt.course().advance(@position, belt.travel(@as_of, now))
+}
+
+// How far the plate may be behind its estimate. It only falls behind as the belt runs, so it's
+// never behind where it was last placed.
+pub fn Track.max_lag_at(self, belt: Belt, now: Moment) -> Position {
+  claim result == min(belt.slack(), @max_lag + belt.travel(@as_of, now))
+
+  min(belt.slack(), @max_lag + belt.travel(@as_of, now))
 }
 
 // A plate with no serving is a stray: a reader saw it, and nobody knows what it carries.

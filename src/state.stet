@@ -173,16 +173,21 @@ pub State is saved_state.Stored {
 fn serving_on(row: Plate?) -> Serving? { (try row).serving }
 
 // If a belt stops, starts, or gets a new speed, section or layout, each of its plates goes on from
-// where it was at that moment.
+// where it was at that moment. A stop or a start leaves it as far behind that as it may have been,
+// and after any other change it isn't behind at all.
 spec fn keeps_plates_in_place(before: State, after: State, now: Moment) -> Bool {
   every tag: Text {
     if before.plates.row(tag)?.track is some(track)
         and before.belts.row(track.belt) is some(was)
         and after.belts.row(track.belt) != was {
-      after.belts.row(track.belt)?.changed_at == now
-        and if track.position_at(was, now) returns position {
-          after.plates.row(tag)?.track == Track { ..track, position, as_of: now }
-        }
+      after.belts.row(track.belt) is some(belt)
+        and belt.changed_at == now
+        and if track.position_at(was, now) returns position
+            and track.max_lag_at(was, now) returns lag {
+              keeps_lag = belt.layout == was.layout and belt.motion.closed == was.motion.closed
+              max_lag = if keeps_lag { lag } else { 0 }
+              after.plates.row(tag)?.track == Track { ..track, position, as_of: now, max_lag }
+            }
     }
   }
 }

@@ -20,11 +20,11 @@ pub fn change_belt(edit state: State, name: Str, belt: Belt) {
       and any tag: Text { (old state).plates.row(tag)?.track.belt == name })
   claim if succeeds { state.belts.row(name) == belt }
 
-  // Each of the belt's plates goes on from where it was at that moment, and nothing else about any
-  // plate changes.
+  // Each of the belt's plates goes on from where it was at that moment. It may still be behind that
+  // only after a stop or a start. Nothing else about any plate changes.
   claim if succeeds and old_belt is some(was) {
     every tag: Text {
-      state.plates.row(tag) == carried((old state).plates.row(tag), name, was, belt.changed_at)
+      state.plates.row(tag) == carried((old state).plates.row(tag), name, was, belt)
     }
   }
 
@@ -47,18 +47,24 @@ pub fn change_belt(edit state: State, name: Str, belt: Belt) {
       every j in 0..i { tags[i] != tags[j] }
     }
 
+    keeps_lag = belt.layout == was.layout and belt.motion.closed == was.motion.closed
     for done, tag in tags {
       invariant every other: Text {
         if not tags[..done].has(other) { state.plates.row(other) == (old state).plates.row(other) }
       }
 
       invariant every other in tags[..done] {
-        state.plates.row(other)
-          == carried((old state).plates.row(other), name, was, belt.changed_at)
+        state.plates.row(other) == carried((old state).plates.row(other), name, was, belt)
       }
 
       _ = state.plates.update(tag, plate => {
         plate.track.position = plate.track.position_at(was, belt.changed_at)
+        plate.track.max_lag = if keeps_lag {
+          plate.track.max_lag_at(was, belt.changed_at)
+        } else {
+          0
+        }
+
         plate.track.as_of = belt.changed_at
       })
     }
@@ -67,11 +73,14 @@ pub fn change_belt(edit state: State, name: Str, belt: Belt) {
   state.belts.put(name, belt)
 }
 
-spec fn carried(row: Plate?, name: Str, was: Belt, until: Moment) -> Plate? {
+spec fn carried(row: Plate?, name: Str, was: Belt, belt: Belt) -> Plate? {
   plate = try row
   if plate.track.belt != name { return plate }
-  position = plate.track.position_at(was, until)
-  Plate { ..plate, track: Track { ..plate.track, position, as_of: until } }
+  as_of = belt.changed_at
+  position = plate.track.position_at(was, as_of)
+  is_reshaped = belt.layout != was.layout or belt.motion.closed != was.motion.closed
+  max_lag = if is_reshaped { 0 } else { plate.track.max_lag_at(was, as_of) }
+  Plate { ..plate, track: Track { ..plate.track, position, as_of, max_lag } }
 }
 
 // The tags that passed a reader at one time. It may come late, twice or out of order. If the
@@ -214,6 +223,7 @@ spec fn is_at_reader(track: Track, report: Report, reader: Position) -> Bool {
     as_of: report.at,
     seen_at: report.at,
     presence: :seen,
+    max_lag: 0,
   }
 }
 
@@ -232,12 +242,12 @@ spec fn once_read(
     return plate
   }
 
-  (position, as_of) = if not (report.at < belt.changed_at <= now) {
-    (reader, report.at)
+  (position, as_of, max_lag) = if not (report.at < belt.changed_at <= now) {
+    (reader, report.at, 0)
   } else if was.belt == report.belt {
-    (was.position, was.as_of)
+    (was.position, was.as_of, was.max_lag)
   } else {
-    (reader, belt.changed_at)
+    (reader, belt.changed_at, 0)
   }
 
   dated_ahead = if report.dated_ahead is some(dated) {
@@ -255,6 +265,7 @@ spec fn once_read(
       seen_at: report.at,
       presence: :seen,
       dated_ahead,
+      max_lag,
     },
   }
 }
@@ -340,7 +351,7 @@ fn place_tags(
       // A read from before the belt last changed shows that the plate was there, but the belt's
       // earlier motion isn't kept, so the estimate that followed it is the better one.
       var track = if has_belt_changed and plate.track.belt == report.belt {
-        Track { ..at_reader, position: plate.track.position, as_of: plate.track.as_of }
+        Track { ..plate.track, seen_at: report.at, presence: :seen }
       } else {
         at_reader
       }

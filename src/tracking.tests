@@ -2,6 +2,7 @@ import ./belt { Layout }
 import ./lifecycle
 import ./samples {
   at, estimate, layout, open_restaurant, report, running, serve, shortened, stopped, switch_to,
+  main_belt, with_slack,
 }
 
 fn millimeters(state: State, tag: Str, time: Duration) -> Int {
@@ -145,4 +146,50 @@ test "a plate's reads aren't kept once their dates are past" {
   var state = open_restaurant()
   for second in [1, 2, 3, 2] { report(edit state, "gate", ["s"], second * 1s, delay: 5s) }
   expect state.last_reads.get("s") == [Stamp { dated: at(3s), belt: "main", reader: "gate" }]
+}
+
+fn max_lag_mm(state: State, time: Duration) -> Int {
+  estimate(state, "a", time).plate.track.max_lag_at(main_belt(state), at(time)) / 1_000
+}
+
+// Has 20 s of slack, and plate "a" since 0 s.
+fn with_slack_and_plate() -> State {
+  var state = open_restaurant()
+  switch_to(edit state, with_slack(running()), 0s)
+  serve(edit state, "a", 0s)
+  state
+}
+
+test "a plate may fall behind as the belt runs, up to the slack, whatever stops come between" {
+  var state = with_slack_and_plate()
+  expect max_lag_mm(state, 0s) == 0
+  switch_to(edit state, with_slack(stopped()), 5s)
+  expect max_lag_mm(state, 60s) == 500
+
+  switch_to(edit state, with_slack(running()), 60s)
+  expect max_lag_mm(state, 70s) == 1_500 and max_lag_mm(state, each(75s, 1h)) == 2_000
+}
+
+test "a plate isn't behind where it was when its belt's layout, speed, slack or section changed" {
+  var state = with_slack_and_plate()
+  changed = each(
+    with_slack(Belt { ..running(), layout: Layout { ..layout, readers: [] } }),
+    with_slack(Belt { ..running(), layout: Layout { ..layout, speed_mm_per_second: 50 } }),
+    with_slack(running(), 30),
+    with_slack(shortened(5_000, 8_000)),
+  )
+
+  switch_to(edit state, changed, 30s)
+  expect max_lag_mm(state, 32s) == 2 * changed.layout.speed_mm_per_second
+}
+
+test "a plate isn't behind where a read put it, but one from before a stop doesn't put it anywhere" {
+  var state = with_slack_and_plate()
+  switch_to(edit state, with_slack(stopped()), 30s)
+  report(edit state, "gate", ["a"], 25s, delay: 10s)
+  expect max_lag_mm(state, 35s) == 2_000
+
+  switch_to(edit state, with_slack(running()), 40s)
+  report(edit state, "window", ["a"], 80s, delay: 3s)
+  expect max_lag_mm(state, 83s) == 300
 }
