@@ -13,6 +13,7 @@ pub data Ring {
   is_running: Bool = true,
   closed: (Int, Int)? = none,
   changed: Int = 0,
+  slack: Int = 0,
 }
 
 pub fn Ring.is_open(self, cell: Int) -> Bool {
@@ -23,6 +24,13 @@ pub fn Ring.is_sound(self) -> Bool {
   @plan.stations.any(station => @is_open(station.cell))
     and not (@closed is some((_, to)) and to > @plan.cells)
 }
+
+fn Ring.lap(self) -> Int {
+  (from, to) = @closed else (0, 0)
+  (@plan.cells - (to - from)) * @ms_per_cell
+}
+
+fn Ring.counted_slack(self) -> Int { min(@slack, @lap() / 2) }
 
 pub fn Ring.next_cell(self, cell: Int) -> Int {
   var next = (cell + 1) % @plan.cells
@@ -37,9 +45,13 @@ pub fn Ring.moves(self, cell: Int, time: Int) -> Bool {
 
 data Visit { station: Text, wait: Int }
 
-// Each station that a plate gets to if the belt runs for this long.
-fn Ring.visits(self, start: Int, duration: Int) -> List<Visit> {
-  var cell = start, wait = 0, found = List<Visit>()
+// Each station that a piece may yet get to, until the belt has run for this long. It walks from
+// the earliest cell that it may still be in, so the wait for a station that it has passed is
+// negative.
+fn Ring.visits(self, piece: Piece, duration: Int) -> List<Visit> {
+  behind = piece.trail.last_items(@counted_slack() / @ms_per_cell)
+  var cell = behind.first() else piece.cell, wait = -behind.size * @ms_per_cell
+  var found = List<Visit>()
   while @is_open(cell) and wait <= duration {
     for station in @plan.stations {
       if station.cell == cell { found.push(Visit { station: station.name, wait }) }
@@ -63,6 +75,7 @@ pub data Piece {
   belt: Text,
   cell: Int,
   passes: List<(Text, Int)> = [],  // the readers that it should have passed, and when
+  trail: List<Int> = [],           // the cells that it has left since it was last placed
   misses: Int = 0,
   has_age: Bool = true,
 }
@@ -71,6 +84,7 @@ pub fn Piece.is_presumed_taken(self) -> Bool { @misses >= 2 }
 
 fn Piece.move_on(edit self, ring: Ring, time: Int) {
   if not ring.moves(@cell, time) { return }
+  @trail.push(@cell)
   @cell = ring.next_cell(@cell)
   for reader in ring.plan.readers {
     if reader.cell == @cell { @passes.push((reader.name, time)) }
@@ -105,9 +119,12 @@ pub fn Room.tick(edit self) {
 pub fn Room.change_belt(edit self, name: Str, ring: Ring) {
   if @belts.get(name)?.plan.readers != ring.plan.readers { @runs.retain((key, _) => key.0 != name) }
 
+  only_stops_or_starts = @belts.get(name) == Ring { ..ring, is_running: not ring.is_running }
   @belts[name] = Ring { ..ring, changed: @now }
   for tag in @pieces.keys() {
-    if @pieces[tag].belt == name { @pieces[tag].passes.clear() }
+    if @pieces[tag].belt != name { continue }
+    @pieces[tag].passes.clear()
+    if not only_stops_or_starts { @pieces[tag].trail.clear() }
   }
 }
 
@@ -150,7 +167,7 @@ fn Room.read(edit self, tag: Str, belt: Str, reader: Int, at: Int) {
   (piece.seen, piece.misses) = (at, 0)
   if at < ring.changed and is_known_here { return }
 
-  (piece.belt, piece.cell, piece.passes) = (belt, reader, [])
+  (piece.belt, piece.cell, piece.passes, piece.trail) = (belt, reader, [], [])
   for time in max(at, ring.changed) + beat..=@now by beat { piece.move_on(ring, time) }
 }
 
@@ -186,29 +203,48 @@ fn Room.on_belts(self, belts: [Text]) -> List<Piece> {
   @pieces.values().filter(piece => belts.has(piece.belt) and not piece.is_presumed_taken())
 }
 
-fn Room.visits_in_time(self, piece: Piece) -> List<Visit> {
-  dish = piece.dish else return []
-  if not piece.has_age { return [] }
-  @belts[piece.belt].visits(piece.cell, piece.made + @dishes[dish].limit - @now)
+fn Room.time_left(self, piece: Piece) -> Int? {
+  if piece.has_age { piece.made + @dishes[try piece.dish].limit - @now } else { none }
+}
+
+fn Room.safe_visits(self, piece: Piece) -> List<Visit> {
+  ring = @belts[piece.belt]
+  ring.visits(piece, (@time_left(piece) else return []) - ring.counted_slack())
 }
 
 // A line of a pull list. `station` is none for a plate to pull by hand, and `arrives` is none then
 // or while the belt is stopped.
-pub data Line { station: Text?, tag: Text, cell: Int, arrives: Int?, is_late: Bool }
+pub data Line {
+  station: Text?,
+  tag: Text,
+  cell: Int,
+  arrives: Int? = none,
+  is_late: Bool = false,
+  is_overdue: Bool = false,
+}
 
 // The piece's line, if it has one, and a number that's lower for the lines above it on its list.
 fn Room.line(self, piece: Piece) -> (Int, Line)? {
   ring = @belts[piece.belt]
-  in_time = @visits_in_time(piece)
-  by_hand = Line { station: none, tag: piece.tag, cell: piece.cell, arrives: none, is_late: false }
-  if in_time.is_empty() and not (ring.is_running and ring.is_open(piece.cell)) {
+  safe = @safe_visits(piece)
+  by_hand = Line { station: none, tag: piece.tag, cell: piece.cell }
+  if safe.is_empty() and not (ring.is_running and ring.is_open(piece.cell)) {
     return (piece.cell, by_hand)
   }
 
-  visit = in_time.last() else ring.visits(piece.cell, ring.plan.cells * ring.ms_per_cell)[0]
-  if in_time.count(other => other.station == visit.station) > 1 { return none }
-  arrives: Int? = if ring.is_running { @now + visit.wait } else { none }
-  (visit.wait, Line { ..by_hand, station: visit.station, arrives, is_late: in_time.is_empty() })
+  visit = safe.last() else ring.visits(piece, ring.lap())[0]
+  if safe.count(other => other.station == visit.station) > 1 { return none }
+  is_overdue = visit.wait < 0
+  arrives: Int? = if not ring.is_running {
+    none
+  } else if is_overdue {
+    @now
+  } else {
+    @now + visit.wait
+  }
+
+  is_late = not (@time_left(piece) is some(left) and left >= 0 and left >= visit.wait)
+  (visit.wait, Line { ..by_hand, station: visit.station, arrives, is_late, is_overdue })
 }
 
 // Each of the belt's station lists in turn, and then the plates to pull by hand.
@@ -228,7 +264,8 @@ pub fn Room.to_make(self, belts: [Text]) -> List<Shortage> {
   for dish, recipe in @dishes {
     pulls = @on_belts(belts)
       .filter(piece => piece.dish == dish)
-      .filter_map(piece => @visits_in_time(piece).last().map(visit => @now + visit.wait))
+      .filter_map(piece => @safe_visits(piece).last().map(visit => @now + visit.wait))
+      .filter(pull => pull >= @now)
     if recipe.on_menu and pulls.all(pull => pull <= @now + recipe.notice) {
       found.push(Shortage { dish, plates_left: pulls.size, runs_out: pulls.max() })
     }

@@ -1,6 +1,6 @@
 // What's on a belt at one moment, as far as the service can tell.
 import ./belt { Belt, Fixture, are_apart }
-import ./course { Distance, Position }
+import ./course { Position }
 import ./plate { Plate }
 import ./pulling { Verdict }
 import ./state { State }
@@ -51,7 +51,7 @@ pub fn estimates(state: State, name: Str, belt: Belt, now: Moment) -> List<Estim
 
     position = plate.track.position_at(belt, now)
     expires_at = expiry(state, plate)
-    verdict = pulling.decide(belt, position, expires_at, now)
+    verdict = pulling.decide(belt, position, plate.track.max_lag_at(belt, now), expires_at, now)
     found.push(Estimate { tag, plate, position, expires_at, verdict })
   }
 
@@ -63,7 +63,13 @@ pub spec fn is_right(estimate: Estimate, state: State, name: Str, belt: Belt, no
     and is_circling(estimate.plate, name)
     and estimate.position == estimate.plate.track.position_at(belt, now)
     and estimate.expires_at == expiry(state, estimate.plate)
-    and estimate.verdict == pulling.decide(belt, estimate.position, estimate.expires_at, now)
+    and estimate.verdict == pulling.decide(
+      belt,
+      estimate.position,
+      estimate.plate.track.max_lag_at(belt, now),
+      estimate.expires_at,
+      now,
+    )
 }
 
 // The plate is only left on if it will last the lap, and is only sent to a station that the belt
@@ -71,7 +77,7 @@ pub spec fn is_right(estimate: Estimate, state: State, name: Str, belt: Belt, no
 pub spec fn is_safe(estimate: Estimate, state: State, belt: Belt, now: Moment) -> Bool {
   match estimate.verdict {
     :leave_on(_) => lasts_a_lap(estimate.plate, state, belt, now)
-    :pull_at(_) | :pull_late(_) => any station in belt.layout.stations {
+    :pull_at(_) | :pull_next(_) => any station in belt.layout.stations {
       is_due_at(estimate.verdict, station)
     }
     :pull_by_hand => true
@@ -102,7 +108,13 @@ pub spec fn ms_left(plate: Plate, state: State, now: Moment) -> Int {
 pub spec fn verdict_on(row: Plate?, state: State, name: Str, belt: Belt, now: Moment) -> Verdict? {
   plate = try row
   if not is_circling(plate, name) { return none }
-  pulling.decide(belt, plate.track.position_at(belt, now), expiry(state, plate), now)
+  pulling.decide(
+    belt,
+    plate.track.position_at(belt, now),
+    plate.track.max_lag_at(belt, now),
+    expiry(state, plate),
+    now,
+  )
 }
 
 // Whether the plate is thought to be on the belt with this name.
@@ -126,9 +138,9 @@ fn expiry(state: State, plate: Plate) -> Moment? {
 }
 
 // `arrives_at` is none while the belt is stopped.
-pub data Pull { estimate: Estimate, arrives_at: Moment?, is_late: Bool }
+pub data Pull { estimate: Estimate, arrives_at: Moment?, is_late: Bool, is_overdue: Bool }
 
-// What to pull at one station, in the order that the plates arrive.
+// What to pull at one station, in the order that the plates' estimates get there.
 pub fn pulls_at(station: Fixture, plates: [Estimate], belt: Belt, now: Moment) -> List<Pull> {
   claim every tag: Text {
     result.count(pull => pull.estimate.tag == tag)
@@ -136,25 +148,23 @@ pub fn pulls_at(station: Fixture, plates: [Estimate], belt: Belt, now: Moment) -
   }
 
   claim every pull in result {
-    plates.has(pull.estimate) and pull.is_late == (pull.estimate.verdict is :pull_late(_))
+    plates.has(pull.estimate)
+      and pull.estimate.verdict is :pull_at(stop) | :pull_next(stop)
+      and pull.is_late == stop.is_late(belt, pull.estimate.expires_at, now)
+      and pull.is_overdue == (stop.distance < 0)
   }
 
-  var due = List<(Distance, Pull)>()
+  var due = List<(Int, Pull)>()
   for estimate in plates {
-    (stop, is_late) = match estimate.verdict {
-      :pull_at(stop) => (stop, false)
-      :pull_late(stop) => (stop, true)
+    stop = match estimate.verdict {
+      :pull_at(stop) | :pull_next(stop) => stop
       :leave_on(_) | :pull_by_hand => continue
     }
 
     if stop.position != station.position() { continue }
-    arrives_at = if belt.motion.is_running {
-      some(now + belt.time_to_move(stop.distance))
-    } else {
-      none
-    }
-
-    due.push((stop.distance, Pull { estimate, arrives_at, is_late }))
+    arrives_at = if belt.motion.is_running { some(stop.arrival(belt, now)) } else { none }
+    is_late = stop.is_late(belt, estimate.expires_at, now)
+    due.push((stop.distance, Pull { estimate, arrives_at, is_late, is_overdue: stop.is_overdue() }))
   }
 
   due.sort_by(((distance, _)) => distance)
@@ -162,7 +172,7 @@ pub fn pulls_at(station: Fixture, plates: [Estimate], belt: Belt, now: Moment) -
 }
 
 pub spec fn is_due_at(verdict: Verdict, station: Fixture) -> Bool {
-  verdict is :pull_at(stop) | :pull_late(stop) and stop.position == station.position_mm * 1_000
+  verdict is :pull_at(stop) | :pull_next(stop) and stop.position == station.position_mm * 1_000
 }
 
 pub proof fn is_due_at_most_once(verdict: Verdict, stations: [Fixture]) {

@@ -25,6 +25,13 @@ table Pace | ms_per_cell: Int {
   fast     | 250
 }
 
+table Allowance | ms: Int {
+  no_slack      | 0
+  a_little      | 3_000
+  usual         | 20_000
+  most          | 600_000
+}
+
 table Shortcut  | from: Int | to: Int {
   past_the_door | 30        | 70
   to_the_window | 20        | 60
@@ -63,16 +70,17 @@ fn belt_of(ring: Ring, changed_at: Moment) -> Belt {
     speed_mm_per_second: cell_mm * 1_000 / ring.ms_per_cell,
     stations: ring.plan.stations.map(fixture_of),
     readers: ring.plan.readers.map(fixture_of),
+    slack_seconds: ring.slack / 1_000,
   }
 
   closed = ring.closed.map(((from, to)) => Section { from_mm: from * cell_mm, to_mm: to * cell_mm })
   Belt { layout, motion: Motion { is_running: ring.is_running, closed }, changed_at }
 }
 
-fn line_of(estimate: Estimate, station: Text?, arrives_at: Moment?, is_late: Bool) -> Line {
+fn line_of(estimate: Estimate, station: Text?) -> Line {
   expect estimate.position % (cell_mm * 1_000) == 0
   cell = estimate.position / (cell_mm * 1_000)
-  Line { station, tag: estimate.tag, cell, arrives: arrives_at.map(at => Int(at.ms())), is_late }
+  Line { station, tag: estimate.tag, cell }
 }
 
 type Trial {
@@ -196,11 +204,16 @@ fn Trial.pull_lists(self, name: Str) -> List<Line> {
   var lines = List<Line>()
   for station in belt.layout.stations {
     for pull in pulls_at(station, plates, belt, @now()) {
-      lines.push(line_of(pull.estimate, Text(station.name), pull.arrives_at, pull.is_late))
+      lines.push(Line {
+        ..line_of(pull.estimate, Text(station.name)),
+        arrives: pull.arrives_at.map(at => Int(at.ms())),
+        is_late: pull.is_late,
+        is_overdue: pull.is_overdue,
+      })
     }
   }
 
-  lines + pulls_by_hand(plates).map(estimate => line_of(estimate, none, none, false))
+  lines + pulls_by_hand(plates).map(estimate => line_of(estimate, none))
 }
 
 fn Trial.to_make(self, only: Text?) -> List<Shortage> {
@@ -284,6 +297,7 @@ type Step =
   | close(BeltName, Shortcut?)
   | set_pace(BeltName, Pace)
   | lay_out(BeltName, Floor)
+  | set_slack(BeltName, Allowance)
   | set_limit(DishName, Seconds)
   | set_notice(DishName, Seconds?)  // none takes the dish off the menu
   | set_clock_back
@@ -313,6 +327,8 @@ fn Trial.apply(edit self, step: Step) {
       @set_belt(belt.name, Ring { ..@room.belts[belt.name], ms_per_cell: pace.ms_per_cell })
     :lay_out(belt, floor) =>
       @set_belt(belt.name, Ring { ..@room.belts[belt.name], plan: floor.plan() })
+    :set_slack(belt, slack) =>
+      @set_belt(belt.name, Ring { ..@room.belts[belt.name], slack: slack.ms })
     :set_limit(dish, seconds) =>
       @set_dish(dish.name, Recipe { ..@room.dishes[dish.name], limit: seconds * 1_000 })
     :set_notice(dish, seconds) => @set_dish(dish.name, Recipe {
@@ -327,18 +343,23 @@ fn Trial.apply(edit self, step: Step) {
 
 type Steps = List<Step> where it.size <= 12
 
-test "the lists agree with the model at every second" (steps: Steps) {
+test "the lists agree with the model at every second" (slack: Allowance, steps: Steps) {
   set_time_limit(120s)
   var trial = Trial()
+  trial.apply(:set_slack(:main, slack))
   for step in [Step.serve(:a, :tuna, :main, 0)] + steps { trial.apply(step) }
 }
 
 type Pause = Int where 0 <= it <= 30
 
 // A generated list tends to be short, and to leave the belts empty.
-test "the lists agree with the model through a busy shift" (steps: [(Step, Pause); 40]) {
+test "the lists agree with the model through a busy shift" (
+  slack: Allowance,
+  steps: [(Step, Pause); 40],
+) {
   set_time_limit(120s)
   var trial = Trial()
+  for belt in BeltName.all { trial.apply(:set_slack(belt, slack)) }
   for tag in Tag.all {
     trial.apply(:serve(tag, DishName.all[Int(tag) % 2], BeltName.all[Int(tag) / 2], 0))
   }
@@ -367,6 +388,7 @@ test "the lists agree with the model when a plate goes while its readers are in 
 
 test "the lists agree with the model when a belt changes while reports are on their way" {
   var trial = Trial()
+  trial.apply(:set_slack(:main, each(Allowance.no_slack, :usual)))
   gap = each(Gap.past_grace, :a_minute)
   trouble = each(Trouble.sparse(gap), :behind(gap), :reads_late(gap), :repeats(gap))
   for reader in ReaderName.all { trial.apply(:trouble(:main, reader, trouble)) }

@@ -109,7 +109,7 @@ test "a plate that's read after its serving ended is a stray, but not one that w
   expect not state.plates.has("a")
 
   report(edit state, "window", ["a"], 60s)
-  expect estimate(state, "a", 60s).verdict is :pull_late(_)
+  expect estimate(state, "a", 60s).verdict is :pull_next(_)
   expect state.endings.get("a at 0s")?.outcome == :pulled
 }
 

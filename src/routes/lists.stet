@@ -60,7 +60,7 @@ data PullsWanted is http.Query { station: Text? }
 data Pulls is Json { at: Moment, stations: List<StationView>, by_hand: List<PlateView> }
 data StationView is Json { station: Text, pulls: List<PullView> }
 
-data PullView { plate: PlateView, arrives_at: Moment?, late: Bool }
+data PullView { plate: PlateView, arrives_at: Moment?, late: Bool, overdue: Bool }
 PullView is Json { writes_null = true }
 
 fn list_pulls(_: Staff<Text>, request: Request, belt: Name, wanted: PullsWanted) -> Pulls {
@@ -234,7 +234,7 @@ fn sort_into_lists(plates: [Estimate], stations: [Fixture], belt: Belt, now: Mom
 spec fn can_all_be_listed(plates: [Estimate], stations: [Fixture]) -> Bool {
   every tag: Text { plates.count(estimate => estimate.tag == tag) <= 1 }
     and every estimate in plates {
-      if estimate.verdict is :pull_at(_) | :pull_late(_) {
+      if estimate.verdict is :pull_at(_) | :pull_next(_) {
         any station in stations { survey.is_due_at(estimate.verdict, station) }
       }
     }
@@ -290,6 +290,7 @@ fn pull_view(pull: Pull, now: Moment) -> PullView {
     plate: plate_view(pull.estimate, now),
     arrives_at: pull.arrives_at,
     late: pull.is_late,
+    overdue: pull.is_overdue,
   }
 }
 
