@@ -89,6 +89,16 @@ pub fn Belt.slack(self) -> Position {
   min(@layout.speed_mm_per_second * @layout.slack_seconds * 1_000, @course().lap() / 2)
 }
 
+pub fn Belt.slack_time(self) -> Duration {
+  claim if 2 * @layout.speed_mm_per_second * @layout.slack_seconds * 1_000 <= @course().lap() {
+    result == Duration.from_seconds(@layout.slack_seconds)
+  } else {
+    result == @time_to_move(@course().lap() / 2)
+  }
+
+  @time_to_move(@slack())
+}
+
 // How far the belt moves between two times, neither of which is before `changed_at`. If the clock
 // has been set back, so that `to` is the earlier, it isn't taken to have run backward.
 pub fn Belt.travel(self, from: Moment, to: Moment) -> Distance {

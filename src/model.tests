@@ -182,13 +182,14 @@ fn Room.count_misses(edit self, message: Message) {
   }
 
   @runs[key] = Run { first, last: max(last, message.at), number: message.number }
+  slack = @belts[message.belt].counted_slack()
   for tag in @pieces.keys() {
     edit piece = @pieces[tag]
     is_missed = piece.belt == message.belt
       and piece.passes.any(
         ((reader, time)) => reader == message.reader
-          and time > first
-          and last < time + 10_000 <= message.at
+          and time > first + slack
+          and last < time + max(slack, 10_000) <= message.at
       )
     if is_missed and not piece.is_presumed_taken() { piece.misses += 1 }
   }

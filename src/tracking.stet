@@ -158,7 +158,7 @@ pub fn record(edit state: State, report: Report, up_since: Moment, now: Moment) 
           report.belt,
           belt,
           reader,
-          watch.vouched_for(old_watch, report, up_since, now),
+          watch.vouched_for(old_watch, report, belt.slack_time(), up_since, now),
           now,
         )
       }
@@ -379,7 +379,7 @@ fn count_misses(
   now: Moment,
 ) {
   spec old_watch = (old state).watches.row((report.belt, report.reader))
-  spec period_heard = watch.vouched_for(old_watch, report, up_since, now)
+  spec period_heard = watch.vouched_for(old_watch, report, belt.slack_time(), up_since, now)
   claim state.watches.row((report.belt, report.reader)) == watch.watch_after(old_watch, report, now)
   claim every tag: Text {
     state.plates.row(tag)
@@ -387,7 +387,7 @@ fn count_misses(
   }
 
   key = (report.belt, report.reader)
-  (heard, vouched) = watch.hear(state.watches.get(key), report, up_since, now)
+  (heard, vouched) = watch.hear(state.watches.get(key), report, belt.slack_time(), up_since, now)
   state.watches.put(key, heard)
   period = vouched else return
 

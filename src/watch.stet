@@ -8,8 +8,9 @@ import ./tracking { Report }
 // A reader that's quiet for longer than this is taken to have been down.
 const max_silence = 60s
 
-// How long after its expected time a plate may pass a reader without being missed.
-const grace = 10s
+// How long after its expected time a plate may pass a reader without being missed, on a belt with
+// less slack than this.
+const min_grace = 10s
 
 // A reader's unbroken run of reports. `number` is the last one's, and `dated` is the latest of
 // their dates, which is after `heard_at` if the reader's clock is ahead. Old data has neither.
@@ -23,18 +24,27 @@ pub data Period { after: Moment, until: Moment }
 
 // Adds a report. Returns the new Watch, and the period that it newly vouches for: a plate that was
 // due at the reader then should have been reported by now. That leaves out the time before
-// `up_since`, when the service started, since reports may have been lost then.
-pub fn hear(watch: Watch?, report: Report, up_since: Moment, now: Moment) -> (Watch, Period?) {
+// `up_since`, when the service started, since reports may have been lost then. A plate may pass as
+// much as `slack` before or after it's due.
+pub fn hear(
+  watch: Watch?,
+  report: Report,
+  slack: Duration,
+  up_since: Moment,
+  now: Moment,
+) -> (Watch, Period?) {
+  require slack >= 0s
   claim if result.1 is some(period) {
     watch is some(was)
       and report.at - was.heard_at <= 60s
-      and was.since <= period.after
+      and was.since + slack <= period.after
       and (up_since <= period.after or now < up_since)
       and period.until <= report.at - 10s
+      and period.until <= report.at - slack
   }
 
   claim result.0 == watch_after(watch, report, now)
-  claim result.1 == vouched_for(watch, report, up_since, now)
+  claim result.1 == vouched_for(watch, report, slack, up_since, now)
 
   Report { at, number, .. } = report
   fresh = Watch { since: at, heard_at: at, number, dated: report.date() }
@@ -51,10 +61,17 @@ pub fn hear(watch: Watch?, report: Report, up_since: Moment, now: Moment) -> (Wa
   heard = Watch { ..was, heard_at: max(was.heard_at, at), number, dated }
   if at <= was.heard_at { return (heard, none) }
 
+  // A plate that was due soon after a lost report may have come early, and been in it. Only numbers
+  // can show that none was lost while the service was down.
+  grace = max(slack, min_grace)
+  var after = max(was.since + slack, was.heard_at - grace)
+
   // A start that's later than `now` was before the clock was set back.
-  since = if up_since <= now { max(was.since, up_since) } else { was.since }
-  period = Period { after: max(since, was.heard_at - grace), until: at - grace }
-  (heard, period)
+  if up_since <= now {
+    after = max(after, if number is none { up_since + slack } else { up_since })
+  }
+
+  (heard, Period { after, until: at - grace })
 }
 
 // A report from before the run began may be of an earlier numbering, and mustn't fill a gap.
@@ -132,12 +149,24 @@ pub spec fn watch_after(watch: Watch?, report: Report, now: Moment) -> Watch {
 }
 
 // The part of the reader's run, since the service started, that this report is the first to leave
-// 10 s behind.
-pub spec fn vouched_for(watch: Watch?, report: Report, up_since: Moment, now: Moment) -> Period? {
+// the slack and 10 s behind. It leaves out the slack after any time when a report may have been
+// lost.
+pub spec fn vouched_for(
+  watch: Watch?,
+  report: Report,
+  slack: Duration,
+  up_since: Moment,
+  now: Moment,
+) -> Period? {
   was = try watch
   if not goes_on(was, report, now) or report.at <= was.heard_at { return none }
-  after = max(was.since, was.heard_at - 10s)
-  Period { after: if after < up_since <= now { up_since } else { after }, until: report.at - 10s }
+  wait = if slack > 10s { slack } else { 10s }
+  after = max(was.since + slack, was.heard_at - wait)
+  back_at = if report.number is not none { up_since } else { up_since + slack }
+  Period {
+    after: if after < back_at and up_since <= now { back_at } else { after },
+    until: report.at - wait,
+  }
 }
 
 // Whether some move of the belt that ends during the period brings the plate to the reader.

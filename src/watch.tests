@@ -1,6 +1,10 @@
+import ./belt { Slack }
 import ./plate { Presence }
-import ./samples { at, open_restaurant, report, running, serve, shortened, stopped, switch_to }
+import ./samples {
+  at, open_restaurant, report, running, serve, shortened, stopped, switch_to, with_slack,
+}
 import ./state { State }
+import ./tracking
 
 fn presence(state: State) -> Presence? { state.plates.get("a")?.track.presence }
 
@@ -141,4 +145,51 @@ test "a report's tags count, whatever its number" {
   expect presence(state) == :missed_once
   report(edit state, "gate", ["a"], each(25s, 35s), delay: 10s, number: each(0, 3, 4, 9))
   expect presence(state) == :seen
+}
+
+// The plate is due at the gate at 110 s, well after the service started.
+fn with_later_plate(slack: Slack) -> State {
+  var state = open_restaurant()
+  switch_to(edit state, with_slack(running(), slack), 0s)
+  serve(edit state, "a", 100s)
+  state
+}
+
+test "a reader waits for the slack or 10 s, whichever is longer, and at most half a lap" {
+  (slack, missed_at) = each((3, 120), (10, 120), (11, 121), (600, 160))
+  var state = with_later_plate(slack)
+  see_nothing(edit state, ["gate"], 0, missed_at - 1)
+  expect presence(state) == :seen
+  see_nothing(edit state, ["gate"], missed_at, missed_at)
+  expect presence(state) == :missed_once
+}
+
+test "a plate that was due no more than the slack after a run began isn't missed" {
+  slack = each(3, 20)
+  began = 110 - slack - each(0, 1)
+  var state = with_later_plate(slack)
+  see_nothing(edit state, ["gate"], began, 160)
+  expect presence(state) == if began + slack == 110 { :seen } else { :missed_once }
+}
+
+// The plate is due at the window at 60 s.
+test "a plate may have come early while the service was down, unless numbers show that it didn't" {
+  (up_at, is_numbered, is_missed) =
+    each((40, false, false), (39, false, true), (60, true, false), (59, true, true))
+
+  var state = with_plate()
+  switch_to(edit state, with_slack(running()), 0s)
+  for number, (second, up_since) in [(0, 0), (30, 0), (80, up_at)] {
+    sent = Report {
+      belt: "main",
+      reader: "window",
+      tags: [],
+      at: at(second * 1s),
+      number: if is_numbered { Number(number) } else { none },
+    }
+
+    _ = tracking.record(edit state, sent, at(up_since * 1s), sent.at)
+  }
+
+  expect presence(state) == if is_missed { :missed_once } else { :seen }
 }

@@ -205,3 +205,22 @@ test "overdue plates come first, furthest past first" {
       == ["c at door by 150, overdue", "b at door by 150, overdue", "a at door by 155"]
   })
 }
+
+test "readers wait for the slack, and miss no plate that was due within it of their first reports" {
+  set_time_limit(120s)
+  (first, taken_at) = each((-30, 70), (0, 130))
+  when_belt_has_slack(20, began => {
+    clock = Stopwatch { zero: began.zero + 30s }
+    for second in first..=taken_at {
+      clock.go_to(second)
+      if second == 0 { _ = serve("a") }
+      body = json.object().put("tags", List<Text>()).put("number", second - first).finish()
+      for name in ["gate", "bar"] {
+        expect reader().post("/belts/main/readers/{name}/reports", body).status() == 200
+      }
+
+      expect staff().get("/belts/main/presumed-taken").int_at("plates.size")
+        == Int(second == taken_at)
+    }
+  })
+}
