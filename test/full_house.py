@@ -77,6 +77,10 @@ def listed(pulls):
     return sorted(plate["tag"] for plate in at_stations + pulls["by_hand"])
 
 
+def overdue(pulls):
+    return {pull["plate"]["tag"] for station in pulls["stations"] for pull in station["pulls"] if pull["overdue"]}
+
+
 # A lap takes 500 s, so no plate with a limit of 400 s has another one in it.
 fixtures = [{"name": f"f{index}", "position_mm": index * 15_000} for index in range(64)]
 layout = {"length_mm": 1_000_000, "speed_mm_per_second": 2_000, "stations": fixtures, "readers": fixtures}
@@ -124,4 +128,22 @@ with server():
 
 with server():
     timed("POST", "/belts/b0/readers/f1/reports", report)
-    assert listed(call("GET", "/belts/b0/pulls")) == sorted(set(every_tag) - set(strays) - {tag(1)})
+    tags_left = sorted(set(every_tag) - set(strays) - {tag(1)})
+    assert listed(call("GET", "/belts/b0/pulls")) == tags_left
+
+    timed("PUT", "/belts/b0", layout | {"slack_seconds": 600})
+    timed("POST", "/belts/b0/start")
+    assert listed(timed("GET", "/belts/b0/pulls")) == tags_left
+    assert len(timed("GET", "/to-make")["dishes"]) == DISHES
+
+    # Expired plates are overdue at the first station that they pass, and stay so through a stop and a kill.
+    for_each(DISHES, lambda number: call("PUT", f"/dishes/d{number}", {"limit_seconds": 1}))
+    time.sleep(0.5)
+    before = overdue(timed("GET", "/belts/b0/pulls"))
+    assert before
+    timed("POST", "/belts/b0/stop")
+
+with server():
+    call("POST", "/belts/b0/start")
+    pulls = call("GET", "/belts/b0/pulls")
+    assert listed(pulls) == tags_left and before <= overdue(pulls)
