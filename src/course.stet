@@ -69,6 +69,10 @@ pub proof fn Course.moves_add_up(self, start: Position, first: Distance, second:
   claim @advance(@advance(start, first), second) == @advance(start, first + second)
 }
 
+pub proof fn Course.keeps_plates_apart(self, one: Position, other: Position, distance: Distance) {
+  claim if one != other { @advance(one, distance) != @advance(other, distance) }
+}
+
 spec fn next_open(course: Course, position: Int) -> Int {
   ahead = if position + 1 == course.closed_from { course.closed_to } else { position + 1 }
   if ahead < course.length { ahead } else if course.closed_from == 0 { course.closed_to } else { 0 }

@@ -1,6 +1,7 @@
 // Decides where a plate comes off its belt.
 import ./belt { Belt }
-import ./course { Course, Position }
+import ./course { Course, Distance, Position }
+import ./plate { Track }
 
 // A plate's arrival at the station at `position`, once the belt has moved by `distance`. That's
 // negative if the plate's estimate is past the station, though the plate itself may not be.
@@ -58,7 +59,7 @@ pub fn decide(
   stations = belt.layout.stations.map(station => station.position())
   next = next_stop(course, stations, start, max_lag) else panic("a belt always has an open station")
   if expires_at is some(expiry) {
-    range = belt.layout.speed_mm_per_second * (expiry.ms() - now.ms()) - belt.slack()
+    range = range_until(belt, expiry, now) - belt.slack()
     if last_stop(course, stations, start, max_lag, range) is some(last) {
       return if last.distance < course.lap() - max_lag { :pull_at(last) } else { :leave_on(last) }
     }
@@ -78,7 +79,12 @@ pub fn Stop.is_late(self, belt: Belt, expires_at: Moment?, now: Moment) -> Bool 
   claim result == (reach < 0 or reach < @distance)
 
   expiry = expires_at else return true
-  expiry.ms() < @arrival(belt, now).ms()
+  range_until(belt, expiry, now) < max(@distance, 0)
+}
+
+// How far the belt would carry a plate by `expiry`, if it ran from now.
+fn range_until(belt: Belt, expiry: Moment, now: Moment) -> Int {
+  belt.layout.speed_mm_per_second * (expiry.ms() - now.ms())
 }
 
 // When the plate is due to come off, or none if it has no safe stop ahead or is overdue.
@@ -90,12 +96,8 @@ pub fn Verdict.pull_time(self, belt: Belt, now: Moment) -> Moment? {
   }
 
   match self {
-    :leave_on(stop) | :pull_at(stop) => if stop.is_overdue() {
-      none
-    } else {
-      stop.arrival(belt, now)
-    }
-    :pull_next(_) | :pull_by_hand => none
+    :leave_on(stop) | :pull_at(stop) if stop.distance >= 0 => now + belt.time_to_move(stop.distance)
+    else => none
   }
 }
 
@@ -110,6 +112,95 @@ pub proof fn is_pulled_by_its_expiry(
   require max_lag <= belt.slack()
   claim if decide(belt, start, max_lag, expiry, now).pull_time(belt, now) is some(time) {
     time.ms() <= expiry.ms()
+  }
+}
+
+// While the belt runs and nothing corrects the track, a plate keeps its stop until its estimate is
+// more than the slack past it. So one that's steadily up to the slack behind is listed there when
+// it really arrives, and isn't listed at all when it passes a lap earlier.
+pub proof fn keeps_its_stop(
+  belt: Belt,
+  track: Track,
+  expires_at: Moment?,
+  now: Moment,
+  later: Moment,
+  first: Verdict,
+  second: Verdict,
+) {
+  require belt.motion.is_running, track.as_of <= now <= later
+  require first
+    == decide(belt, track.position_at(belt, now), track.max_lag_at(belt, now), expires_at, now)
+  require second == decide(
+    belt,
+    track.position_at(belt, later),
+    track.max_lag_at(belt, later),
+    expires_at,
+    later,
+  )
+
+  spec moved = belt.travel(now, later)
+
+  claim if first is :leave_on(stop) | :pull_at(stop)
+      and -belt.slack() <= stop.distance - moved <= 0 {
+    second is :pull_at(same)
+      and same.position == stop.position
+      and same.distance == stop.distance - moved
+  }
+
+  claim if first is :leave_on(stop)
+      and stop.distance - moved >= belt.course().lap() - belt.slack() {
+    second is :leave_on(_)
+  }
+
+  claim if first is :pull_next(stop) and -belt.slack() <= stop.distance - moved {
+    second is :pull_next(same)
+      and same.position == stop.position
+      and same.distance == stop.distance - moved
+  }
+
+  course = belt.course()
+  (start, end) = (track.position_at(belt, now), track.position_at(belt, later))
+  prove belt.travel(track.as_of, later) == belt.travel(track.as_of, now) + moved
+  course.moves_add_up(track.position, belt.travel(track.as_of, now), moved)
+  prove end == course.advance(start, moved)
+  prove track.max_lag_at(belt, later) == min(belt.slack(), track.max_lag_at(belt, now) + moved)
+  prove if expires_at is not none {
+    reach_of(belt, expires_at, later) == reach_of(belt, expires_at, now) - moved
+  }
+
+  if first is :leave_on(stop) | :pull_at(stop) | :pull_next(stop)
+      and -belt.slack() <= stop.distance - moved {
+    nearer = Stop { position: stop.position, distance: stop.distance - moved }
+    comes_nearer(course, start, moved, stop, nearer)
+    prove is_stop(belt, end, nearer)
+    if second is :leave_on(other) | :pull_at(other) | :pull_next(other) {
+      farther = Stop { position: other.position, distance: other.distance + moved }
+      comes_nearer(course, start, moved, farther, other)
+      prove is_stop(belt, start, farther)
+      prove other.distance == nearer.distance
+      if other.distance < 0 {
+        course.keeps_plates_apart(other.position, nearer.position, -other.distance)
+      }
+
+      prove other.position == nearer.position
+    }
+  }
+}
+
+proof fn comes_nearer(course: Course, start: Position, moved: Distance, far: Stop, near: Stop) {
+  require course.is_open(start), near.distance >= -course.lap()
+  require near.position == far.position, near.distance == far.distance - moved
+  claim leads_to(course, start, far) == leads_to(course, course.advance(start, moved), near)
+
+  end = course.advance(start, moved)
+  if near.distance >= 0 {
+    course.moves_add_up(start, moved, near.distance)
+  } else if far.distance >= 0 {
+    course.moves_add_up(start, far.distance, -near.distance)
+    course.keeps_plates_apart(course.advance(start, far.distance), far.position, -near.distance)
+  } else {
+    course.moves_add_up(far.position, -far.distance, moved)
+    course.keeps_plates_apart(course.advance(far.position, -far.distance), start, moved)
   }
 }
 

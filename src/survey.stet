@@ -63,13 +63,7 @@ pub spec fn is_right(estimate: Estimate, state: State, name: Str, belt: Belt, no
     and is_circling(estimate.plate, name)
     and estimate.position == estimate.plate.track.position_at(belt, now)
     and estimate.expires_at == expiry(state, estimate.plate)
-    and estimate.verdict == pulling.decide(
-      belt,
-      estimate.position,
-      estimate.plate.track.max_lag_at(belt, now),
-      estimate.expires_at,
-      now,
-    )
+    and verdict_on(estimate.plate, state, name, belt, now) == estimate.verdict
 }
 
 // The plate is only left on if it will last the lap, and is only sent to a station that the belt
