@@ -42,7 +42,7 @@ A manager may do all that staff may, and staff all that readers may. Positions a
 | `POST /servings/:id/pulled`, `/taken` | staff | Ends a serving. A second ending gets 409 |
 | `DELETE /strays/:tag` | staff | Says that a plate with no serving has been pulled |
 | `POST /belts/:belt/readers/:reader/reports` | reader | Reports the `tags` that passed at the time `at` (now). It may have a `number`, a whole number from 0 |
-| `GET /belts/:belt/pulls` | staff | Each station's list in order of arrival, and the plates to pull `by_hand`. `?station=` picks one |
+| `GET /belts/:belt/pulls` | staff | Each station's list in order of arrival, with `late` and `overdue` marks, and the plates to pull `by_hand`. `?station=` picks one |
 | `GET /belts/:belt/plates` | staff | Each plate's age and estimated position |
 | `GET /belts/:belt/presumed-taken` | staff | The plates that have gone missing, and whose servings haven't ended yet |
 | `GET /to-make` | staff | The dishes to make, most urgent first. `?belt=` counts one belt's plates alone |
@@ -58,20 +58,30 @@ If the server's clock is set back, the food that's out has an unknown age: it's 
 
 A chef's device should send an `idempotency-key` header, so that a retry doesn't start a second serving. Each caller's name may use 100,000 keys in a day, which is too few for a busy reader.
 
-## What's proved
-The numbers are those of the rules in NOTES.md. A plate is *on a belt* here if the service has it there and doesn't presume it taken.
+## Choosing the slack
+No belt runs exactly at its setting. With no slack, a plate that's a little behind its estimate is listed as it comes by a lap too early, and has left the list when it's really due. With `slack_seconds`, it joins and leaves a station's list that much later. It's marked `overdue` while its estimate is past the station, and staff should still look out for it.
 
-- **Where a plate is pulled (1).** The station chosen is the last that the plate reaches in time, and it's due there only on its last lap. One that isn't stranded and has two laps left in it is always left on.
-- **The pull lists (1, 2).** In the reply for a whole belt, each plate that's due is on exactly one list, its station's or `by_hand`, with its own serving's id. No other plate is on any. A plate on the belt that's stranded, wouldn't last another lap, has no serving or is of unknown age is always due. With `?station=`, that station's list and `by_hand` have those same plates.
-- **How a plate moves.** It goes round in order and skips the closed section, at the belt's speed, and not at all while the belt is stopped.
-- **Changes to a belt.** Whichever route or job stops, starts or shortens a belt, or gives it a new speed or layout, each of its plates goes on from where it was at that moment, with no miss added or cleared.
+Set the slack to the most that a plate gets behind or ahead of its estimate between two reads, and add a few seconds for the readers' clocks and for chefs to put plates down. On a belt that may be 1% off, a plate that goes 10 minutes without a read drifts by 6 s, so 10 s would do. With no readers, go by the longest limit. Don't set much more than that: each plate is pulled at least the slack before its limit if it can be, and readers take longer to notice one that's been eaten. It counts as at most half a lap of the belt's open length.
+
+Slack has two limits:
+- **A jam that's longer than the slack must still be reported as a stop.**
+- **Where stations are closer together than the slack, a plate that's missed at one may pass the next unlisted,** since it's still overdue at the first.
+
+## What's proved
+The numbers are those of the rules in NOTES.md. A plate is *on a belt* here if the service has it there and doesn't presume it taken. NOTES.md says when an arrival is *ahead* and *safe*.
+
+- **Where a plate is pulled (1).** The station chosen is that of the plate's last safe arrival ahead, and it's due there only once the arrival a lap earlier isn't ahead. With no safe arrival, it's due at its first arrival ahead, or by hand if the belt is stopped. One that isn't stranded and has two laps and the slack left in it is always left on.
+- **A plate that's behind (10).** While its belt runs, and its estimate and limit are left alone, a plate is due at its station from when its estimate gets there until that's the slack past it. If it wasn't due already, it isn't due until its estimate is more than the slack past that station a lap earlier.
+- **The pull lists (1, 2).** In the reply for a whole belt, each plate that's due is on exactly one list, its station's or `by_hand`, with its own serving's id. No other plate is on any. A plate on the belt that's stranded, wouldn't last another lap, has no serving or is of unknown age is always due, whatever the slack. With `?station=`, that station's list and `by_hand` have those same plates.
+- **How a plate moves.** It goes round in order and skips the closed section, at the belt's speed, and not at all while the belt is stopped. How far it may be behind grows by as much as the belt moves, up to the slack or half a lap, and starts from nothing where a registration or a read puts it.
+- **Changes to a belt.** Whichever route or job stops, starts or shortens a belt, or gives it a new speed or layout, each of its plates goes on from where it was at that moment, with no miss added or cleared. After a stop or a start it may be as far behind as before, and after any other change it isn't behind at all.
 - **Aging (3).** A serving of known age expires at its registration plus its dish's limit, whatever the belt does. No route or job changes when a serving was made.
 - **A clock that's set back (9).** Any change that's stored over a minute behind the last one leaves every serving that was out with an unknown age. No route or job gives one an age again, and a new serving always begins with one. A plate of unknown age counts toward no dish.
 - **Servings (4).** A registration with a known dish and belt and an open position puts the new serving on its tag, and ends the tag's last one. No route or job drops a serving without ending it, changes an ending, or brings an ended serving back.
 - **Reads (5).** A read that's dated after a known plate's registration and all of its other reads leaves it on that belt with its serving, even if it was presumed taken, unless it's a known repeat from before a pull, an ending or a registration. Unless the belt has changed since, it also puts the plate at the reader at that time, with no misses. No other read clears a miss, unless the server's clock has been set back.
 - **Pulled plates (8).** Pulling a stray records when it went. While that's kept, no read that's dated earlier lists it again, unless the server's clock has been set back. A read that's known as a repeat from before a pull, an ending or a registration counts as if the report hadn't named the tag. Finding those repeats is only tested.
-- **Misses (5).** A report counts a miss of a plate that it doesn't name exactly when it's the first in an unbroken run to go 10 s past a time that the plate was due at its reader. The plate has to have been due since the run began, and since its last read, its belt's last change and the service's start. At its second miss a stray is forgotten, and any other plate is presumed taken. The presumed-taken list has just those. No plate is missed by a report on a stopped belt, by the first after a silence of over a minute, by one whose number doesn't follow its run's last, or in the service's first 10 s.
-- **Making (6).** A dish is listed exactly when it's on the menu, and none of its plates on the counted belts is due to be pulled later than its notice from now. So it's listed once all of its plates expire within its notice, if not before.
+- **Misses (5).** A report counts a miss of a plate that it doesn't name exactly when it's the first in an unbroken run to go both 10 s and the slack past a time that the plate was due at its reader. The plate has to have been due more than the slack after the run began, and since its last read, its belt's last change and the service's start. If the reader has no numbers, that's more than the slack after the start too. At its second miss a stray is forgotten, and any other plate is presumed taken. The presumed-taken list has just those. No plate is missed by a report on a stopped belt, by the first after a silence of over a minute, by one whose number doesn't follow its run's last, or in the service's first 10 s.
+- **Making (6).** A dish is listed exactly when it's on the menu, and none of its plates on the counted belts has a last safe arrival that's later than its notice from now. So it's listed once all of its plates expire within its notice, if not before.
 - **The stored data.** No route or job removes a dish or a belt, serves a dish or puts a plate on a belt that doesn't exist, or leaves a belt with two stations in one place.
 
 ### Where the proofs stop
@@ -83,7 +93,8 @@ The numbers are those of the rules in NOTES.md. A plate is *on a belt* here if t
 The store checks at each change that only a manager changes a dish (7), and that the quotas of dishes, belts and servings hold.
 
 ## What's only tested
-- The order of the lists, the dishes, ages, positions, times and `late` marks in them, the ids on the presumed-taken list, and `plates_left` and `runs_out_at`.
+- The order of the lists, the dishes, ages, positions, times, and `late` and `overdue` marks in them, the ids on the presumed-taken list, and `plates_left` and `runs_out_at`.
+- That a belt with no slack gives the answers that it did before there was any (11), and that plates are pulled in time on a belt that really runs 2% slow or fast.
 - That a tag with no serving becomes a stray when it's read, and that moving a reader begins a new run of its reports.
 - That a layout is refused if it has no open station, or something off the belt.
 - That a serving ends an hour after it's presumed taken, and that none ends without a cause.
@@ -92,4 +103,4 @@ The store checks at each change that only a manager changes a dish (7), and that
 - That a set-back is found and saved between changes, and how old data's last change is dated.
 - What each route passes on from its request, roles, retried and racing requests, crashes, disk faults, and the built server at every quota.
 
-src/survey.tests also compares each plate's misses, the pull lists and the dishes to make, second by second, with a model that walks plates round. It has two belts, two dishes, four layouts and three speeds, with stops and shortenings. Diners take and move plates, ages are lost, and readers' reports are numbered or not, and sparse, late, out of order, repeated or lost.
+src/survey.tests also compares each plate's misses, the pull lists and the dishes to make, second by second, with a model that walks plates round. It has two belts, two dishes, four layouts, three speeds and four slacks, with stops and shortenings. Diners take and move plates, ages are lost, and readers' reports are numbered or not, and sparse, late, out of order, repeated or lost.
