@@ -176,13 +176,9 @@ pub proof fn keeps_its_stop(
     if second is :leave_on(other) | :pull_at(other) | :pull_next(other) {
       farther = Stop { position: other.position, distance: other.distance + moved }
       comes_nearer(course, start, moved, farther, other)
-      prove is_stop(belt, start, farther)
-      prove other.distance == nearer.distance
       if other.distance < 0 {
         course.keeps_plates_apart(other.position, nearer.position, -other.distance)
       }
-
-      prove other.position == nearer.position
     }
   }
 }
@@ -193,6 +189,8 @@ proof fn comes_nearer(course: Course, start: Position, moved: Distance, far: Sto
   claim leads_to(course, start, far) == leads_to(course, course.advance(start, moved), near)
 
   end = course.advance(start, moved)
+
+  // The estimate is short of the station at both times, at the first alone, or at neither.
   if near.distance >= 0 {
     course.moves_add_up(start, moved, near.distance)
   } else if far.distance >= 0 {
