@@ -21,8 +21,8 @@ pub fn Presence.after_miss(self, now: Moment) -> Presence {
   }
 }
 
-// The plate was at `position` at `as_of`, or up to `max_lag` behind it. That's never before its
-// belt's last change.
+// At `as_of`, which is never before its belt's last change, the plate was at `position` or up to
+// `max_lag` behind it.
 // `seen_at` is when it was last read or registered. `dated_ahead` is the latest date that a reader
 // has put on a read of it while its clock was ahead of the server's.
 pub data Track {
