@@ -1,6 +1,6 @@
 // Keeps each plate's estimated position up to date.
 import error
-import ./belt { Belt }
+import ./belt { Belt, Motion }
 import ./course { Position }
 import ./lifecycle
 import ./plate { Plate, Presence, Track }
@@ -81,6 +81,29 @@ spec fn carried(row: Plate?, name: Str, was: Belt, belt: Belt) -> Plate? {
   is_reshaped = belt.layout != was.layout or belt.motion.closed != was.motion.closed
   max_lag = if is_reshaped { 0 } else { plate.track.max_lag_at(was, as_of) }
   Plate { ..plate, track: Track { ..plate.track, position, as_of, max_lag } }
+}
+
+// A reader's or a tablet's clock may be this far ahead of the server's.
+pub const max_clock_lead = 5s
+
+const max_stop_delay = 30m
+
+// Stops a belt from the time when it's said to have really stopped. A plate that has been placed
+// since then stays put, as its estimate never runs backward.
+pub fn stop_belt_at(edit state: State, name: Str, claimed: Moment, now: Moment) {
+  error.check(claimed <= now + max_clock_lead, "The stop is in the future.", code: "clock_ahead")
+  error.check(now - claimed <= max_stop_delay, "The stop is over 30 minutes ago.", code: "too_old")
+  was = error.found(state.belts.get(name))
+  if not was.motion.is_running { return }
+
+  // The belt's earlier motion isn't kept, so its plates can't be taken back any further.
+  at = min(claimed.round_down(1ms), now)
+  if at < was.changed_at {
+    fail error.conflict("The belt has changed since that time.", code: "belt_changed")
+  }
+
+  motion = Motion { ..was.motion, is_running: false }
+  change_belt(edit state, name, Belt { ..was, motion, changed_at: at })
 }
 
 // The tags that passed a reader at one time. It may come late, twice or out of order. If the

@@ -193,3 +193,57 @@ test "a plate isn't behind where a read put it, but one from before a stop doesn
   report(edit state, "window", ["a"], 80s, delay: 3s)
   expect max_lag_mm(state, 83s) == 300
 }
+
+fn stop_late(edit state: State, stopped_at: Duration, time: Duration) {
+  stop_belt_at(edit state, "main", at(stopped_at), at(time))
+}
+
+test "a late stop puts a plate where it was then, and as far behind as it could be then" {
+  var state = with_slack_and_plate()
+  second = each(0, 5, 20, 130)
+  stop_late(edit state, second * 1s, 150s)
+  expect main_belt(state).changed_at == at(second * 1s)
+  expect millimeters(state, "a", 160s) == second * 100 % 10_000
+  expect max_lag_mm(state, 160s) == min(second, 20) * 100
+}
+
+test "a late stop goes by a read's date, and a plate that was read since stays at the reader" {
+  var state = with_slack_and_plate()
+  (read_at, moved_mm) = each((25s, 500), (30s, 0), (40s, 0))
+  report(edit state, "window", ["a"], read_at, delay: 5s)
+  stop_late(edit state, 30s, 50s)
+  expect millimeters(state, "a", 50s) == 6_000 + moved_mm and max_lag_mm(state, 50s) == moved_mm
+
+  switch_to(edit state, with_slack(running()), 70s)
+  expect millimeters(state, "a", 71s) == 6_100 + moved_mm
+}
+
+test "a read that comes after a late stop moves the plate only if it's dated since" {
+  var state = with_slack_and_plate()
+  stop_late(edit state, 30s, 50s)
+  (read_at, position_mm) = each((29s, 3_000), (30s, 6_000), (40s, 6_000))
+  report(edit state, "window", ["a"], read_at, delay: 25s)
+  expect millimeters(state, "a", 70s) == position_mm
+}
+
+test "a stop may be dated from 30 minutes ago to 5 s ahead, whether or not the belt is running" {
+  var state = open_restaurant()
+  is_running = each(true, false)
+  if not is_running { switch_to(edit state, stopped(), 0s) }
+  for refused in [30m - 1ms, 1h + 5s + 1ms] {
+    expect stop_late(edit state, refused, 1h) fails error.Error { status: 400, .. }
+  }
+
+  (claimed, since) = each((30m, 30m), (45m + 999us, 45m), (1h + 5s, 1h))
+  stop_late(edit state, claimed, 1h)
+  expect main_belt(state)
+    == Belt { ..stopped(), changed_at: at(if is_running { since } else { 0s }) }
+}
+
+test "a stop can't be dated before the belt's last change, even if the clock has been set back" {
+  var state = open_restaurant()
+  switch_to(edit state, shortened(5_000, 8_000), 20s)
+  (claimed, time) = each((20s - 1ms, 70s), (10s, 10s), (21s, 19s))
+  expect stop_late(edit state, claimed, time) fails error.Error { status: 409, .. }
+  expect main_belt(state).motion.is_running
+}

@@ -16,9 +16,6 @@ pub fn add_routes(edit router: http.Router<Text>) {
 // When the service started.
 pub data Start { at: Moment }
 
-// A reader's clock may be this far ahead of the server's.
-const max_clock_lead = 5s
-
 // These aren't Names, since refusing a report for one garbled tag would count as a miss of the
 // rest.
 type Tags = List<Text> where it.size <= 500
@@ -37,7 +34,7 @@ fn receive(
   database.write(request, caller, (state, tx) => {
     claimed = input.at else tx.now
     error.check(
-      claimed <= tx.now + max_clock_lead,
+      claimed <= tx.now + tracking.max_clock_lead,
       "The report is from the future.",
       code: "clock_ahead",
     )
