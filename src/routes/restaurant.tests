@@ -46,6 +46,11 @@ pub fn when_bar_is_open(limit_seconds: Int, scene: fn()) {
   })
 }
 
+pub fn set_dish(name: Str, limit_seconds: Int) {
+  body = json.object().put("limit_seconds", limit_seconds).put("notice_seconds", 10).finish()
+  expect manager().put("/dishes/{name}", body).status() == 200
+}
+
 // Puts a plate on the main belt at the kitchen, and returns its serving's id.
 pub fn serve(tag: Str, dish: Str = "tuna") -> Text {
   body = json.object().put("tag", tag).put("dish", dish).put("belt", "main").finish()

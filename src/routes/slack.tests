@@ -1,10 +1,11 @@
 // What staff see on a belt with slack. Plate "a" is tuna, and its estimate reaches the door at 40,
 // 140 and 240 s, and the sink at 90 and 190 s.
 import json
-import server/scenarios { kill, main_host, move_clock, start }
+import server/scenarios { kill, main_host, start }
 import ../belt { Fixture, Layout, Slack }
 import ../samples
-import ./restaurant { manager, moment_at, reader, serve, staff, when_open }
+import ./restaurant { manager, reader, serve, set_dish, staff, when_open }
+import ./stopwatch { Stopwatch, now }
 
 with scenarios
 
@@ -12,45 +13,6 @@ with scenarios
 fn layout_with(slack_seconds: Slack) -> Text {
   readers = [samples.layout.readers[0], Fixture { name: "bar", position_mm: 5_000 }]
   json.encode(Layout { ..samples.layout, readers, slack_seconds })
-}
-
-fn set_dish(name: Str, limit_seconds: Int) {
-  body = json.object().put("limit_seconds", limit_seconds).put("notice_seconds", 10).finish()
-  expect manager().put("/dishes/{name}", body).status() == 200
-}
-
-// Counts the scene's seconds from `zero`.
-type Stopwatch { zero: Moment }
-
-fn now() -> Moment { moment_at(staff().get("/to-make"), "at") }
-
-fn Stopwatch.go_to(self, second: Int) {
-  move_clock(@zero + second * 1s - now())
-  expect now() == @zero + second * 1s
-}
-
-// Each line of the pull lists at that second, such as "a at door by 141, overdue" or "a by hand".
-fn Stopwatch.pulls_at(self, second: Int) -> List<Text> {
-  @go_to(second)
-  lists = json.parse(staff().get("/belts/main/pulls").body)
-  var lines = List<Text>()
-  for list in lists.at("stations").items() {
-    for pull in list.at("pulls").items() {
-      var line = "{pull.at("plate").at("tag").text()} at {list.at("station").text()}"
-      if pull.at("arrives_at").decode<Moment?>() is some(time) {
-        line.add(" by {(time - @zero).float_seconds()}")
-      }
-
-      for mark in ["late", "overdue"] {
-        if pull.at(mark).bool() { line.add(", {mark}") }
-      }
-
-      lines.push(line)
-    }
-  }
-
-  for plate in lists.at("by_hand").items() { lines.push("{plate.at("tag").text()} by hand") }
-  lines
 }
 
 fn when_belt_has_slack(slack: Slack, scene: fn(Stopwatch)) {
