@@ -50,8 +50,28 @@ fn start(caller: Staff<Text>, request: Request, belt: Name) -> Response {
   change_motion(caller, request, belt, motion => Motion { ..motion, is_running: true })
 }
 
-fn stop(caller: Staff<Text>, request: Request, belt: Name) -> Response {
-  change_motion(caller, request, belt, motion => Motion { ..motion, is_running: false })
+fn stop(caller: Staff<Text>, request: Request, belt: Name, body: http.Body) -> Response {
+  at = stop_time(body.bytes) else return change_motion(caller, request, belt, motion => Motion {
+    ..motion,
+    is_running: false,
+  })
+
+  database.write(request, caller, (state, tx) => {
+    tracking.stop_belt_at(edit state, belt, at, tx.now)
+    http.json_of(200, view(belt, error.found(state.belts.get(belt))))
+  })
+}
+
+// A stop needs no body, and a controller may send any. So it's only refused for a bad `at`.
+fn stop_time(body: [u8]) -> Moment? {
+  sent = json.parse(body) catch _ {
+    error.check(not body.contains(`"at"`), "The body isn't valid JSON.", code: "bad_time")
+    return none
+  }
+
+  (try sent.root().get("at")).decode<Moment?>() catch _ {
+    fail error.bad_request("`at` has to be a time, in RFC 3339 form.", code: "bad_time")
+  }
 }
 
 fn shorten(caller: Staff<Text>, request: Request, belt: Name, section: Section) -> Response {
