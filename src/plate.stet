@@ -13,18 +13,11 @@ pub data Ending { serving: Serving, tag: Text, outcome: Outcome, ended_at: Momen
 
 pub type Presence = seen | missed_once | presumed_taken(Moment)
 
-pub fn Presence.after_miss(self, now: Moment) -> Presence {
-  match self {
-    :seen => :missed_once
-    :missed_once => :presumed_taken(now)
-    :presumed_taken(_) => self
-  }
-}
-
 // At `as_of`, which is never before its belt's last change, the plate was at `position` or up to
 // `max_lag` behind it.
 // `seen_at` is when it was last read or registered. `dated_ahead` is the latest date that a reader
-// has put on a read of it while its clock was ahead of the server's.
+// has put on a read of it while its clock was ahead of the server's. `missed_at` is when the first
+// of its misses was counted. Old data doesn't have that.
 pub data Track {
   belt: Text,
   position: Position,
@@ -33,6 +26,7 @@ pub data Track {
   presence: Presence = :seen,
   dated_ahead: Moment? = none,
   max_lag: Position = 0,
+  missed_at: Moment? = none,
 }
 
 pub fn Track.position_at(self, belt: Belt, now: Moment) -> Position {
@@ -52,6 +46,24 @@ pub fn Track.max_lag_at(self, belt: Belt, now: Moment) -> Position {
   claim result == min(belt.slack(), @max_lag + belt.travel(@as_of, now))
 
   min(belt.slack(), @max_lag + belt.travel(@as_of, now))
+}
+
+pub fn Track.after_miss(self, now: Moment) -> Track {
+  match @presence {
+    :seen => Track { ..self, presence: :missed_once, missed_at: now }
+    :missed_once => Track { ..self, presence: :presumed_taken(now) }
+    :presumed_taken(_) => self
+  }
+}
+
+pub fn Track.without_misses_after(self, time: Moment) -> Track {
+  if @missed_at is some(first) and first > time {
+    Track { ..self, presence: :seen, missed_at: none }
+  } else if @presence is :presumed_taken(second) and second > time {
+    Track { ..self, presence: :missed_once }
+  } else {
+    self
+  }
 }
 
 // A plate with no serving is a stray: a reader saw it, and nobody knows what it carries.

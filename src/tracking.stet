@@ -9,8 +9,10 @@ import ./state { State }
 import ./watch { Number, Period }
 
 // Gives a belt a new layout or motion. Each plate is first brought to where the old one had taken
-// it, so that an estimate never has to look back past the belt's last change.
-pub fn change_belt(edit state: State, name: Str, belt: Belt) {
+// it, so that an estimate never has to look back past the belt's last change. If the change
+// `is_backdated`, the misses that were counted since then went by the wrong estimates, and are
+// taken back.
+pub fn change_belt(edit state: State, name: Str, belt: Belt, is_backdated: Bool = false) {
   spec old_belt = (old state).belts.row(name)
 
   // Only a new length is refused, and only while the belt has plates.
@@ -66,6 +68,9 @@ pub fn change_belt(edit state: State, name: Str, belt: Belt) {
         }
 
         plate.track.as_of = belt.changed_at
+        if is_backdated {
+          plate.track = plate.track.without_misses_after(belt.changed_at)
+        }
       })
     }
   }
@@ -103,7 +108,7 @@ pub fn stop_belt_at(edit state: State, name: Str, claimed: Moment, now: Moment) 
   }
 
   motion = Motion { ..was.motion, is_running: false }
-  change_belt(edit state, name, Belt { ..was, motion, changed_at: at })
+  change_belt(edit state, name, Belt { ..was, motion, changed_at: at }, is_backdated: at < now)
 }
 
 // The tags that passed a reader at one time. It may come late, twice or out of order. If the
@@ -374,7 +379,7 @@ fn place_tags(
       // A read from before the belt last changed shows that the plate was there, but the belt's
       // earlier motion isn't kept, so the estimate that followed it is the better one.
       var track = if has_belt_changed and plate.track.belt == report.belt {
-        Track { ..plate.track, seen_at: report.at, presence: :seen }
+        Track { ..plate.track, seen_at: report.at, presence: :seen, missed_at: none }
       } else {
         at_reader
       }
@@ -439,11 +444,11 @@ fn count_misses(
     if plate.track.presence is :presumed_taken(_) { continue }
     if not watch.was_due(plate.track, belt, reader, period) { continue }
 
-    presence = plate.track.presence.after_miss(now)
-    if plate.serving is none and presence is :presumed_taken(_) {
+    track = plate.track.after_miss(now)
+    if plate.serving is none and track.presence is :presumed_taken(_) {
       lifecycle.take_off_stray(edit state, tag, last_read(plate.track, now) + 1ms, now)
     } else {
-      state.plates.put(tag, Plate { ..plate, track: Track { ..plate.track, presence } })
+      state.plates.put(tag, Plate { ..plate, track })
     }
   }
 }

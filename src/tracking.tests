@@ -247,3 +247,45 @@ test "a stop can't be dated before the belt's last change, even if the clock has
   expect stop_late(edit state, claimed, time) fails error.Error { status: 409, .. }
   expect main_belt(state).motion.is_running
 }
+
+// Nothing passes the readers for 100 s, so a plate from 0 s is missed at 20 s and at 70 s.
+fn hear_nothing(edit state: State) {
+  for second in 0..=100 by 10 {
+    for reader in layout.readers { report(edit state, reader.name, [], second * 1s) }
+  }
+}
+
+test "a late stop takes back the misses that were counted since, and no others" {
+  var state = open_restaurant()
+  serve(edit state, "a", 0s)
+  hear_nothing(edit state)
+  (stopped_at, presence) = each(
+    (20s - 1ms, Presence.seen),
+    (20s, Presence.missed_once),
+    (70s - 1ms, Presence.missed_once),
+    (70s, Presence.presumed_taken(at(70s))),
+  )
+
+  stop_late(edit state, stopped_at, 100s)
+  expect state.plates.get("a")?.track.presence == presence
+}
+
+test "a late stop takes back just the second miss of a plate from old data" {
+  var state = open_restaurant()
+  serve(edit state, "a", 0s)
+  hear_nothing(edit state)
+  _ = state.plates.update("a", plate => plate.track.missed_at = none)
+  stop_late(edit state, 5s, 100s)
+  expect state.plates.get("a")?.track.presence == :missed_once
+}
+
+test "a late stop takes back a stray's miss, but doesn't bring back one that was forgotten" {
+  var state = open_restaurant()
+  report(edit state, "gate", ["missed"], 0s)
+  report(edit state, "window", ["forgotten"], 0s)
+  hear_nothing(edit state)
+  report(edit state, "window", [], 110s)
+  expect state.plates.get("missed")?.track.presence == :missed_once
+  stop_late(edit state, 5s, 110s)
+  expect state.plates.get("missed")?.track.presence == :seen and not state.plates.has("forgotten")
+}

@@ -188,3 +188,41 @@ test "when late stops and a read race, the belt and its plates go by the same st
     expect positions() == [since * 100, 1_000]
   })
 }
+
+// The gate reports every 10 s that nothing has passed.
+fn Stopwatch.hear_nothing(self, from: Int, to: Int) {
+  for second in from..=to by 10 {
+    @go_to(second)
+    expect reader().post("/belts/main/readers/gate/reports", `{"tags":[]}`).status() == 200
+  }
+}
+
+fn is_presumed_taken() -> Bool {
+  staff().get("/belts/main/presumed-taken").int_at("plates.size") > 0
+}
+
+test "a plate that a jam kept from its reader is back on the lists once the stop is reported" {
+  when_plate_is_out(scene: clock => {
+    id = serve("a")
+    clock.hear_nothing(0, 120)
+    expect is_presumed_taken() and clock.pulls_at(120).is_empty()
+    kill()
+    start([])
+    _ = clock.stop(130, at: 5)
+    expect not is_presumed_taken() and positions() == [500]
+    expect clock.pulls_at(130) == ["a at door"]
+
+    clock.go_to(7_200)
+    scenarios.wait(1m)
+    expect restaurant.is_out(id) and clock.pulls_at(7_200) == ["a by hand"]
+  })
+}
+
+test "a stop with no time, or one that's refused or repeated, takes back no miss" {
+  when_plate_is_out(scene: clock => {
+    clock.hear_nothing(0, 120)
+    expect clock.stop(130, at: -1).status() == 409 and is_presumed_taken()
+    _ = clock.send(each(130, 110), "stop")  // The clock may have been set back.
+    expect clock.stop(130, at: 5).status() == 200 and is_presumed_taken()
+  })
+}
