@@ -76,11 +76,11 @@ pub data Piece {
   cell: Int,
   passes: List<(Text, Int)> = [],  // the readers that it should have passed, and when
   trail: List<Int> = [],           // the cells that it has left since it was last placed
-  misses: Int = 0,
+  misses: List<Int> = [],          // when each was counted
   has_age: Bool = true,
 }
 
-pub fn Piece.is_presumed_taken(self) -> Bool { @misses >= 2 }
+pub fn Piece.is_presumed_taken(self) -> Bool { @misses.size >= 2 }
 
 fn Piece.move_on(edit self, ring: Ring, time: Int) {
   if not ring.moves(@cell, time) { return }
@@ -128,6 +128,27 @@ pub fn Room.change_belt(edit self, name: Str, ring: Ring) {
   }
 }
 
+// Staff say that the belt stopped at an earlier time. Returns false if that's refused.
+pub fn Room.stop_late(edit self, name: Str, at: Int) -> Bool {
+  ring = @belts[name]
+  if not ring.is_running { return true }
+  if at < ring.changed { return false }
+
+  // Each piece walks back a cell for each move since then, as far as where it was last placed.
+  for tag in @pieces.keys() {
+    edit piece = @pieces[tag]
+    if piece.belt != name { continue }
+    piece.misses.retain(time => time <= at)
+    piece.passes.clear()
+    for time in at + beat..=@now by beat {
+      if ring.moves(piece.cell, time) { piece.cell = piece.trail.pop() else break }
+    }
+  }
+
+  @belts[name] = Ring { ..ring, is_running: false, changed: at }
+  true
+}
+
 pub fn Room.end(edit self, tag: Str) {
   if @pieces.swap_remove(tag) is none { return }
   @ended[tag] = @now
@@ -163,8 +184,8 @@ fn Room.read(edit self, tag: Str, belt: Str, reader: Int, at: Int) {
   is_known_here = @pieces.get(tag)?.belt == belt
   stray = Piece { tag, dish: none, made: at, seen: at, belt, cell: reader }
   edit piece = @pieces.get_or_insert(tag, stray)
-  if at == piece.seen and piece.misses > 0 { return }
-  (piece.seen, piece.misses) = (at, 0)
+  if at == piece.seen and piece.misses.size > 0 { return }
+  (piece.seen, piece.misses) = (at, [])
   if at < ring.changed and is_known_here { return }
 
   (piece.belt, piece.cell, piece.passes, piece.trail) = (belt, reader, [], [])
@@ -191,7 +212,7 @@ fn Room.count_misses(edit self, message: Message) {
           and time > first + slack
           and last < time + max(slack, 10_000) <= message.at
       )
-    if is_missed and not piece.is_presumed_taken() { piece.misses += 1 }
+    if is_missed and not piece.is_presumed_taken() { piece.misses.push(@now) }
   }
 
   for stray in @pieces.values().filter(piece => piece.dish is none and piece.is_presumed_taken()) {

@@ -88,6 +88,7 @@ type Trial {
   room: Room = Room {},
   state: State = State {},
   strayed: Set<Text> = Set(),  // the tags that have been away from their estimates
+  jammed: Text? = none,        // a belt that has stopped, though the service hasn't been told
 }
 
 fn Trial.new() -> Trial {
@@ -125,6 +126,37 @@ fn Trial.set_belt(edit self, name: Str, take ring: Ring) {
   }
 }
 
+fn Trial.stop_late(edit self, name: Str, seconds_ago: Int) {
+  at = @room.now - seconds_ago * 1_000
+  if @room.stop_late(name, at) {
+    tracking.stop_belt_at(edit @state, name, Moment.from_ms(at), @now())
+  } else {
+    expect tracking.stop_belt_at(edit @state, name, Moment.from_ms(at), @now()) fails error.Error {
+      status: 409,
+      ..,
+    }
+  }
+}
+
+// The belt really stops, and staff say so afterwards.
+fn Trial.jam(edit self, name: Str, seconds: Int) {
+  @note_strayed()
+  in_place = @room.pieces.keys().filter(tag => not @strayed.has(tag))
+  @jammed = name
+  @wait(seconds)
+  @jammed = none
+  @stop_late(name, seconds)
+
+  // This doesn't use the model's rule. An estimate that was right before the jam is right again,
+  // and so `check` allows that plate no miss. Only a stray may have been forgotten.
+  for tag in in_place {
+    track = @state.plates.get(tag)?.track else continue
+    belt = @state.belts.get(track.belt) else panic("a belt is never removed")
+    expect track.position_at(belt, @now()) == @hall.plates[tag].cell * cell_mm * 1_000
+    _ = @strayed.swap_remove(tag)
+  }
+}
+
 fn Trial.serve(edit self, tag: Str, dish: Str, belt: Str, cell: Cell) {
   @wait(1)  // A serving's id has its time in it.
   serving = Serving { id: "{tag} at {@room.now}", dish, made_at: @now(), era: @state.timeline.era }
@@ -159,7 +191,9 @@ fn Trial.pull(edit self, tag: Str) {
 fn Trial.tick(edit self) {
   @note_strayed()
   @room.tick()
-  for message in @hall.tick(@room.belts, @room.now) {
+  var real_belts = copy @room.belts
+  if @jammed is some(name) { real_belts[name].is_running = false }
+  for message in @hall.tick(real_belts, @room.now) {
     at = Moment.from_ms(message.at)
     report = Report {
       belt: message.belt,
@@ -229,7 +263,7 @@ fn Trial.check(self) {
   for tag, piece in @room.pieces {
     plate = @state.plates.get(tag) else panic("the service has lost a plate")
     expect plate.serving?.id == piece.dish.map(_ => "{tag} at {piece.made}")
-    expect piece.misses == match plate.track.presence {
+    expect piece.misses.size == match plate.track.presence {
       :seen => 0
       :missed_once => 1
       :presumed_taken(_) => 2
@@ -294,6 +328,8 @@ type Step =
   | put_down(Tag, BeltName, Cell)  // a diner moves a plate or puts one back, and tells nobody
   | trouble(BeltName, ReaderName, Trouble)
   | set_running(BeltName, Bool)
+  | jam(BeltName, Seconds)
+  | stop_late(BeltName, Seconds)  // whether or not the belt really stopped that long ago
   | close(BeltName, Shortcut?)
   | set_pace(BeltName, Pace)
   | lay_out(BeltName, Floor)
@@ -319,6 +355,8 @@ fn Trial.apply(edit self, step: Step) {
     }
     :set_running(belt, is_running) =>
       @set_belt(belt.name, Ring { ..@room.belts[belt.name], is_running })
+    :jam(belt, seconds) => @jam(belt.name, seconds)
+    :stop_late(belt, seconds) => @stop_late(belt.name, seconds)
     :close(belt, shortcut) => {
       closed = shortcut.map(it => (it.from, it.to))
       @set_belt(belt.name, Ring { ..@room.belts[belt.name], closed })
@@ -442,4 +480,21 @@ test "the lists agree with the model when a stray goes while its reads are on th
   trial.wait(each(5, 6, 60))
   trial.apply(each(Step.pull(:c), :eat(:c)))
   trial.wait(250)
+}
+
+test "the lists agree with the model when a stop is reported late" {
+  set_time_limit(120s)
+  var trial = Trial()
+  trial.apply(:set_slack(:main, each(Allowance.no_slack, :usual)))
+  trouble = each(Trouble.mended, :behind(:past_grace), :reads_late(:a_minute), :repeats(:a_minute))
+  for reader in ReaderName.all { trial.apply(:trouble(:main, reader, trouble)) }
+  trial.apply(:serve(:a, :tuna, :main, 0))
+  trial.apply(:serve(:b, :tuna, :main, 85))
+  trial.apply(:eat(:b))
+  trial.apply(:put_down(:c, :main, 55))  // a stray
+  trial.wait(each(12, 50, 110))
+  trial.apply(each(Step.jam(:main, 15), :jam(:main, 130), :stop_late(:main, 45)))
+  trial.wait(10)
+  trial.apply(:set_running(:main, true))
+  trial.wait(120)
 }

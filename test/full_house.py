@@ -147,3 +147,18 @@ with server():
     call("POST", "/belts/b0/start")
     pulls = call("GET", "/belts/b0/pulls")
     assert listed(pulls) == tags_left and before <= overdue(pulls)
+
+    # A late stop takes every plate back, and outlasts a kill.
+    call("POST", "/belts/b0/stop")
+    call("PUT", "/belts/b0", layout)
+    call("POST", "/belts/b0/restore")
+    before = {plate["tag"]: plate["position_mm"] for plate in call("GET", "/belts/b0/plates")["plates"]}
+    since = datetime.fromisoformat(call("POST", "/belts/b0/start")["since"].replace("Z", "+00:00"))
+    time.sleep(0.5)
+    at = since + timedelta(milliseconds=250)
+    timed("POST", "/belts/b0/stop", {"at": at.isoformat()})
+
+with server():
+    after = {plate["tag"]: plate["position_mm"] for plate in call("GET", "/belts/b0/plates")["plates"]}
+    assert after == {name: (position + 500) % 1_000_000 for name, position in before.items()}
+    assert listed(call("GET", "/belts/b0/pulls")) == tags_left
