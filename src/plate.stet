@@ -57,6 +57,18 @@ pub fn Track.after_miss(self, now: Moment) -> Track {
 }
 
 pub fn Track.without_misses_after(self, time: Moment) -> Track {
+  claim result == Track { ..self, presence: result.presence, missed_at: result.missed_at }
+
+  // A miss stands unless it, or the one before it, is known to have been counted after that time.
+  spec first_stands = not (@missed_at is some(first) and first > time)
+  claim result.presence == match @presence {
+    :missed_once if first_stands => Presence.missed_once
+    :presumed_taken(second) if first_stands => if second <= time { @presence } else { :missed_once }
+    else => :seen
+  }
+
+  claim result.missed_at == if first_stands { @missed_at } else { none }
+
   if @missed_at is some(first) and first > time {
     Track { ..self, presence: :seen, missed_at: none }
   } else if @presence is :presumed_taken(second) and second > time {

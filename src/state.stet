@@ -174,22 +174,33 @@ fn serving_on(row: Plate?) -> Serving? { (try row).serving }
 
 // If a belt stops, starts, or gets a new speed, section or layout, each of its plates goes on from
 // where it was at that moment. A stop or a start leaves it as far behind that as it may have been,
-// and after any other change it isn't behind at all.
+// and after any other change it isn't behind at all. That moment is now, except for a stop that's
+// reported late, which alone takes back any misses.
 spec fn keeps_plates_in_place(before: State, after: State, now: Moment) -> Bool {
   every tag: Text {
     if before.plates.row(tag)?.track is some(track)
         and before.belts.row(track.belt) is some(was)
         and after.belts.row(track.belt) != was {
       after.belts.row(track.belt) is some(belt)
-        and belt.changed_at == now
-        and if track.position_at(was, now) returns position
-            and track.max_lag_at(was, now) returns lag {
+        and (belt.changed_at == now or is_late_stop(was, belt, now))
+        and if track.position_at(was, belt.changed_at) returns position
+            and track.max_lag_at(was, belt.changed_at) returns lag {
+              as_of = belt.changed_at
+              kept = if as_of < now { track.without_misses_after(as_of) } else { track }
               keeps_lag = belt.layout == was.layout and belt.motion.closed == was.motion.closed
               max_lag = if keeps_lag { lag } else { 0 }
-              after.plates.row(tag)?.track == Track { ..track, position, as_of: now, max_lag }
+              after.plates.row(tag)?.track == Track { ..kept, position, as_of, max_lag }
             }
     }
   }
+}
+
+spec fn is_late_stop(was: Belt, belt: Belt, now: Moment) -> Bool {
+  was.motion.is_running
+    and not belt.motion.is_running
+    and belt.layout == was.layout
+    and belt.motion.closed == was.motion.closed
+    and max(was.changed_at, now - 30m) <= belt.changed_at < now
 }
 
 spec fn has_no_later_era(state: State) -> Bool {

@@ -23,10 +23,10 @@ pub fn change_belt(edit state: State, name: Str, belt: Belt, is_backdated: Bool 
   claim if succeeds { state.belts.row(name) == belt }
 
   // Each of the belt's plates goes on from where it was at that moment. It may still be behind that
-  // only after a stop or a start. Nothing else about any plate changes.
+  // only after a stop or a start. Nothing else about any plate changes, but for those misses.
   claim if succeeds and old_belt is some(was) {
     every tag: Text {
-      state.plates.row(tag) == carried((old state).plates.row(tag), name, was, belt)
+      state.plates.row(tag) == carried((old state).plates.row(tag), name, was, belt, is_backdated)
     }
   }
 
@@ -56,7 +56,8 @@ pub fn change_belt(edit state: State, name: Str, belt: Belt, is_backdated: Bool 
       }
 
       invariant every other in tags[..done] {
-        state.plates.row(other) == carried((old state).plates.row(other), name, was, belt)
+        state.plates.row(other)
+          == carried((old state).plates.row(other), name, was, belt, is_backdated)
       }
 
       _ = state.plates.update(tag, plate => {
@@ -78,14 +79,15 @@ pub fn change_belt(edit state: State, name: Str, belt: Belt, is_backdated: Bool 
   state.belts.put(name, belt)
 }
 
-spec fn carried(row: Plate?, name: Str, was: Belt, belt: Belt) -> Plate? {
+spec fn carried(row: Plate?, name: Str, was: Belt, belt: Belt, is_backdated: Bool) -> Plate? {
   plate = try row
   if plate.track.belt != name { return plate }
   as_of = belt.changed_at
   position = plate.track.position_at(was, as_of)
   is_reshaped = belt.layout != was.layout or belt.motion.closed != was.motion.closed
   max_lag = if is_reshaped { 0 } else { plate.track.max_lag_at(was, as_of) }
-  Plate { ..plate, track: Track { ..plate.track, position, as_of, max_lag } }
+  track = if is_backdated { plate.track.without_misses_after(as_of) } else { plate.track }
+  Plate { ..plate, track: Track { ..track, position, as_of, max_lag } }
 }
 
 // A reader's or a tablet's clock may be this far ahead of the server's.
@@ -96,17 +98,63 @@ const max_stop_delay = 30m
 // Stops a belt from the time when it's said to have really stopped. A plate that has been placed
 // since then stays put, as its estimate never runs backward.
 pub fn stop_belt_at(edit state: State, name: Str, claimed: Moment, now: Moment) {
+  spec old_belt = (old state).belts.row(name)
+  spec since = min(claimed.round_down(1ms), now)
+  spec is_running = old_belt?.motion.is_running == true
+
+  claim succeeds
+    == (now - 30m <= since
+      and claimed <= now + 5s
+      and old_belt is some(was)
+      and not (is_running and since < was.changed_at))
+  claim if fails or not is_running { identical(state, old state) }
+
+  // The belt is stopped from that time, and its plates go back to then.
+  claim if succeeds and is_running and old_belt is some(was) {
+    state.belts.row(name) is some(belt)
+      and belt
+        == Belt { ..was, motion: Motion { ..was.motion, is_running: false }, changed_at: since }
+      and every tag: Text {
+        state.plates.row(tag) == carried((old state).plates.row(tag), name, was, belt, since < now)
+      }
+  }
+
+  // These don't go by that rule. However long the belt stands, no estimate has any of its travel
+  // since then, and no plate is off the lists for a miss since then.
+  claim if succeeds
+      and is_running
+      and old_belt is some(was)
+      and state.belts.row(name) is some(belt) {
+    every tag: Text {
+      if (old state).plates.row(tag)?.track is some(before) and before.belt == name {
+        state.plates.row(tag)?.track is some(track)
+          and not (track.presence is :presumed_taken(taken_at) and since < taken_at <= now)
+          and every time: Moment {
+            track.position_at(belt, time) == before.position_at(was, since)
+          }
+      }
+    }
+  }
+
+  // Nothing that a serving's age or expiry goes by is changed.
+  claim every tag: Text {
+    state.plates.row(tag)?.serving == (old state).plates.row(tag)?.serving
+  }
+
+  claim identical(state.dishes, (old state).dishes) and state.timeline == (old state).timeline
+
   error.check(claimed <= now + max_clock_lead, "The stop is in the future.", code: "clock_ahead")
-  error.check(now - claimed <= max_stop_delay, "The stop is over 30 minutes ago.", code: "too_old")
+  at = min(claimed.round_down(1ms), now)
+  error.check(now - at <= max_stop_delay, "The stop is over 30 minutes ago.", code: "too_old")
   was = error.found(state.belts.get(name))
   if not was.motion.is_running { return }
 
   // The belt's earlier motion isn't kept, so its plates can't be taken back any further.
-  at = min(claimed.round_down(1ms), now)
   if at < was.changed_at {
     fail error.conflict("The belt has changed since that time.", code: "belt_changed")
   }
 
+  if was.layout.flaw(was.motion.closed) is not none { panic("a stored belt is sound") }
   motion = Motion { ..was.motion, is_running: false }
   change_belt(edit state, name, Belt { ..was, motion, changed_at: at }, is_backdated: at < now)
 }
@@ -314,7 +362,10 @@ spec fn if_missed(
   }
 
   match plate.track.presence {
-    :seen => Plate { ..plate, track: Track { ..plate.track, presence: :missed_once } }
+    :seen => Plate {
+      ..plate,
+      track: Track { ..plate.track, presence: :missed_once, missed_at: now },
+    }
     :missed_once if plate.serving is none => none
     :missed_once => Plate {
       ..plate,
