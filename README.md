@@ -35,7 +35,7 @@ A manager may do all that staff may, and staff all that readers may. Positions a
 | `PUT /dishes/:dish` | manager | Sets `limit_seconds`, `notice_seconds` (300 if left out) and `on_menu` (true) |
 | `PUT /belts/:belt` | manager | Sets a belt's layout, as above, with `slack_seconds` from 0 to 600 (0). A new belt is stopped |
 | `GET /dishes`, `GET /belts` | staff | Lists them |
-| `POST /belts/:belt/start`, `/stop` | staff | Says that the belt has started or stopped |
+| `POST /belts/:belt/start`, `/stop` | staff | Says that the belt has started or stopped. A stop may have `at`, the time when it really did (now) |
 | `POST /belts/:belt/shorten`, `/restore` | staff | Closes the section from `from_mm` up to `to_mm`, or opens it again |
 | `POST /servings` | staff | Registers a `tag` with a `dish` on a `belt`, at `position_mm` (0). Returns the serving's `id` |
 | `GET /servings/:id` | staff | Shows a serving, and how it ended: `pulled`, `taken`, `presumed_taken` or `replaced` |
@@ -58,6 +58,15 @@ If the server's clock is set back, the food that's out has an unknown age: it's 
 
 A chef's device should send an `idempotency-key` header, so that a retry doesn't start a second serving. Each caller's name may use 100,000 keys in a day, which is too few for a busy reader.
 
+## Reporting a stop late
+Staff can see to a jam first, and then say when the belt really stopped. With the belt from above, once it has run for a few minutes:
+
+    call /belts/main/stop --json "{\"at\": \"$(date -u -d '2 minutes ago' +%FT%TZ)\"}"
+
+The belt's `since` is then that time, and each plate goes back to where its estimate was. One that has been registered or read since stays where that put it. Misses that readers have counted since are taken back, so plates that only looked taken because of the jam are on the lists again. **A stray that was forgotten meanwhile isn't, until it's read again.** The food has aged all along.
+
+An `at` that's over 30 minutes ago, over 5 s ahead or not a time gets 400. On a running belt, one that's before its `since` gets 409, so report a stop before you shorten the belt or change its layout. **A stop that's refused leaves the belt running,** so send it again with the earliest time that's allowed, or with no `at`. A stop on a stopped belt changes nothing, so its time can't be corrected afterwards.
+
 ## Choosing the slack
 No belt runs exactly at its setting. With no slack, a plate that's a little behind its estimate is listed as it comes by a lap too early, and has left the list when it's really due. With `slack_seconds`, it joins and leaves a station's list that much later. It's marked `overdue` while its estimate is past the station, and staff should still look out for it.
 
@@ -74,7 +83,8 @@ The numbers are those of the rules in NOTES.md. A plate is *on a belt* here if t
 - **A plate that's behind (10).** While its belt runs, and its estimate and limit are left alone, a plate is due at its station from when its estimate gets there until that's the slack past it. If it wasn't due already, it isn't due until its estimate is more than the slack past that station a lap earlier.
 - **The pull lists (1, 2).** In the reply for a whole belt, each plate that's due is on exactly one list, its station's or `by_hand`, with its own serving's id. No other plate is on any. A plate on the belt that's stranded, wouldn't last another lap, has no serving or is of unknown age is always due, whatever the slack. With `?station=`, that station's list and `by_hand` have those same plates.
 - **How a plate moves.** It goes round in order and skips the closed section, at the belt's speed, and not at all while the belt is stopped. How far it may be behind grows by as much as the belt moves, up to the slack or half a lap, and starts from nothing where a registration or a read puts it.
-- **Changes to a belt.** Whichever route or job stops, starts or shortens a belt, or gives it a new speed or layout, each of its plates goes on from where it was at that moment, with no miss added or cleared. After a stop or a start it may be as far behind as before, and after any other change it isn't behind at all.
+- **Changes to a belt.** Whichever route or job stops, starts or shortens a belt, or gives it a new speed or layout, each of its plates goes on from where it was at that moment, with no miss added or cleared. After a stop or a start it may be as far behind as before, and after any other change it isn't behind at all. Only a stop can be dated earlier than now, by at most 30 minutes and not before the belt's last change, and only such a stop takes back misses.
+- **A stop with `at` (3, 5, 12).** It's refused exactly when the belt is unknown, `at` is over 30 minutes ago or over 5 s ahead, or the belt is running and has changed since. That changes nothing, and nor does a stop on a stopped belt. Otherwise the belt is stopped from `at`, or from now if that's earlier. Each of its plates stays where its estimate was then, as far behind as it could be then, or as a later registration or read left it. None is still presumed taken for a miss that was counted between then and now, and a plate whose misses were all counted earlier keeps them. No serving, limit or age is changed.
 - **Aging (3).** A serving of known age expires at its registration plus its dish's limit, whatever the belt does. No route or job changes when a serving was made.
 - **A clock that's set back (9).** Any change that's stored over a minute behind the last one leaves every serving that was out with an unknown age. No route or job gives one an age again, and a new serving always begins with one. A plate of unknown age counts toward no dish.
 - **Servings (4).** A registration with a known dish and belt and an open position puts the new serving on its tag, and ends the tag's last one. No route or job drops a serving without ending it, changes an ending, or brings an ended serving back.
@@ -96,6 +106,7 @@ The store checks at each change that only a manager changes a dish (7), and that
 - The order of the lists, the dishes, ages, positions, times, and `late` and `overdue` marks in them, the ids on the presumed-taken list, and `plates_left` and `runs_out_at`.
 - That a belt with no slack gives the answers that it did before there was any (11), and that plates are pulled in time on a belt that really runs 2% slow or fast.
 - That a tag with no serving becomes a stray when it's read, and that moving a reader begins a new run of its reports.
+- That `at` is read from a stop's body, and that a stop without one counts from now.
 - That a layout is refused if it has no open station, or something off the belt.
 - That a serving ends an hour after it's presumed taken, and that none ends without a cause.
 - That a garbled tag doesn't spoil its report, and that a report's own date, its number and the service's start reach the proved code.
@@ -103,4 +114,4 @@ The store checks at each change that only a manager changes a dish (7), and that
 - That a set-back is found and saved between changes, and how old data's last change is dated.
 - What each route passes on from its request, roles, retried and racing requests, crashes, disk faults, and the built server at every quota.
 
-src/survey.tests also compares each plate's misses, the pull lists and the dishes to make, second by second, with a model that walks plates round. It has two belts, two dishes, four layouts, three speeds and four slacks, with stops and shortenings. Diners take and move plates, ages are lost, and readers' reports are numbered or not, and sparse, late, out of order, repeated or lost.
+src/survey.tests also compares each plate's misses, the pull lists and the dishes to make, second by second, with a model that walks plates round. It has two belts, two dishes, four layouts, three speeds and four slacks, with stops, jams that are reported late, and shortenings. Diners take and move plates, ages are lost, and readers' reports are numbered or not, and sparse, late, out of order, repeated or lost.
