@@ -83,7 +83,7 @@ The numbers are those of the rules in NOTES.md. A plate is *on a belt* here if t
 - **A plate that's behind (10).** While its belt runs, and its estimate and limit are left alone, a plate is due at its station from when its estimate gets there until that's the slack past it. If it wasn't due already, it isn't due until its estimate is more than the slack past that station a lap earlier.
 - **The pull lists (1, 2).** In the reply for a whole belt, each plate that's due is on exactly one list, its station's or `by_hand`, with its own serving's id. No other plate is on any. A plate on the belt that's stranded, wouldn't last another lap, has no serving or is of unknown age is always due, whatever the slack. With `?station=`, that station's list and `by_hand` have those same plates.
 - **How a plate moves.** It goes round in order and skips the closed section, at the belt's speed, and not at all while the belt is stopped. How far it may be behind grows by as much as the belt moves, up to the slack or half a lap, and starts from nothing where a registration or a read puts it.
-- **Changes to a belt.** Whichever route or job stops, starts or shortens a belt, or gives it a new speed or layout, each of its plates goes on from where it was at that moment, with no miss added or cleared. After a stop or a start it may be as far behind as before, and after any other change it isn't behind at all. Only a stop can be dated earlier than now, by at most 30 minutes and not before the belt's last change, and only such a stop takes back misses.
+- **Changes to a belt.** Whichever route or job stops, starts or shortens a belt, or gives it a new speed or layout, each of its plates goes on from where it was at that moment, with no miss added or cleared. After a stop or a start it may be as far behind as before, and after any other change it isn't behind at all. That moment is now, except for a stop that's reported late. That takes plates back by at most 30 minutes, and not past the belt's last change, and it alone takes back misses.
 - **A stop with `at` (3, 5, 12).** It's refused exactly when the belt is unknown, `at` is over 30 minutes ago or over 5 s ahead, or the belt is running and has changed since. That changes nothing, and nor does a stop on a stopped belt. Otherwise the belt is stopped from `at`, or from now if that's earlier. Each of its plates stays where its estimate was then, as far behind as it could be then, or as a later registration or read left it. None is still presumed taken for a miss that was counted between then and now, and a plate whose misses were all counted earlier keeps them. No serving, limit or age is changed.
 - **Aging (3).** A serving of known age expires at its registration plus its dish's limit, whatever the belt does. No route or job changes when a serving was made.
 - **A clock that's set back (9).** Any change that's stored over a minute behind the last one leaves every serving that was out with an unknown age. No route or job gives one an age again, and a new serving always begins with one. A plate of unknown age counts toward no dish.
