@@ -54,7 +54,7 @@ A reader should also number its reports, adding one for each new report and keep
 
 A repeated or older read doesn't put a pulled plate back on the lists. **A stray is remembered for an hour after it's pulled or forgotten,** and after that such a read may list it again.
 
-If the server's clock is set back, the food that's out has an unknown age: it's listed to be pulled, with a null `age_seconds` and `expires_at`. The service looks at its start, at each change and list, and once a second. **It notices only when the clock is more than a minute behind the last change that it stored.** A smaller step goes unnoticed, and makes food look younger by that much.
+If the server's clock is set back, the food that's out has an unknown age: it's listed to be pulled, with a null `age_seconds` and `expires_at`. The service looks at its start, at each change and list, and once a second. **It notices only when the clock is more than a minute behind the last change that it stored.** Any other step back goes unnoticed, and makes food look younger by that much. That can be a long step, if nothing has been registered or reported for a while.
 
 A chef's device should send an `idempotency-key` header, so that a retry doesn't start a second serving. Each caller's name may use 100,000 keys in a day, which is too few for a busy reader.
 
@@ -65,7 +65,7 @@ Staff can see to a jam first, and then say when the belt really stopped. With th
 
 The belt's `since` is then that time, and each plate goes back to where its estimate was. One that has been registered or read since stays where that put it. Misses that readers have counted since are taken back, so plates that only looked taken because of the jam are on the lists again. **A stray that was forgotten meanwhile isn't, until it's read again.** The food has aged all along.
 
-An `at` that's over 30 minutes ago, over 5 s ahead or not a time gets 400. On a running belt, one that's before its `since` gets 409, so report a stop before you shorten the belt or change its layout. **A stop that's refused leaves the belt running,** so send it again with the earliest time that's allowed, or with no `at`. A stop on a stopped belt changes nothing, so its time can't be corrected afterwards.
+An `at` that's over 30 minutes ago, over 5 s ahead or not a time gets 400. On a running belt, one that's before its `since` gets 409, so report a stop before you shorten the belt or change its layout. **A stop that's refused leaves the belt running,** so send it again with the earliest time that's allowed, or with no `at`. Plates that were presumed taken before that time then stay off the pull lists, so check the presumed-taken list by hand. A stop on a stopped belt changes nothing, so its time can't be corrected afterwards.
 
 ## Choosing the slack
 No belt runs exactly at its setting. With no slack, a plate that's a little behind its estimate is listed as it comes by a lap too early, and has left the list when it's really due. With `slack_seconds`, it joins and leaves a station's list that much later. It's marked `overdue` while its estimate is past the station, and staff should still look out for it.
@@ -77,20 +77,27 @@ Slack has two limits:
 - **Where stations are closer together than the slack, a plate that's missed at one may pass the next unlisted,** since it's still overdue at the first.
 
 ## What's proved
-The numbers are those of the rules in NOTES.md. A plate is *on a belt* here if the service has it there and doesn't presume it taken. NOTES.md says when an arrival is *ahead* and *safe*.
+The numbers point to rules in NOTES.md. Only as much of each rule is proved as is said here. NOTES.md also says when an arrival is *ahead* and *safe*. A plate is *due* when it should be on a pull list.
 
-- **Where a plate is pulled (1).** The station chosen is that of the plate's last safe arrival ahead, and it's due there only once the arrival a lap earlier isn't ahead. With no safe arrival, it's due at its first arrival ahead, or by hand if the belt is stopped. One that isn't stranded and has two laps and the slack left in it is always left on.
-- **A plate that's behind (10).** While its belt runs, and its estimate and limit are left alone, a plate is due at its station from when its estimate gets there until that's the slack past it. If it wasn't due already, it isn't due until its estimate is more than the slack past that station a lap earlier.
-- **The pull lists (1, 2).** In the reply for a whole belt, each plate that's due is on exactly one list, its station's or `by_hand`, with its own serving's id. No other plate is on any. A plate on the belt that's stranded, wouldn't last another lap, has no serving or is of unknown age is always due, whatever the slack. With `?station=`, that station's list and `by_hand` have those same plates.
+**A plate that's presumed taken is never due, and it isn't proved that it has really gone.** So rule 5 is proved only as far as "Reads", "Misses" and "A stop with `at`" say below. A plate that's still going round can be presumed taken, and expire on no pull list. REVIEWS.md shows how, with reads that are delayed across a stop, lost reports, or a reader's clock that's behind.
+
+- **Where a plate is pulled (1).** It's pulled at its last safe arrival ahead, and isn't due while it may still pass that station a lap earlier. With no safe arrival, it's due at its first arrival ahead, or by hand if the belt is stopped. A plate with two laps and the slack left in it is always left on, unless it's stranded in a closed section.
+- **A plate that's behind (10).** A plate stays due at its station until its estimate is the slack past it. A lap earlier, it doesn't become due until its estimate is more than the slack past. Both hold while the belt runs, and nothing corrects the estimate or changes the limit.
+- **The pull lists (1, 2).** In the reply for a whole belt, each plate that's due is on exactly one list, its station's or `by_hand`, with its own serving's id. No other plate is on any. A plate that's stranded, wouldn't last another lap, has no serving or is of unknown age is always due, whatever the slack. With `?station=`, that station's list and `by_hand` have those same plates.
 - **How a plate moves.** It goes round in order and skips the closed section, at the belt's speed, and not at all while the belt is stopped. How far it may be behind grows by as much as the belt moves, up to the slack or half a lap, and starts from nothing where a registration or a read puts it.
-- **Changes to a belt.** Whichever route or job stops, starts or shortens a belt, or gives it a new speed or layout, each of its plates goes on from where it was at that moment, with no miss added or cleared. After a stop or a start it may be as far behind as before, and after any other change it isn't behind at all. That moment is now, except for a stop that's reported late. That takes plates back by at most 30 minutes, and not past the belt's last change, and it alone takes back misses.
-- **A stop with `at` (3, 5, 12).** It's refused exactly when the belt is unknown, `at` is over 30 minutes ago or over 5 s ahead, or the belt is running and has changed since. That changes nothing, and nor does a stop on a stopped belt. Otherwise the belt is stopped from `at`, or from now if that's earlier. Each of its plates stays where its estimate was then, as far behind as it could be then, or as a later registration or read left it. None is still presumed taken for a miss that was counted between then and now, and a plate whose misses were all counted earlier keeps them. No serving, limit or age is changed.
+- **Changes to a belt.** Whichever route or job stops, starts or shortens a belt, or gives it a new speed or layout, each of its plates goes on from where its estimate was. After a stop or a start it may be as far behind as before, and after any other change it's taken not to be behind at all. No change adds a miss. Only a stop that's reported late takes plates or misses back, by at most 30 minutes, and not past the belt's last change.
+- **A stop with `at` (3, 5, 12).** The belt is stopped from `at`, or from now if that's earlier. Each of its plates goes back to where its estimate was then, and may be as far behind as it could be then. One that has been registered or read since stays where that put it. Misses that were counted since are taken back, though a stray that was forgotten stays so. Earlier misses stand. No serving, limit or age is changed.
+- **When that stop is refused.** It's refused exactly when the belt is unknown, `at` is over 30 minutes ago or over 5 s ahead, or the belt is running and has changed since `at`. A refusal changes nothing, and nor does a stop on a stopped belt.
 - **Aging (3).** A serving of known age expires at its registration plus its dish's limit, whatever the belt does. No route or job changes when a serving was made.
 - **A clock that's set back (9).** Any change that's stored over a minute behind the last one leaves every serving that was out with an unknown age. No route or job gives one an age again, and a new serving always begins with one. A plate of unknown age counts toward no dish.
 - **Servings (4).** A registration with a known dish and belt and an open position puts the new serving on its tag, and ends the tag's last one. No route or job drops a serving without ending it, changes an ending, or brings an ended serving back.
-- **Reads (5).** A read that's dated after a known plate's registration and all of its other reads leaves it on that belt with its serving, even if it was presumed taken, unless it's a known repeat from before a pull, an ending or a registration. Unless the belt has changed since, it also puts the plate at the reader at that time, with no misses. No other read clears a miss, unless the server's clock has been set back.
-- **Pulled plates (8).** Pulling a stray records when it went. While that's kept, no read that's dated earlier lists it again, unless the server's clock has been set back. A read that's known as a repeat from before a pull, an ending or a registration counts as if the report hadn't named the tag. Finding those repeats is only tested.
-- **Misses (5).** A report counts a miss of a plate that it doesn't name exactly when it's the first in an unbroken run to go both 10 s and the slack past a time that the plate was due at its reader. The plate has to have been due more than the slack after the run began, and since its last read, its belt's last change and the service's start. If the reader has no numbers, that's more than the slack after the start too. At its second miss a stray is forgotten, and any other plate is presumed taken. The presumed-taken list has just those. No plate is missed by a report on a stopped belt, by the first after a silence of over a minute, by one whose number doesn't follow its run's last, or in the service's first 10 s.
+- **Reads (5).** A read is new if it's dated after the plate's registration and all of its other reads, and isn't a known repeat. A new read leaves the plate on the reader's belt with its serving, even if it was presumed taken. It also puts the plate at the reader at the read's date, with no misses, unless the belt has changed since then. No other read clears a miss, unless the server's clock has been set back.
+- **Pulled plates (8).** While a pulled stray is remembered, no read that's dated before the pull lists it again, unless the server's clock has been set back. The same rule for a pulled serving is only tested. A known repeat of a read from before a pull, an ending or a registration counts as if the report hadn't named the tag. Finding those repeats is only tested.
+- **Misses (5).** At its second miss a stray is forgotten, and any other plate is presumed taken. The presumed-taken list has just those plates. No plate is missed by a report on a stopped belt, by the first after a silence of over a minute, by one whose number doesn't follow the last, or in the service's first 10 s.
+- **When a miss counts.** A report counts a miss of a plate that it doesn't name exactly when all of these hold:
+  - The plate's estimate has passed the reader since the plate was last placed, the belt last changed and the service started.
+  - That was more than the slack after the reader's unbroken run of reports began. With no numbers, it was more than the slack after the service started too.
+  - This is the run's first report to be dated both 10 s and the slack after that.
 - **Making (6).** A dish is listed exactly when it's on the menu, and none of its plates on the counted belts has a last safe arrival that's later than its notice from now. So it's listed once all of its plates expire within its notice, if not before.
 - **The stored data.** No route or job removes a dish or a belt, serves a dish or puts a plate on a belt that doesn't exist, or leaves a belt with two stations in one place.
 
@@ -109,7 +116,7 @@ The store checks at each change that only a manager changes a dish (7), and that
 - That `at` is read from a stop's body, and that a stop without one counts from now.
 - That a layout is refused if it has no open station, or something off the belt.
 - That a serving ends an hour after it's presumed taken, and that none ends without a cause.
-- That a garbled tag doesn't spoil its report, and that a report's own date, its number and the service's start reach the proved code.
+- That a garbled tag doesn't spoil its report, as long as it's valid Unicode, and that a report's own date, its number and the service's start reach the proved code.
 - That an older read doesn't bring back a serving that has ended or a stray that was forgotten, and that a stray is remembered for an hour.
 - That a set-back is found and saved between changes, and how old data's last change is dated.
 - What each route passes on from its request, roles, retried and racing requests, crashes, disk faults, and the built server at every quota.
