@@ -35,3 +35,36 @@ README.md or NOTES.md names each of these, apart from the last. I saw each one h
 11. **Should a reader's token be tied to its reader?** Gate's token moved A to another belt, by reporting as that belt's reader.
 12. **Should an old read be able to list a pulled stray?** It does if it's sent again over an hour after the pull, or after the clock has been set back.
 13. **Should a tag that isn't valid text spoil its report?** One with invalid UTF-8, or half of a surrogate pair (`"\udc80"`), gets the whole report a 400, so the good tags beside it aren't read. Other garbled tags are handed back in `untracked`.
+
+## 2027-01-07, a second review, at 90cbe5e
+I looked where the review above didn't: readers that are close together and whose clocks differ by seconds, repeats, lost reports that meet a stop, and shortenings that meet the slack. I also tried an upgrade from the data of 1ce6ec2, a full disk, each character up to U+FFFF as a tag, and 64,000 servings from start to end, half of them on eight tags and half read with a date that never changed. Those found nothing new, and nothing panicked.
+
+The belt and plate A are as above, unless a case says otherwise. In the bugs, each reader sends a dated, numbered report every second from 0 s, and names A whenever it passes. I ran each on the tests' simulated clock, and on the built server until A was presumed taken.
+
+### Bugs
+1. **A plate is missed by readers that named it, if their clocks are a few seconds behind, though the slack is far longer.**
+   - *Input.* The slack is 20 s, and the readers are gate (1,000 mm), bar (1,100 mm) and hatch (1,200 mm). Bar's and hatch's clocks are 3 s behind. A is registered at 30 s with a limit of 260 s, and runs exactly on time.
+   - *Right answer.* A is on the door's list when it arrives at 270 s, as it is if the clocks agree. NOTES.md says that a reader misses a plate by not naming it, and README.md says that the slack allows for a few seconds on the readers' clocks.
+   - *What it did.* A is presumed taken at 65 s, and again in every lap, 25 s after gate reads it. It passes the door at 270 s on no list, expires at 290 s, and passes the sink at 320 s on no list. Every report gets 200.
+   - *With right clocks too.* The readers are at 100 and 200 mm, and A is put down at 30 s and registered at 33 s, after both have named it. It's presumed taken at 55 s.
+2. **A lost numbered report counts as a miss if a reported stop follows, though the plate is well within the slack.** The first bug above is like this one, but no report is lost there.
+   - *Input.* The slack is 20 s, A's limit is 200 s, and the readers are gate (5,000 mm) and bar (5,500 mm). A is 8 s ahead of its estimate, and the two reports that name it, at 42 s and 47 s, are lost, which leaves a gap in each reader's numbers. The belt is stopped at 48 s and started at 88 s, and each is reported at once.
+   - *Right answer.* A is on the door's list when it arrives at 172 s. Rule 5 says that a lost numbered report never counts as a miss, and that a reported stop doesn't have a plate presumed taken. NOTES.md excepts a plate that's early by more than the slack, which A isn't. Without the stop, it stays listed.
+   - *What it did.* A is presumed taken at 115 s, and passes the door on no list. At 182 s it's listed at the sink, for 22 s past its limit.
+   - *The rest of rule 5 fails in the same way.* On the simulated clock, with no numbers, A is also presumed taken if the service is down from 41 s to 47 s, or if the readers are quiet from 10 s to 75 s and the belt stands until 128 s.
+3. **Sending a report again moves a plate back, and can take it off the lists, if the reader's clock is ahead.**
+   - *Input.* A's limit is 100 s, and the readers are gate (1,000 mm), bar (1,200 mm) and hatch (1,300 mm). Gate's clock is 4 s ahead, which is allowed. Its report at 10 s names A and is stored, and at 15.5 s it's sent again unchanged, as README.md says to do if no reply came.
+   - *Right answer.* The repeat changes nothing, and A is pulled at the sink at 90 s, as it is with no repeat. That read counted as made at 10 s, and bar and hatch have read A since.
+   - *What it did.* A's estimate goes back 400 mm, and at 27 s it's presumed taken. It passes the sink on no list, expires at 100 s, and is listed again at 110 s.
+   - *With gate alone.* If A's limit is 92 s, the repeat moves it from the sink's list to the door's. If 500 to 1,100 mm is closed at 13 s, when A is past it, the repeat has A listed as stranded there.
+
+### More gaps for the owner to decide
+I saw each one happen on the simulated clock. The worst come first.
+
+1. **Should a plate that may be behind in a section that's closed be listed by hand?** The slack is 20 s, and bar is at 8,500 mm. Closing 5,000 to 8,000 mm at 82 s strands A if it's 5 s behind. Its estimate runs on, it's presumed taken at 130 s, and it expires in the closed section on no pull list.
+2. **Should a registration be able to say when the plate was made?** It can't, and one with `at` gets 400. If the service is down for three minutes while a chef's device retries, A starts at age 0 when it's back. With a limit of 200 s, it's then listed for 170 s past its real limit.
+3. **Should a reader that reads nothing at all count misses?** If gate's antenna fails and it goes on sending `"tags": []`, A is presumed taken at 120 s, and expires on no pull list. So would every plate on the belt, and nobody is warned.
+4. **May a reader save up its tags between reports?** README.md's "every 30 s or sooner" can be read that way, but each tag counts as passing at the report's time. With readers at 1,000, 1,500 and 2,000 mm that report at 29, 28 and 27 s and every 30 s after, A is presumed taken from 58 s until after its limit of 100 s.
+5. **Should a start take an `at`, or refuse one?** Staff who clear a jam may report the start late too. Its `at` gets 200 and is ignored, so one that's a minute late leaves A's estimate 6,000 mm behind until it's read.
+6. **Should each belt have its own quota of strays?** A burst of 1,000 false tags on a stopped belt is never forgotten. Two hours later, a real plate with no serving on another belt is on no list, and only its reader is told.
+7. **Should a plate whose estimate stands still after a set-back be listed by hand?** With no readers and the clock set back 10 minutes, A stays 40 s from the door for that long, while it really goes round.
