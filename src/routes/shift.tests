@@ -1,0 +1,71 @@
+// For scenes in which a real plate goes round, past readers that each send a dated report every
+// second. The belt is the sample one, and is started at 0 s.
+import json
+import server/scenarios { main_host }
+import ../belt { Fixture, Layout, Millimeters, Slack }
+import ../name { Name }
+import ../samples
+import ./restaurant { manager, moment_at, reader, serve, set_dish, staff, with_server }
+import ./stopwatch { Stopwatch }
+
+// A reader, and how many seconds its clock is ahead.
+pub data Post { name: Name, position_mm: Millimeters, lead: Int = 0 }
+
+pub data Shift {
+  clock: Stopwatch,
+  posts: List<Post>,
+  second: Int = 0,
+  is_running: Bool = true,
+  plate_mm: Int? = none,  // where the plate with tag "a" really is
+  taken_at: Int? = none,  // the first second at which it was presumed taken
+}
+
+pub fn during_shift(slack_seconds: Slack, limit: Int, posts: List<Post>, scene: fn(edit Shift)) {
+  with_server(() => {
+    main_host().set_clock_speed(0)
+    set_dish("tuna", limit)
+    readers = posts.map(post => Fixture { name: post.name, position_mm: post.position_mm })
+    layout = Layout { ..samples.layout, readers, slack_seconds }
+    expect manager().put("/belts/main", json.encode(layout)).status() == 200
+    zero = moment_at(staff().post("/belts/main/start", ""), "since")
+    var shift = Shift { clock: Stopwatch { zero }, posts }
+    shift.report()
+    scene(edit shift)
+  })
+}
+
+// Puts the plate down at the kitchen, and registers it.
+pub fn Shift.serve(edit self) {
+  @plate_mm = 0
+  _ = serve("a")
+}
+
+pub fn Shift.run_to(edit self, second: Int) {
+  while @second < second {
+    @second += 1
+    @clock.go_to(@second)
+    if @is_running { @plate_mm = @plate_mm.map(mm => (mm + 100) % 10_000) }
+    @report()
+    if @taken_at is none and staff().get("/belts/main/presumed-taken").int_at("plates.size") > 0 {
+      @taken_at = @second
+    }
+  }
+}
+
+// Runs on to that second, and returns the lines of the pull lists.
+pub fn Shift.pulls_at(edit self, second: Int) -> List<Text> {
+  @run_to(second)
+  @clock.pulls_at(second)
+}
+
+fn Shift.report(edit self) {
+  for post in @posts {
+    tags: List<Text> = if @is_running and @plate_mm == post.position_mm { ["a"] } else { [] }
+    at = @clock.zero + (@second + post.lead) * 1s
+    send(post.name, json.object().put("tags", tags).put("at", at).put("number", @second).finish())
+  }
+}
+
+fn send(name: Str, body: Str) {
+  expect reader().post("/belts/main/readers/{name}/reports", body).status() == 200
+}
