@@ -12,6 +12,7 @@ import server/saved_state_disk
 import ./access
 import ./clock
 import ./lifecycle
+import ./namings
 import ./routes/belts
 import ./routes/dishes
 import ./routes/lists
@@ -35,6 +36,13 @@ fn add_routes(edit router: http.Router<Text>) {
       database,
       state => state.gone_strays.times(it => it.dropped),
       lifecycle.drop_gone_stray,
+    )
+  )
+  router.background(
+    () => jobs.when_due(
+      database,
+      state => state.namings.times(it => it.kept_until),
+      namings.keep_or_drop,
     )
   )
 }

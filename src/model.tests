@@ -32,6 +32,8 @@ fn Ring.lap(self) -> Int {
 
 fn Ring.counted_slack(self) -> Int { min(@slack, @lap() / 2) }
 
+fn Ring.grace(self) -> Int { max(@counted_slack(), 10_000) }
+
 pub fn Ring.next_cell(self, cell: Int) -> Int {
   var next = (cell + 1) % @plan.cells
   while not @is_open(next) { next = (next + 1) % @plan.cells }
@@ -192,6 +194,22 @@ fn Room.read(edit self, tag: Str, belt: Str, reader: Int, at: Int) {
   for time in max(at, ring.changed) + beat..=@now by beat { piece.move_on(ring, time) }
 }
 
+// Whether the message's reader named the tag near enough to when it was due. A read from before the
+// belt last changed counts from then.
+fn has_named(
+  heard: Set<(Text, Text, Int, Text)>,
+  message: Message,
+  tag: Str,
+  ring: Ring,
+  due: Int,
+) -> Bool {
+  heard.any(
+    ((belt, reader, at, named)) => (belt, reader) == (message.belt, message.reader)
+      and named == tag
+      and (max(at, ring.changed) - due).abs() <= ring.grace()
+  )
+}
+
 fn Room.count_misses(edit self, message: Message) {
   key = (message.belt, message.reader)
   new_run = Run { first: message.at, last: message.at, number: message.number }
@@ -203,14 +221,16 @@ fn Room.count_misses(edit self, message: Message) {
   }
 
   @runs[key] = Run { first, last: max(last, message.at), number: message.number }
-  slack = @belts[message.belt].counted_slack()
+  ring = @belts[message.belt]
+  slack = ring.counted_slack()
   for tag in @pieces.keys() {
     edit piece = @pieces[tag]
     is_missed = piece.belt == message.belt
       and piece.passes.any(
         ((reader, time)) => reader == message.reader
           and time > first + slack
-          and last < time + max(slack, 10_000) <= message.at
+          and last < time + ring.grace() <= message.at
+          and not has_named(@heard, message, tag, ring, time)
       )
     if is_missed and not piece.is_presumed_taken() { piece.misses.push(@now) }
   }

@@ -4,6 +4,7 @@ import server/store
 import ./access
 import ./belt { Belt }
 import ./dish { Dish }
+import ./namings { Naming }
 import ./plate { Ending, GoneStray, Plate, Serving, Track }
 import ./repeats { Stamp }
 import ./timeline { Timeline }
@@ -19,6 +20,8 @@ pub type State {
   pub gone_strays: store.Table<Text, GoneStray, store.OnDisk, GoneIndexes> = store.Table(),
   pub last_reads: store.Table<Text, List<Stamp>> = store.Table(),               // by tag
   pub overtaken: store.Table<Stamp, List<Text>, store.OnDisk> = store.Table(),  // tags, by report
+  // by tag, belt and reader
+  pub namings: store.Table<(Text, Text, Text), Naming, store.OnDisk, NamingIndexes> = store.Table(),
   pub timeline: Timeline = Timeline {},
 }
 
@@ -56,6 +59,14 @@ GoneIndexes is store.Indexes<Text, GoneStray> {
   fn add_keys(edit self, _tag: Text, stray: GoneStray) { @dropped.add(stray.dropped_at()) }
 }
 
+pub data NamingIndexes { pub kept_until: store.Due }
+
+NamingIndexes is store.Indexes<(Text, Text, Text), Naming> {
+  fn add_keys(edit self, _key: (Text, Text, Text), naming: Naming) {
+    @kept_until.add(naming.kept_until)
+  }
+}
+
 const max_dishes = 2_000
 const max_belts = 100
 const max_servings = 10_000
@@ -77,6 +88,7 @@ pub State is saved_state.Stored {
       gone_strays: _,
       last_reads: _,
       overtaken: _,
+      namings: _,
       timeline,
     } = after
 

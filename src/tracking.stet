@@ -3,6 +3,7 @@ import error
 import ./belt { Belt, Motion }
 import ./course { Position }
 import ./lifecycle
+import ./namings
 import ./plate { Plate, Presence, Track }
 import ./repeats { Stamp }
 import ./state { State }
@@ -225,7 +226,8 @@ pub fn record(edit state: State, report: Report, up_since: Moment, now: Moment) 
   }
 
   // A plate that the report doesn't name, or whose read was overtaken, stays where it is. It's
-  // missed exactly if it was due at the reader in the time that the report vouches for.
+  // missed exactly if it was due at the reader in the time that the report vouches for, and
+  // nothing excuses that.
   claim if succeeds and reader_of(old state, report) is some((belt, reader)) {
     every tag: Text {
       if not report.tags.has(tag) or is_overtaken(old state, report, tag) {
@@ -235,6 +237,7 @@ pub fn record(edit state: State, report: Report, up_since: Moment, now: Moment) 
           belt,
           reader,
           watch.vouched_for(old_watch, report, belt.slack_time(), up_since, now),
+          last_named(old state, tag, report),
           now,
         )
       }
@@ -260,7 +263,9 @@ pub fn record(edit state: State, report: Report, up_since: Moment, now: Moment) 
   reader = error.found(belt.layout.readers.first_where(fixture => fixture.name == report.reader))
   overtaken: List<Text> = report.stamp().map(stamp => repeats.overtaken_tags(state, stamp)) else []
   tags = report.tags.filter(tag => not overtaken.has(tag))
-  untracked = place_tags(edit state, Report { ..report, tags }, belt, reader.position(), now)
+  reads = Report { ..report, tags }
+  untracked = place_tags(edit state, reads, belt, reader.position(), now)
+  namings.note(edit state, reads, now)
   if report.stamp() is some(stamp) { repeats.note_reads(edit state, stamp, tags, now) }
   count_misses(edit state, report, belt, reader.position(), up_since, now)
   untracked
@@ -269,6 +274,10 @@ pub fn record(edit state: State, report: Report, up_since: Moment, now: Moment) 
 // Whether this read has been sent before, and the tag's plate was then taken off.
 spec fn is_overtaken(state: State, report: Report, tag: Text) -> Bool {
   report.stamp() is some(stamp) and state.overtaken.row(stamp) is some(tags) and tags.has(tag)
+}
+
+spec fn last_named(state: State, tag: Text, report: Report) -> Moment? {
+  state.namings.row((tag, report.belt, report.reader))?.at
 }
 
 spec fn went_since(state: State, tag: Text, report: Report, now: Moment) -> Bool {
@@ -353,10 +362,11 @@ spec fn if_missed(
   belt: Belt,
   reader: Position,
   vouched: Period?,
+  named_at: Moment?,
   now: Moment,
 ) -> Plate? {
   plate = try row
-  period = vouched else return plate
+  period = vouched?.unexcused(belt, named_at, now) else return plate
   if plate.track.belt != name or not watch.passes(plate.track, belt, reader, period) {
     return plate
   }
@@ -461,8 +471,15 @@ fn count_misses(
   spec period_heard = watch.vouched_for(old_watch, report, belt.slack_time(), up_since, now)
   claim state.watches.row((report.belt, report.reader)) == watch.watch_after(old_watch, report, now)
   claim every tag: Text {
-    state.plates.row(tag)
-      == if_missed((old state).plates.row(tag), report.belt, belt, reader, period_heard, now)
+    state.plates.row(tag) == if_missed(
+      (old state).plates.row(tag),
+      report.belt,
+      belt,
+      reader,
+      period_heard,
+      last_named(old state, tag, report),
+      now,
+    )
   }
 
   key = (report.belt, report.reader)
@@ -487,13 +504,24 @@ fn count_misses(
     }
 
     invariant every other in tags[..done] {
-      state.plates.row(other)
-        == if_missed((old state).plates.row(other), report.belt, belt, reader, period, now)
+      state.plates.row(other) == if_missed(
+        (old state).plates.row(other),
+        report.belt,
+        belt,
+        reader,
+        period,
+        last_named(old state, other, report),
+        now,
+      )
     }
 
     prove tags[done] == tag and not tags[..done].has(tag)
     if plate.track.presence is :presumed_taken(_) { continue }
+
+    // Few plates are due, and only those are looked up on the disk.
     if not watch.was_due(plate.track, belt, reader, period) { continue }
+    unexcused = period.unexcused(belt, namings.last(state, tag, report), now)
+    if not watch.was_due(plate.track, belt, reader, unexcused) { continue }
 
     track = plate.track.after_miss(now)
     if plate.serving is none and track.presence is :presumed_taken(_) {
@@ -506,7 +534,7 @@ fn count_misses(
 
 // Whether something happened after the report's time. An event that's later than `now` was saved
 // before the clock was set back, and mustn't make new reports look old.
-fn is_outdated(report: Report, event: Moment, now: Moment) -> Bool { report.at < event <= now }
+pub fn is_outdated(report: Report, event: Moment, now: Moment) -> Bool { report.at < event <= now }
 
 // A read that was dated ahead counted as made when it came, so its repeat can look newer.
 fn may_be_repeat(report: Report, track: Track, now: Moment) -> Bool {

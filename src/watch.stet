@@ -8,9 +8,8 @@ import ./tracking { Report }
 // A reader that's quiet for longer than this is taken to have been down.
 const max_silence = 60s
 
-// How long after its expected time a plate may pass a reader without being missed, on a belt with
-// less slack than this.
-const min_grace = 10s
+// How long before or after a plate is due a reader may name it, and not have missed it.
+fn grace_for(slack: Duration) -> Duration { max(slack, 10s) }
 
 // A reader's unbroken run of reports. `number` is the last one's, and `dated` is the latest of
 // their dates, which is after `heard_at` if the reader's clock is ahead. Old data has neither.
@@ -63,7 +62,7 @@ pub fn hear(
 
   // A plate that was due soon after a lost report may have come early, and been in it. Only numbers
   // can show that none was lost while the service was down.
-  grace = max(slack, min_grace)
+  grace = grace_for(slack)
   var after = max(was.since + slack, was.heard_at - grace)
 
   // A start that's later than `now` was before the clock was set back.
@@ -78,6 +77,21 @@ pub fn hear(
 fn Watch.is_followed_by(self, report: Report) -> Bool {
   number = report.number else return @number is none
   @number is some(last) and number - 1 == last and @since <= report.at
+}
+
+// The part of the period in which it's a miss for a plate to have been due, if the reader last
+// named it at `named_at`. A time that's later than `now` was before the clock was set back.
+pub fn Period.unexcused(self, belt: Belt, named_at: Moment?, now: Moment) -> Period {
+  var after = @after
+
+  // The belt's earlier motion isn't kept, so it may have stood still from the read until it
+  // changed.
+  if named_at is some(named) and named <= now {
+    runs_from = if named < belt.changed_at <= now { belt.changed_at } else { named }
+    after = max(after, runs_from + grace_for(belt.slack_time()))
+  }
+
+  Period { ..self, after }
 }
 
 // Whether the plate should have reached the reader during the period, and since it was last placed.

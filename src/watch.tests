@@ -1,5 +1,6 @@
 import ./belt { Slack }
-import ./plate { Presence }
+import ./lifecycle
+import ./plate { Presence, Serving }
 import ./samples {
   at, open_restaurant, report, running, serve, shortened, stopped, switch_to, with_slack,
 }
@@ -192,4 +193,45 @@ test "a plate may have come early while the service was down, unless numbers sho
   }
 
   expect presence(state) == if is_missed { :missed_once } else { :seen }
+}
+
+// The plate is due at the gate at 110 s. The read comes too late to move it.
+test "a read that doesn't move a plate excuses its reader for the slack or 10 s, and no other" {
+  (slack, earliest) = each((0, 100s), (20, 90s))
+  (reader, too_early_by) = each(("gate", 0s), ("gate", 1ms), ("window", 0s))
+  var state = open_restaurant()
+  switch_to(edit state, with_slack(running(), slack), 0s)
+  lifecycle.begin(
+    edit state,
+    "a",
+    Serving { id: "1", dish: "tuna", made_at: at(105s) },
+    "main",
+    500_000,
+  )
+  see_nothing(edit state, ["gate"], 60, 105)
+  for named in [earliest - too_early_by, 70s] {
+    report(edit state, reader, ["a"], named, 105s - named)
+  }
+
+  see_nothing(edit state, ["gate"], 106, 140)
+  expect presence(state)
+    == if reader == "gate" and too_early_by == 0s { :seen } else { :missed_once }
+}
+
+test "a reader doesn't miss a plate that it named when there was no room for a stray" {
+  var state = open_restaurant()
+  report(edit state, "window", List.filled_by(1_000, number => "{number}"), 0s)
+  named = Report { belt: "main", reader: "gate", tags: ["a"], at: at(1s) }
+  expect tracking.record(edit state, named, at(0s), at(1s)) == ["a"]
+  serve(edit state, "a", 1s)
+  report(edit state, "gate", [], 30s)
+  expect presence(state) == :seen
+}
+
+test "a read from before the clock was set back excuses nothing" {
+  var state = open_restaurant()
+  report(edit state, "gate", ["a"], 0s)
+  serve(edit state, "a", -1h)
+  see_nothing(edit state, ["gate"], -3_600, -3_580)
+  expect presence(state) == :missed_once
 }

@@ -52,6 +52,14 @@ pub fn Shift.run_to(edit self, second: Int) {
   }
 }
 
+// Stops or starts the belt at that second, and says so at once.
+pub fn Shift.set_running(edit self, second: Int, is_running: Bool) {
+  @run_to(second)
+  @is_running = is_running
+  action = if is_running { "start" } else { "stop" }
+  expect staff().post("/belts/main/{action}", "").status() == 200
+}
+
 // Runs on to that second, and returns the lines of the pull lists.
 pub fn Shift.pulls_at(edit self, second: Int) -> List<Text> {
   @run_to(second)
