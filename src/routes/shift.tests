@@ -11,11 +11,17 @@ import ./stopwatch { Stopwatch }
 // A reader, and how many seconds its clock is ahead.
 pub data Post { name: Name, position_mm: Millimeters, lead: Int = 0 }
 
+// What becomes of the reports that are sent now.
+pub type Network = up | holding | losing
+
 pub data Shift {
   clock: Stopwatch,
   posts: List<Post>,
-  second: Int = 0,
+  second: Int = -1,  // that of the last reports
   is_running: Bool = true,
+  is_numbered: Bool = true,
+  network: Network = :up,
+  held: List<(Text, Text)> = [],
   plate_mm: Int? = none,  // where the plate with tag "a" really is
   taken_at: Int? = none,  // the first second at which it was presumed taken
 }
@@ -29,14 +35,14 @@ pub fn during_shift(slack_seconds: Slack, limit: Int, posts: List<Post>, scene: 
     expect manager().put("/belts/main", json.encode(layout)).status() == 200
     zero = moment_at(staff().post("/belts/main/start", ""), "since")
     var shift = Shift { clock: Stopwatch { zero }, posts }
-    shift.report()
     scene(edit shift)
   })
 }
 
-// Puts the plate down at the kitchen, and registers it.
-pub fn Shift.serve(edit self) {
-  @plate_mm = 0
+// Registers the plate at the kitchen at that second, and puts it on the belt.
+pub fn Shift.serve(edit self, second: Int = 0, seconds_early: Int = 0) {
+  @run_to(second)
+  @plate_mm = seconds_early * 100
   _ = serve("a")
 }
 
@@ -60,6 +66,12 @@ pub fn Shift.set_running(edit self, second: Int, is_running: Bool) {
   expect staff().post("/belts/main/{action}", "").status() == 200
 }
 
+// The network is in this state for the reports of that second on.
+pub fn Shift.set_network(edit self, second: Int, network: Network) {
+  @run_to(second - 1)
+  @network = network
+}
+
 // Runs on to that second, and returns the lines of the pull lists.
 pub fn Shift.pulls_at(edit self, second: Int) -> List<Text> {
   @run_to(second)
@@ -70,7 +82,13 @@ fn Shift.report(edit self) {
   for post in @posts {
     tags: List<Text> = if @is_running and @plate_mm == post.position_mm { ["a"] } else { [] }
     at = @clock.zero + (@second + post.lead) * 1s
-    send(post.name, json.object().put("tags", tags).put("at", at).put("number", @second).finish())
+    var body = json.object().put("tags", tags).put("at", at)
+    if @is_numbered { body = body.put("number", @second) }
+    if @network is not :losing { @held.push((post.name, body.finish())) }
+  }
+
+  if @network is :up {
+    for (name, body) in replace(edit @held, []) { send(name, body) }
   }
 }
 

@@ -14,8 +14,7 @@ test "readers whose clocks are a little behind don't miss a plate that they name
   ]
 
   during_shift(each(20, 0), 260, posts, shift => {
-    shift.run_to(30)
-    shift.serve()
+    shift.serve(30)
     expect shift.pulls_at(269) == ["a at door by 270"] and shift.taken_at is none
   })
 }
@@ -38,6 +37,7 @@ test "readers don't miss a plate that they named just before it was registered" 
 
 test "a read still counts for its reader after the belt has stood for hours, and a restart" {
   during_shift(0, 86_400, by_the_kitchen, shift => {
+    shift.run_to(0)
     shift.plate_mm = 0
     shift.run_to(3)
     _ = restaurant.serve("a")
@@ -53,5 +53,82 @@ test "a read still counts for its reader after the belt has stood for hours, and
     shift.set_running(shift.second + 5, true)
     shift.run_to(shift.second + 20)
     expect shift.taken_at is none
+  })
+}
+
+// A plate that's 8 s early passes these at 42 s and 47 s.
+const midway: List<Post> = [
+  Post { name: "gate", position_mm: 5_000 },
+  Post { name: "bar", position_mm: 5_500 },
+]
+
+test "an early plate stays listed if its reads are held up until the belt has stopped" {
+  set_time_limit(120s)
+  during_shift(20, 150, midway, shift => {
+    shift.serve(seconds_early: 8)
+    shift.set_network(41, :holding)
+    shift.set_running(48, false)
+    shift.set_network(50, :up)
+    shift.set_running(60, true)
+    expect shift.pulls_at(94) == ["a at sink by 102"]
+    shift.run_to(200)
+    expect shift.taken_at is none
+  })
+}
+
+test "an early plate stays listed if its reads are lost just before a stop" {
+  set_time_limit(120s)
+  is_numbered = each(true, false)
+  during_shift(20, 200, midway, shift => {
+    shift.is_numbered = is_numbered
+    shift.serve(seconds_early: 8)
+    if is_numbered {
+      shift.set_network(42, :losing)
+      shift.set_network(43, :up)
+      shift.set_network(47, :losing)
+    } else {
+      shift.run_to(40)
+      scenarios.kill()
+      shift.second = 47
+      shift.plate_mm = 5_500
+      scenarios.move_clock(7s)
+      scenarios.start([])
+    }
+
+    shift.set_network(48, :up)
+    shift.set_running(48, false)
+    shift.set_running(88, true)
+    expect shift.pulls_at(172) == ["a at door by 180"] and shift.taken_at is none
+  })
+}
+
+test "an early plate stays listed if its readers are quiet from before a stop" {
+  set_time_limit(120s)
+  during_shift(20, 200, midway, shift => {
+    shift.is_numbered = false
+    shift.serve(seconds_early: 8)
+    shift.set_network(10, :losing)
+    shift.set_running(48, false)
+    shift.set_network(76, :up)
+    shift.set_running(128, true)
+    shift.run_to(250)
+    expect shift.taken_at is none
+  })
+}
+
+test "an eaten plate is presumed taken at most a lap later for a stop" {
+  set_time_limit(120s)
+  is_stopped = each(false, true)
+  during_shift(20, 900, midway, shift => {
+    shift.serve()
+    shift.run_to(5)
+    shift.plate_mm = none
+    if is_stopped {
+      shift.set_running(48, false)
+      shift.set_running(60, true)
+    }
+
+    shift.run_to(187)
+    expect shift.taken_at is some(second) and if is_stopped { second <= 187 } else { second == 75 }
   })
 }
