@@ -1,34 +1,41 @@
 // Sends a real plate round past readers that number their reports and name it as it passes, and
 // expects that none of them ever misses it. This doesn't use the service's rules, or the model's.
-import ./belt { Belt, Fixture, Layout, Motion, Slack }
+import ./belt { Belt, Fixture, Layout, Motion, Section, Slack }
 import ./lifecycle
 import ./samples { at, layout, main_belt, open_restaurant, running, serve, switch_to }
 import ./state { State }
 import ./tracking { Report }
 import ./watch { Number }
 
-// The readers are close together, and to the kitchen. `lead` is how far one's clock is ahead.
+// The readers are close together, a little after `Circuit.start_mm`. `lead` is how far one's clock
+// is ahead.
 type Decimeters = Int where 1 <= it <= 12
 type Lead = Int where -4 <= it <= 2
 data Post { position: Decimeters, lead: Lead }
 
+type Network = up | holding | losing
+
 type Circuit {
   state: State,
   posts: [Post; 3],
+  start_mm: Int,
   second: Int = 0,
+  network: Network = :up,
+  mended_at: Int = 0,  // when the network is up again
+  held: List<Report> = [],
   plate_mm: Int? = none,  // where the plate with tag "a" really is
 }
 
-fn Circuit.new(slack_seconds: Slack, posts: [Post; 3]) -> Circuit {
+fn Circuit.new(slack_seconds: Slack, posts: [Post; 3], start_mm: Int = 0) -> Circuit {
   readers = List.filled_by(3, index => Fixture {
     name: "{index}",
-    position_mm: posts[index].position * 100,
+    position_mm: start_mm + posts[index].position * 100,
   })
 
   var state = open_restaurant()
   belt = Belt { ..running(), layout: Layout { ..layout, readers, slack_seconds } }
   switch_to(edit state, belt, 0s)
-  Circuit { state, posts }
+  Circuit { state, posts, start_mm }
 }
 
 fn Circuit.time(self) -> Duration { @second * 1s }
@@ -39,7 +46,8 @@ fn Circuit.move_plate(edit self) -> List<Int> {
   var passed = List<Int>()
   if not belt.motion.is_running { return passed }
   for _ in 0..belt.layout.speed_mm_per_second / 20 {
-    next = ((@plate_mm else break) + 20) % 10_000
+    var next = ((@plate_mm else break) + 20) % 10_000
+    if belt.motion.closed is some(closed) and next == closed.from_mm { next = closed.to_mm }
     @plate_mm = next
     passed.push(next)
   }
@@ -52,28 +60,47 @@ fn Circuit.wait(edit self, seconds: Int) {
     @second += 1
     now = at(@time())
     passed = @move_plate()
-    for index, post in copy @posts {
+    if @second >= @mended_at { @network = :up }
+    if @network is :losing { continue }
+    for index, post in @posts {
       dated = now + post.lead * 1s
-      @deliver(Report {
+      @held.push(Report {
         belt: "main",
         reader: "{index}",
-        tags: if passed.has(post.position * 100) { ["a"] } else { [] },
-        at: min(dated, now),
-        dated_ahead: if dated > now { dated } else { none },
+        tags: if passed.has(@start_mm + post.position * 100) { ["a"] } else { [] },
+        at: dated,
         number: Number(@second),
       })
+    }
+
+    if @network is :up {
+      for report in replace(edit @held, []) { @deliver(report) }
     }
   }
 }
 
 fn Circuit.deliver(edit self, report: Report) {
-  _ = tracking.record(edit @state, report, at(0s), at(@time()))
+  now = at(@time())
+  received = if report.at > now {
+    Report { ..report, at: now, dated_ahead: report.at }
+  } else {
+    report
+  }
+
+  _ = tracking.record(edit @state, received, at(0s), now)
   if @state.plates.get("a") is some(plate) { expect plate.track.presence == :seen }
 }
 
-fn Circuit.set_running(edit self, is_running: Bool) {
-  belt = main_belt(@state)
-  switch_to(edit @state, Belt { ..belt, motion: Motion { ..belt.motion, is_running } }, @time())
+fn Circuit.change_belt(edit self, change: fn(edit Belt)) {
+  var belt = main_belt(@state)
+  change(edit belt)
+  switch_to(edit @state, belt, @time())
+}
+
+fn Circuit.stand(edit self, seconds: Int) {
+  @change_belt(belt => belt.motion.is_running = false)
+  @wait(seconds)
+  @change_belt(belt => belt.motion.is_running = true)
 }
 
 // What had become of the tag's last serving when the plate was registered.
@@ -105,11 +132,42 @@ test "a reader that names a plate on time never misses it, whatever comes of the
   circuit.put_down(delay, history)
   for (running_for, stop) in stops {
     circuit.wait(running_for)
-    standing_for = stop else continue
-    circuit.set_running(false)
-    circuit.wait(standing_for)
-    circuit.set_running(true)
+    if stop is some(seconds) { circuit.stand(seconds) }
   }
 
   circuit.wait(150)
+}
+
+type Change = stop(Standing) | slow_down | drop_slack | move_shortcut | restore
+
+fn Circuit.apply(edit self, change: Change) {
+  match change {
+    :stop(seconds) => @stand(seconds)
+    :slow_down => @change_belt(belt => belt.layout.speed_mm_per_second = 20)
+    :drop_slack => @change_belt(belt => belt.layout.slack_seconds = 0)
+    :move_shortcut =>
+      @change_belt(belt => belt.motion.closed = Section { from_mm: 7_000, to_mm: 8_000 })
+    :restore => @change_belt(belt => belt.motion.closed = none)
+  }
+}
+
+// The plate is within the slack when its reports go astray. A shortcut leads to the readers.
+test "whatever the belt does while reports are held up or lost, an early plate isn't missed" (
+  posts: [Post; 3],
+  delay: Delay,
+  is_lost: Bool,
+  trouble_lasts: Standing,
+  changes: [(Running, Change); 3],
+) {
+  var circuit = Circuit(20, posts, start_mm: 4_000)
+  circuit.change_belt(belt => belt.motion.closed = Section { from_mm: 1_000, to_mm: 4_000 })
+  circuit.put_down(delay)
+  circuit.network = if is_lost { :losing } else { :holding }
+  circuit.mended_at = circuit.second + trouble_lasts
+  for (running_for, change) in changes {
+    circuit.wait(running_for)
+    circuit.apply(change)
+  }
+
+  circuit.wait(300)
 }
