@@ -47,6 +47,8 @@ Each of these is decided as stated, until the owner says otherwise.
 - A reader misses a plate when its reports go on past the time that the plate was due for the slack or 10 s, whichever is longer, and it hasn't named the tag within that long before or after that time. Any read will do, even one that's ignored or `untracked`. Half a lap is rounded up to a millisecond here. One report counts at most one miss of a plate, and a change to the belt or a restart of the service forgives the misses that haven't been counted yet. So on a belt that keeps changing, an eaten plate may go on counting toward its dish.
 - Time when the belt stood still doesn't count toward that, so a read from before the belt's last change counts as made at that change, however old it is. A reader's last read of a tag is remembered for an hour, and then for as long as the tag has a plate on that belt.
 - A reader doesn't miss a plate that was due no more than the slack after its run began, since the plate may have come early, in a lost report. One that came earlier still can be missed once, despite rule 5. The slack after a restart of the service counts in the same way for a reader that doesn't number its reports, but not for a numbered run that goes on unbroken.
+- Nor does a reader miss a plate that was due no more than the slack after the belt's last change, such as a start.
+- After a new layout, speed, slack or closed section on a belt that had slack, each plate that was on it can't be missed for one lap of running, or until a read places it. Another such change within that lap begins it again.
 - Misses count only within a reader's run. A run goes on through reports that are numbered one after another, even if they're dated alike, or that all have no number. Any other report begins a new run if it's dated after the reader's latest, and otherwise leaves the run alone. A gap of over a minute always begins a new one. A report's tags count, whatever its number.
 - A report that has the next number but is dated before its run began leaves the run alone, since it may be from before the reader started counting again.
 - A plate that's presumed taken is on no pull list, and doesn't count toward its dish. Any other counts only if it has a safe arrival ahead and isn't overdue, until its estimate reaches the station where it's pulled.

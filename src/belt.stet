@@ -65,6 +65,11 @@ pub data Motion { is_running: Bool, closed: Section? }
 // The belt has had this layout and motion ever since `changed_at`.
 pub data Belt { layout: Layout, motion: Motion, changed_at: Moment }
 
+// Whether the two differ by no more than a stop or a start.
+pub fn Belt.has_shape_of(self, other: Belt) -> Bool {
+  @layout == other.layout and @motion.closed == other.motion.closed
+}
+
 pub fn Belt.course(self) -> Course {
   claim result.length == @layout.length_mm * 1_000
   claim if @motion.closed is some(closed) {

@@ -80,6 +80,7 @@ pub data Piece {
   trail: List<Int> = [],           // the cells that it has left since it was last placed
   misses: List<Int> = [],          // when each was counted
   has_age: Bool = true,
+  is_excused: Bool = false,  // from misses, for the first lap of its trail
 }
 
 pub fn Piece.is_presumed_taken(self) -> Bool { @misses.size >= 2 }
@@ -88,6 +89,7 @@ fn Piece.move_on(edit self, ring: Ring, time: Int) {
   if not ring.moves(@cell, time) { return }
   @trail.push(@cell)
   @cell = ring.next_cell(@cell)
+  if @is_excused and @trail.size * ring.ms_per_cell <= ring.lap() { return }
   for reader in ring.plan.readers {
     if reader.cell == @cell { @passes.push((reader.name, time)) }
   }
@@ -121,12 +123,17 @@ pub fn Room.tick(edit self) {
 pub fn Room.change_belt(edit self, name: Str, ring: Ring) {
   if @belts.get(name)?.plan.readers != ring.plan.readers { @runs.retain((key, _) => key.0 != name) }
 
-  only_stops_or_starts = @belts.get(name) == Ring { ..ring, is_running: not ring.is_running }
+  was = copy (@belts.get(name) else ring)
+  only_stops_or_starts = was == Ring { ..ring, is_running: not ring.is_running }
   @belts[name] = Ring { ..ring, changed: @now }
   for tag in @pieces.keys() {
-    if @pieces[tag].belt != name { continue }
-    @pieces[tag].passes.clear()
-    if not only_stops_or_starts { @pieces[tag].trail.clear() }
+    edit piece = @pieces[tag]
+    if piece.belt != name { continue }
+    piece.passes.clear()
+    if only_stops_or_starts { continue }
+    piece.is_excused =
+      was.slack > 0 or (piece.is_excused and piece.trail.size * was.ms_per_cell < was.lap())
+    piece.trail.clear()
   }
 }
 
@@ -191,6 +198,7 @@ fn Room.read(edit self, tag: Str, belt: Str, reader: Int, at: Int) {
   if at < ring.changed and is_known_here { return }
 
   (piece.belt, piece.cell, piece.passes, piece.trail) = (belt, reader, [], [])
+  piece.is_excused = false
   for time in max(at, ring.changed) + beat..=@now by beat { piece.move_on(ring, time) }
 }
 
@@ -228,7 +236,7 @@ fn Room.count_misses(edit self, message: Message) {
     is_missed = piece.belt == message.belt
       and piece.passes.any(
         ((reader, time)) => reader == message.reader
-          and time > first + slack
+          and time > max(first, ring.changed) + slack
           and last < time + ring.grace() <= message.at
           and not has_named(@heard, message, tag, ring, time)
       )

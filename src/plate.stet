@@ -17,7 +17,8 @@ pub type Presence = seen | missed_once | presumed_taken(Moment)
 // `max_lag` behind it.
 // `seen_at` is when it was last read or registered. `dated_ahead` is the latest date that a reader
 // has put on a read of it while its clock was ahead of the server's. `missed_at` is when the first
-// of its misses was counted. Old data doesn't have that.
+// of its misses was counted. Old data doesn't have that. No reader misses it until it has moved
+// `excused` from `position`.
 pub data Track {
   belt: Text,
   position: Position,
@@ -27,6 +28,7 @@ pub data Track {
   dated_ahead: Moment? = none,
   max_lag: Position = 0,
   missed_at: Moment? = none,
+  excused: Position = 0,
 }
 
 pub fn Track.position_at(self, belt: Belt, now: Moment) -> Position {
@@ -46,6 +48,15 @@ pub fn Track.max_lag_at(self, belt: Belt, now: Moment) -> Position {
   claim result == min(belt.slack(), @max_lag + belt.travel(@as_of, now))
 
   min(belt.slack(), @max_lag + belt.travel(@as_of, now))
+}
+
+// What `excused` is once its belt has changed. On a belt with slack the plate may have been early,
+// and have passed readers whose reports are lost or come too late to move it. A new speed or course
+// can make any lead of that, so it's given a lap to be read again.
+pub fn Track.excused_after(self, was: Belt, belt: Belt) -> Position {
+  left = max(@excused - was.travel(@as_of, belt.changed_at), 0)
+  may_be_early = was.slack() > 0 or left > 0
+  if may_be_early and not belt.has_shape_of(was) { belt.course().lap() } else { left }
 }
 
 pub fn Track.after_miss(self, now: Moment) -> Track {

@@ -196,12 +196,13 @@ spec fn keeps_plates_in_place(before: State, after: State, now: Moment) -> Bool 
       after.belts.row(track.belt) is some(belt)
         and (belt.changed_at == now or is_late_stop(was, belt, now))
         and if track.position_at(was, belt.changed_at) returns position
-            and track.max_lag_at(was, belt.changed_at) returns lag {
+            and track.max_lag_at(was, belt.changed_at) returns lag
+            and track.excused_after(was, belt) returns excused {
               as_of = belt.changed_at
               kept = if as_of < now { track.without_misses_after(as_of) } else { track }
               keeps_lag = belt.layout == was.layout and belt.motion.closed == was.motion.closed
               max_lag = if keeps_lag { lag } else { 0 }
-              after.plates.row(tag)?.track == Track { ..kept, position, as_of, max_lag }
+              after.plates.row(tag)?.track == Track { ..kept, position, as_of, max_lag, excused }
             }
     }
   }

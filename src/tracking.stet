@@ -24,7 +24,8 @@ pub fn change_belt(edit state: State, name: Str, belt: Belt, is_backdated: Bool 
   claim if succeeds { state.belts.row(name) == belt }
 
   // Each of the belt's plates goes on from where it was at that moment. It may still be behind that
-  // only after a stop or a start. Nothing else about any plate changes, but for those misses.
+  // only after a stop or a start. Nothing else about any plate changes, but for those misses, and
+  // how far it's excused from more.
   claim if succeeds and old_belt is some(was) {
     every tag: Text {
       state.plates.row(tag) == carried((old state).plates.row(tag), name, was, belt, is_backdated)
@@ -50,7 +51,7 @@ pub fn change_belt(edit state: State, name: Str, belt: Belt, is_backdated: Bool 
       every j in 0..i { tags[i] != tags[j] }
     }
 
-    keeps_lag = belt.layout == was.layout and belt.motion.closed == was.motion.closed
+    keeps_lag = belt.has_shape_of(was)
     for done, tag in tags {
       invariant every other: Text {
         if not tags[..done].has(other) { state.plates.row(other) == (old state).plates.row(other) }
@@ -69,6 +70,7 @@ pub fn change_belt(edit state: State, name: Str, belt: Belt, is_backdated: Bool 
           0
         }
 
+        plate.track.excused = plate.track.excused_after(was, belt)
         plate.track.as_of = belt.changed_at
         if is_backdated {
           plate.track = plate.track.without_misses_after(belt.changed_at)
@@ -88,7 +90,8 @@ spec fn carried(row: Plate?, name: Str, was: Belt, belt: Belt, is_backdated: Boo
   is_reshaped = belt.layout != was.layout or belt.motion.closed != was.motion.closed
   max_lag = if is_reshaped { 0 } else { plate.track.max_lag_at(was, as_of) }
   track = if is_backdated { plate.track.without_misses_after(as_of) } else { plate.track }
-  Plate { ..plate, track: Track { ..track, position, as_of, max_lag } }
+  excused = plate.track.excused_after(was, belt)
+  Plate { ..plate, track: Track { ..track, position, as_of, max_lag, excused } }
 }
 
 // A reader's or a tablet's clock may be this far ahead of the server's.
@@ -327,12 +330,12 @@ spec fn once_read(
     return plate
   }
 
-  (position, as_of, max_lag) = if not (report.at < belt.changed_at <= now) {
-    (reader, report.at, 0)
+  (position, as_of, max_lag, excused) = if not (report.at < belt.changed_at <= now) {
+    (reader, report.at, 0, 0)
   } else if was.belt == report.belt {
-    (was.position, was.as_of, was.max_lag)
+    (was.position, was.as_of, was.max_lag, was.excused)
   } else {
-    (reader, belt.changed_at, 0)
+    (reader, belt.changed_at, 0, 0)
   }
 
   dated_ahead = if report.dated_ahead is some(dated) {
@@ -351,6 +354,7 @@ spec fn once_read(
       presence: :seen,
       dated_ahead,
       max_lag,
+      excused,
     },
   }
 }
@@ -366,7 +370,7 @@ spec fn if_missed(
   now: Moment,
 ) -> Plate? {
   plate = try row
-  period = vouched?.unexcused(belt, named_at, now) else return plate
+  period = vouched?.unexcused(plate.track, belt, named_at, now) else return plate
   if plate.track.belt != name or not watch.passes(plate.track, belt, reader, period) {
     return plate
   }
@@ -520,7 +524,7 @@ fn count_misses(
 
     // Few plates are due, and only those are looked up on the disk.
     if not watch.was_due(plate.track, belt, reader, period) { continue }
-    unexcused = period.unexcused(belt, namings.last(state, tag, report), now)
+    unexcused = period.unexcused(plate.track, belt, namings.last(state, tag, report), now)
     if not watch.was_due(plate.track, belt, reader, unexcused) { continue }
 
     track = plate.track.after_miss(now)

@@ -81,8 +81,12 @@ fn Watch.is_followed_by(self, report: Report) -> Bool {
 
 // The part of the period in which it's a miss for a plate to have been due, if the reader last
 // named it at `named_at`. A time that's later than `now` was before the clock was set back.
-pub fn Period.unexcused(self, belt: Belt, named_at: Moment?, now: Moment) -> Period {
-  var after = @after
+pub fn Period.unexcused(self, track: Track, belt: Belt, named_at: Moment?, now: Moment) -> Period {
+  var after = max(@after, track.as_of + belt.time_to_move(track.excused))
+
+  // An early plate may have passed before the belt changed, which can be long ago if it was
+  // stopped.
+  if belt.changed_at <= now { after = max(after, belt.changed_at + belt.slack_time()) }
 
   // The belt's earlier motion isn't kept, so it may have stood still from the read until it
   // changed.

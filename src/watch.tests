@@ -235,3 +235,25 @@ test "a read from before the clock was set back excuses nothing" {
   see_nothing(edit state, ["gate"], -3_600, -3_580)
   expect presence(state) == :missed_once
 }
+
+// The plate is due at the gate at 110 s, or 30 s later for the stop.
+test "a plate that was due no more than the slack after a start isn't missed" {
+  (stopped_at, expected) = each((105, Presence.seen), (104, Presence.missed_once))
+  var state = with_later_plate(5)
+  see_nothing(edit state, ["gate"], 0, stopped_at)
+  switch_to(edit state, with_slack(stopped(), 5), stopped_at * 1s)
+  switch_to(edit state, with_slack(running(), 5), (stopped_at + 30) * 1s)
+  see_nothing(edit state, ["gate"], stopped_at + 30, 200)
+  expect presence(state) == expected
+}
+
+// Once shortened, a lap takes 90 s, and the plate is due at the gate at 110 s and 200 s.
+test "a plate isn't missed for a lap after a shortening, if the belt has slack" {
+  (slack, missed_at) = each((0, 120), (3, 210))
+  var state = with_later_plate(slack)
+  switch_to(edit state, with_slack(shortened(7_000, 8_000), slack), 101s)
+  see_nothing(edit state, ["gate"], 101, missed_at - 1)
+  expect presence(state) == :seen
+  see_nothing(edit state, ["gate"], missed_at, missed_at)
+  expect presence(state) == :missed_once
+}
