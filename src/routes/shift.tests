@@ -78,13 +78,19 @@ pub fn Shift.pulls_at(edit self, second: Int) -> List<Text> {
   @clock.pulls_at(second)
 }
 
+// The report that the reader makes at that second.
+pub fn Shift.body(self, post: Post, second: Int, tags: List<Text>) -> Text {
+  var body = json.object().put("tags", tags).put("at", @clock.zero + (second + post.lead) * 1s)
+  if @is_numbered { body = body.put("number", second) }
+  body.finish()
+}
+
+pub fn estimate_mm() -> Int { staff().get("/belts/main/plates").int_at("plates.0.position_mm") }
+
 fn Shift.report(edit self) {
   for post in @posts {
     tags: List<Text> = if @is_running and @plate_mm == post.position_mm { ["a"] } else { [] }
-    at = @clock.zero + (@second + post.lead) * 1s
-    var body = json.object().put("tags", tags).put("at", at)
-    if @is_numbered { body = body.put("number", @second) }
-    if @network is not :losing { @held.push((post.name, body.finish())) }
+    if @network is not :losing { @held.push((post.name, @body(post, @second, tags))) }
   }
 
   if @network is :up {
@@ -92,6 +98,6 @@ fn Shift.report(edit self) {
   }
 }
 
-fn send(name: Str, body: Str) {
+pub fn send(name: Str, body: Str) {
   expect reader().post("/belts/main/readers/{name}/reports", body).status() == 200
 }

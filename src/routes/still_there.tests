@@ -1,6 +1,6 @@
 // A plate that's still on the belt stays on its list.
 import server/scenarios
-import ./shift { Post, during_shift }
+import ./shift { Post, during_shift, estimate_mm, send }
 import ./restaurant
 
 with scenarios
@@ -130,5 +130,31 @@ test "an eaten plate is presumed taken at most a lap later for a stop" {
 
     shift.run_to(187)
     expect shift.taken_at is some(second) and if is_stopped { second <= 187 } else { second == 75 }
+  })
+}
+
+test "a report that's sent again leaves a plate where it is, though the reader's clock is ahead" {
+  set_time_limit(120s)
+  posts: List<Post> = [
+    Post { name: "gate", position_mm: 1_000, lead: 4 },
+    Post { name: "bar", position_mm: 1_200 },
+    Post { name: "hatch", position_mm: 1_300 },
+  ]
+
+  is_gate_alone = each(false, true)
+  during_shift(0, 100, if is_gate_alone { [posts[0]] } else { posts }, shift => {
+    shift.serve()
+    shift.run_to(13)
+    if is_gate_alone {
+      section = `{"from_mm":500,"to_mm":1100}`
+      expect restaurant.staff().post("/belts/main/shorten", section).status() == 200
+    }
+
+    shift.run_to(15)
+    scenarios.move_clock(500ms)
+    send("gate", shift.body(posts[0], 10, ["a"]))
+    expect shift.pulls_at(20) == ["a at sink by 90"] and estimate_mm() == 2_000
+    shift.run_to(90)
+    expect shift.taken_at is none
   })
 }
