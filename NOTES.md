@@ -57,7 +57,7 @@ Each of these is decided as stated, until the owner says otherwise.
 - A read is ignored if it's older than the tag's last read, registration or ending, or than its pull as a stray. So is one that's dated no later than the last read of a stray that was forgotten. One that's older than the belt's last change shows that the plate is there, but doesn't move it.
 - Any other read clears a plate's misses, however late it comes, unless it's dated no later than a read or registration that the plate has had, as a repeat is.
 - A report that's dated up to 5 s ahead counts as made now, and a later one is refused.
-- A repeat of a dated read doesn't undo a pull, an ending or a registration that came after its first sending, even if the reader's clock is ahead. A repeat is a read with the same belt, reader, date and tag. A read that was handed back in `untracked` didn't count, so it's new when it's sent again.
+- A repeat of a dated read moves no plate, and doesn't undo a pull, an ending or a registration that came after its first sending, even if the reader's clock is ahead. A repeat is a read with the same belt, reader, date and tag. A read that was handed back in `untracked` didn't count, so it's new when it's sent again.
 - A belt has at most one closed section, which can't span position 0, and needs one open station. Its length can't change while it has plates, even ones presumed taken.
 - Dishes and belts aren't deleted. A dish that's off the menu is never asked for, but can still be served. Ended servings are kept for good.
 - Names and tags are compared exactly. They have 1 to 64 characters, with no slash, backslash or ASCII control character, and no dot at the start. Any other tag in a report is named in the reply's `untracked`, and the rest of that report counts.

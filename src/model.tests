@@ -105,7 +105,6 @@ pub data Room {
   pieces: Map<Text, Piece> = Map(),  // by tag
   ended: Map<Text, Int> = Map(),  // the time before which reads don't bring each tag back
   heard: Set<(Text, Text, Int, Text)> = Set(),  // every read's belt, reader, time and tag
-  undone: Set<(Text, Text, Int, Text)> = Set(),  // those whose plates have been taken off since
   runs: Map<(Text, Text), Run> = Map(),  // by belt and reader
 }
 
@@ -161,7 +160,6 @@ pub fn Room.stop_late(edit self, name: Str, at: Int) -> Bool {
 pub fn Room.end(edit self, tag: Str) {
   if @pieces.swap_remove(tag) is none { return }
   @ended[tag] = @now
-  @undone.add_all(@heard.filter(read => read.3 == tag))
 }
 
 // The clock is found to have been set back, and is put right at once.
@@ -178,8 +176,7 @@ pub fn Room.receive(edit self, message: Message) -> Bool {
     else return false
   for tag in message.tags {
     key = (copy message.belt, copy message.reader, message.at, copy tag)
-    if not @undone.has(key) { @read(tag, message.belt, reader, message.at) }
-    _ = @heard.add(key)
+    if @heard.add(key) { @read(tag, message.belt, reader, message.at) }
   }
 
   @count_misses(message)

@@ -1,20 +1,26 @@
-// Knows a read again when it's repeated after its plate was taken off. Most such reads are dated
-// before that, and need no record. This is for the rest, as when the reader's clock is ahead.
+// Knows a read again when it's repeated. Most repeats are dated before the last thing that happened
+// to their plate, and need no record. This is for the rest, as when the reader's clock is ahead.
 import ./state { State }
 
 // Who sent a report, and the date that they gave it. A repeat has the same.
 pub data Stamp { dated: Moment, belt: Text, reader: Text }
 pub Stamp is Ordered
 
-// Keeps each plate's reads whose dates aren't past. It keeps the latest too, since dates can't tell
-// its repeat from a new read if the server's clock is set back.
-pub fn note_reads(edit state: State, stamp: Stamp, tags: [Text], now: Moment) {
+// Those of the report's tags that aren't known to have been sent with this stamp before.
+pub fn new_tags(state: State, stamp: Stamp, tags: [Text]) -> List<Text> {
+  overtaken = overtaken_tags(state, stamp)
+  tags.filter(tag => not overtaken.has(tag) and not last_stamps(state, tag).has(stamp))
+}
+
+// Keeps each plate's reads that aren't dated before it was last seen. It keeps the latest too,
+// since dates can't tell its repeat from a new read if the server's clock is set back.
+pub fn note_reads(edit state: State, stamp: Stamp, tags: [Text]) {
   for tag in tags {
-    if not state.plates.has(tag) { continue }
-    var stamps: List<Stamp> = state.last_reads.get(tag) else []
+    seen_at = state.plates.get(tag)?.track.seen_at else continue
+    var stamps = last_stamps(state, tag)
     _ = stamps.push_unique(stamp)
     latest = stamps.map(other => other.dated).max() else stamp.dated
-    stamps.retain(other => other.dated >= min(latest, now))
+    stamps.retain(other => other.dated >= min(latest, seen_at))
     state.last_reads.put(tag, stamps)
   }
 }
@@ -28,6 +34,6 @@ pub fn overtake_reads(edit state: State, tag: Str) {
   }
 }
 
-pub fn overtaken_tags(state: State, stamp: Stamp) -> List<Text> {
-  state.overtaken.get(stamp) else []
-}
+fn last_stamps(state: State, tag: Str) -> List<Stamp> { state.last_reads.get(tag) else [] }
+
+fn overtaken_tags(state: State, stamp: Stamp) -> List<Text> { state.overtaken.get(stamp) else [] }

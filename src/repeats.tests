@@ -1,4 +1,3 @@
-import ./belt { Belt }
 import ./lifecycle
 import ./samples { at, open_restaurant, running, serve, shortened, stopped, switch_to }
 import ./tracking { Report }

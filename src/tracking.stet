@@ -201,7 +201,7 @@ pub fn record(edit state: State, report: Report, up_since: Moment, now: Moment) 
     every tag in report.tags {
       if (old state).plates.row(tag) is some(was)
           and is_newer(report, was.track, now)
-          and not is_overtaken(old state, report, tag) {
+          and not is_known_repeat(old state, report, tag) {
         state.plates.row(tag) is some(plate)
           and plate.serving == was.serving
           and plate.track.belt == report.belt
@@ -228,12 +228,12 @@ pub fn record(edit state: State, report: Report, up_since: Moment, now: Moment) 
     }
   }
 
-  // A plate that the report doesn't name, or whose read was overtaken, stays where it is. It's
+  // A plate that the report doesn't name, or whose read is a repeat, stays where it is. It's
   // missed exactly if it was due at the reader in the time that the report vouches for, and
   // nothing excuses that.
   claim if succeeds and reader_of(old state, report) is some((belt, reader)) {
     every tag: Text {
-      if not report.tags.has(tag) or is_overtaken(old state, report, tag) {
+      if not report.tags.has(tag) or is_known_repeat(old state, report, tag) {
         state.plates.row(tag) == if_missed(
           (old state).plates.row(tag),
           report.belt,
@@ -264,19 +264,20 @@ pub fn record(edit state: State, report: Report, up_since: Moment, now: Moment) 
 
   belt = error.found(state.belts.get(report.belt))
   reader = error.found(belt.layout.readers.first_where(fixture => fixture.name == report.reader))
-  overtaken: List<Text> = report.stamp().map(stamp => repeats.overtaken_tags(state, stamp)) else []
-  tags = report.tags.filter(tag => not overtaken.has(tag))
+  tags = report.stamp().map(stamp => repeats.new_tags(state, stamp, report.tags)) else report.tags
   reads = Report { ..report, tags }
   untracked = place_tags(edit state, reads, belt, reader.position(), now)
   namings.note(edit state, reads, now)
-  if report.stamp() is some(stamp) { repeats.note_reads(edit state, stamp, tags, now) }
+  if report.stamp() is some(stamp) { repeats.note_reads(edit state, stamp, tags) }
   count_misses(edit state, report, belt, reader.position(), up_since, now)
   untracked
 }
 
-// Whether this read has been sent before, and the tag's plate was then taken off.
-spec fn is_overtaken(state: State, report: Report, tag: Text) -> Bool {
-  report.stamp() is some(stamp) and state.overtaken.row(stamp) is some(tags) and tags.has(tag)
+// Whether it's on record that this read has been sent before.
+spec fn is_known_repeat(state: State, report: Report, tag: Text) -> Bool {
+  report.stamp() is some(stamp)
+    and ((state.overtaken.row(stamp) is some(tags) and tags.has(tag))
+      or (state.last_reads.row(tag) is some(stamps) and stamps.has(stamp)))
 }
 
 spec fn last_named(state: State, tag: Text, report: Report) -> Moment? {

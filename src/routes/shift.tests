@@ -85,7 +85,9 @@ pub fn Shift.body(self, post: Post, second: Int, tags: List<Text>) -> Text {
   body.finish()
 }
 
-pub fn estimate_mm() -> Int { staff().get("/belts/main/plates").int_at("plates.0.position_mm") }
+pub fn estimate_mm() -> Int {
+  staff().get("/belts/main/plates").int_at("plates.0.position_mm")
+}
 
 fn Shift.report(edit self) {
   for post in @posts {
