@@ -1,5 +1,6 @@
 import ./belt { Layout }
 import ./lifecycle
+import ./plate { Serving }
 import ./samples {
   at, estimate, layout, open_restaurant, report, running, serve, shortened, stopped, switch_to,
   main_belt, with_slack,
@@ -288,4 +289,12 @@ test "a late stop takes back a stray's miss, but doesn't bring back one that was
   expect state.plates.get("missed")?.track.presence == :missed_once
   stop_late(edit state, 5s, 110s)
   expect state.plates.get("missed")?.track.presence == :seen and not state.plates.has("forgotten")
+}
+
+test "a read that's over 60 s late makes a stray, and brings a plate over from another belt" {
+  var state = open_restaurant()
+  state.belts.put("side", running())
+  lifecycle.begin(edit state, "a", Serving { id: "1", dish: "tuna", made_at: at(0s) }, "side", 0)
+  report(edit state, "gate", ["a", "s"], 20s, delay: 61s)
+  for tag in ["a", "s"] { expect millimeters(state, tag, 81s) == 7_100 }
 }

@@ -257,3 +257,44 @@ test "a plate isn't missed for a lap after a shortening, if the belt has slack" 
   see_nothing(edit state, ["gate"], missed_at, missed_at)
   expect presence(state) == :missed_once
 }
+
+// The plate is due at the gate at 10 s, and the reports from 1 s on all arrive together.
+test "a report that's over 60 s late counts no miss, and nor does a later one on its word" {
+  (is_numbered, arrives) = (each(true, false), each(61s, 61s + 1ms, 75s, 100s))
+  var state = with_plate()
+  for second in 0..=60 {
+    delay = if second == 0 { 0s } else { arrives - second * 1s }
+    report(
+      edit state,
+      "gate",
+      [],
+      second * 1s,
+      delay,
+      if is_numbered { Number(second) } else { none },
+    )
+  }
+
+  // The first that's in time begins a new run, and one from before 10 s still sees the plate due.
+  expect presence(state) == if arrives < 70s { :missed_once } else { :seen }
+}
+
+test "a repeat that's over 60 s late doesn't break its reader's run" {
+  var state = with_later_plate(0)
+  for second in 0..=120 by 5 {
+    report(edit state, "gate", [], second * 1s, number: Number(second / 5))
+    if second == 110 { report(edit state, "gate", [], 5s, delay: 105s, number: 1) }
+  }
+
+  expect presence(state) == :missed_once
+}
+
+// The plate is due at the window at 60 s, and the gate names it at 65 s.
+test "a read that's over 60 s late clears misses, even those that are yet to be counted" {
+  var state = with_plate()
+  see_nothing(edit state, ["gate"], 0, 20)
+  see_nothing(edit state, ["window"], 0, 69)
+  expect presence(state) == :missed_once
+  report(edit state, "gate", ["a"], 65s, delay: 61s)
+  report(edit state, "window", [], 127s)
+  expect presence(state) == :seen
+}

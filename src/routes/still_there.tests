@@ -158,3 +158,30 @@ test "a report that's sent again leaves a plate where it is, though the reader's
     expect shift.taken_at is none
   })
 }
+
+test "readers whose clocks are far behind neither move a plate nor miss it" {
+  set_time_limit(120s)
+  posts: List<Post> = [
+    Post { name: "gate", position_mm: 1_000, lead: -130 },
+    Post { name: "bar", position_mm: 2_000, lead: -130 },
+  ]
+
+  during_shift(0, 300, posts, shift => {
+    shift.serve()
+    shift.run_to(225)
+    expect shift.taken_at is none and estimate_mm() == 2_500
+    expect shift.pulls_at(289) == ["a at sink by 290"] and shift.taken_at is none
+  })
+}
+
+test "a read moves a plate if it comes within 60 s of its date, and not if it's later" {
+  gate = Post { name: "gate", position_mm: 1_000 }
+  (arrives, position_mm) = each((80, 7_000), (81, 8_100))
+  during_shift(0, 300, [gate], shift => {
+    shift.network = :losing
+    shift.serve()
+    shift.clock.go_to(arrives)
+    send("gate", shift.body(gate, 20, ["a"]))
+    expect estimate_mm() == position_mm
+  })
+}
