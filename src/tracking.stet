@@ -262,6 +262,22 @@ pub fn record(edit state: State, report: Report, up_since: Moment, now: Moment) 
     }
   }
 
+  // A report that's over 60 s late costs no plate a miss, and moves none along its belt. It adds
+  // nothing to its reader's run, so no later report can count a miss on its word.
+  claim if now - report.at > 60s {
+    every tag: Text {
+      if (old state).plates.row(tag)?.track is some(was) {
+        state.plates.row(tag)?.track is some(track)
+          and (track.presence == was.presence or track.presence == :seen)
+          and if track.belt == was.belt {
+            (track.position, track.as_of, track.max_lag) == (was.position, was.as_of, was.max_lag)
+          }
+      }
+    }
+  }
+
+  claim if now - report.at > 60s and state.watches.row(key) is some(run) { old_watch == run }
+
   belt = error.found(state.belts.get(report.belt))
   reader = error.found(belt.layout.readers.first_where(fixture => fixture.name == report.reader))
   tags = report.stamp().map(stamp => repeats.new_tags(state, stamp, report.tags)) else report.tags
