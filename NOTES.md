@@ -37,7 +37,7 @@ Each of these is decided as stated, until the owner says otherwise.
 - A plate is presumed taken when working readers have missed it twice since it was last seen. Its serving ends after an hour without a read.
 - A dish needs making when its last plate is due to be pulled within the dish's notice, or there's none.
 - Managers, staff and readers each have bearer tokens, and chefs count as staff. Any reader's token can report for any reader on any belt.
-- If a reader's clock is far behind, its reports are accepted, but do nothing for registered plates, and nobody is told.
+- A report that's dated more than 60 s before it arrives counts no miss, and doesn't move a plate along its belt. It ends its reader's run, unless that has gone on to its date or later. Otherwise it's like any other: it clears misses, makes strays and brings a plate over from another belt. Nobody is told that it was late.
 - A serving's age counts from its registration, by the server's clock, so that and the readers' clocks have to be kept right. Registering a tag again always starts a new serving at age 0, so a chef mustn't rescan old food.
 - When the server's clock is more than a minute behind the last change that was stored, every serving that's then out has an unknown age until it ends. It's listed like an expired plate, doesn't count toward its dish, and keeps its id. Servings that are registered afterwards age as usual. Any write that's accepted counts as a change.
 - If a set-back can't be saved, the service doesn't start, and the lists that go by age get 503 until it can.

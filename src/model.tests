@@ -192,7 +192,8 @@ fn Room.read(edit self, tag: Str, belt: Str, reader: Int, at: Int) {
   edit piece = @pieces.get_or_insert(tag, stray)
   if at == piece.seen and piece.misses.size > 0 { return }
   (piece.seen, piece.misses) = (at, [])
-  if at < ring.changed and is_known_here { return }
+  piece.passes.retain(((_, time)) => time > at)
+  if is_known_here and (at < ring.changed or @now - at > 60_000) { return }
 
   (piece.belt, piece.cell, piece.passes, piece.trail) = (belt, reader, [], [])
   piece.is_excused = false
@@ -217,6 +218,11 @@ fn has_named(
 
 fn Room.count_misses(edit self, message: Message) {
   key = (message.belt, message.reader)
+  if @now - message.at > 60_000 {
+    if @runs.get(key) is some(run) and message.at > run.last { _ = @runs.swap_remove(key) }
+    return
+  }
+
   new_run = Run { first: message.at, last: message.at, number: message.number }
   Run { first, last, number } = @runs.get_or_insert(key, new_run)
   is_next = message.number == number.map(it => it + 1) and message.at >= first

@@ -177,6 +177,10 @@ pub data Report {
 
 pub fn Report.date(self) -> Moment { @dated_ahead else @at }
 
+// A report that's this old can't be told from one whose reader's clock is far behind, so its date
+// says nothing of where a plate was, or wasn't.
+pub fn Report.is_late(self, now: Moment) -> Bool { now - @at > 60s }
+
 fn Report.stamp(self) -> Stamp? {
   if @is_dated { Stamp { dated: @date(), belt: @belt, reader: @reader } } else { none }
 }
@@ -196,7 +200,7 @@ pub fn record(edit state: State, report: Report, up_since: Moment, now: Moment) 
   }
 
   // A new read puts a plate back on the lists, with its serving, and at the reader unless the belt
-  // has changed since.
+  // has changed since or the read is over 60 s late.
   claim if succeeds and reader_of(old state, report) is some((belt, reader)) {
     every tag in report.tags {
       if (old state).plates.row(tag) is some(was)
@@ -206,7 +210,9 @@ pub fn record(edit state: State, report: Report, up_since: Moment, now: Moment) 
           and plate.serving == was.serving
           and plate.track.belt == report.belt
           and plate.track.presence is not :presumed_taken(_)
-          and if belt.changed_at <= report.at { is_at_reader(plate.track, report, reader) }
+          and if belt.changed_at <= report.at and now - report.at <= 60s {
+            is_at_reader(plate.track, report, reader)
+          }
       }
     }
   }
@@ -347,12 +353,12 @@ spec fn once_read(
     return plate
   }
 
-  (position, as_of, max_lag, excused) = if not (report.at < belt.changed_at <= now) {
-    (reader, report.at, 0, 0)
-  } else if was.belt == report.belt {
+  has_changed = report.at < belt.changed_at <= now
+  (position, as_of, max_lag, excused) = if was.belt == report.belt
+      and (has_changed or now - report.at > 60s) {
     (was.position, was.as_of, was.max_lag, was.excused)
   } else {
-    (reader, belt.changed_at, 0, 0)
+    (reader, if has_changed { belt.changed_at } else { report.at }, 0, 0)
   }
 
   dated_ahead = if report.dated_ahead is some(dated) {
@@ -459,8 +465,9 @@ fn place_tags(
       if plate.track.presence != :seen and may_be_repeat(report, plate.track, now) { continue }
 
       // A read from before the belt last changed shows that the plate was there, but the belt's
-      // earlier motion isn't kept, so the estimate that followed it is the better one.
-      var track = if has_belt_changed and plate.track.belt == report.belt {
+      // earlier motion isn't kept, so the estimate that followed it is the better one. So is the
+      // estimate that a late read finds.
+      var track = if (has_belt_changed or report.is_late(now)) and plate.track.belt == report.belt {
         Track { ..plate.track, seen_at: report.at, presence: :seen, missed_at: none }
       } else {
         at_reader
@@ -505,7 +512,7 @@ fn count_misses(
 
   key = (report.belt, report.reader)
   (heard, vouched) = watch.hear(state.watches.get(key), report, belt.slack_time(), up_since, now)
-  state.watches.put(key, heard)
+  if heard is some(run) { state.watches.put(key, run) } else { state.watches.remove(key) }
   period = vouched else return
 
   rows = state.plates.all_with_key(it => it.belt, report.belt).to_list()
@@ -578,7 +585,7 @@ fn later_of(first: Moment?, second: Moment?) -> Moment? {
 // Whether the tag's serving ended, or its stray went, after the report's time. As in `is_outdated`,
 // a time that's later than `now` doesn't count, unless the report is too old to pass for a new one.
 fn has_gone_since(state: State, tag: Str, report: Report, now: Moment) -> Bool {
-  is_old = now - report.at > 60s
+  is_old = report.is_late(now)
   if state.gone_strays.get(tag)?.counts_from is some(from)
       and report.at < from
       and (from <= now or is_old) {

@@ -21,20 +21,21 @@ pub type Number = Int where it >= 0
 // It includes its end, and not its start.
 pub data Period { after: Moment, until: Moment }
 
-// Adds a report. Returns the new Watch, and the period that it newly vouches for: a plate that was
-// due at the reader then should have been reported by now. That leaves out the time before
-// `up_since`, when the service started, since reports may have been lost then. A plate may pass as
-// much as `slack` before or after it's due.
+// Adds a report. Returns the reader's run, if it now has one, and the period that it newly vouches
+// for: a plate that was due at the reader then should have been reported by now. That leaves out
+// the time before `up_since`, when the service started, since reports may have been lost then. A
+// plate may pass as much as `slack` before or after it's due.
 pub fn hear(
   watch: Watch?,
   report: Report,
   slack: Duration,
   up_since: Moment,
   now: Moment,
-) -> (Watch, Period?) {
+) -> (Watch?, Period?) {
   require slack >= 0s
   claim if result.1 is some(period) {
     watch is some(was)
+      and now - report.at <= 60s
       and report.at - was.heard_at <= 60s
       and was.since + slack <= period.after
       and (up_since <= period.after or now < up_since)
@@ -45,13 +46,19 @@ pub fn hear(
   claim result.0 == watch_after(watch, report, now)
   claim result.1 == vouched_for(watch, report, slack, up_since, now)
 
+  // A late report ends the run, as a lost one would, unless the run has gone on since its date.
+  if report.is_late(now) {
+    is_passed = watch is some(run) and report.date() <= run.latest_date()
+    return (if is_passed { watch } else { none }, none)
+  }
+
   Report { at, number, .. } = report
   fresh = Watch { since: at, heard_at: at, number, dated: report.date() }
   was = watch else return (fresh, none)
   is_clock_set_back = was.heard_at > now
   if is_clock_set_back or at - was.heard_at > max_silence { return (fresh, none) }
 
-  latest_date = was.dated else was.heard_at
+  latest_date = was.latest_date()
   if not was.is_followed_by(report) {
     return (if report.date() > latest_date { fresh } else { was }, none)
   }
@@ -73,6 +80,8 @@ pub fn hear(
   (heard, Period { after, until: at - grace })
 }
 
+fn Watch.latest_date(self) -> Moment { @dated else @heard_at }
+
 // A report from before the run began may be of an earlier numbering, and mustn't fill a gap.
 fn Watch.is_followed_by(self, report: Report) -> Bool {
   number = report.number else return @number is none
@@ -83,6 +92,9 @@ fn Watch.is_followed_by(self, report: Report) -> Bool {
 // named it at `named_at`. A time that's later than `now` was before the clock was set back.
 pub fn Period.unexcused(self, track: Track, belt: Belt, named_at: Moment?, now: Moment) -> Period {
   var after = max(@after, track.as_of + belt.time_to_move(track.excused))
+
+  // A late read shows that the plate was still there, though it doesn't move it.
+  if track.seen_at <= now { after = max(after, track.seen_at) }
 
   // An early plate may have passed before the belt changed, which can be long ago if it was
   // stopped.
@@ -146,9 +158,13 @@ spec fn goes_on(was: Watch, report: Report, now: Moment) -> Bool {
   }
 }
 
-pub spec fn watch_after(watch: Watch?, report: Report, now: Moment) -> Watch {
+pub spec fn watch_after(watch: Watch?, report: Report, now: Moment) -> Watch? {
   Report { at, number, .. } = report
   date = report.dated_ahead else at
+  if now - at > 60s {
+    return if watch is some(was) and date <= (was.dated else was.heard_at) { was } else { none }
+  }
+
   if watch is some(was) {
     latest = was.dated else was.heard_at
     if goes_on(was, report, now) {
@@ -177,7 +193,10 @@ pub spec fn vouched_for(
   now: Moment,
 ) -> Period? {
   was = try watch
-  if not goes_on(was, report, now) or report.at <= was.heard_at { return none }
+  if now - report.at > 60s or not goes_on(was, report, now) or report.at <= was.heard_at {
+    return none
+  }
+
   wait = if slack > 10s { slack } else { 10s }
   after = max(was.since + slack, was.heard_at - wait)
   back_at = if report.number is not none { up_since } else { up_since + slack }
