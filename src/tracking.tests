@@ -280,15 +280,65 @@ test "a late stop takes back just the second miss of a plate from old data" {
   expect state.plates.get("a")?.track.presence == :missed_once
 }
 
-test "a late stop takes back a stray's miss, but doesn't bring back one that was forgotten" {
+// By 110 s, one stray has been missed once. The other was missed at 60 s, and is forgotten then.
+fn with_forgotten_stray() -> State {
   var state = open_restaurant()
   report(edit state, "gate", ["missed"], 0s)
   report(edit state, "window", ["forgotten"], 0s)
   hear_nothing(edit state)
   report(edit state, "window", [], 110s)
   expect state.plates.get("missed")?.track.presence == :missed_once
-  stop_late(edit state, 5s, 110s)
-  expect state.plates.get("missed")?.track.presence == :seen and not state.plates.has("forgotten")
+  expect not state.plates.has("forgotten")
+  state
+}
+
+test "a late stop takes back a stray's misses, and brings back one that was forgotten since" {
+  var state = with_forgotten_stray()
+  (stopped_at, missed, forgotten) = each<(Duration, Presence, Presence?)>(
+    (5s, :seen, Presence.seen),
+    (110s - 1ms, :missed_once, Presence.missed_once),
+    (110s, :missed_once, none),
+  )
+
+  stop_late(edit state, stopped_at, 115s)
+  expect state.plates.get("missed")?.track.presence == missed
+  expect state.plates.get("forgotten")?.track.presence == forgotten
+}
+
+test "a late stop leaves a forgotten stray's tag as a read or a registration has left it" {
+  var state = with_forgotten_stray()
+  (is_registered, is_pulled) = (each(false, true), each(false, true))
+  if is_registered {
+    serve(edit state, "forgotten", 112s)
+    if is_pulled {
+      lifecycle.end(edit state, "forgotten at {112s}", :pulled, at(113s))
+    }
+  } else {
+    report(edit state, "gate", ["forgotten"], 112s)
+    if is_pulled { lifecycle.remove_stray(edit state, "forgotten", at(113s)) }
+  }
+
+  stop_late(edit state, 5s, 115s)
+  position_mm: Int? = if is_pulled { none } else if is_registered { 0 } else { 1_000 }
+  expect state.plates.get("forgotten")?.track.position == position_mm.map(mm => mm * 1_000)
+}
+
+test "a late stop brings back as many strays as there's room for, and only its own belt's" {
+  var state = open_restaurant()
+  state.belts.put("side", running())
+  report(edit state, "window", List.filled_by(max_strays, number => "{number}"), 0s)
+  hear_nothing(edit state)
+  report(edit state, "window", [], 110s)
+  stop_belt_at(edit state, "side", at(5s), at(110s))
+  expect state.plates.size() == 0
+
+  // Some of them are read again, and new ones take up more of the quota.
+  (read_again, others) = (each(0, 600), each(0, 399, 400))
+  report(edit state, "gate", List.filled_by(read_again, number => "{number}"), 112s)
+  report(edit state, "gate", List.filled_by(others, number => "other {number}"), 112s)
+  stop_late(edit state, 5s, 115s)
+  expect state.plates.size() == max_strays
+  expect state.plates.all().keys().count(tag => tag.starts_with("other")) == others
 }
 
 test "a read that's over 60 s late makes a stray, and brings a plate over from another belt" {

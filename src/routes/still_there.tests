@@ -1,4 +1,5 @@
 // A plate that's still on the belt stays on its list.
+import json
 import server/scenarios
 import ./shift { Post, during_shift, estimate_mm, send }
 import ./restaurant
@@ -183,5 +184,42 @@ test "a read moves a plate if it comes within 60 s of its date, and not if it's 
     shift.clock.go_to(arrives)
     send("gate", shift.body(gate, 20, ["a"]))
     expect estimate_mm() == position_mm
+  })
+}
+
+type Meanwhile = nothing | restart | pull
+
+test "a stray that's forgotten during a jam is back after the late stop, unless it was pulled" {
+  set_time_limit(120s)
+  posts: List<Post> = [
+    Post { name: "gate", position_mm: 1_000 },
+    Post { name: "bar", position_mm: 5_000 },
+  ]
+
+  meanwhile = each(Meanwhile.all)
+  during_shift(0, 300, posts, shift => {
+    shift.run_to(59)
+    shift.plate_mm = 900
+    shift.run_to(65)
+    shift.is_running = false
+    shift.run_to(100)
+    if meanwhile is :pull {
+      expect restaurant.staff().delete("/strays/a").status() == 204
+    }
+
+    expect shift.pulls_at(172).is_empty()
+    if meanwhile is :restart {
+      scenarios.kill()
+      scenarios.start([])
+    }
+
+    shift.run_to(175)
+    body = json.object().put("at", shift.clock.zero + 65s).finish()
+    expect restaurant.staff().post("/belts/main/stop", body).status() == 200
+    if meanwhile is :pull {
+      expect shift.pulls_at(175).is_empty()
+    } else {
+      expect shift.pulls_at(175) == ["a by hand"] and estimate_mm() == 1_500
+    }
   })
 }
