@@ -348,3 +348,36 @@ test "a read that's over 60 s late makes a stray, and brings a plate over from a
   report(edit state, "gate", ["a", "s"], 20s, delay: 61s)
   for tag in ["a", "s"] { expect millimeters(state, tag, 81s) == 7_100 }
 }
+
+type Second = Int where 0 <= it <= 250
+type Arrival = served | seen_at_gate | seen_at_window
+
+// Every plate is eaten at once, so it may have any number of misses when the belt jams.
+test "a stop that's reported late leaves the same plates as one that's reported at once" (
+  arrivals: [(Arrival, Second); 6],
+  jams_at: Second,
+  jam_lasts: Second,
+) {
+  var state = open_restaurant()
+  for second in 0..=jams_at {
+    for tag, (arrival, arrives_at) in arrivals {
+      if arrives_at != second { continue }
+      match arrival {
+        :served => serve(edit state, "{tag}", second * 1s)
+        :seen_at_gate => report(edit state, "gate", ["{tag}"], second * 1s)
+        :seen_at_window => report(edit state, "window", ["{tag}"], second * 1s)
+      }
+    }
+
+    for reader in layout.readers { report(edit state, reader.name, [], second * 1s) }
+  }
+
+  var at_once = copy state
+  switch_to(edit at_once, stopped(), jams_at * 1s)
+  for second in jams_at..=jams_at + jam_lasts {
+    for reader in layout.readers { report(edit state, reader.name, [], second * 1s) }
+  }
+
+  stop_late(edit state, jams_at * 1s, (jams_at + jam_lasts) * 1s)
+  expect state.plates.all().to_list() == at_once.plates.all().to_list()
+}
