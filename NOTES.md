@@ -1,10 +1,7 @@
 # Notes
 
 ## Open questions about the spec
-Each of these is decided as stated, until the owner says otherwise.
-
-1. **Does a stop that's reported late take back the misses that were counted since its `at`?** The ticket doesn't say. It does, since readers miss every plate that a jam holds up, and rule 5 says that a reported stop doesn't have a plate presumed taken. Earlier misses stand. The cost is that a plate that was eaten just before the jam is back on the lists until the belt runs and it's missed again.
-2. **Should it bring back a stray that was forgotten since its `at`?** It doesn't, since nothing is kept of where that was. The stray is on no list until it's read again.
+None.
 
 ## Rules that must always hold
 1. A plate is listed for pulling at the last station that it's expected to reach in time, even if it comes its belt's whole slack late.
@@ -32,6 +29,8 @@ Each of these is decided as stated, until the owner says otherwise.
 - A pull is `overdue` when the estimate is past the station. Overdue plates come first, furthest past first. Their `arrives_at` is the list's own time, or null while the belt is stopped.
 - Staff or a belt's controller say when it stops. A stop that nobody reports makes the belt's plates look taken until they're read again, and meanwhile they expire on no list.
 - A stop's `at` is when the belt really stopped, and becomes its `since`. Each plate goes back to where its estimate was then, and may be as far behind as it could be then. One that a registration or a read has placed since stays there, and isn't behind at all. A read goes by its date here, and not by when it came.
+- A stop with `at` takes back the misses that were counted since then, and earlier ones stand. So a plate that was eaten just before a jam is back on the lists until the belt runs and it's missed again.
+- That also brings back each stray that was forgotten since then, unless its tag has been read or registered since. If the quota hasn't room for them all, those that were forgotten first come back. A stray can't be marked as pulled while it's forgotten, so one that staff took off then comes back too.
 - A stop's `at` that's up to 5 s ahead counts as now. One that's further ahead, over 30 minutes ago or not a time gets 400. Otherwise a stopped belt is left as it is, and a running one gives 409 if `at` is before its `since`, even if that's because the clock was set back. A stop that's refused changes nothing.
 - A null `at` is the same as none, as in a report. The rest of a stop's body is ignored, and so is a body that isn't JSON, unless it has `"at"` in it, which gets 400.
 - A plate is presumed taken when working readers have missed it twice since it was last seen. Its serving ends after an hour without a read.

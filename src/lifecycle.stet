@@ -56,6 +56,7 @@ pub fn begin(edit state: State, tag: Str, serving: Serving, belt: Str, position:
   if state.endings.has(serving.id) { panic("a serving's id is never used again") }
   track = Track { belt, position, as_of: serving.made_at, seen_at: serving.made_at }
   state.plates.insert(tag, Plate { serving, track })
+  _ = state.gone_strays.update(tag, stray => stray.track = none)
 }
 
 // This goes by the serving's id, so that a late request can't end the next serving on its tag.
@@ -99,13 +100,13 @@ pub fn remove_stray(edit state: State, tag: Str, now: Moment) {
     fail error.conflict("That tag has a serving.", code: "not_a_stray")
   }
 
-  take_off_stray(edit state, tag, now, now)
+  take_off_stray(edit state, tag, GoneStray { went_at: now, counts_from: now })
 }
 
-pub fn take_off_stray(edit state: State, tag: Str, counts_from: Moment, now: Moment) {
+pub fn take_off_stray(edit state: State, tag: Str, gone: GoneStray) {
   state.plates.remove(tag)
   repeats.overtake_reads(edit state, tag)
-  state.gone_strays.put(tag, GoneStray { went_at: now, counts_from })
+  state.gone_strays.put(tag, gone)
 }
 
 // The step for a stray that went too long ago to be remembered.

@@ -103,6 +103,7 @@ pub data Room {
   belts: Map<Text, Ring> = Map(),
   dishes: Map<Text, Recipe> = Map(),
   pieces: Map<Text, Piece> = Map(),  // by tag
+  forgotten: Map<Text, Piece> = Map(),  // strays, until their tags are used again
   ended: Map<Text, Int> = Map(),  // the time before which reads don't bring each tag back
   heard: Set<(Text, Text, Int, Text)> = Set(),  // every read's belt, reader, time and tag
   runs: Map<(Text, Text), Run> = Map(),  // by belt and reader
@@ -117,6 +118,11 @@ pub fn Room.tick(edit self) {
     edit piece = @pieces[tag]
     piece.move_on(@belts[piece.belt], @now)
   }
+
+  for tag in @forgotten.keys() {
+    edit piece = @forgotten[tag]
+    piece.move_on(@belts[piece.belt], @now)
+  }
 }
 
 pub fn Room.change_belt(edit self, name: Str, ring: Ring) {
@@ -125,6 +131,7 @@ pub fn Room.change_belt(edit self, name: Str, ring: Ring) {
   was = copy (@belts.get(name) else ring)
   only_stops_or_starts = was == Ring { ..ring, is_running: not ring.is_running }
   @belts[name] = Ring { ..ring, changed: @now }
+  @forgotten.retain((_, piece) => piece.belt != name)
   for tag in @pieces.keys() {
     edit piece = @pieces[tag]
     if piece.belt != name { continue }
@@ -142,6 +149,12 @@ pub fn Room.stop_late(edit self, name: Str, at: Int) -> Bool {
   if not ring.is_running { return true }
   if at < ring.changed { return false }
 
+  for tag, piece in @forgotten {
+    if piece.belt == name and piece.misses[1] > at { @pieces[tag] = piece }
+  }
+
+  @forgotten.retain((_, piece) => piece.belt != name)
+
   // Each piece walks back a cell for each move since then, as far as where it was last placed.
   for tag in @pieces.keys() {
     edit piece = @pieces[tag]
@@ -158,6 +171,7 @@ pub fn Room.stop_late(edit self, name: Str, at: Int) -> Bool {
 }
 
 pub fn Room.end(edit self, tag: Str) {
+  _ = @forgotten.swap_remove(tag)
   if @pieces.swap_remove(tag) is none { return }
   @ended[tag] = @now
 }
@@ -186,6 +200,7 @@ pub fn Room.receive(edit self, message: Message) -> Bool {
 fn Room.read(edit self, tag: Str, belt: Str, reader: Int, at: Int) {
   if at < (@pieces.get(tag)?.seen else @ended.get(tag) else 0) { return }
 
+  _ = @forgotten.swap_remove(tag)
   ring = @belts[belt]
   is_known_here = @pieces.get(tag)?.belt == belt
   stray = Piece { tag, dish: none, made: at, seen: at, belt, cell: reader }
@@ -249,6 +264,7 @@ fn Room.count_misses(edit self, message: Message) {
   for stray in @pieces.values().filter(piece => piece.dish is none and piece.is_presumed_taken()) {
     _ = @pieces.swap_remove(stray.tag)
     @ended[stray.tag] = stray.seen + 1
+    @forgotten[stray.tag] = stray
   }
 }
 

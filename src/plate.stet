@@ -100,8 +100,9 @@ pub fn Plate.given_up_at(self) -> Moment? {
 }
 
 // A stray that was pulled or forgotten at `went_at`. A read from before `counts_from` doesn't bring
-// it back.
-pub data GoneStray { went_at: Moment, counts_from: Moment }
+// it back. `track` is where a forgotten one was, in case a late stop takes back its last miss. It's
+// dropped if the tag is registered, and old data doesn't have it.
+pub data GoneStray { went_at: Moment, counts_from: Moment, track: Track? = none }
 
 const time_to_remember = 1h
 

@@ -53,10 +53,13 @@ EndingIndexes is store.Indexes<Text, Ending> {
   }
 }
 
-pub data GoneIndexes { pub dropped: store.Due }
+pub data GoneIndexes { pub dropped: store.Due, belt_and_time: store.Index<(Text, Moment)> }
 
 GoneIndexes is store.Indexes<Text, GoneStray> {
-  fn add_keys(edit self, _tag: Text, stray: GoneStray) { @dropped.add(stray.dropped_at()) }
+  fn add_keys(edit self, _tag: Text, stray: GoneStray) {
+    @dropped.add(stray.dropped_at())
+    if stray.track is some(track) { @belt_and_time.add((track.belt, stray.went_at)) }
+  }
 }
 
 pub data NamingIndexes { pub kept_until: store.Due }

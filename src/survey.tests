@@ -141,15 +141,19 @@ fn Trial.stop_late(edit self, name: Str, seconds_ago: Int) {
 // The belt really stops, and staff say so afterwards.
 fn Trial.jam(edit self, name: Str, seconds: Int) {
   @note_strayed()
-  in_place = @room.pieces.keys().filter(tag => not @strayed.has(tag))
+  in_place = @room.pieces.values()
+    .filter(piece => not @strayed.has(piece.tag))
+    .map(piece => (copy piece.tag, copy piece.belt))
   @jammed = name
   @wait(seconds)
   @jammed = none
   @stop_late(name, seconds)
 
   // This doesn't use the model's rule. An estimate that was right before the jam is right again,
-  // and so `check` allows that plate no miss. Only a stray may have been forgotten.
-  for tag in in_place {
+  // and so `check` allows that plate no miss. Only a stray on the other belt may have been
+  // forgotten.
+  for (tag, was_on) in in_place {
+    expect @state.plates.has(tag) or was_on != name
     track = @state.plates.get(tag)?.track else continue
     belt = @state.belts.get(track.belt) else panic("a belt is never removed")
     expect track.position_at(belt, @now()) == @hall.plates[tag].cell * cell_mm * 1_000

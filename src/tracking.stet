@@ -4,7 +4,7 @@ import ./belt { Belt, Motion }
 import ./course { Position }
 import ./lifecycle
 import ./namings
-import ./plate { Plate, Presence, Track }
+import ./plate { GoneStray, Plate, Presence, Track }
 import ./repeats { Stamp }
 import ./state { State }
 import ./watch { Number, Period }
@@ -160,7 +160,21 @@ pub fn stop_belt_at(edit state: State, name: Str, claimed: Moment, now: Moment) 
 
   if was.layout.flaw(was.motion.closed) is not none { panic("a stored belt is sound") }
   motion = Motion { ..was.motion, is_running: false }
+  recall_strays(edit state, name, at)
   change_belt(edit state, name, Belt { ..was, motion, changed_at: at }, is_backdated: at < now)
+}
+
+// Puts back the belt's strays that were forgotten after that time, as they were before their last
+// miss, while the quota has room.
+fn recall_strays(edit state: State, name: Str, time: Moment) {
+  // Any of these that's skipped is a stray again, so there are enough to fill the quota.
+  forgotten = state.gone_strays.all_by(it => it.belt_and_time).under(name).after((name, time))
+  for (tag, gone) in forgotten.limit(max_strays).to_list() {
+    if not has_room_for_a_stray(state) { return }
+    if not state.plates.has(tag) and gone.track is some(track) {
+      state.plates.insert(tag, Plate { serving: none, track })
+    }
+  }
 }
 
 // The tags that passed a reader at one time. It may come late, twice or out of order. If the
@@ -187,6 +201,10 @@ fn Report.stamp(self) -> Stamp? {
 
 // Strays have their own quota, so that a faulty reader can't keep chefs from registering plates.
 const max_strays = 1_000
+
+fn has_room_for_a_stray(state: State) -> Bool {
+  state.plates.count_by(it => it.is_stray, true) < max_strays
+}
 
 // Returns the tags that aren't tracked because there are too many strays. The rest still count.
 // The service has been running since `up_since`.
@@ -476,7 +494,7 @@ fn place_tags(
       track.dated_ahead = later_of(plate.track.dated_ahead, report.dated_ahead)
       state.plates.put(tag, Plate { ..plate, track })
     } else if not has_gone_since(state, tag, report, now) {
-      if state.plates.count_by(it => it.is_stray, true) < max_strays {
+      if has_room_for_a_stray(state) {
         state.plates.insert(tag, Plate { serving: none, track: at_reader })
       } else {
         untracked.push(tag)
@@ -553,7 +571,9 @@ fn count_misses(
 
     track = plate.track.after_miss(now)
     if plate.serving is none and track.presence is :presumed_taken(_) {
-      lifecycle.take_off_stray(edit state, tag, last_read(plate.track, now) + 1ms, now)
+      counts_from = last_read(plate.track, now) + 1ms
+      gone = GoneStray { went_at: now, counts_from, track: plate.track }
+      lifecycle.take_off_stray(edit state, tag, gone)
     } else {
       state.plates.put(tag, Plate { ..plate, track })
     }
