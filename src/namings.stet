@@ -9,6 +9,16 @@ pub data Naming { at: Moment, kept_until: Moment }
 const time_to_keep = 1h
 
 pub fn note(edit state: State, report: Report, now: Moment) {
+  // Each read is remembered, unless that reader's later one is.
+  claim every tag: Text {
+    if report.tags.has(tag)
+        and not (named_at(old state, tag, report) is some(at) and report.at < at <= now) {
+      named_at(state, tag, report) == report.at
+    } else {
+      named_at(state, tag, report) == named_at(old state, tag, report)
+    }
+  }
+
   for tag in report.tags {
     if last(state, tag, report) is some(at) and tracking.is_outdated(report, at, now) { continue }
     naming = Naming { at: report.at, kept_until: now + time_to_keep }
@@ -19,6 +29,10 @@ pub fn note(edit state: State, report: Report, now: Moment) {
 // When the report's reader last named the tag.
 pub fn last(state: State, tag: Str, report: Report) -> Moment? {
   state.namings.get((tag, report.belt, report.reader))?.at
+}
+
+pub spec fn named_at(state: State, tag: Str, report: Report) -> Moment? {
+  state.namings.row((tag, report.belt, report.reader))?.at
 }
 
 // The step for a naming whose time is up. A belt may stand still for any time, so it's kept for as

@@ -8,8 +8,17 @@ pub Stamp is Ordered
 
 // Those of the report's tags that aren't known to have been sent with this stamp before.
 pub fn new_tags(state: State, stamp: Stamp, tags: [Text]) -> List<Text> {
+  claim every tag: Text {
+    result.has(tag) == (tags.has(tag) and not is_known(state, stamp, tag))
+  }
+
   overtaken = overtaken_tags(state, stamp)
   tags.filter(tag => not overtaken.has(tag) and not last_stamps(state, tag).has(stamp))
+}
+
+pub spec fn is_known(state: State, stamp: Stamp, tag: Text) -> Bool {
+  (state.overtaken.row(stamp) is some(tags) and tags.has(tag))
+    or (state.last_reads.row(tag) is some(stamps) and stamps.has(stamp))
 }
 
 // Keeps each plate's reads that aren't dated before it was last seen. It keeps the latest too,

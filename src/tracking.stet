@@ -113,13 +113,16 @@ pub fn stop_belt_at(edit state: State, name: Str, claimed: Moment, now: Moment) 
       and not (is_running and since < was.changed_at))
   claim if fails or not is_running { identical(state, old state) }
 
-  // The belt is stopped from that time, and its plates go back to then.
+  // The belt is stopped from that time, and its plates go back to then. So may a stray that was
+  // forgotten since.
   claim if succeeds and is_running and old_belt is some(was) {
     state.belts.row(name) is some(belt)
       and belt
         == Belt { ..was, motion: Motion { ..was.motion, is_running: false }, changed_at: since }
       and every tag: Text {
         state.plates.row(tag) == carried((old state).plates.row(tag), name, was, belt, since < now)
+          or state.plates.row(tag)
+            == carried(recalled(old state, tag, name, since), name, was, belt, since < now)
       }
   }
 
@@ -167,14 +170,31 @@ pub fn stop_belt_at(edit state: State, name: Str, claimed: Moment, now: Moment) 
 // Puts back the belt's strays that were forgotten after that time, as they were before their last
 // miss, while the quota has room.
 fn recall_strays(edit state: State, name: Str, time: Moment) {
+  claim every tag: Text {
+    state.plates.row(tag) == (old state).plates.row(tag)
+      or state.plates.row(tag) == recalled(old state, tag, name, time)
+  }
+
   // Any of these that's skipped is a stray again, so there are enough to fill the quota.
   forgotten = state.gone_strays.all_by(it => it.belt_and_time).under(name).after((name, time))
-  for (tag, gone) in forgotten.limit(max_strays).to_list() {
+  for tag in forgotten.limit(max_strays).keys() {
     if not has_room_for_a_stray(state) { return }
-    if not state.plates.has(tag) and gone.track is some(track) {
+    if not state.plates.has(tag)
+        and state.gone_strays.get(tag) is some(gone)
+        and gone.went_at > time
+        and gone.track is some(track)
+        and track.belt == name {
       state.plates.insert(tag, Plate { serving: none, track })
     }
   }
+}
+
+// The tag's plate, or if it has none, the stray that was forgotten on that belt after that time.
+spec fn recalled(state: State, tag: Text, name: Str, time: Moment) -> Plate? {
+  if state.plates.row(tag) is some(plate) { return plate }
+  gone = try state.gone_strays.row(tag)
+  track = try gone.track
+  if track.belt == name and gone.went_at > time { Plate { serving: none, track } } else { none }
 }
 
 // The tags that passed a reader at one time. It may come late, twice or out of order. If the
@@ -215,6 +235,14 @@ pub fn record(edit state: State, report: Report, up_since: Moment, now: Moment) 
   claim succeeds == (reader_of(old state, report) is not none)
   claim if succeeds {
     state.watches.row(key) == watch.watch_after(old_watch, report, now)
+  }
+
+  // Whatever comes of a read, it's remembered that this reader named the tag then or later.
+  claim if succeeds {
+    every tag in report.tags {
+      is_known_repeat(old state, report, tag)
+        or (namings.named_at(state, tag, report) is some(at) and at >= report.at)
+    }
   }
 
   // A new read puts a plate back on the lists, with its serving, and at the reader unless the belt
@@ -264,7 +292,7 @@ pub fn record(edit state: State, report: Report, up_since: Moment, now: Moment) 
           belt,
           reader,
           watch.vouched_for(old_watch, report, belt.slack_time(), up_since, now),
-          last_named(old state, tag, report),
+          namings.named_at(old state, tag, report),
           now,
         )
       }
@@ -313,15 +341,8 @@ pub fn record(edit state: State, report: Report, up_since: Moment, now: Moment) 
   untracked
 }
 
-// Whether it's on record that this read has been sent before.
 spec fn is_known_repeat(state: State, report: Report, tag: Text) -> Bool {
-  report.stamp() is some(stamp)
-    and ((state.overtaken.row(stamp) is some(tags) and tags.has(tag))
-      or (state.last_reads.row(tag) is some(stamps) and stamps.has(stamp)))
-}
-
-spec fn last_named(state: State, tag: Text, report: Report) -> Moment? {
-  state.namings.row((tag, report.belt, report.reader))?.at
+  report.stamp() is some(stamp) and repeats.is_known(state, stamp, tag)
 }
 
 spec fn went_since(state: State, tag: Text, report: Report, now: Moment) -> Bool {
@@ -411,10 +432,13 @@ spec fn if_missed(
   now: Moment,
 ) -> Plate? {
   plate = try row
-  period = vouched?.unexcused(plate.track, belt, named_at, now) else return plate
+  period = vouched else return plate
   if plate.track.belt != name or not watch.passes(plate.track, belt, reader, period) {
     return plate
   }
+
+  unexcused = period.unexcused(plate.track, belt, named_at, now)
+  if not watch.passes(plate.track, belt, reader, unexcused) { return plate }
 
   match plate.track.presence {
     :seen => Plate {
@@ -523,7 +547,7 @@ fn count_misses(
       belt,
       reader,
       period_heard,
-      last_named(old state, tag, report),
+      namings.named_at(old state, tag, report),
       now,
     )
   }
@@ -556,7 +580,7 @@ fn count_misses(
         belt,
         reader,
         period,
-        last_named(old state, other, report),
+        namings.named_at(old state, other, report),
         now,
       )
     }

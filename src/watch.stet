@@ -91,6 +91,21 @@ fn Watch.is_followed_by(self, report: Report) -> Bool {
 // The part of the period in which it's a miss for a plate to have been due, if the reader last
 // named it at `named_at`. A time that's later than `now` was before the clock was set back.
 pub fn Period.unexcused(self, track: Track, belt: Belt, named_at: Moment?, now: Moment) -> Period {
+  spec slack = belt.slack_time()
+  spec wait = if slack > 10s { slack } else { 10s }
+  spec last_change = if belt.changed_at <= now { some(belt.changed_at) } else { none }
+  claim result.until == @until
+  claim every due: Moment {
+    (due > result.after)
+      == (due > @after
+        and due > track.as_of + belt.time_to_move(track.excused)
+        and (due > track.seen_at or track.seen_at > now)
+        and not (last_change is some(changed) and due <= changed + slack)
+        and not (named_at is some(named)
+          and named <= now
+          and due <= max(named, last_change else named) + wait))
+  }
+
   var after = max(@after, track.as_of + belt.time_to_move(track.excused))
 
   // A late read shows that the plate was still there, though it doesn't move it.
