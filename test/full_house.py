@@ -162,3 +162,23 @@ with server():
     after = {plate["tag"]: plate["position_mm"] for plate in call("GET", "/belts/b0/plates")["plates"]}
     assert after == {name: (position + 500) % 1_000_000 for name, position in before.items()}
     assert listed(call("GET", "/belts/b0/pulls")) == tags_left
+
+    # The whole quota of strays is forgotten during a jam, and a late stop brings it back after a kill.
+    readers = [{"name": f"r{index}", "position_mm": index * 100} for index in range(3)]
+    call("PUT", "/belts/b0", layout | {"readers": readers})
+    call("POST", "/belts/b0/start")
+    for name in ["r1", "r2"]:
+        call("POST", f"/belts/b0/readers/{name}/reports", {"tags": []})
+    for first in range(SERVINGS, SERVINGS + STRAYS, 500):
+        timed("POST", "/belts/b0/readers/r0/reports", {"tags": [tag(number) for number in range(first, first + 500)]})
+    at = call("GET", "/to-make")["at"]
+    time.sleep(10.5)
+    for name in ["r1", "r2"]:
+        timed("POST", f"/belts/b0/readers/{name}/reports", {"tags": []})
+    assert all(plate["serving"] for plate in call("GET", "/belts/b0/plates")["plates"])
+
+with server():
+    timed("POST", "/belts/b0/stop", {"at": at})
+    plates = call("GET", "/belts/b0/plates")["plates"]
+    assert sum(plate["serving"] is None for plate in plates) == STRAYS
+    assert listed(call("GET", "/belts/b0/pulls")) == sorted(plate["tag"] for plate in plates)
