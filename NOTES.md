@@ -1,7 +1,9 @@
 # Notes
 
 ## Open questions about the spec
-None.
+Each of these is decided as stated, until the owner says otherwise.
+
+1. **Should readers miss a plate that's due within the slack of its registration?** They do, since a plate that's eaten at once looks just the same. So one that's put down *past* two readers, but registered before them, is presumed taken until it's read, even if it's within the slack. Rule 13 is taken to cover only the readers that a plate really passes. Excusing these too would keep some eaten plates listed a lap longer.
 
 ## Rules that must always hold
 1. A plate is listed for pulling at the last station that it's expected to reach in time, even if it comes its belt's whole slack late.
@@ -16,6 +18,9 @@ None.
 10. Unless something corrects or changes its estimate or limit, a plate that's steadily up to the slack behind is on its station's list when it really arrives, and wasn't a lap earlier.
 11. With no slack, no pull is overdue, and every answer goes by the estimate alone.
 12. After a stop with `at`, no plate's estimate includes any of the belt's travel since that time, until the belt is started again.
+13. A plate that's within the slack of its estimate is never presumed taken while its readers number their reports and name it as it passes. Errors in their clocks count toward the slack.
+14. A read that has counted once moves no plate when it's repeated, unless the server's clock has been set back.
+15. After a stop with `at`, no miss that was counted since then keeps a plate off the lists, but for strays past the quota.
 
 ## Other rules
 - A new limit applies at once to plates that are already out, whether it's shorter or longer.
@@ -43,7 +48,7 @@ None.
 - After a set-back, a plate's estimate stands still, and so it isn't missed, until it's read again or the clock catches up.
 - After a set-back, a read whose date has come round again is taken as new, unless it's the plate's last read, or it's over a minute old and dated before the pull. So an earlier read that's sent again then can list a pulled plate, despite rule 8, or move the tag's next serving.
 - A tag that's read and has no serving is a stray, even if its serving has just ended. Its age is unknown, so it's listed like an expired plate. It's forgotten once it's missed twice.
-- A reader misses a plate when its reports go on past the time that the plate was due for the slack or 10 s, whichever is longer, and it hasn't named the tag within that long before or after that time. Any read will do, even one that's ignored or `untracked`. Half a lap is rounded up to a millisecond here. One report counts at most one miss of a plate, and a change to the belt or a restart of the service forgives the misses that haven't been counted yet. So on a belt that keeps changing, an eaten plate may go on counting toward its dish.
+- A reader misses a plate when its reports go on past the time that the plate was due for the slack or 10 s, whichever is longer, and it hasn't named the tag within that long before or after that time. Any read will do, even one that's ignored or `untracked`, if it comes before the miss is counted. Half a lap is rounded up to a millisecond here. One report counts at most one miss of a plate, and a change to the belt or a restart of the service forgives the misses that haven't been counted yet. So on a belt that keeps changing, an eaten plate may go on counting toward its dish.
 - Time when the belt stood still doesn't count toward that, so a read from before the belt's last change counts as made at that change, however old it is. A reader's last read of a tag is remembered for an hour, and then for as long as the tag has a plate on that belt.
 - A reader doesn't miss a plate that was due no more than the slack after its run began, since the plate may have come early, in a lost report. One that came earlier still can be missed once, despite rule 5. The slack after a restart of the service counts in the same way for a reader that doesn't number its reports, but not for a numbered run that goes on unbroken.
 - Nor does a reader miss a plate that was due no more than the slack after the belt's last change, such as a start.

@@ -52,7 +52,9 @@ A reader should report every 30 s or sooner, with `"tags": []` if nothing has pa
 
 A reader should also number its reports, adding one for each new report and keeping the number when it sends one again. A lost report then leaves a gap, and counts as no miss. **Without numbers, reports that are lost for up to a minute look like a quiet belt,** so a short network fault can take a plate off the lists until its next read.
 
-A repeated or older read doesn't put a pulled plate back on the lists. **A stray is remembered for an hour after it's pulled or forgotten,** and after that such a read may list it again.
+Keep the readers' clocks right. **A report that's dated more than 60 s before it arrives counts no miss, and doesn't move a plate along its belt,** whether it was held up or its reader's clock is behind. It's still accepted, and clears misses, makes strays and brings a plate over from another belt. **A clock that's less far behind still shifts estimates,** by as much as it's out.
+
+A dated report that's sent again moves no plate. A repeated or older read doesn't put a pulled plate back on the lists. **A stray is remembered for an hour after it's pulled or forgotten,** and after that such a read may list it again.
 
 If the server's clock is set back, the food that's out has an unknown age: it's listed to be pulled, with a null `age_seconds` and `expires_at`. The service looks at its start, at each change and list, and once a second. **It notices only when the clock is more than a minute behind the last change that it stored.** Any other step back goes unnoticed, and makes food look younger by that much. That can be a long step, if nothing has been registered or reported for a while.
 
@@ -63,14 +65,14 @@ Staff can see to a jam first, and then say when the belt really stopped. With th
 
     call /belts/main/stop --json "{\"at\": \"$(date -u -d '2 minutes ago' +%FT%TZ)\"}"
 
-The belt's `since` is then that time, and each plate goes back to where its estimate was. One that has been registered or read since stays where that put it. Misses that readers have counted since are taken back, so plates that only looked taken because of the jam are on the lists again. **A stray that was forgotten meanwhile isn't, until it's read again.** The food has aged all along.
+The belt's `since` is then that time, and each plate goes back to where its estimate was. One that has been registered or read since stays where that put it. Misses that readers have counted since are taken back, so plates that only looked taken because of the jam are on the lists again. So are strays that were forgotten meanwhile, as far as their quota of 1,000 allows. The food has aged all along.
 
 An `at` that's over 30 minutes ago, over 5 s ahead or not a time gets 400. On a running belt, one that's before its `since` gets 409, so report a stop before you shorten the belt or change its layout. **A stop that's refused leaves the belt running,** so send it again with the earliest time that's allowed, or with no `at`. Plates that were presumed taken before that time then stay off the pull lists, so check the presumed-taken list by hand. A stop on a stopped belt changes nothing, so its time can't be corrected afterwards.
 
 ## Choosing the slack
 No belt runs exactly at its setting. With no slack, a plate that's a little behind its estimate is listed as it comes by a lap too early, and has left the list when it's really due. With `slack_seconds`, it joins and leaves a station's list that much later. It's marked `overdue` while its estimate is past the station, and staff should still look out for it.
 
-Set the slack to the most that a plate gets behind or ahead of its estimate between two reads, and add a few seconds for the readers' clocks and for chefs to put plates down. On a belt that may be 1% off, a plate that goes 10 minutes without a read drifts by 6 s, so 10 s would do. With no readers, go by the longest limit. Don't set much more than that: each plate is pulled at least the slack before its limit if it can be, and readers take longer to notice one that's been eaten. It counts as at most half a lap of the belt's open length.
+Set the slack to the most that a plate gets behind or ahead of its estimate between two reads, and add a few seconds for the readers' clocks and for chefs to put plates down. On a belt that may be 1% off, a plate that goes 10 minutes without a read drifts by 6 s, so 10 s would do. With no readers, go by the longest limit. Don't set much more than that: each plate is pulled at least the slack before its limit if it can be, and readers take longer to notice one that's been eaten, by up to a lap more after a stop or any other change to the belt. It counts as at most half a lap of the belt's open length.
 
 Slack has two limits:
 - **A jam that's longer than the slack must still be reported as a stop.**
@@ -79,24 +81,28 @@ Slack has two limits:
 ## What's proved
 The numbers point to rules in NOTES.md. Only as much of each rule is proved as is said here. NOTES.md also says when an arrival is *ahead* and *safe*. A plate is *due* when it should be on a pull list.
 
-**A plate that's presumed taken is never due, and it isn't proved that it has really gone.** So rule 5 is proved only as far as "Reads", "Misses" and "A stop with `at`" say below. A plate that's still going round can be presumed taken, and expire on no pull list. REVIEWS.md shows how, with reads that are delayed across a stop, lost reports, or a reader's clock that's behind.
+**A plate that's presumed taken is never due, and it isn't proved that it has really gone.** So rules 5 and 13 are proved only as far as the points below on reads, misses and stops say. A plate that's still going round can be presumed taken, and expire on no pull list, if it's further from its estimate than the slack, or its readers fail to read it or lose reports that have no number. REVIEWS.md's gaps show how.
 
 - **Where a plate is pulled (1).** It's pulled at its last safe arrival ahead, and isn't due while it may still pass that station a lap earlier. With no safe arrival, it's due at its first arrival ahead, or by hand if the belt is stopped. A plate with two laps and the slack left in it is always left on, unless it's stranded in a closed section.
 - **A plate that's behind (10).** A plate stays due at its station until its estimate is the slack past it. A lap earlier, it doesn't become due until its estimate is more than the slack past. Both hold while the belt runs, and nothing corrects the estimate or changes the limit.
 - **The pull lists (1, 2).** In the reply for a whole belt, each plate that's due is on exactly one list, its station's or `by_hand`, with its own serving's id. No other plate is on any. A plate that's stranded, wouldn't last another lap, has no serving or is of unknown age is always due, whatever the slack. With `?station=`, that station's list and `by_hand` have those same plates.
 - **How a plate moves.** It goes round in order and skips the closed section, at the belt's speed, and not at all while the belt is stopped. How far it may be behind grows by as much as the belt moves, up to the slack or half a lap, and starts from nothing where a registration or a read puts it.
 - **Changes to a belt.** Whichever route or job stops, starts or shortens a belt, or gives it a new speed or layout, each of its plates goes on from where its estimate was. After a stop or a start it may be as far behind as before, and after any other change it's taken not to be behind at all. No change adds a miss. Only a stop that's reported late takes plates or misses back, by at most 30 minutes, and not past the belt's last change.
-- **A stop with `at` (3, 5, 12).** The belt is stopped from `at`, or from now if that's earlier. Each of its plates goes back to where its estimate was then, and may be as far behind as it could be then. One that has been registered or read since stays where that put it. Misses that were counted since are taken back, though a stray that was forgotten stays so. Earlier misses stand. No serving, limit or age is changed.
+- **A stop with `at` (3, 5, 12, 15).** The belt is stopped from `at`, or from now if that's earlier. Each of its plates goes back to where its estimate was then, and may be as far behind as it could be then. One that has been registered or read since stays where that put it. Their misses that were counted since are taken back, and earlier ones stand. The only plate that it can add is a stray that was forgotten on that belt since, and whose tag has no plate. That those do come back is only tested. No serving, limit or age is changed.
 - **When that stop is refused.** It's refused exactly when the belt is unknown, `at` is over 30 minutes ago or over 5 s ahead, or the belt is running and has changed since `at`. A refusal changes nothing, and nor does a stop on a stopped belt.
 - **Aging (3).** A serving of known age expires at its registration plus its dish's limit, whatever the belt does. No route or job changes when a serving was made.
 - **A clock that's set back (9).** Any change that's stored over a minute behind the last one leaves every serving that was out with an unknown age. No route or job gives one an age again, and a new serving always begins with one. A plate of unknown age counts toward no dish.
 - **Servings (4).** A registration with a known dish and belt and an open position puts the new serving on its tag, and ends the tag's last one. No route or job drops a serving without ending it, changes an ending, or brings an ended serving back.
-- **Reads (5).** A read is new if it's dated after the plate's registration and all of its other reads, and isn't a known repeat. A new read leaves the plate on the reader's belt with its serving, even if it was presumed taken. It also puts the plate at the reader at the read's date, with no misses, unless the belt has changed since then. No other read clears a miss, unless the server's clock has been set back.
-- **Pulled plates (8).** While a pulled stray is remembered, no read that's dated before the pull lists it again, unless the server's clock has been set back. The same rule for a pulled serving is only tested. A known repeat of a read from before a pull, an ending or a registration counts as if the report hadn't named the tag. Finding those repeats is only tested.
+- **Reads (5).** A read is new if it's dated after the plate's registration and all of its other reads, and isn't a known repeat. A new read leaves the plate on the reader's belt with its serving, even if it was presumed taken. It also puts the plate at the reader at the read's date, with no misses, unless the belt has changed since then or the read is over 60 s late. No other read clears a miss, unless the server's clock has been set back.
+- **Repeats (14).** A known repeat of a read moves no plate, and counts as if the report hadn't named the tag. That every repeat which could move a plate is known is only tested.
+- **Late reports.** A report that's over 60 s late counts no miss, moves no plate along its belt, and neither begins nor adds to its reader's run.
+- **Pulled plates (8).** While a pulled stray is remembered, no read that's dated before the pull lists it again, unless the server's clock has been set back. The same rule for a pulled serving is only tested. So is finding the repeats of a read from before a pull, an ending or a registration.
 - **Misses (5).** At its second miss a stray is forgotten, and any other plate is presumed taken. The presumed-taken list has just those plates. No plate is missed by a report on a stopped belt, by the first after a silence of over a minute, by one whose number doesn't follow the last, or in the service's first 10 s.
-- **When a miss counts.** A report counts a miss of a plate that it doesn't name exactly when all of these hold:
-  - The plate's estimate has passed the reader since the plate was last placed, the belt last changed and the service started.
-  - That was more than the slack after the reader's unbroken run of reports began. With no numbers, it was more than the slack after the service started too.
+- **When a miss counts (13).** Each read but a known repeat is noted as its reader's last of that tag, unless there's a later one, whether or not the tag has a plate. Unless the clock has been set back, a report that's in time counts a miss of a plate that it doesn't name exactly when all of these hold:
+  - The plate's estimate has passed the reader since the plate was last placed or seen, and since the service started.
+  - That was more than the slack after the belt last changed, and after the reader's unbroken run of reports began. With no numbers, it was more than the slack after the service started too.
+  - It was more than both 10 s and the slack after the reader last named the tag, if it has. A read from before the belt's last change counts from that change.
+  - It was after any lap that the plate was given at a change to the belt. Which changes give one is only tested.
   - This is the run's first report to be dated both 10 s and the slack after that.
 - **Making (6).** A dish is listed exactly when it's on the menu, and none of its plates on the counted belts has a last safe arrival that's later than its notice from now. So it's listed once all of its plates expire within its notice, if not before.
 - **The stored data.** No route or job removes a dish or a belt, serves a dish or puts a plate on a belt that doesn't exist, or leaves a belt with two stations in one place.
@@ -111,7 +117,9 @@ The store checks at each change that only a manager changes a dish (7), and that
 
 ## What's only tested
 - The order of the lists, the dishes, ages, positions, times, and `late` and `overdue` marks in them, the ids on the presumed-taken list, and `plates_left` and `runs_out_at`.
-- That a belt with no slack gives the answers that it did before there was any (11), and that plates are pulled in time on a belt that really runs 2% slow or fast.
+- That a belt with no slack goes by the estimate alone (11), and that plates are pulled in time on a belt that really runs 2% slow or fast.
+- That a real plate which its readers name is never missed (13), with drawn clocks, late registrations, lost or held-up reports and changes to the belt, and that a reader's last read is kept for long enough.
+- That a late stop leaves the same plates as a prompt one, strays included, within their quota (15).
 - That a tag with no serving becomes a stray when it's read, and that moving a reader begins a new run of its reports.
 - That `at` is read from a stop's body, and that a stop without one counts from now.
 - That a layout is refused if it has no open station, or something off the belt.
