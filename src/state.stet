@@ -20,8 +20,10 @@ pub type State {
   pub gone_strays: store.Table<Text, GoneStray, store.OnDisk, GoneIndexes> = store.Table(),
   pub last_reads: store.Table<Text, List<Stamp>> = store.Table(),               // by tag
   pub overtaken: store.Table<Stamp, List<Text>, store.OnDisk> = store.Table(),  // tags, by report
+
   // by tag, belt and reader
   pub namings: store.Table<(Text, Text, Text), Naming, store.OnDisk, NamingIndexes> = store.Table(),
+
   pub timeline: Timeline = Timeline {},
 }
 

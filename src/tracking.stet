@@ -100,7 +100,8 @@ pub const max_clock_lead = 5s
 const max_stop_delay = 30m
 
 // Stops a belt from the time when it's said to have really stopped. A plate that has been placed
-// since then stays put, as its estimate never runs backward.
+// since then stays put, as its estimate never runs backward. Strays that were forgotten since come
+// back.
 pub fn stop_belt_at(edit state: State, name: Str, claimed: Moment, now: Moment) {
   spec old_belt = (old state).belts.row(name)
   spec since = min(claimed.round_down(1ms), now)
@@ -179,6 +180,8 @@ fn recall_strays(edit state: State, name: Str, time: Moment) {
   forgotten = state.gone_strays.all_by(it => it.belt_and_time).under(name).after((name, time))
   for tag in forgotten.limit(max_strays).keys() {
     if not has_room_for_a_stray(state) { return }
+
+    // The time and the belt are tested again, since a proof can't rely on an index on the disk.
     if not state.plates.has(tag)
         and state.gone_strays.get(tag) is some(gone)
         and gone.went_at > time
