@@ -1,6 +1,5 @@
 // Sends a real plate round past readers that number their reports and name it as it passes, and
 // expects that none of them ever misses it. This doesn't use the service's rules, or the model's.
-import arrays
 import ./belt { Belt, Fixture, Layout, Motion, Section, Slack }
 import ./lifecycle
 import ./samples { at, layout, main_belt, open_restaurant, running, serve, switch_to }
@@ -162,11 +161,9 @@ test "whatever the belt does while reports are held up or lost, an early plate i
 ) {
   // With no slack left, a wrong clock misplaces the plate, and slowing down makes that over 10 s.
   kinds = changes.map(((_, change)) => change)
-  needs_right_clocks = kinds.find(:drop_slack) is some(turn) and kinds[turn..].has(:slow_down)
-  readers = if needs_right_clocks {
-    arrays.map(posts, post => Post { ..post, lead: 0 })
-  } else {
-    posts
+  var readers = posts
+  if kinds.find(:drop_slack) is some(turn) and kinds[turn..].has(:slow_down) {
+    for edit reader in readers { reader.lead = 0 }
   }
 
   var circuit = Circuit(20, readers, start_mm: 4_000)
