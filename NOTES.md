@@ -1,10 +1,5 @@
 # Notes
 
-## Open questions about the spec
-Each of these is decided as stated, until the owner says otherwise.
-
-1. **Should readers miss a plate that's due within the slack of its registration?** They do, since a plate that's eaten at once looks just the same. So one that's put down *past* two readers, but registered before them, is presumed taken until it's read, even if it's within the slack. Rule 13 is taken to cover only the readers that a plate really passes. Excusing these too would keep some eaten plates listed a lap longer.
-
 ## Rules that must always hold
 1. A plate is listed for pulling at the last station that it's expected to reach in time, even if it comes its belt's whole slack late.
 2. A plate that's thought to be on a belt is never left off the lists when another lap would take it past its limit, and is never on two, whatever the slack.
@@ -18,7 +13,7 @@ Each of these is decided as stated, until the owner says otherwise.
 10. Unless something corrects or changes its estimate or limit, a plate that's steadily up to the slack behind is on its station's list when it really arrives, and wasn't a lap earlier.
 11. With no slack, no pull is overdue, and every answer goes by the estimate alone.
 12. After a stop with `at`, no plate's estimate includes any of the belt's travel since that time, until the belt is started again.
-13. A plate that's within the slack of its estimate is never presumed taken while its readers number their reports and name it as it passes. Errors in their clocks count toward the slack.
+13. A plate that's within the slack of its estimate is never presumed taken while its readers number their reports and name it as it passes. Errors in their clocks count toward the slack. This covers only the readers that the plate really passes: one that's registered before two readers, but put down past them, looks as if it was eaten at once, and is presumed taken until it's read.
 14. A read that has counted once moves no plate when it's repeated, unless the server's clock has been set back.
 15. After a stop with `at`, no miss that was counted since then keeps a plate off the lists, but for strays past the quota.
 
