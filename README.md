@@ -129,4 +129,4 @@ The store checks at each change that only a manager changes a dish (7), and that
 - That a set-back is found and saved between changes, and how old data's last change is dated.
 - What each route passes on from its request, roles, retried and racing requests, crashes, disk faults, and the built server at every quota.
 
-src/survey.tests also compares each plate's misses, the pull lists and the dishes to make, second by second, with a model that walks plates round. It has two belts, two dishes, four layouts, three speeds and four slacks, with stops, jams that are reported late, and shortenings. Diners take and move plates, ages are lost, and readers' reports are numbered or not, and sparse, late, out of order, repeated or lost.
+src/agrees_with_model.tests also compares each plate's misses, the pull lists and the dishes to make, second by second, with a model that walks plates round. It has two belts, two dishes, four layouts, three speeds and four slacks, with stops, jams that are reported late, and shortenings. Diners take and move plates, ages are lost, and readers' reports are numbered or not, and sparse, late, out of order, repeated or lost.

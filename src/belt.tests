@@ -1,4 +1,4 @@
-import ./samples { at, layout, running, shortened, stopped, with_slack }
+import ./test_helpers/samples { at, layout, running, shortened, stopped, with_slack }
 
 test "a belt only moves while it runs, and never backward" {
   expect running().travel(at(1s), at(3.5s)) == micrometers(250)

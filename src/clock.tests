@@ -1,4 +1,4 @@
-import ./samples { at, open_restaurant, report, serve, stopped, switch_to }
+import ./test_helpers/samples { at, open_restaurant, report, serve, stopped, switch_to }
 
 test "old data's last change is taken to be the latest time in it" {
   var state = open_restaurant()

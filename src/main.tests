@@ -3,8 +3,8 @@ import json
 import server/access_test { Customer }
 import server/request_search
 import server/scenarios
-import ./routes/restaurant { manager, reader, serve, staff, with_server }
-import ./samples { layout }
+import ./test_helpers/api { manager, reader, serve, staff, with_server }
+import ./test_helpers/samples { layout }
 
 with scenarios
 

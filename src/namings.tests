@@ -1,6 +1,6 @@
 import server/saved_state
 import ./lifecycle
-import ./samples { at, open_restaurant, report }
+import ./test_helpers/samples { at, open_restaurant, report }
 
 test "a naming is kept for an hour, and then for as long as its tag has a plate" {
   var state = open_restaurant()

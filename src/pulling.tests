@@ -1,5 +1,5 @@
 import ./belt { Millimeters, micrometers }
-import ./samples { at, running, shortened, stopped, with_slack }
+import ./test_helpers/samples { at, running, shortened, stopped, with_slack }
 
 // The plate may be the belt's whole slack behind.
 fn verdict(belt: Belt, position_mm: Millimeters, time_left: Duration) -> Verdict {

@@ -1,7 +1,7 @@
 import ./lifecycle
-import ./samples { at, open_restaurant, running, serve, shortened, stopped, switch_to }
-import ./tracking { Report }
 import ./plate
+import ./test_helpers/samples { at, open_restaurant, running, serve, shortened, stopped, switch_to }
+import ./tracking { Report }
 
 type BeltName = main | side
 type ReaderName = gate | window

@@ -1,4 +1,6 @@
-import ./samples { at, open_restaurant, report, running, serve, shortened, stopped, switch_to }
+import ./test_helpers/samples {
+  at, open_restaurant, report, running, serve, shortened, stopped, switch_to,
+}
 
 fn needs_at(state: State, time: Duration) -> List<Need> { needs(state, none, at(time)) }
 

@@ -1,6 +1,6 @@
 // Each test breaks one of `State.rules` on purpose, so that it's noticed if the rule is weakened.
 import ./plate { Track }
-import ./samples { at, running, shortened }
+import ./test_helpers/samples { at, running, shortened }
 
 const tuna = Dish { limit_seconds: 600, notice_seconds: 60, on_menu: true }
 

@@ -1,7 +1,7 @@
 import ./belt { Layout }
 import ./lifecycle
 import ./plate { Serving }
-import ./samples {
+import ./test_helpers/samples {
   at, estimate, layout, open_restaurant, report, running, serve, shortened, stopped, switch_to,
   main_belt, with_slack,
 }

@@ -1,10 +1,10 @@
 import ./belt { Slack }
 import ./lifecycle
 import ./plate { Presence, Serving }
-import ./samples {
+import ./state { State }
+import ./test_helpers/samples {
   at, open_restaurant, report, running, serve, shortened, stopped, switch_to, with_slack,
 }
-import ./state { State }
 import ./tracking
 
 fn presence(state: State) -> Presence? { state.plates.get("a")?.track.presence }

@@ -1,6 +1,6 @@
 import server/scenarios { kill, wait }
-import ../samples { layout }
-import ./restaurant { manager, moment_at, serve, staff, when_open, with_server }
+import ../test_helpers/api { manager, moment_at, serve, staff, when_open, with_server }
+import ../test_helpers/samples { layout }
 
 with scenarios
 

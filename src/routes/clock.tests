@@ -2,7 +2,7 @@
 import json
 import tasks
 import server/scenarios { Reply, kill, move_clock, power_loss, set_disk_fault, start, wait }
-import ./restaurant { moment_at, pull_lines, reader, serve, staff, when_bar_is_open }
+import ../test_helpers/api { moment_at, pull_lines, reader, serve, staff, when_bar_is_open }
 
 with scenarios
 

@@ -1,5 +1,5 @@
 import server/scenarios { anonymous, kill, start }
-import ./restaurant { manager, reader, staff, with_server }
+import ../test_helpers/api { manager, reader, staff, with_server }
 
 with scenarios
 

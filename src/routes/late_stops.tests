@@ -4,9 +4,9 @@ import json
 import tasks
 import server/scenarios { Reply, kill, main_host, start }
 import ../belt { Layout, Slack }
-import ../samples
-import ./restaurant { manager, moment_at, reader, serve, set_dish, staff, with_server }
-import ./stopwatch { Stopwatch, now }
+import ../test_helpers/api { manager, moment_at, reader, serve, set_dish, staff, with_server }
+import ../test_helpers/samples
+import ../test_helpers/stopwatch { Stopwatch, now }
 
 with scenarios
 
@@ -214,7 +214,7 @@ test "a plate that a jam kept from its reader is back on the lists once the stop
 
     clock.go_to(7_200)
     scenarios.wait(1m)
-    expect restaurant.is_out(id) and clock.pulls_at(7_200) == ["a by hand"]
+    expect api.is_out(id) and clock.pulls_at(7_200) == ["a by hand"]
   })
 }
 

@@ -1,6 +1,6 @@
 import server/scenarios { Reply, move_clock, power_loss, start, wait }
-import ../samples { layout }
-import ./restaurant { manager, moment_at, serve, staff, when_open }
+import ../test_helpers/api { manager, moment_at, serve, staff, when_open }
+import ../test_helpers/samples { layout }
 
 with scenarios
 

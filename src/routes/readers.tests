@@ -3,11 +3,11 @@ import server/scenarios {
   Reply, anonymous, kill, move_clock, power_loss, send_sigterm, start, wait,
 }
 import ../belt { Fixture, Layout }
-import ../samples { layout }
-import ./restaurant {
+import ../test_helpers/api {
   is_out, manager, moment_at, outcome_of, pull_lines, reader, serve, staff, when_bar_is_open,
   when_open,
 }
+import ../test_helpers/samples { layout }
 
 with scenarios
 

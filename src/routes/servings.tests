@@ -1,6 +1,6 @@
 import tasks
 import server/scenarios { Reply, wait }
-import ./restaurant { is_out, outcome_of, reader, serve, staff, when_open }
+import ../test_helpers/api { is_out, outcome_of, reader, serve, staff, when_open }
 
 with scenarios
 

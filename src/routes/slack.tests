@@ -3,9 +3,9 @@
 import json
 import server/scenarios { kill, main_host, start }
 import ../belt { Fixture, Layout, Slack }
-import ../samples
-import ./restaurant { manager, reader, serve, set_dish, staff, when_open }
-import ./stopwatch { Stopwatch, now }
+import ../test_helpers/api { manager, reader, serve, set_dish, staff, when_open }
+import ../test_helpers/samples
+import ../test_helpers/stopwatch { Stopwatch, now }
 
 with scenarios
 

@@ -1,8 +1,8 @@
 // A plate that's still on the belt stays on its list.
 import json
 import server/scenarios
-import ./shift { Post, during_shift, estimate_mm, send }
-import ./restaurant
+import ../test_helpers/api
+import ../test_helpers/live_belt { Post, during_shift, estimate_mm, send }
 
 with scenarios
 
@@ -31,7 +31,7 @@ test "readers don't miss a plate that they named just before it was registered" 
     shift.run_to(30)
     shift.plate_mm = 0
     shift.run_to(33)
-    _ = restaurant.serve("a")
+    _ = api.serve("a")
     expect shift.pulls_at(170) == ["a at door by 170"] and shift.taken_at is none
   })
 }
@@ -41,7 +41,7 @@ test "a read still counts for its reader after the belt has stood for hours, and
     shift.run_to(0)
     shift.plate_mm = 0
     shift.run_to(3)
-    _ = restaurant.serve("a")
+    _ = api.serve("a")
     shift.set_running(3, false)
     scenarios.kill()
     scenarios.start([])
@@ -148,7 +148,7 @@ test "a report that's sent again leaves a plate where it is, though the reader's
     shift.run_to(13)
     if is_gate_alone {
       section = `{"from_mm":500,"to_mm":1100}`
-      expect restaurant.staff().post("/belts/main/shorten", section).status() == 200
+      expect api.staff().post("/belts/main/shorten", section).status() == 200
     }
 
     shift.run_to(15)
@@ -203,9 +203,7 @@ test "a stray that's forgotten during a jam is back after the late stop, unless 
     shift.run_to(65)
     shift.is_running = false
     shift.run_to(100)
-    if meanwhile is :pull {
-      expect restaurant.staff().delete("/strays/a").status() == 204
-    }
+    if meanwhile is :pull { expect api.staff().delete("/strays/a").status() == 204 }
 
     expect shift.pulls_at(172).is_empty()
     if meanwhile is :restart {
@@ -215,7 +213,7 @@ test "a stray that's forgotten during a jam is back after the late stop, unless 
 
     shift.run_to(175)
     body = json.object().put("at", shift.clock.zero + 65s).finish()
-    expect restaurant.staff().post("/belts/main/stop", body).status() == 200
+    expect api.staff().post("/belts/main/stop", body).status() == 200
     if meanwhile is :pull {
       expect shift.pulls_at(175).is_empty()
     } else {

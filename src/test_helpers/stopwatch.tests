@@ -1,7 +1,7 @@
 // For scenes that are exact to the second, with the server's clock held still between steps.
 import json
 import server/scenarios { move_clock }
-import ./restaurant { moment_at, staff }
+import ./api { moment_at, staff }
 
 // Counts the scene's seconds from `zero`.
 pub data Stopwatch { zero: Moment }

@@ -4,8 +4,8 @@ import json
 import server/scenarios { main_host }
 import ../belt { Fixture, Layout, Millimeters, Slack }
 import ../name { Name }
-import ../samples
-import ./restaurant { manager, moment_at, reader, serve, set_dish, staff, with_server }
+import ./api { manager, moment_at, reader, serve, set_dish, staff, with_server }
+import ./samples
 import ./stopwatch { Stopwatch }
 
 // A reader, and how many seconds its clock is ahead.

@@ -2,11 +2,11 @@
 // listed as it comes by. This doesn't use the service's rules, or the model's.
 import ./belt { Slack }
 import ./dish { Dish, Limit }
-import ./samples {
-  at, layout, main_belt, open_restaurant, report, running, serve, switch_to, with_slack,
-}
 import ./state { State }
 import ./survey
+import ./test_helpers/samples {
+  at, layout, main_belt, open_restaurant, report, running, serve, switch_to, with_slack,
+}
 
 fn with_plate(slack: Slack, limit_seconds: Limit) -> State {
   var state = open_restaurant()

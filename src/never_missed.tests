@@ -2,8 +2,8 @@
 // expects that none of them ever misses it. This doesn't use the service's rules, or the model's.
 import ./belt { Belt, Fixture, Layout, Motion, Section, Slack }
 import ./lifecycle
-import ./samples { at, layout, main_belt, open_restaurant, running, serve, switch_to }
 import ./state { State }
+import ./test_helpers/samples { at, layout, main_belt, open_restaurant, running, serve, switch_to }
 import ./tracking { Report }
 import ./watch { Number }
 

@@ -1,13 +1,13 @@
 // A belt that the tests share. A lap takes 100 s, so a plate from the kitchen passes the gate at
 // 10 s, the door at 40 s, the window at 60 s and the sink at 90 s.
-import ./belt { Belt, Fixture, Layout, Millimeters, Motion, Section, Slack }
-import ./dish { Dish }
-import ./lifecycle
-import ./plate { Serving }
-import ./state { State }
-import ./survey { Estimate }
-import ./tracking
-import ./watch { Number }
+import ../belt { Belt, Fixture, Layout, Millimeters, Motion, Section, Slack }
+import ../dish { Dish }
+import ../lifecycle
+import ../plate { Serving }
+import ../state { State }
+import ../survey { Estimate }
+import ../tracking
+import ../watch { Number }
 
 pub const layout: Layout = Layout {
   length_mm: 10_000,

@@ -16,7 +16,7 @@ pub data Link {
 
 data Flight { message: Message, arrives: Int, is_repeat: Bool }
 
-pub type Hall {
+pub type RealWorld {
   pub plates: Map<Text, RealPlate> = Map(),    // by tag
   pub links: Map<(Text, Text), Link> = Map(),  // by belt and reader
   flights: List<Flight> = [],
@@ -26,10 +26,10 @@ pub type Hall {
   pub slighted: Set<Text> = Set(),
 }
 
-pub fn Hall.new() -> Hall { Hall {} }
+pub fn RealWorld.new() -> RealWorld { RealWorld {} }
 
 // Moves the plates on to `now`, and returns the reports that reach the service then.
-pub fn Hall.tick(edit self, belts: Map<Text, Ring>, now: Int) -> List<Message> {
+pub fn RealWorld.tick(edit self, belts: Map<Text, Ring>, now: Int) -> List<Message> {
   for name, ring in belts {
     var arrivals = List<(Int, Text)>()
     for tag in @plates.keys() {
@@ -48,7 +48,7 @@ pub fn Hall.tick(edit self, belts: Map<Text, Ring>, now: Int) -> List<Message> {
   @deliver(now)
 }
 
-fn Hall.send(edit self, take message: Message) {
+fn RealWorld.send(edit self, take message: Message) {
   key = (copy message.belt, copy message.reader)
   link = @links.get(key) else Link {}
   if message.tags.is_empty() and message.at % link.heartbeat != 0 { return }
@@ -69,7 +69,7 @@ fn Hall.send(edit self, take message: Message) {
   }
 }
 
-fn Hall.deliver(edit self, now: Int) -> List<Message> {
+fn RealWorld.deliver(edit self, now: Int) -> List<Message> {
   arrived = @flights.filter(flight => flight.arrives <= now).map(flight => copy flight.message)
   @flights.retain(flight => flight.arrives > now)
   for Flight { message, is_repeat, .. } in @flights {

@@ -4,7 +4,7 @@ import time
 import server/scenarios { Reply, TestClient, as_user }
 import ../belt { Fixture, Layout }
 import ../main
-import ../samples
+import ./samples
 
 const tokens: List<Str> = [
   "MANAGER_TOKENS=manager:manager-token-for-tests",

@@ -1,6 +1,6 @@
-// A slow model of what the service should believe, written from NOTES.md, which survey.tests
-// compares with it. The two share no code. A belt is a ring of cells, and the model finds each
-// answer by walking a plate forward cell by cell. Times are in milliseconds.
+// A slow model of what the service should believe, written from README.md and NOTES.md.
+// src/agrees_with_model.tests compares the two, which share no code. A belt is a ring of cells, and
+// the model finds each answer by walking a plate forward cell by cell. Times are in milliseconds.
 
 // A station or a reader.
 pub data Spot { name: Text, cell: Int }

@@ -1,12 +1,14 @@
-// Takes the same steps in the service and in model.tests, and compares the two every second.
+// Takes the same steps in the service and in its model, and compares the two every second.
 import error
-import ./belt { Layout, Motion, Section }
+import ./belt { Belt, Fixture, Layout, Motion, Section }
 import ./dish { Dish }
-import ./hall { Hall, Link, RealPlate }
 import ./lifecycle
-import ./model { Line, Piece, Plan, Recipe, Ring, Room, Shortage, Spot }
 import ./plate { Serving }
 import ./restock
+import ./state { State }
+import ./survey { Estimate, estimates, pulls_at, pulls_by_hand }
+import ./test_helpers/model { Line, Piece, Plan, Recipe, Ring, Room, Shortage, Spot }
+import ./test_helpers/real_world { RealWorld, Link, RealPlate }
 import ./tracking { Report }
 import ./watch { Number }
 
@@ -84,7 +86,7 @@ fn line_of(estimate: Estimate, station: Text?) -> Line {
 }
 
 type Trial {
-  hall: Hall = Hall(),
+  world: RealWorld = RealWorld(),
   room: Room = Room {},
   state: State = State {},
   strayed: Set<Text> = Set(),  // the tags that have been away from their estimates
@@ -156,7 +158,7 @@ fn Trial.jam(edit self, name: Str, seconds: Int) {
     expect @state.plates.has(tag) or was_on != name
     track = @state.plates.get(tag)?.track else continue
     belt = @state.belts.get(track.belt) else panic("a belt is never removed")
-    expect track.position_at(belt, @now()) == @hall.plates[tag].cell * cell_mm * 1_000
+    expect track.position_at(belt, @now()) == @world.plates[tag].cell * cell_mm * 1_000
     _ = @strayed.swap_remove(tag)
   }
 }
@@ -169,9 +171,9 @@ fn Trial.serve(edit self, tag: Str, dish: Str, belt: Str, cell: Cell) {
     lifecycle.begin(edit @state, tag, serving, belt, position)
     @room.end(tag)
     @room.pieces[tag] = Piece { tag, dish, made: @room.now, seen: @room.now, belt, cell }
-    @hall.plates[tag] = RealPlate { belt, cell }
+    @world.plates[tag] = RealPlate { belt, cell }
     _ = @strayed.swap_remove(tag)
-    _ = @hall.slighted.swap_remove(tag)
+    _ = @world.slighted.swap_remove(tag)
   } else {
     expect lifecycle.begin(edit @state, tag, serving, belt, position) fails error.Error {
       status: 409,
@@ -189,7 +191,7 @@ fn Trial.pull(edit self, tag: Str) {
   }
 
   @room.end(tag)
-  _ = @hall.plates.swap_remove(tag)
+  _ = @world.plates.swap_remove(tag)
 }
 
 fn Trial.tick(edit self) {
@@ -197,7 +199,7 @@ fn Trial.tick(edit self) {
   @room.tick()
   var real_belts = copy @room.belts
   if @jammed is some(name) { real_belts[name].is_running = false }
-  for message in @hall.tick(real_belts, @room.now) {
+  for message in @world.tick(real_belts, @room.now) {
     at = Moment.from_ms(message.at)
     report = Report {
       belt: message.belt,
@@ -222,7 +224,7 @@ fn Trial.tick(edit self) {
 
 fn Trial.note_strayed(edit self) {
   for tag, piece in @room.pieces {
-    if @hall.plates.get(tag) != RealPlate { belt: piece.belt, cell: piece.cell } {
+    if @world.plates.get(tag) != RealPlate { belt: piece.belt, cell: piece.cell } {
       @strayed.add(tag)
     }
   }
@@ -275,7 +277,7 @@ fn Trial.check(self) {
 
     // This doesn't use the model's rule. A plate that's where it should be is never missed,
     // whatever the belt does, and however long its readers are down or behind.
-    if not @strayed.has(tag) and not @hall.slighted.has(tag) {
+    if not @strayed.has(tag) and not @world.slighted.has(tag) {
       expect plate.track.presence == :seen
     }
   }
@@ -346,10 +348,10 @@ fn Trial.apply(edit self, step: Step) {
   match step {
     :wait(seconds) => @wait(seconds)
     :serve(tag, dish, belt, cell) => @serve(tag.name, dish.name, belt.name, cell)
-    :eat(tag) => _ = @hall.plates.swap_remove(tag.name)
-    :put_down(tag, belt, cell) => @hall.plates[tag.name] = RealPlate { belt: belt.name, cell }
+    :eat(tag) => _ = @world.plates.swap_remove(tag.name)
+    :put_down(tag, belt, cell) => @world.plates[tag.name] = RealPlate { belt: belt.name, cell }
     :trouble(belt, reader, trouble) => {
-      edit link = @hall.links.get_or_insert((belt.name, reader.name), Link {})
+      edit link = @world.links.get_or_insert((belt.name, reader.name), Link {})
       link = trouble.applied_to(link, @room.now)
     }
     :pull(tag) => @pull(tag.name)
