@@ -1,5 +1,5 @@
 import server/scenarios { kill, wait }
-import ../test_helpers/api { manager, moment_at, serve, staff, when_open, with_server }
+import ../test_helpers/api { manager, moment_at, plates, serve, staff, when_open, with_server }
 import ../test_helpers/samples { layout }
 
 with scenarios
@@ -40,7 +40,7 @@ test "a new speed counts from when it's set, on a belt that stays running and sh
     expect faster.json_at("running") == "true" and faster.json_at("closed") == section
 
     wait(10s)
-    listed = staff().get("/belts/main/plates")
+    listed = plates()
     changed_at = moment_at(faster, "since")
     moved = (changed_at - made_at).ms() * 100 + (moment_at(listed, "at") - changed_at).ms() * 200
     expect listed.int_at("plates.0.position_mm") == moved / 1_000 + 4_000

@@ -1,12 +1,12 @@
 // What happens when the server's clock is set back.
 import json
 import tasks
-import server/scenarios { Reply, kill, move_clock, power_loss, set_disk_fault, start, wait }
-import ../test_helpers/api { moment_at, pull_lines, reader, serve, staff, when_bar_is_open }
+import server/scenarios { kill, move_clock, power_loss, set_disk_fault, start, wait }
+import ../test_helpers/api {
+  now, plates, pull_lines, pulls, reader, serve, staff, when_bar_is_open,
+}
 
 with scenarios
-
-fn plates() -> Reply { staff().get("/belts/main/plates") }
 
 // Serves tag "a", which the gate reads 20 minutes later. Returns the serving's id.
 fn serve_and_read() -> Text {
@@ -20,7 +20,7 @@ fn is_listed_with_no_age(id: Str) -> Bool {
   serving = `{"id":"` + id + `","dish":"tuna","age_seconds":null,"expires_at":null}`
   pull_lines() is [line]
     and line.ends_with(", late")
-    and staff().get("/belts/main/pulls").body.contains(serving)
+    and pulls().body.contains(serving)
     and plates().json_at("plates.0.serving") == serving
 }
 
@@ -150,7 +150,7 @@ fn report_dated(tags: List<Text>, at: Moment) {
 test "a set-back doesn't let old reads undo a pull, or keep new ones from counting" {
   (is_stray, last_read) = (each(true, false), each(9m + 50s, 19m))
   when_bar_is_open(1_800, () => {
-    began = moment_at(plates(), "at")
+    began = now()
     id: Text? = if is_stray { none } else { serve("a") }
     move_clock(20m)
     for time in [5m, last_read] { report_dated(["a"], began + time) }
@@ -167,7 +167,7 @@ test "a set-back doesn't let old reads undo a pull, or keep new ones from counti
     report_dated(["a"], began + last_read)
     expect pull_lines().is_empty()
 
-    report_dated(["a"], moment_at(plates(), "at") - 1s)
+    report_dated(["a"], now() - 1s)
     expect pull_lines() == ["a at door, late"]
   })
 }

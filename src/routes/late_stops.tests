@@ -4,9 +4,12 @@ import json
 import tasks
 import server/scenarios { Reply, kill, main_host, start }
 import ../belt { Layout, Slack }
-import ../test_helpers/api { manager, moment_at, reader, serve, set_dish, staff, with_server }
+import ../test_helpers/api {
+  manager, moment_at, now, plates, positions, presumed_taken, reader, serve, set_dish, staff,
+  with_server,
+}
 import ../test_helpers/samples
-import ../test_helpers/stopwatch { Stopwatch, now }
+import ../test_helpers/stopwatch { Stopwatch }
 
 with scenarios
 
@@ -46,13 +49,6 @@ fn Stopwatch.register(self, second: Int, tag: Str, dish: Str, position_mm: Int) 
   @go_to(second)
   body = json.object().put("tag", tag).put("dish", dish).put("belt", "main")
   expect staff().post("/servings", body.put("position_mm", position_mm).finish()).status() == 201
-}
-
-fn plates() -> Reply { staff().get("/belts/main/plates") }
-
-// Where each plate is, in the order of their tags.
-fn positions() -> List<Int> {
-  json.parse(plates().body).at("plates").items().map(plate => plate.at("position_mm").int())
 }
 
 fn everything() -> Text { staff().get("/belts").body + plates().body }
@@ -197,19 +193,15 @@ fn Stopwatch.hear_nothing(self, from: Int, to: Int) {
   }
 }
 
-fn is_presumed_taken() -> Bool {
-  staff().get("/belts/main/presumed-taken").int_at("plates.size") > 0
-}
-
 test "a plate that a jam kept from its reader is back on the lists once the stop is reported" {
   when_plate_is_out(scene: clock => {
     id = serve("a")
     clock.hear_nothing(0, 120)
-    expect is_presumed_taken() and clock.pulls_at(120).is_empty()
+    expect presumed_taken() == [id] and clock.pulls_at(120).is_empty()
     kill()
     start([])
     _ = clock.stop(130, at: 5)
-    expect not is_presumed_taken() and positions() == [500]
+    expect presumed_taken().is_empty() and positions() == [500]
     expect clock.pulls_at(130) == ["a at door"]
 
     clock.go_to(7_200)
@@ -221,8 +213,8 @@ test "a plate that a jam kept from its reader is back on the lists once the stop
 test "a stop with no time, or one that's refused or repeated, takes back no miss" {
   when_plate_is_out(scene: clock => {
     clock.hear_nothing(0, 120)
-    expect clock.stop(130, at: -1).status() == 409 and is_presumed_taken()
+    expect clock.stop(130, at: -1).status() == 409 and presumed_taken().size == 1
     _ = clock.send(each(130, 110), "stop")  // The clock may have been set back.
-    expect clock.stop(130, at: 5).status() == 200 and is_presumed_taken()
+    expect clock.stop(130, at: 5).status() == 200 and presumed_taken().size == 1
   })
 }

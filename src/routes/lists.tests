@@ -1,5 +1,5 @@
-import server/scenarios { Reply, move_clock, power_loss, start, wait }
-import ../test_helpers/api { manager, moment_at, serve, staff, when_open }
+import server/scenarios { move_clock, power_loss, start, wait }
+import ../test_helpers/api { manager, moment_at, plates, pulls, pulls_for, serve, staff, when_open }
 import ../test_helpers/samples { layout }
 
 with scenarios
@@ -14,14 +14,12 @@ test "a plate keeps aging while the belt is stopped, and while the server is dow
     wait(90s)
     start([])
 
-    listed = staff().get("/belts/main/plates")
+    listed = plates()
     expect listed.int_at("plates.0.position_mm") == (stopped_at - made_at).ms() / 10
     expect listed.int_at("plates.0.serving.age_seconds") == 160
     expect moment_at(listed, "plates.0.serving.expires_at") == made_at + 250s
   })
 }
-
-fn pulls() -> Reply { staff().get("/belts/main/pulls") }
 
 fn counts() -> [Int; 3] {
   listed = pulls()
@@ -74,11 +72,11 @@ test "a new limit applies to the plates that are out, which are listed as they'l
     _ = serve("a")
     _ = manager().put("/dishes/tuna", `{"limit_seconds":100}`)
 
-    at_sink = staff().get("/belts/main/pulls?station=sink")
+    at_sink = pulls_for("sink")
     expect at_sink.int_at("stations.size") == 1
     expect at_sink.text_at("stations.0.pulls.0.plate.tag") == "b"
     expect at_sink.text_at("stations.0.pulls.1.plate.tag") == "a"
-    expect staff().get("/belts/main/pulls?station=roof").status() == 404
+    expect pulls_for("roof").status() == 404
     expect staff().get("/belts/side/pulls").status() == 404
   })
 }
@@ -119,6 +117,6 @@ test "a plate that's newer than the list doesn't have a negative age" {
   when_open(() => {
     _ = serve("a")
     move_clock(-2s)
-    expect staff().get("/belts/main/plates").int_at("plates.0.serving.age_seconds") == 0
+    expect plates().int_at("plates.0.serving.age_seconds") == 0
   })
 }

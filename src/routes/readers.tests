@@ -1,11 +1,9 @@
 import tasks
-import server/scenarios {
-  Reply, anonymous, kill, move_clock, power_loss, send_sigterm, start, wait,
-}
+import server/scenarios { anonymous, kill, move_clock, power_loss, send_sigterm, start, wait }
 import ../belt { Fixture, Layout }
 import ../test_helpers/api {
-  is_out, manager, moment_at, outcome_of, pull_lines, reader, serve, staff, when_bar_is_open,
-  when_open,
+  is_out, manager, moment_at, now, outcome_of, plates, positions, presumed_taken, pull_lines, pulls,
+  pulls_for, reader, serve, staff, when_bar_is_open, when_open,
 }
 import ../test_helpers/samples { layout }
 
@@ -16,16 +14,14 @@ const bar = "/belts/main/readers/bar/reports"
 const window = "/belts/main/readers/window/reports"
 const hatch = "/belts/main/readers/hatch/reports"
 
-fn late_at_sink() -> Reply { staff().get("/belts/main/pulls?station=sink") }
-
 test "an unknown tag is listed at the next station until it's pulled" {
   when_open(() => {
     expect reader().post(window, `{"tags":["x"]}`).json_at("untracked") == "[]"
-    expect late_at_sink().text_at("stations.0.pulls.0.plate.tag") == "x"
-    expect late_at_sink().json_at("stations.0.pulls.0.plate.serving") == "null"
+    expect pulls_for("sink").text_at("stations.0.pulls.0.plate.tag") == "x"
+    expect pulls_for("sink").json_at("stations.0.pulls.0.plate.serving") == "null"
 
     expect staff().delete("/strays/x").status() == 204
-    expect late_at_sink().int_at("stations.0.pulls.size") == 0
+    expect pulls_for("sink").int_at("stations.0.pulls.size") == 0
   })
 }
 
@@ -34,7 +30,7 @@ test "a stray that's registered is a serving, which can't be removed as a stray"
     _ = reader().post(window, `{"tags":["x"]}`)
     id = serve("x")
     expect staff().delete("/strays/x").text_at("error") == "not_a_stray"
-    expect staff().get("/belts/main/plates").text_at("plates.0.serving.id") == id
+    expect plates().text_at("plates.0.serving.id") == id
   })
 }
 
@@ -46,15 +42,11 @@ test "a report needs a token, a known reader and a time that has come" {
     expect reader().post("/belts/side/readers/window/reports", body).status() == 404
     expect reader().post(window, `{"tags":["x"],"at":"2027-03-01T09:00:10Z"}`).text_at("error")
       == "clock_ahead"
-    expect staff().get("/belts/main/plates").int_at("plates.size") == 0
+    expect plates().int_at("plates.size") == 0
 
     expect reader().post(window, `{"tags":["x"],"at":"2027-03-01T18:00:03+09:00"}`).status() == 200
-    expect staff().get("/belts/main/plates").int_at("plates.0.position_mm") / 100 == 60
+    expect plates().int_at("plates.0.position_mm") / 100 == 60
   })
-}
-
-fn millimeters() -> Int {
-  staff().get("/belts/main/plates").int_at("plates.0.position_mm")
 }
 
 test "a read counts from its own time, or from now if it's a little ahead" {
@@ -62,10 +54,10 @@ test "a read counts from its own time, or from now if it's a little ahead" {
     _ = serve("a")
     wait(30s)
     lead = each(-20s, 4s)
-    at = moment_at(staff().get("/belts/main/plates"), "at") + lead
+    at = now() + lead
     _ = reader().post(window, json.object().put("tags", ["a"]).put("at", "{at}").finish())
     wait(5s)
-    expect millimeters() / 100 == if lead < 0s { 85 } else { 65 }
+    expect positions()[0] / 100 == if lead < 0s { 85 } else { 65 }
   })
 }
 
@@ -84,7 +76,7 @@ test "when a read races a stop and a shortening, the plate ends up at the reader
     expect belts.json_at("belts.0.running") == "false"
       and belts.int_at("belts.0.closed.to_mm") == 5_000
     wait(30s)
-    expect millimeters() / 100 == 60
+    expect positions()[0] / 100 == 60
   })
 }
 
@@ -110,11 +102,11 @@ test "a plate that's presumed taken leaves the pull lists until it's read again"
     expect (moment_at(missing, "plates.0.since") - made_at).seconds() == 90
 
     wait(200s)
-    expect not staff().get("/belts/main/pulls").contains(id)
+    expect not pulls().contains(id)
 
     _ = reader().post(window, `{"tags":["a"]}`)
-    expect staff().get("/belts/main/presumed-taken").int_at("plates.size") == 0
-    expect late_at_sink().text_at("stations.0.pulls.0.plate.serving.id") == id
+    expect presumed_taken().is_empty()
+    expect pulls_for("sink").text_at("stations.0.pulls.0.plate.serving.id") == id
   })
 }
 
@@ -130,10 +122,10 @@ test "a serving ends an hour after it's presumed taken, even across a crash" {
     start([])
     wait(5s)
     expect outcome_of(id) == "presumed_taken"
-    expect staff().get("/belts/main/presumed-taken").int_at("plates.size") == 0
+    expect presumed_taken().is_empty()
 
     _ = reader().post(window, `{"tags":["a"]}`)
-    expect late_at_sink().json_at("stations.0.pulls.0.plate.serving") == "null"
+    expect pulls_for("sink").json_at("stations.0.pulls.0.plate.serving") == "null"
     expect outcome_of(id) == "presumed_taken"
   })
 }
@@ -175,12 +167,12 @@ test "a plate isn't presumed taken for going round beside a tag that can't be a 
       _ = reader().post(path, "\{\"tags\":{tags}}")
     }
 
-    expect staff().get("/belts/main/presumed-taken").json_at("plates") == "[]"
+    expect presumed_taken().is_empty()
   })
 }
 
 fn tags_at_window() -> List<Text> {
-  listed = staff().get("/belts/main/plates")
+  listed = plates()
   List
     .filled_by(listed.int_at("plates.size"), index => index)
     .filter(index => listed.int_at("plates.{index}.position_mm") / 100 == 60)
@@ -218,7 +210,7 @@ test "a plate isn't presumed taken for passing its readers while the service res
       wait(10s)
     }
 
-    expect staff().get("/belts/main/presumed-taken").json_at("plates") == "[]"
+    expect presumed_taken().is_empty()
   })
 }
 
@@ -263,14 +255,12 @@ test "however the service goes down, a plate is presumed taken only if it has be
     if is_retried { report_all(made_at, down_at, true) }
     for second in up_at..=140 by 5 {
       report_all(made_at, second, not is_eaten)
-      if not is_eaten {
-        expect not staff().get("/belts/main/presumed-taken").contains(id)
-      }
+      if not is_eaten { expect not presumed_taken().has(id) }
 
       wait(5s)
     }
 
-    expect staff().get("/belts/main/presumed-taken").contains(id) == is_eaten
+    expect presumed_taken().has(id) == is_eaten
   })
 }
 
@@ -278,8 +268,6 @@ fn report_dated(path: Str, tags: List<Text>, at: Moment) {
   body = json.object().put("tags", tags).put("at", "{at}").finish()
   expect reader().post(path, body).status() == 200
 }
-
-fn now() -> Moment { moment_at(staff().get("/belts/main/plates"), "at") }
 
 test "a repeat from a reader whose clock is ahead doesn't bring back a plate that has gone" {
   when_open(() => {
@@ -292,9 +280,9 @@ test "a repeat from a reader whose clock is ahead doesn't bring back a plate tha
       wait(30s)
     }
 
-    expect staff().get("/belts/main/presumed-taken").contains(id)
+    expect presumed_taken().has(id)
     report_dated(gate, ["a"], dated)
-    expect staff().get("/belts/main/presumed-taken").contains(id)
+    expect presumed_taken().has(id)
   })
 }
 
@@ -323,7 +311,7 @@ test "whatever the readers' clocks say, repeats neither hide a plate's going nor
       }
 
       // The clocks leave the time of the second miss in doubt by up to 5 s.
-      is_missing = staff().get("/belts/main/presumed-taken").contains(id)
+      is_missing = presumed_taken().has(id)
       if second != 120 { expect is_missing == (second > 120) }
       wait(5s)
     }
@@ -336,8 +324,6 @@ fn report_nothing(number: Int?) {
   text = body.finish()
   for path in [gate, bar] { expect reader().post(path, text).status() == 200 }
 }
-
-fn is_presumed_taken(id: Str) -> Bool { staff().get("/belts/main/presumed-taken").contains(id) }
 
 test "a plate stays listed if its readers' numbers show that reports were lost" {
   (first, second, is_missed) = each<(Int?, Int?, Bool)>(
@@ -354,7 +340,7 @@ test "a plate stays listed if its readers' numbers show that reports were lost" 
     report_nothing(first)
     wait(41s)
     report_nothing(second)
-    expect is_presumed_taken(id) == is_missed
+    expect presumed_taken().has(id) == is_missed
     expect pull_lines() == if is_missed { [] } else { ["a at sink"] }
   })
 }
@@ -364,11 +350,11 @@ test "misses count again in the run that follows a lost report" {
     id = serve("a")
     for (pause, number) in [(0s, 1), (41s, 3), (30s, 4), (30s, 5), (30s, 6)] {
       wait(pause)
-      expect not is_presumed_taken(id)
+      expect not presumed_taken().has(id)
       report_nothing(number)
     }
 
-    expect is_presumed_taken(id)
+    expect presumed_taken().has(id)
   })
 }
 
@@ -396,7 +382,7 @@ test "a repeat from a reader whose clock is ahead doesn't break its numbered run
     }
 
     report_nothing(2)
-    expect is_presumed_taken(id)
+    expect presumed_taken().has(id)
   })
 }
 
@@ -424,14 +410,14 @@ test "whatever becomes of numbered reports, a plate is presumed taken only if it
         if fate is :late | :repeated { held.push((path, body)) }
       }
 
-      if turn <= 21 { expect not is_presumed_taken(id) }
+      if turn <= 21 { expect not presumed_taken().has(id) }
       wait(6s)
       for (path, body) in overtaken { expect reader().post(path, body).status() == 200 }
       wait(4s)
     }
 
     report_nothing(24)
-    expect is_presumed_taken(id)
+    expect presumed_taken().has(id)
   })
 }
 
@@ -488,7 +474,7 @@ test "a repeat from a reader whose clock is ahead doesn't list a pulled serving 
     wait(1s)
     report_dated(gate, ["a"], now())
     expect pull_lines() == ["a at door, late"]
-    expect staff().get("/belts/main/plates").json_at("plates.0.serving") == "null"
+    expect plates().json_at("plates.0.serving") == "null"
   })
 }
 
@@ -508,8 +494,8 @@ test "a repeat from a reader whose clock is ahead doesn't move the tag's next se
     wait(5s)
     report_dated(gate, ["a"], dated)
 
-    listed = staff().get("/belts/main/plates")
-    expect millimeters() / 10 == 550 and listed.text_at("plates.0.serving.id") == id
+    listed = plates()
+    expect positions()[0] / 10 == 550 and listed.text_at("plates.0.serving.id") == id
     expect listed.int_at("plates.0.serving.age_seconds") == 5
   })
 }
@@ -552,7 +538,7 @@ type Happening = gate_read(Lead) | bar_read(Lead) | pull | registration | pause(
 
 // Where tag "a" is, and its serving's id, or none if it's on no list.
 fn whereabouts() -> (Int, Text?)? {
-  listed = json.parse(staff().get("/belts/main/plates").body)
+  listed = json.parse(plates().body)
   plate = listed.at("plates").item(0)
   (try plate.at("position_mm").as_int(), plate.at("serving").at("id").as_text().map(id => Text(id)))
 }

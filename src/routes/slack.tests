@@ -3,9 +3,11 @@
 import json
 import server/scenarios { kill, main_host, start }
 import ../belt { Fixture, Layout, Slack }
-import ../test_helpers/api { manager, reader, serve, set_dish, staff, when_open }
+import ../test_helpers/api {
+  manager, now, presumed_taken, reader, serve, set_dish, staff, when_open,
+}
 import ../test_helpers/samples
-import ../test_helpers/stopwatch { Stopwatch, now }
+import ../test_helpers/stopwatch { Stopwatch }
 
 with scenarios
 
@@ -181,8 +183,7 @@ test "readers wait for the slack, and miss no plate that was due within it of th
         expect reader().post("/belts/main/readers/{name}/reports", body).status() == 200
       }
 
-      expect staff().get("/belts/main/presumed-taken").int_at("plates.size")
-        == Int(second == taken_at)
+      expect presumed_taken().size == Int(second == taken_at)
     }
   })
 }

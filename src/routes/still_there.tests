@@ -1,8 +1,8 @@
 // A plate that's still on the belt stays on its list.
 import json
 import server/scenarios
-import ../test_helpers/api
-import ../test_helpers/live_belt { Post, during_shift, estimate_mm, send }
+import ../test_helpers/api { positions }
+import ../test_helpers/live_belt { Post, during_shift, send }
 
 with scenarios
 
@@ -154,7 +154,7 @@ test "a report that's sent again leaves a plate where it is, though the reader's
     shift.run_to(15)
     scenarios.move_clock(500ms)
     send("gate", shift.body(posts[0], 10, ["a"]))
-    expect shift.pulls_at(20) == ["a at sink by 90"] and estimate_mm() == 2_000
+    expect shift.pulls_at(20) == ["a at sink by 90"] and positions() == [2_000]
     shift.run_to(90)
     expect shift.taken_at is none
   })
@@ -170,7 +170,7 @@ test "readers whose clocks are far behind neither move a plate nor miss it" {
   during_shift(0, 300, posts, shift => {
     shift.serve()
     shift.run_to(225)
-    expect shift.taken_at is none and estimate_mm() == 2_500
+    expect shift.taken_at is none and positions() == [2_500]
     expect shift.pulls_at(289) == ["a at sink by 290"] and shift.taken_at is none
   })
 }
@@ -183,7 +183,7 @@ test "a read moves a plate if it comes within 60 s of its date, and not if it's 
     shift.serve()
     shift.clock.go_to(arrives)
     send("gate", shift.body(gate, 20, ["a"]))
-    expect estimate_mm() == position_mm
+    expect positions() == [position_mm]
   })
 }
 
@@ -217,7 +217,7 @@ test "a stray that's forgotten during a jam is back after the late stop, unless 
     if meanwhile is :pull {
       expect shift.pulls_at(175).is_empty()
     } else {
-      expect shift.pulls_at(175) == ["a by hand"] and estimate_mm() == 1_500
+      expect shift.pulls_at(175) == ["a by hand"] and positions() == [1_500]
     }
   })
 }

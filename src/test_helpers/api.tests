@@ -1,4 +1,5 @@
-// What the scenes share. They run the real server on a simulated network, disk and clock.
+// Runs the real server on a simulated network, disk and clock, and calls its routes. A helper that
+// isn't given a belt uses the one named "main".
 import json
 import time
 import server/scenarios { Reply, TestClient, as_user }
@@ -64,14 +65,42 @@ pub fn moment_at(reply: Reply, path: Str) -> Moment {
   time.parse(reply.text_at(path)) else panic("not a time")
 }
 
-// Each line of the main belt's pull lists, such as "a at sink", "a at door, late" or "a by hand".
-pub fn pull_lines() -> List<Text> {
-  lists = json.parse(staff().get("/belts/main/pulls").body)
+// The server's time.
+pub fn now() -> Moment { moment_at(staff().get("/to-make"), "at") }
+
+pub fn plates() -> Reply { staff().get("/belts/main/plates") }
+
+// Each plate's estimate in millimeters, in the order of their tags.
+pub fn positions() -> List<Int> {
+  json.parse(plates().body).at("plates").items().map(plate => plate.at("position_mm").int())
+}
+
+// The ids of the servings that are presumed taken.
+pub fn presumed_taken() -> List<Text> {
+  listed = json.parse(staff().get("/belts/main/presumed-taken").body)
+  listed.at("plates").items().map(plate => Text(plate.at("serving_id").text()))
+}
+
+pub fn pulls() -> Reply { staff().get("/belts/main/pulls") }
+pub fn pulls_for(station: Str) -> Reply { staff().get("/belts/main/pulls?station={station}") }
+
+// Each line of the pull lists, such as "a at sink", "a at door, late" or "a by hand". If they're
+// `timed_from` some moment, they give the second of each arrival too, as in "a at door by 141".
+pub fn pull_lines(timed_from: Moment? = none) -> List<Text> {
+  lists = json.parse(pulls().body)
   var lines = List<Text>()
   for list in lists.at("stations").items() {
     for pull in list.at("pulls").items() {
-      mark = if pull.at("late").bool() { ", late" } else { "" }
-      lines.push("{pull.at("plate").at("tag").text()} at {list.at("station").text()}{mark}")
+      var line = "{pull.at("plate").at("tag").text()} at {list.at("station").text()}"
+      if timed_from is some(zero) and pull.at("arrives_at").decode<Moment?>() is some(arrival) {
+        line.add(" by {(arrival - zero).float_seconds()}")
+      }
+
+      for mark in ["late", "overdue"] {
+        if pull.at(mark).bool() { line.add(", {mark}") }
+      }
+
+      lines.push(line)
     }
   }
 

@@ -4,7 +4,7 @@ import json
 import server/scenarios { main_host }
 import ../belt { Fixture, Layout, Millimeters, Slack }
 import ../name { Name }
-import ./api { manager, moment_at, reader, serve, set_dish, staff, with_server }
+import ./api { manager, moment_at, presumed_taken, reader, serve, set_dish, staff, with_server }
 import ./samples
 import ./stopwatch { Stopwatch }
 
@@ -52,9 +52,7 @@ pub fn Shift.run_to(edit self, second: Int) {
     @clock.go_to(@second)
     if @is_running { @plate_mm = @plate_mm.map(mm => (mm + 100) % 10_000) }
     @report()
-    if @taken_at is none and staff().get("/belts/main/presumed-taken").int_at("plates.size") > 0 {
-      @taken_at = @second
-    }
+    if @taken_at is none and not presumed_taken().is_empty() { @taken_at = @second }
   }
 }
 
@@ -83,10 +81,6 @@ pub fn Shift.body(self, post: Post, second: Int, tags: List<Text>) -> Text {
   var body = json.object().put("tags", tags).put("at", @clock.zero + (second + post.lead) * 1s)
   if @is_numbered { body = body.put("number", second) }
   body.finish()
-}
-
-pub fn estimate_mm() -> Int {
-  staff().get("/belts/main/plates").int_at("plates.0.position_mm")
 }
 
 fn Shift.report(edit self) {
