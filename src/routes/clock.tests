@@ -3,10 +3,12 @@ import json
 import tasks
 import server/scenarios { kill, move_clock, power_loss, set_disk_fault, start, wait }
 import ../test_helpers/api {
-  now, plates, pull_lines, pulls, reader, serve, staff, when_bar_is_open,
+  Setup, gate_and_bar, now, plates, pull_lines, pulls, reader, serve, staff, when_open,
 }
 
 with scenarios
+
+const setup = Setup { limit_seconds: 1_800, notice_seconds: 10, readers: gate_and_bar(2_000) }
 
 // Serves tag "a", which the gate reads 20 minutes later. Returns the serving's id.
 fn serve_and_read() -> Text {
@@ -25,7 +27,7 @@ fn is_listed_with_no_age(id: Str) -> Bool {
 }
 
 test "food that's out when the clock is set back has no age, and later food ages as usual" {
-  when_bar_is_open(1_800, () => {
+  when_open(setup, () => {
     id = serve_and_read()
     move_clock(-10m)
     expect is_listed_with_no_age(id)
@@ -47,7 +49,7 @@ test "food that's out when the clock is set back has no age, and later food ages
 }
 
 test "a step back of up to a minute goes unnoticed" {
-  when_bar_is_open(1_800, () => {
+  when_open(setup, () => {
     _ = serve_and_read()
     move_clock(-60s)
     expect plates().int_at("plates.0.serving.age_seconds") == 1_140 and pull_lines().is_empty()
@@ -81,7 +83,7 @@ test "however a set-back is met, the food that was out is never fresh again, and
   set_time_limit(120s)
   (step, occasion) = (each(63s, 10m, 48h), each(Occasion.all))
   loses_power = each(false, true)
-  when_bar_is_open(1_800, () => {
+  when_open(setup, () => {
     for round in 1..=2 {
       _ = serve("b")
       _ = serve_and_read()
@@ -103,7 +105,7 @@ test "however a set-back is met, the food that was out is never fresh again, and
 }
 
 test "small steps back that add up to over a minute are noticed once" {
-  when_bar_is_open(1_800, () => {
+  when_open(setup, () => {
     _ = serve_and_read()
     move_clock(-40s)
     _ = serve("b")
@@ -116,7 +118,7 @@ test "small steps back that add up to over a minute are noticed once" {
 }
 
 test "a set-back that can't be saved stops the lists until it is, even if the clock catches up" {
-  when_bar_is_open(1_800, () => {
+  when_open(setup, () => {
     id = serve_and_read()
     set_disk_fault(:full)
     for step in [-10m, 10m] {
@@ -130,7 +132,7 @@ test "a set-back that can't be saved stops the lists until it is, even if the cl
 }
 
 test "when lists and a registration race to find a set-back, only the new serving has an age" {
-  when_bar_is_open(1_800, () => {
+  when_open(setup, () => {
     id = serve_and_read()
     move_clock(-10m)
     _ = simulate(only: [], () => tasks.map_index(3, turn => {
@@ -149,7 +151,7 @@ fn report_dated(tags: List<Text>, at: Moment) {
 // The plate is read at 5 minutes and once more, and pulled at 20. The clock goes back to 10.
 test "a set-back doesn't let old reads undo a pull, or keep new ones from counting" {
   (is_stray, last_read) = (each(true, false), each(9m + 50s, 19m))
-  when_bar_is_open(1_800, () => {
+  when_open(setup, () => {
     began = now()
     id: Text? = if is_stray { none } else { serve("a") }
     move_clock(20m)

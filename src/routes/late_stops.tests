@@ -2,29 +2,15 @@
 // registered at the kitchen then.
 import json
 import tasks
-import server/scenarios { Reply, kill, main_host, start }
-import ../belt { Layout, Slack }
+import server/scenarios { Reply, kill, start }
 import ../test_helpers/api {
-  manager, moment_at, now, plates, positions, presumed_taken, reader, serve, set_dish, staff,
-  with_server,
+  Setup, gate, moment_at, plates, positions, presumed_taken, reader, serve, set_dish, staff,
 }
-import ../test_helpers/samples
-import ../test_helpers/stopwatch { Stopwatch }
+import ../test_helpers/stopwatch { Stopwatch, when_plate_is_out }
 
 with scenarios
 
-fn when_plate_is_out(slack_seconds: Slack = 0, scene: fn(Stopwatch)) {
-  with_server(() => {
-    main_host().set_clock_speed(0)
-    set_dish("tuna", 200)
-    layout = Layout { ..samples.layout, readers: [samples.layout.readers[0]], slack_seconds }
-    expect manager().put("/belts/main", json.encode(layout)).status() == 200
-    clock = Stopwatch { zero: moment_at(staff().post("/belts/main/start", ""), "since") }
-    _ = serve("a")
-    expect now() == clock.zero
-    scene(clock)
-  })
-}
+const setup = Setup { limit_seconds: 200, readers: [gate] }
 
 // Sends a request with no body, such as "start", at that second.
 fn Stopwatch.send(self, second: Int, action: Str) -> Reply {
@@ -54,7 +40,7 @@ fn Stopwatch.register(self, second: Int, tag: Str, dish: Str, position_mm: Int) 
 fn everything() -> Text { staff().get("/belts").body + plates().body }
 
 test "a late stop takes a plate back, leaves its age alone, and outlasts a restart" {
-  when_plate_is_out(scene: clock => {
+  when_plate_is_out(setup, clock => {
     expect clock.is_stopped_since(clock.stop(50, at: 30), 30) and positions() == [3_000]
     kill()
     start([])
@@ -69,7 +55,7 @@ test "a late stop takes a plate back, leaves its age alone, and outlasts a resta
 }
 
 test "a late stop moves a plate to the right station's list" {
-  when_plate_is_out(scene: clock => {
+  when_plate_is_out(setup, clock => {
     expect clock.pulls_at(150) == ["a at sink by 190"]
     _ = clock.stop(150, at: 130)
     expect clock.pulls_at(150) == ["a at door"]
@@ -79,7 +65,7 @@ test "a late stop moves a plate to the right station's list" {
 }
 
 test "plates that were registered or read since the belt stopped stay where they were put" {
-  when_plate_is_out(scene: clock => {
+  when_plate_is_out(setup, clock => {
     clock.register(35, "b", "tuna", 6_000)
     clock.go_to(40)
     expect reader().post("/belts/main/readers/gate/reports", `{"tags":["s"]}`).status() == 200
@@ -89,7 +75,7 @@ test "plates that were registered or read since the belt stopped stay where they
 }
 
 test "after a late stop, a plate may be as far behind as it could be then" {
-  when_plate_is_out(20, clock => {
+  when_plate_is_out(Setup { ..setup, slack_seconds: 20 }, clock => {
     set_dish("egg", 60)
     clock.register(140, "b", "egg", 4_100)
     _ = clock.stop(170, at: 145)
@@ -100,7 +86,7 @@ test "after a late stop, a plate may be as far behind as it could be then" {
 
 test "a stop goes back as far as the belt's last change, and no further" {
   (at, position) = each((20, 2_000), (55, 8_500))
-  when_plate_is_out(scene: clock => {
+  when_plate_is_out(setup, clock => {
     clock.go_to(20)
     expect staff().post("/belts/main/shorten", `{"from_mm":5000,"to_mm":8000}`).status() == 200
     clock.go_to(70)
@@ -112,7 +98,7 @@ test "a stop goes back as far as the belt's last change, and no further" {
 
 test "a stop's time is at most 30 minutes ago, and counts as now if it's up to 5 s ahead" {
   (at, since) = each((210, 210), (2_015, 2_010))
-  when_plate_is_out(scene: clock => {
+  when_plate_is_out(setup, clock => {
     clock.go_to(2_010)
     before = everything()
     for body in [clock.stop_body(209), clock.stop_body(2_016), `{"at":"noon"}`] {
@@ -124,7 +110,7 @@ test "a stop's time is at most 30 minutes ago, and counts as now if it's up to 5
 }
 
 test "a stop that's sent again changes nothing, even once the belt has been started" {
-  when_plate_is_out(scene: clock => {
+  when_plate_is_out(setup, clock => {
     _ = clock.stop(50, at: 30)
     expect clock.is_stopped_since(clock.stop(55, at: 10), 30) and positions() == [3_000]
     _ = clock.send(70, "start")
@@ -135,7 +121,7 @@ test "a stop that's sent again changes nothing, even once the belt has been star
 
 test "a time that can't be read gets 400, whether or not the belt is running" {
   is_running = each(true, false)
-  when_plate_is_out(scene: clock => {
+  when_plate_is_out(setup, clock => {
     _ = clock.send(50, if is_running { "start" } else { "stop" })
     before = everything()
     cut_off = clock.stop_body(30).trim_suffix("}")
@@ -155,7 +141,7 @@ test "a time that can't be read gets 400, whether or not the belt is running" {
 test "a stop with no time counts from now, whatever else its body has" {
   body = each("", " ", `{}`, `{"at":null}`, `{"reason":"jam"}`, "null", `["at"]`, "jam", `{"jam`)
   body_type = each(scenarios.BodyType.json, :text)
-  when_plate_is_out(scene: clock => {
+  when_plate_is_out(setup, clock => {
     clock.go_to(50)
     expect clock.is_stopped_since(staff().post("/belts/main/stop", body, body_type), 50)
     expect positions() == [5_000]
@@ -163,14 +149,14 @@ test "a stop with no time counts from now, whatever else its body has" {
 }
 
 test "only staff may stop a belt late, and only one that exists" {
-  when_plate_is_out(scene: clock => {
+  when_plate_is_out(setup, clock => {
     expect reader().post("/belts/main/stop", clock.stop_body(0)).status() == 403
     expect staff().post("/belts/side/stop", clock.stop_body(0)).status() == 404
   })
 }
 
 test "when late stops and a read race, the belt and its plates go by the same stop" {
-  when_plate_is_out(scene: clock => {
+  when_plate_is_out(setup, clock => {
     clock.go_to(50)
     read = json.object().put("tags", ["s"]).put("at", clock.zero + 45s).finish()
     replies = simulate(only: [], () => tasks.map_index(3, turn => match turn {
@@ -194,7 +180,7 @@ fn Stopwatch.hear_nothing(self, from: Int, to: Int) {
 }
 
 test "a plate that a jam kept from its reader is back on the lists once the stop is reported" {
-  when_plate_is_out(scene: clock => {
+  when_plate_is_out(setup, clock => {
     id = serve("a")
     clock.hear_nothing(0, 120)
     expect presumed_taken() == [id] and clock.pulls_at(120).is_empty()
@@ -211,7 +197,7 @@ test "a plate that a jam kept from its reader is back on the lists once the stop
 }
 
 test "a stop with no time, or one that's refused or repeated, takes back no miss" {
-  when_plate_is_out(scene: clock => {
+  when_plate_is_out(setup, clock => {
     clock.hear_nothing(0, 120)
     expect clock.stop(130, at: -1).status() == 409 and presumed_taken().size == 1
     _ = clock.send(each(130, 110), "stop")  // The clock may have been set back.

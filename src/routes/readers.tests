@@ -3,7 +3,7 @@ import server/scenarios { anonymous, kill, move_clock, power_loss, send_sigterm,
 import ../belt { Fixture, Layout }
 import ../test_helpers/api {
   is_out, manager, moment_at, now, outcome_of, plates, positions, presumed_taken, pull_lines, pulls,
-  pulls_for, reader, serve, staff, when_bar_is_open, when_open,
+  pulls_for, reader, serve, staff, when_open, with_bar,
 }
 import ../test_helpers/samples { layout }
 
@@ -335,7 +335,7 @@ test "a plate stays listed if its readers' numbers show that reports were lost" 
     (none, none, true),
   )
 
-  when_bar_is_open(120, () => {
+  when_open(with_bar, () => {
     id = serve("a")
     report_nothing(first)
     wait(41s)
@@ -346,7 +346,7 @@ test "a plate stays listed if its readers' numbers show that reports were lost" 
 }
 
 test "misses count again in the run that follows a lost report" {
-  when_bar_is_open(120, () => {
+  when_open(with_bar, () => {
     id = serve("a")
     for (pause, number) in [(0s, 1), (41s, 3), (30s, 4), (30s, 5), (30s, 6)] {
       wait(pause)
@@ -372,7 +372,7 @@ test "a report's number is a whole number from 0" {
 }
 
 test "a repeat from a reader whose clock is ahead doesn't break its numbered run" {
-  when_bar_is_open(120, () => {
+  when_open(with_bar, () => {
     id = serve("a")
     first =
       json.object().put("tags", List<Text>()).put("at", "{now() + 4s}").put("number", 1).finish()
@@ -396,7 +396,7 @@ test "whatever becomes of numbered reports, a plate is presumed taken only if it
   lead_seconds: Lead,
 ) {
   set_time_limit(120s)
-  when_bar_is_open(120, () => {
+  when_open(with_bar, () => {
     id = serve("a")
     var held = List<(Text, Text)>()
     for turn in 0..=23 {
@@ -422,7 +422,7 @@ test "whatever becomes of numbered reports, a plate is presumed taken only if it
 }
 
 test "a stray that's pulled stays off the lists until it's read anew, even across a restart" {
-  when_bar_is_open(120, () => {
+  when_open(with_bar, () => {
     first = now()
     report_dated(gate, ["s"], first)
     wait(5s)
@@ -440,7 +440,7 @@ test "a stray that's pulled stays off the lists until it's read anew, even acros
 }
 
 test "a stray that's forgotten isn't brought back by its last read" {
-  when_bar_is_open(120, () => {
+  when_open(with_bar, () => {
     first = now() + each(0s, 4s)
     report_dated(gate, ["s"], first)
     report_dated(bar, [], now())
@@ -460,7 +460,7 @@ test "a stray that's forgotten isn't brought back by its last read" {
 }
 
 test "a repeat from a reader whose clock is ahead doesn't list a pulled serving as a stray" {
-  when_bar_is_open(120, () => {
+  when_open(with_bar, () => {
     id = serve("a")
     wait(10s)
     dated = now() + 4s
@@ -484,7 +484,7 @@ fn serve_midway() -> Text {
 }
 
 test "a repeat from a reader whose clock is ahead doesn't move the tag's next serving" {
-  when_bar_is_open(120, () => {
+  when_open(with_bar, () => {
     _ = serve("a")
     wait(10s)
     dated = now() + 4s
@@ -501,7 +501,7 @@ test "a repeat from a reader whose clock is ahead doesn't move the tag's next se
 }
 
 test "a stray is remembered for an hour, and a serving's overtaken read for good" {
-  when_bar_is_open(120, () => {
+  when_open(with_bar, () => {
     id = serve("a")
     (older, ahead) = (now(), now() + 4s)
     report_dated(gate, ["s"], older)
@@ -521,7 +521,7 @@ test "a stray is remembered for an hour, and a serving's overtaken read for good
 }
 
 test "a read that staff overtook hides no other, even with the same date" {
-  when_bar_is_open(120, () => {
+  when_open(with_bar, () => {
     dated = now() + 4s
     report_dated(gate, ["s"], dated)
     expect staff().delete("/strays/s").status() == 204
@@ -548,7 +548,7 @@ test "no repeat undoes what staff did after it was first sent, and a new read al
   happenings: [Happening; 12],
 ) {
   set_time_limit(120s)
-  when_bar_is_open(120, () => {
+  when_open(with_bar, () => {
     _ = staff().post("/belts/main/stop", "")
     wait(5s)
     var sent = List<(Text, Moment)>(), overtaken = List<(Text, Moment)>()

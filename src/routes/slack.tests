@@ -1,36 +1,20 @@
 // What staff see on a belt with slack. Plate "a" is tuna, and its estimate reaches the door at 40,
 // 140 and 240 s, and the sink at 90 and 190 s.
 import json
-import server/scenarios { kill, main_host, start }
-import ../belt { Fixture, Layout, Slack }
+import server/scenarios { kill, start }
 import ../test_helpers/api {
-  manager, now, presumed_taken, reader, serve, set_dish, staff, when_open,
+  Setup, gate_and_bar, manager, presumed_taken, reader, serve, set_dish, staff,
 }
-import ../test_helpers/samples
-import ../test_helpers/stopwatch { Stopwatch }
+import ../test_helpers/stopwatch { Stopwatch, when_plate_is_out, with_stopwatch }
 
 with scenarios
 
 // A plate from the kitchen passes the gate at 10 s, and the bar at 50 s.
-fn layout_with(slack_seconds: Slack) -> Text {
-  readers = [samples.layout.readers[0], Fixture { name: "bar", position_mm: 5_000 }]
-  json.encode(Layout { ..samples.layout, readers, slack_seconds })
-}
-
-fn when_belt_has_slack(slack: Slack, scene: fn(Stopwatch)) {
-  when_open(() => {
-    set_dish("tuna", 200)
-    expect manager().put("/belts/main", layout_with(slack)).status() == 200
-    main_host().set_clock_speed(0)  // So requests take no time, and a case can be exact.
-    scene(Stopwatch { zero: now() })
-  })
-}
-
-fn when_plate_is_out(scene: fn(Stopwatch)) {
-  when_belt_has_slack(20, clock => {
-    _ = serve("a")
-    scene(clock)
-  })
+const setup = Setup {
+  limit_seconds: 200,
+  notice_seconds: 10,
+  readers: gate_and_bar(5_000),
+  slack_seconds: 20,
 }
 
 fn report(name: Str, tags: List<Text>) {
@@ -39,7 +23,7 @@ fn report(name: Str, tags: List<Text>) {
 }
 
 test "a plate joins a list, and leaves it, the slack after its estimate has passed the station" {
-  when_plate_is_out(clock => {
+  when_plate_is_out(setup, clock => {
     expect clock.pulls_at(60).is_empty()
     for second in [61, 140] { expect clock.pulls_at(second) == ["a at door by 140"] }
     for second in [141, 160] {
@@ -54,7 +38,7 @@ test "a plate joins a list, and leaves it, the slack after its estimate has pass
 }
 
 test "an arrival that's the slack before the limit is safe" {
-  when_plate_is_out(clock => {
+  when_plate_is_out(setup, clock => {
     set_dish("tuna", 210)
     expect clock.pulls_at(110).is_empty()
     expect clock.pulls_at(111) == ["a at sink by 190"]
@@ -62,7 +46,7 @@ test "an arrival that's the slack before the limit is safe" {
 }
 
 test "a read past the station takes an overdue plate off its list at once" {
-  when_plate_is_out(clock => {
+  when_plate_is_out(setup, clock => {
     clock.go_to(145)
     report("bar", ["a"])
     expect clock.pulls_at(145) == ["a at sink by 185"]
@@ -70,7 +54,7 @@ test "a read past the station takes an overdue plate off its list at once" {
 }
 
 test "a read before the station shows that a slow plate isn't overdue" {
-  when_plate_is_out(clock => {
+  when_plate_is_out(setup, clock => {
     clock.go_to(125)
     report("gate", ["a"])
     expect clock.pulls_at(150) == ["a at door by 155"]
@@ -78,7 +62,7 @@ test "a read before the station shows that a slow plate isn't overdue" {
 }
 
 test "a plate stays overdue through a stop and a restart, until it can't be safe" {
-  when_plate_is_out(clock => {
+  when_plate_is_out(setup, clock => {
     clock.go_to(145)
     _ = staff().post("/belts/main/stop", "")
     kill()
@@ -89,7 +73,7 @@ test "a plate stays overdue through a stop and a restart, until it can't be safe
 }
 
 test "slack counts in the belt's running time" {
-  when_plate_is_out(clock => {
+  when_plate_is_out(setup, clock => {
     clock.go_to(145)
     _ = staff().post("/belts/main/stop", "")
     kill()
@@ -107,7 +91,7 @@ fn Stopwatch.to_make_at(self, second: Int) -> Text {
 }
 
 test "a plate counts toward its dish until its estimate reaches its last safe arrival" {
-  when_plate_is_out(clock => {
+  when_plate_is_out(setup, clock => {
     expect clock.to_make_at(129) == "[]"
     for second in [130, 140] {
       expect clock.to_make_at(second)
@@ -121,7 +105,7 @@ test "a plate counts toward its dish until its estimate reaches its last safe ar
 }
 
 test "slack counts as half a lap at most, and a shortening leaves no plate behind its estimate" {
-  when_belt_has_slack(600, clock => {
+  with_stopwatch(Setup { ..setup, slack_seconds: 600 }, clock => {
     _ = serve("a")
     expect clock.pulls_at(90).is_empty()
     expect clock.pulls_at(91) == ["a at door by 140"]
@@ -133,7 +117,7 @@ test "slack counts as half a lap at most, and a shortening leaves no plate behin
 }
 
 test "a stray has slack too, and a plate isn't behind where it was registered" {
-  when_belt_has_slack(20, clock => {
+  with_stopwatch(setup, clock => {
     set_dish("egg", 30)
     report("gate", ["s"])
     expect clock.pulls_at(50) == ["s at door by 50, late, overdue"]
@@ -144,22 +128,23 @@ test "a stray has slack too, and a plate isn't behind where it was registered" {
 }
 
 test "a request that's refused or changes nothing leaves a plate overdue, and a new slack doesn't" {
-  when_plate_is_out(clock => {
+  when_plate_is_out(setup, clock => {
     clock.go_to(145)
-    expect manager().put("/belts/main", layout_with(20).replace(":20}", ":601}")).status() == 400
-    expect manager().put("/belts/main", layout_with(20)).status() == 200
+    expect manager().put("/belts/main", setup.layout_json().replace(":20}", ":601}")).status()
+      == 400
+    expect manager().put("/belts/main", setup.layout_json()).status() == 200
     for action in ["start", "restore"] { _ = staff().post("/belts/main/{action}", "") }
     expect clock.pulls_at(145) == ["a at door by 145, overdue"]
 
     clock.go_to(146)
-    left_out = layout_with(20).replace(`,"slack_seconds":20`, "")
+    left_out = setup.layout_json().replace(`,"slack_seconds":20`, "")
     expect manager().put("/belts/main", left_out).int_at("layout.slack_seconds") == 0
     expect clock.pulls_at(146) == ["a at sink by 190"]
   })
 }
 
 test "overdue plates come first, furthest past first" {
-  when_belt_has_slack(20, clock => {
+  with_stopwatch(setup, clock => {
     for (second, tag) in [(0, "c"), (5, "b"), (15, "a")] {
       clock.go_to(second)
       _ = serve(tag)
@@ -173,7 +158,7 @@ test "overdue plates come first, furthest past first" {
 test "readers wait for the slack, and miss no plate that was due within it of their first reports" {
   set_time_limit(120s)
   (first, taken_at) = each((-30, 70), (0, 130))
-  when_belt_has_slack(20, began => {
+  with_stopwatch(setup, began => {
     clock = Stopwatch { zero: began.zero + 30s }
     for second in first..=taken_at {
       clock.go_to(second)

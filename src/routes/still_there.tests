@@ -2,7 +2,7 @@
 import json
 import server/scenarios
 import ../test_helpers/api { positions }
-import ../test_helpers/live_belt { Post, during_shift, send }
+import ../test_helpers/live_belt { Post, with_live_belt, send }
 
 with scenarios
 
@@ -14,9 +14,9 @@ test "readers whose clocks are a little behind don't miss a plate that they name
     Post { name: "hatch", position_mm: 1_200, lead: -3 },
   ]
 
-  during_shift(each(20, 0), 260, posts, shift => {
-    shift.serve(30)
-    expect shift.pulls_at(269) == ["a at door by 270"] and shift.taken_at is none
+  with_live_belt(each(20, 0), 260, posts, belt => {
+    belt.serve(30)
+    expect belt.pulls_at(269) == ["a at door by 270"] and belt.taken_at is none
   })
 }
 
@@ -27,33 +27,33 @@ const by_the_kitchen: List<Post> = [
 
 test "readers don't miss a plate that they named just before it was registered" {
   set_time_limit(120s)
-  during_shift(20, 200, by_the_kitchen, shift => {
-    shift.run_to(30)
-    shift.plate_mm = 0
-    shift.run_to(33)
+  with_live_belt(20, 200, by_the_kitchen, belt => {
+    belt.run_to(30)
+    belt.plate_mm = 0
+    belt.run_to(33)
     _ = api.serve("a")
-    expect shift.pulls_at(170) == ["a at door by 170"] and shift.taken_at is none
+    expect belt.pulls_at(170) == ["a at door by 170"] and belt.taken_at is none
   })
 }
 
 test "a read still counts for its reader after the belt has stood for hours, and a restart" {
-  during_shift(0, 86_400, by_the_kitchen, shift => {
-    shift.run_to(0)
-    shift.plate_mm = 0
-    shift.run_to(3)
+  with_live_belt(0, 86_400, by_the_kitchen, belt => {
+    belt.run_to(0)
+    belt.plate_mm = 0
+    belt.run_to(3)
     _ = api.serve("a")
-    shift.set_running(3, false)
+    belt.set_running(3, false)
     scenarios.kill()
     scenarios.start([])
     for _ in 0..3 {
-      shift.second += 3_700
-      shift.clock.go_to(shift.second)
+      belt.second += 3_700
+      belt.clock.go_to(belt.second)
       scenarios.wait(1m)
     }
 
-    shift.set_running(shift.second + 5, true)
-    shift.run_to(shift.second + 20)
-    expect shift.taken_at is none
+    belt.set_running(belt.second + 5, true)
+    belt.run_to(belt.second + 20)
+    expect belt.taken_at is none
   })
 }
 
@@ -65,72 +65,72 @@ const midway: List<Post> = [
 
 test "an early plate stays listed if its reads are held up until the belt has stopped" {
   set_time_limit(120s)
-  during_shift(20, 150, midway, shift => {
-    shift.serve(seconds_early: 8)
-    shift.set_network(41, :holding)
-    shift.set_running(48, false)
-    shift.set_network(50, :up)
-    shift.set_running(60, true)
-    expect shift.pulls_at(94) == ["a at sink by 102"]
-    shift.run_to(200)
-    expect shift.taken_at is none
+  with_live_belt(20, 150, midway, belt => {
+    belt.serve(seconds_early: 8)
+    belt.set_network(41, :holding)
+    belt.set_running(48, false)
+    belt.set_network(50, :up)
+    belt.set_running(60, true)
+    expect belt.pulls_at(94) == ["a at sink by 102"]
+    belt.run_to(200)
+    expect belt.taken_at is none
   })
 }
 
 test "an early plate stays listed if its reads are lost just before a stop" {
   set_time_limit(120s)
   is_numbered = each(true, false)
-  during_shift(20, 200, midway, shift => {
-    shift.is_numbered = is_numbered
-    shift.serve(seconds_early: 8)
+  with_live_belt(20, 200, midway, belt => {
+    belt.is_numbered = is_numbered
+    belt.serve(seconds_early: 8)
     if is_numbered {
-      shift.set_network(42, :losing)
-      shift.set_network(43, :up)
-      shift.set_network(47, :losing)
+      belt.set_network(42, :losing)
+      belt.set_network(43, :up)
+      belt.set_network(47, :losing)
     } else {
-      shift.run_to(40)
+      belt.run_to(40)
       scenarios.kill()
-      shift.second = 47
-      shift.plate_mm = 5_500
+      belt.second = 47
+      belt.plate_mm = 5_500
       scenarios.move_clock(7s)
       scenarios.start([])
     }
 
-    shift.set_network(48, :up)
-    shift.set_running(48, false)
-    shift.set_running(88, true)
-    expect shift.pulls_at(172) == ["a at door by 180"] and shift.taken_at is none
+    belt.set_network(48, :up)
+    belt.set_running(48, false)
+    belt.set_running(88, true)
+    expect belt.pulls_at(172) == ["a at door by 180"] and belt.taken_at is none
   })
 }
 
 test "an early plate stays listed if its readers are quiet from before a stop" {
   set_time_limit(120s)
-  during_shift(20, 200, midway, shift => {
-    shift.is_numbered = false
-    shift.serve(seconds_early: 8)
-    shift.set_network(10, :losing)
-    shift.set_running(48, false)
-    shift.set_network(76, :up)
-    shift.set_running(128, true)
-    shift.run_to(250)
-    expect shift.taken_at is none
+  with_live_belt(20, 200, midway, belt => {
+    belt.is_numbered = false
+    belt.serve(seconds_early: 8)
+    belt.set_network(10, :losing)
+    belt.set_running(48, false)
+    belt.set_network(76, :up)
+    belt.set_running(128, true)
+    belt.run_to(250)
+    expect belt.taken_at is none
   })
 }
 
 test "an eaten plate is presumed taken at most a lap later for a stop" {
   set_time_limit(120s)
   is_stopped = each(false, true)
-  during_shift(20, 900, midway, shift => {
-    shift.serve()
-    shift.run_to(5)
-    shift.plate_mm = none
+  with_live_belt(20, 900, midway, belt => {
+    belt.serve()
+    belt.run_to(5)
+    belt.plate_mm = none
     if is_stopped {
-      shift.set_running(48, false)
-      shift.set_running(60, true)
+      belt.set_running(48, false)
+      belt.set_running(60, true)
     }
 
-    shift.run_to(187)
-    expect shift.taken_at is some(second) and if is_stopped { second <= 187 } else { second == 75 }
+    belt.run_to(187)
+    expect belt.taken_at is some(second) and if is_stopped { second <= 187 } else { second == 75 }
   })
 }
 
@@ -143,20 +143,20 @@ test "a report that's sent again leaves a plate where it is, though the reader's
   ]
 
   is_gate_alone = each(false, true)
-  during_shift(0, 100, if is_gate_alone { [posts[0]] } else { posts }, shift => {
-    shift.serve()
-    shift.run_to(13)
+  with_live_belt(0, 100, if is_gate_alone { [posts[0]] } else { posts }, belt => {
+    belt.serve()
+    belt.run_to(13)
     if is_gate_alone {
       section = `{"from_mm":500,"to_mm":1100}`
       expect api.staff().post("/belts/main/shorten", section).status() == 200
     }
 
-    shift.run_to(15)
+    belt.run_to(15)
     scenarios.move_clock(500ms)
-    send("gate", shift.body(posts[0], 10, ["a"]))
-    expect shift.pulls_at(20) == ["a at sink by 90"] and positions() == [2_000]
-    shift.run_to(90)
-    expect shift.taken_at is none
+    send("gate", belt.body(posts[0], 10, ["a"]))
+    expect belt.pulls_at(20) == ["a at sink by 90"] and positions() == [2_000]
+    belt.run_to(90)
+    expect belt.taken_at is none
   })
 }
 
@@ -167,22 +167,22 @@ test "readers whose clocks are far behind neither move a plate nor miss it" {
     Post { name: "bar", position_mm: 2_000, lead: -130 },
   ]
 
-  during_shift(0, 300, posts, shift => {
-    shift.serve()
-    shift.run_to(225)
-    expect shift.taken_at is none and positions() == [2_500]
-    expect shift.pulls_at(289) == ["a at sink by 290"] and shift.taken_at is none
+  with_live_belt(0, 300, posts, belt => {
+    belt.serve()
+    belt.run_to(225)
+    expect belt.taken_at is none and positions() == [2_500]
+    expect belt.pulls_at(289) == ["a at sink by 290"] and belt.taken_at is none
   })
 }
 
 test "a read moves a plate if it comes within 60 s of its date, and not if it's later" {
   gate = Post { name: "gate", position_mm: 1_000 }
   (arrives, position_mm) = each((80, 7_000), (81, 8_100))
-  during_shift(0, 300, [gate], shift => {
-    shift.network = :losing
-    shift.serve()
-    shift.clock.go_to(arrives)
-    send("gate", shift.body(gate, 20, ["a"]))
+  with_live_belt(0, 300, [gate], belt => {
+    belt.network = :losing
+    belt.serve()
+    belt.clock.go_to(arrives)
+    send("gate", belt.body(gate, 20, ["a"]))
     expect positions() == [position_mm]
   })
 }
@@ -197,27 +197,27 @@ test "a stray that's forgotten during a jam is back after the late stop, unless 
   ]
 
   meanwhile = each(Meanwhile.all)
-  during_shift(0, 300, posts, shift => {
-    shift.run_to(59)
-    shift.plate_mm = 900
-    shift.run_to(65)
-    shift.is_running = false
-    shift.run_to(100)
+  with_live_belt(0, 300, posts, belt => {
+    belt.run_to(59)
+    belt.plate_mm = 900
+    belt.run_to(65)
+    belt.is_running = false
+    belt.run_to(100)
     if meanwhile is :pull { expect api.staff().delete("/strays/a").status() == 204 }
 
-    expect shift.pulls_at(172).is_empty()
+    expect belt.pulls_at(172).is_empty()
     if meanwhile is :restart {
       scenarios.kill()
       scenarios.start([])
     }
 
-    shift.run_to(175)
-    body = json.object().put("at", shift.clock.zero + 65s).finish()
+    belt.run_to(175)
+    body = json.object().put("at", belt.clock.zero + 65s).finish()
     expect api.staff().post("/belts/main/stop", body).status() == 200
     if meanwhile is :pull {
-      expect shift.pulls_at(175).is_empty()
+      expect belt.pulls_at(175).is_empty()
     } else {
-      expect shift.pulls_at(175) == ["a by hand"] and positions() == [1_500]
+      expect belt.pulls_at(175) == ["a by hand"] and positions() == [1_500]
     }
   })
 }

@@ -3,7 +3,7 @@
 import json
 import time
 import server/scenarios { Reply, TestClient, as_user }
-import ../belt { Fixture, Layout }
+import ../belt { Fixture, Layout, Millimeters, Slack }
 import ../main
 import ./samples
 
@@ -23,33 +23,44 @@ pub fn manager() -> TestClient { client("manager") }
 pub fn staff() -> TestClient { client("staff") }
 pub fn reader() -> TestClient { client("reader") }
 
-// Runs the scene with tuna, which keeps for 250 s, and with the sample belt running as "main".
-pub fn when_open(scene: fn()) {
+// What a scene begins with: the dish "tuna", and the sample belt running as "main".
+pub data Setup {
+  limit_seconds: Int = 250,
+  notice_seconds: Int = 60,
+  readers: List<Fixture> = samples.layout.readers,
+  slack_seconds: Slack = 0,
+}
+
+// A plate from the kitchen passes this reader at 10 s.
+pub const gate: Fixture = samples.layout.readers[0]
+
+pub fn gate_and_bar(bar_mm: Millimeters) -> List<Fixture> {
+  [gate, Fixture { name: "bar", position_mm: bar_mm }]
+}
+
+// A plate from the kitchen passes the bar at 20 s, and is due to be pulled at the sink at 90 s.
+pub const with_bar = Setup { limit_seconds: 120, readers: gate_and_bar(2_000) }
+
+pub fn Setup.layout_json(self) -> Text {
+  json.encode(Layout { ..samples.layout, readers: @readers, slack_seconds: @slack_seconds })
+}
+
+pub fn Setup.apply(self) {
+  set_dish("tuna", @limit_seconds, @notice_seconds)
+  expect manager().put("/belts/main", @layout_json()).status() == 200
+  expect staff().post("/belts/main/start", "").status() == 200
+}
+
+pub fn when_open(setup: Setup = Setup {}, scene: fn()) {
   with_server(() => {
-    expect manager().put("/dishes/tuna", `{"limit_seconds":250,"notice_seconds":60}`).status()
-      == 200
-    expect manager().put("/belts/main", json.encode(samples.layout)).status() == 200
-    expect staff().post("/belts/main/start", "").status() == 200
+    setup.apply()
     scene()
   })
 }
 
-// The same, but tuna's notice is 10 s, and the readers are the gate and the bar, which a plate from
-// the kitchen passes at 10 s and 20 s.
-pub fn when_bar_is_open(limit_seconds: Int, scene: fn()) {
-  when_open(() => {
-    tuna = json.object().put("limit_seconds", limit_seconds).put("notice_seconds", 10).finish()
-    readers = [samples.layout.readers[0], Fixture { name: "bar", position_mm: 2_000 }]
-    layout = json.encode(Layout { ..samples.layout, readers })
-    expect manager().put("/dishes/tuna", tuna).status() == 200
-    expect manager().put("/belts/main", layout).status() == 200
-    scene()
-  })
-}
-
-pub fn set_dish(name: Str, limit_seconds: Int) {
-  body = json.object().put("limit_seconds", limit_seconds).put("notice_seconds", 10).finish()
-  expect manager().put("/dishes/{name}", body).status() == 200
+pub fn set_dish(name: Str, limit_seconds: Int, notice_seconds: Int = 10) {
+  body = json.object().put("limit_seconds", limit_seconds).put("notice_seconds", notice_seconds)
+  expect manager().put("/dishes/{name}", body.finish()).status() == 200
 }
 
 // Puts a plate on the main belt at the kitchen, and returns its serving's id.

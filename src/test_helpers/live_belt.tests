@@ -1,12 +1,10 @@
 // For scenes in which a real plate goes round, past readers that each send a dated report every
 // second. The belt is the sample one, and is started at 0 s.
 import json
-import server/scenarios { main_host }
-import ../belt { Fixture, Layout, Millimeters, Slack }
+import ../belt { Fixture, Millimeters, Slack }
 import ../name { Name }
-import ./api { manager, moment_at, presumed_taken, reader, serve, set_dish, staff, with_server }
-import ./samples
-import ./stopwatch { Stopwatch }
+import ./api { Setup, presumed_taken, reader, serve, staff }
+import ./stopwatch { Stopwatch, with_stopwatch }
 
 // A reader, and how many seconds its clock is ahead.
 pub data Post { name: Name, position_mm: Millimeters, lead: Int = 0 }
@@ -14,7 +12,7 @@ pub data Post { name: Name, position_mm: Millimeters, lead: Int = 0 }
 // What becomes of the reports that are sent now.
 pub type Network = up | holding | losing
 
-pub data Shift {
+pub data LiveBelt {
   clock: Stopwatch,
   posts: List<Post>,
   second: Int = -1,  // that of the last reports
@@ -26,27 +24,27 @@ pub data Shift {
   taken_at: Int? = none,  // the first second at which it was presumed taken
 }
 
-pub fn during_shift(slack_seconds: Slack, limit: Int, posts: List<Post>, scene: fn(edit Shift)) {
-  with_server(() => {
-    main_host().set_clock_speed(0)
-    set_dish("tuna", limit)
-    readers = posts.map(post => Fixture { name: post.name, position_mm: post.position_mm })
-    layout = Layout { ..samples.layout, readers, slack_seconds }
-    expect manager().put("/belts/main", json.encode(layout)).status() == 200
-    zero = moment_at(staff().post("/belts/main/start", ""), "since")
-    var shift = Shift { clock: Stopwatch { zero }, posts }
-    scene(edit shift)
+pub fn with_live_belt(
+  slack_seconds: Slack,
+  limit_seconds: Int,
+  posts: List<Post>,
+  scene: fn(edit LiveBelt),
+) {
+  readers = posts.map(post => Fixture { name: post.name, position_mm: post.position_mm })
+  with_stopwatch(Setup { limit_seconds, readers, slack_seconds }, clock => {
+    var belt = LiveBelt { clock, posts }
+    scene(edit belt)
   })
 }
 
 // Registers the plate at the kitchen at that second, and puts it on the belt.
-pub fn Shift.serve(edit self, second: Int = 0, seconds_early: Int = 0) {
+pub fn LiveBelt.serve(edit self, second: Int = 0, seconds_early: Int = 0) {
   @run_to(second)
   @plate_mm = seconds_early * 100
   _ = serve("a")
 }
 
-pub fn Shift.run_to(edit self, second: Int) {
+pub fn LiveBelt.run_to(edit self, second: Int) {
   while @second < second {
     @second += 1
     @clock.go_to(@second)
@@ -57,7 +55,7 @@ pub fn Shift.run_to(edit self, second: Int) {
 }
 
 // Stops or starts the belt at that second, and says so at once.
-pub fn Shift.set_running(edit self, second: Int, is_running: Bool) {
+pub fn LiveBelt.set_running(edit self, second: Int, is_running: Bool) {
   @run_to(second)
   @is_running = is_running
   action = if is_running { "start" } else { "stop" }
@@ -65,25 +63,25 @@ pub fn Shift.set_running(edit self, second: Int, is_running: Bool) {
 }
 
 // The network is in this state for the reports of that second on.
-pub fn Shift.set_network(edit self, second: Int, network: Network) {
+pub fn LiveBelt.set_network(edit self, second: Int, network: Network) {
   @run_to(second - 1)
   @network = network
 }
 
 // Runs on to that second, and returns the lines of the pull lists.
-pub fn Shift.pulls_at(edit self, second: Int) -> List<Text> {
+pub fn LiveBelt.pulls_at(edit self, second: Int) -> List<Text> {
   @run_to(second)
   @clock.pulls_at(second)
 }
 
 // The report that the reader makes at that second.
-pub fn Shift.body(self, post: Post, second: Int, tags: List<Text>) -> Text {
+pub fn LiveBelt.body(self, post: Post, second: Int, tags: List<Text>) -> Text {
   var body = json.object().put("tags", tags).put("at", @clock.zero + (second + post.lead) * 1s)
   if @is_numbered { body = body.put("number", second) }
   body.finish()
 }
 
-fn Shift.report(edit self) {
+fn LiveBelt.report(edit self) {
   for post in @posts {
     tags: List<Text> = if @is_running and @plate_mm == post.position_mm { ["a"] } else { [] }
     if @network is not :losing { @held.push((post.name, @body(post, @second, tags))) }
