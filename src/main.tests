@@ -3,7 +3,7 @@ import json
 import server/access_test { Customer }
 import server/request_search
 import server/scenarios
-import ./test_helpers/api { manager, reader, serve, staff, with_server }
+import ./test_helpers/api { manager, reader, report, serve, staff, with_server }
 import ./test_helpers/samples { layout }
 
 with scenarios
@@ -17,10 +17,7 @@ fn set_up(name: Str) -> Customer {
   _ = staff().post("/servings/{serve("{name}-pulled", name)}/pulled", "")
   _ = staff().post("/servings/{serve("{name}-taken", name)}/taken", "")
   _ = serve("{name}-out", name)
-  _ = reader().post(
-    "/belts/main/readers/gate/reports",
-    json.object().put("tags", ["{name}-x", "{name}-y"]).finish(),
-  )
+  report("gate", ["{name}-x", "{name}-y"])
   _ = staff().delete("/strays/{name}-x")
   Customer {
     people: [manager(), staff(), reader()],

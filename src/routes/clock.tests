@@ -1,9 +1,8 @@
 // What happens when the server's clock is set back.
-import json
 import tasks
 import server/scenarios { kill, move_clock, power_loss, set_disk_fault, start, wait }
 import ../test_helpers/api {
-  Setup, gate_and_bar, now, plates, pull_lines, pulls, reader, serve, staff, when_open,
+  Setup, gate_and_bar, now, plates, pull_lines, pulls, report, serve, staff, when_open,
 }
 
 with scenarios
@@ -14,7 +13,7 @@ const setup = Setup { limit_seconds: 1_800, notice_seconds: 10, readers: gate_an
 fn serve_and_read() -> Text {
   id = serve("a")
   move_clock(20m)
-  expect reader().post("/belts/main/readers/gate/reports", `{"tags":["a"]}`).status() == 200
+  report("gate", ["a"])
   id
 }
 
@@ -65,7 +64,7 @@ fn Occasion.happen(self) {
     :plate_list => expect plates().json_at("plates.0.serving.age_seconds") == "null"
     :to_make => expect staff().get("/to-make").int_at("dishes.0.plates_left") == 0
     :registration => _ = serve("during")
-    :report => _ = reader().post("/belts/main/readers/bar/reports", `{"tags":["a"]}`)
+    :report => report("bar", ["a"])
     :quiet => wait(2s)
     :startup => start([])
   }
@@ -143,11 +142,6 @@ test "when lists and a registration race to find a set-back, only the new servin
   })
 }
 
-fn report_dated(tags: List<Text>, at: Moment) {
-  body = json.object().put("tags", tags).put("at", "{at}").finish()
-  expect reader().post("/belts/main/readers/gate/reports", body).status() == 200
-}
-
 // The plate is read at 5 minutes and once more, and pulled at 20. The clock goes back to 10.
 test "a set-back doesn't let old reads undo a pull, or keep new ones from counting" {
   (is_stray, last_read) = (each(true, false), each(9m + 50s, 19m))
@@ -155,21 +149,21 @@ test "a set-back doesn't let old reads undo a pull, or keep new ones from counti
     began = now()
     id: Text? = if is_stray { none } else { serve("a") }
     move_clock(20m)
-    for time in [5m, last_read] { report_dated(["a"], began + time) }
+    for time in [5m, last_read] { report("gate", ["a"], began + time) }
     _ = match id {
       some(serving) => staff().post("/servings/{serving}/pulled", "")
       none => staff().delete("/strays/a")
     }
 
     move_clock(-10m)
-    report_dated(["a"], began + 5m)
+    report("gate", ["a"], began + 5m)
     expect pull_lines().is_empty()
 
     move_clock(max(last_read - 10m, 0s))
-    report_dated(["a"], began + last_read)
+    report("gate", ["a"], began + last_read)
     expect pull_lines().is_empty()
 
-    report_dated(["a"], now() - 1s)
+    report("gate", ["a"], now() - 1s)
     expect pull_lines() == ["a at door, late"]
   })
 }

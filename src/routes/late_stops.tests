@@ -4,7 +4,8 @@ import json
 import tasks
 import server/scenarios { Reply, kill, start }
 import ../test_helpers/api {
-  Setup, gate, moment_at, plates, positions, presumed_taken, reader, serve, set_dish, staff,
+  Setup, gate, moment_at, plates, positions, presumed_taken, reader, report, reports_path, serve,
+  set_dish, staff,
 }
 import ../test_helpers/stopwatch { Stopwatch, when_plate_is_out }
 
@@ -68,7 +69,7 @@ test "plates that were registered or read since the belt stopped stay where they
   when_plate_is_out(setup, clock => {
     clock.register(35, "b", "tuna", 6_000)
     clock.go_to(40)
-    expect reader().post("/belts/main/readers/gate/reports", `{"tags":["s"]}`).status() == 200
+    report("gate", ["s"])
     _ = clock.stop(50, at: 30)
     expect positions() == [3_000, 6_000, 1_000] and clock.pulls_at(50).has("s by hand")
   })
@@ -162,7 +163,7 @@ test "when late stops and a read race, the belt and its plates go by the same st
     replies = simulate(only: [], () => tasks.map_index(3, turn => match turn {
       0 => staff().post("/belts/main/stop", clock.stop_body(20))
       1 => staff().post("/belts/main/stop", clock.stop_body(30))
-      else => reader().post("/belts/main/readers/gate/reports", read)
+      else => reader().post(reports_path("gate"), read)
     }))
 
     since = (moment_at(replies[0], "since") - clock.zero).seconds()
@@ -175,7 +176,7 @@ test "when late stops and a read race, the belt and its plates go by the same st
 fn Stopwatch.hear_nothing(self, from: Int, to: Int) {
   for second in from..=to by 10 {
     @go_to(second)
-    expect reader().post("/belts/main/readers/gate/reports", `{"tags":[]}`).status() == 200
+    report("gate", [])
   }
 }
 

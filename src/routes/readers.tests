@@ -3,20 +3,15 @@ import server/scenarios { anonymous, kill, move_clock, power_loss, send_sigterm,
 import ../belt { Fixture, Layout }
 import ../test_helpers/api {
   is_out, manager, moment_at, now, outcome_of, plates, positions, presumed_taken, pull_lines, pulls,
-  pulls_for, reader, serve, staff, when_open, with_bar,
+  pulls_for, reader, report, reports_path, serve, staff, when_open, with_bar,
 }
 import ../test_helpers/samples { layout }
 
 with scenarios
 
-const gate = "/belts/main/readers/gate/reports"
-const bar = "/belts/main/readers/bar/reports"
-const window = "/belts/main/readers/window/reports"
-const hatch = "/belts/main/readers/hatch/reports"
-
 test "an unknown tag is listed at the next station until it's pulled" {
   when_open(() => {
-    expect reader().post(window, `{"tags":["x"]}`).json_at("untracked") == "[]"
+    report("window", ["x"])
     expect pulls_for("sink").text_at("stations.0.pulls.0.plate.tag") == "x"
     expect pulls_for("sink").json_at("stations.0.pulls.0.plate.serving") == "null"
 
@@ -27,7 +22,7 @@ test "an unknown tag is listed at the next station until it's pulled" {
 
 test "a stray that's registered is a serving, which can't be removed as a stray" {
   when_open(() => {
-    _ = reader().post(window, `{"tags":["x"]}`)
+    report("window", ["x"])
     id = serve("x")
     expect staff().delete("/strays/x").text_at("error") == "not_a_stray"
     expect plates().text_at("plates.0.serving.id") == id
@@ -37,14 +32,19 @@ test "a stray that's registered is a serving, which can't be removed as a stray"
 test "a report needs a token, a known reader and a time that has come" {
   when_open(() => {
     body = `{"tags":["x"]}`
-    expect anonymous().post(window, body).status() == 401
-    expect reader().post("/belts/main/readers/roof/reports", body).status() == 404
-    expect reader().post("/belts/side/readers/window/reports", body).status() == 404
-    expect reader().post(window, `{"tags":["x"],"at":"2027-03-01T09:00:10Z"}`).text_at("error")
+    expect anonymous().post(reports_path("window"), body).status() == 401
+    expect reader().post(reports_path("roof"), body).status() == 404
+    expect reader().post(reports_path("window", "side"), body).status() == 404
+    expect reader()
+        .post(reports_path("window"), `{"tags":["x"],"at":"2027-03-01T09:00:10Z"}`)
+        .text_at("error")
       == "clock_ahead"
     expect plates().int_at("plates.size") == 0
 
-    expect reader().post(window, `{"tags":["x"],"at":"2027-03-01T18:00:03+09:00"}`).status() == 200
+    expect reader()
+        .post(reports_path("window"), `{"tags":["x"],"at":"2027-03-01T18:00:03+09:00"}`)
+        .status()
+      == 200
     expect plates().int_at("plates.0.position_mm") / 100 == 60
   })
 }
@@ -54,8 +54,7 @@ test "a read counts from its own time, or from now if it's a little ahead" {
     _ = serve("a")
     wait(30s)
     lead = each(-20s, 4s)
-    at = now() + lead
-    _ = reader().post(window, json.object().put("tags", ["a"]).put("at", "{at}").finish())
+    report("window", ["a"], now() + lead)
     wait(5s)
     expect positions()[0] / 100 == if lead < 0s { 85 } else { 65 }
   })
@@ -66,7 +65,7 @@ test "when a read races a stop and a shortening, the plate ends up at the reader
     _ = serve("a")
     wait(5s)
     statuses = simulate(only: [], () => tasks.map_index(3, turn => match turn {
-      0 => reader().post(window, `{"tags":["a"]}`).status()
+      0 => reader().post(reports_path("window"), `{"tags":["a"]}`).status()
       1 => staff().post("/belts/main/stop", "").status()
       else => staff().post("/belts/main/shorten", `{"from_mm":2000,"to_mm":5000}`).status()
     }))
@@ -85,7 +84,7 @@ fn serve_and_lose() -> Text {
   id = serve("a")
   for turn in 0..4 {
     if turn > 0 { wait(30s) }
-    for path in [gate, window] { _ = reader().post(path, `{"tags":[]}`) }
+    for name in ["gate", "window"] { report(name, []) }
   }
 
   id
@@ -104,7 +103,7 @@ test "a plate that's presumed taken leaves the pull lists until it's read again"
     wait(200s)
     expect not pulls().contains(id)
 
-    _ = reader().post(window, `{"tags":["a"]}`)
+    report("window", ["a"])
     expect presumed_taken().is_empty()
     expect pulls_for("sink").text_at("stations.0.pulls.0.plate.serving.id") == id
   })
@@ -124,7 +123,7 @@ test "a serving ends an hour after it's presumed taken, even across a crash" {
     expect outcome_of(id) == "presumed_taken"
     expect presumed_taken().is_empty()
 
-    _ = reader().post(window, `{"tags":["a"]}`)
+    report("window", ["a"])
     expect pulls_for("sink").json_at("stations.0.pulls.0.plate.serving") == "null"
     expect outcome_of(id) == "presumed_taken"
   })
@@ -133,7 +132,7 @@ test "a serving ends an hour after it's presumed taken, even across a crash" {
 test "a serving that's read again isn't given up" {
   when_open(() => {
     id = serve_and_lose()
-    _ = reader().post(window, `{"tags":["a"]}`)
+    report("window", ["a"])
     move_clock(2h)
     wait(5s)
     expect is_out(id)
@@ -154,17 +153,17 @@ test "reusing a missing plate's tag ends its serving as presumed taken, and not 
 test "a plate isn't presumed taken for going round beside a tag that can't be a name" {
   when_open(() => {
     _ = serve("a")
-    for (pause, path, tags) in [
-      (0s, gate, `[]`),
-      (0s, window, `[]`),
-      (10s, gate, `["a","04/A2"]`),
-      (20s, gate, `[]`),
-      (0s, window, `[]`),
-      (30s, window, `["a","04/A2"]`),
-      (15s, window, `[]`),
+    for (pause, name, tags) in [
+      (0s, "gate", `[]`),
+      (0s, "window", `[]`),
+      (10s, "gate", `["a","04/A2"]`),
+      (20s, "gate", `[]`),
+      (0s, "window", `[]`),
+      (30s, "window", `["a","04/A2"]`),
+      (15s, "window", `[]`),
     ] {
       wait(pause)
-      _ = reader().post(path, "\{\"tags\":{tags}}")
+      _ = reader().post(reports_path(name), "\{\"tags\":{tags}}")
     }
 
     expect presumed_taken().is_empty()
@@ -188,11 +187,8 @@ test "whatever else a report names, each tag in it is either read or handed back
   when_open(() => {
     _ = serve("a")
     tags = before + ["a"] + after
-    receipt = reader().post(window, json.object().put("tags", tags).finish())
-    expect receipt.status() == 200
-
-    untracked = json.decode<List<Text>>(receipt.json_at("untracked"))
-    expect untracked == tags.filter(tag => Name.of(tag) is none)
+    untracked = tags.filter(tag => Name.of(tag) is none)
+    report("window", tags, untracked: untracked)
     expect Set.of(tags_at_window()) == Set.of(tags.filter(tag => not untracked.has(tag)))
   })
 }
@@ -201,12 +197,12 @@ test "a plate isn't presumed taken for passing its readers while the service res
   when_open(() => {
     _ = serve("a")
     wait(5s)
-    for path in [gate, window] { _ = reader().post(path, `{"tags":[]}`) }
+    for name in ["gate", "window"] { report(name, []) }
     kill()
     wait(57s)
     start([])
     for _ in 0..2 {
-      for path in [gate, window] { _ = reader().post(path, `{"tags":[]}`) }
+      for name in ["gate", "window"] { report(name, []) }
       wait(10s)
     }
 
@@ -219,11 +215,11 @@ type Outage = crash | power_cut | upgrade
 // The readers, and the second of each lap at which a plate from the kitchen passes them.
 const passes: List<(Text, Int)> = [("first", 20), ("second", 30), ("third", 45)]
 
-fn report_all(made_at: Moment, second: Int, is_on_belt: Bool) {
+// Each reader says what passed it at that second of the plate's life.
+fn play_second(made_at: Moment, second: Int, is_on_belt: Bool) {
   for (name, due) in passes {
     tags: List<Text> = if is_on_belt and second % 100 == due { ["a"] } else { [] }
-    body = json.object().put("tags", tags).put("at", "{made_at + second * 1s}").finish()
-    expect reader().post("/belts/main/readers/{name}/reports", body).status() == 200
+    report(name, tags, made_at + second * 1s)
   }
 }
 
@@ -238,7 +234,7 @@ test "however the service goes down, a plate is presumed taken only if it has be
     id = serve("a")
     made_at = moment_at(staff().get("/servings/{id}"), "made_at")
     for second in 0..down_at by 5 {
-      report_all(made_at, second, true)
+      play_second(made_at, second, true)
       wait(5s)
     }
 
@@ -252,9 +248,9 @@ test "however the service goes down, a plate is presumed taken only if it has be
     start([])
 
     // A reader may try its first failed report again, and drop those that came after it.
-    if is_retried { report_all(made_at, down_at, true) }
+    if is_retried { play_second(made_at, down_at, true) }
     for second in up_at..=140 by 5 {
-      report_all(made_at, second, not is_eaten)
+      play_second(made_at, second, not is_eaten)
       if not is_eaten { expect not presumed_taken().has(id) }
 
       wait(5s)
@@ -264,24 +260,19 @@ test "however the service goes down, a plate is presumed taken only if it has be
   })
 }
 
-fn report_dated(path: Str, tags: List<Text>, at: Moment) {
-  body = json.object().put("tags", tags).put("at", "{at}").finish()
-  expect reader().post(path, body).status() == 200
-}
-
 test "a repeat from a reader whose clock is ahead doesn't bring back a plate that has gone" {
   when_open(() => {
     id = serve("a")
     wait(10s)
     dated = now() + 1s
-    report_dated(gate, ["a"], dated)
+    report("gate", ["a"], dated)
     for _ in 0..5 {
-      for path in [gate, window] { _ = reader().post(path, `{"tags":[]}`) }
+      for name in ["gate", "window"] { report(name, []) }
       wait(30s)
     }
 
     expect presumed_taken().has(id)
-    report_dated(gate, ["a"], dated)
+    report("gate", ["a"], dated)
     expect presumed_taken().has(id)
   })
 }
@@ -296,18 +287,18 @@ test "whatever the readers' clocks say, repeats neither hide a plate's going nor
     _ = manager().put("/belts/main", json.encode(Layout { ..layout, readers }))
     id = serve("a")
     var reads = List<(Text, Moment)>()
-    for (path, pause, lead) in [(gate, 10s, gate_lead), (hatch, 2s, hatch_lead)] {
+    for (name, pause, lead) in [("gate", 10s, gate_lead), ("hatch", 2s, hatch_lead)] {
       wait(pause)
       dated = now() + lead
-      report_dated(path, ["a"], dated)
-      reads.push((path, dated))
+      report(name, ["a"], dated)
+      reads.push((name, dated))
     }
 
     wait(3s)
     for second in 15..=140 by 5 {
-      for path in [gate, window] { _ = reader().post(path, `{"tags":[]}`) }
+      for name in ["gate", "window"] { report(name, []) }
       if second >= first_repeat {
-        for (path, dated) in reads { report_dated(path, ["a"], dated) }
+        for (name, dated) in reads { report(name, ["a"], dated) }
       }
 
       // The clocks leave the time of the second miss in doubt by up to 5 s.
@@ -316,13 +307,6 @@ test "whatever the readers' clocks say, repeats neither hide a plate's going nor
       wait(5s)
     }
   })
-}
-
-fn report_nothing(number: Int?) {
-  var body = json.object().put("tags", List<Text>()).put("at", "{now()}")
-  if number is some(given) { body = body.put("number", given) }
-  text = body.finish()
-  for path in [gate, bar] { expect reader().post(path, text).status() == 200 }
 }
 
 test "a plate stays listed if its readers' numbers show that reports were lost" {
@@ -337,9 +321,9 @@ test "a plate stays listed if its readers' numbers show that reports were lost" 
 
   when_open(with_bar, () => {
     id = serve("a")
-    report_nothing(first)
+    for name in ["gate", "bar"] { report(name, [], now(), first) }
     wait(41s)
-    report_nothing(second)
+    for name in ["gate", "bar"] { report(name, [], now(), second) }
     expect presumed_taken().has(id) == is_missed
     expect pull_lines() == if is_missed { [] } else { ["a at sink"] }
   })
@@ -351,7 +335,7 @@ test "misses count again in the run that follows a lost report" {
     for (pause, number) in [(0s, 1), (41s, 3), (30s, 4), (30s, 5), (30s, 6)] {
       wait(pause)
       expect not presumed_taken().has(id)
-      report_nothing(number)
+      for name in ["gate", "bar"] { report(name, [], now(), number) }
     }
 
     expect presumed_taken().has(id)
@@ -361,12 +345,16 @@ test "misses count again in the run that follows a lost report" {
 test "a report's number is a whole number from 0" {
   when_open(() => {
     for number in ["-1", "1.5", `"7"`, "null", "true", "9223372036854775808"] {
-      expect reader().post(gate, `{"tags":["x"],"number":` + number + "}").status() == 400
+      expect reader().post(reports_path("gate"), `{"tags":["x"],"number":` + number + "}").status()
+        == 400
     }
 
     expect pull_lines().is_empty()
     for number in ["0", "9223372036854775807", "0"] {
-      expect reader().post(gate, `{"tags":["x"],"at":null,"number":` + number + "}").status() == 200
+      expect reader()
+          .post(reports_path("gate"), `{"tags":["x"],"at":null,"number":` + number + "}")
+          .status()
+        == 200
     }
   })
 }
@@ -374,14 +362,13 @@ test "a report's number is a whole number from 0" {
 test "a repeat from a reader whose clock is ahead doesn't break its numbered run" {
   when_open(with_bar, () => {
     id = serve("a")
-    first =
-      json.object().put("tags", List<Text>()).put("at", "{now() + 4s}").put("number", 1).finish()
+    dated = now() + 4s
     for pause in [15s, 26s] {
-      for path in [gate, bar] { expect reader().post(path, first).status() == 200 }
+      for name in ["gate", "bar"] { report(name, [], dated, 1) }
       wait(pause)
     }
 
-    report_nothing(2)
+    for name in ["gate", "bar"] { report(name, [], now(), 2) }
     expect presumed_taken().has(id)
   })
 }
@@ -398,25 +385,24 @@ test "whatever becomes of numbered reports, a plate is presumed taken only if it
   set_time_limit(120s)
   when_open(with_bar, () => {
     id = serve("a")
-    var held = List<(Text, Text)>()
+    var held = List<(Text, List<Text>, Moment, Int)>()
     for turn in 0..=23 {
       overtaken = replace(edit held, [])
-      for index, path in [gate, bar] {
+      for index, name in ["gate", "bar"] {
         tags: List<Text> = if turn < 14 and turn % 10 == index + 1 { ["a"] } else { [] }
         at = now() + lead_seconds * 1s
-        body = json.object().put("tags", tags).put("at", "{at}").put("number", turn).finish()
         fate = if turn < 14 { fates[turn][index] } else { Fate.delivered }
-        if fate is :delivered | :repeated { expect reader().post(path, body).status() == 200 }
-        if fate is :late | :repeated { held.push((path, body)) }
+        if fate is :delivered | :repeated { report(name, tags, at, turn) }
+        if fate is :late | :repeated { held.push((name, tags, at, turn)) }
       }
 
       if turn <= 21 { expect not presumed_taken().has(id) }
       wait(6s)
-      for (path, body) in overtaken { expect reader().post(path, body).status() == 200 }
+      for (name, tags, at, number) in overtaken { report(name, tags, at, number) }
       wait(4s)
     }
 
-    report_nothing(24)
+    for name in ["gate", "bar"] { report(name, [], now(), 24) }
     expect presumed_taken().has(id)
   })
 }
@@ -424,17 +410,17 @@ test "whatever becomes of numbered reports, a plate is presumed taken only if it
 test "a stray that's pulled stays off the lists until it's read anew, even across a restart" {
   when_open(with_bar, () => {
     first = now()
-    report_dated(gate, ["s"], first)
+    report("gate", ["s"], first)
     wait(5s)
     expect staff().delete("/strays/s").status() == 204
     kill()
     start([])
     wait(5s)
-    for dated in [first, first + 3s] { report_dated(gate, ["s"], dated) }
+    for dated in [first, first + 3s] { report("gate", ["s"], dated) }
     expect pull_lines().is_empty() and staff().delete("/strays/s").status() == 404
 
     wait(2s)
-    report_dated(gate, ["s"], now())
+    report("gate", ["s"], now())
     expect pull_lines() == ["s at door, late"]
   })
 }
@@ -442,19 +428,19 @@ test "a stray that's pulled stays off the lists until it's read anew, even acros
 test "a stray that's forgotten isn't brought back by its last read" {
   when_open(with_bar, () => {
     first = now() + each(0s, 4s)
-    report_dated(gate, ["s"], first)
-    report_dated(bar, [], now())
+    report("gate", ["s"], first)
+    report("bar", [], now())
     for _ in 0..4 {
       wait(30s)
       expect pull_lines().size == 1
-      report_nothing(none)
+      for name in ["gate", "bar"] { report(name, [], now()) }
     }
 
     wait(5s)
-    for dated in [first, first - 1s] { report_dated(gate, ["s"], dated) }
+    for dated in [first, first - 1s] { report("gate", ["s"], dated) }
     expect pull_lines().is_empty()
 
-    report_dated(gate, ["s"], first + 1ms)
+    report("gate", ["s"], first + 1ms)
     expect pull_lines().size == 1
   })
 }
@@ -464,15 +450,15 @@ test "a repeat from a reader whose clock is ahead doesn't list a pulled serving 
     id = serve("a")
     wait(10s)
     dated = now() + 4s
-    report_dated(gate, ["a"], dated)
+    report("gate", ["a"], dated)
     wait(1s)
     expect staff().post("/servings/{id}/pulled", "").status() == 200
     wait(5s)
-    report_dated(gate, ["a"], dated)
+    report("gate", ["a"], dated)
     expect pull_lines().is_empty()
 
     wait(1s)
-    report_dated(gate, ["a"], now())
+    report("gate", ["a"], now())
     expect pull_lines() == ["a at door, late"]
     expect plates().json_at("plates.0.serving") == "null"
   })
@@ -488,11 +474,11 @@ test "a repeat from a reader whose clock is ahead doesn't move the tag's next se
     _ = serve("a")
     wait(10s)
     dated = now() + 4s
-    report_dated(gate, ["a"], dated)
+    report("gate", ["a"], dated)
     wait(1s)
     id = serve_midway()
     wait(5s)
-    report_dated(gate, ["a"], dated)
+    report("gate", ["a"], dated)
 
     listed = plates()
     expect positions()[0] / 10 == 550 and listed.text_at("plates.0.serving.id") == id
@@ -504,16 +490,16 @@ test "a stray is remembered for an hour, and a serving's overtaken read for good
   when_open(with_bar, () => {
     id = serve("a")
     (older, ahead) = (now(), now() + 4s)
-    report_dated(gate, ["s"], older)
-    report_dated(gate, ["a"], ahead)
+    report("gate", ["s"], older)
+    report("gate", ["a"], ahead)
     wait(1s)
     _ = staff().delete("/strays/s")
     _ = staff().post("/servings/{id}/taken", "")
     for (pause, is_listed) in [(59m + 50s, false), (5s, true)] {
       move_clock(pause)
       wait(5s)
-      for dated in [older, older - 1s] { report_dated(gate, ["s"], dated) }
-      report_dated(gate, ["a"], ahead)
+      for dated in [older, older - 1s] { report("gate", ["s"], dated) }
+      report("gate", ["a"], ahead)
       tags = pull_lines().map(line => Text(line.cut(' ').0))
       expect tags == if is_listed { ["s"] } else { [] }
     }
@@ -523,12 +509,12 @@ test "a stray is remembered for an hour, and a serving's overtaken read for good
 test "a read that staff overtook hides no other, even with the same date" {
   when_open(with_bar, () => {
     dated = now() + 4s
-    report_dated(gate, ["s"], dated)
+    report("gate", ["s"], dated)
     expect staff().delete("/strays/s").status() == 204
-    report_dated(gate, ["s", "t"], dated)
+    report("gate", ["s", "t"], dated)
     expect pull_lines() == ["t at door, late"]
 
-    report_dated(bar, ["s"], dated)
+    report("bar", ["s"], dated)
     expect pull_lines() == ["s at door, late", "t at door, late"]
   })
 }
@@ -555,11 +541,16 @@ test "no repeat undoes what staff did after it was first sent, and a new read al
     for happening in happenings {
       match happening {
         :gate_read(lead) | :bar_read(lead) => {
-          (path, position) = if happening is :gate_read(_) { (gate, 1_000) } else { (bar, 2_000) }
+          (name, position) = if happening is :gate_read(_) {
+            ("gate", 1_000)
+          } else {
+            ("bar", 2_000)
+          }
+
           dated = now() + lead * 1s
-          report_dated(path, ["a"], dated)
-          if lead >= 0 and not sent.has((Text(path), dated)) { expect whereabouts()?.0 == position }
-          sent.push((path, dated))
+          report(name, ["a"], dated)
+          if lead >= 0 and not sent.has((Text(name), dated)) { expect whereabouts()?.0 == position }
+          sent.push((name, dated))
         }
         :pull => if whereabouts() is some((_, serving)) {
           _ = match serving {
@@ -582,8 +573,8 @@ test "no repeat undoes what staff did after it was first sent, and a new read al
       }
 
       before = whereabouts()
-      for (path, dated) in overtaken {
-        report_dated(path, ["a"], dated)
+      for (name, dated) in overtaken {
+        report(name, ["a"], dated)
         expect whereabouts() == before
       }
     }

@@ -1,9 +1,8 @@
 // What staff see on a belt with slack. Plate "a" is tuna, and its estimate reaches the door at 40,
 // 140 and 240 s, and the sink at 90 and 190 s.
-import json
 import server/scenarios { kill, start }
 import ../test_helpers/api {
-  Setup, gate_and_bar, manager, presumed_taken, reader, serve, set_dish, staff,
+  Setup, gate_and_bar, manager, presumed_taken, report, serve, set_dish, staff,
 }
 import ../test_helpers/stopwatch { Stopwatch, when_plate_is_out, with_stopwatch }
 
@@ -15,11 +14,6 @@ const setup = Setup {
   notice_seconds: 10,
   readers: gate_and_bar(5_000),
   slack_seconds: 20,
-}
-
-fn report(name: Str, tags: List<Text>) {
-  body = json.object().put("tags", tags).finish()
-  expect reader().post("/belts/main/readers/{name}/reports", body).status() == 200
 }
 
 test "a plate joins a list, and leaves it, the slack after its estimate has passed the station" {
@@ -163,10 +157,7 @@ test "readers wait for the slack, and miss no plate that was due within it of th
     for second in first..=taken_at {
       clock.go_to(second)
       if second == 0 { _ = serve("a") }
-      body = json.object().put("tags", List<Text>()).put("number", second - first).finish()
-      for name in ["gate", "bar"] {
-        expect reader().post("/belts/main/readers/{name}/reports", body).status() == 200
-      }
+      for name in ["gate", "bar"] { report(name, [], number: second - first) }
 
       expect presumed_taken().size == Int(second == taken_at)
     }

@@ -2,7 +2,7 @@
 import json
 import server/scenarios
 import ../test_helpers/api { positions }
-import ../test_helpers/live_belt { Post, with_live_belt, send }
+import ../test_helpers/live_belt { Post, with_live_belt }
 
 with scenarios
 
@@ -153,7 +153,7 @@ test "a report that's sent again leaves a plate where it is, though the reader's
 
     belt.run_to(15)
     scenarios.move_clock(500ms)
-    send("gate", belt.body(posts[0], 10, ["a"]))
+    belt.deliver(posts[0], 10, ["a"])
     expect belt.pulls_at(20) == ["a at sink by 90"] and positions() == [2_000]
     belt.run_to(90)
     expect belt.taken_at is none
@@ -182,7 +182,7 @@ test "a read moves a plate if it comes within 60 s of its date, and not if it's 
     belt.network = :losing
     belt.serve()
     belt.clock.go_to(arrives)
-    send("gate", belt.body(gate, 20, ["a"]))
+    belt.deliver(gate, 20, ["a"])
     expect positions() == [position_mm]
   })
 }

@@ -69,6 +69,27 @@ pub fn serve(tag: Str, dish: Str = "tuna") -> Text {
   staff().post("/servings", body).text_at("id")
 }
 
+pub fn reports_path(reader_name: Str, belt: Str = "main") -> Text {
+  "/belts/{belt}/readers/{reader_name}/reports"
+}
+
+// Sends a report, and expects that it's accepted with just the `untracked` tags handed back.
+pub fn report(
+  reader_name: Str,
+  tags: List<Text>,
+  at: Moment? = none,
+  number: Int? = none,
+  belt: Str = "main",
+  untracked: List<Text> = [],
+) {
+  var body = json.object().put("tags", tags)
+  if at is some(date) { body = body.put("at", date) }
+  if number is some(given) { body = body.put("number", given) }
+  receipt = reader().post(reports_path(reader_name, belt), body.finish())
+  expect receipt.status() == 200
+  expect json.decode<List<Text>>(receipt.json_at("untracked")) == untracked
+}
+
 pub fn is_out(id: Str) -> Bool { staff().get("/servings/{id}").json_at("ended") == "null" }
 pub fn outcome_of(id: Str) -> Text { staff().get("/servings/{id}").text_at("ended.outcome") }
 

@@ -1,9 +1,8 @@
 // For scenes in which a real plate goes round, past readers that each send a dated report every
 // second. The belt is the sample one, and is started at 0 s.
-import json
 import ../belt { Fixture, Millimeters, Slack }
 import ../name { Name }
-import ./api { Setup, presumed_taken, reader, serve, staff }
+import ./api { Setup, presumed_taken, report, serve, staff }
 import ./stopwatch { Stopwatch, with_stopwatch }
 
 // A reader, and how many seconds its clock is ahead.
@@ -19,9 +18,9 @@ pub data LiveBelt {
   is_running: Bool = true,
   is_numbered: Bool = true,
   network: Network = :up,
-  held: List<(Text, Text)> = [],
-  plate_mm: Int? = none,  // where the plate with tag "a" really is
-  taken_at: Int? = none,  // the first second at which it was presumed taken
+  held: List<(Post, Int, List<Text>)> = [],  // each report's reader, second and tags
+  plate_mm: Int? = none,                     // where the plate with tag "a" really is
+  taken_at: Int? = none,                     // the first second at which it was presumed taken
 }
 
 pub fn with_live_belt(
@@ -49,7 +48,7 @@ pub fn LiveBelt.run_to(edit self, second: Int) {
     @second += 1
     @clock.go_to(@second)
     if @is_running { @plate_mm = @plate_mm.map(mm => (mm + 100) % 10_000) }
-    @report()
+    @run_readers()
     if @taken_at is none and not presumed_taken().is_empty() { @taken_at = @second }
   }
 }
@@ -74,24 +73,19 @@ pub fn LiveBelt.pulls_at(edit self, second: Int) -> List<Text> {
   @clock.pulls_at(second)
 }
 
-// The report that the reader makes at that second.
-pub fn LiveBelt.body(self, post: Post, second: Int, tags: List<Text>) -> Text {
-  var body = json.object().put("tags", tags).put("at", @clock.zero + (second + post.lead) * 1s)
-  if @is_numbered { body = body.put("number", second) }
-  body.finish()
-}
-
-fn LiveBelt.report(edit self) {
+fn LiveBelt.run_readers(edit self) {
   for post in @posts {
     tags: List<Text> = if @is_running and @plate_mm == post.position_mm { ["a"] } else { [] }
-    if @network is not :losing { @held.push((post.name, @body(post, @second, tags))) }
+    if @network is not :losing { @held.push((post, @second, tags)) }
   }
 
   if @network is :up {
-    for (name, body) in replace(edit @held, []) { send(name, body) }
+    for (post, second, tags) in replace(edit @held, []) { @deliver(post, second, tags) }
   }
 }
 
-pub fn send(name: Str, body: Str) {
-  expect reader().post("/belts/main/readers/{name}/reports", body).status() == 200
+// Sends now the report that the reader made at that second.
+pub fn LiveBelt.deliver(self, post: Post, second: Int, tags: List<Text>) {
+  number: Int? = if @is_numbered { second } else { none }
+  report(post.name, tags, @clock.zero + (second + post.lead) * 1s, number)
 }
