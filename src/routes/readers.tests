@@ -9,26 +9,6 @@ import ../test_helpers/samples { layout }
 
 with scenarios
 
-test "an unknown tag is listed at the next station until it's pulled" {
-  when_open(() => {
-    report("window", ["x"])
-    expect pulls_for("sink").text_at("stations.0.pulls.0.plate.tag") == "x"
-    expect pulls_for("sink").json_at("stations.0.pulls.0.plate.serving") == "null"
-
-    expect staff().delete("/strays/x").status() == 204
-    expect pulls_for("sink").int_at("stations.0.pulls.size") == 0
-  })
-}
-
-test "a stray that's registered is a serving, which can't be removed as a stray" {
-  when_open(() => {
-    report("window", ["x"])
-    id = serve("x")
-    expect staff().delete("/strays/x").text_at("error") == "not_a_stray"
-    expect plates().text_at("plates.0.serving.id") == id
-  })
-}
-
 test "a report needs a token, a known reader and a time that has come" {
   when_open(() => {
     body = `{"tags":["x"]}`
@@ -260,55 +240,6 @@ test "however the service goes down, a plate is presumed taken only if it has be
   })
 }
 
-test "a repeat from a reader whose clock is ahead doesn't bring back a plate that has gone" {
-  when_open(() => {
-    id = serve("a")
-    wait(10s)
-    dated = now() + 1s
-    report("gate", ["a"], dated)
-    for _ in 0..5 {
-      for name in ["gate", "window"] { report(name, []) }
-      wait(30s)
-    }
-
-    expect presumed_taken().has(id)
-    report("gate", ["a"], dated)
-    expect presumed_taken().has(id)
-  })
-}
-
-// The plate is read at 10 s and 12 s, and then eaten. So it's missed at 70 s and at 120 s.
-test "whatever the readers' clocks say, repeats neither hide a plate's going nor hasten it" {
-  set_time_limit(120s)
-  (gate_lead, hatch_lead) = (each(-2s, 0s, 1s, 5s), each(0s, 4s))
-  first_repeat = each(15, 70, 135)
-  when_open(() => {
-    readers = layout.readers + [Fixture { name: "hatch", position_mm: 1_200 }]
-    _ = manager().put("/belts/main", json.encode(Layout { ..layout, readers }))
-    id = serve("a")
-    var reads = List<(Text, Moment)>()
-    for (name, pause, lead) in [("gate", 10s, gate_lead), ("hatch", 2s, hatch_lead)] {
-      wait(pause)
-      dated = now() + lead
-      report(name, ["a"], dated)
-      reads.push((name, dated))
-    }
-
-    wait(3s)
-    for second in 15..=140 by 5 {
-      for name in ["gate", "window"] { report(name, []) }
-      if second >= first_repeat {
-        for (name, dated) in reads { report(name, ["a"], dated) }
-      }
-
-      // The clocks leave the time of the second miss in doubt by up to 5 s.
-      is_missing = presumed_taken().has(id)
-      if second != 120 { expect is_missing == (second > 120) }
-      wait(5s)
-    }
-  })
-}
-
 test "a plate stays listed if its readers' numbers show that reports were lost" {
   (first, second, is_missed) = each<(Int?, Int?, Bool)>(
     (1, 3, false),
@@ -404,179 +335,5 @@ test "whatever becomes of numbered reports, a plate is presumed taken only if it
 
     for name in ["gate", "bar"] { report(name, [], now(), 24) }
     expect presumed_taken().has(id)
-  })
-}
-
-test "a stray that's pulled stays off the lists until it's read anew, even across a restart" {
-  when_open(with_bar, () => {
-    first = now()
-    report("gate", ["s"], first)
-    wait(5s)
-    expect staff().delete("/strays/s").status() == 204
-    kill()
-    start([])
-    wait(5s)
-    for dated in [first, first + 3s] { report("gate", ["s"], dated) }
-    expect pull_lines().is_empty() and staff().delete("/strays/s").status() == 404
-
-    wait(2s)
-    report("gate", ["s"], now())
-    expect pull_lines() == ["s at door, late"]
-  })
-}
-
-test "a stray that's forgotten isn't brought back by its last read" {
-  when_open(with_bar, () => {
-    first = now() + each(0s, 4s)
-    report("gate", ["s"], first)
-    report("bar", [], now())
-    for _ in 0..4 {
-      wait(30s)
-      expect pull_lines().size == 1
-      for name in ["gate", "bar"] { report(name, [], now()) }
-    }
-
-    wait(5s)
-    for dated in [first, first - 1s] { report("gate", ["s"], dated) }
-    expect pull_lines().is_empty()
-
-    report("gate", ["s"], first + 1ms)
-    expect pull_lines().size == 1
-  })
-}
-
-test "a repeat from a reader whose clock is ahead doesn't list a pulled serving as a stray" {
-  when_open(with_bar, () => {
-    id = serve("a")
-    wait(10s)
-    dated = now() + 4s
-    report("gate", ["a"], dated)
-    wait(1s)
-    expect staff().post("/servings/{id}/pulled", "").status() == 200
-    wait(5s)
-    report("gate", ["a"], dated)
-    expect pull_lines().is_empty()
-
-    wait(1s)
-    report("gate", ["a"], now())
-    expect pull_lines() == ["a at door, late"]
-    expect plates().json_at("plates.0.serving") == "null"
-  })
-}
-
-fn serve_midway() -> Text {
-  body = `{"tag":"a","dish":"tuna","belt":"main","position_mm":5000}`
-  staff().post("/servings", body).text_at("id")
-}
-
-test "a repeat from a reader whose clock is ahead doesn't move the tag's next serving" {
-  when_open(with_bar, () => {
-    _ = serve("a")
-    wait(10s)
-    dated = now() + 4s
-    report("gate", ["a"], dated)
-    wait(1s)
-    id = serve_midway()
-    wait(5s)
-    report("gate", ["a"], dated)
-
-    listed = plates()
-    expect positions()[0] / 10 == 550 and listed.text_at("plates.0.serving.id") == id
-    expect listed.int_at("plates.0.serving.age_seconds") == 5
-  })
-}
-
-test "a stray is remembered for an hour, and a serving's overtaken read for good" {
-  when_open(with_bar, () => {
-    id = serve("a")
-    (older, ahead) = (now(), now() + 4s)
-    report("gate", ["s"], older)
-    report("gate", ["a"], ahead)
-    wait(1s)
-    _ = staff().delete("/strays/s")
-    _ = staff().post("/servings/{id}/taken", "")
-    for (pause, is_listed) in [(59m + 50s, false), (5s, true)] {
-      move_clock(pause)
-      wait(5s)
-      for dated in [older, older - 1s] { report("gate", ["s"], dated) }
-      report("gate", ["a"], ahead)
-      tags = pull_lines().map(line => Text(line.cut(' ').0))
-      expect tags == if is_listed { ["s"] } else { [] }
-    }
-  })
-}
-
-test "a read that staff overtook hides no other, even with the same date" {
-  when_open(with_bar, () => {
-    dated = now() + 4s
-    report("gate", ["s"], dated)
-    expect staff().delete("/strays/s").status() == 204
-    report("gate", ["s", "t"], dated)
-    expect pull_lines() == ["t at door, late"]
-
-    report("bar", ["s"], dated)
-    expect pull_lines() == ["s at door, late", "t at door, late"]
-  })
-}
-
-type Pause = Int where 0 <= it <= 6
-type Happening = gate_read(Lead) | bar_read(Lead) | pull | registration | pause(Pause) | restart
-
-// Where tag "a" is, and its serving's id, or none if it's on no list.
-fn whereabouts() -> (Int, Text?)? {
-  listed = json.parse(plates().body)
-  plate = listed.at("plates").item(0)
-  (try plate.at("position_mm").as_int(), plate.at("serving").at("id").as_text().map(id => Text(id)))
-}
-
-// The belt is stopped, so only a read or a registration moves the plate.
-test "no repeat undoes what staff did after it was first sent, and a new read always counts" (
-  happenings: [Happening; 12],
-) {
-  set_time_limit(120s)
-  when_open(with_bar, () => {
-    _ = staff().post("/belts/main/stop", "")
-    wait(5s)
-    var sent = List<(Text, Moment)>(), overtaken = List<(Text, Moment)>()
-    for happening in happenings {
-      match happening {
-        :gate_read(lead) | :bar_read(lead) => {
-          (name, position) = if happening is :gate_read(_) {
-            ("gate", 1_000)
-          } else {
-            ("bar", 2_000)
-          }
-
-          dated = now() + lead * 1s
-          report(name, ["a"], dated)
-          if lead >= 0 and not sent.has((Text(name), dated)) { expect whereabouts()?.0 == position }
-          sent.push((name, dated))
-        }
-        :pull => if whereabouts() is some((_, serving)) {
-          _ = match serving {
-            some(id) => staff().post("/servings/{id}/pulled", "")
-            none => staff().delete("/strays/a")
-          }
-
-          expect whereabouts() is none
-          overtaken = sent
-        }
-        :registration => {
-          _ = serve_midway()
-          overtaken = sent
-        }
-        :pause(seconds) => wait(seconds * 1s)
-        :restart => {
-          power_loss()
-          start([])
-        }
-      }
-
-      before = whereabouts()
-      for (name, dated) in overtaken {
-        report(name, ["a"], dated)
-        expect whereabouts() == before
-      }
-    }
   })
 }

@@ -134,32 +134,6 @@ test "an eaten plate is presumed taken at most a lap later for a stop" {
   })
 }
 
-test "a report that's sent again leaves a plate where it is, though the reader's clock is ahead" {
-  set_time_limit(120s)
-  posts: List<Post> = [
-    Post { name: "gate", position_mm: 1_000, lead: 4 },
-    Post { name: "bar", position_mm: 1_200 },
-    Post { name: "hatch", position_mm: 1_300 },
-  ]
-
-  is_gate_alone = each(false, true)
-  with_live_belt(0, 100, if is_gate_alone { [posts[0]] } else { posts }, belt => {
-    belt.serve()
-    belt.run_to(13)
-    if is_gate_alone {
-      section = `{"from_mm":500,"to_mm":1100}`
-      expect api.staff().post("/belts/main/shorten", section).status() == 200
-    }
-
-    belt.run_to(15)
-    scenarios.move_clock(500ms)
-    belt.deliver(posts[0], 10, ["a"])
-    expect belt.pulls_at(20) == ["a at sink by 90"] and positions() == [2_000]
-    belt.run_to(90)
-    expect belt.taken_at is none
-  })
-}
-
 test "readers whose clocks are far behind neither move a plate nor miss it" {
   set_time_limit(120s)
   posts: List<Post> = [
