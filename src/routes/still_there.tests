@@ -2,7 +2,7 @@
 import json
 import server/scenarios
 import ../test_helpers/api { positions }
-import ../test_helpers/live_belt { Post, with_live_belt }
+import ../test_helpers/live_belt { Post, midway, with_live_belt }
 
 with scenarios
 
@@ -53,66 +53,6 @@ test "a read still counts for its reader after the belt has stood for hours, and
 
     belt.set_running(belt.second + 5, true)
     belt.run_to(belt.second + 20)
-    expect belt.taken_at is none
-  })
-}
-
-// A plate that's 8 s early passes these at 42 s and 47 s.
-const midway: List<Post> = [
-  Post { name: "gate", position_mm: 5_000 },
-  Post { name: "bar", position_mm: 5_500 },
-]
-
-test "an early plate stays listed if its reads are held up until the belt has stopped" {
-  set_time_limit(120s)
-  with_live_belt(20, 150, midway, belt => {
-    belt.serve(seconds_early: 8)
-    belt.set_network(41, :holding)
-    belt.set_running(48, false)
-    belt.set_network(50, :up)
-    belt.set_running(60, true)
-    expect belt.pulls_at(94) == ["a at sink by 102"]
-    belt.run_to(200)
-    expect belt.taken_at is none
-  })
-}
-
-test "an early plate stays listed if its reads are lost just before a stop" {
-  set_time_limit(120s)
-  is_numbered = each(true, false)
-  with_live_belt(20, 200, midway, belt => {
-    belt.is_numbered = is_numbered
-    belt.serve(seconds_early: 8)
-    if is_numbered {
-      belt.set_network(42, :losing)
-      belt.set_network(43, :up)
-      belt.set_network(47, :losing)
-    } else {
-      belt.run_to(40)
-      scenarios.kill()
-      belt.second = 47
-      belt.plate_mm = 5_500
-      scenarios.move_clock(7s)
-      scenarios.start([])
-    }
-
-    belt.set_network(48, :up)
-    belt.set_running(48, false)
-    belt.set_running(88, true)
-    expect belt.pulls_at(172) == ["a at door by 180"] and belt.taken_at is none
-  })
-}
-
-test "an early plate stays listed if its readers are quiet from before a stop" {
-  set_time_limit(120s)
-  with_live_belt(20, 200, midway, belt => {
-    belt.is_numbered = false
-    belt.serve(seconds_early: 8)
-    belt.set_network(10, :losing)
-    belt.set_running(48, false)
-    belt.set_network(76, :up)
-    belt.set_running(128, true)
-    belt.run_to(250)
     expect belt.taken_at is none
   })
 }

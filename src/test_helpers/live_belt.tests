@@ -8,6 +8,12 @@ import ./stopwatch { Stopwatch, with_stopwatch }
 // A reader, and how many seconds its clock is ahead.
 pub data Post { name: Name, position_mm: Millimeters, lead: Int = 0 }
 
+// A plate that's 8 s early passes these at 42 s and 47 s.
+pub const midway: List<Post> = [
+  Post { name: "gate", position_mm: 5_000 },
+  Post { name: "bar", position_mm: 5_500 },
+]
+
 // What becomes of the reports that are sent now.
 pub type Network = up | holding | losing
 
