@@ -3,10 +3,12 @@
 import json
 import tasks
 import server/scenarios { Reply, kill, start }
+import ../belt
 import ../test_helpers/api {
   Setup, gate, moment_at, plates, positions, presumed_taken, reader, report, reports_path, serve,
   set_dish, staff,
 }
+import ../test_helpers/live_belt { Post, with_live_belt }
 import ../test_helpers/stopwatch { Stopwatch, when_plate_is_out }
 
 with scenarios
@@ -203,5 +205,39 @@ test "a stop with no time, or one that's refused or repeated, takes back no miss
     expect clock.stop(130, at: -1).status() == 409 and presumed_taken().size == 1
     _ = clock.send(each(130, 110), "stop")  // The clock may have been set back.
     expect clock.stop(130, at: 5).status() == 200 and presumed_taken().size == 1
+  })
+}
+
+type Meanwhile = nothing | restart | pull
+
+test "a stray that's forgotten during a jam is back after the late stop, unless it was pulled" {
+  set_time_limit(120s)
+  posts: List<Post> = [
+    Post { name: "gate", position_mm: 1_000 },
+    Post { name: "bar", position_mm: 5_000 },
+  ]
+
+  meanwhile = each(Meanwhile.all)
+  with_live_belt(0, 300, posts, belt => {
+    belt.run_to(59)
+    belt.plate_mm = 900
+    belt.run_to(65)
+    belt.is_running = false
+    belt.run_to(100)
+    if meanwhile is :pull { expect staff().delete("/strays/a").status() == 204 }
+
+    expect belt.pulls_at(172).is_empty()
+    if meanwhile is :restart {
+      kill()
+      start([])
+    }
+
+    belt.run_to(175)
+    expect belt.clock.stop(175, at: 65).status() == 200
+    if meanwhile is :pull {
+      expect belt.pulls_at(175).is_empty()
+    } else {
+      expect belt.pulls_at(175) == ["a by hand"] and positions() == [1_500]
+    }
   })
 }

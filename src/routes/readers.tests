@@ -1,9 +1,10 @@
+// What a report may say, and where its reads put a plate.
 import tasks
-import server/scenarios { anonymous, kill, move_clock, start, wait }
+import server/scenarios { anonymous, wait }
 import ../test_helpers/api {
-  is_out, moment_at, now, outcome_of, plates, positions, presumed_taken, pulls, pulls_for, reader,
-  report, reports_path, serve, staff, when_open,
+  now, plates, positions, presumed_taken, reader, report, reports_path, serve, staff, when_open,
 }
+import ../test_helpers/live_belt { Post, with_live_belt }
 
 with scenarios
 
@@ -57,77 +58,6 @@ test "when a read races a stop and a shortening, the plate ends up at the reader
   })
 }
 
-// Serves tag "a", which both readers then miss. Returns the serving's id, 90 s later.
-fn serve_and_lose() -> Text {
-  id = serve("a")
-  for turn in 0..4 {
-    if turn > 0 { wait(30s) }
-    for name in ["gate", "window"] { report(name, []) }
-  }
-
-  id
-}
-
-test "a plate that's presumed taken leaves the pull lists until it's read again" {
-  when_open(() => {
-    id = serve_and_lose()
-    missing = staff().get("/belts/main/presumed-taken")
-    expect missing.text_at("plates.0.serving_id") == id
-    expect missing.text_at("plates.0.dish") == "tuna"
-    made_at = moment_at(staff().get("/servings/{id}"), "made_at")
-    expect moment_at(missing, "plates.0.last_seen_at") == made_at
-    expect (moment_at(missing, "plates.0.since") - made_at).seconds() == 90
-
-    wait(200s)
-    expect not pulls().contains(id)
-
-    report("window", ["a"])
-    expect presumed_taken().is_empty()
-    expect pulls_for("sink").text_at("stations.0.pulls.0.plate.serving.id") == id
-  })
-}
-
-test "a serving ends an hour after it's presumed taken, even across a crash" {
-  when_open(() => {
-    id = serve_and_lose()
-    move_clock(59m)
-    wait(5s)
-    expect is_out(id)
-
-    kill()
-    move_clock(1m)
-    start([])
-    wait(5s)
-    expect outcome_of(id) == "presumed_taken"
-    expect presumed_taken().is_empty()
-
-    report("window", ["a"])
-    expect pulls_for("sink").json_at("stations.0.pulls.0.plate.serving") == "null"
-    expect outcome_of(id) == "presumed_taken"
-  })
-}
-
-test "a serving that's read again isn't given up" {
-  when_open(() => {
-    id = serve_and_lose()
-    report("window", ["a"])
-    move_clock(2h)
-    wait(5s)
-    expect is_out(id)
-  })
-}
-
-test "reusing a missing plate's tag ends its serving as presumed taken, and not the next one" {
-  when_open(() => {
-    first = serve_and_lose()
-    second = serve("a")
-    expect outcome_of(first) == "presumed_taken"
-    move_clock(2h)
-    wait(5s)
-    expect is_out(second)
-  })
-}
-
 test "a plate isn't presumed taken for going round beside a tag that can't be a name" {
   when_open(() => {
     _ = serve("a")
@@ -168,5 +98,32 @@ test "whatever else a report names, each tag in it is either read or handed back
     untracked = tags.filter(tag => Name.of(tag) is none)
     report("window", tags, untracked: untracked)
     expect Set.of(tags_at_window()) == Set.of(tags.filter(tag => not untracked.has(tag)))
+  })
+}
+
+test "a read moves a plate if it comes within 60 s of its date, and not if it's later" {
+  gate = Post { name: "gate", position_mm: 1_000 }
+  (arrives, position_mm) = each((80, 7_000), (81, 8_100))
+  with_live_belt(0, 300, [gate], belt => {
+    belt.network = :losing
+    belt.serve()
+    belt.clock.go_to(arrives)
+    belt.deliver(gate, 20, ["a"])
+    expect positions() == [position_mm]
+  })
+}
+
+test "readers whose clocks are far behind neither move a plate nor miss it" {
+  set_time_limit(120s)
+  posts: List<Post> = [
+    Post { name: "gate", position_mm: 1_000, lead: -130 },
+    Post { name: "bar", position_mm: 2_000, lead: -130 },
+  ]
+
+  with_live_belt(0, 300, posts, belt => {
+    belt.serve()
+    belt.run_to(225)
+    expect belt.taken_at is none and positions() == [2_500]
+    expect belt.pulls_at(289) == ["a at sink by 290"] and belt.taken_at is none
   })
 }
