@@ -1,6 +1,10 @@
 import server/scenarios { kill, wait }
-import ../test_helpers/api { manager, moment_at, plates, serve, staff, when_open, with_server }
+import ../test_helpers/api {
+  manager, moment_at, plates, positions, report, serve, staff, when_open, with_gate_alone,
+  with_server,
+}
 import ../test_helpers/samples { layout }
+import ../test_helpers/stopwatch { when_plate_is_out }
 
 with scenarios
 
@@ -96,5 +100,31 @@ test "a belt's slack is a whole number from 0 to 600, and 0 if it's left out" {
     left_out = json.encode(layout).replace(`,"slack_seconds":0`, "")
     expect not left_out.contains("slack")
     expect manager().put("/belts/main", left_out).int_at("layout.slack_seconds") == 0
+  })
+}
+
+test "a start can't be dated, and counts from now" {
+  when_plate_is_out(with_gate_alone, clock => {
+    clock.go_to(5)
+    _ = staff().post("/belts/main/stop", "")
+    clock.go_to(70)
+    started = staff().post("/belts/main/start", json.object().put("at", clock.zero + 10s).finish())
+    expect started.status() == 200 and moment_at(started, "since") == clock.zero + 70s
+    clock.go_to(80)
+    expect positions() == [1_500]
+  })
+}
+
+test "a read at the very start of a closed section strands a plate until the section is opened" {
+  when_plate_is_out(with_gate_alone, clock => {
+    clock.go_to(1)
+    _ = staff().post("/belts/main/shorten", `{"from_mm":1000,"to_mm":3000}`)
+    clock.go_to(10)
+    report("gate", ["a"])
+    expect clock.pulls_at(15) == ["a by hand"] and positions() == [1_000]
+
+    clock.go_to(20)
+    _ = staff().post("/belts/main/restore", "")
+    expect clock.pulls_at(30).is_empty() and positions() == [2_000]
   })
 }

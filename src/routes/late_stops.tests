@@ -5,11 +5,11 @@ import tasks
 import server/scenarios { Reply, kill, start }
 import ../belt
 import ../test_helpers/api {
-  Setup, gate, moment_at, plates, positions, presumed_taken, reader, report, reports_path, serve,
-  set_dish, staff,
+  Setup, gate, gate_and_bar, moment_at, now, plates, positions, presumed_taken, reader, report,
+  reports_path, serve, set_dish, staff,
 }
 import ../test_helpers/live_belt { Post, with_live_belt }
-import ../test_helpers/stopwatch { Stopwatch, when_plate_is_out }
+import ../test_helpers/stopwatch { Stopwatch, when_plate_is_out, with_stopwatch }
 
 with scenarios
 
@@ -239,5 +239,42 @@ test "a stray that's forgotten during a jam is back after the late stop, unless 
     } else {
       expect belt.pulls_at(175) == ["a by hand"] and positions() == [1_500]
     }
+  })
+}
+
+const with_far_bar = Setup { readers: gate_and_bar(5_000) }
+
+// The gate names stray "t" at 60 s and stray "s" at 63 s, and the belt jams at 65 s. The scene
+// begins at 175 s.
+fn when_jam_hides_strays(scene: fn(Stopwatch)) {
+  with_stopwatch(with_far_bar, clock => {
+    for second in 0..=175 {
+      clock.go_to(second)
+      tags: List<Text> = if second == 60 { ["t"] } else if second == 63 { ["s"] } else { [] }
+      report("gate", tags, now(), second)
+      report("bar", [], now(), second)
+      expect positions().size == Int(60 <= second < 170) + Int(63 <= second < 173)
+    }
+
+    scene(clock)
+  })
+}
+
+test "a forgotten stray can't be marked as pulled until a late stop has brought it back" {
+  set_time_limit(120s)
+  when_jam_hides_strays(clock => {
+    expect staff().delete("/strays/t").status() == 404
+    expect clock.is_stopped_since(clock.stop(176, at: 65), 65)
+    expect clock.pulls_at(176) == ["s by hand", "t by hand"] and positions() == [1_200, 1_500]
+    expect staff().delete("/strays/t").status() == 204 and clock.pulls_at(176) == ["s by hand"]
+  })
+}
+
+test "if the quota has room for one stray, a late stop brings back the first that was forgotten" {
+  set_time_limit(120s)
+  when_jam_hides_strays(clock => {
+    with_far_bar.add_side_belt(strays: 999)
+    expect clock.is_stopped_since(clock.stop(176, at: 65), 65)
+    expect clock.pulls_at(176) == ["t by hand"] and positions() == [1_500]
   })
 }

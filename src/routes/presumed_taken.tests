@@ -96,6 +96,25 @@ test "an eaten plate is presumed taken at most a lap later for a stop" {
   })
 }
 
+test "a new closed section puts off misses for a lap, and opening it within that lap begins another" {
+  set_time_limit(120s)
+  (is_opened, taken_at) = each((false, 165), (true, 265))
+  with_live_belt(20, 900, midway, belt => {
+    belt.serve()
+    belt.run_to(5)
+    belt.plate_mm = none
+    belt.run_to(30)
+    expect staff().post("/belts/main/shorten", `{"from_mm":7000,"to_mm":8000}`).status() == 200
+    belt.run_to(100)
+    if is_opened {
+      expect staff().post("/belts/main/restore", "").status() == 200
+    }
+
+    belt.run_to(taken_at)
+    expect belt.taken_at == taken_at
+  })
+}
+
 test "readers whose clocks are a little behind don't miss a plate that they named" {
   set_time_limit(120s)
   posts: List<Post> = [

@@ -1,6 +1,9 @@
 import tasks
 import server/scenarios { Reply, wait }
-import ../test_helpers/api { is_out, outcome_of, reader, serve, staff, when_open }
+import ../test_helpers/api {
+  is_out, outcome_of, plates, reader, serve, staff, when_open, with_gate_alone,
+}
+import ../test_helpers/stopwatch { with_stopwatch }
 
 with scenarios
 
@@ -77,5 +80,16 @@ test "whatever fails, a retried registration starts one serving and ends one" {
     expect is_out(id) and outcome_of(earlier) == "replaced"
     expect staff().get("/servings/{earlier}").text_at("ended.at")
       == staff().get("/servings/{id}").text_at("made_at")
+  })
+}
+
+test "a registration can't be dated" {
+  with_stopwatch(with_gate_alone, clock => {
+    id = serve("a")
+    clock.go_to(20)
+    body = json.object().put("tag", "a").put("dish", "tuna").put("belt", "main")
+    expect staff().post("/servings", body.put("at", clock.zero + 10s).finish()).status() == 400
+    expect plates().text_at("plates.0.serving.id") == id
+    expect plates().int_at("plates.0.serving.age_seconds") == 20
   })
 }

@@ -1,8 +1,10 @@
 // Strays, which are tags that a reader names though they have no serving.
 import server/scenarios { kill, move_clock, start, wait }
 import ../test_helpers/api {
-  now, plates, pull_lines, pulls_for, report, serve, staff, when_open, with_bar,
+  now, plates, positions, pull_lines, pulls_for, report, serve, staff, when_open, with_bar,
+  with_gate_alone,
 }
+import ../test_helpers/stopwatch { with_stopwatch }
 
 with scenarios
 
@@ -81,5 +83,20 @@ test "a stray is remembered for an hour, and a serving's overtaken read for good
       tags = pull_lines().map(line => Text(line.cut(' ').0))
       expect tags == if is_listed { ["s"] } else { [] }
     }
+  })
+}
+
+test "all belts share the quota of strays, and a read that was handed back is new when it's resent" {
+  with_stopwatch(with_gate_alone, clock => {
+    clock.go_to(5)
+    with_gate_alone.add_side_belt(strays: 1_000)
+    clock.go_to(10)
+    report("gate", ["s"], clock.zero + 10s, untracked: ["s"])
+    clock.go_to(12)
+    expect staff().delete("/strays/0").status() == 204
+
+    clock.go_to(15)
+    report("gate", ["s"], clock.zero + 10s, untracked: [])
+    expect positions() == [1_500] and clock.pulls_at(15) == ["s at door by 40, late"]
   })
 }

@@ -41,6 +41,8 @@ pub fn gate_and_bar(bar_mm: Millimeters) -> List<Fixture> {
 // A plate from the kitchen passes the bar at 20 s, and is due to be pulled at the sink at 90 s.
 pub const with_bar = Setup { limit_seconds: 120, readers: gate_and_bar(2_000) }
 
+pub const with_gate_alone = Setup { limit_seconds: 900, readers: [gate] }
+
 pub fn Setup.layout_json(self) -> Text {
   json.encode(Layout { ..samples.layout, readers: @readers, slack_seconds: @slack_seconds })
 }
@@ -88,6 +90,14 @@ pub fn report(
   receipt = reader().post(reports_path(reader_name, belt), body.finish())
   expect receipt.status() == 200
   expect json.decode<List<Text>>(receipt.json_at("untracked")) == untracked
+}
+
+// Lays out a second belt, "side", which stays stopped, and has its gate name strays from "0" up.
+pub fn Setup.add_side_belt(self, strays: Size) {
+  expect manager().put("/belts/side", @layout_json()).status() == 200
+  for tags in List.filled_by(strays, number => "{number}").chunks(500) {
+    report("gate", copy tags, belt: "side")
+  }
 }
 
 pub fn is_out(id: Str) -> Bool { staff().get("/servings/{id}").json_at("ended") == "null" }
