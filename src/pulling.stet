@@ -5,17 +5,17 @@ import ./plate { Track }
 
 // A plate's arrival at the station at `position`, once the belt has moved by `distance`. That's
 // negative if the plate's estimate is past the station, though the plate itself may not be.
-pub data Stop { position: Position, distance: Int }
+pub data Arrival { position: Position, distance: Int }
 
-pub fn Stop.is_overdue(self) -> Bool { @distance < 0 }
+pub fn Arrival.is_overdue(self) -> Bool { @distance < 0 }
 
-// A stop is ahead unless the plate must have made it. It's safe if the plate would be within its
-// limit there even if it came the belt's whole slack late.
+// An arrival is ahead unless the plate must have made it. It's safe if the plate would be within
+// its limit there even if it came the belt's whole slack late.
 pub type Verdict =
-  | leave_on(Stop)   // It'll be pulled at this stop, but may pass that station once before.
-  | pull_at(Stop)    // This is its last safe stop ahead.
-  | pull_next(Stop)  // It has no safe stop ahead, and this is its first.
-  | pull_by_hand     // It has no safe stop ahead, and it isn't moving.
+  | leave_on(Arrival)   // It'll be pulled at this arrival, but may pass that station once before.
+  | pull_at(Arrival)    // This is its last safe arrival ahead.
+  | pull_next(Arrival)  // It has no safe arrival ahead, and this is its first.
+  | pull_by_hand        // It has no safe arrival ahead, and it isn't moving.
 
 // The plate is at `start`, or up to `max_lag` behind it. Nobody knows when a stopped belt will
 // restart, so its plates are judged as if that were now. `expires_at` is none for food whose age is
@@ -33,17 +33,17 @@ pub fn decide(
   spec lap = belt.course().lap()
   spec is_stranded = not belt.course().is_open(start)
 
-  // A plate is listed at its last safe stop ahead, once the one a lap earlier isn't ahead.
+  // A plate is listed at its last safe arrival ahead, once the one a lap earlier isn't ahead.
   claim match result {
-    :leave_on(stop) =>
-      is_last_stop(belt, start, safe_reach, stop) and stop.distance - lap >= -max_lag
-    :pull_at(stop) =>
-      is_last_stop(belt, start, safe_reach, stop) and -max_lag <= stop.distance < lap - max_lag
-    :pull_next(stop) => belt.motion.is_running
-      and is_next_stop(belt, start, -max_lag, stop)
-      and stop.distance > safe_reach
+    :leave_on(arrival) =>
+      is_last_arrival(belt, start, safe_reach, arrival) and arrival.distance - lap >= -max_lag
+    :pull_at(arrival) => is_last_arrival(belt, start, safe_reach, arrival)
+      and -max_lag <= arrival.distance < lap - max_lag
+    :pull_next(arrival) => belt.motion.is_running
+      and is_next_arrival(belt, start, -max_lag, arrival)
+      and arrival.distance > safe_reach
     :pull_by_hand => is_stranded
-      or (not belt.motion.is_running and makes_no_stop(belt, start, -max_lag, safe_reach))
+      or (not belt.motion.is_running and has_no_arrival(belt, start, -max_lag, safe_reach))
   }
 
   // Nothing stays off the lists if another lap would take it past its limit, or if it's stranded.
@@ -57,10 +57,11 @@ pub fn decide(
   if not course.is_open(start) { return :pull_by_hand }
 
   stations = belt.layout.stations.map(station => station.position())
-  next = next_stop(course, stations, start, max_lag) else panic("a belt always has an open station")
+  next =
+    next_arrival(course, stations, start, max_lag) else panic("a belt always has an open station")
   if expires_at is some(expiry) {
     range = range_until(belt, expiry, now) - belt.slack()
-    if last_stop(course, stations, start, max_lag, range) is some(last) {
+    if last_arrival(course, stations, start, max_lag, range) is some(last) {
       return if last.distance < course.lap() - max_lag { :pull_at(last) } else { :leave_on(last) }
     }
   }
@@ -68,13 +69,13 @@ pub fn decide(
   if belt.motion.is_running { :pull_next(next) } else { :pull_by_hand }
 }
 
-// When the plate's estimate gets to this stop, or now if it's past it.
-pub fn Stop.arrival(self, belt: Belt, now: Moment) -> Moment {
+// When the plate's estimate gets to this arrival, or now if it's past it.
+pub fn Arrival.time(self, belt: Belt, now: Moment) -> Moment {
   if @is_overdue() { now } else { now + belt.time_to_move(@distance) }
 }
 
 // Whether the plate has no known age, is past its limit, or will be when its estimate gets there.
-pub fn Stop.is_late(self, belt: Belt, expires_at: Moment?, now: Moment) -> Bool {
+pub fn Arrival.is_past_limit(self, belt: Belt, expires_at: Moment?, now: Moment) -> Bool {
   spec reach = reach_of(belt, expires_at, now)
   claim result == (reach < 0 or reach < @distance)
 
@@ -87,16 +88,17 @@ fn range_until(belt: Belt, expiry: Moment, now: Moment) -> Int {
   belt.layout.speed_mm_per_second * (expiry.ms() - now.ms())
 }
 
-// When the plate is due to come off, or none if it has no safe stop ahead or is overdue.
+// When the plate is due to come off, or none if it has no safe arrival ahead or is overdue.
 pub fn Verdict.pull_time(self, belt: Belt, now: Moment) -> Moment? {
-  claim if self is :leave_on(stop) | :pull_at(stop) and stop.distance >= 0 {
-    result == now + belt.time_to_move(stop.distance)
+  claim if self is :leave_on(arrival) | :pull_at(arrival) and arrival.distance >= 0 {
+    result == now + belt.time_to_move(arrival.distance)
   } else {
     result is none
   }
 
   match self {
-    :leave_on(stop) | :pull_at(stop) if stop.distance >= 0 => now + belt.time_to_move(stop.distance)
+    :leave_on(arrival) | :pull_at(arrival) if arrival.distance >= 0 =>
+      now + belt.time_to_move(arrival.distance)
     else => none
   }
 }
@@ -115,10 +117,10 @@ pub proof fn is_pulled_by_its_expiry(
   }
 }
 
-// While the belt runs and nothing corrects the track, a plate keeps its stop until its estimate is
-// more than the slack past it. So one that's steadily up to the slack behind is listed there when
-// it really arrives, and isn't listed at all when it passes a lap earlier.
-pub proof fn keeps_its_stop(
+// While the belt runs and nothing corrects the track, a plate keeps its arrival until its estimate
+// is more than the slack past it. So one that's steadily up to the slack behind is listed there
+// when it really arrives, and isn't listed at all when it passes a lap earlier.
+pub proof fn keeps_its_arrival(
   belt: Belt,
   track: Track,
   expires_at: Moment?,
@@ -140,22 +142,22 @@ pub proof fn keeps_its_stop(
 
   spec moved = belt.travel(now, later)
 
-  claim if first is :leave_on(stop) | :pull_at(stop)
-      and -belt.slack() <= stop.distance - moved <= 0 {
+  claim if first is :leave_on(arrival) | :pull_at(arrival)
+      and -belt.slack() <= arrival.distance - moved <= 0 {
     second is :pull_at(same)
-      and same.position == stop.position
-      and same.distance == stop.distance - moved
+      and same.position == arrival.position
+      and same.distance == arrival.distance - moved
   }
 
-  claim if first is :leave_on(stop)
-      and stop.distance - moved >= belt.course().lap() - belt.slack() {
+  claim if first is :leave_on(arrival)
+      and arrival.distance - moved >= belt.course().lap() - belt.slack() {
     second is :leave_on(_)
   }
 
-  claim if first is :pull_next(stop) and -belt.slack() <= stop.distance - moved {
+  claim if first is :pull_next(arrival) and -belt.slack() <= arrival.distance - moved {
     second is :pull_next(same)
-      and same.position == stop.position
-      and same.distance == stop.distance - moved
+      and same.position == arrival.position
+      and same.distance == arrival.distance - moved
   }
 
   course = belt.course()
@@ -168,13 +170,13 @@ pub proof fn keeps_its_stop(
     reach_of(belt, expires_at, later) == reach_of(belt, expires_at, now) - moved
   }
 
-  if first is :leave_on(stop) | :pull_at(stop) | :pull_next(stop)
-      and -belt.slack() <= stop.distance - moved {
-    nearer = Stop { position: stop.position, distance: stop.distance - moved }
-    comes_nearer(course, start, moved, stop, nearer)
-    prove is_stop(belt, end, nearer)
+  if first is :leave_on(arrival) | :pull_at(arrival) | :pull_next(arrival)
+      and -belt.slack() <= arrival.distance - moved {
+    nearer = Arrival { position: arrival.position, distance: arrival.distance - moved }
+    comes_nearer(course, start, moved, arrival, nearer)
+    prove is_arrival(belt, end, nearer)
     if second is :leave_on(other) | :pull_at(other) | :pull_next(other) {
-      farther = Stop { position: other.position, distance: other.distance + moved }
+      farther = Arrival { position: other.position, distance: other.distance + moved }
       comes_nearer(course, start, moved, farther, other)
       if other.distance < 0 {
         course.keeps_plates_apart(other.position, nearer.position, -other.distance)
@@ -183,7 +185,13 @@ pub proof fn keeps_its_stop(
   }
 }
 
-proof fn comes_nearer(course: Course, start: Position, moved: Distance, far: Stop, near: Stop) {
+proof fn comes_nearer(
+  course: Course,
+  start: Position,
+  moved: Distance,
+  far: Arrival,
+  near: Arrival,
+) {
   require course.is_open(start), near.distance >= -course.lap()
   require near.position == far.position, near.distance == far.distance - moved
   claim leads_to(course, start, far) == leads_to(course, course.advance(start, moved), near)
@@ -202,73 +210,80 @@ proof fn comes_nearer(course: Course, start: Position, moved: Distance, far: Sto
   }
 }
 
-fn next_stop(course: Course, stations: [Position], start: Position, max_lag: Position) -> Stop? {
+fn next_arrival(
+  course: Course,
+  stations: [Position],
+  start: Position,
+  max_lag: Position,
+) -> Arrival? {
   require course.is_open(start), max_lag < course.lap()
-  claim if result is some(stop) {
-    stations.has(stop.position) and leads_to(course, start, stop) and -max_lag <= stop.distance
+  claim if result is some(arrival) {
+    stations.has(arrival.position)
+      and leads_to(course, start, arrival)
+      and -max_lag <= arrival.distance
   }
 
-  claim every other: Stop {
+  claim every other: Arrival {
     if -max_lag <= other.distance
         and stations.has(other.position)
         and leads_to(course, start, other) {
-      result is some(stop) and stop.distance <= other.distance
+      result is some(arrival) and arrival.distance <= other.distance
     }
   }
 
   stations
     .filter_map(position => first_pass(course, start, max_lag, position))
-    .min_by(stop => stop.distance)
+    .min_by(arrival => arrival.distance)
 }
 
-fn last_stop(
+fn last_arrival(
   course: Course,
   stations: [Position],
   start: Position,
   max_lag: Position,
   range: Int,
-) -> Stop? {
+) -> Arrival? {
   require course.is_open(start), max_lag < course.lap()
-  claim if result is some(stop) {
-    stations.has(stop.position)
-      and leads_to(course, start, stop)
-      and -max_lag <= stop.distance
-      and range - course.lap() < stop.distance <= range
+  claim if result is some(arrival) {
+    stations.has(arrival.position)
+      and leads_to(course, start, arrival)
+      and -max_lag <= arrival.distance
+      and range - course.lap() < arrival.distance <= range
   }
 
-  claim every other: Stop {
+  claim every other: Arrival {
     if -max_lag <= other.distance <= range
         and stations.has(other.position)
         and leads_to(course, start, other) {
-      result is some(stop) and other.distance <= stop.distance
+      result is some(arrival) and other.distance <= arrival.distance
     }
   }
 
   stations
     .filter_map(position => last_pass(course, start, max_lag, position, range))
-    .max_by(stop => stop.distance)
+    .max_by(arrival => arrival.distance)
 }
 
 // The first time that the plate may yet pass one station.
-fn first_pass(course: Course, start: Position, max_lag: Position, position: Position) -> Stop? {
+fn first_pass(course: Course, start: Position, max_lag: Position, position: Position) -> Arrival? {
   require course.is_open(start), max_lag < course.lap()
-  claim if result is some(stop) {
-    stop.position == position
-      and leads_to(course, start, stop)
-      and -max_lag <= stop.distance < course.lap() - max_lag
+  claim if result is some(arrival) {
+    arrival.position == position
+      and leads_to(course, start, arrival)
+      and -max_lag <= arrival.distance < course.lap() - max_lag
   }
 
-  claim every other: Stop {
+  claim every other: Arrival {
     if -max_lag <= other.distance
         and other.position == position
         and leads_to(course, start, other) {
-      result is some(stop) and stop.distance <= other.distance
+      result is some(arrival) and arrival.distance <= other.distance
     }
   }
 
   if not course.is_open(position) { return none }
   ahead = course.distance(start, position)
-  Stop {
+  Arrival {
     position,
     distance: if ahead < course.lap() - max_lag { ahead } else { ahead - course.lap() },
   }
@@ -281,26 +296,26 @@ fn last_pass(
   max_lag: Position,
   position: Position,
   range: Int,
-) -> Stop? {
+) -> Arrival? {
   require course.is_open(start), max_lag < course.lap()
-  claim if result is some(stop) {
-    stop.position == position
-      and leads_to(course, start, stop)
-      and -max_lag <= stop.distance
-      and range - course.lap() < stop.distance <= range
+  claim if result is some(arrival) {
+    arrival.position == position
+      and leads_to(course, start, arrival)
+      and -max_lag <= arrival.distance
+      and range - course.lap() < arrival.distance <= range
   }
 
-  claim every other: Stop {
+  claim every other: Arrival {
     if -max_lag <= other.distance <= range
         and other.position == position
         and leads_to(course, start, other) {
-      result is some(stop) and other.distance <= stop.distance
+      result is some(arrival) and other.distance <= arrival.distance
     }
   }
 
   first = (try first_pass(course, start, max_lag, position)).distance
   if first > range { return none }
-  Stop { position, distance: range - (range - first) % course.lap() }
+  Arrival { position, distance: range - (range - first) % course.lap() }
 }
 
 // How far the belt can carry the plate before it's past its limit. It's negative once it is.
@@ -309,34 +324,35 @@ spec fn reach_of(belt: Belt, expires_at: Moment?, now: Moment) -> Int {
   belt.layout.speed_mm_per_second * (expiry.ms() - now.ms())
 }
 
-// Whether the belt carries a plate from `start` to the stop, or has carried it from there.
-spec fn leads_to(course: Course, start: Position, stop: Stop) -> Bool {
-  if stop.distance >= 0 {
-    course.advance(start, stop.distance) == stop.position
+// Whether the belt carries a plate from `start` to the arrival, or has carried it from there.
+spec fn leads_to(course: Course, start: Position, arrival: Arrival) -> Bool {
+  if arrival.distance >= 0 {
+    course.advance(start, arrival.distance) == arrival.position
   } else {
-    stop.distance >= -course.lap() and course.advance(stop.position, -stop.distance) == start
+    arrival.distance >= -course.lap()
+      and course.advance(arrival.position, -arrival.distance) == start
   }
 }
 
-spec fn is_stop(belt: Belt, start: Position, stop: Stop) -> Bool {
-  leads_to(belt.course(), start, stop)
-    and any station in belt.layout.stations { station.position_mm * 1_000 == stop.position }
+spec fn is_arrival(belt: Belt, start: Position, arrival: Arrival) -> Bool {
+  leads_to(belt.course(), start, arrival)
+    and any station in belt.layout.stations { station.position_mm * 1_000 == arrival.position }
 }
 
-spec fn makes_no_stop(belt: Belt, start: Position, nearest: Int, farthest: Int) -> Bool {
-  every stop: Stop {
-    if nearest <= stop.distance <= farthest { not is_stop(belt, start, stop) }
+spec fn has_no_arrival(belt: Belt, start: Position, nearest: Int, farthest: Int) -> Bool {
+  every arrival: Arrival {
+    if nearest <= arrival.distance <= farthest { not is_arrival(belt, start, arrival) }
   }
 }
 
-spec fn is_last_stop(belt: Belt, start: Position, reach: Int, stop: Stop) -> Bool {
-  is_stop(belt, start, stop)
-    and stop.distance <= reach
-    and makes_no_stop(belt, start, stop.distance + 1, reach)
+spec fn is_last_arrival(belt: Belt, start: Position, reach: Int, arrival: Arrival) -> Bool {
+  is_arrival(belt, start, arrival)
+    and arrival.distance <= reach
+    and has_no_arrival(belt, start, arrival.distance + 1, reach)
 }
 
-spec fn is_next_stop(belt: Belt, start: Position, nearest: Int, stop: Stop) -> Bool {
-  is_stop(belt, start, stop)
-    and nearest <= stop.distance
-    and makes_no_stop(belt, start, nearest, stop.distance - 1)
+spec fn is_next_arrival(belt: Belt, start: Position, nearest: Int, arrival: Arrival) -> Bool {
+  is_arrival(belt, start, arrival)
+    and nearest <= arrival.distance
+    and has_no_arrival(belt, start, nearest, arrival.distance - 1)
 }

@@ -6,8 +6,8 @@ fn verdict(belt: Belt, position_mm: Millimeters, time_left: Duration) -> Verdict
   decide(belt, micrometers(position_mm), belt.slack(), at(time_left), at(0s))
 }
 
-fn door(away_mm: Int) -> Stop { Stop { position: 4_000_000, distance: away_mm * 1_000 } }
-fn sink(away_mm: Int) -> Stop { Stop { position: 9_000_000, distance: away_mm * 1_000 } }
+fn door(away_mm: Int) -> Arrival { Arrival { position: 4_000_000, distance: away_mm * 1_000 } }
+fn sink(away_mm: Int) -> Arrival { Arrival { position: 9_000_000, distance: away_mm * 1_000 } }
 
 test "a plate is listed at the last station that it reaches in time" {
   expect verdict(running(), 0, 250s) == :leave_on(door(24_000))
@@ -29,7 +29,7 @@ test "a plate isn't listed while it still has to pass its station once" {
 test "a plate that can't make it, or whose age is unknown, is late at the next station" {
   expect verdict(running(), 4_100, each(48s, 0s, -1h)) == :pull_next(sink(4_900))
   expect decide(running(), 0, 0, none, at(0s)) == :pull_next(door(4_000))
-  expect sink(4_900).is_late(running(), each(none, some(at(49s - 1ms))), at(0s))
+  expect sink(4_900).is_past_limit(running(), each(none, some(at(49s - 1ms))), at(0s))
 }
 
 test "on a stopped belt, a plate falls back to nearer stations, and then is pulled by hand" {
@@ -46,15 +46,15 @@ test "a shortened belt has a shorter lap, and no use of its closed stations" {
   expect verdict(belt, 4_000, 1h) == :pull_by_hand
 }
 
-test "a stop is safe if the plate would be exactly at its limit when it came the whole slack late" {
+test "an arrival is safe if the plate would be exactly at its limit when it came the whole slack late" {
   belt = with_slack(running())
   expect verdict(belt, 2_000, 90s) == :pull_at(sink(7_000))
   expect verdict(belt, 2_000, 90s - 1ms) == :pull_at(door(2_000))
   expect verdict(belt, 2_000, 40s - 1ms) == :pull_next(door(2_000))
-  expect not door(2_000).is_late(belt, at(20s), at(0s))
+  expect not door(2_000).is_past_limit(belt, at(20s), at(0s))
 }
 
-test "a stop is ahead until the estimate is more than the slack past it, over any closed section" {
+test "an arrival is ahead until the estimate is more than the slack past it, over any closed section" {
   expect verdict(with_slack(running()), 1_000, 0s) == :pull_at(sink(-2_000))
   expect verdict(with_slack(running()), 1_001, 0s) == :pull_next(door(2_999))
 
@@ -64,6 +64,6 @@ test "a stop is ahead until the estimate is more than the slack past it, over an
 }
 
 test "an overdue plate is late only once it's past its limit" {
-  expect not door(-500).is_late(running(), at(0s), at(0s))
-  expect door(-500).is_late(running(), at(-1ms), at(0s))
+  expect not door(-500).is_past_limit(running(), at(0s), at(0s))
+  expect door(-500).is_past_limit(running(), at(-1ms), at(0s))
 }

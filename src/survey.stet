@@ -20,7 +20,7 @@ pub fn estimates(state: State, name: Str, belt: Belt, now: Moment) -> List<Estim
   }
 
   claim every estimate in result { is_right(estimate, state, name, belt, now) }
-  claim every estimate in result { is_safe(estimate, state, belt, now) }
+  claim every estimate in result { is_listed_or_lasts(estimate, state, belt, now) }
   claim every estimate in result { is_pulled_in_time(estimate, state, belt, now) }
 
   rows = state.plates.all_with_key(it => it.belt, name).to_list()
@@ -40,7 +40,7 @@ pub fn estimates(state: State, name: Str, belt: Belt, now: Moment) -> List<Estim
   var found = List<Estimate>()
   for done, (tag, plate) in rows {
     invariant every estimate in found { is_right(estimate, state, name, belt, now) }
-    invariant every estimate in found { is_safe(estimate, state, belt, now) }
+    invariant every estimate in found { is_listed_or_lasts(estimate, state, belt, now) }
     invariant every estimate in found { is_pulled_in_time(estimate, state, belt, now) }
     invariant every other: Text {
       found.count(estimate => estimate.tag == other)
@@ -68,7 +68,7 @@ pub spec fn is_right(estimate: Estimate, state: State, name: Str, belt: Belt, no
 
 // The plate is only left on if it will last the lap, and is only sent to a station that the belt
 // has.
-pub spec fn is_safe(estimate: Estimate, state: State, belt: Belt, now: Moment) -> Bool {
+pub spec fn is_listed_or_lasts(estimate: Estimate, state: State, belt: Belt, now: Moment) -> Bool {
   match estimate.verdict {
     :leave_on(_) => lasts_a_lap(estimate.plate, state, belt, now)
     :pull_at(_) | :pull_next(_) => any station in belt.layout.stations {
@@ -79,8 +79,8 @@ pub spec fn is_safe(estimate: Estimate, state: State, belt: Belt, now: Moment) -
 }
 
 pub spec fn is_pulled_in_time(estimate: Estimate, state: State, belt: Belt, now: Moment) -> Bool {
-  if estimate.verdict is :leave_on(stop) | :pull_at(stop) {
-    stop.distance <= belt.layout.speed_mm_per_second * ms_left(estimate.plate, state, now)
+  if estimate.verdict is :leave_on(arrival) | :pull_at(arrival) {
+    arrival.distance <= belt.layout.speed_mm_per_second * ms_left(estimate.plate, state, now)
   }
 }
 
@@ -143,22 +143,24 @@ pub fn pulls_at(station: Fixture, plates: [Estimate], belt: Belt, now: Moment) -
 
   claim every pull in result {
     plates.has(pull.estimate)
-      and pull.estimate.verdict is :pull_at(stop) | :pull_next(stop)
-      and pull.is_late == stop.is_late(belt, pull.estimate.expires_at, now)
-      and pull.is_overdue == (stop.distance < 0)
+      and pull.estimate.verdict is :pull_at(arrival) | :pull_next(arrival)
+      and pull.is_late == arrival.is_past_limit(belt, pull.estimate.expires_at, now)
+      and pull.is_overdue == (arrival.distance < 0)
   }
 
   var due = List<(Int, Pull)>()
   for estimate in plates {
-    stop = match estimate.verdict {
-      :pull_at(stop) | :pull_next(stop) => stop
+    arrival = match estimate.verdict {
+      :pull_at(arrival) | :pull_next(arrival) => arrival
       :leave_on(_) | :pull_by_hand => continue
     }
 
-    if stop.position != station.position() { continue }
-    arrives_at = if belt.motion.is_running { some(stop.arrival(belt, now)) } else { none }
-    is_late = stop.is_late(belt, estimate.expires_at, now)
-    due.push((stop.distance, Pull { estimate, arrives_at, is_late, is_overdue: stop.is_overdue() }))
+    if arrival.position != station.position() { continue }
+    arrives_at = if belt.motion.is_running { some(arrival.time(belt, now)) } else { none }
+    is_late = arrival.is_past_limit(belt, estimate.expires_at, now)
+    due.push(
+      (arrival.distance, Pull { estimate, arrives_at, is_late, is_overdue: arrival.is_overdue() })
+    )
   }
 
   due.sort_by(((distance, _)) => distance)
@@ -166,7 +168,8 @@ pub fn pulls_at(station: Fixture, plates: [Estimate], belt: Belt, now: Moment) -
 }
 
 pub spec fn is_due_at(verdict: Verdict, station: Fixture) -> Bool {
-  verdict is :pull_at(stop) | :pull_next(stop) and stop.position == station.position_mm * 1_000
+  verdict is :pull_at(arrival) | :pull_next(arrival)
+    and arrival.position == station.position_mm * 1_000
 }
 
 pub proof fn is_due_at_most_once(verdict: Verdict, stations: [Fixture]) {

@@ -216,7 +216,7 @@ pub fn Report.date(self) -> Moment { @dated_ahead else @at }
 
 // A report that's this old can't be told from one whose reader's clock is far behind, so its date
 // says nothing of where a plate was, or wasn't.
-pub fn Report.is_late(self, now: Moment) -> Bool { now - @at > 60s }
+pub fn Report.is_stale(self, now: Moment) -> Bool { now - @at > 60s }
 
 fn Report.stamp(self) -> Stamp? {
   if @is_dated { Stamp { dated: @date(), belt: @belt, reader: @reader } } else { none }
@@ -511,8 +511,9 @@ fn place_tags(
 
       // A read from before the belt last changed shows that the plate was there, but the belt's
       // earlier motion isn't kept, so the estimate that followed it is the better one. So is the
-      // estimate that a late read finds.
-      var track = if (has_belt_changed or report.is_late(now)) and plate.track.belt == report.belt {
+      // estimate that a stale read finds.
+      var track = if (has_belt_changed or report.is_stale(now))
+          and plate.track.belt == report.belt {
         Track { ..plate.track, seen_at: report.at, presence: :seen, missed_at: none }
       } else {
         at_reader
@@ -632,7 +633,7 @@ fn later_of(first: Moment?, second: Moment?) -> Moment? {
 // Whether the tag's serving ended, or its stray went, after the report's time. As in `is_outdated`,
 // a time that's later than `now` doesn't count, unless the report is too old to pass for a new one.
 fn has_gone_since(state: State, tag: Str, report: Report, now: Moment) -> Bool {
-  is_old = report.is_late(now)
+  is_old = report.is_stale(now)
   if state.gone_strays.get(tag)?.counts_from is some(from)
       and report.at < from
       and (from <= now or is_old) {

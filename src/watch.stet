@@ -46,8 +46,8 @@ pub fn hear(
   claim result.0 == watch_after(watch, report, now)
   claim result.1 == vouched_for(watch, report, slack, up_since, now)
 
-  // A late report ends the run, as a lost one would, unless the run has gone on since its date.
-  if report.is_late(now) {
+  // A stale report ends the run, as a lost one would, unless the run has gone on since its date.
+  if report.is_stale(now) {
     is_passed = watch is some(run) and report.date() <= run.latest_date()
     return (if is_passed { watch } else { none }, none)
   }
@@ -108,7 +108,7 @@ pub fn Period.unexcused(self, track: Track, belt: Belt, named_at: Moment?, now: 
 
   var after = max(@after, track.as_of + belt.time_to_move(track.excused))
 
-  // A late read shows that the plate was still there, though it doesn't move it.
+  // A stale read shows that the plate was still there, though it doesn't move it.
   if track.seen_at <= now { after = max(after, track.seen_at) }
 
   // An early plate may have passed before the belt changed, which can be long ago if it was
