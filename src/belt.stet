@@ -1,6 +1,6 @@
 // A belt's layout, which the manager surveys, and its motion, which staff report.
 import json { Json }
-import ./course { Course, Distance, Position }
+import ./course { Course, Distance, Position, Span }
 import ./name { Name }
 
 pub type Millimeters = Int where 0 <= it <= 1_000_000
@@ -87,7 +87,7 @@ pub fn Belt.course(self) -> Course {
 }
 
 // How far a plate may be from its estimate, since no belt runs exactly at its speed.
-pub fn Belt.slack(self) -> Position {
+pub fn Belt.slack(self) -> Span {
   spec setting = @layout.speed_mm_per_second * @layout.slack_seconds * 1_000
   claim 2 * result == min(2 * setting, @course().lap())
 

@@ -1,21 +1,26 @@
 // The path that plates follow round a belt. Distances are in micrometers, because a speed in mm/s
 // times a time in ms is a whole number of them, so an estimate never gathers rounding errors.
 
-// A belt is at most 1 km long.
+// A place on a belt, which is at most 1 km long.
 pub type Position = Int where 0 <= it <= 1_000_000_000
+
+// How far a belt moves, which may be many laps.
 pub type Distance = Int where it >= 0
+
+// A distance that fits on a belt.
+pub type Span = Int where 0 <= it <= 1_000_000_000
 
 // Positions run from 0 up to `length`, which is 0 again. Those from `closed_from` up to `closed_to`
 // are closed, and a plate that gets to the first goes straight on from the second. The two are
 // equal if the whole belt is in use.
-pub data Course { length: Position, closed_from: Position, closed_to: Position }
+pub data Course { length: Span, closed_from: Position, closed_to: Position }
   where closed_from <= closed_to <= length and closed_to - closed_from < length
 
 pub fn Course.is_open(self, position: Position) -> Bool {
   position < @closed_from or @closed_to <= position < @length
 }
 
-pub fn Course.lap(self) -> Position {
+pub fn Course.lap(self) -> Span {
   claim result > 0
 
   @length - @closed_length()
@@ -41,7 +46,7 @@ pub fn Course.distance(self, start: Position, end: Position) -> Distance {
   if ahead >= 0 { ahead } else { ahead + @lap() }
 }
 
-fn Course.closed_length(self) -> Position { @closed_to - @closed_from }
+fn Course.closed_length(self) -> Span { @closed_to - @closed_from }
 
 // An offset measures from position 0 along just the open part of the belt.
 fn Course.offset_of(self, position: Position) -> Int {

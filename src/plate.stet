@@ -1,6 +1,6 @@
 // A tagged plate, the serving that's on it, and where it's thought to be.
 import ./belt { Belt }
-import ./course { Position }
+import ./course { Position, Span }
 
 // One portion of a dish, from its registration to its ending. Its age is known only while the
 // clock is in the era that it was made in (src/timeline.stet).
@@ -13,22 +13,27 @@ pub data Ending { serving: Serving, tag: Text, outcome: Outcome, ended_at: Momen
 
 pub type Presence = seen | missed_once | presumed_taken(Moment)
 
-// At `as_of`, which is never before its belt's last change, the plate was at `position` or up to
-// `max_lag` behind it.
-// `seen_at` is when it was last read or registered. `dated_ahead` is the latest date that a reader
-// has put on a read of it while its clock was ahead of the server's. `missed_at` is when the first
-// of its misses was counted. Old data doesn't have that. No reader misses it until it has moved
-// `excused` from `position`.
 pub data Track {
+  // The plate's estimate at `as_of`, which is never before its belt's last change.
   belt: Text,
   position: Position,
   as_of: Moment,
+
+  // When it was last read or registered, and whether readers have missed it since.
   seen_at: Moment,
   presence: Presence = :seen,
+
+  // The latest date that a reader has put on a read of it while its clock was ahead.
   dated_ahead: Moment? = none,
-  max_lag: Position = 0,
+
+  // How far behind `position` it may really have been.
+  max_lag: Span = 0,
+
+  // When the first of its misses was counted. Old data doesn't have this.
   missed_at: Moment? = none,
-  excused: Position = 0,
+
+  // No reader misses it until it has moved this far from `position`.
+  excused: Span = 0,
 }
 
 pub fn Track.position_at(self, belt: Belt, now: Moment) -> Position {
@@ -44,7 +49,7 @@ pub fn Track.position_at(self, belt: Belt, now: Moment) -> Position {
 
 // How far the plate may be behind its estimate. It only falls behind as the belt runs, so it's
 // never behind where it was last placed.
-pub fn Track.max_lag_at(self, belt: Belt, now: Moment) -> Position {
+pub fn Track.max_lag_at(self, belt: Belt, now: Moment) -> Span {
   claim result == min(belt.slack(), @max_lag + belt.travel(@as_of, now))
 
   min(belt.slack(), @max_lag + belt.travel(@as_of, now))
@@ -53,7 +58,7 @@ pub fn Track.max_lag_at(self, belt: Belt, now: Moment) -> Position {
 // What `excused` is once its belt has changed. On a belt with slack the plate may have been early,
 // and have passed readers whose reports are lost or come too late to move it. A new speed or course
 // can make any lead of that, so it's given a lap to be read again.
-pub fn Track.excused_after(self, was: Belt, belt: Belt) -> Position {
+pub fn Track.excused_after(self, was: Belt, belt: Belt) -> Span {
   left = max(@excused - was.travel(@as_of, belt.changed_at), 0)
   may_be_early = was.slack() > 0 or left > 0
   if may_be_early and not belt.has_shape_of(was) { belt.course().lap() } else { left }

@@ -1,6 +1,6 @@
 // Decides where a plate comes off its belt.
 import ./belt { Belt }
-import ./course { Course, Distance, Position }
+import ./course { Course, Distance, Position, Span }
 import ./plate { Track }
 
 // A plate's arrival at the station at `position`, once the belt has moved by `distance`. That's
@@ -23,7 +23,7 @@ pub type Verdict =
 pub fn decide(
   belt: Belt,
   start: Position,
-  max_lag: Position,
+  max_lag: Span,
   expires_at: Moment?,
   now: Moment,
 ) -> Verdict {
@@ -107,7 +107,7 @@ pub fn Verdict.pull_time(self, belt: Belt, now: Moment) -> Moment? {
 pub proof fn is_pulled_by_its_expiry(
   belt: Belt,
   start: Position,
-  max_lag: Position,
+  max_lag: Span,
   expiry: Moment,
   now: Moment,
 ) {
@@ -210,12 +210,7 @@ proof fn comes_nearer(
   }
 }
 
-fn next_arrival(
-  course: Course,
-  stations: [Position],
-  start: Position,
-  max_lag: Position,
-) -> Arrival? {
+fn next_arrival(course: Course, stations: [Position], start: Position, max_lag: Span) -> Arrival? {
   require course.is_open(start), max_lag < course.lap()
   claim if result is some(arrival) {
     stations.has(arrival.position)
@@ -240,7 +235,7 @@ fn last_arrival(
   course: Course,
   stations: [Position],
   start: Position,
-  max_lag: Position,
+  max_lag: Span,
   range: Int,
 ) -> Arrival? {
   require course.is_open(start), max_lag < course.lap()
@@ -265,7 +260,7 @@ fn last_arrival(
 }
 
 // The first time that the plate may yet pass one station.
-fn first_pass(course: Course, start: Position, max_lag: Position, position: Position) -> Arrival? {
+fn first_pass(course: Course, start: Position, max_lag: Span, position: Position) -> Arrival? {
   require course.is_open(start), max_lag < course.lap()
   claim if result is some(arrival) {
     arrival.position == position
@@ -293,7 +288,7 @@ fn first_pass(course: Course, start: Position, max_lag: Position, position: Posi
 fn last_pass(
   course: Course,
   start: Position,
-  max_lag: Position,
+  max_lag: Span,
   position: Position,
   range: Int,
 ) -> Arrival? {
