@@ -4,13 +4,13 @@ import ./belt { Belt, Fixture, Layout, Motion, Section }
 import ./dish { Dish }
 import ./lifecycle
 import ./plate { Serving }
+import ./reports { Number, Report }
 import ./restock
 import ./state { State }
 import ./survey { Estimate, estimates, pulls_at, pulls_by_hand }
 import ./test_helpers/model { Line, Piece, Plan, Recipe, Ring, Room, Shortage, Spot }
 import ./test_helpers/real_world { RealWorld, Link, RealPlate }
-import ./tracking { Report }
-import ./watch { Number }
+import ./tracking
 
 const cell_mm = 100
 
@@ -200,12 +200,11 @@ fn Trial.tick(edit self) {
   var real_belts = copy @room.belts
   if @jammed is some(name) { real_belts[name].is_running = false }
   for message in @world.tick(real_belts, @room.now) {
-    at = Moment.from_ms(message.at)
     report = Report {
       belt: message.belt,
       reader: message.reader,
       tags: message.tags,
-      at,
+      dated: Moment.from_ms(message.at),
       number: message.number.map(it => Number(it)),
     }
 

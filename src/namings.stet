@@ -1,8 +1,9 @@
 // Remembers when each reader last named each tag, whatever came of the read. This is kept apart
 // from the plates, since a tag may be named just before it's registered.
 import server/saved_state { Tx }
+import ./reports { Report }
 import ./state { State }
-import ./tracking { Report }
+import ./tracking
 
 pub data Naming { at: Moment, kept_until: Moment }
 
@@ -12,8 +13,8 @@ pub fn note(edit state: State, report: Report, now: Moment) {
   // Each read is remembered, unless that reader's later one is.
   claim every tag: Text {
     if report.tags.has(tag)
-        and not (named_at(old state, tag, report) is some(at) and report.at < at <= now) {
-      named_at(state, tag, report) == report.at
+        and not (named_at(old state, tag, report) is some(at) and report.at(now) < at <= now) {
+      named_at(state, tag, report) == report.at(now)
     } else {
       named_at(state, tag, report) == named_at(old state, tag, report)
     }
@@ -21,7 +22,7 @@ pub fn note(edit state: State, report: Report, now: Moment) {
 
   for tag in report.tags {
     if last(state, tag, report) is some(at) and tracking.is_outdated(report, at, now) { continue }
-    naming = Naming { at: report.at, kept_until: now + time_to_keep }
+    naming = Naming { at: report.at(now), kept_until: now + time_to_keep }
     state.namings.put((tag, report.belt, report.reader), naming)
   }
 }

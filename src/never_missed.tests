@@ -2,10 +2,10 @@
 // expects that none of them ever misses it. This doesn't use the service's rules, or the model's.
 import ./belt { Belt, Fixture, Layout, Motion, Section, Slack }
 import ./lifecycle
+import ./reports { Number, Report }
 import ./state { State }
 import ./test_helpers/samples { at, layout, main_belt, open_restaurant, running, serve, switch_to }
-import ./tracking { Report }
-import ./watch { Number }
+import ./tracking
 
 // The readers are close together, a little after `Circuit.start_mm`. `lead` is how far one's clock
 // is ahead.
@@ -63,12 +63,11 @@ fn Circuit.wait(edit self, seconds: Int) {
     if @second >= @mended_at { @network = :up }
     if @network is :losing { continue }
     for index, post in @posts {
-      dated = now + post.lead * 1s
       @held.push(Report {
         belt: "main",
         reader: "{index}",
         tags: if passed.has(@start_mm + post.position * 100) { ["a"] } else { [] },
-        at: dated,
+        dated: now + post.lead * 1s,
         number: Number(@second),
       })
     }
@@ -80,14 +79,7 @@ fn Circuit.wait(edit self, seconds: Int) {
 }
 
 fn Circuit.deliver(edit self, report: Report) {
-  now = at(@time())
-  received = if report.at > now {
-    Report { ..report, at: now, dated_ahead: report.at }
-  } else {
-    report
-  }
-
-  _ = tracking.record(edit @state, received, at(0s), now)
+  _ = tracking.record(edit @state, report, at(0s), at(@time()))
   if @state.plates.get("a") is some(plate) { expect plate.track.presence == :seen }
 }
 

@@ -1,10 +1,15 @@
 // Knows a read again when it's repeated. Most repeats are dated before the last thing that happened
 // to their plate, and need no record. This is for the rest, as when the reader's clock is ahead.
+import ./reports { Report }
 import ./state { State }
 
 // Who sent a report, and the date that they gave it. A repeat has the same.
 pub data Stamp { dated: Moment, belt: Text, reader: Text }
 pub Stamp is Ordered
+
+pub fn stamp_of(report: Report) -> Stamp? {
+  Stamp { dated: try report.dated, belt: report.belt, reader: report.reader }
+}
 
 // Those of the report's tags that aren't known to have been sent with this stamp before.
 pub fn new_tags(state: State, stamp: Stamp, tags: [Text]) -> List<Text> {

@@ -6,8 +6,9 @@ import ./lifecycle
 import ./namings
 import ./plate { GoneStray, Plate, Presence, Track }
 import ./repeats { Stamp }
+import ./reports { Number, Report }
 import ./state { State }
-import ./watch { Number, Period }
+import ./watch { Period }
 
 // Gives a belt a new layout or motion. Each plate is first brought to where the old one had taken
 // it, so that an estimate never has to look back past the belt's last change. If the change
@@ -200,28 +201,6 @@ spec fn recalled(state: State, tag: Text, name: Str, time: Moment) -> Plate? {
   if track.belt == name and gone.went_at > time { Plate { serving: none, track } } else { none }
 }
 
-// The tags that passed a reader at one time. It may come late, twice or out of order. If the
-// reader's clock is ahead, `at` is when the report came, and `dated_ahead` is its own date.
-pub data Report {
-  belt: Text,
-  reader: Text,
-  tags: List<Text>,
-  at: Moment,
-  dated_ahead: Moment? = none,
-  is_dated: Bool = true,  // If it isn't, `at` is when it came, and a repeat looks new.
-  number: Number? = none,
-}
-
-pub fn Report.date(self) -> Moment { @dated_ahead else @at }
-
-// A report that's this old can't be told from one whose reader's clock is far behind, so its date
-// says nothing of where a plate was, or wasn't.
-pub fn Report.is_stale(self, now: Moment) -> Bool { now - @at > 60s }
-
-fn Report.stamp(self) -> Stamp? {
-  if @is_dated { Stamp { dated: @date(), belt: @belt, reader: @reader } } else { none }
-}
-
 // Strays have their own quota, so that a faulty reader can't keep chefs from registering plates.
 const max_strays = 1_000
 
@@ -244,7 +223,7 @@ pub fn record(edit state: State, report: Report, up_since: Moment, now: Moment) 
   claim if succeeds {
     every tag in report.tags {
       is_known_repeat(old state, report, tag)
-        or (namings.named_at(state, tag, report) is some(at) and at >= report.at)
+        or (namings.named_at(state, tag, report) is some(at) and at >= report.at(now))
     }
   }
 
@@ -259,8 +238,8 @@ pub fn record(edit state: State, report: Report, up_since: Moment, now: Moment) 
           and plate.serving == was.serving
           and plate.track.belt == report.belt
           and plate.track.presence is not :presumed_taken(_)
-          and if belt.changed_at <= report.at and now - report.at <= 60s {
-            is_at_reader(plate.track, report, reader)
+          and if belt.changed_at <= report.at(now) and now - report.at(now) <= 60s {
+            is_at_reader(plate.track, report, reader, now)
           }
       }
     }
@@ -306,8 +285,8 @@ pub fn record(edit state: State, report: Report, up_since: Moment, now: Moment) 
   // while the belt is stopped, if the reader or the service has only just come back, or if the
   // numbers leave room for a lost report.
   claim if (old state).belts.row(report.belt)?.motion.is_running == false
-      or not (old_watch is some(run) and report.at - run.heard_at <= 60s)
-      or report.at - 10s <= up_since <= now
+      or not (old_watch is some(run) and report.at(now) - run.heard_at <= 60s)
+      or report.at(now) - 10s <= up_since <= now
       or may_follow_a_loss(old_watch?.number, report.number) {
     every tag: Text {
       if (old state).plates.row(tag) is some(was) {
@@ -319,7 +298,7 @@ pub fn record(edit state: State, report: Report, up_since: Moment, now: Moment) 
 
   // A report that's over 60 s late costs no plate a miss, and moves none along its belt. It adds
   // nothing to its reader's run, so no later report can count a miss on its word.
-  claim if now - report.at > 60s {
+  claim if now - report.at(now) > 60s {
     every tag: Text {
       if (old state).plates.row(tag)?.track is some(was) {
         state.plates.row(tag)?.track is some(track)
@@ -331,25 +310,26 @@ pub fn record(edit state: State, report: Report, up_since: Moment, now: Moment) 
     }
   }
 
-  claim if now - report.at > 60s and state.watches.row(key) is some(run) { old_watch == run }
+  claim if now - report.at(now) > 60s and state.watches.row(key) is some(run) { old_watch == run }
 
   belt = error.found(state.belts.get(report.belt))
   reader = error.found(belt.layout.readers.first_where(fixture => fixture.name == report.reader))
-  tags = report.stamp().map(stamp => repeats.new_tags(state, stamp, report.tags)) else report.tags
+  tags = repeats.stamp_of(report).map(stamp => repeats.new_tags(state, stamp, report.tags))
+    else report.tags
   reads = Report { ..report, tags }
   untracked = place_tags(edit state, reads, belt, reader.position(), now)
   namings.note(edit state, reads, now)
-  if report.stamp() is some(stamp) { repeats.note_reads(edit state, stamp, tags) }
+  if repeats.stamp_of(report) is some(stamp) { repeats.note_reads(edit state, stamp, tags) }
   count_misses(edit state, report, belt, reader.position(), up_since, now)
   untracked
 }
 
 spec fn is_known_repeat(state: State, report: Report, tag: Text) -> Bool {
-  report.stamp() is some(stamp) and repeats.is_known(state, stamp, tag)
+  repeats.stamp_of(report) is some(stamp) and repeats.is_known(state, stamp, tag)
 }
 
 spec fn went_since(state: State, tag: Text, report: Report, now: Moment) -> Bool {
-  state.gone_strays.row(tag) is some(stray) and report.at < stray.counts_from <= now
+  state.gone_strays.row(tag) is some(stray) and report.at(now) < stray.counts_from <= now
 }
 
 spec fn may_follow_a_loss(last: Number?, next: Number?) -> Bool {
@@ -365,16 +345,17 @@ spec fn reader_of(state: State, report: Report) -> (Belt, Position)? {
 
 // Whether the report is later than the plate's last read or registration, by any clock.
 spec fn is_newer(report: Report, track: Track, now: Moment) -> Bool {
-  track.seen_at < report.at and not (track.dated_ahead is some(dated) and report.at <= dated <= now)
+  track.seen_at < report.at(now)
+    and not (track.dated_ahead is some(dated) and report.at(now) <= dated <= now)
 }
 
-spec fn is_at_reader(track: Track, report: Report, reader: Position) -> Bool {
+spec fn is_at_reader(track: Track, report: Report, reader: Position, now: Moment) -> Bool {
   track == Track {
     ..track,
     belt: report.belt,
     position: reader,
-    as_of: report.at,
-    seen_at: report.at,
+    as_of: report.at(now),
+    seen_at: report.at(now),
     presence: :seen,
     max_lag: 0,
   }
@@ -389,21 +370,21 @@ spec fn once_read(
   now: Moment,
 ) -> Plate {
   was = plate.track
-  if report.at < was.seen_at <= now { return plate }
-  if was.presence != :seen and was.seen_at == report.at { return plate }
-  if was.presence != :seen and was.dated_ahead is some(dated) and report.at <= dated <= now {
+  if report.at(now) < was.seen_at <= now { return plate }
+  if was.presence != :seen and was.seen_at == report.at(now) { return plate }
+  if was.presence != :seen and was.dated_ahead is some(dated) and report.at(now) <= dated <= now {
     return plate
   }
 
-  has_changed = report.at < belt.changed_at <= now
+  has_changed = report.at(now) < belt.changed_at <= now
   (position, as_of, max_lag, excused) = if was.belt == report.belt
-      and (has_changed or now - report.at > 60s) {
+      and (has_changed or now - report.at(now) > 60s) {
     (was.position, was.as_of, was.max_lag, was.excused)
   } else {
-    (reader, if has_changed { belt.changed_at } else { report.at }, 0, 0)
+    (reader, if has_changed { belt.changed_at } else { report.at(now) }, 0, 0)
   }
 
-  dated_ahead = if report.dated_ahead is some(dated) {
+  dated_ahead = if report.dated is some(dated) and dated > now {
     some(max(dated, was.dated_ahead else dated))
   } else {
     was.dated_ahead
@@ -415,7 +396,7 @@ spec fn once_read(
       belt: report.belt,
       position,
       as_of,
-      seen_at: report.at,
+      seen_at: report.at(now),
       presence: :seen,
       dated_ahead,
       max_lag,
@@ -484,9 +465,9 @@ fn place_tags(
   at_reader = Track {
     belt: report.belt,
     position: reader,
-    as_of: if has_belt_changed { belt.changed_at } else { report.at },
-    seen_at: report.at,
-    dated_ahead: report.dated_ahead,
+    as_of: if has_belt_changed { belt.changed_at } else { report.at(now) },
+    seen_at: report.at(now),
+    dated_ahead: report.date_if_ahead(now),
   }
 
   var untracked = List<Text>()
@@ -514,12 +495,12 @@ fn place_tags(
       // estimate that a stale read finds.
       var track = if (has_belt_changed or report.is_stale(now))
           and plate.track.belt == report.belt {
-        Track { ..plate.track, seen_at: report.at, presence: :seen, missed_at: none }
+        Track { ..plate.track, seen_at: report.at(now), presence: :seen, missed_at: none }
       } else {
         at_reader
       }
 
-      track.dated_ahead = later_of(plate.track.dated_ahead, report.dated_ahead)
+      track.dated_ahead = later_of(plate.track.dated_ahead, report.date_if_ahead(now))
       state.plates.put(tag, Plate { ..plate, track })
     } else if not has_gone_since(state, tag, report, now) {
       if has_room_for_a_stray(state) {
@@ -610,11 +591,14 @@ fn count_misses(
 
 // Whether something happened after the report's time. An event that's later than `now` was saved
 // before the clock was set back, and mustn't make new reports look old.
-pub fn is_outdated(report: Report, event: Moment, now: Moment) -> Bool { report.at < event <= now }
+pub fn is_outdated(report: Report, event: Moment, now: Moment) -> Bool {
+  report.at(now) < event <= now
+}
 
 // A read that was dated ahead counted as made when it came, so its repeat can look newer.
 fn may_be_repeat(report: Report, track: Track, now: Moment) -> Bool {
-  report.at == track.seen_at or (track.dated_ahead is some(dated) and report.at <= dated <= now)
+  report.at(now) == track.seen_at
+    or (track.dated_ahead is some(dated) and report.at(now) <= dated <= now)
 }
 
 // The date of the plate's latest read, by its reader's clock if that was ahead.
@@ -635,11 +619,11 @@ fn later_of(first: Moment?, second: Moment?) -> Moment? {
 fn has_gone_since(state: State, tag: Str, report: Report, now: Moment) -> Bool {
   is_old = report.is_stale(now)
   if state.gone_strays.get(tag)?.counts_from is some(from)
-      and report.at < from
+      and report.at(now) < from
       and (from <= now or is_old) {
     return true
   }
 
-  later = state.endings.all_by(it => it.tag_and_time).under(tag).after((tag, report.at))
+  later = state.endings.all_by(it => it.tag_and_time).under(tag).after((tag, report.at(now)))
   later.limit(1).values().any(ending => ending.ended_at <= now or is_old)
 }

@@ -93,7 +93,7 @@ test "a plate that's carried to another belt keeps its serving" {
   serve(edit state, "a", 0s)
   _ = record(
     edit state,
-    Report { belt: "side", reader: "gate", tags: ["a"], at: at(5s) },
+    Report { belt: "side", reader: "gate", tags: ["a"], dated: at(5s) },
     at(0s),
     at(5s),
   )
@@ -118,7 +118,7 @@ test "too many strays don't crowd out a serving's read" {
   var state = open_restaurant()
   serve(edit state, "a", 0s)
   report(edit state, "gate", List.filled_by(max_strays, number => "{number}"), 1s)
-  crowded = Report { belt: "main", reader: "window", tags: ["extra", "a"], at: at(2s) }
+  crowded = Report { belt: "main", reader: "window", tags: ["extra", "a"], dated: at(2s) }
   expect record(edit state, crowded, at(0s), at(2s)) == ["extra"]
   expect millimeters(state, "a", 2s) == 6_000
 }
@@ -130,7 +130,7 @@ test "in the instant of a pull, a repeat is ignored, and a read with no date is 
   report(edit state, "gate", ["s"], 5s)
   expect not state.plates.has("s") and not state.last_reads.has("s")
 
-  undated = Report { belt: "main", reader: "gate", tags: ["s"], at: at(5s), is_dated: false }
+  undated = Report { belt: "main", reader: "gate", tags: ["s"], dated: none }
   expect record(edit state, undated, at(0s), at(5s)).is_empty() and state.plates.has("s")
 }
 

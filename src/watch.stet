@@ -3,7 +3,7 @@
 import ./belt { Belt }
 import ./course { Distance, Position }
 import ./plate { Track }
-import ./tracking { Report }
+import ./reports { Number, Report }
 
 // A reader that's quiet for longer than this is taken to have been down.
 const max_silence = 60s
@@ -14,9 +14,6 @@ fn grace_for(slack: Duration) -> Duration { max(slack, 10s) }
 // A reader's unbroken run of reports. `number` is the last one's, and `dated` is the latest of
 // their dates, which is after `heard_at` if the reader's clock is ahead. Old data has neither.
 pub data Watch { since: Moment, heard_at: Moment, number: Number? = none, dated: Moment? = none }
-
-// A reader that numbers its reports adds one for each, so that a lost one leaves a gap.
-pub type Number = Int where it >= 0
 
 // It includes its end, and not its start.
 pub data Period { after: Moment, until: Moment }
@@ -35,12 +32,12 @@ pub fn hear(
   require slack >= 0s
   claim if result.1 is some(period) {
     watch is some(was)
-      and now - report.at <= 60s
-      and report.at - was.heard_at <= 60s
+      and now - report.at(now) <= 60s
+      and report.at(now) - was.heard_at <= 60s
       and was.since + slack <= period.after
       and (up_since <= period.after or now < up_since)
-      and period.until <= report.at - 10s
-      and period.until <= report.at - slack
+      and period.until <= report.at(now) - 10s
+      and period.until <= report.at(now) - slack
   }
 
   claim result.0 == watch_after(watch, report, now)
@@ -48,22 +45,22 @@ pub fn hear(
 
   // A stale report ends the run, as a lost one would, unless the run has gone on since its date.
   if report.is_stale(now) {
-    is_passed = watch is some(run) and report.date() <= run.latest_date()
+    is_passed = watch is some(run) and report.date(now) <= run.latest_date()
     return (if is_passed { watch } else { none }, none)
   }
 
-  Report { at, number, .. } = report
-  fresh = Watch { since: at, heard_at: at, number, dated: report.date() }
+  (at, number) = (report.at(now), report.number)
+  fresh = Watch { since: at, heard_at: at, number, dated: report.date(now) }
   was = watch else return (fresh, none)
   is_clock_set_back = was.heard_at > now
   if is_clock_set_back or at - was.heard_at > max_silence { return (fresh, none) }
 
   latest_date = was.latest_date()
-  if not was.is_followed_by(report) {
-    return (if report.date() > latest_date { fresh } else { was }, none)
+  if not was.is_followed_by(report, now) {
+    return (if report.date(now) > latest_date { fresh } else { was }, none)
   }
 
-  dated = max(latest_date, report.date())
+  dated = max(latest_date, report.date(now))
   heard = Watch { ..was, heard_at: max(was.heard_at, at), number, dated }
   if at <= was.heard_at { return (heard, none) }
 
@@ -83,9 +80,9 @@ pub fn hear(
 fn Watch.latest_date(self) -> Moment { @dated else @heard_at }
 
 // A report from before the run began may be of an earlier numbering, and mustn't fill a gap.
-fn Watch.is_followed_by(self, report: Report) -> Bool {
+fn Watch.is_followed_by(self, report: Report, now: Moment) -> Bool {
   number = report.number else return @number is none
-  @number is some(last) and number - 1 == last and @since <= report.at
+  @number is some(last) and number - 1 == last and @since <= report.at(now)
 }
 
 // The part of the period in which it's a miss for a plate to have been due, if the reader last
@@ -162,20 +159,20 @@ pub proof fn is_due_every_lap(track: Track, belt: Belt, reader: Position, period
 
 // The reader's reports have no gap of over a minute up to this one, and the clock wasn't set back.
 spec fn is_recent(was: Watch, report: Report, now: Moment) -> Bool {
-  was.heard_at <= now and report.at - was.heard_at <= 60s
+  was.heard_at <= now and report.at(now) - was.heard_at <= 60s
 }
 
 spec fn goes_on(was: Watch, report: Report, now: Moment) -> Bool {
   is_recent(was, report, now) and match (was.number, report.number) {
     (none, none) => true
-    (some(last), some(number)) => number == last + 1 and report.at >= was.since
+    (some(last), some(number)) => number == last + 1 and report.at(now) >= was.since
     else => false
   }
 }
 
 pub spec fn watch_after(watch: Watch?, report: Report, now: Moment) -> Watch? {
-  Report { at, number, .. } = report
-  date = report.dated_ahead else at
+  (at, number) = (report.at(now), report.number)
+  date = report.dated else now
   if now - at > 60s {
     return if watch is some(was) and date <= (was.dated else was.heard_at) { was } else { none }
   }
@@ -208,7 +205,7 @@ pub spec fn vouched_for(
   now: Moment,
 ) -> Period? {
   was = try watch
-  if now - report.at > 60s or not goes_on(was, report, now) or report.at <= was.heard_at {
+  if now - report.at(now) > 60s or not goes_on(was, report, now) or report.at(now) <= was.heard_at {
     return none
   }
 
@@ -217,7 +214,7 @@ pub spec fn vouched_for(
   back_at = if report.number is not none { up_since } else { up_since + slack }
   Period {
     after: if after < back_at and up_since <= now { back_at } else { after },
-    until: report.at - wait,
+    until: report.at(now) - wait,
   }
 }
 

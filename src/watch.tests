@@ -185,11 +185,11 @@ test "a plate may have come early while the service was down, unless numbers sho
       belt: "main",
       reader: "window",
       tags: [],
-      at: at(second * 1s),
+      dated: at(second * 1s),
       number: if is_numbered { Number(number) } else { none },
     }
 
-    _ = tracking.record(edit state, sent, at(up_since * 1s), sent.at)
+    _ = tracking.record(edit state, sent, at(up_since * 1s), at(second * 1s))
   }
 
   expect presence(state) == if is_missed { :missed_once } else { :seen }
@@ -221,7 +221,7 @@ test "a read that doesn't move a plate excuses its reader for the slack or 10 s,
 test "a reader doesn't miss a plate that it named when there was no room for a stray" {
   var state = open_restaurant()
   report(edit state, "window", List.filled_by(1_000, number => "{number}"), 0s)
-  named = Report { belt: "main", reader: "gate", tags: ["a"], at: at(1s) }
+  named = Report { belt: "main", reader: "gate", tags: ["a"], dated: at(1s) }
   expect tracking.record(edit state, named, at(0s), at(1s)) == ["a"]
   serve(edit state, "a", 1s)
   report(edit state, "gate", [], 30s)

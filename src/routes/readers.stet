@@ -5,9 +5,9 @@ import settings
 import server/http { Request, Response, SignedIn }
 import server/verbs { Verbs }
 import ../name { Name }
+import ../reports { Number, Report }
 import ../state { database }
-import ../tracking { Report }
-import ../watch { Number }
+import ../tracking
 
 pub fn add_routes(edit router: http.Router<Text>) {
   router.write("POST /belts/:belt/readers/:reader/reports", receive)
@@ -39,14 +39,11 @@ fn receive(
       code: "clock_ahead",
     )
 
-    dated = claimed.round_down(1ms)
     report = Report {
       belt,
       reader,
       tags: input.tags.filter(tag => Name.of(tag) is not none),
-      at: min(dated, tx.now),
-      dated_ahead: if dated > tx.now { dated } else { none },
-      is_dated: input.at is not none,
+      dated: input.at.map(at => at.round_down(1ms)),
       number,
     }
 

@@ -4,10 +4,10 @@ import ../belt { Belt, Fixture, Layout, Millimeters, Motion, Section, Slack }
 import ../dish { Dish }
 import ../lifecycle
 import ../plate { Serving }
+import ../reports { Number, Report }
 import ../state { State }
 import ../survey { Estimate }
 import ../tracking
-import ../watch { Number }
 
 pub const layout: Layout = Layout {
   length_mm: 10_000,
@@ -71,6 +71,6 @@ pub fn report(
   delay: Duration = 0s,
   number: Number? = none,
 ) {
-  sent = tracking.Report { belt: "main", reader, tags, at: at(time), number }
+  sent = Report { belt: "main", reader, tags, dated: at(time), number }
   expect tracking.record(edit state, sent, at(0s), at(time + delay)).is_empty()
 }
