@@ -3,7 +3,6 @@
 import server/saved_state { Tx }
 import ./reports { Report }
 import ./state { State }
-import ./tracking
 
 pub data Naming { at: Moment, kept_until: Moment }
 
@@ -21,7 +20,7 @@ pub fn note(edit state: State, report: Report, now: Moment) {
   }
 
   for tag in report.tags {
-    if last(state, tag, report) is some(at) and tracking.is_outdated(report, at, now) { continue }
+    if report.is_before(last(state, tag, report), now) { continue }
     naming = Naming { at: report.at(now), kept_until: now + time_to_keep }
     state.namings.put((tag, report.belt, report.reader), naming)
   }

@@ -1,4 +1,5 @@
 // A reader's report, and the time that it counts from.
+import ./timeline { unless_set_back }
 
 // A reader that numbers its reports adds one for each, so that a lost one leaves a gap.
 pub type Number = Int where it >= 0
@@ -30,3 +31,8 @@ pub fn Report.date_if_ahead(self, now: Moment) -> Moment? {
 // A report that's this old can't be told from one whose reader's clock is far behind, so its date
 // says nothing of where a plate was, or wasn't.
 pub fn Report.is_stale(self, now: Moment) -> Bool { now - @at(now) > 60s }
+
+// Whether the tags passed before something that was saved.
+pub fn Report.is_before(self, saved: Moment?, now: Moment) -> Bool {
+  unless_set_back(saved, now) is some(time) and @at(now) < time
+}

@@ -10,3 +10,12 @@ const max_step_back = 60s
 pub fn Timeline.era_at(self, now: Moment) -> Int {
   if @stored_at is some(last) and last - now > max_step_back { @era + 1 } else { @era }
 }
+
+// A saved time, or none if it's later than `now`. Such a time was saved before the clock was set
+// back, and mustn't make what happens now look old.
+pub fn unless_set_back(saved: Moment?, now: Moment) -> Moment? {
+  if saved is some(time) and time <= now { time } else { none }
+}
+
+// A reader's or a tablet's clock may be this far ahead of the server's.
+pub const max_clock_lead = 5s

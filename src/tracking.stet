@@ -8,6 +8,7 @@ import ./plate { GoneStray, Plate, Presence, Track }
 import ./repeats { Stamp }
 import ./reports { Number, Report }
 import ./state { State }
+import ./timeline { max_clock_lead, unless_set_back }
 import ./watch { Period }
 
 // Gives a belt a new layout or motion. Each plate is first brought to where the old one had taken
@@ -94,9 +95,6 @@ spec fn carried(row: Plate?, name: Str, was: Belt, belt: Belt, is_backdated: Boo
   excused = plate.track.excused_after(was, belt)
   Plate { ..plate, track: Track { ..track, position, as_of, max_lag, excused } }
 }
-
-// A reader's or a tablet's clock may be this far ahead of the server's.
-pub const max_clock_lead = 5s
 
 const max_stop_delay = 30m
 
@@ -461,7 +459,7 @@ fn place_tags(
     }
   }
 
-  has_belt_changed = is_outdated(report, belt.changed_at, now)
+  has_belt_changed = report.is_before(belt.changed_at, now)
   at_reader = Track {
     belt: report.belt,
     position: reader,
@@ -485,7 +483,7 @@ fn place_tags(
     }
 
     if state.plates.get(tag) is some(plate) {
-      if is_outdated(report, plate.track.seen_at, now) { continue }
+      if report.is_before(plate.track.seen_at, now) { continue }
 
       // A read that's sent again says nothing about the misses since.
       if plate.track.presence != :seen and may_be_repeat(report, plate.track, now) { continue }
@@ -589,41 +587,30 @@ fn count_misses(
   }
 }
 
-// Whether something happened after the report's time. An event that's later than `now` was saved
-// before the clock was set back, and mustn't make new reports look old.
-pub fn is_outdated(report: Report, event: Moment, now: Moment) -> Bool {
-  report.at(now) < event <= now
-}
-
 // A read that was dated ahead counted as made when it came, so its repeat can look newer.
 fn may_be_repeat(report: Report, track: Track, now: Moment) -> Bool {
-  report.at(now) == track.seen_at
-    or (track.dated_ahead is some(dated) and report.at(now) <= dated <= now)
+  at = report.at(now)
+  at == track.seen_at or (unless_set_back(track.dated_ahead, now) is some(dated) and at <= dated)
 }
 
 // The date of the plate's latest read, by its reader's clock if that was ahead.
 fn last_read(track: Track, now: Moment) -> Moment {
-  if track.dated_ahead is some(dated) and track.seen_at < dated <= now {
-    dated
-  } else {
-    track.seen_at
-  }
+  max(track.seen_at, unless_set_back(track.dated_ahead, now) else track.seen_at)
 }
 
 fn later_of(first: Moment?, second: Moment?) -> Moment? {
   if first is some(one) and second is some(other) { max(one, other) } else { first else second }
 }
 
-// Whether the tag's serving ended, or its stray went, after the report's time. As in `is_outdated`,
-// a time that's later than `now` doesn't count, unless the report is too old to pass for a new one.
+// Whether the tag's serving ended, or its stray went, after the report's time. Even a time from
+// before a set-back counts against a stale report, since that's too old to pass for a new one.
 fn has_gone_since(state: State, tag: Str, report: Report, now: Moment) -> Bool {
-  is_old = report.is_stale(now)
+  is_stale = report.is_stale(now)
   if state.gone_strays.get(tag)?.counts_from is some(from)
-      and report.at(now) < from
-      and (from <= now or is_old) {
+      and (report.is_before(from, now) or (is_stale and report.at(now) < from)) {
     return true
   }
 
   later = state.endings.all_by(it => it.tag_and_time).under(tag).after((tag, report.at(now)))
-  later.limit(1).values().any(ending => ending.ended_at <= now or is_old)
+  later.limit(1).values().any(ending => report.is_before(ending.ended_at, now) or is_stale)
 }

@@ -4,6 +4,7 @@ import ./belt { Belt }
 import ./course { Distance, Position }
 import ./plate { Track }
 import ./reports { Number, Report }
+import ./timeline { unless_set_back }
 
 // A reader that's quiet for longer than this is taken to have been down.
 const max_silence = 60s
@@ -52,8 +53,8 @@ pub fn hear(
   (at, number) = (report.at(now), report.number)
   fresh = Watch { since: at, heard_at: at, number, dated: report.date(now) }
   was = watch else return (fresh, none)
-  is_clock_set_back = was.heard_at > now
-  if is_clock_set_back or at - was.heard_at > max_silence { return (fresh, none) }
+  heard_at = unless_set_back(was.heard_at, now) else return (fresh, none)
+  if at - heard_at > max_silence { return (fresh, none) }
 
   latest_date = was.latest_date()
   if not was.is_followed_by(report, now) {
@@ -61,17 +62,15 @@ pub fn hear(
   }
 
   dated = max(latest_date, report.date(now))
-  heard = Watch { ..was, heard_at: max(was.heard_at, at), number, dated }
-  if at <= was.heard_at { return (heard, none) }
+  heard = Watch { ..was, heard_at: max(heard_at, at), number, dated }
+  if at <= heard_at { return (heard, none) }
 
   // A plate that was due soon after a lost report may have come early, and been in it. Only numbers
   // can show that none was lost while the service was down.
   grace = grace_for(slack)
-  var after = max(was.since + slack, was.heard_at - grace)
-
-  // A start that's later than `now` was before the clock was set back.
-  if up_since <= now {
-    after = max(after, if number is none { up_since + slack } else { up_since })
+  var after = max(was.since + slack, heard_at - grace)
+  if unless_set_back(up_since, now) is some(started) {
+    after = max(after, if number is none { started + slack } else { started })
   }
 
   (heard, Period { after, until: at - grace })
@@ -86,7 +85,7 @@ fn Watch.is_followed_by(self, report: Report, now: Moment) -> Bool {
 }
 
 // The part of the period in which it's a miss for a plate to have been due, if the reader last
-// named it at `named_at`. A time that's later than `now` was before the clock was set back.
+// named it at `named_at`.
 pub fn Period.unexcused(self, track: Track, belt: Belt, named_at: Moment?, now: Moment) -> Period {
   spec slack = belt.slack_time()
   spec wait = if slack > 10s { slack } else { 10s }
@@ -106,16 +105,17 @@ pub fn Period.unexcused(self, track: Track, belt: Belt, named_at: Moment?, now: 
   var after = max(@after, track.as_of + belt.time_to_move(track.excused))
 
   // A stale read shows that the plate was still there, though it doesn't move it.
-  if track.seen_at <= now { after = max(after, track.seen_at) }
+  if unless_set_back(track.seen_at, now) is some(seen) { after = max(after, seen) }
 
   // An early plate may have passed before the belt changed, which can be long ago if it was
   // stopped.
-  if belt.changed_at <= now { after = max(after, belt.changed_at + belt.slack_time()) }
+  changed_at = unless_set_back(belt.changed_at, now)
+  if changed_at is some(changed) { after = max(after, changed + belt.slack_time()) }
 
   // The belt's earlier motion isn't kept, so it may have stood still from the read until it
   // changed.
-  if named_at is some(named) and named <= now {
-    runs_from = if named < belt.changed_at <= now { belt.changed_at } else { named }
+  if unless_set_back(named_at, now) is some(named) {
+    runs_from = max(named, changed_at else named)
     after = max(after, runs_from + grace_for(belt.slack_time()))
   }
 

@@ -7,6 +7,7 @@ import server/verbs { Verbs }
 import ../name { Name }
 import ../reports { Number, Report }
 import ../state { database }
+import ../timeline { max_clock_lead }
 import ../tracking
 
 pub fn add_routes(edit router: http.Router<Text>) {
@@ -34,7 +35,7 @@ fn receive(
   database.write(request, caller, (state, tx) => {
     claimed = input.at else tx.now
     error.check(
-      claimed <= tx.now + tracking.max_clock_lead,
+      claimed <= tx.now + max_clock_lead,
       "The report is from the future.",
       code: "clock_ahead",
     )
