@@ -3,7 +3,7 @@ import error
 import server/saved_state { Tx }
 import ./course { Position }
 import ./plate { Ending, GoneStray, Outcome, Plate, Serving, Track }
-import ./repeats
+import ./reads
 import ./state { State }
 
 // Puts a new serving on the belt. If its tag still has an earlier one, that ends.
@@ -105,7 +105,7 @@ pub fn remove_stray(edit state: State, tag: Str, now: Moment) {
 
 pub fn take_off_stray(edit state: State, tag: Str, gone: GoneStray) {
   state.plates.remove(tag)
-  repeats.overtake_reads(edit state, tag)
+  reads.overtake(edit state, tag)
   state.gone_strays.put(tag, gone)
 }
 
@@ -116,7 +116,7 @@ pub fn drop_gone_stray(edit state: State, edit _tx: Tx, tag: Str) { state.gone_s
 fn take_off(edit state: State, tag: Str, outcome: Outcome, now: Moment) {
   plate = state.plates.get(tag) else return
   state.plates.remove(tag)
-  repeats.overtake_reads(edit state, tag)
+  reads.overtake(edit state, tag)
   if plate.serving is some(serving) {
     state.endings.insert(serving.id, Ending { serving, tag, outcome, ended_at: now })
   }

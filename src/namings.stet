@@ -20,14 +20,14 @@ pub fn note(edit state: State, report: Report, now: Moment) {
   }
 
   for tag in report.tags {
-    if report.is_before(last(state, tag, report), now) { continue }
+    if report.is_before(last_named_at(state, tag, report), now) { continue }
     naming = Naming { at: report.at(now), kept_until: now + time_to_keep }
     state.namings.put((tag, report.belt, report.reader), naming)
   }
 }
 
 // When the report's reader last named the tag.
-pub fn last(state: State, tag: Str, report: Report) -> Moment? {
+pub fn last_named_at(state: State, tag: Str, report: Report) -> Moment? {
   state.namings.get((tag, report.belt, report.reader))?.at
 }
 

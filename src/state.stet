@@ -6,7 +6,7 @@ import ./belt { Belt }
 import ./dish { Dish }
 import ./namings { Naming }
 import ./plate { Ending, GoneStray, Plate, Serving, Track }
-import ./repeats { Stamp }
+import ./reads { Stamp }
 import ./timeline { Timeline }
 import ./watch { Watch }
 
@@ -16,9 +16,10 @@ pub type State {
   pub plates: store.Table<Text, Plate, store.InMemory, PlateIndexes> = store.Table(),  // by tag
   pub watches: store.Table<(Text, Text), Watch> = store.Table(),  // by belt and reader
   pub endings: store.Table<Text, Ending, store.OnDisk, EndingIndexes> = store.Table(),  // by id
-  // by tag
+
+  // src/reads.stet says what each of the next four is for. The first two are by tag.
   pub gone_strays: store.Table<Text, GoneStray, store.OnDisk, GoneIndexes> = store.Table(),
-  pub last_reads: store.Table<Text, List<Stamp>> = store.Table(),               // by tag
+  pub recent_stamps: store.Table<Text, List<Stamp>> = store.Table(),
   pub overtaken: store.Table<Stamp, List<Text>, store.OnDisk> = store.Table(),  // tags, by report
 
   // by tag, belt and reader
@@ -27,7 +28,7 @@ pub type State {
   pub timeline: Timeline = Timeline {},
 }
 
-pub State is store.Tables
+pub State is store.Tables { recent_stamps as "last_reads" }
 
 pub const database = saved_state.Database<State>.new()
 
@@ -91,7 +92,7 @@ pub State is saved_state.Stored {
       watches: _,
       endings,
       gone_strays: _,
-      last_reads: _,
+      recent_stamps: _,
       overtaken: _,
       namings: _,
       timeline,

@@ -5,7 +5,7 @@ import ./course { Position }
 import ./lifecycle
 import ./namings
 import ./plate { GoneStray, Plate, Presence, Track }
-import ./repeats { Stamp }
+import ./reads
 import ./reports { Number, Report }
 import ./state { State }
 import ./timeline { max_clock_lead, unless_set_back }
@@ -220,7 +220,7 @@ pub fn record(edit state: State, report: Report, up_since: Moment, now: Moment) 
   // Whatever comes of a read, it's remembered that this reader named the tag then or later.
   claim if succeeds {
     every tag in report.tags {
-      is_known_repeat(old state, report, tag)
+      reads.is_known_repeat(old state, report, tag)
         or (namings.named_at(state, tag, report) is some(at) and at >= report.at(now))
     }
   }
@@ -231,7 +231,7 @@ pub fn record(edit state: State, report: Report, up_since: Moment, now: Moment) 
     every tag in report.tags {
       if (old state).plates.row(tag) is some(was)
           and is_newer(report, was.track, now)
-          and not is_known_repeat(old state, report, tag) {
+          and not reads.is_known_repeat(old state, report, tag) {
         state.plates.row(tag) is some(plate)
           and plate.serving == was.serving
           and plate.track.belt == report.belt
@@ -265,7 +265,7 @@ pub fn record(edit state: State, report: Report, up_since: Moment, now: Moment) 
   // nothing excuses that.
   claim if succeeds and reader_of(old state, report) is some((belt, reader)) {
     every tag: Text {
-      if not report.tags.has(tag) or is_known_repeat(old state, report, tag) {
+      if not report.tags.has(tag) or reads.is_known_repeat(old state, report, tag) {
         state.plates.row(tag) == if_missed(
           (old state).plates.row(tag),
           report.belt,
@@ -312,18 +312,12 @@ pub fn record(edit state: State, report: Report, up_since: Moment, now: Moment) 
 
   belt = error.found(state.belts.get(report.belt))
   reader = error.found(belt.layout.readers.first_where(fixture => fixture.name == report.reader))
-  tags = repeats.stamp_of(report).map(stamp => repeats.new_tags(state, stamp, report.tags))
-    else report.tags
-  reads = Report { ..report, tags }
-  untracked = place_tags(edit state, reads, belt, reader.position(), now)
-  namings.note(edit state, reads, now)
-  if repeats.stamp_of(report) is some(stamp) { repeats.note_reads(edit state, stamp, tags) }
+  without_repeats = Report { ..report, tags: reads.new_tags(state, report) }
+  untracked = place_tags(edit state, without_repeats, belt, reader.position(), now)
+  namings.note(edit state, without_repeats, now)
+  reads.note_stamps(edit state, without_repeats)
   count_misses(edit state, report, belt, reader.position(), up_since, now)
   untracked
-}
-
-spec fn is_known_repeat(state: State, report: Report, tag: Text) -> Bool {
-  repeats.stamp_of(report) is some(stamp) and repeats.is_known(state, stamp, tag)
 }
 
 spec fn went_since(state: State, tag: Text, report: Report, now: Moment) -> Bool {
@@ -482,12 +476,8 @@ fn place_tags(
       }
     }
 
+    if not reads.counts(state, tag, report, now) { continue }
     if state.plates.get(tag) is some(plate) {
-      if report.is_before(plate.track.seen_at, now) { continue }
-
-      // A read that's sent again says nothing about the misses since.
-      if plate.track.presence != :seen and may_be_repeat(report, plate.track, now) { continue }
-
       // A read from before the belt last changed shows that the plate was there, but the belt's
       // earlier motion isn't kept, so the estimate that followed it is the better one. So is the
       // estimate that a stale read finds.
@@ -500,12 +490,10 @@ fn place_tags(
 
       track.dated_ahead = later_of(plate.track.dated_ahead, report.date_if_ahead(now))
       state.plates.put(tag, Plate { ..plate, track })
-    } else if not has_gone_since(state, tag, report, now) {
-      if has_room_for_a_stray(state) {
-        state.plates.insert(tag, Plate { serving: none, track: at_reader })
-      } else {
-        untracked.push(tag)
-      }
+    } else if has_room_for_a_stray(state) {
+      state.plates.insert(tag, Plate { serving: none, track: at_reader })
+    } else {
+      untracked.push(tag)
     }
   }
 
@@ -573,12 +561,12 @@ fn count_misses(
 
     // Few plates are due, and only those are looked up on the disk.
     if not watch.was_due(plate.track, belt, reader, period) { continue }
-    unexcused = period.unexcused(plate.track, belt, namings.last(state, tag, report), now)
+    unexcused = period.unexcused(plate.track, belt, namings.last_named_at(state, tag, report), now)
     if not watch.was_due(plate.track, belt, reader, unexcused) { continue }
 
     track = plate.track.after_miss(now)
     if plate.serving is none and track.presence is :presumed_taken(_) {
-      counts_from = last_read(plate.track, now) + 1ms
+      counts_from = reads.first_new_date(plate.track, now)
       gone = GoneStray { went_at: now, counts_from, track: plate.track }
       lifecycle.take_off_stray(edit state, tag, gone)
     } else {
@@ -587,30 +575,6 @@ fn count_misses(
   }
 }
 
-// A read that was dated ahead counted as made when it came, so its repeat can look newer.
-fn may_be_repeat(report: Report, track: Track, now: Moment) -> Bool {
-  at = report.at(now)
-  at == track.seen_at or (unless_set_back(track.dated_ahead, now) is some(dated) and at <= dated)
-}
-
-// The date of the plate's latest read, by its reader's clock if that was ahead.
-fn last_read(track: Track, now: Moment) -> Moment {
-  max(track.seen_at, unless_set_back(track.dated_ahead, now) else track.seen_at)
-}
-
 fn later_of(first: Moment?, second: Moment?) -> Moment? {
   if first is some(one) and second is some(other) { max(one, other) } else { first else second }
-}
-
-// Whether the tag's serving ended, or its stray went, after the report's time. Even a time from
-// before a set-back counts against a stale report, since that's too old to pass for a new one.
-fn has_gone_since(state: State, tag: Str, report: Report, now: Moment) -> Bool {
-  is_stale = report.is_stale(now)
-  if state.gone_strays.get(tag)?.counts_from is some(from)
-      and (report.is_before(from, now) or (is_stale and report.at(now) < from)) {
-    return true
-  }
-
-  later = state.endings.all_by(it => it.tag_and_time).under(tag).after((tag, report.at(now)))
-  later.limit(1).values().any(ending => report.is_before(ending.ended_at, now) or is_stale)
 }

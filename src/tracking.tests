@@ -128,7 +128,7 @@ test "in the instant of a pull, a repeat is ignored, and a read with no date is 
   report(edit state, "gate", ["s"], 5s)
   lifecycle.remove_stray(edit state, "s", at(5s))
   report(edit state, "gate", ["s"], 5s)
-  expect not state.plates.has("s") and not state.last_reads.has("s")
+  expect not state.plates.has("s") and not state.recent_stamps.has("s")
 
   undated = Report { belt: "main", reader: "gate", tags: ["s"], dated: none }
   expect record(edit state, undated, at(0s), at(5s)).is_empty() and state.plates.has("s")
@@ -146,7 +146,8 @@ test "a plate's last read, from before the clock was set back, doesn't undo its 
 test "a plate's reads aren't kept once their dates are past" {
   var state = open_restaurant()
   for second in [1, 2, 3, 2] { report(edit state, "gate", ["s"], second * 1s, delay: 5s) }
-  expect state.last_reads.get("s") == [Stamp { dated: at(3s), belt: "main", reader: "gate" }]
+  expect state.recent_stamps.get("s")
+    == [reads.Stamp { dated: at(3s), belt: "main", reader: "gate" }]
 }
 
 fn max_lag_mm(state: State, time: Duration) -> Int {
