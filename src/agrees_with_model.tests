@@ -7,6 +7,7 @@ import ./plate { Serving }
 import ./reports { Number, Report }
 import ./restock
 import ./state { State }
+import ./strays
 import ./survey { Estimate, estimates, pulls_at, pulls_by_hand }
 import ./test_helpers/model { Line, Piece, Plan, Recipe, Ring, Room, Shortage, Spot }
 import ./test_helpers/real_world { RealWorld, Link, RealPlate }
@@ -185,7 +186,7 @@ fn Trial.serve(edit self, tag: Str, dish: Str, belt: Str, cell: Cell) {
 fn Trial.pull(edit self, tag: Str) {
   piece = @room.pieces.get(tag) else return
   if piece.dish is none {
-    lifecycle.remove_stray(edit @state, tag, @now())
+    strays.pull(edit @state, tag, @now())
   } else {
     lifecycle.end(edit @state, "{tag} at {piece.made}", :pulled, @now())
   }

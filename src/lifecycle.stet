@@ -2,7 +2,7 @@
 import error
 import server/saved_state { Tx }
 import ./course { Position }
-import ./plate { Ending, GoneStray, Outcome, Plate, Serving, Track }
+import ./plate { Ending, Outcome, Plate, Serving, Track }
 import ./reads
 import ./state { State }
 
@@ -89,28 +89,6 @@ pub fn end(edit state: State, id: Str, outcome: Outcome, now: Moment) {
 pub fn give_up(edit state: State, edit tx: Tx, tag: Str) {
   take_off(edit state, tag, :presumed_taken, tx.now)
 }
-
-pub fn remove_stray(edit state: State, tag: Str, now: Moment) {
-  claim if succeeds {
-    state.plates.row(tag) is none
-      and state.gone_strays.row(tag) == GoneStray { went_at: now, counts_from: now }
-  }
-
-  if error.found(state.plates.get(tag)).serving is not none {
-    fail error.conflict("That tag has a serving.", code: "not_a_stray")
-  }
-
-  take_off_stray(edit state, tag, GoneStray { went_at: now, counts_from: now })
-}
-
-pub fn take_off_stray(edit state: State, tag: Str, gone: GoneStray) {
-  state.plates.remove(tag)
-  reads.overtake(edit state, tag)
-  state.gone_strays.put(tag, gone)
-}
-
-// The step for a stray that went too long ago to be remembered.
-pub fn drop_gone_stray(edit state: State, edit _tx: Tx, tag: Str) { state.gone_strays.remove(tag) }
 
 // Stops tracking the tag's plate, and ends its serving if it has one.
 fn take_off(edit state: State, tag: Str, outcome: Outcome, now: Moment) {

@@ -19,6 +19,7 @@ import ./routes/lists
 import ./routes/readers
 import ./routes/servings
 import ./state { database }
+import ./strays
 
 fn add_routes(edit router: http.Router<Text>) {
   dishes.add_routes(edit router)
@@ -35,7 +36,7 @@ fn add_routes(edit router: http.Router<Text>) {
     () => jobs.when_due(
       database,
       state => state.gone_strays.times(it => it.dropped),
-      lifecycle.drop_gone_stray,
+      strays.drop_gone,
     )
   )
   router.background(

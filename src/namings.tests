@@ -1,5 +1,5 @@
 import server/saved_state
-import ./lifecycle
+import ./strays
 import ./test_helpers/samples { at, open_restaurant, report }
 
 test "a naming is kept for an hour, and then for as long as its tag has a plate" {
@@ -12,7 +12,7 @@ test "a naming is kept for an hour, and then for as long as its tag has a plate"
   keep_or_drop(edit state, edit tx, key)
   expect state.namings.get(key) == Naming { at: at(0s), kept_until: at(2h) }
 
-  lifecycle.remove_stray(edit state, "s", at(1h))
+  strays.pull(edit state, "s", at(1h))
   keep_or_drop(edit state, edit tx, key)
   expect not state.namings.has(key)
 }

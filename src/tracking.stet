@@ -4,10 +4,11 @@ import ./belt { Belt, Motion }
 import ./course { Position }
 import ./lifecycle
 import ./namings
-import ./plate { GoneStray, Plate, Presence, Track }
+import ./plate { Plate, Presence, Track }
 import ./reads
 import ./reports { Number, Report }
 import ./state { State }
+import ./strays
 import ./timeline { max_clock_lead, unless_set_back }
 import ./watch { Period }
 
@@ -122,7 +123,7 @@ pub fn stop_belt_at(edit state: State, name: Str, claimed: Moment, now: Moment) 
       and every tag: Text {
         state.plates.row(tag) == carried((old state).plates.row(tag), name, was, belt, since < now)
           or state.plates.row(tag)
-            == carried(recalled(old state, tag, name, since), name, was, belt, since < now)
+            == carried(strays.recalled(old state, tag, name, since), name, was, belt, since < now)
       }
   }
 
@@ -163,47 +164,8 @@ pub fn stop_belt_at(edit state: State, name: Str, claimed: Moment, now: Moment) 
 
   if was.layout.flaw(was.motion.closed) is not none { panic("a stored belt is sound") }
   motion = Motion { ..was.motion, is_running: false }
-  recall_strays(edit state, name, at)
+  strays.recall(edit state, name, at)
   change_belt(edit state, name, Belt { ..was, motion, changed_at: at }, is_backdated: at < now)
-}
-
-// Puts back the belt's strays that were forgotten after that time, as they were before their last
-// miss, while the quota has room.
-fn recall_strays(edit state: State, name: Str, time: Moment) {
-  claim every tag: Text {
-    state.plates.row(tag) == (old state).plates.row(tag)
-      or state.plates.row(tag) == recalled(old state, tag, name, time)
-  }
-
-  // Any of these that's skipped is a stray again, so there are enough to fill the quota.
-  forgotten = state.gone_strays.all_by(it => it.belt_and_time).under(name).after((name, time))
-  for tag in forgotten.limit(max_strays).keys() {
-    if not has_room_for_a_stray(state) { return }
-
-    // The time and the belt are tested again, since a proof can't rely on an index on the disk.
-    if not state.plates.has(tag)
-        and state.gone_strays.get(tag) is some(gone)
-        and gone.went_at > time
-        and gone.track is some(track)
-        and track.belt == name {
-      state.plates.insert(tag, Plate { serving: none, track })
-    }
-  }
-}
-
-// The tag's plate, or if it has none, the stray that was forgotten on that belt after that time.
-spec fn recalled(state: State, tag: Text, name: Str, time: Moment) -> Plate? {
-  if state.plates.row(tag) is some(plate) { return plate }
-  gone = try state.gone_strays.row(tag)
-  track = try gone.track
-  if track.belt == name and gone.went_at > time { Plate { serving: none, track } } else { none }
-}
-
-// Strays have their own quota, so that a faulty reader can't keep chefs from registering plates.
-const max_strays = 1_000
-
-fn has_room_for_a_stray(state: State) -> Bool {
-  state.plates.count_by(it => it.is_stray, true) < max_strays
 }
 
 // Returns the tags that aren't tracked because there are too many strays. The rest still count.
@@ -490,7 +452,7 @@ fn place_tags(
 
       track.dated_ahead = later_of(plate.track.dated_ahead, report.date_if_ahead(now))
       state.plates.put(tag, Plate { ..plate, track })
-    } else if has_room_for_a_stray(state) {
+    } else if strays.has_room(state) {
       state.plates.insert(tag, Plate { serving: none, track: at_reader })
     } else {
       untracked.push(tag)
@@ -566,9 +528,7 @@ fn count_misses(
 
     track = plate.track.after_miss(now)
     if plate.serving is none and track.presence is :presumed_taken(_) {
-      counts_from = reads.first_new_date(plate.track, now)
-      gone = GoneStray { went_at: now, counts_from, track: plate.track }
-      lifecycle.take_off_stray(edit state, tag, gone)
+      strays.forget(edit state, tag, plate.track, now)
     } else {
       state.plates.put(tag, Plate { ..plate, track })
     }

@@ -117,7 +117,7 @@ test "a plate that's read after its serving ended is a stray, but not one that w
 test "too many strays don't crowd out a serving's read" {
   var state = open_restaurant()
   serve(edit state, "a", 0s)
-  report(edit state, "gate", List.filled_by(max_strays, number => "{number}"), 1s)
+  report(edit state, "gate", List.filled_by(strays.quota, number => "{number}"), 1s)
   crowded = Report { belt: "main", reader: "window", tags: ["extra", "a"], dated: at(2s) }
   expect record(edit state, crowded, at(0s), at(2s)) == ["extra"]
   expect millimeters(state, "a", 2s) == 6_000
@@ -126,7 +126,7 @@ test "too many strays don't crowd out a serving's read" {
 test "in the instant of a pull, a repeat is ignored, and a read with no date is new" {
   var state = open_restaurant()
   report(edit state, "gate", ["s"], 5s)
-  lifecycle.remove_stray(edit state, "s", at(5s))
+  strays.pull(edit state, "s", at(5s))
   report(edit state, "gate", ["s"], 5s)
   expect not state.plates.has("s") and not state.recent_stamps.has("s")
 
@@ -138,7 +138,7 @@ test "a plate's last read, from before the clock was set back, doesn't undo its 
   var state = open_restaurant()
   report(edit state, "gate", ["s"], 20m)
   if each(false, true) { report(edit state, "window", ["s"], 10m) }
-  lifecycle.remove_stray(edit state, "s", at(11m))
+  strays.pull(edit state, "s", at(11m))
   report(edit state, "gate", ["s"], 20m, delay: 1m)
   expect not state.plates.has("s")
 }
@@ -316,7 +316,7 @@ test "a late stop leaves a forgotten stray's tag as a read or a registration has
     }
   } else {
     report(edit state, "gate", ["forgotten"], 112s)
-    if is_pulled { lifecycle.remove_stray(edit state, "forgotten", at(113s)) }
+    if is_pulled { strays.pull(edit state, "forgotten", at(113s)) }
   }
 
   stop_late(edit state, 5s, 115s)
@@ -327,7 +327,7 @@ test "a late stop leaves a forgotten stray's tag as a read or a registration has
 test "a late stop brings back as many strays as there's room for, and only its own belt's" {
   var state = open_restaurant()
   state.belts.put("side", running())
-  report(edit state, "window", List.filled_by(max_strays, number => "{number}"), 0s)
+  report(edit state, "window", List.filled_by(strays.quota, number => "{number}"), 0s)
   hear_nothing(edit state)
   report(edit state, "window", [], 110s)
   stop_belt_at(edit state, "side", at(5s), at(110s))
@@ -338,7 +338,7 @@ test "a late stop brings back as many strays as there's room for, and only its o
   report(edit state, "gate", List.filled_by(read_again, number => "{number}"), 112s)
   report(edit state, "gate", List.filled_by(others, number => "other {number}"), 112s)
   stop_late(edit state, 5s, 115s)
-  expect state.plates.size() == max_strays
+  expect state.plates.size() == strays.quota
   expect state.plates.all().keys().count(tag => tag.starts_with("other")) == others
 }
 

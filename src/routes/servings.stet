@@ -8,6 +8,7 @@ import ../lifecycle
 import ../name { Name }
 import ../plate { Outcome, Serving }
 import ../state { State, database }
+import ../strays
 
 pub fn add_routes(edit router: http.Router<Text>) {
   router.write("POST /servings", register)
@@ -66,7 +67,7 @@ fn end(caller: Staff<Text>, request: Request, id: Str, outcome: Outcome) -> Resp
 
 fn remove_stray(caller: Staff<Text>, request: Request, tag: Name) -> Response {
   database.write(request, caller, (state, tx) => {
-    lifecycle.remove_stray(edit state, tag, tx.now)
+    strays.pull(edit state, tag, tx.now)
     http.empty(204)
   })
 }
