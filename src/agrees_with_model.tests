@@ -1,6 +1,7 @@
 // Takes the same steps in the service and in its model, and compares the two every second.
 import error
 import ./belt { Belt, Fixture, Layout, Motion, Section }
+import ./belt_changes
 import ./dish { Dish }
 import ./lifecycle
 import ./plate { Serving }
@@ -122,9 +123,9 @@ fn Trial.set_belt(edit self, name: Str, take ring: Ring) {
 
   if @room.pieces.any((_, piece) => piece.belt == name)
       and @room.belts[name].plan.cells != ring.plan.cells {
-    expect tracking.change_belt(edit @state, name, belt) fails error.Error { status: 409, .. }
+    expect belt_changes.change_belt(edit @state, name, belt) fails error.Error { status: 409, .. }
   } else {
-    tracking.change_belt(edit @state, name, belt)
+    belt_changes.change_belt(edit @state, name, belt)
     @room.change_belt(name, ring)
   }
 }

@@ -1,67 +1,18 @@
-import ./belt { Layout }
 import ./lifecycle
 import ./plate { Serving }
 import ./test_helpers/samples {
-  at, estimate, layout, open_restaurant, report, running, serve, shortened, stopped, switch_to,
-  main_belt, with_slack,
-}
-
-fn millimeters(state: State, tag: Str, time: Duration) -> Int {
-  estimate(state, tag, time).position / 1_000
-}
-
-test "a stop holds a plate where it is, and doesn't put off its expiry" {
-  var state = open_restaurant()
-  serve(edit state, "a", 0s)
-  switch_to(edit state, stopped(), 20s)
-  expect millimeters(state, "a", 70s) == 2_000
-
-  switch_to(edit state, running(), 70s)
-  expect millimeters(state, "a", 160s) == 1_000
-  expect estimate(state, "a", 160s).expires_at == at(250s)
-}
-
-test "shortening diverts the plates before the section, and strands those in it" {
-  var state = open_restaurant()
-  serve(edit state, "inside", 0s)
-  serve(edit state, "before", 30s)
-  switch_to(edit state, shortened(3_000, 7_000), 40s)
-  expect millimeters(state, "inside", 65s) == 4_000 and millimeters(state, "before", 65s) == 7_500
-
-  switch_to(edit state, running(), 65s)
-  expect millimeters(state, "inside", 75s) == 5_000 and millimeters(state, "before", 75s) == 8_500
-}
-
-test "a new speed counts from when it's set" {
-  var state = open_restaurant()
-  serve(edit state, "a", 0s)
-  switch_to(
-    edit state,
-    Belt { ..running(), layout: Layout { ..layout, speed_mm_per_second: 50 } },
-    10s,
-  )
-  expect millimeters(state, "a", 20s) == 1_500
-}
-
-test "a new length needs an empty belt" {
-  var state = open_restaurant()
-  serve(edit state, "a", 0s)
-  longer = Belt { ..running(), layout: Layout { ..layout, length_mm: 20_000 } }
-  expect switch_to(edit state, longer, 1s) fails error.Error { status: 409, .. }
-
-  lifecycle.end(edit state, "a at 0s", :taken, at(2s))
-  switch_to(edit state, longer, 3s)
-  expect state.belts.get("main")?.layout == longer.layout
+  at, estimate, estimate_mm, layout, main_belt, max_lag_mm, open_restaurant, report, running, serve,
+  shortened, stopped, switch_to, with_slack, with_slack_and_plate,
 }
 
 test "a read corrects the estimate, unless there's been a later one" {
   var state = open_restaurant()
   serve(edit state, "a", 0s)
   report(edit state, "window", ["a"], 65s, delay: 3s)
-  expect millimeters(state, "a", 70s) == 6_500
+  expect estimate_mm(state, "a", 70s) == 6_500
 
   report(edit state, "gate", ["a"], 12s, delay: 58s)
-  expect millimeters(state, "a", 70s) == 6_500
+  expect estimate_mm(state, "a", 70s) == 6_500
 }
 
 test "a late read of a tag's last serving doesn't move its next" {
@@ -69,7 +20,7 @@ test "a late read of a tag's last serving doesn't move its next" {
   serve(edit state, "a", 0s)
   serve(edit state, "a", 90s)
   report(edit state, "window", ["a"], 60s, delay: 35s)
-  expect millimeters(state, "a", 95s) == 500
+  expect estimate_mm(state, "a", 95s) == 500
 }
 
 test "a read from before a stop doesn't put the plate back at the reader" {
@@ -77,14 +28,14 @@ test "a read from before a stop doesn't put the plate back at the reader" {
   serve(edit state, "a", 0s)
   switch_to(edit state, stopped(), 30s)
   report(edit state, "gate", ["a"], 10s, delay: 25s)
-  expect millimeters(state, "a", 40s) == 3_000
+  expect estimate_mm(state, "a", 40s) == 3_000
 }
 
 test "reads still count once the clock has been set back" {
   var state = open_restaurant()
   serve(edit state, "a", 0s)
   report(edit state, "window", ["a"], -1h)
-  expect millimeters(state, "a", -1h + 5s) == 6_500
+  expect estimate_mm(state, "a", -1h + 5s) == 6_500
 }
 
 test "a plate that's carried to another belt keeps its serving" {
@@ -120,7 +71,7 @@ test "too many strays don't crowd out a serving's read" {
   report(edit state, "gate", List.filled_by(strays.quota, number => "{number}"), 1s)
   crowded = Report { belt: "main", reader: "window", tags: ["extra", "a"], dated: at(2s) }
   expect record(edit state, crowded, at(0s), at(2s)) == ["extra"]
-  expect millimeters(state, "a", 2s) == 6_000
+  expect estimate_mm(state, "a", 2s) == 6_000
 }
 
 test "in the instant of a pull, a repeat is ignored, and a read with no date is new" {
@@ -150,41 +101,6 @@ test "a plate's reads aren't kept once their dates are past" {
     == [reads.Stamp { dated: at(3s), belt: "main", reader: "gate" }]
 }
 
-fn max_lag_mm(state: State, time: Duration) -> Int {
-  estimate(state, "a", time).plate.track.max_lag_at(main_belt(state), at(time)) / 1_000
-}
-
-// Has 20 s of slack, and plate "a" since 0 s.
-fn with_slack_and_plate() -> State {
-  var state = open_restaurant()
-  switch_to(edit state, with_slack(running()), 0s)
-  serve(edit state, "a", 0s)
-  state
-}
-
-test "a plate may fall behind as the belt runs, up to the slack, whatever stops come between" {
-  var state = with_slack_and_plate()
-  expect max_lag_mm(state, 0s) == 0
-  switch_to(edit state, with_slack(stopped()), 5s)
-  expect max_lag_mm(state, 60s) == 500
-
-  switch_to(edit state, with_slack(running()), 60s)
-  expect max_lag_mm(state, 70s) == 1_500 and max_lag_mm(state, each(75s, 1h)) == 2_000
-}
-
-test "a plate isn't behind where it was when its belt's layout, speed, slack or section changed" {
-  var state = with_slack_and_plate()
-  changed = each(
-    with_slack(Belt { ..running(), layout: Layout { ..layout, readers: [] } }),
-    with_slack(Belt { ..running(), layout: Layout { ..layout, speed_mm_per_second: 50 } }),
-    with_slack(running(), 30),
-    with_slack(shortened(5_000, 8_000)),
-  )
-
-  switch_to(edit state, changed, 30s)
-  expect max_lag_mm(state, 32s) == 2 * changed.layout.speed_mm_per_second
-}
-
 test "a plate isn't behind where a read put it, but one from before a stop doesn't put it anywhere" {
   var state = with_slack_and_plate()
   switch_to(edit state, with_slack(stopped()), 30s)
@@ -205,7 +121,7 @@ test "a late stop puts a plate where it was then, and as far behind as it could 
   second = each(0, 5, 20, 130)
   stop_late(edit state, second * 1s, 150s)
   expect main_belt(state).changed_at == at(second * 1s)
-  expect millimeters(state, "a", 160s) == second * 100 % 10_000
+  expect estimate_mm(state, "a", 160s) == second * 100 % 10_000
   expect max_lag_mm(state, 160s) == min(second, 20) * 100
 }
 
@@ -214,10 +130,10 @@ test "a late stop goes by a read's date, and a plate that was read since stays a
   (read_at, moved_mm) = each((25s, 500), (30s, 0), (40s, 0))
   report(edit state, "window", ["a"], read_at, delay: 5s)
   stop_late(edit state, 30s, 50s)
-  expect millimeters(state, "a", 50s) == 6_000 + moved_mm and max_lag_mm(state, 50s) == moved_mm
+  expect estimate_mm(state, "a", 50s) == 6_000 + moved_mm and max_lag_mm(state, 50s) == moved_mm
 
   switch_to(edit state, with_slack(running()), 70s)
-  expect millimeters(state, "a", 71s) == 6_100 + moved_mm
+  expect estimate_mm(state, "a", 71s) == 6_100 + moved_mm
 }
 
 test "a read that comes after a late stop moves the plate only if it's dated since" {
@@ -225,7 +141,7 @@ test "a read that comes after a late stop moves the plate only if it's dated sin
   stop_late(edit state, 30s, 50s)
   (read_at, position_mm) = each((29s, 3_000), (30s, 6_000), (40s, 6_000))
   report(edit state, "window", ["a"], read_at, delay: 25s)
-  expect millimeters(state, "a", 70s) == position_mm
+  expect estimate_mm(state, "a", 70s) == position_mm
 }
 
 test "a stop may be dated from 30 minutes ago to 5 s ahead, whether or not the belt is running" {
@@ -347,7 +263,7 @@ test "a read that's over 60 s late makes a stray, and brings a plate over from a
   state.belts.put("side", running())
   lifecycle.begin(edit state, "a", Serving { id: "1", dish: "tuna", made_at: at(0s) }, "side", 0)
   report(edit state, "gate", ["a", "s"], 20s, delay: 61s)
-  for tag in ["a", "s"] { expect millimeters(state, tag, 81s) == 7_100 }
+  for tag in ["a", "s"] { expect estimate_mm(state, tag, 81s) == 7_100 }
 }
 
 type Second = Int where 0 <= it <= 250

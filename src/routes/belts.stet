@@ -5,6 +5,7 @@ import server/http { Request, Response, Staff }
 import server/verbs { Verbs }
 import ../access { Manager }
 import ../belt { Belt, Flaw, Layout, Motion, Section }
+import ../belt_changes
 import ../name { Name }
 import ../state { State, database }
 import ../tracking
@@ -104,7 +105,7 @@ fn save(edit state: State, name: Str, belt: Belt) -> Response {
     return http.json_of(200, view(name, was))
   }
 
-  tracking.change_belt(edit state, name, belt)
+  belt_changes.change_belt(edit state, name, belt)
   http.json_of(200, view(name, belt))
 }
 

@@ -1,6 +1,7 @@
 // A belt that the tests share. A lap takes 100 s, so a plate from the kitchen passes the gate at
 // 10 s, the door at 40 s, the window at 60 s and the sink at 90 s.
 import ../belt { Belt, Fixture, Layout, Millimeters, Motion, Section, Slack }
+import ../belt_changes
 import ../dish { Dish }
 import ../lifecycle
 import ../plate { Serving }
@@ -52,7 +53,7 @@ pub fn serve(edit state: State, tag: Str, time: Duration, dish: Str = "tuna") {
 }
 
 pub fn switch_to(edit state: State, belt: Belt, time: Duration) {
-  tracking.change_belt(edit state, "main", Belt { ..belt, changed_at: at(time) })
+  belt_changes.change_belt(edit state, "main", Belt { ..belt, changed_at: at(time) })
 }
 
 pub fn main_belt(state: State) -> Belt { state.belts.get("main") else panic("there's a main belt") }
@@ -73,4 +74,21 @@ pub fn report(
 ) {
   sent = Report { belt: "main", reader, tags, dated: at(time), number }
   expect tracking.record(edit state, sent, at(0s), at(time + delay)).is_empty()
+}
+
+pub fn estimate_mm(state: State, tag: Str, time: Duration) -> Int {
+  estimate(state, tag, time).position / 1_000
+}
+
+// How far plate "a" may be behind its estimate.
+pub fn max_lag_mm(state: State, time: Duration) -> Int {
+  estimate(state, "a", time).plate.track.max_lag_at(main_belt(state), at(time)) / 1_000
+}
+
+// Has 20 s of slack, and plate "a" since 0 s.
+pub fn with_slack_and_plate() -> State {
+  var state = open_restaurant()
+  switch_to(edit state, with_slack(running()), 0s)
+  serve(edit state, "a", 0s)
+  state
 }
