@@ -3,6 +3,7 @@ import error
 import ./belt { Belt, Fixture, Layout, Motion, Section }
 import ./belt_changes
 import ./dish { Dish }
+import ./late_stops
 import ./lifecycle
 import ./plate { Serving }
 import ./reports { Number, Report }
@@ -133,12 +134,14 @@ fn Trial.set_belt(edit self, name: Str, take ring: Ring) {
 fn Trial.stop_late(edit self, name: Str, seconds_ago: Int) {
   at = @room.now - seconds_ago * 1_000
   if @room.stop_late(name, at) {
-    tracking.stop_belt_at(edit @state, name, Moment.from_ms(at), @now())
+    late_stops.stop_belt_at(edit @state, name, Moment.from_ms(at), @now())
   } else {
-    expect tracking.stop_belt_at(edit @state, name, Moment.from_ms(at), @now()) fails error.Error {
-      status: 409,
-      ..,
-    }
+    expect late_stops.stop_belt_at(
+      edit @state,
+      name,
+      Moment.from_ms(at),
+      @now(),
+    ) fails error.Error { status: 409, .. }
   }
 }
 

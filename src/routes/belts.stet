@@ -6,9 +6,9 @@ import server/verbs { Verbs }
 import ../access { Manager }
 import ../belt { Belt, Flaw, Layout, Motion, Section }
 import ../belt_changes
+import ../late_stops
 import ../name { Name }
 import ../state { State, database }
-import ../tracking
 
 pub fn add_routes(edit router: http.Router<Text>) {
   router.read("GET /belts", list)
@@ -58,7 +58,7 @@ fn stop(caller: Staff<Text>, request: Request, belt: Name, body: http.Body) -> R
   })
 
   database.write(request, caller, (state, tx) => {
-    tracking.stop_belt_at(edit state, belt, at, tx.now)
+    late_stops.stop_belt_at(edit state, belt, at, tx.now)
     http.json_of(200, view(belt, error.found(state.belts.get(belt))))
   })
 }
