@@ -1,7 +1,11 @@
 import ./lifecycle
-import ./plate
+import ./plate { Serving }
 import ./reports { Report }
-import ./test_helpers/samples { at, open_restaurant, running, serve, shortened, stopped, switch_to }
+import ./state { State }
+import ./strays
+import ./test_helpers/samples {
+  at, estimate, estimate_mm, open_restaurant, report, running, serve, shortened, stopped, switch_to,
+}
 import ./tracking
 
 type BeltName = main | side
@@ -46,7 +50,7 @@ test "whatever has happened since, and whenever it comes, a repeat leaves a plat
         receive(edit state, read, time)
       }
       :registration => {
-        serving = plate.Serving { id: "{turn}", dish: "tuna", made_at: at(time) }
+        serving = Serving { id: "{turn}", dish: "tuna", made_at: at(time) }
         lifecycle.begin(edit state, "a", serving, "main", 0)
       }
       :stop => switch_to(edit state, stopped(), time)
@@ -62,4 +66,57 @@ test "whatever has happened since, and whenever it comes, a repeat leaves a plat
       }
     }
   }
+}
+
+test "a late read of a tag's last serving doesn't move its next" {
+  var state = open_restaurant()
+  serve(edit state, "a", 0s)
+  serve(edit state, "a", 90s)
+  report(edit state, "window", ["a"], 60s, delay: 35s)
+  expect estimate_mm(state, "a", 95s) == 500
+}
+
+test "reads still count once the clock has been set back" {
+  var state = open_restaurant()
+  serve(edit state, "a", 0s)
+  report(edit state, "window", ["a"], -1h)
+  expect estimate_mm(state, "a", -1h + 5s) == 6_500
+}
+
+test "a plate that's read after its serving ended is a stray, but not one that was read before" {
+  var state = open_restaurant()
+  serve(edit state, "a", 0s)
+  lifecycle.end(edit state, "a at 0s", :pulled, at(40s))
+  report(edit state, "gate", ["a"], 10s, delay: 35s)
+  expect not state.plates.has("a")
+
+  report(edit state, "window", ["a"], 60s)
+  expect estimate(state, "a", 60s).verdict is :pull_next(_)
+  expect state.endings.get("a at 0s")?.outcome == :pulled
+}
+
+test "in the instant of a pull, a repeat is ignored, and a read with no date is new" {
+  var state = open_restaurant()
+  report(edit state, "gate", ["s"], 5s)
+  strays.pull(edit state, "s", at(5s))
+  report(edit state, "gate", ["s"], 5s)
+  expect not state.plates.has("s") and not state.recent_stamps.has("s")
+
+  undated = Report { belt: "main", reader: "gate", tags: ["s"], dated: none }
+  expect tracking.record(edit state, undated, at(0s), at(5s)).is_empty() and state.plates.has("s")
+}
+
+test "a plate's last read, from before the clock was set back, doesn't undo its pull" {
+  var state = open_restaurant()
+  report(edit state, "gate", ["s"], 20m)
+  if each(false, true) { report(edit state, "window", ["s"], 10m) }
+  strays.pull(edit state, "s", at(11m))
+  report(edit state, "gate", ["s"], 20m, delay: 1m)
+  expect not state.plates.has("s")
+}
+
+test "a plate's reads aren't kept once their dates are past" {
+  var state = open_restaurant()
+  for second in [1, 2, 3, 2] { report(edit state, "gate", ["s"], second * 1s, delay: 5s) }
+  expect state.recent_stamps.get("s") == [Stamp { dated: at(3s), belt: "main", reader: "gate" }]
 }
