@@ -26,13 +26,13 @@ pub fn note(edit state: State, report: Report, now: Moment) {
   }
 }
 
+pub spec fn named_at(state: State, tag: Str, report: Report) -> Moment? {
+  state.namings.row((tag, report.belt, report.reader))?.at
+}
+
 // When the report's reader last named the tag.
 pub fn last_named_at(state: State, tag: Str, report: Report) -> Moment? {
   state.namings.get((tag, report.belt, report.reader))?.at
-}
-
-pub spec fn named_at(state: State, tag: Str, report: Report) -> Moment? {
-  state.namings.row((tag, report.belt, report.reader))?.at
 }
 
 // The step for a naming whose time is up. A belt may stand still for any time, so it's kept for as

@@ -1,15 +1,15 @@
-// Keeps each plate's estimated position up to date.
+// Takes a reader's report through each of its steps. The claims here are about all that it does.
 import error
 import ./belt { Belt }
 import ./course { Position }
+import ./misses
 import ./namings
 import ./placing
-import ./plate { Plate, Track }
+import ./plate { Track }
 import ./reads
 import ./reports { Number, Report }
 import ./state { State }
-import ./strays
-import ./watch { Period }
+import ./watch
 
 // Returns the tags that aren't tracked because there are too many strays. The rest still count.
 // The service has been running since `up_since`.
@@ -71,7 +71,7 @@ pub fn record(edit state: State, report: Report, up_since: Moment, now: Moment) 
   claim if succeeds and reader_of(old state, report) is some((belt, reader)) {
     every tag: Text {
       if not report.tags.has(tag) or reads.is_known_repeat(old state, report, tag) {
-        state.plates.row(tag) == if_missed(
+        state.plates.row(tag) == misses.if_missed(
           (old state).plates.row(tag),
           report.belt,
           belt,
@@ -121,7 +121,7 @@ pub fn record(edit state: State, report: Report, up_since: Moment, now: Moment) 
   untracked = placing.place_tags(edit state, without_repeats, belt, reader.position(), now)
   namings.note(edit state, without_repeats, now)
   reads.note_stamps(edit state, without_repeats)
-  count_misses(edit state, report, belt, reader.position(), up_since, now)
+  misses.count_misses(edit state, report, belt, reader.position(), up_since, now)
   untracked
 }
 
@@ -151,111 +151,5 @@ spec fn is_at_reader(track: Track, report: Report, reader: Position, now: Moment
     seen_at: report.at(now),
     presence: :seen,
     max_lag: 0,
-  }
-}
-
-// A second miss has a serving presumed taken, and a stray forgotten.
-spec fn if_missed(
-  row: Plate?,
-  name: Str,
-  belt: Belt,
-  reader: Position,
-  vouched: Period?,
-  named_at: Moment?,
-  now: Moment,
-) -> Plate? {
-  plate = try row
-  period = vouched else return plate
-  if plate.track.belt != name or not watch.passes(plate.track, belt, reader, period) {
-    return plate
-  }
-
-  unexcused = period.unexcused(plate.track, belt, named_at, now)
-  if not watch.passes(plate.track, belt, reader, unexcused) { return plate }
-
-  match plate.track.presence {
-    :seen => Plate {
-      ..plate,
-      track: Track { ..plate.track, presence: :missed_once, missed_at: now },
-    }
-    :missed_once if plate.serving is none => none
-    :missed_once => Plate {
-      ..plate,
-      track: Track { ..plate.track, presence: :presumed_taken(now) },
-    }
-    :presumed_taken(_) => plate
-  }
-}
-
-fn count_misses(
-  edit state: State,
-  report: Report,
-  belt: Belt,
-  reader: Position,
-  up_since: Moment,
-  now: Moment,
-) {
-  spec old_watch = (old state).watches.row((report.belt, report.reader))
-  spec period_heard = watch.vouched_for(old_watch, report, belt.slack_time(), up_since, now)
-  claim state.watches.row((report.belt, report.reader)) == watch.watch_after(old_watch, report, now)
-  claim every tag: Text {
-    state.plates.row(tag) == if_missed(
-      (old state).plates.row(tag),
-      report.belt,
-      belt,
-      reader,
-      period_heard,
-      namings.named_at(old state, tag, report),
-      now,
-    )
-  }
-
-  key = (report.belt, report.reader)
-  (heard, vouched) = watch.hear(state.watches.get(key), report, belt.slack_time(), up_since, now)
-  if heard is some(run) { state.watches.put(key, run) } else { state.watches.remove(key) }
-  period = vouched else return
-
-  rows = state.plates.all_with_key(it => it.belt, report.belt).to_list()
-  spec tags = rows.map(row => row.0)
-  prove every tag: Text {
-    tags.has(tag) == ((old state).plates.row(tag)?.track.belt == report.belt)
-  }
-
-  prove every i in 0..tags.size {
-    every j in 0..i { tags[i] != tags[j] }
-  }
-
-  prove every (tag, plate) in rows { (old state).plates.row(tag) == plate }
-  for done, (tag, plate) in rows {
-    invariant every other: Text {
-      if not tags[..done].has(other) { state.plates.row(other) == (old state).plates.row(other) }
-    }
-
-    invariant every other in tags[..done] {
-      state.plates.row(other) == if_missed(
-        (old state).plates.row(other),
-        report.belt,
-        belt,
-        reader,
-        period,
-        namings.named_at(old state, other, report),
-        now,
-      )
-    }
-
-    prove tags[done] == tag and not tags[..done].has(tag)
-    if plate.track.presence is :presumed_taken(_) { continue }
-
-    // Few plates are due, and only those are looked up on the disk.
-    if not watch.was_due(plate.track, belt, reader, period) { continue }
-    unexcused = period.unexcused(plate.track, belt, namings.last_named_at(state, tag, report), now)
-    if not watch.was_due(plate.track, belt, reader, unexcused) { continue }
-
-    track = plate.track.after_miss(now)
-    if plate.serving is none and track.presence is :presumed_taken(_) {
-      strays.forget(edit state, tag, plate.track, now)
-    } else {
-      state.plates.put(tag, Plate { ..plate, track })
-    }
   }
 }

@@ -1,8 +1,5 @@
-// Decides when a reader has missed a plate. Silence alone shows nothing, since the reader may be
-// down, so a miss only counts while the reader keeps reporting.
-import ./belt { Belt }
-import ./course { Distance, Position }
-import ./plate { Track }
+// Follows each reader's run of reports, and finds the time that they vouch for. Silence alone shows
+// nothing, since the reader may be down, so a miss only counts while the reader keeps reporting.
 import ./reports { Number, Report }
 import ./timeline { unless_set_back }
 
@@ -10,7 +7,7 @@ import ./timeline { unless_set_back }
 const max_silence = 60s
 
 // How long before or after a plate is due a reader may name it, and not have missed it.
-fn grace_for(slack: Duration) -> Duration { max(slack, 10s) }
+pub fn grace_for(slack: Duration) -> Duration { max(slack, 10s) }
 
 // A reader's unbroken run of reports. `number` is the last one's, and `dated` is the latest of
 // their dates, which is after `heard_at` if the reader's clock is ahead. Old data has neither.
@@ -76,100 +73,6 @@ pub fn hear(
   (heard, Period { after, until: at - grace })
 }
 
-fn Watch.latest_date(self) -> Moment { @dated else @heard_at }
-
-// A report from before the run began may be of an earlier numbering, and mustn't fill a gap.
-fn Watch.is_followed_by(self, report: Report, now: Moment) -> Bool {
-  number = report.number else return @number is none
-  @number is some(last) and number - 1 == last and @since <= report.at(now)
-}
-
-// The part of the period in which it's a miss for a plate to have been due, if the reader last
-// named it at `named_at`.
-pub fn Period.unexcused(self, track: Track, belt: Belt, named_at: Moment?, now: Moment) -> Period {
-  spec slack = belt.slack_time()
-  spec wait = if slack > 10s { slack } else { 10s }
-  spec last_change = if belt.changed_at <= now { some(belt.changed_at) } else { none }
-  claim result.until == @until
-  claim every due: Moment {
-    (due > result.after)
-      == (due > @after
-        and due > track.as_of + belt.time_to_move(track.excused)
-        and (due > track.seen_at or track.seen_at > now)
-        and not (last_change is some(changed) and due <= changed + slack)
-        and not (named_at is some(named)
-          and named <= now
-          and due <= max(named, last_change else named) + wait))
-  }
-
-  var after = max(@after, track.as_of + belt.time_to_move(track.excused))
-
-  // A stale read shows that the plate was still there, though it doesn't move it.
-  if unless_set_back(track.seen_at, now) is some(seen) { after = max(after, seen) }
-
-  // An early plate may have passed before the belt changed, which can be long ago if it was
-  // stopped.
-  changed_at = unless_set_back(belt.changed_at, now)
-  if changed_at is some(changed) { after = max(after, changed + belt.slack_time()) }
-
-  // The belt's earlier motion isn't kept, so it may have stood still from the read until it
-  // changed.
-  if unless_set_back(named_at, now) is some(named) {
-    runs_from = max(named, changed_at else named)
-    after = max(after, runs_from + grace_for(belt.slack_time()))
-  }
-
-  Period { ..self, after }
-}
-
-// Whether the plate should have reached the reader during the period, and since it was last placed.
-pub fn was_due(track: Track, belt: Belt, reader: Position, period: Period) -> Bool {
-  claim if result { belt.motion.is_running and track.as_of < period.until }
-  claim if result {
-    belt.course().is_open(track.position) and belt.course().is_open(reader)
-  }
-
-  claim result == passes(track, belt, reader, period)
-
-  course = belt.course()
-  from = max(track.as_of, period.after)
-  start = track.position_at(belt, from)
-  if not course.is_open(start) or not course.is_open(reader) { return false }
-
-  distance = if start == reader { course.lap() } else { course.distance(start, reader) }
-  spec gone = belt.travel(track.as_of, from)
-  proof course.moves_add_up(track.position, gone, distance)
-
-  prove every far: Distance {
-    if is_pass(track, belt, reader, period, far) { distance <= far - gone }
-  } by {
-    course.moves_add_up(track.position, gone, far - gone)
-  }
-
-  distance <= belt.travel(from, period.until)
-}
-
-// So misses do happen: a plate is due at each open reader in every lap.
-pub proof fn is_due_every_lap(track: Track, belt: Belt, reader: Position, period: Period) {
-  require belt.course().is_open(track.position), belt.course().is_open(reader)
-  require track.as_of <= period.after,
-    belt.travel(period.after, period.until) >= belt.course().lap()
-  claim was_due(track, belt, reader, period)
-}
-
-// The reader's reports have no gap of over a minute up to this one, and the clock wasn't set back.
-spec fn is_recent(was: Watch, report: Report, now: Moment) -> Bool {
-  was.heard_at <= now and report.at(now) - was.heard_at <= 60s
-}
-
-spec fn goes_on(was: Watch, report: Report, now: Moment) -> Bool {
-  is_recent(was, report, now) and match (was.number, report.number) {
-    (none, none) => true
-    (some(last), some(number)) => number == last + 1 and report.at(now) >= was.since
-    else => false
-  }
-}
-
 pub spec fn watch_after(watch: Watch?, report: Report, now: Moment) -> Watch? {
   (at, number) = (report.at(now), report.number)
   date = report.dated else now
@@ -218,19 +121,23 @@ pub spec fn vouched_for(
   }
 }
 
-// Whether some move of the belt that ends during the period brings the plate to the reader.
-pub spec fn passes(track: Track, belt: Belt, reader: Position, period: Period) -> Bool {
-  any distance: Distance { is_pass(track, belt, reader, period, distance) }
+spec fn goes_on(was: Watch, report: Report, now: Moment) -> Bool {
+  is_recent(was, report, now) and match (was.number, report.number) {
+    (none, none) => true
+    (some(last), some(number)) => number == last + 1 and report.at(now) >= was.since
+    else => false
+  }
 }
 
-spec fn is_pass(
-  track: Track,
-  belt: Belt,
-  reader: Position,
-  period: Period,
-  distance: Distance,
-) -> Bool {
-  belt.travel(track.as_of, period.after) < distance <= belt.travel(track.as_of, period.until)
-    and belt.course().is_open(track.position)
-    and belt.course().advance(track.position, distance) == reader
+// The reader's reports have no gap of over a minute up to this one, and the clock wasn't set back.
+spec fn is_recent(was: Watch, report: Report, now: Moment) -> Bool {
+  was.heard_at <= now and report.at(now) - was.heard_at <= 60s
+}
+
+fn Watch.latest_date(self) -> Moment { @dated else @heard_at }
+
+// A report from before the run began may be of an earlier numbering, and mustn't fill a gap.
+fn Watch.is_followed_by(self, report: Report, now: Moment) -> Bool {
+  number = report.number else return @number is none
+  @number is some(last) and number - 1 == last and @since <= report.at(now)
 }

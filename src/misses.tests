@@ -1,6 +1,7 @@
 import ./belt { Slack }
 import ./lifecycle
 import ./plate { Presence, Serving }
+import ./reports { Number, Report }
 import ./state { State }
 import ./test_helpers/samples {
   at, open_restaurant, report, running, serve, shortened, stopped, switch_to, with_slack,
