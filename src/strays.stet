@@ -30,7 +30,7 @@ pub fn forget(edit state: State, tag: Str, track: Track, now: Moment) {
   take_off(edit state, tag, GoneStray { went_at: now, counts_from, track })
 }
 
-pub fn take_off(edit state: State, tag: Str, gone: GoneStray) {
+fn take_off(edit state: State, tag: Str, gone: GoneStray) {
   state.plates.remove(tag)
   reads.overtake(edit state, tag)
   state.gone_strays.put(tag, gone)
