@@ -132,18 +132,18 @@ Set the slack to the most that a plate gets behind or ahead of its estimate betw
 
 **The lists**
 - Each plate that isn't presumed taken is listed as "How it works" says. A plate that's listed is on exactly one pull list, with its own serving's id. The presumed-taken list has just the plates that are presumed taken, and no pull list has them.
-- Any other plate is always listed if it wouldn't last another lap, has no known age or is in a closed section. Outside a closed section, one with two laps and the slack left in it never is.
+- A plate that isn't presumed taken is always listed if it wouldn't last another lap, has no known age or is in a closed section. Outside a closed section, one with two laps and the slack left in it never is.
 - A plate stays on its station's list until its estimate is the slack past the station, and a lap earlier it doesn't join until then. This holds while the belt runs, and nothing corrects the estimate or changes the limit.
 - A dish is listed to make exactly when it's on the menu, and none of its plates on the counted belts has a last safe arrival that's later than its notice from now. So it's listed once all of its plates expire within its notice, if not before.
 
 **Servings and their ages**
-- A serving of known age expires at its registration plus its dish's limit, whatever the belt does. Nothing changes when it was made.
+- A serving of known age expires at its registration plus its dish's limit, whatever the belt does. Nothing changes the time of its registration.
 - A registration with a known dish and belt and an open position starts a serving of known age, and ends the tag's last one. Nothing drops a serving without ending it, changes an ending, or brings an ended serving back.
 - When a change is stored over a minute behind the last one, every serving that was out loses its age for good, and counts toward no dish.
 
 **Belts and estimates**
 - An estimate goes round at the belt's speed, skips the closed section, and stands still while the belt is stopped. When a belt changes in any way, each estimate goes on from where it was, and no plate gains a miss.
-- A stop with `at` takes estimates and misses back as described above, and changes no serving or limit. Given a time, it's refused only for an unknown belt or the reasons above, and then changes nothing. The only plates that it can add are strays that were forgotten on that belt since.
+- On a running belt, a stop with `at` takes estimates and misses back as described above, and changes no serving or limit. It's refused only for an unknown belt or the reasons above, and then changes nothing. The only plates that it can add are strays that were forgotten on that belt since. That they do come back is only tested.
 - Nothing removes a dish or a belt, serves a dish or puts a plate on a belt that doesn't exist, or leaves two stations in one place.
 
 **Reads and misses,** as long as the server's clock hasn't been set back
@@ -160,7 +160,7 @@ The store may still refuse a change. At each one it checks that only a manager c
 ## What's only tested
 `stet test --thorough --scripts` tests the rest, which includes these:
 - Plates are pulled in time on a belt that really runs 2% slow or fast, and a belt with no slack goes by the estimate alone.
-- A real plate that its readers name isn't missed, despite wrong clocks, late registrations, lost or held-up reports and changes to the belt.
+- A real plate that its readers name isn't missed, despite wrong clocks, late registrations, lost or held-up reports and changes to the belt. A reader's last read of a tag is remembered for long enough, and a stray that has gone for an hour.
 - A late stop leaves the same plates as a prompt one, and brings back forgotten strays.
 - The service knows every repeat that could move a plate or undo a pull, and an older read doesn't list a plate whose serving has ended, or a stray that was forgotten.
 - A tag with no serving becomes a stray, and a serving ends an hour after it's presumed taken, but never without a cause.
